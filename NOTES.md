@@ -1,0 +1,21 @@
+# Notes
+
+## Open questions
+- **What does the capacity count?** The spec gives products no widths, so each takes one place, and
+  the capacity is a number of products.
+- **Should dropping go on once the range fits?** A drop can raise the margin, by sending shoppers to
+  a better earner. The planner still stops as soon as the range fits, so the shelf is left full.
+- **What if shoppers can only go round dropped products for ever?** That happens when two products
+  send everyone to each other, and both go. The drop is permitted, and those shoppers count as
+  departures, since they never buy.
+
+## Rules that must always hold
+1. The range never has more products than my shelf holds, and no more are dropped than need be.
+2. A product that I protected is never dropped. If the protected ones don't fit, I get no plan.
+3. Each drop is the unprotected product whose loss costs me the least expected margin at that point,
+   within rounding.
+4. No shopper is lost or invented: purchases plus departures equal the original demand, within a
+   billionth of it.
+5. Every product is either kept or dropped, once, and a dropped product's shoppers are shown where
+   their chain of second choices really ends.
+6. A mistake in my files is refused with its place, and never planned around.
