@@ -1,0 +1,178 @@
+// Dense matrices, and the two vector kernels that do nearly all of the planner's arithmetic.
+//
+// Every kernel adds its terms in the same order, by fused multiply-adds, so an answer doesn't
+// depend on the processor's vector width or on the number of cores.
+import chip { VectorWidth }
+
+// A tile is the part of a product that's summed in registers: 24 of AVX-512's 32.
+const tile_height = 6
+const tile_width = 32
+const lanes = 8
+
+// One core takes a band of rows at a time. It crosses them a block of columns at a time, so that
+// the block's part of the right factor stays in the second-level cache.
+const band_height = 16 * tile_height
+const block_width = 32 * tile_width
+
+// Stored by rows, each of which is padded to a whole number of tiles.
+pub type Matrix { cells: List<F64>, width: Size, stride: Size }
+
+pub fn Matrix.zeros(height: Size, width: Size) -> Matrix {
+  // With an odd number of tiles in a row, a column's cells don't crowd into a few cache sets.
+  stride = (width.ceil_div(tile_width) | 1) * tile_width
+  Matrix { cells: List.filled(height * stride, 0.0), width, stride }
+}
+
+pub fn Matrix.row(self, row: Int) -> edit [F64] { @cells[row * @stride..row * @stride + @width] }
+
+// Adds `weights[i]` times row `first_row + i` to `sums`, for each i, in the columns that `sums`
+// has.
+pub simd fn Matrix.sum_rows(self, first_row: Size, weights: [F64], edit sums: [F64]) {
+  require sums.size <= @width
+
+  // Shoppers of one product seldom reach all the others, so many weights are zero.
+  var used = List<Int>()
+  for i, weight in weights {
+    if weight != 0.0 { used.push(i) }
+  }
+
+  for group in used.chunks(4) {
+    if group is [i, j, k, l] {
+      a = @row(first_row + i)[..sums.size]
+      b = @row(first_row + j)[..sums.size]
+      c = @row(first_row + k)[..sums.size]
+      d = @row(first_row + l)[..sums.size]
+      (p, q, r, s) = (weights[i], weights[j], weights[k], weights[l])
+      for at in 0..sums.size {
+        sums[at] = s.mul_add(d[at], r.mul_add(c[at], q.mul_add(b[at], p.mul_add(a[at], sums[at]))))
+      }
+    } else {
+      for i in group {
+        row = @row(first_row + i)[..sums.size]
+        weight = weights[i]
+        for at in 0..sums.size { sums[at] = weight.mul_add(row[at], sums[at]) }
+      }
+    }
+  }
+}
+
+// A factor of a product, packed in the order that tiles read it. It's cut into strips of `n` lines,
+// which are a left factor's rows or a right factor's columns. The last strip is padded with zeros.
+pub type Factor<n> { strips: List<[F64; n]>, lines: Size, depth: Size }
+
+fn pack<n>(lines: Size, depth: Size, cell: pure fn(Int, Int) -> F64) -> Factor<n> {
+  require depth > 0
+
+  var strips = List.filled(lines.ceil_div(n) * depth, [0.0; n])
+  strips.parallel_chunks(depth, (start, edit strip) => {
+    first_line = start / depth * n
+    for term, edit cells in strip {
+      for line in 0..min(n, lines - first_line) { cells[line] = cell(first_line + line, term) }
+    }
+  })
+
+  Factor { strips, lines, depth }
+}
+
+pub fn left_factor(
+  height: Size,
+  depth: Size,
+  cell: pure fn(Int, Int) -> F64,
+) -> Factor<tile_height> {
+  pack<tile_height>(height, depth, cell)
+}
+
+pub fn right_factor(
+  depth: Size,
+  width: Size,
+  cell: pure fn(Int, Int) -> F64,
+) -> Factor<tile_width> {
+  pack<tile_width>(width, depth, (column, row) => cell(row, column))
+}
+
+// Adds `left` times `right` to the cells that start at column 0 of `first_row`, on all cores.
+pub fn Matrix.add_product(
+  edit self,
+  first_row: Size,
+  left: Factor<tile_height>,
+  right: Factor<tile_width>,
+  vector_width: VectorWidth,
+) {
+  require left.depth == right.depth, right.lines <= @width
+
+  stride = @stride
+  edit rows = @cells[first_row * stride..(first_row + left.lines) * stride]
+  rows.parallel_chunks(band_height * stride, (start, edit band) => {
+    first_strip = start / stride / tile_height
+    strips = left.strips[first_strip * left.depth..]
+    if vector_width is :bytes64 {
+      add_to_band<4>(edit band, stride, strips, right)
+    } else {
+      add_to_band<1>(edit band, stride, strips, right)
+    }
+  })
+}
+
+simd fn add_to_band<vectors>(
+  edit band: [F64],
+  stride: Size,
+  left: [[F64; tile_height]],
+  right: Factor<tile_width>,
+) {
+  height = band.size / stride
+  depth = right.depth
+  for block in 0..right.lines by block_width {
+    for row in 0..height by tile_height {
+      left_strip = left[row / tile_height * depth..][..depth]
+      rows = min(tile_height, height - row)
+      for column in block..min(block + block_width, right.lines) by tile_width {
+        right_strip = right.strips[column / tile_width * depth..][..depth]
+        edit tile = band[row * stride + column..]
+        add_to_tile<vectors>(edit tile, stride, rows, left_strip, right_strip)
+      }
+    }
+  }
+}
+
+// Crosses the tile `vectors` times eight columns at a time, which is as many as the registers hold.
+inline fn add_to_tile<vectors>(
+  edit tile: [F64],
+  stride: Size,
+  height: Int,
+  left: [[F64; tile_height]],
+  right: [[F64; tile_width]],
+) {
+  require left.size == right.size
+
+  for column in 0..tile_width by vectors * lanes {
+    var sums = [[[0.0; lanes]; vectors]; tile_height]
+    for row in 0..tile_height {
+      for v in 0..vectors { tile.prefetch(row * stride + column + v * lanes) }
+    }
+
+    for term in 0..left.size {
+      var across = [[0.0; lanes]; vectors]
+      for v in 0..vectors {
+        for k in 0..lanes { across[v][k] = right[term][column + v * lanes + k] }
+      }
+
+      for row in 0..tile_height {
+        weight = left[term][row]
+        for v in 0..vectors {
+          for k in 0..lanes {
+            sums[row][v][k] = weight.mul_add(across[v][k], sums[row][v][k])
+          }
+        }
+      }
+    }
+
+    for row in 0..tile_height {
+      if row < height {
+        edit cells = tile[row * stride + column..][..vectors * lanes]
+        for v in 0..vectors {
+          for k in 0..lanes { cells[v * lanes + k] += sums[row][v][k] }
+        }
+      }
+    }
+  }
+}
