@@ -1,0 +1,144 @@
+// Reads the planner's two CSV files. Every number's range is checked here.
+import csv
+import ./catalog { Product, Substitute }
+
+// Far above any real figure, and low enough that no sum of demands times margins overflows.
+const max_amount = 1e100
+
+// Chances that were rounded for export may add up to this much over 1.
+const max_excess_chance = 1e-6
+
+pub type InputError =
+  | missing_column(name: Text)
+  | bad_row(line: Size, Mistake)
+  | chances_over_one(product: Text, total: F64)
+
+pub type Mistake =
+  | blank_name
+  | repeated_product(Text)
+  | bad_number(column: Text, cell: Text, low: F64, high: F64)
+  | bad_protected(Text)
+  | unknown_product(Text)
+  | own_substitute(Text)
+  | repeated_pair(from: Text, to: Text)
+
+pub InputError is Shown {
+  fn text(self) -> LogLine {
+    match self {
+      :missing_column(name) => "the header has no column called {name}"
+      :bad_row(line, mistake) => "line {line}: {mistake}"
+      :chances_over_one(product, total) =>
+        "the chances from {product} add up to {total.round_to(9)}, which is over 1"
+    }
+  }
+}
+
+pub Mistake is Shown {
+  fn text(self) -> LogLine {
+    match self {
+      :blank_name => "the product has no name"
+      :repeated_product(name) => "the product {name} is already listed"
+      :bad_number(column, cell, low, high) =>
+        "the {column} must be a number from {low} to {high}, not {cell}"
+      :bad_protected(cell) => "protected must be yes, no or blank, not {cell}"
+      :unknown_product(name) => "there's no product called {name}"
+      :own_substitute(name) => "the product {name} can't be its own substitute"
+      :repeated_pair(from, to) => "the chance from {from} to {to} is already listed"
+    }
+  }
+}
+
+// Reads a table with the columns name, demand, margin and protected.
+pub fn read_products(text: Str) -> List<Product> {
+  var rows = open_table(text)
+  name_column = find_column(rows, "name")
+  demand_column = find_column(rows, "demand")
+  margin_column = find_column(rows, "margin")
+
+  // If this column were optional, a misspelled header would quietly protect nothing.
+  protected_column = find_column(rows, "protected")
+
+  var products = List<Product>(), names = Set<Text>()
+  while rows.next() {
+    name = cell(rows, name_column)
+    if name.is_empty() { fail InputError.bad_row(rows.line, :blank_name) }
+    if names.has(name) { fail InputError.bad_row(rows.line, :repeated_product(name)) }
+    names.add(name)
+    products.push(Product {
+      name,
+      demand: number(rows, demand_column, 0.0, max_amount),
+      margin: number(rows, margin_column, -max_amount, max_amount),
+      is_protected: yes_or_no(rows, protected_column),
+    })
+  }
+
+  products
+}
+
+// Gives the products their substitutes, from a table with the columns from, to and chance.
+pub fn read_substitutes(text: Str, edit products: [Product]) {
+  var rows = open_table(text)
+  from_column = find_column(rows, "from")
+  to_column = find_column(rows, "to")
+  chance_column = find_column(rows, "chance")
+
+  var by_name = Map<Text, Size>()
+  for index, product in products { by_name[product.name] = index }
+
+  // A bit for each pair, which is far smaller than a Set once most pairs are listed.
+  var listed = List.filled((products.size * products.size).ceil_div(64), u64(0))
+  while rows.next() {
+    from = named_product(rows, from_column, by_name)
+    to = named_product(rows, to_column, by_name)
+    if from == to {
+      fail InputError.bad_row(rows.line, :own_substitute(products[from].name))
+    }
+
+    pair = from * products.size + to
+    bit = u64(1) << (pair % 64)
+    if (listed[pair / 64] & bit) != 0 {
+      fail InputError.bad_row(rows.line, :repeated_pair(products[from].name, products[to].name))
+    }
+
+    listed[pair / 64] |= bit
+    chance = number(rows, chance_column, 0.0, 1.0)
+    products[from].substitutes.push(Substitute { product: to, chance })
+  }
+
+  for product in products {
+    total = product.switch_chance()
+    if total > 1.0 + max_excess_chance { fail InputError.chances_over_one(product.name, total) }
+  }
+}
+
+fn open_table(text: Str) -> csv.Reader {
+  var rows = csv.named_reader(text, ',')
+  rows.rename_columns(name => name.trim().lower_ascii())
+  rows
+}
+
+fn find_column(rows: csv.Reader, name: Str) -> Int {
+  rows.names.find_where(header => header == name) else fail InputError.missing_column(name)
+}
+
+fn cell(rows: csv.Reader, column: Int) -> Str { rows.row[column].trim() }
+
+fn number(rows: csv.Reader, column: Int, low: F64, high: F64) -> F64 {
+  text = cell(rows, column)
+  if text.to_float() is some(value) and low <= value <= high { return value }
+  fail InputError.bad_row(rows.line, :bad_number(rows.names[column], text, low, high))
+}
+
+fn yes_or_no(rows: csv.Reader, column: Int) -> Bool {
+  text = cell(rows, column)
+  match text.lower_ascii() {
+    "yes" => true
+    "no" | "" => false
+    else => fail InputError.bad_row(rows.line, :bad_protected(text))
+  }
+}
+
+fn named_product(rows: csv.Reader, column: Int, by_name: Map<Text, Size>) -> Size {
+  name = cell(rows, column)
+  by_name.get(name) else fail InputError.bad_row(rows.line, :unknown_product(name))
+}

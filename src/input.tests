@@ -1,0 +1,66 @@
+const header = "name,demand,margin,protected\n"
+
+fn with_pairs(pairs: Str) -> List<Product> {
+  var products = read_products("{header}a,1,1,\nb,1,1,\nc,1,1,\nd,1,1,\n")
+  read_substitutes("from,to,chance\n{pairs}", edit products)
+  products
+}
+
+test "columns are found by name, in a file as a spreadsheet writes it" {
+  text = "\u{feff}Margin,aisle, Name ,protected,demand\r\n-0.5,4,\"Tea, green\",YES, 12 \r\n\r\n2,4,Jam,,1e3"
+  expect read_products(text) == [
+    Product { name: "Tea, green", demand: 12.0, margin: -0.5, is_protected: true },
+    Product { name: "Jam", demand: 1000.0, margin: 2.0 },
+  ]
+}
+
+test "shoppers who try no other product leave" {
+  products = with_pairs("a,c,0.25\nb,a,1\na,b,0.5\n")
+  expect products[0].substitutes
+    == [Substitute { product: 2, chance: 0.25 }, Substitute { product: 1, chance: 0.5 }]
+  expect products.map(product => product.leave_chance()) == [0.25, 0.0, 1.0, 1.0]
+}
+
+test "nobody leaves if the chances add up to 1, apart from rounding" {
+  short = with_pairs("a,b,0.01\na,c,0.29\na,d,0.7")[0]
+  expect short.switch_chance() < 1.0 and short.leave_chance() == 0.0
+  expect with_pairs("a,b,0.1666667\na,c,0.1666667\na,d,0.6666667")[0].leave_chance() == 0.0
+}
+
+fn product_refusal(rows: Str) -> Text {
+  _ = read_products("{header}{rows}") catch e { return "{e}" }
+  "accepted"
+}
+
+test product_refusal {
+  ""                  => "accepted"
+  "a,0,-1e100,no"     => "accepted"
+  " ,1,1,"            => "line 2: the product has no name"
+  "a,1,1,\n\na ,2,2," => "line 4: the product a is already listed"
+  "a,-1,1,"           => "line 2: the demand must be a number from 0 to 1e+100, not -1"
+  "a,nan,1,"          => "line 2: the demand must be a number from 0 to 1e+100, not nan"
+  "a,1,1e101,"        => "line 2: the margin must be a number from -1e+100 to 1e+100, not 1e101"
+  "a,1,1,maybe"       => "line 2: protected must be yes, no or blank, not maybe"
+}
+
+fn pair_refusal(pairs: Str) -> Text {
+  _ = with_pairs(pairs) catch e { return "{e}" }
+  "accepted"
+}
+
+test pair_refusal {
+  ""                        => "accepted"
+  "x,a,0.5"                 => "line 2: there's no product called x"
+  "a,B,0.5"                 => "line 2: there's no product called B"
+  "a,a,0.5"                 => "line 2: the product a can't be its own substitute"
+  "a,b,0\nb,a,0.1\na,b,0.2" => "line 4: the chance from a to b is already listed"
+  "a,b,50"                  => "line 2: the chance must be a number from 0 to 1, not 50"
+  "a,b,-0.1"                => "line 2: the chance must be a number from 0 to 1, not -0.1"
+  "a,b,0.6\na,c,0.41"       => "the chances from a add up to 1.01, which is over 1"
+}
+
+test "a missing column or cell is refused" {
+  expect read_products("") fails InputError.missing_column("name")
+  expect read_products("name,demand,margin,protect\n") fails InputError.missing_column("protected")
+  expect read_products("{header}a,1,1") fails csv.ParseError { line: 2, kind: :wrong_cell_count }
+}
