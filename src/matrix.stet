@@ -25,6 +25,26 @@ pub fn Matrix.zeros(height: Size, width: Size) -> Matrix {
 
 pub fn Matrix.row(self, row: Int) -> edit [F64] { @cells[row * @stride..row * @stride + @width] }
 
+// A copy of a column's first `height` cells.
+pub fn Matrix.column(self, column: Int, height: Size) -> List<F64> {
+  List.filled_by(height, row => @row(row)[column])
+}
+
+// Swaps the first `width` cells of two rows.
+pub fn Matrix.swap_rows(edit self, upper: Size, lower: Size, width: Size) {
+  require upper <= lower, width <= @width
+
+  if upper == lower { return }
+  split = lower * @stride
+  swap_cells(edit @cells[upper * @stride..split], edit @cells[split..], width)
+}
+
+simd fn swap_cells(edit a: [F64], edit b: [F64], count: Size) {
+  require count <= a.size, count <= b.size
+
+  for at in 0..count { (a[at], b[at]) = (b[at], a[at]) }
+}
+
 // Adds `weights[i]` times row `first_row + i` to `sums`, for each i, in the columns that `sums`
 // has.
 pub simd fn Matrix.sum_rows(self, first_row: Size, weights: [F64], edit sums: [F64]) {

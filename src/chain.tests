@@ -1,0 +1,63 @@
+import random
+import ./model { Shape }
+
+type Count = Int where 0 <= it <= 14
+type BlockSize = Int where 1 <= it <= 6
+
+fn shuffled_unprotected(products: [Product], seed: Int) -> List<Int> {
+  var order = List.filled_by(products.size, i => i).filter(i => not products[i].is_protected)
+  var rng = random.new(seed)
+  rng.shuffle(edit order)
+  order
+}
+
+test "every cost matches the model's, in any order of drops" (
+  count: Count,
+  shape: Shape,
+  seed: Int,
+  block_size: BlockSize,
+  vector_width: VectorWidth,
+) {
+  products = model.random_products(count, shape, seed)
+  var chain = Chain(products, vector_width, block_size), is_stocked = List.filled(count, true)
+  for next in shuffled_unprotected(products, seed) {
+    for product, cost in model.drop_costs(products, is_stocked) {
+      expect (chain.costs[product] - cost).abs() < 1e-10
+    }
+
+    chain.drop_product(next)
+    is_stocked[next] = false
+  }
+}
+
+test "closing a loop loses all of its shoppers' margin" {
+  var chain =
+    Chain([model.product(10.0, 1.0, [(1, 1.0)]), model.product(5.0, 2.0, [(0, 1.0)])], :bytes32)
+  chain.drop_product(0)
+  expect chain.costs[1] == 30.0
+}
+
+test "a loop's only way out is found, however unlikely each try is" {
+  leak = each(1e-9, 1e-15, 1e-40)
+  products = [
+    model.product(10.0, 1.0, [(1, 1.0 - leak), (2, leak)]),
+    model.product(5.0, 2.0, [(0, 1.0)]),
+    model.product(0.0, 0.7, []),
+  ]
+
+  var chain = Chain(products, :bytes32)
+  chain.drop_product(0)
+  expect (chain.costs[1] - (15.0 - 10.0 * leak) * 1.3).abs() < 1e-12
+}
+
+test "a huge margin leaves no rounding behind once it's dropped" {
+  products = [
+    model.product(1.0, -1e50, []),
+    model.product(10.0, 2.0, [(0, 0.3), (2, 0.5)]),
+    model.product(1.0, 3.0, []),
+  ]
+
+  var chain = Chain(products, :bytes32)
+  chain.drop_product(0)
+  expect (chain.costs[1] - 5.0).abs() < 1e-12
+}

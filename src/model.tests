@@ -1,0 +1,133 @@
+// A slow, plain model of the spec, and catalogs to try it on. It shares no code with the planner,
+// and solves the whole chain afresh for each range, by Gauss-Jordan elimination.
+import random
+import ./catalog { Product, Substitute }
+
+// For each product's shoppers, the share that buys each product, and last the share that leaves.
+pub fn endings(products: [Product], is_stocked: [Bool]) -> List<List<F64>> {
+  n = products.size
+  can_buy = can_reach_stock(products, is_stocked)
+
+  // Each row is an equation: n coefficients, and then n + 1 right-hand sides.
+  var rows = List.filled(n, List.filled(2 * n + 1, 0.0))
+  for i, edit row in rows {
+    row[i] = 1.0
+    row[if is_stocked[i] { n + i } else { 2 * n }] = 1.0
+    if can_buy[i] and not is_stocked[i] {
+      for substitute in products[i].substitutes {
+        row[substitute.product] -= substitute.chance
+        row[2 * n] -= substitute.chance
+      }
+    }
+  }
+
+  for i in 0..n {
+    pivot_row = rows[i].map(cell => cell / rows[i][i])
+    for edit row in rows {
+      factor = row[i]
+      if factor != 0.0 {
+        for j, cell in pivot_row { row[j] -= factor * cell }
+      }
+    }
+
+    rows[i] = pivot_row
+  }
+
+  rows.map(row => copy row[n..])
+}
+
+fn can_reach_stock(products: [Product], is_stocked: [Bool]) -> List<Bool> {
+  var reached = copy is_stocked
+  loop {
+    next = List.filled_by(products.size, i => {
+      reached[i] or products[i].substitutes.any(to => to.chance > 0.0 and reached[to.product])
+    })
+
+    if next == reached { return reached }
+    reached = next
+  }
+}
+
+// The purchases of each product, and last the departures.
+pub fn outcomes(products: [Product], is_stocked: [Bool]) -> List<F64> {
+  var totals = List.filled(products.size + 1, 0.0)
+  for from, shares in endings(products, is_stocked) {
+    for to, share in shares { totals[to] += products[from].demand * share }
+  }
+
+  totals
+}
+
+pub fn expected_margin(products: [Product], is_stocked: [Bool]) -> F64 {
+  purchases = outcomes(products, is_stocked)
+  var total = 0.0
+  for i, product in products { total += purchases[i] * product.margin }
+  total
+}
+
+// What each permitted drop would cost.
+pub fn drop_costs(products: [Product], is_stocked: [Bool]) -> Map<Size, F64> {
+  before = expected_margin(products, is_stocked)
+  var costs = Map<Size, F64>()
+  for i, product in products {
+    if product.is_protected or not is_stocked[i] { continue }
+    var without = copy is_stocked
+    without[i] = false
+    costs[i] = before - expected_margin(products, without)
+  }
+
+  costs
+}
+
+// `links` is how many substitutes are drawn for each product, and `loyal` is the share of products
+// whose shoppers never leave, which makes for closed loops.
+pub table Shape | links: Int | loyal: F64 {
+  loops         | 1          | 0.8
+  sparse        | 3          | 0.3
+  dense         | 200        | 0.3
+}
+
+// Small whole numbers give plenty of ties, zero demands, and zero or negative margins.
+pub fn random_products(count: Size, shape: Shape, seed: Int) -> List<Product> {
+  var rng = random.new(seed), products = List<Product>()
+  for i in 0..count {
+    switch_chance = if rng.chance(shape.loyal) { 1.0 } else { rng.float() }
+    var chances = Map<Size, F64>()
+    for _ in 0..shape.links {
+      other = rng.below(count)
+      if other != i {
+        chances.get_or_insert(other, 0.0) += switch_chance / F64(shape.links)
+      }
+    }
+
+    products.push(Product {
+      name: "p{i}",
+      demand: F64(rng.below(10)),
+      margin: F64(rng.below(8) - 1),
+      is_protected: rng.chance(0.15),
+      substitutes: chances.map((product, chance) => Substitute { product, chance }),
+    })
+  }
+
+  products
+}
+
+pub fn product(demand: F64, margin: F64, substitutes: [(Size, F64)]) -> Product {
+  Product {
+    name: "unnamed",
+    demand,
+    margin,
+    substitutes: substitutes.map(((to, chance)) => Substitute { product: to, chance }),
+  }
+}
+
+test "the model agrees with a loop that's worked by hand" {
+  // Of a's shoppers, x = 1/4 + 1/2 * 1/2 * x buy c, so x is 1/3.
+  products = [
+    product(60.0, 1.0, [(1, 0.5), (2, 0.25)]),
+    product(30.0, 1.0, [(0, 0.5)]),
+    product(5.0, 2.0, []),
+  ]
+  totals = outcomes(products, [false, false, true])
+  expect totals.map(total => total.round_to(9)) == [0.0, 0.0, 30.0, 65.0]
+}
