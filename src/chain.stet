@@ -11,6 +11,7 @@
 import chip { VectorWidth }
 import math
 import ./catalog { Product }
+import ./destinations { Destinations }
 import ./matrix { Matrix }
 import ./onward { Onward }
 
@@ -26,7 +27,7 @@ const min_leave_chance = 1e-100
 const negligible_chance = 1e-150
 
 // Leaving is a state like a protected product, with no demand and no margin.
-const leave_position = 0
+pub const leave_position = 0
 
 // The states are kept in this order: leaving, the protected products, the other stocked products,
 // and then the dropped ones, latest first. A position is a place in that order.
@@ -41,11 +42,13 @@ pub type Chain {
   shoppers: List<F64>,
   margins: List<F64>,
   onward: List<Onward>,
+  swapped_from: List<Size>,  // where a dropped product was until its drop
   first_droppable: Size,
   first_dropped: Size,
 
   // Row i has the chances of the next state, other than a dropped product, that a shopper who
-  // missed i would reach. The pending drops have yet to be added to it.
+  // missed i would reach. The pending drops have yet to be added to it. A dropped product's
+  // row stays as it was at its drop.
   chances: Matrix,
 
   // A row for each pending drop: each state's chance of leading to it, and of following it.
@@ -73,6 +76,7 @@ pub fn Chain.new(
     shoppers: List.filled(states, 0.0),
     margins: List.filled(states, 0.0),
     onward: List.filled(states, Onward.of([], [])),
+    swapped_from: List.filled(states, 0),
     first_droppable: 1 + products.count(product => product.is_protected),
     first_dropped: states,
     chances: Matrix.zeros(states, states),
@@ -117,6 +121,20 @@ pub fn Chain.drop_product(edit self, product: Size) {
   @redirect_shoppers(arrivals, exits)
 }
 
+// Ends the dropping, and follows every dropped product's shoppers through the final range.
+pub fn Chain.into_destinations(take self) -> Destinations {
+  Chain { chances, position_of, swapped_from, first_dropped, block_size, vector_width, .. } =
+    take self
+
+  // A dropped product's row missed the later swaps of columns, which are quicker a row at a time.
+  var factor = chances
+  factor.edit_rows(first_dropped, (position, edit row) => {
+    for later in reverse first_dropped..position { row.swap(swapped_from[later], later) }
+  })
+
+  Destinations.solve(factor, position_of, first_dropped, block_size, vector_width)
+}
+
 fn Chain.product(self, position: Int) -> Size {
   @product_at[position] else panic("leaving isn't a product")
 }
@@ -125,6 +143,7 @@ fn Chain.product(self, position: Int) -> Size {
 fn Chain.move_to_dropped(edit self, position: Size) {
   last = @first_dropped - 1
   @first_dropped = last
+  @swapped_from[last] = position
   @position_of.swap(@product(position), @product(last))
   @product_at.swap(position, last)
   @shoppers.swap(position, last)
@@ -157,6 +176,7 @@ fn Chain.eliminate(edit self) -> (List<F64>, List<F64>) {
 
   @arrivals.row(@pending)[..dropped].copy_from(arrivals)
   @exits.row(@pending)[..dropped].copy_from(exits)
+  @chances.row(dropped)[..dropped].copy_from(exits)
   @pending += 1
   (arrivals, exits)
 }
@@ -207,6 +227,6 @@ fn Chain.update_cost(edit self, position: Int) {
   @costs[@product(position)] = @shoppers[position] * loss_per_shopper
 }
 
-fn unless_negligible(chance: F64) -> F64 {
+pub fn unless_negligible(chance: F64) -> F64 {
   if chance < negligible_chance { 0.0 } else { chance }
 }

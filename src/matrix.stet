@@ -30,6 +30,14 @@ pub fn Matrix.column(self, column: Int, height: Size) -> List<F64> {
   List.filled_by(height, row => @row(row)[column])
 }
 
+// Calls `change` with the number and the cells of each row from `first_row` on, on all cores.
+pub fn Matrix.edit_rows(edit self, first_row: Size, change: pure fn(Int, edit [F64])) {
+  (width, stride) = (@width, @stride)
+  @cells[first_row * stride..].parallel_chunks(stride, (start, edit cells) => {
+    change(first_row + start / stride, edit cells[..width])
+  })
+}
+
 // Swaps the first `width` cells of two rows.
 pub fn Matrix.swap_rows(edit self, upper: Size, lower: Size, width: Size) {
   require upper <= lower, width <= @width
