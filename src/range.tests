@@ -1,0 +1,53 @@
+import ./model { Shape }
+
+type Count = Int where 0 <= it <= 14
+type BlockSize = Int where 1 <= it <= 6
+
+fn chosen(products: [Product], capacity: Size, block_size: Size = 4) -> Range {
+  var chain = Chain(products, :bytes32, block_size)
+  choose(products, capacity, edit chain)
+}
+
+test "each drop is the model's cheapest" (
+  count: Count,
+  spare: Count,
+  shape: Shape,
+  seed: Int,
+  block_size: BlockSize,
+) {
+  products = model.random_products(count, shape, seed)
+  capacity = products.count(product => product.is_protected) + spare / 2
+  var is_stocked = List.filled(count, true)
+  for drop in chosen(products, capacity, block_size).drops {
+    costs = model.drop_costs(products, is_stocked)
+    cost = costs.get(drop.product) else panic("that drop isn't permitted")
+    expect (drop.cost - cost).abs() < 1e-10
+    expect costs.all((_, other) => cost < other + 1e-10)
+    is_stocked[drop.product] = false
+  }
+}
+
+test "a best seller goes first if it has a good substitute, which then has to stay" {
+  products = [
+    model.product(100.0, 1.0, [(1, 0.96875)]),
+    model.product(5.0, 1.0, []),
+    model.product(10.0, 1.0, []),
+  ]
+
+  expect chosen(products, 1) == Range {
+    kept: [1],
+    drops: [Drop { product: 0, cost: 3.125 }, Drop { product: 2, cost: 10.0 }],
+  }
+}
+
+test "of equal costs, the first listed goes" {
+  expect chosen(List.filled(5, model.product(1.0, 1.0, [])), 2).kept == [3, 4]
+}
+
+test "a product that loses money stays if there's room, or if it's protected" {
+  var products = [model.product(1.0, -1.0, []), model.product(1.0, 1.0, [])]
+  expect chosen(products, each(2, 3)).kept == [0, 1]
+  products[0].is_protected = true
+  expect chosen(products, 1).kept == [0]
+  expect chosen(products, 0) fails TooManyProtected { protected: 1, capacity: 0 }
+}
