@@ -1,0 +1,65 @@
+import random
+import ./model { Shape }
+
+type Count = Int where 0 <= it <= 20
+
+test "sales match the model's, and the drops' costs add up to the lost margin" (
+  count: Count,
+  spare: Count,
+  shape: Shape,
+  seed: Int,
+  vector_width: VectorWidth,
+) {
+  products = model.random_products(count, shape, seed)
+  made = make(products, products.count(product => product.is_protected) + spare / 2, vector_width)
+
+  is_stocked = List.filled_by(count, product => made.range.kept.has(product))
+  expected = model.outcomes(products, is_stocked)
+  for at, kept in made.range.kept {
+    expect (made.sales.purchases[at] - expected[kept]).abs() < 1e-10
+  }
+
+  expect (made.sales.departures - expected[count]).abs() < 1e-10
+  expect (made.margin(products) - model.expected_margin(products, is_stocked)).abs() < 1e-10
+
+  lost = full_range_margin(products) - made.margin(products)
+  expect (math.sum_of(made.range.drops, drop => drop.cost) - lost).abs() < 1e-10
+}
+
+test "the most extreme numbers that are allowed still give a plan that adds up" (
+  shape: Shape,
+  seed: Int,
+) {
+  var rng = random.new(seed), products = model.random_products(12, shape, seed)
+  amounts = [0.0, 5e-324, 1e-200, 1.0, 1e100]
+  scales = [1.0, 1.0, 1.0, 1e-17, 1e-100, 1e-310]
+  for edit product in products {
+    product.demand = amounts[rng.below(amounts.size)]
+    product.margin = product.margin.sign() * amounts[rng.below(amounts.size)]
+    for edit substitute in product.substitutes {
+      substitute.chance *= scales[rng.below(scales.size)]
+    }
+  }
+
+  made = make(products, products.count(product => product.is_protected) + 1, :bytes32)
+  expect made.sales.is_balanced(products)
+  expect made.margin(products).is_finite() and made.range.drops.all(drop => drop.cost.is_finite())
+}
+
+test "the vector width makes no difference, even to the last bit" {
+  products = model.random_products(150, :dense, 3)
+  (narrow, wide) = (make(products, 40, :bytes32), make(products, 40, :bytes64))
+  expect narrow.range == wide.range and narrow.sales == wide.sales
+}
+
+fn balances(departures: F64) -> Bool {
+  Sales { purchases: [600.0, 300.0], departures }.is_balanced([model.product(1000.0, 1.0, [])])
+}
+
+test balances {
+  100.0       => true
+  100.0000009 => true
+  100.0000011 => false
+  99.9999989  => false
+  F64.nan()   => false
+}
