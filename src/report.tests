@@ -1,0 +1,73 @@
+import ./model
+
+fn text_of(products: [Product], capacity: Size, top: Size) -> Text {
+  var text = ""
+  write(
+    products,
+    plan.make(products, capacity, :bytes32),
+    top,
+    piece => text.add(piece.utf8_lossy()),
+  )
+  text
+}
+
+test "a report that's worked by hand" {
+  products = [
+    Product { ..model.product(60.0, 1.0, [(1, 0.5), (2, 0.25)]), name: "Tea" },
+    Product { ..model.product(30.0, 1.0, [(0, 0.5)]), name: "Maté" },
+    Product { ..model.product(5.0, 2.0, []), name: "Café", is_protected: true },
+  ]
+
+  expect text_of(products, 1, 5) == """
+    Keep 1 of 3 products.
+
+    Demand                      95.00
+    Purchases                   30.00
+    Departures                  65.00
+    Margin of the full range   100.00
+    Margin of the final range   60.00
+
+    Final range  Demand  Purchases  Earns
+    Café           5.00      30.00  60.00  protected
+
+    Drop 1: Tea costs 0.00. Of its 60.00 shoppers:
+      20.00  33.33%  buy Café
+      40.00  66.67%  leave
+
+    Drop 2: Maté costs 40.00. Of its 30.00 shoppers:
+       5.00  16.67%  buy Café
+      25.00  83.33%  leave
+
+    """
+}
+
+test "destinations past the top are added together" {
+  var products = List.filled(4, model.product(100.0, 1.0, []))
+  products.push(model.product(10.0, 1.0, [(0, 0.1), (1, 0.4), (2, 0.2)]))
+  expect text_of(products, 4, 1).ends_with(
+    "  4.00  40.00%  buy unnamed\n  3.00  30.00%  go to 2 other products\n  3.00  30.00%  leave\n"
+  )
+}
+
+test "a name can't send control characters to the terminal" {
+  products = List.filled(2, Product { name: "a\u{1b}[2J", demand: 1.0, margin: 1.0 })
+  expect not text_of(products, 1, 5).contains("\u{1b}")
+}
+
+type Small = Int where 0 <= it <= 6
+
+test "the largest shares are those that a stable sort puts first" (
+  sizes: List<Small>,
+  count: Small,
+) {
+  var shares = List.filled_by(sizes.size, i => Share { product: i, share: F64(sizes[i]) })
+  sorted = shares.sorted_by(each => -each.share)
+  largest = remove_largest(edit shares, count)
+  expect largest.size == min(count, sizes.size)
+  expect largest + shares.sorted_by(each => (-each.share, each.product)) == sorted
+}
+
+test amount {
+  -1e-17 => "0.00"
+  -0.5   => "-0.50"
+}
