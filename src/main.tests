@@ -1,0 +1,64 @@
+// These tests run the real main on a simulated machine.
+import server/scenarios { CommandResult, run_command, write_file }
+
+const example_products: [u8] = embed "../example/products.csv"
+const example_substitutes: [u8] = embed "../example/substitutes.csv"
+
+fn with_example(scene: fn()) {
+  scenarios.run(main, autostart: false, () => {
+    write_file("p.csv", example_products)
+    write_file("s.csv", example_substitutes)
+    scene()
+  })
+}
+
+fn refusal(exit_code: u8, message: Str) -> CommandResult {
+  CommandResult { exit_code, stderr: "shelf-range: {message}\n" }
+}
+
+test "the example is planned for each capacity" with scenarios {
+  with_example(() => {
+    for capacity in 1..=8 {
+      ran = run_command("p.csv s.csv --capacity {capacity}")
+      expect ran.exit_code == 0 and ran.stderr == ""
+      expect ran.stdout.starts_with("Keep {min(capacity, 7)} of 7 products.\n")
+      expect ran.stdout.count("\nDrop ") == max(7 - capacity, 0)
+      expect ran.stdout.contains("\nStill water ")
+    }
+
+    expect run_command("p.csv s.csv -c 4 --top 1").stdout.count(" buy ") == 3
+  })
+}
+
+test "an empty catalog, or an empty shelf, still has a plan" with scenarios {
+  with_example(() => {
+    write_file("s.csv", "from,to,chance\n")
+    write_file("p.csv", "name,demand,margin,protected\n")
+    expect run_command("p.csv s.csv -c 3").stdout.starts_with("Keep 0 of 0 products.\n")
+    write_file("p.csv", "name,demand,margin,protected\nTea,2,1,\n")
+    expect run_command("p.csv s.csv -c 0").stdout.ends_with(":\n  2.00  100.00%  leave\n")
+  })
+}
+
+test "a refusal says what's wrong and where, and prints no plan" with scenarios {
+  with_example(() => {
+    expect run_command("p.csv s.csv -c 0")
+      == refusal(1, "the capacity is 0, but the protected products need 1")
+    expect run_command("p.csv x.csv -c 4") == refusal(2, "x.csv: no such file or folder")
+    expect run_command("s.csv p.csv -c 4")
+      == refusal(2, "s.csv: the header has no column called name")
+
+    write_file("s.csv", "from,to,chance\nCola,Iced tea,0.5\n")
+    expect run_command("p.csv s.csv -c 4")
+      == refusal(2, `s.csv: line 2: there's no product called "Iced tea"`)
+  })
+}
+
+test "the capacity has to be given, as a whole number" with scenarios {
+  with_example(() => {
+    for option in ["", "-c 2.5", "-c -1", "-c many"] {
+      ran = run_command("p.csv s.csv {option}")
+      expect ran.exit_code == 2 and ran.stdout == ""
+    }
+  })
+}
