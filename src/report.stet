@@ -77,8 +77,13 @@ fn drop_section(products: [Product], made: Plan, step: Int, top: Size) -> Text {
 
   name = printf.replace_control_chars(dropped.name)
   heading =
-    "Drop {step + 1}: {name} costs {amount(drop.cost)}. Of its {amount(dropped.demand)} shoppers:"
+    "Drop {step + 1}: {name}, {effect(drop.cost)}. Of its {amount(dropped.demand)} shoppers:"
   "\n{heading}\n{unicode.format_table(rows, [:left, :right, :right])}"
+}
+
+fn effect(cost: F64) -> Text {
+  if amount(cost).strip_prefix("-") is some(gain) { return "gaining {gain} of margin" }
+  "losing {amount(cost)} of margin"
 }
 
 // The empty first cell indents the row.

@@ -30,11 +30,11 @@ test "a report that's worked by hand" {
     Final range  Demand  Purchases  Earns
     Café           5.00      30.00  60.00  protected
 
-    Drop 1: Tea costs 0.00. Of its 60.00 shoppers:
+    Drop 1: Tea, losing 0.00 of margin. Of its 60.00 shoppers:
       20.00  33.33%  buy Café
       40.00  66.67%  leave
 
-    Drop 2: Maté costs 40.00. Of its 30.00 shoppers:
+    Drop 2: Maté, losing 40.00 of margin. Of its 30.00 shoppers:
        5.00  16.67%  buy Café
       25.00  83.33%  leave
 
@@ -65,6 +65,12 @@ test "the largest shares are those that a stable sort puts first" (
   largest = remove_largest(edit shares, count)
   expect largest.size == min(count, sizes.size)
   expect largest + shares.sorted_by(each => (-each.share, each.product)) == sorted
+}
+
+test effect {
+  1.5    => "losing 1.50 of margin"
+  -1e-17 => "losing 0.00 of margin"
+  -1.5   => "gaining 1.50 of margin"
 }
 
 test amount {
