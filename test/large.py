@@ -1,0 +1,96 @@
+#!/usr/bin/env python3
+"""Plans 10,000 products with the built program, and checks its report with no linear algebra,
+by passing shoppers from one product to the next until hardly any are left."""
+import os
+import random
+import re
+import subprocess
+from collections import defaultdict
+
+COUNT, CAPACITY, LINKS = 10_000, 1_500, 4
+PRINTED_ERROR = 0.0051  # The report has two decimal places.
+LEAVE = "leave"
+
+rng = random.Random(1)
+names = [f"p{i}" for i in range(COUNT)]
+demand = {name: rng.uniform(0, 10_000) for name in names}
+margin = {name: rng.uniform(-0.2, 3) for name in names}
+protected = set(rng.sample(names, 200))
+substitutes = {
+    name: [(names[(i + step) % COUNT], rng.uniform(0, 1 / LINKS))
+           for step in rng.sample([-3, -2, -1, 1, 2, 3, rng.randrange(4, COUNT - 3)], LINKS)]
+    for i, name in enumerate(names)
+}
+
+
+def run_planner():
+    with open("products.csv", "w") as file:
+        print("name,demand,margin,protected", file=file)
+        for name in names:
+            flag = "yes" if name in protected else "no"
+            print(name, demand[name], margin[name], flag, sep=",", file=file)
+    with open("substitutes.csv", "w") as file:
+        print("from,to,chance", file=file)
+        for name in names:
+            for other, chance in substitutes[name]:
+                print(name, other, chance, sep=",", file=file)
+    command = [os.environ["PROGRAM"], "products.csv", "substitutes.csv", "-c", str(CAPACITY)]
+    return subprocess.check_output(command, text=True)
+
+
+def follow(shoppers, stocked):
+    """Returns how many of the shoppers buy each stocked product, and how many leave."""
+    ended = defaultdict(float)
+    while shoppers:
+        still_looking = defaultdict(float)
+        for name, number in shoppers.items():
+            if name in stocked:
+                ended[name] += number
+            elif number > 1e-10:
+                ended[LEAVE] += number * (1 - sum(chance for _, chance in substitutes[name]))
+                for other, chance in substitutes[name]:
+                    still_looking[other] += number * chance
+        shoppers = still_looking
+    return ended
+
+
+def cost_of_dropping(name, buyers, stocked):
+    stocked.remove(name)
+    ended = follow({name: buyers}, stocked)
+    stocked.add(name)
+    return buyers * margin[name] - sum(n * margin[to] for to, n in ended.items() if to != LEAVE)
+
+
+def check_near(printed, expected, what):
+    assert abs(float(printed) - expected) <= PRINTED_ERROR, f"{what}: {printed}, not {expected}"
+
+
+_, summary, final_range, *sections = run_planner().split("\n\n")
+totals = dict(line.rsplit(None, 1) for line in summary.splitlines())
+purchases = {row[0]: row[2] for row in map(str.split, final_range.splitlines()[1:])}
+drops = [re.match(r"Drop \d+: (\w+), (\w+) ([\d.]+)", section).groups() for section in sections]
+dropped = [name for name, _, _ in drops]
+kept = set(purchases)
+
+assert len(kept) == CAPACITY and protected <= kept
+assert sorted([*kept, *dropped]) == sorted(names)
+
+sales = follow(demand, kept)
+for name in kept:
+    check_near(purchases[name], sales[name], f"purchases of {name}")
+check_near(totals["Demand"], sum(demand.values()), "demand")
+check_near(totals["Purchases"], sum(sales[name] for name in kept), "purchases")
+check_near(totals["Departures"], sales[LEAVE], "departures")
+
+for step in range(0, len(drops), 97):
+    ended = follow({dropped[step]: demand[dropped[step]]}, kept)
+    for number, to in re.findall(r"([\d.]+) +[\d.]+%  (?:buy )?(\w+)$", sections[step], re.M):
+        check_near(number, ended[to], f"{dropped[step]} to {to}")
+
+for step in [0, 1_000, 4_321]:
+    stocked = set(names) - set(dropped[:step])
+    buyers = follow(demand, stocked)
+    costs = {name: cost_of_dropping(name, buyers[name], stocked) for name in stocked - protected}
+    name, verb, change = drops[step]
+    check_near(change, costs[name] if verb == "losing" else -costs[name], f"cost of {name}")
+    assert costs[name] <= min(costs.values()) + 1e-6, f"drop {step + 1} isn't the cheapest"
