@@ -1,13 +1,17 @@
 #!/usr/bin/env python3
-"""Plans 10,000 products with the built program, and checks its report with no linear algebra,
-by passing shoppers from one product to the next until hardly any are left."""
+"""Plans a large range with the built program, and checks its report with no linear algebra,
+by passing shoppers from one product to the next until hardly any are left.
+An argument sets the number of products."""
 import os
 import random
 import re
 import subprocess
+import sys
 from collections import defaultdict
 
-COUNT, CAPACITY, LINKS = 10_000, 1_500, 4
+COUNT = int(sys.argv[1]) if len(sys.argv) > 1 else 2_000
+CAPACITY = COUNT * 15 // 100
+LINKS = 4
 PRINTED_ERROR = 0.0051  # The report has two decimal places.
 LEAVE = "leave"
 
@@ -15,7 +19,7 @@ rng = random.Random(1)
 names = [f"p{i}" for i in range(COUNT)]
 demand = {name: rng.uniform(0, 10_000) for name in names}
 margin = {name: rng.uniform(-0.2, 3) for name in names}
-protected = set(rng.sample(names, 200))
+protected = set(rng.sample(names, COUNT // 50))
 substitutes = {
     name: [(names[(i + step) % COUNT], rng.uniform(0, 1 / LINKS))
            for step in rng.sample([-3, -2, -1, 1, 2, 3, rng.randrange(4, COUNT - 3)], LINKS)]
@@ -87,7 +91,7 @@ for step in range(0, len(drops), 97):
     for number, to in re.findall(r"([\d.]+) +[\d.]+%  (?:buy )?(\w+)$", sections[step], re.M):
         check_near(number, ended[to], f"{dropped[step]} to {to}")
 
-for step in [0, 1_000, 4_321]:
+for step in [0, COUNT // 10, COUNT * 43 // 100]:
     stocked = set(names) - set(dropped[:step])
     buyers = follow(demand, stocked)
     costs = {name: cost_of_dropping(name, buyers[name], stocked) for name in stocked - protected}

@@ -1,0 +1,10 @@
+#!/bin/sh
+# Runs test/large.py on 10,000 products. Its argument is the built program.
+set -e
+PROGRAM=$(realpath "$1")
+export PROGRAM
+script=$(realpath "$(dirname "$0")/../test/large.py")
+folder=$(mktemp -d)
+trap 'rm -r "$folder"' EXIT
+cd "$folder"
+"$script" 10000
