@@ -46,6 +46,16 @@ test "the most extreme numbers that are allowed still give a plan that adds up" 
   expect made.margin(products).is_finite() and made.range.drops.all(drop => drop.cost.is_finite())
 }
 
+test "chances that were rounded to just over 1 invent no shoppers, even in a loop" {
+  products = [
+    model.product(10.0, 1.0, [(1, 1.0), (2, 9e-7)]),
+    model.product(5.0, 1.0, [(0, 1.0)]),
+    Product { name: "only way out", demand: 0.0, margin: 1.0, is_protected: true },
+  ]
+
+  expect (make(products, 1, :bytes32).sales.purchases[0] - 15.0).abs() < 1e-12
+}
+
 test "the vector width makes no difference, even to the last bit" {
   products = model.random_products(150, :dense, 3)
   (narrow, wide) = (make(products, 40, :bytes32), make(products, 40, :bytes64))
