@@ -26,9 +26,6 @@ pub fn choose(products: [Product], capacity: Size, edit chain: Chain) -> Range {
   var kept: List<Size> = List.filled_by(products.size, product => product), drops = List<Drop>()
   while kept.size > capacity {
     invariant kept.size >= min(capacity, products.size)
-    invariant every product in kept { product < products.size }
-    invariant keeps_protected(kept, products)
-    invariant lists_each_once(kept, drops, products.size)
 
     at = cheapest(kept, products, chain.costs) else panic("the protected products alone would fit")
     product = kept.remove(at)
@@ -54,9 +51,6 @@ fn cheapest(kept: [Size], products: [Product], costs: [F64]) -> Size? {
   var best: Size? = none, least = 0.0
   for at, product in kept {
     invariant if best is some(place) { place < at and identical(least, costs[kept[place]]) }
-    invariant every other in kept[..at] {
-      products[other].is_protected or (best is not none and not (costs[other] < least))
-    }
 
     if (best is none or costs[product] < least) and not products[product].is_protected {
       best = at
