@@ -19,3 +19,14 @@
 5. Every product is either kept or dropped, once, and a dropped product's shoppers are shown where
    their chain of second choices really ends.
 6. A mistake in my files is refused with its place, and never planned around.
+
+## Other rules
+- Shoppers have no memory. One who is sent back to a product that they missed chooses again.
+- Every missing product loses at least 1 shopper in 10^100, so those who would need about that many
+  tries or more count as departures.
+- Of drops with exactly equal computed costs, the product that's listed first goes.
+- A product's chances may add up to 0.000001 over 1, as rounded figures can. They're scaled to 1.
+- A demand or a margin can't be larger than 1e100, so that no total overflows.
+- Names are matched exactly, apart from spaces around them. Headers, `yes` and `no` ignore case.
+- The `protected` column has to be there, even if it's all blank.
+- The final range is listed in the order of the products file.
