@@ -65,6 +65,8 @@ files, and with 102 if memory runs out.
 - Planning is refused if the protected products outnumber the capacity, and for no other reason.
 - The search for the next drop finds an unprotected product, and no other has a lower computed cost.
 
+The matrix product's inner loop is also proved to give the same bits with and without AVX-512.
+
 **Checked on every run,** before anything is printed: purchases plus departures equal the demand
 within **one billionth** of it (or of one shopper, if the demand is below 1). The report then rounds
 each figure to two places.

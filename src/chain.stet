@@ -8,7 +8,6 @@
 // A pivot is the sum of the rest of its row, and never 1 minus the diagonal (the method of
 // Grassmann, Taksar and Heyman). So the factors involve no subtraction, and stay accurate in any
 // pivot order, even when shoppers go round a loop a billion times.
-import chip { VectorWidth }
 import math
 import ./catalog { Product }
 import ./destinations { Destinations }
@@ -57,15 +56,10 @@ pub type Chain {
   pending: Size = 0,
 
   block_size: Size,
-  vector_width: VectorWidth,
 }
 
 // Starts with every product in stock.
-pub fn Chain.new(
-  products: [Product],
-  vector_width: VectorWidth,
-  block_size: Size = default_block_size,
-) -> Chain {
+pub fn Chain.new(products: [Product], block_size: Size = default_block_size) -> Chain {
   require block_size > 0
 
   states = products.size + 1
@@ -83,7 +77,6 @@ pub fn Chain.new(
     arrivals: Matrix.zeros(block_size, states),
     exits: Matrix.zeros(block_size, states),
     block_size,
-    vector_width,
   }
 
   order = List.filled_by(products.size, i => i).sorted_by(i => not products[i].is_protected)
@@ -123,8 +116,7 @@ pub fn Chain.drop_product(edit self, product: Size) {
 
 // Ends the dropping, and follows every dropped product's shoppers through the final range.
 pub fn Chain.into_destinations(take self) -> Destinations {
-  Chain { chances, position_of, swapped_from, first_dropped, block_size, vector_width, .. } =
-    take self
+  Chain { chances, position_of, swapped_from, first_dropped, block_size, .. } = take self
 
   // A dropped product's row missed the later swaps of columns, which are quicker a row at a time.
   var factor = chances
@@ -132,7 +124,7 @@ pub fn Chain.into_destinations(take self) -> Destinations {
     for later in reverse first_dropped..position { row.swap(swapped_from[later], later) }
   })
 
-  Destinations.solve(factor, position_of, first_dropped, block_size, vector_width)
+  Destinations.solve(factor, position_of, first_dropped, block_size)
 }
 
 fn Chain.product(self, position: Int) -> Size {
@@ -205,7 +197,7 @@ fn Chain.apply_pending(edit self) {
   left =
     matrix.left_factor(height, @pending, (row, step) => @arrivals.row(step)[@first_droppable + row])
   right = matrix.right_factor(@pending, @first_dropped, (step, column) => @exits.row(step)[column])
-  @chances.add_product(@first_droppable, left, right, @vector_width)
+  @chances.add_product(@first_droppable, left, right)
   @pending = 0
 }
 

@@ -16,10 +16,9 @@ test "every cost matches the model's, in any order of drops" (
   shape: Shape,
   seed: Int,
   block_size: BlockSize,
-  vector_width: VectorWidth,
 ) {
   products = model.random_products(count, shape, seed)
-  var chain = Chain(products, vector_width, block_size), is_stocked = List.filled(count, true)
+  var chain = Chain(products, block_size), is_stocked = List.filled(count, true)
   for next in shuffled_unprotected(products, seed) {
     for product, cost in model.drop_costs(products, is_stocked) {
       expect (chain.costs[product] - cost).abs() < 1e-10
@@ -31,8 +30,7 @@ test "every cost matches the model's, in any order of drops" (
 }
 
 test "closing a loop loses all of its shoppers' margin" {
-  var chain =
-    Chain([model.product(10.0, 1.0, [(1, 1.0)]), model.product(5.0, 2.0, [(0, 1.0)])], :bytes32)
+  var chain = Chain([model.product(10.0, 1.0, [(1, 1.0)]), model.product(5.0, 2.0, [(0, 1.0)])])
   chain.drop_product(0)
   expect chain.costs[1] == 30.0
 }
@@ -45,7 +43,7 @@ test "a loop's only way out is found, however unlikely each try is" {
     model.product(0.0, 0.7, []),
   ]
 
-  var chain = Chain(products, :bytes32)
+  var chain = Chain(products)
   chain.drop_product(0)
   expect (chain.costs[1] - (15.0 - 10.0 * leak) * 1.3).abs() < 1e-12
 }
@@ -57,7 +55,7 @@ test "a huge margin leaves no rounding behind once it's dropped" {
     model.product(1.0, 3.0, []),
   ]
 
-  var chain = Chain(products, :bytes32)
+  var chain = Chain(products)
   chain.drop_product(0)
   expect (chain.costs[1] - 5.0).abs() < 1e-12
 }

@@ -1,5 +1,4 @@
 // Where each dropped product's shoppers end up: the chain's chances of absorption.
-import chip { VectorWidth }
 import ./chain { leave_position, unless_negligible }
 import ./matrix { Matrix }
 
@@ -13,7 +12,6 @@ pub fn Destinations.solve(
   take position_of: List<Size>,
   first_dropped: Size,
   block_size: Size,
-  vector_width: VectorWidth,
 ) -> Destinations {
   require block_size > 0
 
@@ -31,7 +29,7 @@ pub fn Destinations.solve(
     depth = end - start
     left = matrix.left_factor(states - end, depth, (i, j) => shares.row(end + i)[start + j])
     right = matrix.right_factor(depth, first_dropped, (i, j) => shares.row(start + i)[j])
-    shares.add_product(end, left, right, vector_width)
+    shares.add_product(end, left, right)
   }
 
   Destinations { shares, position_of, first_dropped }

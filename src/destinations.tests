@@ -33,15 +33,14 @@ test "shoppers end up where the model says" (
   shape: Shape,
   seed: Int,
   block_size: BlockSize,
-  vector_width: VectorWidth,
 ) {
   products = model.random_products(count, shape, seed)
-  check_against_model(products, seed, Chain(products, vector_width, block_size))
+  check_against_model(products, seed, Chain(products, block_size))
 }
 
 test "so they do across several full-size blocks, tiles and bands" {
   products = model.random_products(190, each(Shape.all), 1)
-  check_against_model(products, 2, Chain(products, :bytes64))
+  check_against_model(products, 2, Chain(products))
 }
 
 // Each product sends 9 shoppers in 10 back and 1 on, so only the last is ever bought.
@@ -53,7 +52,7 @@ fn uphill_walk(length: Size) -> Destinations {
 
   products.push(model.product(1.0, 1.0, []))
 
-  var dropping = Chain(products, :bytes32)
+  var dropping = Chain(products)
   for i in 0..length { dropping.drop_product(i * 7 % length) }
   dropping.into_destinations()
 }

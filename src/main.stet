@@ -1,5 +1,4 @@
 // shelf-range PRODUCTS SUBSTITUTES --capacity N [--top N]
-import chip { Chip }
 import cli
 import io
 import system
@@ -53,9 +52,7 @@ fn complain(exit_code: u8, message: Str) -> u8 {
 fn main() -> u8 {
   options = cli.read<Options>("shelf-range") catch e { return cli.report(e) }
   products = read_catalog(options) catch e { return complain(exit_bad_input, e.message) }
-  made = plan.make(products, options.capacity, Chip.vector_width()) catch e {
-    return complain(exit_no_plan, "{e}")
-  }
+  made = plan.make(products, options.capacity) catch e { return complain(exit_no_plan, "{e}") }
 
   io.with_stdout(add => report.write(products, made, options.top, add))
   0

@@ -2,11 +2,10 @@
 //
 // Every kernel adds its terms in the same order, by fused multiply-adds, so an answer doesn't
 // depend on the processor's vector width or on the number of cores.
-import chip { VectorWidth }
 
 // A tile is the part of a product that's summed in registers: 24 of AVX-512's 32.
 const tile_height = 6
-const tile_width = 32
+const tile_width = 4 * lanes
 const lanes = 8
 
 // One core takes a band of rows at a time. It crosses them a block of columns at a time, so that
@@ -124,7 +123,6 @@ pub fn Matrix.add_product(
   first_row: Size,
   left: Factor<tile_height>,
   right: Factor<tile_width>,
-  vector_width: VectorWidth,
 ) {
   require left.depth == right.depth, right.lines <= @width
 
@@ -132,16 +130,11 @@ pub fn Matrix.add_product(
   edit rows = @cells[first_row * stride..(first_row + left.lines) * stride]
   rows.parallel_chunks(band_height * stride, (start, edit band) => {
     first_strip = start / stride / tile_height
-    strips = left.strips[first_strip * left.depth..]
-    if vector_width is :bytes64 {
-      add_to_band<4>(edit band, stride, strips, right)
-    } else {
-      add_to_band<1>(edit band, stride, strips, right)
-    }
+    add_to_band(edit band, stride, left.strips[first_strip * left.depth..], right)
   })
 }
 
-simd fn add_to_band<vectors>(
+simd fn add_to_band(
   edit band: [F64],
   stride: Size,
   left: [[F64; tile_height]],
@@ -156,51 +149,121 @@ simd fn add_to_band<vectors>(
       for column in block..min(block + block_width, right.lines) by tile_width {
         right_strip = right.strips[column / tile_width * depth..][..depth]
         edit tile = band[row * stride + column..]
-        add_to_tile<vectors>(edit tile, stride, rows, left_strip, right_strip)
+        add_to_tile(edit tile, stride, rows, left_strip, right_strip)
       }
     }
   }
 }
 
-// Crosses the tile `vectors` times eight columns at a time, which is as many as the registers hold.
-inline fn add_to_tile<vectors>(
+inline fn add_to_tile(
   edit tile: [F64],
   stride: Size,
   height: Int,
   left: [[F64; tile_height]],
   right: [[F64; tile_width]],
 ) {
-  require left.size == right.size
+  for row in 0..tile_height {
+    for quarter in 0..4 { tile.prefetch(row * stride + quarter * lanes) }
+  }
 
-  for column in 0..tile_width by vectors * lanes {
-    var sums = [[[0.0; lanes]; vectors]; tile_height]
-    for row in 0..tile_height {
-      for v in 0..vectors { tile.prefetch(row * stride + column + v * lanes) }
-    }
-
-    for term in 0..left.size {
-      var across = [[0.0; lanes]; vectors]
-      for v in 0..vectors {
-        for k in 0..lanes { across[v][k] = right[term][column + v * lanes + k] }
-      }
-
-      for row in 0..tile_height {
-        weight = left[term][row]
-        for v in 0..vectors {
-          for k in 0..lanes {
-            sums[row][v][k] = weight.mul_add(across[v][k], sums[row][v][k])
-          }
-        }
-      }
-    }
-
-    for row in 0..tile_height {
-      if row < height {
-        edit cells = tile[row * stride + column..][..vectors * lanes]
-        for v in 0..vectors {
-          for k in 0..lanes { cells[v * lanes + k] += sums[row][v][k] }
-        }
+  sums = tile_product(left, right)
+  for row in 0..tile_height {
+    if row < height {
+      edit cells = tile[row * stride..][..tile_width]
+      for quarter in 0..4 {
+        for k in 0..lanes { cells[quarter * lanes + k] += sums[quarter][row][k] }
       }
     }
   }
+}
+
+// A tile is four quarters, side by side.
+type Quarter = [[F64; lanes]; tile_height]
+type QuarterIndex = Int where 0 <= it < 4
+const empty_quarter: Quarter = [[0.0; lanes]; tile_height]
+
+// AVX-512's registers hold all four quarters at once, and other processors take one at a time.
+inline fn tile_product(left: [[F64; tile_height]], right: [[F64; tile_width]]) -> [Quarter; 4] {
+  require left.size == right.size
+  claim identical(result, [
+    sum_of_terms(left, right, 0, left.size),
+    sum_of_terms(left, right, 1, left.size),
+    sum_of_terms(left, right, 2, left.size),
+    sum_of_terms(left, right, 3, left.size),
+  ])
+  claim never panics
+  claim terminates
+
+  if not has_avx512() {
+    return [
+      quarter_product(left, right, 0),
+      quarter_product(left, right, 1),
+      quarter_product(left, right, 2),
+      quarter_product(left, right, 3),
+    ]
+  }
+
+  var a = empty_quarter, b = empty_quarter, c = empty_quarter, d = empty_quarter
+  for term in 0..left.size {
+    invariant identical(a, sum_of_terms(left, right, 0, term))
+    invariant identical(b, sum_of_terms(left, right, 1, term))
+    invariant identical(c, sum_of_terms(left, right, 2, term))
+    invariant identical(d, sum_of_terms(left, right, 3, term))
+
+    a = plus_term(a, left[term], right[term], 0)
+    b = plus_term(b, left[term], right[term], 1)
+    c = plus_term(c, left[term], right[term], 2)
+    d = plus_term(d, left[term], right[term], 3)
+  }
+
+  [a, b, c, d]
+}
+
+inline fn quarter_product(
+  left: [[F64; tile_height]],
+  right: [[F64; tile_width]],
+  quarter: QuarterIndex,
+) -> Quarter {
+  require left.size == right.size
+  claim identical(result, sum_of_terms(left, right, quarter, left.size))
+
+  var sums = empty_quarter
+  for term in 0..left.size {
+    invariant identical(sums, sum_of_terms(left, right, quarter, term))
+
+    sums = plus_term(sums, left[term], right[term], quarter)
+  }
+
+  sums
+}
+
+inline fn plus_term(
+  sums: Quarter,
+  down: [F64; tile_height],
+  across: [F64; tile_width],
+  quarter: QuarterIndex,
+) -> Quarter {
+  var next = sums
+  for row in 0..tile_height {
+    for k in 0..lanes {
+      next[row][k] = down[row].mul_add(across[quarter * lanes + k], sums[row][k])
+    }
+  }
+
+  next
+}
+
+spec fn sum_of_terms(
+  left: [[F64; tile_height]],
+  right: [[F64; tile_width]],
+  quarter: QuarterIndex,
+  count: Int,
+) -> Quarter {
+  if count <= 0 or count > min(left.size, right.size) { return empty_quarter }
+  plus_term(
+    sum_of_terms(left, right, quarter, count - 1),
+    left[count - 1],
+    right[count - 1],
+    quarter,
+  )
 }

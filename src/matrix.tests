@@ -13,11 +13,11 @@ fn sample_matrix(height: Size, width: Size) -> Matrix {
 }
 
 // The matrix has a margin around the product, which must be left alone.
-fn check_product(height: Size, depth: Size, width: Size, vector_width: VectorWidth) {
+fn check_product(height: Size, depth: Size, width: Size) {
   var sums = sample_matrix(height + 3, width + 2)
   left = left_factor(height, depth, (row, column) => sample(1, row, column))
   right = right_factor(depth, width, (row, column) => sample(2, row, column))
-  sums.add_product(2, left, right, vector_width)
+  sums.add_product(2, left, right)
 
   for row in 0..height + 3 {
     for column in 0..width + 2 {
@@ -34,11 +34,11 @@ fn check_product(height: Size, depth: Size, width: Size, vector_width: VectorWid
 }
 
 test "a product matches three plain loops, around a tile's edges" {
-  check_product(each(0, 1, 6, 7), each(1, 5), each(0, 1, 31, 32, 33), each(VectorWidth.all))
+  check_product(each(0, 1, 6, 7), each(1, 5), each(0, 1, 31, 32, 33))
 }
 
 test "a product may span several bands and blocks" {
-  check_product(band_height + 7, 2, block_width + 33, each(VectorWidth.all))
+  check_product(band_height + 7, 2, block_width + 33)
 }
 
 test "a weighted sum of rows matches two plain loops" {

@@ -1,5 +1,4 @@
 // A whole plan: the range, and what the store can expect from it.
-import chip { VectorWidth }
 import math
 import parallel
 import ./catalog { Product }
@@ -19,12 +18,12 @@ pub data Plan { range: Range, destinations: Destinations, sales: Sales }
 // The purchases are in the same order as the kept products.
 pub data Sales { purchases: List<F64>, departures: F64 }
 
-pub fn make(products: [Product], capacity: Size, vector_width: VectorWidth) -> Plan {
+pub fn make(products: [Product], capacity: Size) -> Plan {
   claim fails == (products.count(product => product.is_protected) > capacity)
   claim if succeeds { range.is_valid(result.range, products, capacity) }
   claim if succeeds { result.sales.is_balanced(products) }
 
-  var chain = Chain(products, vector_width)
+  var chain = Chain(products)
   chosen = range.choose(products, capacity, edit chain)
   destinations = chain.into_destinations()
   sales = expected_sales(products, chosen, destinations)

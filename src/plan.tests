@@ -8,10 +8,9 @@ test "sales match the model's, and the drops' costs add up to the lost margin" (
   spare: Count,
   shape: Shape,
   seed: Int,
-  vector_width: VectorWidth,
 ) {
   products = model.random_products(count, shape, seed)
-  made = make(products, products.count(product => product.is_protected) + spare / 2, vector_width)
+  made = make(products, products.count(product => product.is_protected) + spare / 2)
 
   is_stocked = List.filled_by(count, product => made.range.kept.has(product))
   expected = model.outcomes(products, is_stocked)
@@ -41,7 +40,7 @@ test "the most extreme numbers that are allowed still give a plan that adds up" 
     }
   }
 
-  made = make(products, products.count(product => product.is_protected) + 1, :bytes32)
+  made = make(products, products.count(product => product.is_protected) + 1)
   expect made.sales.is_balanced(products)
   expect made.margin(products).is_finite() and made.range.drops.all(drop => drop.cost.is_finite())
 }
@@ -53,13 +52,7 @@ test "chances that were rounded to just over 1 invent no shoppers, even in a loo
     Product { name: "only way out", demand: 0.0, margin: 1.0, is_protected: true },
   ]
 
-  expect (make(products, 1, :bytes32).sales.purchases[0] - 15.0).abs() < 1e-12
-}
-
-test "the vector width makes no difference, even to the last bit" {
-  products = model.random_products(150, :dense, 3)
-  (narrow, wide) = (make(products, 40, :bytes32), make(products, 40, :bytes64))
-  expect narrow.range == wide.range and narrow.sales == wide.sales
+  expect (make(products, 1).sales.purchases[0] - 15.0).abs() < 1e-12
 }
 
 fn balances(departures: F64) -> Bool {

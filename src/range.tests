@@ -4,7 +4,7 @@ type Count = Int where 0 <= it <= 14
 type BlockSize = Int where 1 <= it <= 6
 
 fn chosen(products: [Product], capacity: Size, block_size: Size = 4) -> Range {
-  var chain = Chain(products, :bytes32, block_size)
+  var chain = Chain(products, block_size)
   choose(products, capacity, edit chain)
 }
 

@@ -2,12 +2,7 @@ import ./model
 
 fn text_of(products: [Product], capacity: Size, top: Size) -> Text {
   var text = ""
-  write(
-    products,
-    plan.make(products, capacity, :bytes32),
-    top,
-    piece => text.add(piece.utf8_lossy()),
-  )
+  write(products, plan.make(products, capacity), top, piece => text.add(piece.utf8_lossy()))
   text
 }
 
