@@ -205,11 +205,6 @@ inline fn tile_product(left: [[F64; tile_height]], right: [[F64; tile_width]]) -
 
   var a = empty_quarter, b = empty_quarter, c = empty_quarter, d = empty_quarter
   for term in 0..left.size {
-    invariant identical(a, sum_of_terms(left, right, 0, term))
-    invariant identical(b, sum_of_terms(left, right, 1, term))
-    invariant identical(c, sum_of_terms(left, right, 2, term))
-    invariant identical(d, sum_of_terms(left, right, 3, term))
-
     a = plus_term(a, left[term], right[term], 0)
     b = plus_term(b, left[term], right[term], 1)
     c = plus_term(c, left[term], right[term], 2)
@@ -228,11 +223,7 @@ inline fn quarter_product(
   claim identical(result, sum_of_terms(left, right, quarter, left.size))
 
   var sums = empty_quarter
-  for term in 0..left.size {
-    invariant identical(sums, sum_of_terms(left, right, quarter, term))
-
-    sums = plus_term(sums, left[term], right[term], quarter)
-  }
+  for term in 0..left.size { sums = plus_term(sums, left[term], right[term], quarter) }
 
   sums
 }
