@@ -10,20 +10,13 @@
 // pivot order, even when shoppers go round a loop a billion times.
 import math
 import ./catalog { Product }
+import ./chances { Chances, unless_negligible }
 import ./destinations { Destinations }
 import ./matrix { Matrix }
 import ./onward { Onward }
 
 // Larger blocks speed up the product, but each drop has to read the whole block so far.
 const default_block_size = 48
-
-// Every missing product sends away at least this share of its shoppers. It keeps pivots above zero,
-// and turns shoppers who would circle for ever into departures.
-const min_leave_chance = 1e-100
-
-// This is nothing beside the least pivot, and two larger chances never multiply to a subnormal
-// number, which would slow the kernels many times over.
-const negligible_chance = 1e-150
 
 // Leaving is a state like a protected product, with no demand and no margin.
 pub const leave_position = 0
@@ -59,7 +52,11 @@ pub type Chain {
 }
 
 // Starts with every product in stock.
-pub fn Chain.new(products: [Product], block_size: Size = default_block_size) -> Chain {
+pub fn Chain.new(
+  products: [Product],
+  table: Chances,
+  block_size: Size = default_block_size,
+) -> Chain {
   require block_size > 0
 
   states = products.size + 1
@@ -89,11 +86,8 @@ pub fn Chain.new(products: [Product], block_size: Size = default_block_size) -> 
   }
 
   for position in chain.first_droppable..states {
-    product = products[chain.product(position)]
-    edit row = chain.chances.row(position)
-    row[leave_position] = max(product.leave_chance(), min_leave_chance)
-    for substitute in product.substitutes {
-      row[chain.position_of[substitute.product]] = unless_negligible(substitute.chance)
+    for state, chance in table.row(chain.product(position)) {
+      chain.chances.row(position)[chain.position_of.get(state) else leave_position] = chance
     }
 
     chain.sum_onward(position)
@@ -217,8 +211,4 @@ fn Chain.sum_onward(edit self, position: Int) {
 fn Chain.update_cost(edit self, position: Int) {
   loss_per_shopper = @margins[position] - @onward[position].mean_margin()
   @costs[@product(position)] = @shoppers[position] * loss_per_shopper
-}
-
-pub fn unless_negligible(chance: F64) -> F64 {
-  if chance < negligible_chance { 0.0 } else { chance }
 }

@@ -1,5 +1,6 @@
 // Where each dropped product's shoppers end up: the chain's chances of absorption.
-import ./chain { leave_position, unless_negligible }
+import ./chain { leave_position }
+import ./chances { unless_negligible }
 import ./matrix { Matrix }
 
 pub type Destinations { shares: Matrix, position_of: List<Size>, first_dropped: Size }

@@ -1,12 +1,11 @@
 import random
-import ./catalog { Product }
 import ./chain { Chain }
-import ./model { Shape }
+import ./model { Item, Shape }
 
 type Count = Int where 0 <= it <= 24
 type BlockSize = Int where 1 <= it <= 6
 
-fn check_against_model(products: [Product], seed: Int, take dropping: Chain) {
+fn check_against_model(products: [Item], seed: Int, take dropping: Chain) {
   var rng = random.new(seed), is_stocked = List.filled(products.size, true)
   var dropped = List.filled_by(products.size, i => i).filter(i => not products[i].is_protected)
   rng.shuffle(edit dropped)
@@ -35,24 +34,24 @@ test "shoppers end up where the model says" (
   block_size: BlockSize,
 ) {
   products = model.random_products(count, shape, seed)
-  check_against_model(products, seed, Chain(products, block_size))
+  check_against_model(products, seed, model.chain_of(products, block_size))
 }
 
 test "so they do across several full-size blocks, tiles and bands" {
   products = model.random_products(190, each(Shape.all), 1)
-  check_against_model(products, 2, Chain(products))
+  check_against_model(products, 2, model.chain_of(products))
 }
 
 // Each product sends 9 shoppers in 10 back and 1 on, so only the last is ever bought.
 fn uphill_walk(length: Size) -> Destinations {
-  var products: List<Product> = [model.product(1.0, 1.0, [(1, 1.0)])]
+  var products: List<Item> = [model.product(1.0, 1.0, [(1, 1.0)])]
   for i in 1..length {
     products.push(model.product(1.0, 1.0, [(i - 1, 0.9), (i + 1, 0.1)]))
   }
 
   products.push(model.product(1.0, 1.0, []))
 
-  var dropping = Chain(products)
+  var dropping = model.chain_of(products)
   for i in 0..length { dropping.drop_product(i * 7 % length) }
   dropping.into_destinations()
 }

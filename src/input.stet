@@ -1,12 +1,10 @@
 // Reads the planner's two CSV files. Every number's range is checked here.
 import csv
-import ./catalog { Product, Substitute }
+import ./catalog { Product }
+import ./chances { Chances, Link }
 
 // Far above any real figure, and low enough that no sum of demands times margins overflows.
 const max_amount = 1e100
-
-// Chances that were rounded for export may add up to this much over 1.
-const max_excess_chance = 1e-6
 
 pub type InputError =
   | missing_column(name: Text)
@@ -75,8 +73,8 @@ pub fn read_products(text: Str) -> List<Product> {
   products
 }
 
-// Gives the products their substitutes, from a table with the columns from, to and chance.
-pub fn read_substitutes(text: Str, edit products: [Product]) {
+// Reads a table with the columns from, to and chance.
+pub fn read_substitutes(text: Str, products: [Product]) -> Chances {
   var rows = open_table(text)
   from_column = find_column(rows, "from")
   to_column = find_column(rows, "to")
@@ -87,6 +85,7 @@ pub fn read_substitutes(text: Str, edit products: [Product]) {
 
   // A bit for each pair, which is far smaller than a Set once most pairs are listed.
   var listed = List.filled((products.size * products.size).ceil_div(64), u64(0))
+  var lists = List.filled(products.size, List<Link>())
   while rows.next() {
     from = named_product(rows, from_column, by_name)
     to = named_product(rows, to_column, by_name)
@@ -102,12 +101,11 @@ pub fn read_substitutes(text: Str, edit products: [Product]) {
 
     listed[pair / 64] |= bit
     chance = number(rows, chance_column, 0.0, 1.0)
-    products[from].substitutes.push(Substitute { product: to, chance })
+    lists[from].push(Link { state: to, chance })
   }
 
-  for product in products {
-    total = product.switch_chance()
-    if total > 1.0 + max_excess_chance { fail InputError.chances_over_one(product.name, total) }
+  Chances.of_lists(lists) catch e {
+    fail InputError.chances_over_one(products[e.product].name, e.total)
   }
 }
 

@@ -1,9 +1,10 @@
+import math
+
 const header = "name,demand,margin,protected\n"
 
-fn with_pairs(pairs: Str) -> List<Product> {
-  var products = read_products("{header}a,1,1,\nb,1,1,\nc,1,1,\nd,1,1,\n")
-  read_substitutes("from,to,chance\n{pairs}", edit products)
-  products
+fn with_pairs(pairs: Str) -> Chances {
+  products = read_products("{header}a,1,1,\nb,1,1,\nc,1,1,\nd,1,1,\n")
+  read_substitutes("from,to,chance\n{pairs}", products)
 }
 
 test "columns are found by name, in a file as a spreadsheet writes it" {
@@ -15,16 +16,15 @@ test "columns are found by name, in a file as a spreadsheet writes it" {
 }
 
 test "shoppers who try no other product leave" {
-  products = with_pairs("a,c,0.25\nb,a,1\na,b,0.5\n")
-  expect products[0].substitutes
-    == [Substitute { product: 2, chance: 0.25 }, Substitute { product: 1, chance: 0.5 }]
-  expect products.map(product => product.leave_chance()) == [0.25, 0.0, 1.0, 1.0]
+  table = with_pairs("a,c,0.25\nb,a,1\na,b,0.5\n")
+  expect table.row(0) == [0.0, 0.5, 0.25, 0.0, 0.25]
+  expect List.filled_by(4, product => table.row(product)[4]) == [0.25, 1e-100, 1.0, 1.0]
 }
 
-test "nobody leaves if the chances add up to 1, apart from rounding" {
-  short = with_pairs("a,b,0.01\na,c,0.29\na,d,0.7")[0]
-  expect short.switch_chance() < 1.0 and short.leave_chance() == 0.0
-  expect with_pairs("a,b,0.1666667\na,c,0.1666667\na,d,0.6666667")[0].leave_chance() == 0.0
+test "only the least share leaves if the chances add up to 1, apart from rounding" {
+  short = with_pairs("a,b,0.01\na,c,0.29\na,d,0.7").row(0)
+  expect math.exact_sum(short[..4]) < 1.0 and short[4] == 1e-100
+  expect with_pairs("a,b,0.1666667\na,c,0.1666667\na,d,0.6666667").row(0)[4] == 1e-100
 }
 
 fn product_refusal(rows: Str) -> Text {

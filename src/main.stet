@@ -3,6 +3,7 @@ import cli
 import io
 import system
 import ./catalog { Product }
+import ./chances { Chances }
 import ./input
 import ./plan
 import ./report
@@ -31,18 +32,14 @@ fn read_text(file: cli.File) -> Text {
   io.read_text(file.path()) catch e { fail BadFile { message: e.unquoted() } }
 }
 
-fn read_catalog(options: Options) -> List<Product> {
-  product_text = read_text(options.products)
-  var products = input.read_products(product_text) catch e {
-    fail BadFile { message: "{options.products.path()}: {e}" }
-  }
+fn read_products(file: cli.File) -> List<Product> {
+  text = read_text(file)
+  input.read_products(text) catch e { fail BadFile { message: "{file.path()}: {e}" } }
+}
 
-  substitute_text = read_text(options.substitutes)
-  input.read_substitutes(substitute_text, edit products) catch e {
-    fail BadFile { message: "{options.substitutes.path()}: {e}" }
-  }
-
-  products
+fn read_substitutes(file: cli.File, products: [Product]) -> Chances {
+  text = read_text(file)
+  input.read_substitutes(text, products) catch e { fail BadFile { message: "{file.path()}: {e}" } }
 }
 
 fn complain(exit_code: u8, message: Str) -> u8 {
@@ -51,8 +48,14 @@ fn complain(exit_code: u8, message: Str) -> u8 {
 
 fn main() -> u8 {
   options = cli.read<Options>("shelf-range") catch e { return cli.report(e) }
-  products = read_catalog(options) catch e { return complain(exit_bad_input, e.message) }
-  made = plan.make(products, options.capacity) catch e { return complain(exit_no_plan, "{e}") }
+  products = read_products(options.products) catch e { return complain(exit_bad_input, e.message) }
+  table = read_substitutes(options.substitutes, products) catch e {
+    return complain(exit_bad_input, e.message)
+  }
+
+  made = plan.make(products, table, options.capacity) catch e {
+    return complain(exit_no_plan, "{e}")
+  }
 
   io.with_stdout(add => report.write(products, made, options.top, add))
   0

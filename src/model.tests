@@ -1,10 +1,42 @@
 // A slow, plain model of the spec, and catalogs to try it on. It shares no code with the planner,
 // and solves the whole chain afresh for each range, by Gauss-Jordan elimination.
 import random
-import ./catalog { Product, Substitute }
+import ./catalog { Product }
+import ./chain { Chain }
+import ./chances { Chances, Link }
+
+pub data Substitute { product: Size, chance: F64 }
+
+// A product together with its substitutes.
+pub data Item {
+  name: Text,
+  demand: F64,
+  margin: F64,
+  is_protected: Bool = false,
+  substitutes: List<Substitute> = [],
+}
+
+pub fn catalog_of(items: [Item]) -> List<Product> {
+  items.map(item => Product {
+    name: item.name,
+    demand: item.demand,
+    margin: item.margin,
+    is_protected: item.is_protected,
+  })
+}
+
+pub fn chain_of(items: [Item], block_size: Size = 48) -> Chain {
+  Chain(catalog_of(items), chances_of(items), block_size)
+}
+
+pub fn chances_of(items: [Item]) -> Chances {
+  Chances.of_lists(items.map(item => {
+    item.substitutes.map(to => Link { state: to.product, chance: to.chance })
+  }))
+}
 
 // For each product's shoppers, the share that buys each product, and last the share that leaves.
-pub fn endings(products: [Product], is_stocked: [Bool]) -> List<List<F64>> {
+pub fn endings(products: [Item], is_stocked: [Bool]) -> List<List<F64>> {
   n = products.size
   can_buy = can_reach_stock(products, is_stocked)
 
@@ -36,7 +68,7 @@ pub fn endings(products: [Product], is_stocked: [Bool]) -> List<List<F64>> {
   rows.map(row => copy row[n..])
 }
 
-fn can_reach_stock(products: [Product], is_stocked: [Bool]) -> List<Bool> {
+fn can_reach_stock(products: [Item], is_stocked: [Bool]) -> List<Bool> {
   var reached = copy is_stocked
   loop {
     next = List.filled_by(products.size, i => {
@@ -49,7 +81,7 @@ fn can_reach_stock(products: [Product], is_stocked: [Bool]) -> List<Bool> {
 }
 
 // The purchases of each product, and last the departures.
-pub fn outcomes(products: [Product], is_stocked: [Bool]) -> List<F64> {
+pub fn outcomes(products: [Item], is_stocked: [Bool]) -> List<F64> {
   var totals = List.filled(products.size + 1, 0.0)
   for from, shares in endings(products, is_stocked) {
     for to, share in shares { totals[to] += products[from].demand * share }
@@ -58,7 +90,7 @@ pub fn outcomes(products: [Product], is_stocked: [Bool]) -> List<F64> {
   totals
 }
 
-pub fn expected_margin(products: [Product], is_stocked: [Bool]) -> F64 {
+pub fn expected_margin(products: [Item], is_stocked: [Bool]) -> F64 {
   purchases = outcomes(products, is_stocked)
   var total = 0.0
   for i, product in products { total += purchases[i] * product.margin }
@@ -66,7 +98,7 @@ pub fn expected_margin(products: [Product], is_stocked: [Bool]) -> F64 {
 }
 
 // What each permitted drop would cost.
-pub fn drop_costs(products: [Product], is_stocked: [Bool]) -> Map<Size, F64> {
+pub fn drop_costs(products: [Item], is_stocked: [Bool]) -> Map<Size, F64> {
   before = expected_margin(products, is_stocked)
   var costs = Map<Size, F64>()
   for i, product in products {
@@ -88,8 +120,8 @@ pub table Shape | links: Int | loyal: F64 {
 }
 
 // Small whole numbers give plenty of ties, zero demands, and zero or negative margins.
-pub fn random_products(count: Size, shape: Shape, seed: Int) -> List<Product> {
-  var rng = random.new(seed), products = List<Product>()
+pub fn random_products(count: Size, shape: Shape, seed: Int) -> List<Item> {
+  var rng = random.new(seed), products = List<Item>()
   for i in 0..count {
     switch_chance = if rng.chance(shape.loyal) { 1.0 } else { rng.float() }
     var chances = Map<Size, F64>()
@@ -100,7 +132,7 @@ pub fn random_products(count: Size, shape: Shape, seed: Int) -> List<Product> {
       }
     }
 
-    products.push(Product {
+    products.push(Item {
       name: "p{i}",
       demand: F64(rng.below(10)),
       margin: F64(rng.below(8) - 1),
@@ -112,8 +144,8 @@ pub fn random_products(count: Size, shape: Shape, seed: Int) -> List<Product> {
   products
 }
 
-pub fn product(demand: F64, margin: F64, substitutes: [(Size, F64)]) -> Product {
-  Product {
+pub fn product(demand: F64, margin: F64, substitutes: [(Size, F64)]) -> Item {
+  Item {
     name: "unnamed",
     demand,
     margin,

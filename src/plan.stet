@@ -3,6 +3,7 @@ import math
 import parallel
 import ./catalog { Product }
 import ./chain { Chain }
+import ./chances { Chances }
 import ./destinations { Destinations }
 import ./range { Range }
 
@@ -18,12 +19,12 @@ pub data Plan { range: Range, destinations: Destinations, sales: Sales }
 // The purchases are in the same order as the kept products.
 pub data Sales { purchases: List<F64>, departures: F64 }
 
-pub fn make(products: [Product], capacity: Size) -> Plan {
+pub fn make(products: [Product], take table: Chances, capacity: Size) -> Plan {
   claim fails == (products.count(product => product.is_protected) > capacity)
   claim if succeeds { range.is_valid(result.range, products, capacity) }
   claim if succeeds { result.sales.is_balanced(products) }
 
-  var chain = Chain(products)
+  var chain = Chain(products, table)
   chosen = range.choose(products, capacity, edit chain)
   destinations = chain.into_destinations()
   sales = expected_sales(products, chosen, destinations)

@@ -1,7 +1,11 @@
 import random
-import ./model { Shape }
+import ./model { Item, Shape }
 
 type Count = Int where 0 <= it <= 20
+
+fn planned(items: [Item], capacity: Size) -> Plan {
+  make(model.catalog_of(items), model.chances_of(items), capacity)
+}
 
 test "sales match the model's, and the drops' costs add up to the lost margin" (
   count: Count,
@@ -10,7 +14,7 @@ test "sales match the model's, and the drops' costs add up to the lost margin" (
   seed: Int,
 ) {
   products = model.random_products(count, shape, seed)
-  made = make(products, products.count(product => product.is_protected) + spare / 2)
+  made = planned(products, products.count(product => product.is_protected) + spare / 2)
 
   is_stocked = List.filled_by(count, product => made.range.kept.has(product))
   expected = model.outcomes(products, is_stocked)
@@ -19,9 +23,11 @@ test "sales match the model's, and the drops' costs add up to the lost margin" (
   }
 
   expect (made.sales.departures - expected[count]).abs() < 1e-10
-  expect (made.margin(products) - model.expected_margin(products, is_stocked)).abs() < 1e-10
+  expect (
+    made.margin(model.catalog_of(products)) - model.expected_margin(products, is_stocked)
+  ).abs() < 1e-10
 
-  lost = full_range_margin(products) - made.margin(products)
+  lost = full_range_margin(model.catalog_of(products)) - made.margin(model.catalog_of(products))
   expect (math.sum_of(made.range.drops, drop => drop.cost) - lost).abs() < 1e-10
 }
 
@@ -40,23 +46,26 @@ test "the most extreme numbers that are allowed still give a plan that adds up" 
     }
   }
 
-  made = make(products, products.count(product => product.is_protected) + 1)
-  expect made.sales.is_balanced(products)
-  expect made.margin(products).is_finite() and made.range.drops.all(drop => drop.cost.is_finite())
+  made = planned(products, products.count(product => product.is_protected) + 1)
+  expect made.sales.is_balanced(model.catalog_of(products))
+  expect made.margin(model.catalog_of(products)).is_finite()
+    and made.range.drops.all(drop => drop.cost.is_finite())
 }
 
 test "chances that were rounded to just over 1 invent no shoppers, even in a loop" {
   products = [
     model.product(10.0, 1.0, [(1, 1.0), (2, 9e-7)]),
     model.product(5.0, 1.0, [(0, 1.0)]),
-    Product { name: "only way out", demand: 0.0, margin: 1.0, is_protected: true },
+    Item { name: "only way out", demand: 0.0, margin: 1.0, is_protected: true },
   ]
 
-  expect (make(products, 1).sales.purchases[0] - 15.0).abs() < 1e-12
+  expect (planned(products, 1).sales.purchases[0] - 15.0).abs() < 1e-12
 }
 
 fn balances(departures: F64) -> Bool {
-  Sales { purchases: [600.0, 300.0], departures }.is_balanced([model.product(1000.0, 1.0, [])])
+  Sales { purchases: [600.0, 300.0], departures }.is_balanced([
+    Product { name: "a", demand: 1000.0, margin: 1.0 },
+  ])
 }
 
 test balances {

@@ -1,11 +1,11 @@
-import ./model { Shape }
+import ./model { Item, Shape }
 
 type Count = Int where 0 <= it <= 14
 type BlockSize = Int where 1 <= it <= 6
 
-fn chosen(products: [Product], capacity: Size, block_size: Size = 4) -> Range {
-  var chain = Chain(products, block_size)
-  choose(products, capacity, edit chain)
+fn chosen(products: [Item], capacity: Size, block_size: Size = 4) -> Range {
+  var chain = model.chain_of(products, block_size)
+  choose(model.catalog_of(products), capacity, edit chain)
 }
 
 test "each drop is the model's cheapest" (

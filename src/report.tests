@@ -1,16 +1,18 @@
-import ./model
+import ./model { Item }
 
-fn text_of(products: [Product], capacity: Size, top: Size) -> Text {
+fn text_of(products: [Item], capacity: Size, top: Size) -> Text {
   var text = ""
-  write(products, plan.make(products, capacity), top, piece => text.add(piece.utf8_lossy()))
+  listed = model.catalog_of(products)
+  made = plan.make(listed, model.chances_of(products), capacity)
+  write(listed, made, top, piece => text.add(piece.utf8_lossy()))
   text
 }
 
 test "a report that's worked by hand" {
   products = [
-    Product { ..model.product(60.0, 1.0, [(1, 0.5), (2, 0.25)]), name: "Tea" },
-    Product { ..model.product(30.0, 1.0, [(0, 0.5)]), name: "Maté" },
-    Product { ..model.product(5.0, 2.0, []), name: "Café", is_protected: true },
+    Item { ..model.product(60.0, 1.0, [(1, 0.5), (2, 0.25)]), name: "Tea" },
+    Item { ..model.product(30.0, 1.0, [(0, 0.5)]), name: "Maté" },
+    Item { ..model.product(5.0, 2.0, []), name: "Café", is_protected: true },
   ]
 
   expect text_of(products, 1, 5) == """
@@ -45,7 +47,7 @@ test "destinations past the top are added together" {
 }
 
 test "a name can't send control characters to the terminal" {
-  products = List.filled(2, Product { name: "a\u{1b}[2J", demand: 1.0, margin: 1.0 })
+  products = List.filled(2, Item { name: "a\u{1b}[2J", demand: 1.0, margin: 1.0 })
   expect not text_of(products, 1, 5).contains("\u{1b}")
 }
 

@@ -1,0 +1,58 @@
+// Where shoppers go next when a product is missing.
+//
+// They go to a state, which is a product or leaving. Leaving is numbered after the last product,
+// and acts like a protected product with no demand and no margin.
+import math
+
+// Chances that were rounded for export may add up to this much over 1.
+const max_excess_chance = 1e-6
+
+// Every missing product sends away at least this share of its shoppers. It keeps pivots above zero,
+// and turns shoppers who would circle for ever into departures.
+const min_leave_chance = 1e-100
+
+// This is nothing beside the least pivot, and two larger chances never multiply to a subnormal
+// number, which would slow the kernels many times over.
+const negligible_chance = 1e-150
+
+pub data Link { state: Size, chance: F64 }
+
+// For each product, either its links or a chance for every state.
+pub type Chances = listed(List<List<Link>>) | full(List<List<F64>>)
+
+pub data OverOne { product: Size, total: F64 }
+
+// Takes each product's substitutes, which are other products that are each listed at most once.
+pub fn Chances.of_lists(take lists: List<List<Link>>) -> Chances {
+  leaving = lists.size
+  lists.parallel_each((product, edit links) => {
+    chance = leave_chance(product, links.map(link => link.chance))
+    links.retain(link => link.chance >= negligible_chance)
+    links.push(Link { state: leaving, chance })
+  })
+
+  :listed(lists)
+}
+
+// The chance of going from a product to each state.
+pub fn Chances.row(self, product: Size) -> List<F64> {
+  match self {
+    :full(rows) => rows[product]
+    :listed(lists) => {
+      var row = List.filled(lists.size + 1, 0.0)
+      for link in lists[product] { row[link.state] = link.chance }
+      row
+    }
+  }
+}
+
+// Decimals that add up to 1 may fall just short of it as floats, and then nobody chooses to leave.
+fn leave_chance(product: Size, switch_chances: [F64]) -> F64 {
+  total = math.exact_sum(switch_chances)
+  if total > 1.0 + max_excess_chance { fail OverOne { product, total } }
+  if 1.0 - total > F64.epsilon() { 1.0 - total } else { min_leave_chance }
+}
+
+pub fn unless_negligible(chance: F64) -> F64 {
+  if chance < negligible_chance { 0.0 } else { chance }
+}
