@@ -34,6 +34,19 @@ pub fn Chances.of_lists(take lists: List<List<Link>>) -> Chances {
   :listed(lists)
 }
 
+// Takes a row for each product, with a cell for each state. A negative cell stands for no chance.
+pub fn Chances.of_rows(take rows: List<List<F64>>) -> Chances {
+  leaving = rows.size
+  rows.parallel_each((product, edit row) => {
+    for edit chance in row { chance = max(chance, 0.0) }
+    chance_of_leaving = leave_chance(product, row)
+    for edit chance in row { chance = unless_negligible(chance) }
+    row[leaving] = chance_of_leaving
+  })
+
+  :full(rows)
+}
+
 // The chance of going from a product to each state.
 pub fn Chances.row(self, product: Size) -> List<F64> {
   match self {

@@ -6,6 +6,10 @@ import ./chances { Chances, Link }
 // Far above any real figure, and low enough that no sum of demands times margins overflows.
 const max_amount = 1e100
 
+// The places of the substitutes file's columns, and one of its rows.
+pub data Columns { count: Size, from: Size, to: Size, chance: Size, ignored: List<Size> }
+pub data Pair { from: Size, to: Size, chance: F64 }
+
 pub type InputError =
   | missing_column(name: Text)
   | bad_row(line: Size, Mistake)
@@ -75,24 +79,14 @@ pub fn read_products(text: Str) -> List<Product> {
 
 // Reads a table with the columns from, to and chance.
 pub fn read_substitutes(text: Str, products: [Product]) -> Chances {
-  var rows = open_table(text)
-  from_column = find_column(rows, "from")
-  to_column = find_column(rows, "to")
-  chance_column = find_column(rows, "chance")
-
-  var by_name = Map<Text, Size>()
-  for index, product in products { by_name[product.name] = index }
+  var rows = open_table(text), lists = List.filled(products.size, List<Link>())
+  columns = find_columns(rows)
+  known = by_name(products)
 
   // A bit for each pair, which is far smaller than a Set once most pairs are listed.
   var listed = List.filled((products.size * products.size).ceil_div(64), u64(0))
-  var lists = List.filled(products.size, List<Link>())
   while rows.next() {
-    from = named_product(rows, from_column, by_name)
-    to = named_product(rows, to_column, by_name)
-    if from == to {
-      fail InputError.bad_row(rows.line, :own_substitute(products[from].name))
-    }
-
+    (from, to) = named_products(rows, columns, products, known)
     pair = from * products.size + to
     bit = u64(1) << (pair % 64)
     if (listed[pair / 64] & bit) != 0 {
@@ -100,13 +94,56 @@ pub fn read_substitutes(text: Str, products: [Product]) -> Chances {
     }
 
     listed[pair / 64] |= bit
-    chance = number(rows, chance_column, 0.0, 1.0)
-    lists[from].push(Link { state: to, chance })
+    lists[from].push(Link { state: to, chance: number(rows, columns.chance, 0.0, 1.0) })
   }
 
   Chances.of_lists(lists) catch e {
     fail InputError.chances_over_one(products[e.product].name, e.total)
   }
+}
+
+// Reads the same kind of table, but only checks each row by itself.
+pub fn read_pairs(text: Str, products: [Product], known: Map<Text, Size>) -> List<Pair> {
+  var rows = open_table(text), pairs = List<Pair>()
+  columns = find_columns(rows)
+  while rows.next() {
+    (from, to) = named_products(rows, columns, products, known)
+    pairs.push(Pair { from, to, chance: number(rows, columns.chance, 0.0, 1.0) })
+  }
+
+  pairs
+}
+
+pub fn read_columns(header: Str) -> Columns { find_columns(open_table(header)) }
+
+pub fn by_name(products: [Product]) -> Map<Text, Size> {
+  var known = Map<Text, Size>()
+  for index, product in products { known[product.name] = index }
+  known
+}
+
+fn find_columns(rows: csv.Reader) -> Columns {
+  from = find_column(rows, "from")
+  to = find_column(rows, "to")
+  chance = find_column(rows, "chance")
+  all: List<Size> = List.filled_by(rows.names.size, column => column)
+  ignored = all.filter(column => not [from, to, chance].has(column))
+  Columns { count: all.size, from, to, chance, ignored }
+}
+
+fn named_products(
+  rows: csv.Reader,
+  columns: Columns,
+  products: [Product],
+  known: Map<Text, Size>,
+) -> (Size, Size) {
+  from = named_product(rows, columns.from, known)
+  to = named_product(rows, columns.to, known)
+  if from == to {
+    fail InputError.bad_row(rows.line, :own_substitute(products[from].name))
+  }
+
+  (from, to)
 }
 
 fn open_table(text: Str) -> csv.Reader {
@@ -136,7 +173,7 @@ fn yes_or_no(rows: csv.Reader, column: Int) -> Bool {
   }
 }
 
-fn named_product(rows: csv.Reader, column: Int, by_name: Map<Text, Size>) -> Size {
+fn named_product(rows: csv.Reader, column: Int, known: Map<Text, Size>) -> Size {
   name = cell(rows, column)
-  by_name.get(name) else fail InputError.bad_row(rows.line, :unknown_product(name))
+  known.get(name) else fail InputError.bad_row(rows.line, :unknown_product(name))
 }

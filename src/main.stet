@@ -5,6 +5,7 @@ import system
 import ./catalog { Product }
 import ./chances { Chances }
 import ./input
+import ./pieces
 import ./plan
 import ./report
 
@@ -38,6 +39,7 @@ fn read_products(file: cli.File) -> List<Product> {
 }
 
 fn read_substitutes(file: cli.File, products: [Product]) -> Chances {
+  if pieces.read_file(file.path(), products) is some(table) { return table }
   text = read_text(file)
   input.read_substitutes(text, products) catch e { fail BadFile { message: "{file.path()}: {e}" } }
 }

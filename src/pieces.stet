@@ -1,0 +1,154 @@
+// Reads a long substitutes file a piece at a time, on all cores. If anything is amiss it gives up,
+// and leaves the file to `input.read_substitutes`, which says what's wrong and where.
+import cores
+import io
+import parallel
+import ./catalog { Product }
+import ./chances { Chances, Link }
+import ./input { Columns, Pair }
+import ./names { Names }
+import ./pairs
+
+// A piece and all that's made from it fit in the second-level cache.
+const default_piece_size = 256 * 1024
+
+// A piece's last line is first looked for in this many more bytes.
+const usual_overhang = 512
+
+// With at least one pair in this many listed, the planner is quicker with a chance for every pair.
+const max_pairs_per_link = 32
+
+// Stands for a pair that hasn't been listed.
+const unlisted = -1.0
+
+type GaveUp {}
+
+// What every piece needs to know.
+type Layout { header: Text, columns: Columns, names: Names, by_name: Map<Text, Size> }
+
+// Whole lines are in `text[start..end]`, with a line feed before them and padding after.
+data Piece { text: List<u8>, start: u32, end: u32 }
+
+pub fn read_file(path: Path, products: [Product]) -> Chances? {
+  {
+    // Opening a pipe would use up what's in it.
+    if io.stat(path)?.kind != :file { return none }
+    file = io.open(path)
+    file.fail_if_changed(() => {
+      read(file.size(), products, default_piece_size, (at, edit into) => {
+        if file.read_at(at, edit into) < into.size { fail GaveUp {} }
+      })
+    })
+  } catch _ {
+    return none
+  }
+}
+
+fn read<E: Copy>(
+  size: Size,
+  products: [Product],
+  piece_size: Size,
+  read_at: concurrent fn(Int, edit [u8]) fails E,
+) -> Chances {
+  var first = List.filled(min(size, piece_size), u8(0))
+  read_at(0, edit first)
+  header_size = 1 + (first.find('\n') else fail GaveUp {})
+  header = first[..header_size].utf8() else fail GaveUp {}
+  layout = Layout {
+    header,
+    columns: input.read_columns(header) catch _ { fail GaveUp {} },
+    names: Names(products),
+    by_name: input.by_name(products),
+  }
+
+  starts =
+    List.filled_by((size - header_size).ceil_div(piece_size), i => header_size + i * piece_size)
+  expected_links = size / first.size * first.count(byte => byte == '\n')
+  table = cores.fold(
+    starts,
+    :in_order,
+    empty_table(products.size, expected_links),
+    start => layout.pairs_in(
+      read_piece(start, min(start + piece_size, size), size, read_at),
+      products,
+    ),
+    (edit table, take found) => add_pairs(edit table, found),
+  )
+
+  finish(table) catch _ { fail GaveUp {} }
+}
+
+// Reads the lines that start from `start` up to `end`.
+fn read_piece<E: Copy>(
+  start: Int,
+  end: Int,
+  size: Size,
+  read_at: concurrent fn(Int, edit [u8]) fails E,
+) -> Piece {
+  var overhang = usual_overhang
+  loop {
+    length = min(end + overhang, size) - (start - 1)
+    if length > u32.max_value() / 2 { fail GaveUp {} }
+    var text = List.filled(length + 1 + pairs.padding, u8(0))
+    read_at(start - 1, edit text[..length])
+    if end + overhang >= size { text[length] = '\n' }  // The file's last line may lack one.
+    if text[end - start..].find('\n') is some(at) {
+      first = u32(text.find_or_end('\n') + 1)
+      last = u32(end - start + at + 1)
+
+      // A bare carriage return is a mistake, which that line feed would hide.
+      if last > length and text[length - 1] == '\r' { fail GaveUp {} }
+      return Piece { text, start: first, end: last }
+    }
+
+    overhang *= 8
+  }
+}
+
+// A piece that ends inside quotes is refused, so each of those that are used begins with a row.
+fn Layout.pairs_in(self, piece: Piece, products: [Product]) -> List<Pair> {
+  if pairs.read(piece.text, piece.start, piece.end, @columns, @names) is some(found) {
+    return found
+  }
+
+  lines = piece.text[piece.start..piece.end].utf8() else fail GaveUp {}
+  input.read_pairs("{@header}{lines}", products, @by_name) catch _ { fail GaveUp {} }
+}
+
+fn empty_table(count: Size, expected_links: Int) -> Chances {
+  if expected_links * max_pairs_per_link < count * count {
+    return :listed(List.filled(count, List<Link>()))
+  }
+
+  :full(parallel.filled_by(count, _ => List.filled(count + 1, unlisted)))
+}
+
+fn add_pairs(edit table: Chances, found: [Pair]) {
+  if edit table is :listed(lists) {
+    for pair in found {
+      lists[pair.from].push(Link { state: pair.to, chance: pair.chance })
+    }
+  } else if edit table is :full(rows) {
+    for pair in found {
+      edit cell = rows[pair.from][pair.to]
+      if cell != unlisted { fail GaveUp {} }
+      cell = pair.chance
+    }
+  }
+}
+
+fn finish(take table: Chances) -> Chances {
+  match take table {
+    :full(rows) => Chances.of_rows(rows)
+    :listed(lists) => {
+      var last_from = List.filled(lists.size, -1)
+      for from, links in lists {
+        for link in links {
+          if replace(edit last_from[link.state], from) == from { fail GaveUp {} }
+        }
+      }
+
+      Chances.of_lists(lists)
+    }
+  }
+}

@@ -1,0 +1,138 @@
+import random
+
+const odd_names: [Str] = [
+  "Tea, green",
+  `12" pizza`,
+  "Café",
+  "two\nlines",
+  "a name of more than 16 bytes",
+]
+
+fn catalog(count: Size) -> List<Product> {
+  List.filled_by(count, i => Product {
+    name: odd_names.get(i) else "p{i}",
+    demand: 1.0,
+    margin: 1.0,
+  })
+}
+
+fn in_pieces(text: [u8], products: [Product], piece_size: Size) -> Chances? {
+  read(
+    text.size,
+    products,
+    piece_size,
+    (at, edit into) => into.copy_from(text[at..][..into.size]),
+  ) catch _ {
+    return none
+  }
+}
+
+fn plainly(text: [u8], products: [Product]) -> Chances? {
+  input.read_substitutes(try text.utf8(), products) catch _ { return none }
+}
+
+fn rows_of(table: Chances?, count: Size) -> List<List<F64>>? {
+  table.map(found => List.filled_by(count, product => found.row(product)))
+}
+
+fn spelled(edit rng: random.Rng, cell: Str) -> Text {
+  if cell.find_in(ascii_set(",\"\n")) is not none or rng.chance(0.1) {
+    return "\"{cell.replace("\"", "\"\"")}\""
+  }
+
+  if rng.chance(0.02) { " {cell} " } else { cell }
+}
+
+// A valid file, in which product 3 is named only if a cell may have a line break.
+fn random_file(edit rng: random.Rng, products: [Product], may_break: Bool) -> List<u8> {
+  var columns: List<Str> = ["from", "to", "chance", "note"]
+  columns.truncate(rng.between(3, 4))
+  rng.shuffle(edit columns)
+  ending = if rng.chance(0.5) { "\n" } else { "\r\n" }
+  var lines: List<Text> = [columns.join(",")], listed = Set<(Int, Int)>()
+  for _ in 0..rng.below(40) {
+    (from, to) = (rng.below(products.size), rng.below(products.size))
+    if from == to or listed.has((from, to)) or ((from == 3 or to == 3) and not may_break) {
+      continue
+    }
+
+    listed.add((from, to))
+    var cells = List<Text>()
+    for column in columns {
+      cell: Text = match column {
+        "from" => products[from].name
+        "to" => products[to].name
+        "chance" => "{rng.float().powi(rng.between(1, 20)) / 40.0}"
+        else => ["", "fitted", "é, \"so\"", "x".repeat(600)][rng.below(4)]
+      }
+
+      cells.push(spelled(edit rng, cell))
+    }
+
+    lines.push(cells.join(","))
+    if rng.chance(0.02) { lines.push("") }
+  }
+
+  if lines.size == 1 or rng.chance(0.5) { lines.push("") }
+  concat([if rng.chance(0.2) { "\u{feff}" } else { "" }, lines.join(ending)])
+}
+
+type Count = Int where 1 <= it <= 60
+type PieceSize = Int where 30 <= it <= 400
+
+test "a valid file gives the plain reader's chances" (
+  count: Count,
+  piece_size: PieceSize,
+  seed: Int,
+) {
+  var rng = random.new(seed)
+  products = catalog(count)
+  text = random_file(edit rng, products, may_break: false)
+  expected = rows_of(plainly(text, products), count)
+  expect expected is not none
+  expect rows_of(in_pieces(text, products, piece_size), count) == expected
+}
+
+test "a damaged file is only accepted as the plain reader accepts it" (
+  count: Count,
+  piece_size: PieceSize,
+  seed: Int,
+) {
+  var rng = random.new(seed)
+  products = catalog(count)
+  var text = random_file(edit rng, products, may_break: true)
+  strays: [u8] = [',', '"', '\r', '\n', ' ', '-', '9', 0, 0xff]
+  for _ in 0..rng.below(3) {
+    at = rng.below(text.size)
+    match rng.below(3) {
+      0 => _ = text.remove(at)
+      1 => text.insert(at, strays[rng.below(strays.size)])
+      else => text[at] = strays[rng.below(strays.size)]
+    }
+  }
+
+  found = rows_of(in_pieces(text, products, piece_size), count)
+  expect found is none or found == rows_of(plainly(text, products), count)
+}
+
+test "each mistake is left to the plain reader" {
+  rows = each(
+    "p5,p6,0\np6,p5,0.1\np5,p6,0\n",
+    "p5,p5,0.5\n",
+    "p5,p6,1.5\n",
+    "p5,p6,-0.5\n",
+    "p5,p6,0.6\np5,p7,0.6\n",
+    "p5,p6,0.5\r",
+    "p5,p6\n0.5,p6,p5,0.5\n",
+  )
+  text = "from,to,chance\n{rows}"
+  products = catalog(each(8, 60))
+  expect plainly(text, products) is none and in_pieces(text, products, each(16, 100)) is none
+}
+
+test "the usual rows don't need the CSV library" {
+  columns = input.read_columns("to,note,from,chance")
+  text = "\np5,,p6,0.25\r\n\"Tea, green\",\"a, b\",\"p5\",1e-3\n"
+  expect pairs.read(text + " ".repeat(pairs.padding), 1, u32(text.size), columns, Names(catalog(8)))
+    == [Pair { from: 6, to: 5, chance: 0.25 }, Pair { from: 5, to: 0, chance: 0.001 }]
+}
