@@ -1,214 +1,122 @@
 // The absorbing Markov chain of shoppers, as products are dropped from it one at a time.
 //
-// Dropping a product eliminates its state: whoever would have tried it goes straight on to where
-// its own shoppers go. That's one step of factoring I - P into LU, with the caller choosing the
-// pivot. The factoring is blocked. A drop works out only its own row and column, and a block of
-// drops reaches the rest of the matrix as one matrix product.
-//
-// A pivot is the sum of the rest of its row, and never 1 minus the diagonal (the method of
-// Grassmann, Taksar and Heyman). So the factors involve no subtraction, and stay accurate in any
-// pivot order, even when shoppers go round a loop a billion times.
-import math
+// Each drop is a step of factoring I - P, with the cheapest product as the pivot. To block that,
+// the next drops are forecast from a shortlist of cheap products, and their rows and columns are
+// worked out together. Those give every other product's cost at each drop, and the batch is cut
+// short at the first drop that wasn't the cheapest after all.
+import parallel
 import ./catalog { Product }
-import ./chances { Chances, unless_negligible }
+import ./chances { Chances }
 import ./destinations { Destinations }
-import ./matrix { Matrix }
-import ./onward { Onward }
+import ./factors { Factors }
+import ./ledger { Account, Rank }
+import ./least
+import ./onward { Onward, Sums }
+import ./shortlist { Shortlist }
 
-// Larger blocks speed up the product, but each drop has to read the whole block so far.
-const default_block_size = 48
-
-// Leaving is a state like a protected product, with no demand and no margin.
-pub const leave_position = 0
-
-// The states are kept in this order: leaving, the protected products, the other stocked products,
-// and then the dropped ones, latest first. A position is a place in that order.
-pub type Chain {
-  // By product. A cost is the expected margin that dropping it now would lose, and has a meaning
-  // only for a product that can be dropped.
-  pub readonly costs: List<F64>,
-  position_of: List<Size>,
-
-  // By position.
-  product_at: List<Size?>,
-  shoppers: List<F64>,
-  margins: List<F64>,
-  onward: List<Onward>,
-  swapped_from: List<Size>,  // where a dropped product was until its drop
-  first_droppable: Size,
-  first_dropped: Size,
-
-  // Row i has the chances of the next state, other than a dropped product, that a shopper who
-  // missed i would reach. The pending drops have yet to be added to it. A dropped product's
-  // row stays as it was at its drop.
-  chances: Matrix,
-
-  // A row for each pending drop: each state's chance of leading to it, and of following it.
-  arrivals: Matrix,
-  exits: Matrix,
-  pending: Size = 0,
-
-  block_size: Size,
+// How the work is divided, which changes nothing but the time and the rounding.
+pub data Blocking {
+  batch_size: Size where it > 0 = 128,  // the most drops that are forecast together
+  block_size: Size where it > 0 = 96,   // the fewest that update the whole matrix together
 }
 
-// Starts with every product in stock.
+pub type Chain {
+  accounts: List<Account>,  // of the products that can still be dropped
+  margins: List<F64>,       // by state
+  factors: Factors,
+  blocking: Blocking,
+  batch_size: Size,  // It shrinks while forecasts are failing.
+  drops_left: Size,
+}
+
+// Starts with every product in stock, of which `drops` will go.
 pub fn Chain.new(
   products: [Product],
-  table: Chances,
-  block_size: Size = default_block_size,
+  take table: Chances,
+  drops: Size,
+  blocking: Blocking = Blocking {},
 ) -> Chain {
-  require block_size > 0
-
-  states = products.size + 1
-  var chain = Chain {
-    costs: List.filled(products.size, 0.0),
-    position_of: List.filled(products.size, 0),
-    product_at: List.filled(states, none),
-    shoppers: List.filled(states, 0.0),
-    margins: List.filled(states, 0.0),
-    onward: List.filled(states, Onward.of([], [])),
-    swapped_from: List.filled(states, 0),
-    first_droppable: 1 + products.count(product => product.is_protected),
-    first_dropped: states,
-    chances: Matrix.zeros(states, states),
-    arrivals: Matrix.zeros(block_size, states),
-    exits: Matrix.zeros(block_size, states),
-    block_size,
+  var margins = products.map(product => product.margin)
+  margins.push(0.0)
+  var fixed: List<Size> = [products.size], droppable = List<Size>()
+  for at, product in products {
+    if product.is_protected { fixed.push(at) } else { droppable.push(at) }
   }
 
-  order = List.filled_by(products.size, i => i).sorted_by(i => not products[i].is_protected)
-  for place, product in order {
-    position = place + 1
-    chain.position_of[product] = position
-    chain.product_at[position] = product
-    chain.shoppers[position] = products[product].demand
-    chain.margins[position] = products[product].margin
-  }
-
-  for position in chain.first_droppable..states {
-    for state, chance in table.row(chain.product(position)) {
-      chain.chances.row(position)[chain.position_of.get(state) else leave_position] = chance
+  accounts = parallel.map(droppable, product => {
+    var sums = Sums {}
+    table.each_link(product, link => sums.add(link.chance, Sums.of_margin(margins[link.state])))
+    Account {
+      product,
+      shoppers: products[product].demand,
+      margin: margins[product],
+      onward: Onward.of(sums),
     }
+  })
 
-    chain.sum_onward(position)
-    chain.update_cost(position)
-  }
-
-  chain
+  order = fixed + droppable
+  factors = Factors(order, table.into_rows(droppable, order), margins.size)
+  Chain { accounts, margins, factors, blocking, batch_size: blocking.batch_size, drops_left: drops }
 }
 
-// Takes a stocked, unprotected product off the shelf, and brings the others' costs up to date.
-pub fn Chain.drop_product(edit self, product: Size) {
-  position = @position_of[product]
-  if not (@first_droppable <= position < @first_dropped) { panic("that product can't be dropped") }
+// Drops the cheapest unprotected product, at least once, and returns each drop's product and cost.
+pub fn Chain.drop_cheapest(edit self) -> List<Rank> {
+  require @drops_left > 0
 
-  if @pending == @block_size { @apply_pending() }
-  @move_to_dropped(position)
-  (arrivals, exits) = @eliminate()
-  @redirect_shoppers(arrivals, exits)
+  limit = min(@batch_size, @drops_left)
+  count = min(limit + limit / 2 + 8, @accounts.size)
+  ranks = List.filled_by(@accounts.size, at => (@accounts[at].rank(), at))
+  cheapest = least.of(ranks, count + 1, (a, b) => a.0.is_before(b.0))
+  places = cheapest[..count].map(ranked => ranked.1)
+
+  // A drop that costs more than an unlisted product does now is seldom the cheapest.
+  unlisted = cheapest.get(count)?.0
+  (drops, forecast) = @drop_among(places, (made, rank) => {
+    made < limit and (made <= limit / 4 or not (unlisted is some(next) and next.is_before(rank)))
+  })
+
+  wanted = if drops.size < forecast { (limit + 2 * drops.size) / 3 } else { 2 * drops.size }
+  @batch_size = wanted.clamp(1, @blocking.batch_size)
+  drops
 }
 
 // Ends the dropping, and follows every dropped product's shoppers through the final range.
 pub fn Chain.into_destinations(take self) -> Destinations {
-  Chain { chances, position_of, swapped_from, first_dropped, block_size, .. } = take self
-
-  // A dropped product's row missed the later swaps of columns, which are quicker a row at a time.
-  var factor = chances
-  factor.edit_rows(first_dropped, (position, edit row) => {
-    for later in reverse first_dropped..position { row.swap(swapped_from[later], later) }
-  })
-
-  Destinations.solve(factor, position_of, first_dropped, block_size)
+  (state_at, upper) = (take @factors).into_upper()
+  Destinations.solve(state_at, upper)
 }
 
-fn Chain.product(self, position: Int) -> Size {
-  @product_at[position] else panic("leaving isn't a product")
+// Forecasts drops among the accounts at `places`. Returns those that were made, and how many were
+// forecast.
+fn Chain.drop_among(
+  edit self,
+  places: [Int],
+  goes_on: fn(Size, Rank) -> Bool,
+) -> (List<Rank>, Size) {
+  var is_shortlisted = List.filled(@margins.size, false)
+  for at in places { is_shortlisted[@accounts[at].product] = true }
+  batch = @shortlist(places).forecast(goes_on)
+  count = @factors.drop_batch(batch, edit @accounts, is_shortlisted)
+  @drops_left -= count
+  @factors.consider_update(@blocking.block_size, @drops_left)
+  @restore_precision()
+  (batch.steps[..count].map(step => step.rank), batch.steps.size)
 }
 
-// Swaps a state with the last stocked one, and takes its column out as the next row of `arrivals`.
-fn Chain.move_to_dropped(edit self, position: Size) {
-  last = @first_dropped - 1
-  @first_dropped = last
-  @swapped_from[last] = position
-  @position_of.swap(@product(position), @product(last))
-  @product_at.swap(position, last)
-  @shoppers.swap(position, last)
-  @margins.swap(position, last)
-  @onward.swap(position, last)
-  for earlier in 0..@pending {
-    @arrivals.row(earlier).swap(position, last)
-    @exits.row(earlier).swap(position, last)
+fn Chain.shortlist(edit self, places: [Int]) -> Shortlist {
+  listed = places.map(at => @accounts[at])
+  block = @factors.block(listed.map(account => account.product), @margins)
+  Shortlist(listed, block)
+}
+
+fn Chain.restore_precision(edit self) {
+  var doubtful = List<Int>()
+  for at, account in @accounts {
+    if account.onward.has_lost_precision() { doubtful.push(at) }
   }
 
-  @chances.swap_rows(position, last, last + 1)
-  edit column = @arrivals.row(@pending)
-  for from in @first_droppable..=last {
-    edit row = @chances.row(from)
-    column[from] = row[position]
-    row[position] = row[last]
+  for places in doubtful.chunks(@blocking.batch_size) {
+    listed = @shortlist(places)
+    for place, at in places { @accounts[at].onward = listed.fresh_onward(place) }
   }
-}
-
-// Returns the latest drop's column and row of the factors, and adds them to the pending ones.
-fn Chain.eliminate(edit self) -> (List<F64>, List<F64>) {
-  dropped = @first_dropped
-  var exits = @current_row(dropped)
-  pivot = math.sum(exits)
-  for edit chance in exits { chance = unless_negligible(chance / pivot) }
-
-  var arrivals = copy @arrivals.row(@pending)[..dropped]
-  @arrivals.sum_rows(0, @exits.column(dropped, @pending), edit arrivals)
-  for edit chance in arrivals { chance = unless_negligible(chance) }
-
-  @arrivals.row(@pending)[..dropped].copy_from(arrivals)
-  @exits.row(@pending)[..dropped].copy_from(exits)
-  @chances.row(dropped)[..dropped].copy_from(exits)
-  @pending += 1
-  (arrivals, exits)
-}
-
-// Sends the latest drop's shoppers on, along with those who would try it after a later drop.
-fn Chain.redirect_shoppers(edit self, arrivals: [F64], exits: [F64]) {
-  dropped = @first_dropped
-  beyond = Onward.of(exits, @margins[..dropped])
-  for position in @first_droppable..dropped {
-    @shoppers[position] += @shoppers[dropped] * exits[position]
-    @onward[position].bypass(
-      arrival: arrivals[position],
-      dropped_margin: @margins[dropped],
-      beyond: beyond,
-      back: exits[position],
-      own_margin: @margins[position],
-    )
-
-    if @onward[position].has_lost_precision() { @sum_onward(position) }
-    @update_cost(position)
-  }
-}
-
-fn Chain.apply_pending(edit self) {
-  height = @first_dropped - @first_droppable
-  left =
-    matrix.left_factor(height, @pending, (row, step) => @arrivals.row(step)[@first_droppable + row])
-  right = matrix.right_factor(@pending, @first_dropped, (step, column) => @exits.row(step)[column])
-  @chances.add_product(@first_droppable, left, right)
-  @pending = 0
-}
-
-// A row of `chances`, with the pending drops added.
-fn Chain.current_row(self, position: Int) -> List<F64> {
-  var row = copy @chances.row(position)[..@first_dropped]
-  @exits.sum_rows(0, @arrivals.column(position, @pending), edit row)
-  row
-}
-
-fn Chain.sum_onward(edit self, position: Int) {
-  var row = @current_row(position)
-  row[position] = 0.0  // A shopper who comes back to the missing product just sets out again.
-  @onward[position] = Onward.of(row, @margins[..row.size])
-}
-
-fn Chain.update_cost(edit self, position: Int) {
-  loss_per_shopper = @margins[position] - @onward[position].mean_margin()
-  @costs[@product(position)] = @shoppers[position] * loss_per_shopper
 }

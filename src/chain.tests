@@ -1,8 +1,20 @@
 import random
-import ./model { Item, Shape }
+import ./model { Item, Shape, SmallBlocking }
+import ./plain { PlainChain }
 
 type Count = Int where 0 <= it <= 14
-type BlockSize = Int where 1 <= it <= 6
+type LargerCount = Int where 0 <= it <= 24
+
+fn Chain.place_of(self, product: Int) -> Int {
+  @accounts.find_where(account => account.product == product) else panic("it can't be dropped")
+}
+
+fn Chain.cost(self, product: Int) -> F64 { @accounts[@place_of(product)].rank().cost }
+
+// Drops a product, whatever it costs.
+fn Chain.drop_product(edit self, product: Int) {
+  _ = @drop_among([@place_of(product)], (_, _) => true)
+}
 
 fn shuffled_unprotected(products: [Item], seed: Int) -> List<Int> {
   var order = List.filled_by(products.size, i => i).filter(i => not products[i].is_protected)
@@ -15,13 +27,15 @@ test "every cost matches the model's, in any order of drops" (
   count: Count,
   shape: Shape,
   seed: Int,
-  block_size: BlockSize,
+  small: SmallBlocking,
 ) {
   products = model.random_products(count, shape, seed)
-  var chain = model.chain_of(products, block_size), is_stocked = List.filled(count, true)
-  for next in shuffled_unprotected(products, seed) {
+  order = shuffled_unprotected(products, seed)
+  var chain = model.chain_of(products, order.size, small.blocking())
+  var is_stocked = List.filled(count, true)
+  for next in order {
     for product, cost in model.drop_costs(products, is_stocked) {
-      expect (chain.costs[product] - cost).abs() < 1e-10
+      expect (chain.cost(product) - cost).abs() < 1e-10
     }
 
     chain.drop_product(next)
@@ -31,9 +45,9 @@ test "every cost matches the model's, in any order of drops" (
 
 test "closing a loop loses all of its shoppers' margin" {
   var chain =
-    model.chain_of([model.product(10.0, 1.0, [(1, 1.0)]), model.product(5.0, 2.0, [(0, 1.0)])])
+    model.chain_of([model.product(10.0, 1.0, [(1, 1.0)]), model.product(5.0, 2.0, [(0, 1.0)])], 2)
   chain.drop_product(0)
-  expect chain.costs[1] == 30.0
+  expect chain.cost(1) == 30.0
 }
 
 test "a loop's only way out is found, however unlikely each try is" {
@@ -44,9 +58,9 @@ test "a loop's only way out is found, however unlikely each try is" {
     model.product(0.0, 0.7, []),
   ]
 
-  var chain = model.chain_of(products)
+  var chain = model.chain_of(products, 2)
   chain.drop_product(0)
-  expect (chain.costs[1] - (15.0 - 10.0 * leak) * 1.3).abs() < 1e-12
+  expect (chain.cost(1) - (15.0 - 10.0 * leak) * 1.3).abs() < 1e-12
 }
 
 test "a huge margin leaves no rounding behind once it's dropped" {
@@ -56,7 +70,118 @@ test "a huge margin leaves no rounding behind once it's dropped" {
     model.product(1.0, 3.0, []),
   ]
 
-  var chain = model.chain_of(products)
+  var chain = model.chain_of(products, 2)
   chain.drop_product(0)
-  expect (chain.costs[1] - 5.0).abs() < 1e-12
+  expect (chain.cost(1) - 5.0).abs() < 1e-12
+}
+
+fn check_endings(products: [Item], seed: Int, blocking: Blocking) {
+  var rng = random.new(seed), is_stocked = List.filled(products.size, true)
+  var dropped: List<Size> = shuffled_unprotected(products, seed).map(product => Size(product))
+  dropped.truncate(rng.between(dropped.size / 2, dropped.size))
+  var chain = model.chain_of(products, dropped.size, blocking)
+  for product in dropped {
+    chain.drop_product(product)
+    is_stocked[product] = false
+  }
+
+  expected = model.endings(products, is_stocked)
+  for i, found in chain.into_destinations().endings(dropped) {
+    for ending, state in ending_states(is_stocked) {
+      expect (found[ending] - expected[dropped[i]][state]).abs() < 1e-12
+    }
+  }
+}
+
+fn ending_states(is_stocked: [Bool]) -> List<Int> {
+  List.filled_by(is_stocked.size + 1, i => i).filter(i => i == is_stocked.size or is_stocked[i])
+}
+
+test "shoppers end up where the model says" (
+  count: LargerCount,
+  shape: Shape,
+  seed: Int,
+  small: SmallBlocking,
+) {
+  check_endings(model.random_products(count, shape, seed), seed, small.blocking())
+}
+
+test "so they do across several full-size blocks, tiles and bands" {
+  set_time_limit(120s)
+  check_endings(model.random_products(230, each(Shape.all), 1), 2, Blocking {})
+}
+
+// Lets the chain choose its own drops, and follows them with the plain chain.
+fn check_against_plain(products: [Item], drops: Size, blocking: Blocking) {
+  var chain = model.chain_of(products, drops, blocking), plain = PlainChain(products)
+  var dropped = List<Size>(), is_stocked = List.filled(products.size, true)
+  while dropped.size < drops {
+    for next in chain.drop_cheapest() {
+      expect (plain.cost(next.product) - next.cost).abs() < 1e-10
+      for other, product in products {
+        expect product.is_protected
+          or not is_stocked[other]
+          or plain.cost(other) > next.cost - 1e-10
+      }
+
+      plain.drop_product(next.product)
+      is_stocked[next.product] = false
+      dropped.push(next.product)
+    }
+  }
+
+  for i, found in chain.into_destinations().endings(dropped) {
+    expected = plain.exits(dropped[i])
+    for ending, state in ending_states(is_stocked) {
+      expect (found[ending] - expected[state]).abs() < 1e-12
+    }
+  }
+}
+
+test "each drop is the plain chain's cheapest, even when it wasn't on the shortlist" (
+  shape: Shape,
+  seed: Int,
+  small: SmallBlocking,
+) {
+  products = model.random_products(40, shape, seed)
+  drops = products.count(product => not product.is_protected) * 4 / 5
+  check_against_plain(products, drops, small.blocking())
+}
+
+test "so it is with batches that are wider than a tile" {
+  set_time_limit(120s)
+  products = model.random_products(230, each(Shape.all), 3)
+  check_against_plain(products, 170, Blocking { batch_size: 70, block_size: 40 })
+}
+
+// Each product sends 9 shoppers in 10 back and 1 on, so only the last is ever bought. This returns
+// the shares of the first one's shoppers who buy it, and who leave.
+fn uphill_walk(length: Size, is_forecast: Bool) -> List<F64> {
+  var products: List<Item> = [model.product(1.0, 1.0, [(1, 1.0)])]
+  for i in 1..length {
+    products.push(model.product(1.0, 1.0, [(i - 1, 0.9), (i + 1, 0.1)]))
+  }
+
+  products.push(Item { ..model.product(1.0, 1.0, []), is_protected: true })
+
+  var chain = model.chain_of(products, length), made = 0
+  while made < length {
+    if is_forecast {
+      made += chain.drop_cheapest().size
+    } else {
+      chain.drop_product(made * 7 % length)
+      made += 1
+    }
+  }
+
+  chain.into_destinations().endings([0])[0]
+}
+
+test "shoppers arrive even if it takes them 10^50 tries" {
+  expect (uphill_walk(55, each(false, true))[0] - 1.0).abs() < 1e-12
+}
+
+test "shoppers whose chance of arriving is too small for a float leave, and aren't lost" {
+  set_time_limit(120s)
+  expect (uphill_walk(400, each(false, true))[1] - 1.0).abs() < 1e-12
 }

@@ -3,6 +3,8 @@
 // They go to a state, which is a product or leaving. Leaving is numbered after the last product,
 // and acts like a protected product with no demand and no margin.
 import math
+import parallel
+import ./matrix { Matrix }
 
 // Chances that were rounded for export may add up to this much over 1.
 const max_excess_chance = 1e-6
@@ -18,7 +20,7 @@ const negligible_chance = 1e-150
 pub data Link { state: Size, chance: F64 }
 
 // For each product, either its links or a chance for every state.
-pub type Chances = listed(List<List<Link>>) | full(List<List<F64>>)
+pub type Chances = listed(List<List<Link>>) | full(Matrix)
 
 pub data OverOne { product: Size, total: F64 }
 
@@ -34,8 +36,8 @@ pub fn Chances.of_lists(take lists: List<List<Link>>) -> Chances {
   :listed(lists)
 }
 
-// Takes a row for each product, with a cell for each state. A negative cell stands for no chance.
-pub fn Chances.of_rows(take rows: List<List<F64>>) -> Chances {
+// Takes a padded row for each product, with a cell for each state. A negative cell stands for 0.
+pub fn Chances.of_rows(take rows: Matrix) -> Chances {
   leaving = rows.size
   rows.parallel_each((product, edit row) => {
     for edit chance in row { chance = max(chance, 0.0) }
@@ -47,14 +49,36 @@ pub fn Chances.of_rows(take rows: List<List<F64>>) -> Chances {
   :full(rows)
 }
 
-// The chance of going from a product to each state.
-pub fn Chances.row(self, product: Size) -> List<F64> {
+pub fn Chances.each_link(self, product: Size, visit: fn(Link)) {
   match self {
-    :full(rows) => rows[product]
+    :listed(lists) => for link in lists[product] { visit(link) }
+    :full(rows) => for state, chance in rows[product][..=rows.size] {
+      visit(Link { state, chance })
+    }
+  }
+}
+
+// A padded row for each of some products, with its chance of going to each state in `order`.
+pub fn Chances.into_rows(take self, products: [Size], order: [Size]) -> Matrix {
+  match take self {
     :listed(lists) => {
-      var row = List.filled(lists.size + 1, 0.0)
-      for link in lists[product] { row[link.state] = link.chance }
-      row
+      var position_of = List.filled(order.size, 0)
+      for position, state in order { position_of[state] = position }
+      parallel.map(products, product => {
+        var row = matrix.zero_row(order.size)
+        for link in lists[product] { row[position_of[link.state]] = link.chance }
+        row
+      })
+    }
+    :full(table) => {
+      var by_product = table, rows = Matrix()
+      for product in products { rows.push(replace(edit by_product[product], [])) }
+      rows.parallel_each((_, edit row) => {
+        by_state = copy row
+        for position, state in order { row[position] = by_state[state] }
+      })
+
+      rows
     }
   }
 }

@@ -1,4 +1,5 @@
 import math
+import ./model { row_of }
 
 const header = "name,demand,margin,protected\n"
 
@@ -17,14 +18,14 @@ test "columns are found by name, in a file as a spreadsheet writes it" {
 
 test "shoppers who try no other product leave" {
   table = with_pairs("a,c,0.25\nb,a,1\na,b,0.5\n")
-  expect table.row(0) == [0.0, 0.5, 0.25, 0.0, 0.25]
-  expect List.filled_by(4, product => table.row(product)[4]) == [0.25, 1e-100, 1.0, 1.0]
+  expect row_of(table, 0, 5) == [0.0, 0.5, 0.25, 0.0, 0.25]
+  expect List.filled_by(4, product => row_of(table, product, 5)[4]) == [0.25, 1e-100, 1.0, 1.0]
 }
 
 test "only the least share leaves if the chances add up to 1, apart from rounding" {
-  short = with_pairs("a,b,0.01\na,c,0.29\na,d,0.7").row(0)
+  short = row_of(with_pairs("a,b,0.01\na,c,0.29\na,d,0.7"), 0, 5)
   expect math.exact_sum(short[..4]) < 1.0 and short[4] == 1e-100
-  expect with_pairs("a,b,0.1666667\na,c,0.1666667\na,d,0.6666667").row(0)[4] == 1e-100
+  expect row_of(with_pairs("a,b,0.1666667\na,c,0.1666667\na,d,0.6666667"), 0, 5)[4] == 1e-100
 }
 
 fn product_refusal(rows: Str) -> Text {

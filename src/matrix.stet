@@ -1,175 +1,252 @@
 // Dense matrices, and the two vector kernels that do nearly all of the planner's arithmetic.
 //
-// Every kernel adds its terms in the same order, by fused multiply-adds, so an answer doesn't
-// depend on the processor's vector width or on the number of cores.
+// A matrix is a list of rows, so that rows can be swapped, handed on and freed one at a time. Every
+// kernel adds its terms in the same order, by fused multiply-adds, so an answer doesn't depend on
+// the processor's vector width or on the number of cores.
+import parallel
+import ./chances { Link, unless_negligible }
 
 // A tile is the part of a product that's summed in registers: 24 of AVX-512's 32.
 const tile_height = 6
-const tile_width = 4 * lanes
-const lanes = 8
+pub const tile_width = 4 * lanes
+pub const lanes = 8
 
-// One core takes a band of rows at a time. It crosses them a block of columns at a time, so that
-// the block's part of the right factor stays in the second-level cache.
-const band_height = 16 * tile_height
-const block_width = 32 * tile_width
+// A product is taken a block of its right factor at a time, which stays in the second-level cache.
+pub const block_depth = 256
+const block_cells = 48 * 1024
 
-// Stored by rows, each of which is padded to a whole number of tiles.
-pub type Matrix { cells: List<F64>, width: Size, stride: Size }
+// Enough rows for one core to take at a time.
+pub const band_height = 32 * tile_height
 
-pub fn Matrix.zeros(height: Size, width: Size) -> Matrix {
-  // With an odd number of tiles in a row, a column's cells don't crowd into a few cache sets.
-  stride = (width.ceil_div(tile_width) | 1) * tile_width
-  Matrix { cells: List.filled(height * stride, 0.0), width, stride }
+pub type Matrix = List<List<F64>>
+type Wide = [F64; tile_width]
+
+// The kernels write whole tiles, so a row that they add to is padded to this size.
+pub fn padded(width: Size) -> Size { width.round_up(tile_width) }
+
+pub fn zero_row(width: Size) -> List<F64> { List.filled(padded(width), 0.0) }
+
+pub fn zeros(height: Size, width: Size) -> Matrix { List.filled_by(height, _ => zero_row(width)) }
+
+// Makes a matrix on all cores, by calling `band` with the start and end of each band of rows.
+pub fn by_bands(height: Size, step: Size, band: pure fn(Size, Size) -> Matrix) -> Matrix {
+  require step > 0
+
+  var rows = Matrix()
+  bands =
+    parallel.filled_by(height.ceil_div(step), i => band(i * step, min((i + 1) * step, height)))
+  for made in take bands { rows.append(made) }
+  rows
 }
 
-pub fn Matrix.row(self, row: Int) -> edit [F64] { @cells[row * @stride..row * @stride + @width] }
-
-// A copy of a column's first `height` cells.
-pub fn Matrix.column(self, column: Int, height: Size) -> List<F64> {
-  List.filled_by(height, row => @row(row)[column])
-}
-
-// Calls `change` with the number and the cells of each row from `first_row` on, on all cores.
-pub fn Matrix.edit_rows(edit self, first_row: Size, change: pure fn(Int, edit [F64])) {
-  (width, stride) = (@width, @stride)
-  @cells[first_row * stride..].parallel_chunks(stride, (start, edit cells) => {
-    change(first_row + start / stride, edit cells[..width])
-  })
-}
-
-// Swaps the first `width` cells of two rows.
-pub fn Matrix.swap_rows(edit self, upper: Size, lower: Size, width: Size) {
-  require upper <= lower, width <= @width
-
-  if upper == lower { return }
-  split = lower * @stride
-  swap_cells(edit @cells[upper * @stride..split], edit @cells[split..], width)
-}
-
-simd fn swap_cells(edit a: [F64], edit b: [F64], count: Size) {
-  require count <= a.size, count <= b.size
-
-  for at in 0..count { (a[at], b[at]) = (b[at], a[at]) }
-}
-
-// Adds `weights[i]` times row `first_row + i` to `sums`, for each i, in the columns that `sums`
-// has.
-pub simd fn Matrix.sum_rows(self, first_row: Size, weights: [F64], edit sums: [F64]) {
-  require sums.size <= @width
-
-  // Shoppers of one product seldom reach all the others, so many weights are zero.
-  var used = List<Int>()
-  for i, weight in weights {
-    if weight != 0.0 { used.push(i) }
-  }
-
-  for group in used.chunks(4) {
-    if group is [i, j, k, l] {
-      a = @row(first_row + i)[..sums.size]
-      b = @row(first_row + j)[..sums.size]
-      c = @row(first_row + k)[..sums.size]
-      d = @row(first_row + l)[..sums.size]
-      (p, q, r, s) = (weights[i], weights[j], weights[k], weights[l])
-      for at in 0..sums.size {
-        sums[at] = s.mul_add(d[at], r.mul_add(c[at], q.mul_add(b[at], p.mul_add(a[at], sums[at]))))
+// Returns the first `width` columns as rows.
+pub fn transposed(rows: [List<F64>], width: Size) -> Matrix {
+  var columns = zeros(width, rows.size)
+  for start in 0..rows.size by lanes {
+    group = rows[start..min(start + lanes, rows.size)]
+    if group is [a, b, c, d, e, f, g, h] {
+      for at, edit column in columns {
+        column[start..][..lanes].copy_from([a[at], b[at], c[at], d[at], e[at], f[at], g[at], h[at]])
       }
     } else {
-      for i in group {
-        row = @row(first_row + i)[..sums.size]
-        weight = weights[i]
-        for at in 0..sums.size { sums[at] = weight.mul_add(row[at], sums[at]) }
+      for i, row in group {
+        for at, edit column in columns { column[start + i] = row[at] }
+      }
+    }
+  }
+
+  columns
+}
+
+pub simd fn clear_negligible(edit row: [F64]) {
+  for edit chance in row { chance = unless_negligible(chance) }
+}
+
+// For each link, adds its chance times the cells of its state's row from `first` on to `sums`.
+pub simd fn add_rows(edit sums: [F64], rows: [List<F64>], first: Size, links: [Link]) {
+  require sums.size % tile_width == 0
+
+  for group in links.chunks(4) {
+    if group is [p, q, r, s] {
+      a = rows[p.state][first..][..sums.size]
+      b = rows[q.state][first..][..sums.size]
+      c = rows[r.state][first..][..sums.size]
+      d = rows[s.state][first..][..sums.size]
+      for at in 0..sums.size - (tile_width - 1) by tile_width {
+        var cells = load(sums, at)
+        cells = plus_multiple(cells, p.chance, load(a, at))
+        cells = plus_multiple(cells, q.chance, load(b, at))
+        cells = plus_multiple(cells, r.chance, load(c, at))
+        cells = plus_multiple(cells, s.chance, load(d, at))
+        for k in 0..tile_width { sums[at + k] = cells[k] }
+      }
+    } else {
+      for link in group {
+        row = rows[link.state][first..][..sums.size]
+        for at in 0..sums.size - (tile_width - 1) by tile_width {
+          cells = plus_multiple(load(sums, at), link.chance, load(row, at))
+          for k in 0..tile_width { sums[at + k] = cells[k] }
+        }
       }
     }
   }
 }
 
-// A factor of a product, packed in the order that tiles read it. It's cut into strips of `n` lines,
-// which are a left factor's rows or a right factor's columns. The last strip is padded with zeros.
-pub type Factor<n> { strips: List<[F64; n]>, lines: Size, depth: Size }
+// Weights for `add_rows`. Shoppers of one product seldom reach all the others, so many are zero.
+pub fn links_of(count: Size, weight: fn(Int) -> F64) -> List<Link> {
+  var links = List<Link>()
+  for state in 0..count {
+    chance = weight(state)
+    if chance != 0.0 { links.push(Link { state, chance }) }
+  }
 
-fn pack<n>(lines: Size, depth: Size, cell: pure fn(Int, Int) -> F64) -> Factor<n> {
-  require depth > 0
+  links
+}
 
-  var strips = List.filled(lines.ceil_div(n) * depth, [0.0; n])
-  strips.parallel_chunks(depth, (start, edit strip) => {
-    first_line = start / depth * n
-    for term, edit cells in strip {
-      for line in 0..min(n, lines - first_line) { cells[line] = cell(first_line + line, term) }
+inline fn load(row: [F64], at: Size) -> Wide {
+  require at + tile_width <= row.size
+
+  var cells = [0.0; tile_width]
+  for k in 0..tile_width { cells[k] = row[at + k] }
+  cells
+}
+
+inline fn plus_multiple(sums: Wide, weight: F64, cells: Wide) -> Wide {
+  var next = sums
+  for k in 0..tile_width { next[k] = weight.mul_add(cells[k], sums[k]) }
+  next
+}
+
+// A product's right factor, cut into strips that are a tile wide, and padded with zeros. A strip
+// may end early, if the rest of it is zeros.
+pub type Packed { strips: List<List<Wide>> }
+
+// Packs the cell in each row and column, on all cores. `depth` says how many rows are needed by the
+// columns before a given one.
+pub fn pack(width: Size, depth: pure fn(Int) -> Size, cell: pure fn(Int, Int) -> F64) -> Packed {
+  strips = parallel.filled_by(width.ceil_div(tile_width), strip => {
+    first = strip * tile_width
+    count = min(tile_width, width - first)
+    var cells = List.filled(depth(first + count), [0.0; tile_width])
+    for row, edit across in cells {
+      for k in 0..count { across[k] = cell(row, first + k) }
     }
+
+    cells
   })
 
-  Factor { strips, lines, depth }
+  Packed { strips }
 }
 
-pub fn left_factor(
-  height: Size,
-  depth: Size,
-  cell: pure fn(Int, Int) -> F64,
-) -> Factor<tile_height> {
-  pack<tile_height>(height, depth, cell)
+pub fn Packed.empty(width: Size, room: Size) -> Packed {
+  var strips = List.filled(width.ceil_div(tile_width), List<Wide>())
+  for edit strip in strips { strip.reserve(room) }
+  Packed { strips }
 }
 
-pub fn right_factor(
-  depth: Size,
-  width: Size,
-  cell: pure fn(Int, Int) -> F64,
-) -> Factor<tile_width> {
-  pack<tile_width>(width, depth, (column, row) => cell(row, column))
+pub fn Packed.clear(edit self) {
+  for edit strip in @strips { strip.clear() }
 }
 
-// Adds `left` times `right` to the cells that start at column 0 of `first_row`, on all cores.
-pub fn Matrix.add_product(
-  edit self,
-  first_row: Size,
-  left: Factor<tile_height>,
-  right: Factor<tile_width>,
-) {
-  require left.depth == right.depth, right.lines <= @width
+// Adds each row's cells from `first` on, up to the end of the last strip.
+pub simd fn Packed.push_rows(edit self, rows: [List<F64>], first: Size) {
+  width = @strips.size * tile_width
+  for i, row in rows {
+    ahead = rows[min(i + 2, rows.size - 1)]
+    for at in first..first + width by lanes { ahead.prefetch(at) }
+    for at, edit strip in @strips { strip.push(load(row, first + at * tile_width)) }
+  }
+}
 
-  stride = @stride
-  edit rows = @cells[first_row * stride..(first_row + left.lines) * stride]
-  rows.parallel_chunks(band_height * stride, (start, edit band) => {
-    first_strip = start / stride / tile_height
-    add_to_band(edit band, stride, left.strips[first_strip * left.depth..], right)
+// Returns the first `width` columns as rows.
+pub fn Packed.columns(self, width: Size) -> Matrix {
+  List.filled_by(width, column => {
+    strip = @strips[column / tile_width]
+    var row = zero_row(strip.size)
+    for at, across in strip { row[at] = across[column % tile_width] }
+    row
   })
 }
 
-simd fn add_to_band(
-  edit band: [F64],
-  stride: Size,
-  left: [[F64; tile_height]],
-  right: Factor<tile_width>,
-) {
-  height = band.size / stride
-  depth = right.depth
-  for block in 0..right.lines by block_width {
-    for row in 0..height by tile_height {
-      left_strip = left[row / tile_height * depth..][..depth]
-      rows = min(tile_height, height - row)
-      for column in block..min(block + block_width, right.lines) by tile_width {
-        right_strip = right.strips[column / tile_width * depth..][..depth]
-        edit tile = band[row * stride + column..]
-        add_to_tile(edit tile, stride, rows, left_strip, right_strip)
+// The rows' cells from `first` on, as a product's left factor.
+pub fn from_column(rows: [List<F64>], first: Size) -> List<[F64]> {
+  var slices = List<[F64]>()
+  for row in rows { slices.push(row[first..]) }
+  slices
+}
+
+// Returns `left` times `right`, without the chances that are negligible.
+pub fn product(left: [List<F64>], right: Packed) -> Matrix {
+  var made = zeros(left.size, right.strips.size * tile_width)
+  add_product(edit made, from_column(left, 0), right)
+  for edit row in made { clear_negligible(edit row) }
+  made
+}
+
+// Adds `left` times `right` to `sums`, on one core.
+pub simd fn add_product(edit sums: [List<F64>], left: [[F64]], right: Packed) {
+  require sums.size == left.size
+
+  depth = right.strips.last()?.size else 0
+  if depth == 0 { return }
+  step = depth.ceil_div(depth.ceil_div(block_depth + block_depth / 4))
+  block_strips = block_cells / tile_width / step
+  for start in 0..depth by step {
+    for block in 0..right.strips.size by block_strips {
+      for row in 0..sums.size by tile_height {
+        edit rows = sums[row..min(row + tile_height, sums.size)]
+        for at in block..min(block + block_strips, right.strips.size) {
+          strip = right.strips[at]
+          if strip.size <= start { continue }
+          terms = strip[start..min(start + step, strip.size)]
+          add_to_tile(edit rows, at * tile_width, Band.of(left[row..], start, terms.size), terms)
+        }
       }
     }
   }
 }
 
-inline fn add_to_tile(
-  edit tile: [F64],
-  stride: Size,
-  height: Int,
-  left: [[F64; tile_height]],
-  right: [[F64; tile_width]],
-) {
-  for row in 0..tile_height {
-    for quarter in 0..4 { tile.prefetch(row * stride + quarter * lanes) }
+// The rows of a left factor that one tile reads.
+data Band { a: [F64], b: [F64], c: [F64], d: [F64], e: [F64], f: [F64] }
+
+// If there are too few rows, the last is repeated.
+inline fn Band.of(rows: [[F64]], first: Size, depth: Size) -> Band {
+  last = rows.size - 1
+  Band {
+    a: rows[0][first..][..depth],
+    b: rows[min(1, last)][first..][..depth],
+    c: rows[min(2, last)][first..][..depth],
+    d: rows[min(3, last)][first..][..depth],
+    e: rows[min(4, last)][first..][..depth],
+    f: rows[min(5, last)][first..][..depth],
+  }
+}
+
+inline fn Band.has_depth(self, depth: Int) -> Bool {
+  @a.size == depth
+    and @b.size == depth
+    and @c.size == depth
+    and @d.size == depth
+    and @e.size == depth
+    and @f.size == depth
+}
+
+inline fn Band.column(self, term: Size) -> [F64; tile_height] {
+  [@a[term], @b[term], @c[term], @d[term], @e[term], @f[term]]
+}
+
+inline fn add_to_tile(edit rows: [List<F64>], column: Size, left: Band, right: [Wide]) {
+  for row in rows {
+    row.prefetch(column)
+    row.prefetch(column + lanes)
+    row.prefetch(column + 2 * lanes)
+    row.prefetch(column + 3 * lanes)
   }
 
   sums = tile_product(left, right)
   for row in 0..tile_height {
-    if row < height {
-      edit cells = tile[row * stride..][..tile_width]
+    if row < rows.size {
+      edit cells = rows[row][column..][..tile_width]
       for quarter in 0..4 {
         for k in 0..lanes { cells[quarter * lanes + k] += sums[quarter][row][k] }
       }
@@ -183,13 +260,13 @@ type QuarterIndex = Int where 0 <= it < 4
 const empty_quarter: Quarter = [[0.0; lanes]; tile_height]
 
 // AVX-512's registers hold all four quarters at once, and other processors take one at a time.
-inline fn tile_product(left: [[F64; tile_height]], right: [[F64; tile_width]]) -> [Quarter; 4] {
-  require left.size == right.size
+inline fn tile_product(left: Band, right: [Wide]) -> [Quarter; 4] {
+  require left.has_depth(right.size)
   claim identical(result, [
-    sum_of_terms(left, right, 0, left.size),
-    sum_of_terms(left, right, 1, left.size),
-    sum_of_terms(left, right, 2, left.size),
-    sum_of_terms(left, right, 3, left.size),
+    sum_of_terms(left, right, 0, right.size),
+    sum_of_terms(left, right, 1, right.size),
+    sum_of_terms(left, right, 2, right.size),
+    sum_of_terms(left, right, 3, right.size),
   ])
   claim never panics
   claim terminates
@@ -204,26 +281,24 @@ inline fn tile_product(left: [[F64; tile_height]], right: [[F64; tile_width]]) -
   }
 
   var a = empty_quarter, b = empty_quarter, c = empty_quarter, d = empty_quarter
-  for term in 0..left.size {
-    a = plus_term(a, left[term], right[term], 0)
-    b = plus_term(b, left[term], right[term], 1)
-    c = plus_term(c, left[term], right[term], 2)
-    d = plus_term(d, left[term], right[term], 3)
+  for term in 0..right.size {
+    a = plus_term(a, left.column(term), right[term], 0)
+    b = plus_term(b, left.column(term), right[term], 1)
+    c = plus_term(c, left.column(term), right[term], 2)
+    d = plus_term(d, left.column(term), right[term], 3)
   }
 
   [a, b, c, d]
 }
 
-inline fn quarter_product(
-  left: [[F64; tile_height]],
-  right: [[F64; tile_width]],
-  quarter: QuarterIndex,
-) -> Quarter {
-  require left.size == right.size
-  claim identical(result, sum_of_terms(left, right, quarter, left.size))
+inline fn quarter_product(left: Band, right: [Wide], quarter: QuarterIndex) -> Quarter {
+  require left.has_depth(right.size)
+  claim identical(result, sum_of_terms(left, right, quarter, right.size))
 
   var sums = empty_quarter
-  for term in 0..left.size { sums = plus_term(sums, left[term], right[term], quarter) }
+  for term in 0..right.size {
+    sums = plus_term(sums, left.column(term), right[term], quarter)
+  }
 
   sums
 }
@@ -231,7 +306,7 @@ inline fn quarter_product(
 inline fn plus_term(
   sums: Quarter,
   down: [F64; tile_height],
-  across: [F64; tile_width],
+  across: Wide,
   quarter: QuarterIndex,
 ) -> Quarter {
   var next = sums
@@ -244,16 +319,11 @@ inline fn plus_term(
   next
 }
 
-spec fn sum_of_terms(
-  left: [[F64; tile_height]],
-  right: [[F64; tile_width]],
-  quarter: QuarterIndex,
-  count: Int,
-) -> Quarter {
-  if count <= 0 or count > min(left.size, right.size) { return empty_quarter }
+spec fn sum_of_terms(left: Band, right: [Wide], quarter: QuarterIndex, count: Int) -> Quarter {
+  if count <= 0 or count > right.size or not left.has_depth(right.size) { return empty_quarter }
   plus_term(
     sum_of_terms(left, right, quarter, count - 1),
-    left[count - 1],
+    left.column(count - 1),
     right[count - 1],
     quarter,
   )

@@ -2,7 +2,7 @@
 // and solves the whole chain afresh for each range, by Gauss-Jordan elimination.
 import random
 import ./catalog { Product }
-import ./chain { Chain }
+import ./chain { Blocking, Chain }
 import ./chances { Chances, Link }
 
 pub data Substitute { product: Size, chance: F64 }
@@ -25,8 +25,22 @@ pub fn catalog_of(items: [Item]) -> List<Product> {
   })
 }
 
-pub fn chain_of(items: [Item], block_size: Size = 48) -> Chain {
-  Chain(catalog_of(items), chances_of(items), block_size)
+pub fn chain_of(items: [Item], drops: Size, blocking: Blocking = Blocking {}) -> Chain {
+  Chain(catalog_of(items), chances_of(items), drops, blocking)
+}
+
+// Small enough that a few products take every path.
+pub data SmallBlocking { batch_size: Int where 1 <= it <= 6, block_size: Int where 1 <= it <= 6 }
+
+pub fn SmallBlocking.blocking(self) -> Blocking {
+  Blocking { batch_size: @batch_size, block_size: @block_size }
+}
+
+// A product's chance of going to each of the states.
+pub fn row_of(table: Chances, product: Size, states: Size) -> List<F64> {
+  var row = List.filled(states, 0.0)
+  table.each_link(product, link => { row[link.state] = link.chance })
+  row
 }
 
 pub fn chances_of(items: [Item]) -> Chances {

@@ -1,47 +1,103 @@
 // What a stocked product's shoppers would earn elsewhere, kept up to date without reading its row.
 import math
+import ./matrix { lanes }
 
 // A running sum is trusted until it falls to this fraction of its peak, which loses four bits.
 const min_fraction_of_peak = 1.0 / 16.0
 
-// Sums over the other states that a shopper who misses the product may reach next.
-pub type Onward {
-  chance: F64,
-  margin: F64,     // of each chance times its margin
-  magnitude: F64,  // the same without signs, which shows how large the rounding in `margin` can be
-  peak_chance: F64,
-  peak_magnitude: F64,
+// A sum that has fallen further is still wrong by far less than this fraction of its peak.
+const max_error_of_peak = 1e-12
+
+// Sums over some of the states that a shopper may reach next.
+pub data Sums {
+  chance: F64 = 0.0,
+  margin: F64 = 0.0,     // of each chance times its margin
+  magnitude: F64 = 0.0,  // the same without signs, which shows how large the rounding can be
 }
 
-pub simd fn Onward.of(chances: [F64], margins: [F64]) -> Onward {
-  require chances.size == margins.size
+// The sums over one state that's sure to be reached.
+pub fn Sums.of_margin(margin: F64) -> Sums { Sums { chance: 1.0, margin, magnitude: margin.abs() } }
 
-  chance = math.sum(chances)
-  margin = math.dot(chances, margins)
-  magnitude = math.sum_of_pairs(chances, margins, (share, earned) => share * earned.abs())
-  Onward { chance, margin, magnitude, peak_chance: chance, peak_magnitude: magnitude }
+pub inline fn Sums.add(edit self, weight: F64, other: Sums) {
+  @chance += weight * other.chance
+  @margin += weight * other.margin
+  @magnitude += weight * other.magnitude
 }
 
-pub fn Onward.mean_margin(self) -> F64 { @margin / @chance }
+// What each of a row's cells adds to the sums. It's zero until it's set.
+pub type Weights { chance: List<F64>, margin: List<F64>, magnitude: List<F64> }
 
-// Allows for another product's drop. A share `arrival` of this product's shoppers would have bought
-// that one. Now they go on as `beyond` says, which brings a share `back` of them back here.
-pub fn Onward.bypass(
-  edit self,
-  arrival: F64,
-  dropped_margin: F64,
-  beyond: Onward,
-  back: F64,
-  own_margin: F64,
-) {
-  @chance -= arrival * back
-  @margin += arrival * (beyond.margin - back * own_margin - dropped_margin)
-  @magnitude += arrival * (beyond.magnitude - back * own_margin.abs() - dropped_margin.abs())
-  if @magnitude > @peak_magnitude { @peak_magnitude = @magnitude }
+pub fn Weights.new(width: Size) -> Weights {
+  zeros = matrix.zero_row(width)
+  Weights { chance: zeros, margin: zeros, magnitude: zeros }
 }
 
-// `bypass` subtracts, so once a sum has mostly canceled it has to be taken from the row again.
-pub fn Onward.has_lost_precision(self) -> Bool {
-  @chance < @peak_chance * min_fraction_of_peak
-    or @magnitude < @peak_magnitude * min_fraction_of_peak
+pub fn Weights.set(edit self, column: Size, weight: Sums) {
+  @chance[column] = weight.chance
+  @margin[column] = weight.margin
+  @magnitude[column] = weight.magnitude
 }
+
+pub simd fn Weights.sums(self, row: [F64]) -> Sums {
+  size = @chance.size
+  (cells, margins, magnitudes) = (row[..size], @margin[..size], @magnitude[..size])
+  var chance = [0.0; lanes], margin = [0.0; lanes], magnitude = [0.0; lanes]
+  for at in 0..size - (lanes - 1) by lanes {
+    for k in 0..lanes {
+      chance[k] = cells[at + k].mul_add(@chance[at + k], chance[k])
+      margin[k] = cells[at + k].mul_add(margins[at + k], margin[k])
+      magnitude[k] = cells[at + k].mul_add(magnitudes[at + k], magnitude[k])
+    }
+  }
+
+  Sums { chance: math.sum(chance), margin: math.sum(margin), magnitude: math.sum(magnitude) }
+}
+
+// The sums over the other states that a shopper who misses the product may reach next.
+pub type Onward { sums: Sums, peak_chance: F64, peak_magnitude: F64 }
+
+pub fn Onward.of(sums: Sums) -> Onward {
+  Onward { sums, peak_chance: sums.chance, peak_magnitude: sums.magnitude }
+}
+
+// What some drops do to the sums, with the rises and the falls apart.
+pub data Change {
+  returning: F64,  // the chance of a shopper who now only comes back to the missing product
+  margin_rise: F64,
+  margin_fall: F64,
+  magnitude_rise: F64,
+  magnitude_fall: F64,
+}
+
+pub inline fn Onward.apply(edit self, change: Change) {
+  highest = @sums.magnitude + change.magnitude_rise
+  if highest > @peak_magnitude { @peak_magnitude = highest }
+  @sums.chance -= change.returning
+  @sums.margin += change.margin_rise - change.margin_fall
+  @sums.magnitude += change.magnitude_rise - change.magnitude_fall
+}
+
+pub fn Onward.mean_margin(self) -> F64 { @sums.margin / @sums.chance }
+
+// `apply` subtracts, so once a sum has mostly canceled it has to be taken from the row again.
+pub fn Onward.has_lost_precision(self) -> Bool { @has_lost_chance() or @has_lost_margin() }
+
+// The mean margin, or if that's in doubt, the most that it can be.
+pub fn Onward.highest_mean(self) -> F64 {
+  if @has_lost_chance() { return F64.infinity() }
+  if not @has_lost_margin() { return @mean_margin() }
+  (@sums.margin + max_error_of_peak * @peak_magnitude) / @sums.chance
+}
+
+// The most that the mean margin can be at any point in a change, whatever order it comes in.
+pub fn Onward.highest_mean_during(self, change: Change) -> F64 {
+  var worst = self
+  worst.apply(Change { ..change, margin_fall: 0.0 })
+  worst.sums.magnitude = @sums.magnitude - change.magnitude_fall
+  mean = worst.highest_mean()
+  if mean < 0.0 { mean * (worst.sums.chance / @sums.chance) } else { mean }
+}
+
+fn Onward.has_lost_chance(self) -> Bool { @sums.chance < @peak_chance * min_fraction_of_peak }
+
+fn Onward.has_lost_margin(self) -> Bool { @sums.magnitude < @peak_magnitude * min_fraction_of_peak }

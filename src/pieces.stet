@@ -6,6 +6,7 @@ import parallel
 import ./catalog { Product }
 import ./chances { Chances, Link }
 import ./input { Columns, Pair }
+import ./matrix
 import ./names { Names }
 import ./pairs
 
@@ -120,7 +121,7 @@ fn empty_table(count: Size, expected_links: Int) -> Chances {
     return :listed(List.filled(count, List<Link>()))
   }
 
-  :full(parallel.filled_by(count, _ => List.filled(count + 1, unlisted)))
+  :full(parallel.filled_by(count, _ => List.filled(matrix.padded(count + 1), unlisted)))
 }
 
 fn add_pairs(edit table: Chances, found: [Pair]) {

@@ -1,4 +1,5 @@
 import random
+import ./model
 
 const odd_names: [Str] = [
   "Tea, green",
@@ -32,7 +33,7 @@ fn plainly(text: [u8], products: [Product]) -> Chances? {
 }
 
 fn rows_of(table: Chances?, count: Size) -> List<List<F64>>? {
-  table.map(found => List.filled_by(count, product => found.row(product)))
+  table.map(found => List.filled_by(count, product => model.row_of(found, product, count + 1)))
 }
 
 fn spelled(edit rng: random.Rng, cell: Str) -> Text {

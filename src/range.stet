@@ -1,4 +1,4 @@
-// Decides which products to drop. The claims here hold whatever costs the chain comes up with.
+// Decides which products to drop. The claims here hold whatever the chain comes up with.
 import ./catalog { Product }
 import ./chain { Chain }
 
@@ -15,50 +15,34 @@ pub TooManyProtected is Shown {
   }
 }
 
-// Drops products from a new chain of `products`, one at a time, until the rest fit the shelf.
-pub fn choose(products: [Product], capacity: Size, edit chain: Chain) -> Range {
+// How many products have to go.
+pub fn drops_needed(products: [Product], capacity: Size) -> Size {
   claim fails == (products.count(product => product.is_protected) > capacity)
-  claim if succeeds { is_valid(result, products, capacity) }
+  claim if succeeds { result == products.size - min(capacity, products.size) }
 
   protected = products.count(product => product.is_protected)
   if protected > capacity { fail TooManyProtected { protected, capacity } }
+  max(products.size - capacity, 0)
+}
+
+// Drops products from a new chain of `products`, one at a time, until the rest fit the shelf.
+pub fn choose(products: [Product], capacity: Size, edit chain: Chain) -> Range {
+  tested claim is_valid(result, products, capacity)
 
   var kept: List<Size> = List.filled_by(products.size, product => product), drops = List<Drop>()
   while kept.size > capacity {
-    invariant kept.size >= min(capacity, products.size)
+    for next in chain.drop_cheapest() {
+      at = kept.partition_point(product => product < next.product)
+      product = kept.remove(at)
+      if product != next.product or products[product].is_protected or kept.size < capacity {
+        panic("the chain made a drop that isn't permitted")
+      }
 
-    at = cheapest(kept, products, chain.costs) else panic("the protected products alone would fit")
-    product = kept.remove(at)
-    drops.push(Drop { product, cost: chain.costs[product] })
-    chain.drop_product(product)
+      drops.push(Drop { product, cost: next.cost })
+    }
   }
 
   Range { kept, drops }
-}
-
-// Returns the place in `kept` of the unprotected product that costs least, or the first of several.
-fn cheapest(kept: [Size], products: [Product], costs: [F64]) -> Size? {
-  require costs.size == products.size
-  proved require every product in kept { product < products.size }
-  claim (result is none) == every product in kept { products[product].is_protected }
-  claim if result is some(at) { at < kept.size and not products[kept[at]].is_protected }
-  claim if result is some(at) {
-    every other in kept {
-      products[other].is_protected or not (costs[other] < costs[kept[at]])
-    }
-  }
-
-  var best: Size? = none, least = 0.0
-  for at, product in kept {
-    invariant if best is some(place) { place < at and identical(least, costs[kept[place]]) }
-
-    if (best is none or costs[product] < least) and not products[product].is_protected {
-      best = at
-      least = costs[product]
-    }
-  }
-
-  best
 }
 
 pub spec fn is_valid(range: Range, products: [Product], capacity: Int) -> Bool {

@@ -1,10 +1,11 @@
-import ./model { Item, Shape }
+import ./chain { Blocking }
+import ./model { Item, Shape, SmallBlocking }
 
 type Count = Int where 0 <= it <= 14
-type BlockSize = Int where 1 <= it <= 6
 
-fn chosen(products: [Item], capacity: Size, block_size: Size = 4) -> Range {
-  var chain = model.chain_of(products, block_size)
+fn chosen(products: [Item], capacity: Size, blocking: Blocking = Blocking {}) -> Range {
+  drops = drops_needed(model.catalog_of(products), capacity)
+  var chain = model.chain_of(products, drops, blocking)
   choose(model.catalog_of(products), capacity, edit chain)
 }
 
@@ -13,12 +14,12 @@ test "each drop is the model's cheapest" (
   spare: Count,
   shape: Shape,
   seed: Int,
-  block_size: BlockSize,
+  small: SmallBlocking,
 ) {
   products = model.random_products(count, shape, seed)
   capacity = products.count(product => product.is_protected) + spare / 2
   var is_stocked = List.filled(count, true)
-  for drop in chosen(products, capacity, block_size).drops {
+  for drop in chosen(products, capacity, small.blocking()).drops {
     costs = model.drop_costs(products, is_stocked)
     cost = costs.get(drop.product) else panic("that drop isn't permitted")
     expect (drop.cost - cost).abs() < 1e-10

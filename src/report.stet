@@ -19,7 +19,10 @@ pub fn write<E>(products: [Product], made: Plan, top: Size, add: fn([u8]) fails 
   drop_count = made.range.drops.size
   for first in 0..drop_count by drops_per_batch {
     count = min(drops_per_batch, drop_count - first)
-    sections = parallel.filled_by(count, i => drop_section(products, made, first + i, top))
+    endings =
+      made.destinations.endings(made.range.drops[first..][..count].map(drop => drop.product))
+    sections =
+      parallel.filled_by(count, i => drop_section(products, made, first + i, endings[i], top))
     for section in sections { add(section) }
   }
 }
@@ -55,12 +58,12 @@ fn final_range(products: [Product], made: Plan) -> Text {
   unicode.format_table(rows, [:left, :right, :right, :right])
 }
 
-fn drop_section(products: [Product], made: Plan, step: Int, top: Size) -> Text {
+fn drop_section(products: [Product], made: Plan, step: Int, endings: [F64], top: Size) -> Text {
   drop = made.range.drops[step]
   dropped = products[drop.product]
   var shares = List<Share>()
-  for kept in made.range.kept {
-    share = made.destinations.buying(drop.product, kept)
+  for at, kept in made.range.kept {
+    share = endings[at]
     if share > 0.0 { shares.push(Share { product: kept, share }) }
   }
 
@@ -73,7 +76,7 @@ fn drop_section(products: [Product], made: Plan, step: Int, top: Size) -> Text {
     rows.push(share_row(dropped, shares.sum(other => other.share), "go to {others}"))
   }
 
-  rows.push(share_row(dropped, made.destinations.leaving(drop.product), "leave"))
+  rows.push(share_row(dropped, endings[made.range.kept.size], "leave"))
 
   name = printf.replace_control_chars(dropped.name)
   heading =

@@ -1,0 +1,163 @@
+// Works out the next drops among a shortlist of the cheapest products, on a matrix that's small
+// enough for the cache. The whole chain can then take those drops together, as matrix products.
+//
+// The matrix is called a block. Each shortlisted product has a row in it, with its chance of
+// leading to each of the others, and then its three sums over all the states that aren't listed.
+import ./chances { Link }
+import ./ledger { Account, Rank, Step }
+import ./matrix { Matrix, Packed }
+import ./onward { Onward, Sums, Weights }
+
+pub fn block_width(count: Size) -> Size { count + 3 }
+
+pub fn set_outside(edit row: [F64], count: Size, outside: Sums) {
+  row[count..][..3].copy_from([outside.chance, outside.margin, outside.magnitude])
+}
+
+// Some drops, and the place in the shortlist of each.
+//
+// Take the dropped products' rows of the chain as they were before any of these drops, and stand
+// them side by side as columns. Multiplying by `to_exits` then gives each drop's row of the upper
+// factor. Their columns, times `to_arrivals`, give each drop's column of the lower factor.
+pub data Batch { steps: List<Step>, places: List<Size>, to_exits: Packed, to_arrivals: Packed }
+
+pub type Shortlist {
+  accounts: List<Account>,
+  is_stocked: List<Bool>,
+  block: Matrix,
+  weights: Weights,
+
+  // By drop: each listed product's chance of following it and of leading to it, and how those are
+  // made from the block's rows and columns.
+  steps: List<Step> = [],
+  places: List<Size> = [],
+  exits: Matrix = [],
+  arrivals: Matrix = [],
+  exit_mixes: Matrix = [],
+  arrival_mixes: Matrix = [],
+}
+
+pub fn Shortlist.new(take accounts: List<Account>, take block: Matrix) -> Shortlist {
+  count = accounts.size
+  var weights = Weights(block_width(count))
+  for place, account in accounts { weights.set(place, Sums.of_margin(account.margin)) }
+  weights.set(count, Sums { chance: 1.0 })
+  weights.set(count + 1, Sums { margin: 1.0 })
+  weights.set(count + 2, Sums { magnitude: 1.0 })
+  Shortlist { accounts, is_stocked: List.filled(count, true), block, weights }
+}
+
+// Drops the cheapest product again and again, while `goes_on` accepts the number of drops so far
+// and the next one's rank.
+pub fn Shortlist.forecast(take self, goes_on: fn(Size, Rank) -> Bool) -> Batch {
+  while cheapest(@accounts.map(account => account.rank()), @is_stocked) is some(place) {
+    if not goes_on(@steps.size, @accounts[place].rank()) { break }
+    @drop_product(place)
+  }
+
+  to_exits = triangle(@exit_mixes)
+  to_arrivals = triangle(@arrival_mixes)
+  Batch { steps: take @steps, places: take @places, to_exits, to_arrivals }
+}
+
+// Takes a product's sums from its row.
+pub fn Shortlist.fresh_onward(self, place: Size) -> Onward {
+  Onward.of(@weights.sums(@current_row(place, weights_in(@arrivals, place))))
+}
+
+// Returns the place of the stocked product that ranks first.
+fn cheapest(ranks: [Rank], is_stocked: [Bool]) -> Size? {
+  require ranks.size == is_stocked.size
+  tested claim (result is none) == every stocked in is_stocked { not stocked }
+  tested claim if result is some(at) { at < ranks.size and is_stocked[at] }
+  tested claim if result is some(at) {
+    every other in 0..ranks.size {
+      not (is_stocked[other] and ranks[other].cost < ranks[at].cost)
+    }
+  }
+
+  var best: Size? = none, least = Rank { cost: 0.0, product: 0 }
+  for at, rank in ranks {
+    if is_stocked[at] and (best is none or rank.is_before(least)) {
+      best = at
+      least = rank
+    }
+  }
+
+  best
+}
+
+// A pivot is the sum of the rest of its row, and never 1 minus the diagonal (the method of
+// Grassmann, Taksar and Heyman). So the factors involve no subtraction, and stay accurate in any
+// pivot order, even when shoppers go round a loop a billion times.
+fn Shortlist.drop_product(edit self, place: Size) {
+  count = @accounts.size
+  leading = weights_in(@arrivals, place)
+  following = weights_in(@exits, place)
+
+  var exits = @current_row(place, leading)
+  pivot = @weights.sums(exits).chance
+  for edit cell in exits { cell /= pivot }
+  for other, stocked in @is_stocked {
+    if not stocked { exits[other] = 0.0 }
+  }
+
+  matrix.clear_negligible(edit exits[..=count])
+  var arrivals = matrix.zero_row(count)
+  for other, row in @block { arrivals[other] = row[place] }
+  matrix.add_rows(edit arrivals, @arrivals, 0, following)
+  matrix.clear_negligible(edit arrivals)
+
+  dropped = @accounts[place]
+  beyond = @weights.sums(exits)
+  step = Step {
+    rank: dropped.rank(),
+    shoppers: dropped.shoppers,
+    gain: beyond.margin - dropped.margin,
+    growth: beyond.magnitude - dropped.margin.abs(),
+  }
+
+  @is_stocked[place] = false
+  @weights.set(place, Sums {})
+  for other, edit account in @accounts {
+    if @is_stocked[other] { account.bypass(step, arrivals[other], exits[other]) }
+  }
+
+  @exit_mixes.push(next_mix(@exit_mixes, leading, pivot, count))
+  @arrival_mixes.push(next_mix(@arrival_mixes, following, 1.0, count))
+  @exits.push(exits)
+  @arrivals.push(arrivals)
+  @steps.push(step)
+  @places.push(place)
+  for other in 0..count {
+    if @is_stocked[other] and @accounts[other].onward.has_lost_precision() {
+      @accounts[other].onward = @fresh_onward(other)
+    }
+  }
+}
+
+// A row of the block, with the drops so far added.
+fn Shortlist.current_row(self, place: Size, leading: [Link]) -> List<F64> {
+  var row = @block[place]
+  matrix.add_rows(edit row, @exits, 0, leading)
+  row[place] = 0.0  // A shopper who comes back to the missing product just sets out again.
+  row
+}
+
+fn weights_in(rows: Matrix, column: Size) -> List<Link> {
+  matrix.links_of(rows.size, step => rows[step][column])
+}
+
+fn next_mix(earlier: Matrix, weights: [Link], divisor: F64, max_steps: Size) -> List<F64> {
+  var mix = matrix.zero_row(max_steps)
+  mix[earlier.size] = 1.0
+  edit used = mix[..matrix.padded(earlier.size + 1)]
+  matrix.add_rows(edit used, earlier, 0, weights)
+  for edit cell in used { cell /= divisor }
+  matrix.clear_negligible(edit used)
+  mix
+}
+
+fn triangle(mixes: Matrix) -> Packed {
+  matrix.pack(mixes.size, end => end, (earlier, step) => mixes[step][earlier])
+}
