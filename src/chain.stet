@@ -4,26 +4,42 @@
 // the next drops are forecast from a shortlist of cheap products, and their rows and columns are
 // worked out together. Those give every other product's cost at each drop, and the batch is cut
 // short at the first drop that wasn't the cheapest after all.
+//
+// An early drop is cheaper to make in the dropped products' matrix, which grows, and a late one in
+// the stocked products', which shrinks. So if products have few links, the chain starts as the one
+// and becomes the other.
 import parallel
 import ./catalog { Product }
-import ./chances { Chances }
-import ./destinations { Destinations }
+import ./chances { Chances, Graph, Link }
+import ./destinations { Destinations, EarlyDrops }
 import ./factors { Factors }
+import ./inverse { Inverse }
 import ./ledger { Account, Rank }
 import ./least
+import ./matrix { Matrix }
 import ./onward { Onward, Sums }
+import ./scout
 import ./shortlist { Shortlist }
+
+// With at least one pair in this many linked, following links is slower than a dense matrix.
+pub const max_pairs_per_link = 32
 
 // How the work is divided, which changes nothing but the time and the rounding.
 pub data Blocking {
   batch_size: Size where it > 0 = 128,  // the most drops that are forecast together
   block_size: Size where it > 0 = 96,   // the fewest that update the whole matrix together
+  early_drops: Size? = none,            // how many are made early, if that isn't left to the chain
 }
+
+type Stage = early(Inverse) | late(Factors)
 
 pub type Chain {
   accounts: List<Account>,  // of the products that can still be dropped
   margins: List<F64>,       // by state
-  factors: Factors,
+  graph: Frozen<Graph>?,
+  stage: Stage,
+  early: EarlyDrops = EarlyDrops {},
+  fixed: List<Size>,  // leaving and the protected products
   blocking: Blocking,
   batch_size: Size,  // It shrinks while forecasts are failing.
   drops_left: Size,
@@ -54,36 +70,68 @@ pub fn Chain.new(
     }
   })
 
-  order = fixed + droppable
-  factors = Factors(order, table.into_rows(droppable, order), margins.size)
-  Chain { accounts, margins, factors, blocking, batch_size: blocking.batch_size, drops_left: drops }
+  var graph: Frozen<Graph>? = none
+  stage: Stage = match take table {
+    :listed(links) => {
+      count = min(blocking.early_drops else early_drops(links, drops), drops)
+      shared = Frozen.of(Graph(links))
+      graph = shared
+      :early(Inverse(shared, count))
+    }
+    :full(rows) => {
+      order = fixed + droppable
+      :late(Factors(order, reordered(rows, droppable, order), margins.size))
+    }
+  }
+
+  batch_size = blocking.batch_size
+  var chain = Chain {
+    accounts,
+    margins,
+    graph,
+    stage,
+    fixed,
+    blocking,
+    batch_size,
+    drops_left: drops,
+  }
+
+  chain.leave_early_stage_if_done()
+  chain
 }
 
 // Drops the cheapest unprotected product, at least once, and returns each drop's product and cost.
 pub fn Chain.drop_cheapest(edit self) -> List<Rank> {
   require @drops_left > 0
 
-  limit = min(@batch_size, @drops_left)
-  count = min(limit + limit / 2 + 8, @accounts.size)
+  limit =
+    min(@batch_size, if @stage is :early(inverse) { inverse.drops_left() } else { @drops_left })
+  count = min(limit + (3 * limit).ceil_div(8), @accounts.size)
   ranks = List.filled_by(@accounts.size, at => (@accounts[at].rank(), at))
   cheapest = least.of(ranks, count + 1, (a, b) => a.0.is_before(b.0))
-  places = cheapest[..count].map(ranked => ranked.1)
+  var places = cheapest[..count].map(ranked => ranked.1)
 
-  // A drop that costs more than an unlisted product does now is seldom the cheapest.
-  unlisted = cheapest.get(count)?.0
+  // While drops lose margin, costs only rise, and one above an unlisted product's is seldom least.
+  var unlisted = cheapest.get(count)?.0
+  if cheapest[0].0.cost < 0.0 and @graph is some(graph) {
+    places = scout.next_drops(graph, @accounts, places)
+    unlisted = none
+  }
+
   (drops, forecast) = @drop_among(places, (made, rank) => {
-    made < limit and (made <= limit / 4 or not (unlisted is some(next) and next.is_before(rank)))
+    made < limit and (made <= limit / 2 or not (unlisted is some(next) and next.is_before(rank)))
   })
 
-  wanted = if drops.size < forecast { (limit + 2 * drops.size) / 3 } else { 2 * drops.size }
-  @batch_size = wanted.clamp(1, @blocking.batch_size)
+  wanted = if drops.size < forecast { (limit + drops.size) / 2 } else { 2 * drops.size }
+  @batch_size = min(matrix.padded(wanted), @blocking.batch_size)
   drops
 }
 
 // Ends the dropping, and follows every dropped product's shoppers through the final range.
 pub fn Chain.into_destinations(take self) -> Destinations {
-  (state_at, upper) = (take @factors).into_upper()
-  Destinations.solve(state_at, upper)
+  :late(factors) = take @stage else panic("the chain has drops left to make")
+  (state_at, upper) = factors.into_upper()
+  Destinations.solve(take @early, state_at, upper)
 }
 
 // Forecasts drops among the accounts at `places`. Returns those that were made, and how many were
@@ -96,17 +144,67 @@ fn Chain.drop_among(
   var is_shortlisted = List.filled(@margins.size, false)
   for at in places { is_shortlisted[@accounts[at].product] = true }
   batch = @shortlist(places).forecast(goes_on)
-  count = @factors.drop_batch(batch, edit @accounts, is_shortlisted)
+  count = match edit @stage {
+    :early(inverse) => inverse.drop_batch(batch, edit @accounts, is_shortlisted)
+    :late(factors) => factors.drop_batch(batch, edit @accounts, is_shortlisted)
+  }
+
   @drops_left -= count
-  @factors.consider_update(@blocking.block_size, @drops_left)
-  @restore_precision()
+  match edit @stage {
+    :early(inverse) => inverse.consider_update(@blocking.block_size)
+    :late(factors) => factors.consider_update(@blocking.block_size, @drops_left)
+  }
+
+  @leave_early_stage_if_done()
+  if @drops_left > 0 { @restore_precision() }
   (batch.steps[..count].map(step => step.rank), batch.steps.size)
 }
 
 fn Chain.shortlist(edit self, places: [Int]) -> Shortlist {
   listed = places.map(at => @accounts[at])
-  block = @factors.block(listed.map(account => account.product), @margins)
+  products = listed.map(account => account.product)
+  block = match edit @stage {
+    :early(inverse) => inverse.block(products, @margins)
+    :late(factors) => factors.block(products, @margins)
+  }
+
   Shortlist(listed, block)
+}
+
+fn Chain.leave_early_stage_if_done(edit self) {
+  if not (@stage is :early(inverse) and inverse.drops_left() == 0) { return }
+  :early(finished) = replace(edit @stage, :late(Factors([], [], 0))) else return
+  droppable = @accounts.map(account => account.product)
+  order = @fixed + droppable
+  reduced = finished.reduce(if @drops_left > 0 { droppable } else { [] }, order)
+  @stage = :late(Factors(order, take reduced.rows, @margins.size))
+  @early = EarlyDrops { dropped: take reduced.dropped, exits: take reduced.exits, states: order }
+}
+
+// How many of the drops to make early, to do the least arithmetic.
+fn early_drops(links: [List<Link>], drops: Size) -> Size {
+  count = links.sum(outgoing => outgoing.size)
+  if count * max_pairs_per_link >= links.size * links.size { return 0 }
+
+  // Early drops take 2/3 of their number cubed. The late ones do too, and also have a row, a
+  // column and a back substitution for each kept product, after their matrix has been made.
+  (all, kept) = (F64(drops), F64(links.size - drops))
+  late = (all * all / (2.0 * all + 3.0 * kept + 1.0)).floor()
+  making = (kept + late).powi(2) * (100.0 + 8.0 * F64(count) / F64(links.size))
+  split = 2.0 / 3.0 * ((all - late).powi(3) + late.powi(3)) + 3.0 * kept * late * late + making
+  if split < 2.0 / 3.0 * all.powi(3) { drops - late.to_int_clamped(0, drops) } else { drops }
+}
+
+// The rows of some products, with their columns put in `order`.
+fn reordered(take by_product: Matrix, products: [Size], order: [Size]) -> Matrix {
+  var rows = Matrix()
+  for product in products { rows.push(replace(edit by_product[product], [])) }
+  rows.parallel_each((_, edit row) => {
+    by_state = copy row
+    for position, state in order { row[position] = by_state[state] }
+  })
+
+  rows
 }
 
 fn Chain.restore_precision(edit self) {

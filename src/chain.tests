@@ -43,9 +43,14 @@ test "every cost matches the model's, in any order of drops" (
   }
 }
 
+// Two drops, of which none, one or both are early.
+fn short_chain(products: [Item]) -> Chain {
+  model.chain_of(products, 2, Blocking { early_drops: each(0, 1, 2) })
+}
+
 test "closing a loop loses all of its shoppers' margin" {
   var chain =
-    model.chain_of([model.product(10.0, 1.0, [(1, 1.0)]), model.product(5.0, 2.0, [(0, 1.0)])], 2)
+    short_chain([model.product(10.0, 1.0, [(1, 1.0)]), model.product(5.0, 2.0, [(0, 1.0)])])
   chain.drop_product(0)
   expect chain.cost(1) == 30.0
 }
@@ -58,7 +63,7 @@ test "a loop's only way out is found, however unlikely each try is" {
     model.product(0.0, 0.7, []),
   ]
 
-  var chain = model.chain_of(products, 2)
+  var chain = short_chain(products)
   chain.drop_product(0)
   expect (chain.cost(1) - (15.0 - 10.0 * leak) * 1.3).abs() < 1e-12
 }
@@ -70,7 +75,7 @@ test "a huge margin leaves no rounding behind once it's dropped" {
     model.product(1.0, 3.0, []),
   ]
 
-  var chain = model.chain_of(products, 2)
+  var chain = short_chain(products)
   chain.drop_product(0)
   expect (chain.cost(1) - 5.0).abs() < 1e-12
 }
@@ -108,7 +113,9 @@ test "shoppers end up where the model says" (
 
 test "so they do across several full-size blocks, tiles and bands" {
   set_time_limit(120s)
-  check_endings(model.random_products(230, each(Shape.all), 1), 2, Blocking {})
+  check_endings(model.random_products(230, each(Shape.all), 1), 2, Blocking {
+    early_drops: each(0, 100),
+  })
 }
 
 // Lets the chain choose its own drops, and follows them with the plain chain.
@@ -151,7 +158,11 @@ test "each drop is the plain chain's cheapest, even when it wasn't on the shortl
 test "so it is with batches that are wider than a tile" {
   set_time_limit(120s)
   products = model.random_products(230, each(Shape.all), 3)
-  check_against_plain(products, 170, Blocking { batch_size: 70, block_size: 40 })
+  check_against_plain(products, 170, Blocking {
+    batch_size: 70,
+    block_size: 40,
+    early_drops: each(0, 110, 170),
+  })
 }
 
 // Each product sends 9 shoppers in 10 back and 1 on, so only the last is ever bought. This returns
@@ -164,7 +175,9 @@ fn uphill_walk(length: Size, is_forecast: Bool) -> List<F64> {
 
   products.push(Item { ..model.product(1.0, 1.0, []), is_protected: true })
 
-  var chain = model.chain_of(products, length), made = 0
+  var chain =
+    model.chain_of(products, length, Blocking { early_drops: each(0, length / 2, length) })
+  var made = 0
   while made < length {
     if is_forecast {
       made += chain.drop_cheapest().size
@@ -184,4 +197,29 @@ test "shoppers arrive even if it takes them 10^50 tries" {
 test "shoppers whose chance of arriving is too small for a float leave, and aren't lost" {
   set_time_limit(120s)
   expect (uphill_walk(400, each(false, true))[1] - 1.0).abs() < 1e-12
+}
+
+test "a full table gives the same drops as its lists" (shape: Shape, seed: Int) {
+  products = model.random_products(20, shape, seed)
+  drops = products.count(product => not product.is_protected)
+  rows = products.map(product => {
+    var row = matrix.zero_row(21)
+    for substitute in product.substitutes { row[substitute.product] = substitute.chance }
+    row
+  })
+
+  var full = Chain(model.catalog_of(products), Chances.of_rows(rows), drops)
+  var plain = PlainChain(products)
+  while full.drops_left > 0 {
+    for next in full.drop_cheapest() {
+      expect (plain.cost(next.product) - next.cost).abs() < 1e-10
+      plain.drop_product(next.product)
+    }
+  }
+}
+
+test "drops are made early only while that's less work" {
+  few = List.filled(1200, List.filled(5, Link { state: 0, chance: 0.1 }))
+  expect [0, 100, 900, 1200].map(drops => early_drops(few, drops)) == [0, 100, 601, 601]
+  expect early_drops(few[..100], 75) == 0
 }

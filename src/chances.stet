@@ -3,7 +3,6 @@
 // They go to a state, which is a product or leaving. Leaving is numbered after the last product,
 // and acts like a protected product with no demand and no margin.
 import math
-import parallel
 import ./matrix { Matrix }
 
 // Chances that were rounded for export may add up to this much over 1.
@@ -21,6 +20,26 @@ pub data Link { state: Size, chance: F64 }
 
 // For each product, either its links or a chance for every state.
 pub type Chances = listed(List<List<Link>>) | full(Matrix)
+
+// Each product's links, and for each state, the links that lead to it, turned round.
+pub data Graph { links: List<List<Link>>, sources: List<List<Link>> }
+
+pub fn Graph.new(take links: List<List<Link>>) -> Graph {
+  var counts: List<Size> = List.filled(links.size + 1, 0)
+  for outgoing in links {
+    for link in outgoing { counts[link.state] += 1 }
+  }
+
+  var sources = List.filled(counts.size, List<Link>())
+  for state, edit incoming in sources { incoming.reserve(counts[state]) }
+  for product, outgoing in links {
+    for link in outgoing {
+      sources[link.state].push(Link { state: product, chance: link.chance })
+    }
+  }
+
+  Graph { links, sources }
+}
 
 pub data OverOne { product: Size, total: F64 }
 
@@ -54,31 +73,6 @@ pub fn Chances.each_link(self, product: Size, visit: fn(Link)) {
     :listed(lists) => for link in lists[product] { visit(link) }
     :full(rows) => for state, chance in rows[product][..=rows.size] {
       visit(Link { state, chance })
-    }
-  }
-}
-
-// A padded row for each of some products, with its chance of going to each state in `order`.
-pub fn Chances.into_rows(take self, products: [Size], order: [Size]) -> Matrix {
-  match take self {
-    :listed(lists) => {
-      var position_of = List.filled(order.size, 0)
-      for position, state in order { position_of[state] = position }
-      parallel.map(products, product => {
-        var row = matrix.zero_row(order.size)
-        for link in lists[product] { row[position_of[link.state]] = link.chance }
-        row
-      })
-    }
-    :full(table) => {
-      var by_product = table, rows = Matrix()
-      for product in products { rows.push(replace(edit by_product[product], [])) }
-      rows.parallel_each((_, edit row) => {
-        by_state = copy row
-        for position, state in order { row[position] = by_state[state] }
-      })
-
-      rows
     }
   }
 }

@@ -5,50 +5,106 @@
 // so that adding them all up is a real check.
 import math
 import parallel
+import ./chances { unless_negligible }
 import ./matrix { Matrix, Packed, tile_width }
 
 // Back substitution takes this many columns on each core, and this many rows at a time.
 const columns_per_pass = 2 * tile_width
 const rows_per_block = 48
 
+const totals_per_pass = 16 * tile_width
+
+// Where the early drops' shoppers first reach the states that were stocked after those drops.
+pub data EarlyDrops { dropped: List<Size> = [], exits: Matrix = [], states: List<Size> = [] }
+
+// A dropped product's place among the early or the late ones.
+type Place = kept | early(Size) | late(Size)
+
 pub type Destinations {
-  // For each ending, the share of each dropped product's shoppers that reaches it.
+  place_of: List<Place>,
+
+  // For each ending, the share of each late drop's shoppers that reaches it.
   shares: Matrix,
-  dropped: List<Size>,
-  place_of: List<Size?>,  // a product's place in `dropped`
+  late: List<Size>,
+
+  // The early drops' exits have a column for each ending, and one for each late drop.
+  early: EarlyDrops,
+  ending_columns: List<Size>,
+  late_columns: List<Size>,
 }
 
-// Takes the states in the chain's order, and its upper factor, which has a row for each of the last
-// ones.
-pub fn Destinations.solve(state_at: [Size], take upper: Matrix) -> Destinations {
+// Takes the states that outlasted the early drops, in the chain's order, and its upper factor,
+// which has a row for each of the last ones.
+pub fn Destinations.solve(
+  take early: EarlyDrops,
+  state_at: [Size],
+  take upper: Matrix,
+) -> Destinations {
   kept = state_at.size - upper.size
   var solved = matrix.by_bands(kept, columns_per_pass, (start, end) => {
     back_substitute(upper, kept, start, end)
   })
 
   positions = List.filled_by(kept, at => at).sorted_by(at => state_at[at])
-  var place_of: List<Size?> = List.filled(state_at.size, none)
-  for place, product in state_at[kept..] { place_of[product] = place }
   var shares = Matrix()
   for position in positions { shares.push(replace(edit solved[position], [])) }
-  Destinations { shares, dropped: copy state_at[kept..], place_of }
+
+  states = state_at.size + early.dropped.size
+  var place_of = List.filled(states, Place.kept), column_of: List<Size> = List.filled(states, 0)
+  late = copy state_at[kept..]
+  for place, product in early.dropped { place_of[product] = :early(place) }
+  for place, product in late { place_of[product] = :late(place) }
+  for column, state in early.states { column_of[state] = column }
+  ending_columns = positions.map(position => column_of[state_at[position]])
+  late_columns = late.map(product => column_of[product])
+  Destinations { place_of, shares, late, early, ending_columns, late_columns }
 }
 
 // For each of some dropped products, the share of its shoppers that reaches each ending.
 pub fn Destinations.endings(self, products: [Size]) -> Matrix {
-  places = products.map(product => @place_of[product] else panic("that product wasn't dropped"))
-  var rows = List.filled(products.size, List.filled(@shares.size, 0.0))
-  for ending, shares in @shares {
-    for i, place in places { rows[i][ending] = shares[place] }
-  }
+  matrix.by_bands(products.size, tile_width, (start, end) => {
+    var rows = matrix.zeros(end - start, @shares.size)
+    var early = List<Size>(), exits = List<[F64]>(), late = List<(Size, Size)>()
+    for i, product in products[start..end] {
+      match @place_of[product] {
+        :kept => panic("that product wasn't dropped")
+        :late(place) => late.push((i, place))
+        :early(place) => {
+          early.push(i)
+          exits.push(@early.exits[place])
+        }
+      }
+    }
 
-  rows
+    for ending, shares in @shares {
+      for (i, place) in late { rows[i][ending] = shares[place] }
+    }
+
+    var indirect = matrix.zeros(@shares.size, early.size)
+    to_late = matrix.pack(early.size, _ => @late.size, (place, j) => exits[j][@late_columns[place]])
+    matrix.add_product(edit indirect, matrix.from_column(@shares, 0), to_late)
+    for j, i in early {
+      for ending, column in @ending_columns {
+        rows[i][ending] = unless_negligible(exits[j][column] + indirect[ending][j])
+      }
+    }
+
+    rows
+  })
 }
 
 // How many of the dropped products' shoppers reach each ending. `demands` is by product.
 pub fn Destinations.totals(self, demands: [F64]) -> List<F64> {
-  shoppers = @dropped.map(product => demands[product])
-  parallel.map(@shares, shares => math.dot(shoppers, shares[..shoppers.size]))
+  var arriving = matrix.zero_row(max(@early.states.size, 1))
+  early = matrix.links_of(@early.dropped.size, place => demands[@early.dropped[place]])
+  arriving.parallel_chunks(totals_per_pass, (start, edit part) => {
+    matrix.add_rows(edit part, @early.exits, start, early)
+  })
+
+  shoppers = List.filled_by(@late.size, at => demands[@late[at]] + arriving[@late_columns[at]])
+  parallel.filled_by(@shares.size, ending => {
+    arriving[@ending_columns[ending]] + math.dot(shoppers, @shares[ending][..shoppers.size])
+  })
 }
 
 // A row of the upper factor says where a product's shoppers went when it was dropped. Some went to

@@ -16,9 +16,10 @@ pub inline fn Rank.is_before(self, other: Rank) -> Bool {
 }
 
 // The cost is the expected margin that dropping the product now would lose.
-pub fn Account.rank(self) -> Rank {
-  Rank { cost: @shoppers * (@margin - @onward.mean_margin()), product: @product }
-}
+pub fn Account.rank(self) -> Rank { Rank { cost: @shoppers * @loss(), product: @product } }
+
+// How much less each of the product's shoppers would earn without it.
+pub fn Account.loss(self) -> F64 { @margin - @onward.mean_margin() }
 
 // One drop. `gain` is how much more each of its shoppers earns afterward, and `growth` is the same
 // for margins without their signs.

@@ -30,10 +30,14 @@ pub fn chain_of(items: [Item], drops: Size, blocking: Blocking = Blocking {}) ->
 }
 
 // Small enough that a few products take every path.
-pub data SmallBlocking { batch_size: Int where 1 <= it <= 6, block_size: Int where 1 <= it <= 6 }
+pub data SmallBlocking {
+  batch_size: Int where 1 <= it <= 6,
+  block_size: Int where 1 <= it <= 6,
+  early_drops: Int where 0 <= it <= 24,
+}
 
 pub fn SmallBlocking.blocking(self) -> Blocking {
-  Blocking { batch_size: @batch_size, block_size: @block_size }
+  Blocking { batch_size: @batch_size, block_size: @block_size, early_drops: Size(@early_drops) }
 }
 
 // A product's chance of going to each of the states.

@@ -4,6 +4,7 @@ import cores
 import io
 import parallel
 import ./catalog { Product }
+import ./chain { max_pairs_per_link }
 import ./chances { Chances, Link }
 import ./input { Columns, Pair }
 import ./matrix
@@ -15,9 +16,6 @@ const default_piece_size = 256 * 1024
 
 // A piece's last line is first looked for in this many more bytes.
 const usual_overhang = 512
-
-// With at least one pair in this many listed, the planner is quicker with a chance for every pair.
-const max_pairs_per_link = 32
 
 // Stands for a pair that hasn't been listed.
 const unlisted = -1.0
