@@ -223,3 +223,21 @@ test "drops are made early only while that's less work" {
   expect [0, 100, 900, 1200].map(drops => early_drops(few, drops)) == [0, 100, 601, 601]
   expect early_drops(few[..100], 75) == 0
 }
+
+test "the most extreme numbers that are allowed lose no shopper in any stage" (
+  shape: Shape,
+  seed: Int,
+  small: SmallBlocking,
+) {
+  products = model.extreme_products(24, shape, seed)
+  drops = products.count(product => not product.is_protected)
+  var chain = model.chain_of(products, drops, small.blocking()), dropped = List<Size>()
+  while chain.drops_left > 0 {
+    for next in chain.drop_cheapest() {
+      expect next.cost.is_finite()
+      dropped.push(next.product)
+    }
+  }
+
+  for row in chain.into_destinations().endings(dropped) { expect (row.sum() - 1.0).abs() < 1e-12 }
+}

@@ -12,8 +12,6 @@ import ./matrix { Matrix, Packed, tile_width }
 const columns_per_pass = 2 * tile_width
 const rows_per_block = 48
 
-const totals_per_pass = 16 * tile_width
-
 // Where the early drops' shoppers first reach the states that were stocked after those drops.
 pub data EarlyDrops { dropped: List<Size> = [], exits: Matrix = [], states: List<Size> = [] }
 
@@ -24,11 +22,11 @@ pub type Destinations {
   place_of: List<Place>,
 
   // For each ending, the share of each late drop's shoppers that reaches it.
-  shares: Matrix,
-  late: List<Size>,
+  pub readonly shares: Matrix,
+  pub readonly late: List<Size>,
 
   // The early drops' exits have a column for each ending, and one for each late drop.
-  early: EarlyDrops,
+  pub readonly early: EarlyDrops,
   ending_columns: List<Size>,
   late_columns: List<Size>,
 }
@@ -93,14 +91,29 @@ pub fn Destinations.endings(self, products: [Size]) -> Matrix {
   })
 }
 
+// Where an early drop's shoppers first get to: each ending, and each late drop.
+pub data Route { direct: List<F64>, to_late: List<F64> }
+
+// Returns none unless the product was an early drop.
+pub fn Destinations.route(self, product: Size) -> Route? {
+  :early(place) = @place_of[product] else return none
+  exits = @early.exits[place]
+  Route {
+    direct: @ending_columns.map(column => exits[column]),
+    to_late: @late_columns.map(column => exits[column]),
+  }
+}
+
+// The share of an early drop's shoppers that reaches one ending.
+pub simd fn Destinations.share(self, route: Route, ending: Size) -> F64 {
+  indirect = math.dot(route.to_late, @shares[ending][..route.to_late.size])
+  unless_negligible(route.direct[ending] + indirect)
+}
+
 // How many of the dropped products' shoppers reach each ending. `demands` is by product.
 pub fn Destinations.totals(self, demands: [F64]) -> List<F64> {
-  var arriving = matrix.zero_row(max(@early.states.size, 1))
   early = matrix.links_of(@early.dropped.size, place => demands[@early.dropped[place]])
-  arriving.parallel_chunks(totals_per_pass, (start, edit part) => {
-    matrix.add_rows(edit part, @early.exits, start, early)
-  })
-
+  arriving = matrix.weighted_sum(@early.exits, max(@early.states.size, 1), early)
   shoppers = List.filled_by(@late.size, at => demands[@late[at]] + arriving[@late_columns[at]])
   parallel.filled_by(@shares.size, ending => {
     arriving[@ending_columns[ending]] + math.dot(shoppers, @shares[ending][..shoppers.size])

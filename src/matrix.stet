@@ -3,6 +3,7 @@
 // A matrix is a list of rows, so that rows can be swapped, handed on and freed one at a time. Every
 // kernel adds its terms in the same order, by fused multiply-adds, so an answer doesn't depend on
 // the processor's vector width or on the number of cores.
+import masks
 import parallel
 import ./chances { Link, unless_negligible }
 
@@ -101,6 +102,49 @@ pub fn links_of(count: Size, weight: fn(Int) -> F64) -> List<Link> {
   }
 
   links
+}
+
+// Links to the cells that are at least `floor`. It's quick if they're few.
+pub simd fn links_from(row: [F64], floor: F64) -> List<Link> {
+  var links = List<Link>(), at = 0
+  while at + tile_width <= row.size {
+    cells = load(row, at)
+    var found = u64(masks.bitmask_x32(k => cells[k] >= floor))
+    while found != 0 {
+      state = at + masks.first_set_bit(found)
+      links.push(Link { state, chance: row[state] })
+      found = masks.clear_first_set_bit(found)
+    }
+
+    at += tile_width
+  }
+
+  for state in at..row.size {
+    if row[state] >= floor { links.push(Link { state, chance: row[state] }) }
+  }
+
+  links
+}
+
+// The largest of some chances.
+pub inline fn peak(chances: [F64]) -> F64 {
+  var highest = 0.0
+  for chance in chances {
+    highest = if chance > highest { chance } else { highest }
+  }
+
+  highest
+}
+
+// Adds up the rows' first `width` cells, as `add_rows` does, on all cores.
+pub fn weighted_sum(rows: [List<F64>], width: Size, links: [Link]) -> List<F64> {
+  var sums = zero_row(width)
+  sums.parallel_chunks(
+    16 * tile_width,
+    (start, edit part) => add_rows(edit part, rows, start, links),
+  )
+  sums.truncate(width)
+  sums
 }
 
 inline fn load(row: [F64], at: Size) -> Wide {

@@ -162,6 +162,21 @@ pub fn random_products(count: Size, shape: Shape, seed: Int) -> List<Item> {
   products
 }
 
+pub fn extreme_products(count: Size, shape: Shape, seed: Int) -> List<Item> {
+  var rng = random.new(seed), products = random_products(count, shape, seed)
+  amounts = [0.0, 5e-324, 1e-200, 1.0, 1e100]
+  scales = [1.0, 1.0, 1.0, 1e-17, 1e-100, 1e-310]
+  for edit product in products {
+    product.demand = amounts[rng.below(amounts.size)]
+    product.margin = product.margin.sign() * amounts[rng.below(amounts.size)]
+    for edit substitute in product.substitutes {
+      substitute.chance *= scales[rng.below(scales.size)]
+    }
+  }
+
+  products
+}
+
 pub fn product(demand: F64, margin: F64, substitutes: [(Size, F64)]) -> Item {
   Item {
     name: "unnamed",

@@ -1,4 +1,3 @@
-import random
 import ./model { Item, Shape }
 
 type Count = Int where 0 <= it <= 20
@@ -35,17 +34,7 @@ test "the most extreme numbers that are allowed still give a plan that adds up" 
   shape: Shape,
   seed: Int,
 ) {
-  var rng = random.new(seed), products = model.random_products(12, shape, seed)
-  amounts = [0.0, 5e-324, 1e-200, 1.0, 1e100]
-  scales = [1.0, 1.0, 1.0, 1e-17, 1e-100, 1e-310]
-  for edit product in products {
-    product.demand = amounts[rng.below(amounts.size)]
-    product.margin = product.margin.sign() * amounts[rng.below(amounts.size)]
-    for edit substitute in product.substitutes {
-      substitute.chance *= scales[rng.below(scales.size)]
-    }
-  }
-
+  products = model.extreme_products(12, shape, seed)
   made = planned(products, products.count(product => product.is_protected) + 1)
   expect made.sales.is_balanced(model.catalog_of(products))
   expect made.margin(model.catalog_of(products)).is_finite()

@@ -3,12 +3,12 @@ import parallel
 import printf
 import unicode
 import ./catalog { Product }
+import ./outcomes { Bounds, Outcome }
 import ./plan { Plan }
 
-// A full listing can be larger than the matrix, so only this many drops are held as text at once.
-const drops_per_batch = 64
-
-data Share { product: Size, share: F64 }
+// A full listing can be larger than the matrix, so only about this much is held as text at once.
+const rows_per_batch = 16 * 1024
+const min_drops_per_batch = 128
 
 // Passes the report to `add` a piece at a time. Each drop names at most `top` products.
 pub fn write<E>(products: [Product], made: Plan, top: Size, add: fn([u8]) fails E) {
@@ -16,13 +16,14 @@ pub fn write<E>(products: [Product], made: Plan, top: Size, add: fn([u8]) fails 
   add(summary(products, made))
   if not made.range.kept.is_empty() { add("\n{final_range(products, made)}") }
 
-  drop_count = made.range.drops.size
-  for first in 0..drop_count by drops_per_batch {
-    count = min(drops_per_batch, drop_count - first)
-    endings =
-      made.destinations.endings(made.range.drops[first..][..count].map(drop => drop.product))
+  drops = made.range.drops
+  bounds = Bounds(made.destinations)
+  batch_size = max(min_drops_per_batch, rows_per_batch / (min(top, made.range.kept.size) + 3))
+  for first in 0..drops.size by batch_size {
+    dropped = drops[first..min(first + batch_size, drops.size)].map(drop => drop.product)
+    found = outcomes.find(made.destinations, bounds, dropped, top)
     sections =
-      parallel.filled_by(count, i => drop_section(products, made, first + i, endings[i], top))
+      parallel.filled_by(found.size, i => drop_section(products, made, first + i, found[i]))
     for section in sections { add(section) }
   }
 }
@@ -58,25 +59,19 @@ fn final_range(products: [Product], made: Plan) -> Text {
   unicode.format_table(rows, [:left, :right, :right, :right])
 }
 
-fn drop_section(products: [Product], made: Plan, step: Int, endings: [F64], top: Size) -> Text {
+fn drop_section(products: [Product], made: Plan, step: Int, outcome: Outcome) -> Text {
   drop = made.range.drops[step]
   dropped = products[drop.product]
-  var shares = List<Share>()
-  for at, kept in made.range.kept {
-    share = endings[at]
-    if share > 0.0 { shares.push(Share { product: kept, share }) }
-  }
-
-  var rows = remove_largest(edit shares, top).map(named => {
-    share_row(dropped, named.share, "buy {products[named.product].name}")
+  var rows = outcome.named.map(named => {
+    share_row(dropped, named.share, "buy {products[made.range.kept[named.ending]].name}")
   })
 
-  if not shares.is_empty() {
-    others = shares.size.with_noun("other product", "other products")
-    rows.push(share_row(dropped, shares.sum(other => other.share), "go to {others}"))
+  if outcome.others > 0 {
+    others = outcome.others.with_noun("other product", "other products")
+    rows.push(share_row(dropped, outcome.others_share, "go to {others}"))
   }
 
-  rows.push(share_row(dropped, endings[made.range.kept.size], "leave"))
+  rows.push(share_row(dropped, outcome.leaving, "leave"))
 
   name = printf.replace_control_chars(dropped.name)
   heading =
@@ -92,24 +87,6 @@ fn effect(cost: F64) -> Text {
 // The empty first cell indents the row.
 fn share_row(dropped: Product, share: F64, ending: Str) -> List<Text> {
   ["", amount(dropped.demand * share), "{amount(100.0 * share)}%", ending]
-}
-
-// Takes out the `count` largest shares, and returns them from the largest down.
-fn remove_largest(edit shares: List<Share>, count: Size) -> List<Share> {
-  var largest = Heap.of(shares.split_off(max(shares.size - count, 0)), ranks_below)
-  for edit share in shares {
-    if largest.peek() is some(least) and ranks_below(least, share) {
-      share = largest.replace_first(share, ranks_below)
-    }
-  }
-
-  var ranked = largest.into_list()
-  ranked.sort_with((a, b) => ranks_below(b, a))
-  ranked
-}
-
-fn ranks_below(a: Share, b: Share) -> Bool {
-  a.share < b.share or (a.share == b.share and a.product > b.product)
 }
 
 fn amount(value: F64) -> Text {

@@ -51,19 +51,6 @@ test "a name can't send control characters to the terminal" {
   expect not text_of(products, 1, 5).contains("\u{1b}")
 }
 
-type Small = Int where 0 <= it <= 6
-
-test "the largest shares are those that a stable sort puts first" (
-  sizes: List<Small>,
-  count: Small,
-) {
-  var shares = List.filled_by(sizes.size, i => Share { product: i, share: F64(sizes[i]) })
-  sorted = shares.sorted_by(each => -each.share)
-  largest = remove_largest(edit shares, count)
-  expect largest.size == min(count, sizes.size)
-  expect largest + shares.sorted_by(each => (-each.share, each.product)) == sorted
-}
-
 test effect {
   1.5    => "losing 1.50 of margin"
   -1e-17 => "losing 0.00 of margin"
