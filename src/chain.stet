@@ -26,7 +26,7 @@ pub const max_pairs_per_link = 32
 
 // How the work is divided, which changes nothing but the time and the rounding.
 pub data Blocking {
-  batch_size: Size where it > 0 = 128,  // the most drops that are forecast together
+  batch_size: Size where it > 0 = 160,  // the most drops that are forecast together
   block_size: Size where it > 0 = 96,   // the fewest that update the whole matrix together
   early_drops: Size? = none,            // how many are made early, if that isn't left to the chain
 }
@@ -79,8 +79,10 @@ pub fn Chain.new(
       :early(Inverse(shared, count))
     }
     :full(rows) => {
-      order = fixed + droppable
-      :late(Factors(order, reordered(rows, droppable, order), margins.size))
+      var by_product = rows, chosen = Matrix()
+      for product in droppable { chosen.push(replace(edit by_product[product], [])) }
+      states = List.filled_by(margins.size, state => state)
+      :late(sorted_factors(chosen, accounts, fixed, states))
     }
   }
 
@@ -177,7 +179,16 @@ fn Chain.leave_early_stage_if_done(edit self) {
   droppable = @accounts.map(account => account.product)
   order = @fixed + droppable
   reduced = finished.reduce(if @drops_left > 0 { droppable } else { [] }, order)
-  @stage = :late(Factors(order, take reduced.rows, @margins.size))
+  var column_of = List.filled(@margins.size, 0)
+  for column, state in order { column_of[state] = column }
+  @stage = :late(
+    if @drops_left > 0 {
+      sorted_factors(take reduced.rows, @accounts, @fixed, column_of)
+    } else {
+      Factors(order, [], @margins.size)
+    }
+  )
+
   @early = EarlyDrops { dropped: take reduced.dropped, exits: take reduced.exits, states: order }
 }
 
@@ -195,16 +206,28 @@ fn early_drops(links: [List<Link>], drops: Size) -> Size {
   if split < 2.0 / 3.0 * all.powi(3) { drops - late.to_int_clamped(0, drops) } else { drops }
 }
 
-// The rows of some products, with their columns put in `order`.
-fn reordered(take by_product: Matrix, products: [Size], order: [Size]) -> Matrix {
-  var rows = Matrix()
-  for product in products { rows.push(replace(edit by_product[product], [])) }
+// Takes a row for each account, in which each state has the column that `column_of` says. With the
+// cheapest products last, the columns that a batch reads and swaps are close together.
+fn sorted_factors(
+  take by_account: Matrix,
+  accounts: [Account],
+  fixed: [Size],
+  column_of: [Int],
+) -> Factors {
+  costs = accounts.map(account => account.rank().cost)
+  var order = copy fixed, rows = Matrix()
+  for at in List.filled_by(accounts.size, at => at).sorted_by(at => -costs[at]) {
+    order.push(accounts[at].product)
+    rows.push(replace(edit by_account[at], []))
+  }
+
+  columns = order.map(state => column_of[state])
   rows.parallel_each((_, edit row) => {
-    by_state = copy row
-    for position, state in order { row[position] = by_state[state] }
+    before = copy row
+    for position, edit cell in row[..columns.size] { cell = before[columns[position]] }
   })
 
-  rows
+  Factors(order, rows, column_of.size)
 }
 
 fn Chain.restore_precision(edit self) {

@@ -39,9 +39,10 @@ pub fn Destinations.solve(
   take upper: Matrix,
 ) -> Destinations {
   kept = state_at.size - upper.size
-  var solved = matrix.by_bands(kept, columns_per_pass, (start, end) => {
-    back_substitute(upper, kept, start, end)
-  })
+  var solved = matrix.by_bands(
+    matrix.band_edges(kept, columns_per_pass, tile_width),
+    (start, end) => { back_substitute(upper, kept, start, end) },
+  )
 
   positions = List.filled_by(kept, at => at).sorted_by(at => state_at[at])
   var shares = Matrix()
@@ -60,16 +61,16 @@ pub fn Destinations.solve(
 
 // For each of some dropped products, the share of its shoppers that reaches each ending.
 pub fn Destinations.endings(self, products: [Size]) -> Matrix {
-  matrix.by_bands(products.size, tile_width, (start, end) => {
+  matrix.by_bands(matrix.band_edges(products.size, tile_width, tile_width), (start, end) => {
     var rows = matrix.zeros(end - start, @shares.size)
-    var early = List<Size>(), exits = List<[F64]>(), late = List<(Size, Size)>()
+    var early = List<Size>(), routes = List<Route>(), late = List<(Size, Size)>()
     for i, product in products[start..end] {
       match @place_of[product] {
         :kept => panic("that product wasn't dropped")
         :late(place) => late.push((i, place))
         :early(place) => {
           early.push(i)
-          exits.push(@early.exits[place])
+          routes.push(@route_at(place))
         }
       }
     }
@@ -79,11 +80,11 @@ pub fn Destinations.endings(self, products: [Size]) -> Matrix {
     }
 
     var indirect = matrix.zeros(@shares.size, early.size)
-    to_late = matrix.pack(early.size, _ => @late.size, (place, j) => exits[j][@late_columns[place]])
+    to_late = matrix.pack_columns(routes.map(route => route.to_late), _ => @late.size)
     matrix.add_product(edit indirect, matrix.from_column(@shares, 0), to_late)
     for j, i in early {
-      for ending, column in @ending_columns {
-        rows[i][ending] = unless_negligible(exits[j][column] + indirect[ending][j])
+      for ending in 0..@shares.size {
+        rows[i][ending] = unless_negligible(routes[j].direct[ending] + indirect[ending][j])
       }
     }
 
@@ -97,6 +98,10 @@ pub data Route { direct: List<F64>, to_late: List<F64> }
 // Returns none unless the product was an early drop.
 pub fn Destinations.route(self, product: Size) -> Route? {
   :early(place) = @place_of[product] else return none
+  @route_at(place)
+}
+
+fn Destinations.route_at(self, place: Size) -> Route {
   exits = @early.exits[place]
   Route {
     direct: @ending_columns.map(column => exits[column]),

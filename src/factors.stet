@@ -5,7 +5,7 @@
 // The rest of the matrix is updated, by one matrix product, only when that's likely to save work.
 import parallel
 import ./ledger { Account }
-import ./matrix { Matrix, Packed, band_height, block_depth }
+import ./matrix { Matrix, Packed, block_depth }
 import ./onward { Sums, Weights }
 import ./shortlist { Batch }
 
@@ -68,8 +68,8 @@ pub fn Factors.block(edit self, products: [Size], margins: [F64]) -> Matrix {
   })
 
   width = shortlist.block_width(positions.size)
-  pending = matrix.pack(width, _ => @pending_block.size, (drop, at) => @pending_block[drop][at])
-  matrix.by_bands(positions.size, band_height / 8, (start, end) => {
+  pending = matrix.pack_rows(@pending_block, width)
+  matrix.by_bands(matrix.band_edges(positions.size, 24, 12), (start, end) => {
     var band = positions[start..end].map(position => block_row(@rows[position], positions, outside))
     matrix.add_product(edit band, @pending_arrivals(positions[start..end], 0), pending)
     band
@@ -139,14 +139,15 @@ fn Factors.pending_arrivals(self, positions: [Size], skipped: Size) -> List<[F64
 
 // For each product that can be dropped, its chance of leading to each of a batch's drops.
 fn Factors.arrivals(self, batch: Batch, positions: [Size]) -> Matrix {
-  pending = matrix.pack(
-    positions.size,
-    _ => @pending_block.size,
-    (drop, step) => { @pending_block[drop][batch.places[step]] },
-  )
+  chosen = parallel.map(@pending_block, listed => {
+    var row = matrix.zero_row(positions.size)
+    for step, place in batch.places { row[step] = listed[place] }
+    row
+  })
 
+  pending = matrix.pack_rows(chosen, positions.size)
   stocked = @rows[@first_droppable..@first_dropped]
-  matrix.by_bands(stocked.size, band_height, (start, end) => {
+  matrix.by_bands(matrix.row_bands(stocked.size), (start, end) => {
     var columns = matrix.zeros(end - start, positions.size)
     for i, edit cells in columns {
       (row, ahead) = (stocked[start + i], stocked[min(start + i + 1, end - 1)])
@@ -168,18 +169,21 @@ fn Factors.arrivals(self, batch: Batch, positions: [Size]) -> Matrix {
 // For each stocked state, its chance of following each of a batch's drops.
 fn Factors.exits(self, batch: Batch, positions: [Size]) -> Matrix {
   pending = @rows[@first_dropped..@first_applied]
-  matrix.by_bands(@first_dropped, columns_per_pass, (start, end) => {
-    width = end - start
-    var rows = positions.map(position => copy @rows[position][start..][..matrix.padded(width)])
-    var part = Packed.empty(width, min(block_depth, pending.size))
-    for first in 0..pending.size by block_depth {
-      part.clear()
-      part.push_rows(pending[first..min(first + block_depth, pending.size)], start)
-      matrix.add_product(edit rows, @pending_arrivals(positions, first), part)
-    }
+  matrix.by_bands(
+    matrix.band_edges(@first_dropped, columns_per_pass, 2 * matrix.tile_width),
+    (start, end) => {
+      width = end - start
+      var rows = positions.map(position => copy @rows[position][start..][..matrix.padded(width)])
+      var part = Packed.empty(width, min(block_depth, pending.size))
+      for first in 0..pending.size by block_depth {
+        part.clear()
+        part.push_rows(pending[first..min(first + block_depth, pending.size)], start)
+        matrix.add_product(edit rows, @pending_arrivals(positions, first), part)
+      }
 
-    matrix.product(matrix.transposed(rows, width), batch.to_exits)
-  })
+      matrix.product(matrix.transposed(rows, width), batch.to_exits)
+    },
+  )
 }
 
 // Swaps each dropped product with the last stocked one, and writes its row and column.
@@ -221,8 +225,9 @@ fn Factors.store(edit self, dropped: [Size], arrivals: Matrix, exits: Matrix) {
 
 fn Factors.apply_pending(edit self) {
   (first, end) = (@first_dropped, @first_applied)
-  pending = matrix.pack(first, _ => end - first, (drop, column) => @rows[first + drop][column])
-  @rows[@first_droppable..first].parallel_chunks(band_height, (_, edit band) => {
+  pending = matrix.pack_rows(@rows[first..end], first)
+  edges = matrix.row_bands(first - @first_droppable)
+  matrix.edit_bands(edit @rows[@first_droppable..first], edges, (_, edit band) => {
     leading = band.map(row => copy row[first..end])
     matrix.add_product(edit band, matrix.from_column(leading, 0), pending)
   })

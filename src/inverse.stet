@@ -9,12 +9,19 @@
 import parallel
 import ./chances { Graph, Link }
 import ./ledger { Account }
-import ./matrix { Matrix, Packed, band_height, lanes, tile_width }
+import ./matrix { Matrix, Packed, lanes, tile_width }
 import ./onward { Sums }
 import ./shortlist { Batch }
+import ./strips
 
 // Rows of the inverse are added together this many columns at a time.
 const columns_per_pass = 16 * tile_width
+
+// One core sums over this many dropped products at a time.
+const rows_per_sum = 192
+
+// This many rows of the inverse are multiplied by links together.
+const strip_width = 2 * lanes
 
 pub type Inverse {
   graph: Frozen<Graph>,
@@ -113,13 +120,15 @@ pub fn Inverse.drop_batch(
 pub fn Inverse.consider_update(edit self, block_size: Size) {
   depth = @pending()
   if depth == 0 or depth < block_size { return }
-  (count, room) = (@dropped.size, @max_drops)
-  missing = matrix.pack(count, _ => depth, (drop, turn) => @missing[turn][drop])
+
+  // A row has room from the start for what `reduce` will turn it into, so that it never moves.
+  room = matrix.padded(max(@max_drops, @graph.sources.size - @max_drops))
+  missing = matrix.pack_columns(@missing, _ => depth)
   leading = replace(edit @leading, [])
   @missing = []
-  @visits.grow_to(count, [])
-  @visits.parallel_chunks(band_height, (start, edit band) => {
-    for edit row in band { row.grow_to(matrix.padded(room), 0.0) }
+  @visits.grow_to(@dropped.size, [])
+  matrix.edit_bands(edit @visits, matrix.row_bands(@dropped.size), (start, edit band) => {
+    for edit row in band { row.grow_to(room, 0.0) }
     matrix.add_product(edit band, matrix.from_column(leading[start..][..band.size], 0), missing)
   })
 }
@@ -135,13 +144,29 @@ pub data Reduced {
 pub fn Inverse.reduce(take self, products: [Size], order: [Size]) -> Reduced {
   @consider_update(1)
   var exits = take @visits
-  exits.parallel_chunks(tile_width, (_, edit band) => {
-    follow_links(edit band, @dropped.size, @from_dropped, order)
-  })
+  var entrances = List<[Link]>()
+  for state in order { entrances.push(@from_dropped[state]) }
+  matrix.edit_bands(
+    edit exits,
+    matrix.band_edges(@dropped.size, 4 * tile_width, tile_width),
+    (_, edit band) => {
+      var strip = List.filled(@dropped.size, [0.0; tile_width])
+      for first in 0..band.size by tile_width {
+        edit rows = band[first..min(first + tile_width, band.size)]
+        strips.join(rows, edit strip)
+        for edit row in rows {
+          row.truncate(order.size)
+          row.grow_to(matrix.padded(order.size), 0.0)
+        }
+
+        strips.times_links(strip, entrances, edit rows)
+      }
+    },
+  )
 
   var column_of: List<Size?> = List.filled(@graph.sources.size, none)
   for column, state in order { column_of[state] = column }
-  rows = matrix.by_bands(products.size, band_height / 2, (start, end) => {
+  rows = matrix.by_bands(matrix.row_bands(products.size), (start, end) => {
     var band = matrix.zeros(end - start, order.size)
     for first in 0..order.size by columns_per_pass {
       for i, edit row in band {
@@ -201,34 +226,37 @@ fn Inverse.through(self, factor: Matrix, products: [Size], links: [List<Link>]) 
     column
   })
 
-  matrix.pack(products.size, _ => depth, (drop, at) => columns[at][drop])
+  matrix.pack_columns(columns, _ => depth)
 }
 
 // For each dropped product, how often the shoppers of each of `products` would miss it.
 fn Inverse.missed_by(self, products: [Size]) -> Matrix {
   arrivals = @through(@leading, products, @to_dropped)
-  matrix.by_bands(@dropped.size, columns_per_pass, (start, end) => {
-    var rows = matrix.zeros(products.size, end - start)
-    for place, edit row in rows {
-      matrix.add_rows(edit row, @visits, start, @applied(@to_dropped[products[place]]))
-    }
+  matrix.by_bands(
+    matrix.band_edges(@dropped.size, columns_per_pass, 4 * tile_width),
+    (start, end) => {
+      var rows = matrix.zeros(products.size, end - start)
+      for place, edit row in rows {
+        matrix.add_rows(edit row, @visits, start, @applied(@to_dropped[products[place]]))
+      }
 
-    var band = matrix.transposed(rows, end - start)
-    if @pending() > 0 {
-      matrix.add_product(edit band, matrix.from_column(@missing[start..end], 0), arrivals)
-    }
+      var band = matrix.transposed(rows, end - start)
+      if @pending() > 0 {
+        matrix.add_product(edit band, matrix.from_column(@missing[start..end], 0), arrivals)
+      }
 
-    for edit row in band { matrix.clear_negligible(edit row) }
-    band
-  })
+      for edit row in band { matrix.clear_negligible(edit row) }
+      band
+    },
+  )
 }
 
 // For each product in the latest block, the sums over the ways to go outside it by way of a dropped
 // product. `outside` is by state.
 fn Inverse.sums_beyond(self, count: Size, outside: [Sums]) -> List<Sums> {
-  parts = parallel.filled_by(@dropped.size.ceil_div(band_height), band => {
-    start = band * band_height
-    direct = @dropped[start..min(start + band_height, @dropped.size)].map(product => {
+  parts = parallel.filled_by(@dropped.size.ceil_div(rows_per_sum), band => {
+    start = band * rows_per_sum
+    direct = @dropped[start..min(start + rows_per_sum, @dropped.size)].map(product => {
       var sums = Sums {}
       for link in @graph.links[product] { sums.add(link.chance, outside[link.state]) }
       sums
@@ -261,25 +289,18 @@ fn Inverse.sums_beyond(self, count: Size, outside: [Sums]) -> List<Sums> {
   })
 }
 
-// A link from a dropped product to one step of a batch.
-data Entrance { turn: Size, step: Size, chance: F64 }
-
 // For each dropped product, including those of a batch, its chance of leading to each of the batch.
 fn Inverse.leading_to(self, products: [Size], mix: Packed) -> Matrix {
   exits = @through(@missing, products, @from_dropped)
-  var entrances = List<Entrance>()
-  for step, product in products {
-    for link in @applied(@from_dropped[product]) {
-      entrances.push(Entrance { turn: link.state, step, chance: link.chance })
-    }
-  }
-
-  entrances.sort_by_int(entrance => entrance.turn)  // So that each row is read in order.
+  var entrances = List<[Link]>()
+  for product in products { entrances.push(@applied(@from_dropped[product])) }
   @border(products.size, mix, (start, end) => {
     var band = matrix.zeros(end - start, products.size)
-    for first in start..min(end, @visits.size) by lanes {
-      rows = @visits[first..min(first + lanes, @visits.size)]
-      enter(edit band[first - start..][..rows.size], rows, entrances)
+    var strip = List.filled(@visits.size, [0.0; strip_width])
+    for first in start..min(end, @visits.size) by strip_width {
+      rows = @visits[first..min(first + strip_width, @visits.size)]
+      strips.join(rows, edit strip)
+      strips.times_links(strip, entrances, edit band[first - start..][..rows.size])
     }
 
     if @pending() > 0 {
@@ -295,7 +316,7 @@ fn Inverse.leading_to(self, products: [Size], mix: Packed) -> Matrix {
 // gives some of those rows, and the batch's own are the identity.
 fn Inverse.border(self, steps: Size, mix: Packed, band: pure fn(Size, Size) -> Matrix) -> Matrix {
   earlier = @dropped.size
-  matrix.by_bands(earlier + steps, band_height / 2, (start, end) => {
+  matrix.by_bands(matrix.row_bands(earlier + steps), (start, end) => {
     var rows = band(min(start, earlier), min(end, earlier))
     for turn in max(start, earlier)..end {
       rows.push(List.filled_by(steps, step => if earlier + step == turn { 1.0 } else { 0.0 }))
@@ -303,60 +324,6 @@ fn Inverse.border(self, steps: Size, mix: Packed, band: pure fn(Size, Size) -> M
 
     matrix.product(rows, mix)
   })
-}
-
-// Sets each of up to eight rows of `sums` to a row of the inverse times the entrances.
-simd fn enter(edit sums: [List<F64>], visits: [List<F64>], entrances: [Entrance]) {
-  (last, size) = (visits.size - 1, visits[0].size)
-  (a, b) = (visits[0][..size], visits[min(1, last)][..size])
-  (c, d) = (visits[min(2, last)][..size], visits[min(3, last)][..size])
-  (e, f) = (visits[min(4, last)][..size], visits[min(5, last)][..size])
-  (g, h) = (visits[min(6, last)][..size], visits[min(7, last)][..size])
-  var by_step = List.filled(sums[0].size, [0.0; lanes])
-  for entrance in entrances {
-    at = entrance.turn
-    cells = [a[at], b[at], c[at], d[at], e[at], f[at], g[at], h[at]]
-    edit total = by_step[entrance.step]
-    for k in 0..lanes { total[k] = entrance.chance.mul_add(cells[k], total[k]) }
-  }
-
-  for i, edit row in sums {
-    for step, total in by_step { row[step] = total[i] }
-  }
-}
-
-// Turns up to a tile's width of the inverse's rows into their chances of reaching each state.
-simd fn follow_links(edit band: [List<F64>], turns: Size, links: [List<Link>], order: [Size]) {
-  var by_turn = List.filled(turns, [0.0; tile_width])
-  for start in 0..turns by tile_width {
-    edit part = by_turn[start..min(start + tile_width, turns)]
-    for i, row in band {
-      for at, edit cells in part { cells[i] = row[start + at] }
-    }
-  }
-
-  for edit row in band {
-    row.truncate(order.size)
-    row.grow_to(matrix.padded(order.size), 0.0)
-  }
-
-  var by_state = List.filled(tile_width, [0.0; tile_width])
-  for start in 0..order.size by tile_width {
-    states = order[start..min(start + tile_width, order.size)]
-    for at, state in states {
-      var sums = [0.0; tile_width]
-      for link in links[state] {
-        cells = by_turn[link.state]
-        for k in 0..tile_width { sums[k] = link.chance.mul_add(cells[k], sums[k]) }
-      }
-
-      for k in 0..tile_width { by_state[at][k] = chances.unless_negligible(sums[k]) }
-    }
-
-    for i, edit row in band {
-      for at, edit cell in row[start..][..states.size] { cell = by_state[at][i] }
-    }
-  }
 }
 
 // The first `height` rows of `right`, with its first `count` columns moved along to make room for

@@ -1,5 +1,6 @@
 // shelf-range PRODUCTS SUBSTITUTES --capacity N [--top N]
 import cli
+import cores
 import io
 import system
 import ./catalog { Product }
@@ -11,6 +12,9 @@ import ./report
 
 const exit_no_plan: u8 = 1
 const exit_bad_input: u8 = 2
+
+// With fewer, the matrix is small enough that huge pages would only cost memory.
+const min_products_for_huge_pages = 2000
 
 // Drops the products that cost the least expected margin, one at a time, until the rest fit.
 data Options {
@@ -51,6 +55,7 @@ fn complain(exit_code: u8, message: Str) -> u8 {
 fn main() -> u8 {
   options = cli.read<Options>("shelf-range") catch e { return cli.report(e) }
   products = read_products(options.products) catch e { return complain(exit_bad_input, e.message) }
+  if products.size >= min_products_for_huge_pages { cores.use_huge_pages() }
   table = read_substitutes(options.substitutes, products) catch e {
     return complain(exit_bad_input, e.message)
   }

@@ -6,6 +6,7 @@
 import masks
 import parallel
 import ./chances { Link, unless_negligible }
+import ./strips
 
 // A tile is the part of a product that's summed in registers: 24 of AVX-512's 32.
 const tile_height = 6
@@ -17,7 +18,7 @@ pub const block_depth = 256
 const block_cells = 48 * 1024
 
 // Enough rows for one core to take at a time.
-pub const band_height = 32 * tile_height
+const band_height = 32 * tile_height
 
 pub type Matrix = List<List<F64>>
 type Wide = [F64; tile_width]
@@ -29,34 +30,43 @@ pub fn zero_row(width: Size) -> List<F64> { List.filled(padded(width), 0.0) }
 
 pub fn zeros(height: Size, width: Size) -> Matrix { List.filled_by(height, _ => zero_row(width)) }
 
-// Makes a matrix on all cores, by calling `band` with the start and end of each band of rows.
-pub fn by_bands(height: Size, step: Size, band: pure fn(Size, Size) -> Matrix) -> Matrix {
-  require step > 0
+// Where to cut some rows into bands of at most `max_height`, from 0 to `height`. The last bands are
+// smaller, so that the cores finish together.
+pub fn band_edges(height: Size, max_height: Size, unit: Size) -> List<Int> {
+  require 0 < unit <= max_height
 
+  var edges: List<Int> = [0], end = 0
+  while end < height {
+    end = min(end + ((height - end) / 6).round_up(unit).clamp(unit, max_height), height)
+    edges.push(end)
+  }
+
+  edges
+}
+
+// The edges of bands of a product's left factor.
+pub fn row_bands(height: Size) -> List<Int> { band_edges(height, band_height, 8 * tile_height) }
+
+// Makes a matrix on all cores, by calling `band` with the start and end of each band of rows.
+pub fn by_bands(edges: [Int], band: pure fn(Size, Size) -> Matrix) -> Matrix {
   var rows = Matrix()
-  bands =
-    parallel.filled_by(height.ceil_div(step), i => band(i * step, min((i + 1) * step, height)))
+  bands = parallel.filled_by(edges.size - 1, i => band(edges[i], edges[i + 1]))
   for made in take bands { rows.append(made) }
   rows
 }
 
-// Returns the first `width` columns as rows.
-pub fn transposed(rows: [List<F64>], width: Size) -> Matrix {
-  var columns = zeros(width, rows.size)
-  for start in 0..rows.size by lanes {
-    group = rows[start..min(start + lanes, rows.size)]
-    if group is [a, b, c, d, e, f, g, h] {
-      for at, edit column in columns {
-        column[start..][..lanes].copy_from([a[at], b[at], c[at], d[at], e[at], f[at], g[at], h[at]])
-      }
-    } else {
-      for i, row in group {
-        for at, edit column in columns { column[start + i] = row[at] }
-      }
-    }
+// Edits each band of rows on all cores. `change` is also given the band's start. Unlike
+// `parallel.parts`, this hands the bands out one at a time, so a slow core holds up less.
+pub fn edit_bands(edit rows: [List<F64>], edges: [Int], change: pure fn(Size, edit [List<F64>])) {
+  var bands = List.filled(edges.size - 1, Matrix())
+  for at, edit band in bands {
+    for edit row in rows[edges[at]..edges[at + 1]] { band.push(replace(edit row, [])) }
   }
 
-  columns
+  bands.parallel_each((at, edit band) => change(edges[at], edit band))
+  for at, edit band in bands {
+    for i, edit row in band { swap(edit rows[edges[at] + i], edit row) }
+  }
 }
 
 pub simd fn clear_negligible(edit row: [F64]) {
@@ -165,27 +175,34 @@ inline fn plus_multiple(sums: Wide, weight: F64, cells: Wide) -> Wide {
 // may end early, if the rest of it is zeros.
 pub type Packed { strips: List<List<Wide>> }
 
-// Packs the cell in each row and column, on all cores. `depth` says how many rows are needed by the
+// Packs some rows as its columns, on all cores. `depth` says how many cells are needed by the
 // columns before a given one.
-pub fn pack(width: Size, depth: pure fn(Int) -> Size, cell: pure fn(Int, Int) -> F64) -> Packed {
-  strips = parallel.filled_by(width.ceil_div(tile_width), strip => {
-    first = strip * tile_width
-    count = min(tile_width, width - first)
-    var cells = List.filled(depth(first + count), [0.0; tile_width])
-    for row, edit across in cells {
-      for k in 0..count { across[k] = cell(row, first + k) }
-    }
-
-    cells
+pub fn pack_columns(columns: [List<F64>], depth: pure fn(Int) -> Size) -> Packed {
+  packed = parallel.filled_by(columns.size.ceil_div(tile_width), at => {
+    end = min((at + 1) * tile_width, columns.size)
+    var strip = List.filled(depth(end), [0.0; tile_width])
+    strips.join(columns[at * tile_width..end], edit strip)
+    strip
   })
 
-  Packed { strips }
+  Packed { strips: packed }
+}
+
+// Packs the first `width` cells of some rows, on all cores.
+pub fn pack_rows(rows: [List<F64>], width: Size) -> Packed {
+  packed = parallel.filled_by(width.ceil_div(tile_width), at => {
+    var strip = Packed.empty(tile_width, rows.size)
+    strip.push_rows(rows, at * tile_width)
+    replace(edit strip.strips[0], [])
+  })
+
+  Packed { strips: packed }
 }
 
 pub fn Packed.empty(width: Size, room: Size) -> Packed {
-  var strips = List.filled(width.ceil_div(tile_width), List<Wide>())
-  for edit strip in strips { strip.reserve(room) }
-  Packed { strips }
+  var packed = Packed { strips: List.filled(width.ceil_div(tile_width), List<Wide>()) }
+  for edit strip in packed.strips { strip.reserve(room) }
+  packed
 }
 
 pub fn Packed.clear(edit self) {
@@ -196,7 +213,7 @@ pub fn Packed.clear(edit self) {
 pub simd fn Packed.push_rows(edit self, rows: [List<F64>], first: Size) {
   width = @strips.size * tile_width
   for i, row in rows {
-    ahead = rows[min(i + 2, rows.size - 1)]
+    ahead = rows[min(i + 4, rows.size - 1)]
     for at in first..first + width by lanes { ahead.prefetch(at) }
     for at, edit strip in @strips { strip.push(load(row, first + at * tile_width)) }
   }
@@ -204,12 +221,27 @@ pub simd fn Packed.push_rows(edit self, rows: [List<F64>], first: Size) {
 
 // Returns the first `width` columns as rows.
 pub fn Packed.columns(self, width: Size) -> Matrix {
-  List.filled_by(width, column => {
-    strip = @strips[column / tile_width]
-    var row = zero_row(strip.size)
-    for at, across in strip { row[at] = across[column % tile_width] }
-    row
-  })
+  var rows = zeros(width, @strips.first()?.size else 0)
+  for at, strip in @strips {
+    strips.split(strip, edit rows[at * tile_width..min((at + 1) * tile_width, width)], 0)
+  }
+
+  rows
+}
+
+// Returns the first `width` columns as rows.
+pub simd fn transposed(rows: [List<F64>], width: Size) -> Matrix {
+  var columns = zeros(width, rows.size), strip = List.filled(tile_width, [0.0; tile_width])
+  for first in 0..width by tile_width {
+    edit group = columns[first..min(first + tile_width, width)]
+    for start in 0..rows.size by tile_width {
+      count = min(tile_width, rows.size - start)
+      for i in 0..count { strip[i] = load(rows[start + i], first) }
+      strips.split(strip[..count], edit group, start)
+    }
+  }
+
+  columns
 }
 
 // The rows' cells from `first` on, as a product's left factor.
@@ -326,6 +358,7 @@ inline fn tile_product(left: Band, right: [Wide]) -> [Quarter; 4] {
 
   var a = empty_quarter, b = empty_quarter, c = empty_quarter, d = empty_quarter
   for term in 0..right.size {
+    right.prefetch(term + 6)
     a = plus_term(a, left.column(term), right[term], 0)
     b = plus_term(b, left.column(term), right[term], 1)
     c = plus_term(c, left.column(term), right[term], 2)

@@ -7,11 +7,15 @@ fn sample_matrix(salt: Int, height: Size, width: Size) -> Matrix {
   List.filled_by(height, row => List.filled_by(padded(width), column => sample(salt, row, column)))
 }
 
+fn cut_to(row: [F64], width: Size) -> List<F64> {
+  List.filled_by(row.size, at => if at < width { row[at] } else { 0.0 })
+}
+
 // The matrix has a margin around the product, which must be left alone.
 fn check_product(height: Size, depth: Size, width: Size) {
   var sums = sample_matrix(0, height + 3, width + 2)
   left = sample_matrix(1, height, depth + 1)
-  right = pack(width, _ => depth, (row, column) => sample(2, row, column))
+  right = pack_rows(sample_matrix(2, depth, width).map(row => cut_to(row, width)), width)
   add_product(edit sums[2..height + 2], from_column(left, 1), right)
 
   for row in 0..height + 3 {
@@ -38,9 +42,9 @@ test "a product may span several blocks" {
 
 test "a triangular factor can leave out its zeros" {
   left = sample_matrix(1, 7, 70)
-  cell = List.filled_by(70, row => List.filled_by(70, column => F64(max(column - row + 1, 0))))
-  expect product(left, pack(70, end => end, (row, column) => cell[row][column]))
-    == product(left, pack(70, _ => 70, (row, column) => cell[row][column]))
+  columns = List.filled_by(70, column => List.filled_by(70, row => F64(max(column - row + 1, 0))))
+  expect product(left, pack_columns(columns, end => end))
+    == product(left, pack_columns(columns, _ => 70))
 }
 
 test "a weighted sum of rows matches two plain loops" {
@@ -56,12 +60,20 @@ test "a weighted sum of rows matches two plain loops" {
 }
 
 test "rows become columns, directly or by way of packing" {
-  (height, width) = (each(0, 7, 8, 19), each(0, 5, 33))
+  (height, width) = (each(0, 7, 8, 43), each(0, 5, 33))
   rows = sample_matrix(0, height, width)
   var packed = Packed.empty(width, 0)
   packed.push_rows(rows, 0)
   expect packed.columns(width) == transposed(rows, width)
   for column, cells in transposed(rows, width) {
     expect cells[..height] == rows.map(row => row[column])
+  }
+}
+
+test "bands cover the rows, in whole units" (height: u16) {
+  edges = band_edges(height, 96, 24)
+  expect edges[0] == 0 and edges.last() == Int(height)
+  for at in 1..edges.size {
+    expect edges[at - 1] % 24 == 0 and 0 < edges[at] - edges[at - 1] <= 96
   }
 }

@@ -8,6 +8,9 @@ import ./ledger { Account, Rank, Step }
 import ./matrix { Matrix, Packed }
 import ./onward { Onward, Sums, Weights }
 
+// The block is updated once it has this many pending drops.
+const max_pending = 24
+
 pub fn block_width(count: Size) -> Size { count + 3 }
 
 pub fn set_outside(edit row: [F64], count: Size, outside: Sums) {
@@ -23,7 +26,7 @@ pub data Batch { steps: List<Step>, places: List<Size>, to_exits: Packed, to_arr
 
 pub type Shortlist {
   accounts: List<Account>,
-  is_stocked: List<Bool>,
+  stocked: List<Size>,  // the places of those that haven't been dropped
   block: Matrix,
   weights: Weights,
 
@@ -35,6 +38,7 @@ pub type Shortlist {
   arrivals: Matrix = [],
   exit_mixes: Matrix = [],
   arrival_mixes: Matrix = [],
+  applied: Size = 0,  // how many of the drops the block has been updated for
 }
 
 pub fn Shortlist.new(take accounts: List<Account>, take block: Matrix) -> Shortlist {
@@ -44,14 +48,17 @@ pub fn Shortlist.new(take accounts: List<Account>, take block: Matrix) -> Shortl
   weights.set(count, Sums { chance: 1.0 })
   weights.set(count + 1, Sums { margin: 1.0 })
   weights.set(count + 2, Sums { magnitude: 1.0 })
-  Shortlist { accounts, is_stocked: List.filled(count, true), block, weights }
+  Shortlist { accounts, stocked: List.filled_by(count, place => place), block, weights }
 }
 
 // Drops the cheapest product again and again, while `goes_on` accepts the number of drops so far
 // and the next one's rank.
 pub fn Shortlist.forecast(take self, goes_on: fn(Size, Rank) -> Bool) -> Batch {
-  while cheapest(@accounts.map(account => account.rank()), @is_stocked) is some(place) {
-    if not goes_on(@steps.size, @accounts[place].rank()) { break }
+  loop {
+    ranks = @stocked.map(place => @accounts[place].rank())
+    at = cheapest(ranks) else break
+    if not goes_on(@steps.size, ranks[at]) { break }
+    place = @stocked.remove(at)
     @drop_product(place)
   }
 
@@ -65,23 +72,16 @@ pub fn Shortlist.fresh_onward(self, place: Size) -> Onward {
   Onward.of(@weights.sums(@current_row(place, weights_in(@arrivals, place))))
 }
 
-// Returns the place of the stocked product that ranks first.
-fn cheapest(ranks: [Rank], is_stocked: [Bool]) -> Size? {
-  require ranks.size == is_stocked.size
-  tested claim (result is none) == every stocked in is_stocked { not stocked }
-  tested claim if result is some(at) { at < ranks.size and is_stocked[at] }
+// Returns the place of the rank that comes first.
+fn cheapest(ranks: [Rank]) -> Size? {
+  tested claim (result is none) == ranks.is_empty()
   tested claim if result is some(at) {
-    every other in 0..ranks.size {
-      not (is_stocked[other] and ranks[other].cost < ranks[at].cost)
-    }
+    at < ranks.size and every other in ranks { not (other.cost < ranks[at].cost) }
   }
 
-  var best: Size? = none, least = Rank { cost: 0.0, product: 0 }
+  var best: Size = 0, least = try ranks.first()
   for at, rank in ranks {
-    if is_stocked[at] and (best is none or rank.is_before(least)) {
-      best = at
-      least = rank
-    }
+    if rank.is_before(least) { (best, least) = (at, rank) }
   }
 
   best
@@ -90,7 +90,7 @@ fn cheapest(ranks: [Rank], is_stocked: [Bool]) -> Size? {
 // A pivot is the sum of the rest of its row, and never 1 minus the diagonal (the method of
 // Grassmann, Taksar and Heyman). So the factors involve no subtraction, and stay accurate in any
 // pivot order, even when shoppers go round a loop a billion times.
-fn Shortlist.drop_product(edit self, place: Size) {
+simd fn Shortlist.drop_product(edit self, place: Size) {
   count = @accounts.size
   leading = weights_in(@arrivals, place)
   following = weights_in(@exits, place)
@@ -98,14 +98,11 @@ fn Shortlist.drop_product(edit self, place: Size) {
   var exits = @current_row(place, leading)
   pivot = @weights.sums(exits).chance
   for edit cell in exits { cell /= pivot }
-  for other, stocked in @is_stocked {
-    if not stocked { exits[other] = 0.0 }
-  }
-
+  for earlier in @places { exits[earlier] = 0.0 }
   matrix.clear_negligible(edit exits[..=count])
   var arrivals = matrix.zero_row(count)
-  for other, row in @block { arrivals[other] = row[place] }
-  matrix.add_rows(edit arrivals, @arrivals, 0, following)
+  for other in @stocked { arrivals[other] = @block[other][place] }
+  matrix.add_rows(edit arrivals, @arrivals, 0, @pending(following))
   matrix.clear_negligible(edit arrivals)
 
   dropped = @accounts[place]
@@ -117,29 +114,47 @@ fn Shortlist.drop_product(edit self, place: Size) {
     growth: beyond.magnitude - dropped.margin.abs(),
   }
 
-  @is_stocked[place] = false
   @weights.set(place, Sums {})
-  for other, edit account in @accounts {
-    if @is_stocked[other] { account.bypass(step, arrivals[other], exits[other]) }
-  }
-
+  for other in @stocked { @accounts[other].bypass(step, arrivals[other], exits[other]) }
   @exit_mixes.push(next_mix(@exit_mixes, leading, pivot, count))
   @arrival_mixes.push(next_mix(@arrival_mixes, following, 1.0, count))
   @exits.push(exits)
   @arrivals.push(arrivals)
   @steps.push(step)
   @places.push(place)
-  for other in 0..count {
-    if @is_stocked[other] and @accounts[other].onward.has_lost_precision() {
+  if @steps.size - @applied == max_pending { @apply_pending() }
+  for other in @stocked {
+    if @accounts[other].onward.has_lost_precision() {
       @accounts[other].onward = @fresh_onward(other)
     }
   }
 }
 
+fn Shortlist.pending(self, links: [Link]) -> [Link] {
+  from links
+
+  links[links.partition_point(link => link.state < @applied)..]
+}
+
+fn Shortlist.apply_pending(edit self) {
+  leading = matrix.transposed(@arrivals[@applied..], @accounts.size)
+  var exits = Packed.empty(block_width(@accounts.size), max_pending)
+  exits.push_rows(@exits[@applied..], 0)
+  var rows = Matrix(), left = List<[F64]>()
+  for place in @stocked {
+    rows.push(replace(edit @block[place], []))
+    left.push(leading[place])
+  }
+
+  matrix.add_product(edit rows, left, exits)
+  for at, place in @stocked { @block[place] = replace(edit rows[at], []) }
+  @applied = @steps.size
+}
+
 // A row of the block, with the drops so far added.
 fn Shortlist.current_row(self, place: Size, leading: [Link]) -> List<F64> {
   var row = @block[place]
-  matrix.add_rows(edit row, @exits, 0, leading)
+  matrix.add_rows(edit row, @exits, 0, @pending(leading))
   row[place] = 0.0  // A shopper who comes back to the missing product just sets out again.
   row
 }
@@ -158,6 +173,4 @@ fn next_mix(earlier: Matrix, weights: [Link], divisor: F64, max_steps: Size) -> 
   mix
 }
 
-fn triangle(mixes: Matrix) -> Packed {
-  matrix.pack(mixes.size, end => end, (earlier, step) => mixes[step][earlier])
-}
+fn triangle(mixes: Matrix) -> Packed { matrix.pack_columns(mixes, end => end) }
