@@ -10,51 +10,51 @@ const zeros: u64 = 0x3030_3030_3030_3030
 // A power of ten is a little over `bits` times `scale`, and the top one of those bits is set.
 data Power { bits: u64, scale: F64 }
 
-const powers_of_a_tenth: List<Power> = tabulate_tenths()
-const powers_of_ten: List<u64> = List.filled_by(19, n => u64(10).pow(n))
+const powers_of_a_tenth: [Power; max_places + max_exponent + 1] = tabulate_tenths()
+const powers_of_ten: [u64; 19] = tabulate_tens()
+
+// For each number of places, which bytes of each of the three words are digits, from the last word.
+const digit_masks: [[u64; 3]; max_places + 1] = tabulate_masks()
 
 // Returns what `text[start..end].to_float()` does.
 pub inline fn parse(text: [u8], start: Size, end: Size) -> F64? {
-  if end - start < 3 or end < max_places + 4 or text[start + 1] != '.' {
-    return text[start..end].to_float()
-  }
-
-  last = text.load_le32(end - 4)
-  has_exponent = ((last & 0xffdf) == 0x2d45) & (end - start > 6)  // "e-" or "E-"
-  (tens, ones) = (Int((last >> 16) & 0xff) - 0x30, Int(last >> 24) - 0x30)
-  digits_end = end - 4 * Int(has_exponent)
-  places = digits_end - start - 2
-  whole = Int(text[start]) - 0x30
-  low = last_digits(text, digits_end, places)
-  middle = last_digits(text, digits_end - 8, places - 8)
-  high = last_digits(text, digits_end - 16, places - 16)
-
-  is_decimal = (0 <= whole)
-    & (whole <= 9)
-    & (0 <= tens)
-    & (tens <= 9)
-    & (0 <= ones)
-    & (ones <= 9)
-    & ((non_digits(low) | non_digits(middle) | non_digits(high)) == 0)
-  top = value_of(high)
-  fits = (places <= 18) | ((whole == 0) & (top < 1000) & (places <= max_places))
-  if is_decimal & fits {
-    digits = u64(whole) * powers_of_ten[min(places, 18)]
-      + top * 10_000_000_000_000_000
-      + value_of(middle) * 100_000_000
-      + value_of(low)
-    exponent = places + Int(has_exponent) * (10 * tens + ones)
-    if nearest_float(digits, powers_of_a_tenth[exponent]) is some(value) { return value }
+  if end - start >= 3 and end >= max_places + 4 and usual_float(text, start, end) is some(value) {
+    return value
   }
 
   hint.cold_path()
   text[start..end].to_float()
 }
 
-// The eight bytes before `end`, less '0' each, with zeros in place of all but the last `count`.
-inline fn last_digits(text: [u8], end: Int, count: Int) -> u64 {
-  half_shift = 4 * (8 - count.clamp(0, 8))
-  (text.load_le64(end - 8) ^ zeros) & ((u64.max_value() <<% half_shift) <<% half_shift)
+// Reads one digit, a point, some more digits, and perhaps an exponent like e-05.
+inline fn usual_float(text: [u8], start: Size, end: Size) -> F64? {
+  require start + 3 <= end, max_places + 4 <= end <= text.size
+
+  // Each exclusive or leaves a digit's value, and zero for the expected letter or mark.
+  last = text.load_le32(end - 4) ^ 0x3030_2d45  // "E-00"
+  has_exponent = Int((last & 0xffdf) == 0)
+  written = (last >> 16) * u32(has_exponent)
+  digits_end = end - 4 * has_exponent
+  places = digits_end - start - 2
+  whole = u64(text.load_le16(start) ^ 0x2e30)  // "0."
+  if not (0 < places <= max_places) or whole > 9 { return none }
+
+  window = text[digits_end - max_places..digits_end]
+  masks = digit_masks[places]
+  low = (window.load_le64(16) ^ zeros) & masks[0]
+  middle = (window.load_le64(8) ^ zeros) & masks[1]
+  if (non_digits(low) | non_digits(middle) | non_digits(u64(written))) != 0 { return none }
+  var digits = value_of(middle) * 100_000_000 + value_of(low)
+  if places > 16 {
+    high = (window.load_le64(0) ^ zeros) & masks[2]
+    if non_digits(high) != 0 or value_of(high) >= 1000 { return none }
+    digits += value_of(high) * 10_000_000_000_000_000
+  }
+
+  if places <= 18 { digits += whole * powers_of_ten[places] } else if whole != 0 { return none }
+
+  exponent = places + 10 * Int(written & 0xf) + Int(written >> 8)
+  nearest_float(digits, powers_of_a_tenth[exponent])
 }
 
 inline fn non_digits(word: u64) -> u64 {
@@ -79,14 +79,31 @@ inline fn nearest_float(digits: u64, power: Power) -> F64? {
 }
 
 // Works in 120 bits, so that the divisions' errors stay far below the 64 that are kept.
-fn tabulate_tenths() -> List<Power> {
+fn tabulate_tenths() -> [Power; max_places + max_exponent + 1] {
   least: i128 = 1 << 119
-  var bits = least, scale = 0.5.powi(63), powers = List<Power>()
-  for _ in 0..=max_places + max_exponent {
-    powers.push(Power { bits: u64(bits >> 56), scale })
+  var bits = least
+  var scale = 0.5.powi(63)
+  var powers = [Power { bits: 0, scale: 0.0 }; max_places + max_exponent + 1]
+  for edit power in powers {
+    power = Power { bits: u64(bits >> 56), scale }
     (bits, scale) = (bits * 8 / 10, scale / 8.0)
     if bits < least { (bits, scale) = (bits * 2, scale / 2.0) }
   }
 
   powers
+}
+
+fn tabulate_tens() -> [u64; 19] {
+  var powers = [u64(1); 19]
+  for at in 1..19 { powers[at] = 10 * powers[at - 1] }
+  powers
+}
+
+fn tabulate_masks() -> [[u64; 3]; max_places + 1] {
+  var masks = [[u64(0); 3]; max_places + 1]
+  for places, edit words in masks {
+    for back in 0..places { words[back / 8] |= u64(0xff) << (8 * (7 - back % 8)) }
+  }
+
+  masks
 }

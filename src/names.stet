@@ -14,16 +14,25 @@ const slots_per_product = 8
 // A spelling's first and last eight bytes, which are all of it if it's short.
 data Ends { head: u64, tail: u64, size: Size }
 
-// An empty slot has a size of 0. `start` is where the spelling is in `spellings`.
-data Slot { ends: Ends, product: Size, start: Size }
+// `start` is where the spelling is in `letters`.
+data Spelling { ends: Ends, product: Size, start: Size }
 
-// A hash table of each name with quotes, and without them if it can do without.
-pub type Names { slots: List<Slot>, shift: Int where 0 < it < 64, spellings: List<u8> }
+// Each name without quotes, if it can do without, and then each with them, in the catalog's order.
+// The hash table's slots hold a spelling's place plus one, or zero.
+pub type Names {
+  spellings: List<Spelling> = [],
+  letters: List<u8> = [],
+  slots: List<u32>,
+  shift: Int where 0 < it < 64,
+}
+
+// Where one column's next name is likely to be. A sorted file's is the same as the last, or the one
+// after it.
+pub data Guess { last: Size = 0, step: Size = 0 }
 
 pub fn Names.new(products: [Product]) -> Names {
   bits = u64(products.size * slots_per_product + 1).bit_width()
-  empty = Slot { ends: Ends { head: 0, tail: 0, size: 0 }, product: 0, start: 0 }
-  var names = Names { slots: List.filled(1 << bits, empty), shift: 64 - bits, spellings: [] }
+  var names = Names { slots: List.filled(1 << bits, u32(0)), shift: 64 - bits }
   for at, product in products {
     if product.name.find_in(line_breaks) is none and product.name.find_in(needs_quotes) is none {
       names.add(product.name, at)
@@ -40,39 +49,52 @@ pub fn Names.new(products: [Product]) -> Names {
 }
 
 // Returns none for any other spelling, even one that's valid, such as a name with spaces around it.
-pub inline fn Names.find(self, text: [u8], start: Size, end: Size) -> Size? {
-  if start == end { return none }
+pub inline fn Names.find(self, text: [u8], start: Size, end: Size, edit guess: Guess) -> Size? {
+  if start >= end { return none }
   ends = ends_of(text, start, end)
-  var at = @first_slot(text, start, ends)
-  loop {
-    slot = @slots[at]
-    is_match =
-      (slot.ends.head == ends.head) & (slot.ends.tail == ends.tail) & (slot.ends.size == ends.size)
-    if is_match and (ends.size <= 16 or @spellings[slot.start..][..ends.size] == text[start..end]) {
-      return slot.product
-    }
+  var place = guess.last + guess.step
+  if place >= @spellings.size or not @is_spelled(@spellings[place], text, start, ends) {
+    place = try @search(text, start, ends)
+    guess.step = Size(Int(place != guess.last))
+  }
 
-    if slot.ends.size == 0 { return none }
+  guess.last = place
+  @spellings[place].product
+}
+
+inline fn Names.search(self, text: [u8], start: Size, ends: Ends) -> Size? {
+  var at = @first_slot(text, start, ends)
+  while @slots[at] != 0 {
+    place = Size(@slots[at] - 1)
+    if @is_spelled(@spellings[place], text, start, ends) { return place }
     at = (at + 1) & (@slots.size - 1)
   }
+
+  none
+}
+
+inline fn Names.is_spelled(self, spelling: Spelling, text: [u8], start: Size, ends: Ends) -> Bool {
+  if spelling.ends != ends { return false }
+  ends.size <= 16 or @letters[spelling.start..][..ends.size] == text[start..][..ends.size]
 }
 
 fn Names.add(edit self, spelling: Str, product: Size) {
   text = concat([spelling, " ".repeat(padding)])
   ends = ends_of(text, 0, spelling.size)
   var at = @first_slot(text, 0, ends)
-  while @slots[at].ends.size != 0 { at = (at + 1) & (@slots.size - 1) }
-  @slots[at] = Slot { ends, product, start: @spellings.size }
-  @spellings.extend(spelling)
+  while @slots[at] != 0 { at = (at + 1) & (@slots.size - 1) }
+  @spellings.push(Spelling { ends, product, start: @letters.size })
+  @letters.extend(spelling)
+  @slots[at] = u32(@spellings.size)
 }
 
 inline fn ends_of(text: [u8], start: Size, end: Size) -> Ends {
   require start < end
 
   size = end - start
-  mask = u64.max_value() >> (8 * max(8 - size, 0))
-  tail = text.load_le64(max(end - 8, start)) & mask
-  Ends { head: text.load_le64(start) & mask, tail, size }
+  head = text.load_le64(start)
+  if size >= 8 { return Ends { head, tail: text.load_le64(end - 8), size } }
+  Ends { head: head <<% (64 - 8 * size), tail: 0, size }
 }
 
 inline fn Names.first_slot(self, text: [u8], start: Size, ends: Ends) -> Int {

@@ -1,6 +1,7 @@
 fn found(listed: [Text], cell: Str) -> Size? {
   names = Names(listed.map(name => Product { name, demand: 1.0, margin: 1.0 }))
-  names.find("x,{cell},12345678", 2, 2 + cell.size)
+  var guess = Guess {}
+  names.find("x,{cell},12345678", 2, 2 + cell.size, edit guess)
 }
 
 test "names of any length are told apart by any one byte" {

@@ -3,7 +3,7 @@
 import masks
 import ./fraction
 import ./input { Columns, Pair }
-import ./names { Names }
+import ./names { Guess, Names }
 
 // Separators are found a block at a time, so a text needs this many more bytes after its rows.
 pub const padding = 64
@@ -18,7 +18,7 @@ pub simd fn read(text: [u8], start: u32, end: u32, columns: Columns, known: Name
   cells = try find_cells(text, start, end)
   if cells.ends.size != 1 + cells.lines * columns.count { return none }
 
-  var pairs = List<Pair>()
+  var pairs = List<Pair>(), from_guess = Guess {}, to_guess = Guess {}
   pairs.reserve(cells.lines)
   for line in 0..cells.lines {
     ends = cells.ends[line * columns.count..][..columns.count + 1]
@@ -28,8 +28,8 @@ pub simd fn read(text: [u8], start: u32, end: u32, columns: Columns, known: Name
     (from_start, from_end) = cell_span(ends, columns.from, last)
     (to_start, to_end) = cell_span(ends, columns.to, last)
     (chance_start, chance_end) = cell_span(ends, columns.chance, last)
-    from = try known.find(text, from_start, from_end)
-    to = try known.find(text, to_start, to_end)
+    from = try known.find(text, from_start, from_end, edit from_guess)
+    to = try known.find(text, to_start, to_end, edit to_guess)
     chance = try fraction.parse(text, chance_start, chance_end)
     if from == to or not (0.0 <= chance <= 1.0) { return none }
     for column in columns.ignored {
