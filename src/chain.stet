@@ -24,6 +24,9 @@ import ./shortlist { Shortlist }
 // With at least one pair in this many linked, following links is slower than a dense matrix.
 pub const max_pairs_per_link = 32
 
+// No product has more than a few dozen links as strong as this.
+const strong_chance = 1.0 / 64.0
+
 // How the work is divided, which changes nothing but the time and the rounding.
 pub data Blocking {
   batch_size: Size where it > 0 = 160,  // the most drops that are forecast together
@@ -36,7 +39,7 @@ type Stage = early(Inverse) | late(Factors)
 pub type Chain {
   accounts: List<Account>,  // of the products that can still be dropped
   margins: List<F64>,       // by state
-  graph: Frozen<Graph>?,
+  graph: Frozen<Graph>,     // for the scout, so a full table's has only the strong links
   stage: Stage,
   early: EarlyDrops = EarlyDrops {},
   fixed: List<Size>,  // leaving and the protected products
@@ -70,19 +73,18 @@ pub fn Chain.new(
     }
   })
 
-  var graph: Frozen<Graph>? = none
-  stage: Stage = match take table {
+  (graph, stage) = match take table {
     :listed(links) => {
       count = min(blocking.early_drops else early_drops(links, drops), drops)
-      shared = Frozen.of(Graph(links))
-      graph = shared
-      :early(Inverse(shared, count))
+      all = Frozen.of(Graph(links))
+      (all, Stage.early(Inverse(all, count)))
     }
     :full(rows) => {
+      strong = Frozen.of(Graph(parallel.map(rows, row => matrix.links_from(row, strong_chance))))
       var by_product = rows, chosen = Matrix()
       for product in droppable { chosen.push(replace(edit by_product[product], [])) }
       states = List.filled_by(margins.size, state => state)
-      :late(sorted_factors(chosen, accounts, fixed, states))
+      (strong, Stage.late(sorted_factors(chosen, accounts, fixed, states)))
     }
   }
 
@@ -108,24 +110,19 @@ pub fn Chain.drop_cheapest(edit self) -> List<Rank> {
 
   limit =
     min(@batch_size, if @stage is :early(inverse) { inverse.drops_left() } else { @drops_left })
-  count = min(limit + (3 * limit).ceil_div(8), @accounts.size)
-  ranks = List.filled_by(@accounts.size, at => (@accounts[at].rank(), at))
-  cheapest = least.of(ranks, count + 1, (a, b) => a.0.is_before(b.0))
-  var places = cheapest[..count].map(ranked => ranked.1)
-
-  // While drops lose margin, costs only rise, and one above an unlisted product's is seldom least.
-  var unlisted = cheapest.get(count)?.0
-  if cheapest[0].0.cost < 0.0 and @graph is some(graph) {
-    places = scout.next_drops(graph, @accounts, places)
-    unlisted = none
-  }
-
-  (drops, forecast) = @drop_among(places, (made, rank) => {
+  (places, unlisted) = @guess_drops(min(limit + (3 * limit).ceil_div(8), @accounts.size))
+  objectors = @take_objectors(places)
+  (drops, forecast) = @drop_among(places + objectors, (made, rank) => {
     made < limit and (made <= limit / 2 or not (unlisted is some(next) and next.is_before(rank)))
   })
 
-  wanted = if drops.size < forecast { (limit + drops.size) / 2 } else { 2 * drops.size }
-  @batch_size = min(matrix.padded(wanted), @blocking.batch_size)
+  // Listing the objectors usually mends a forecast. If it didn't, the batches had better be small.
+  if drops.size == forecast {
+    @batch_size = min(max(@batch_size, matrix.padded(2 * forecast)), @blocking.batch_size)
+  } else if not objectors.is_empty() {
+    @batch_size = min(matrix.padded((limit + drops.size) / 2), @blocking.batch_size)
+  }
+
   drops
 }
 
@@ -134,6 +131,29 @@ pub fn Chain.into_destinations(take self) -> Destinations {
   :late(factors) = take @stage else panic("the chain has drops left to make")
   (state_at, upper) = factors.into_upper()
   Destinations.solve(take @early, state_at, upper)
+}
+
+// Returns the places of `count` accounts that are likely to go next, including the cheapest. While
+// drops lose margin, costs only rise, so it also returns the rank of the cheapest that's left out.
+// A drop that ranks after that one is seldom right.
+fn Chain.guess_drops(self, count: Size) -> (List<Int>, Rank?) {
+  ranks = List.filled_by(@accounts.size, at => (@accounts[at].rank(), at))
+  cheapest = least.of(ranks, count + 1, (a, b) => a.0.is_before(b.0))
+  places = cheapest[..count].map(ranked => ranked.1)
+  if cheapest[0].0.cost < 0.0 { return (scout.next_drops(@graph, @accounts, places), none) }
+  (places, cheapest.get(count)?.0)
+}
+
+// The places of the accounts that objected to the last batch, up to as many as `listed` has, and
+// apart from those.
+fn Chain.take_objectors(edit self, listed: [Int]) -> List<Int> {
+  for at in listed { @accounts[at].has_objected = false }
+  var places = List<Int>()
+  for at, edit account in @accounts {
+    if replace(edit account.has_objected, false) and places.size < listed.size { places.push(at) }
+  }
+
+  places
 }
 
 // Forecasts drops among the accounts at `places`. Returns those that were made, and how many were

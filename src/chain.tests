@@ -241,3 +241,32 @@ test "the most extreme numbers that are allowed lose no shopper in any stage" (
 
   for row in chain.into_destinations().endings(dropped) { expect (row.sum() - 1.0).abs() < 1e-12 }
 }
+
+// How many batches it takes to drop four fifths of the products.
+fn batches_for(items: [Item], take table: Chances) -> Int {
+  var chain = Chain(model.catalog_of(items), table, items.size * 4 / 5, Blocking { batch_size: 32 })
+  var batches = 0
+  while chain.drops_left > 0 {
+    _ = chain.drop_cheapest()
+    batches += 1
+  }
+
+  batches
+}
+
+test "batches stay large when each drop closes a loop" {
+  var rng = random.new(1)
+  items = List.filled_by(300, i => {
+    others = [(Size(i / 3 * 3 + (i + 1) % 3), 0.5), (Size(i / 3 * 3 + (i + 2) % 3), 0.5)]
+    model.product(100.0 * rng.float(), 3.0 * rng.float(), others)
+  })
+
+  expect batches_for(items, model.chances_of(items)) < 30
+}
+
+test "and when each drop makes the next, in a full table" {
+  items = List.filled_by(200, i => model.product(if i == 0 { 1000.0 } else { 1.0 }, F64(i), []))
+  var rows = matrix.zeros(200, 201)
+  for i in 0..199 { rows[i][i + 1] = 1.0 }
+  expect batches_for(items, Chances.of_rows(rows)) == 5
+}

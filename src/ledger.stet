@@ -6,7 +6,13 @@ import ./onward { Change, Onward }
 // One core takes this many accounts at a time.
 const accounts_per_pass = 256
 
-pub data Account { product: Size, shoppers: F64, margin: F64, onward: Onward }
+pub data Account {
+  product: Size,
+  shoppers: F64,
+  margin: F64,
+  onward: Onward,
+  has_objected: Bool = false,  // to a step of the latest batch, which should have listed it
+}
 
 // Drops are made in the order of their ranks.
 pub data Rank { cost: F64, product: Size }
@@ -73,6 +79,11 @@ pub fn settle(
     }
 
     count = sure
+    for i, part in parts {
+      for at, account in part.accounts {
+        accounts[i * accounts_per_pass + at].has_objected = account.has_objected
+      }
+    }
   }
 }
 
@@ -127,7 +138,9 @@ fn Run.replay(
     least_loss = before.margin - before.onward.highest_mean_during(change)
     shoppers = if least_loss < 0.0 { before.shoppers + newcomers } else { before.shoppers }
     if not (shoppers * least_loss > @highest_cost) {
-      replayed.sure_steps = sure_steps(before, @steps[..replayed.sure_steps], arrivals, exits)
+      sure = sure_steps(before, @steps, arrivals, exits)
+      replayed.sure_steps = min(replayed.sure_steps, sure)
+      if sure < @steps.size { replayed.accounts[at].has_objected = true }
     }
   }
 
