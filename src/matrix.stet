@@ -17,6 +17,9 @@ pub const lanes = 8
 pub const block_depth = 256
 const block_cells = 48 * 1024
 
+// How far ahead a tile fetches its right factor from that cache.
+const terms_ahead = 6
+
 // Enough rows for one core to take at a time.
 const band_height = 32 * tile_height
 
@@ -308,6 +311,9 @@ inline fn Band.has_depth(self, depth: Int) -> Bool {
 }
 
 inline fn Band.column(self, term: Size) -> [F64; tile_height] {
+  require @has_depth(@a.size), term < @a.size
+  claim never panics
+
   [@a[term], @b[term], @c[term], @d[term], @e[term], @f[term]]
 }
 
@@ -358,7 +364,12 @@ inline fn tile_product(left: Band, right: [Wide]) -> [Quarter; 4] {
 
   var a = empty_quarter, b = empty_quarter, c = empty_quarter, d = empty_quarter
   for term in 0..right.size {
-    right.prefetch(term + 6)
+    invariant identical(a, sum_of_terms(left, right, 0, term))
+    invariant identical(b, sum_of_terms(left, right, 1, term))
+    invariant identical(c, sum_of_terms(left, right, 2, term))
+    invariant identical(d, sum_of_terms(left, right, 3, term))
+
+    right.prefetch(term + terms_ahead)
     a = plus_term(a, left.column(term), right[term], 0)
     b = plus_term(b, left.column(term), right[term], 1)
     c = plus_term(c, left.column(term), right[term], 2)

@@ -16,9 +16,9 @@ pub data Plan { range: Range, destinations: Destinations, sales: Sales }
 pub data Sales { purchases: List<F64>, departures: F64 }
 
 pub fn make(products: [Product], take table: Chances, capacity: Size) -> Plan {
-  tested claim fails == (products.count(product => product.is_protected) > capacity)
-  tested claim if succeeds { range.is_valid(result.range, products, capacity) }
-  tested claim if succeeds { result.sales.is_balanced(products) }
+  claim fails == (products.count(product => product.is_protected) > capacity)
+  claim if succeeds { range.is_valid(result.range, products, capacity) }
+  claim if succeeds { result.sales.is_balanced(products) }
 
   var chain = Chain(products, table, range.drops_needed(products, capacity))
   chosen = range.choose(products, capacity, edit chain)

@@ -27,7 +27,7 @@ pub fn drops_needed(products: [Product], capacity: Size) -> Size {
 
 // Drops products from a new chain of `products`, one at a time, until the rest fit the shelf.
 pub fn choose(products: [Product], capacity: Size, edit chain: Chain) -> Range {
-  tested claim is_valid(result, products, capacity)
+  claim is_valid(result, products, capacity)
 
   var kept: List<Size> = List.filled_by(products.size, product => product), drops = List<Drop>()
   while kept.size > capacity {

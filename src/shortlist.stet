@@ -74,13 +74,16 @@ pub fn Shortlist.fresh_onward(self, place: Size) -> Onward {
 
 // Returns the place of the rank that comes first.
 fn cheapest(ranks: [Rank]) -> Size? {
-  tested claim (result is none) == ranks.is_empty()
-  tested claim if result is some(at) {
+  claim (result is none) == ranks.is_empty()
+  claim if result is some(at) {
     at < ranks.size and every other in ranks { not (other.cost < ranks[at].cost) }
   }
 
   var best: Size = 0, least = try ranks.first()
   for at, rank in ranks {
+    invariant best < ranks.size and identical(least, ranks[best])
+    invariant every earlier in 0..at { not (ranks[earlier].cost < least.cost) }
+
     if rank.is_before(least) { (best, least) = (at, rank) }
   }
 
