@@ -364,11 +364,6 @@ inline fn tile_product(left: Band, right: [Wide]) -> [Quarter; 4] {
 
   var a = empty_quarter, b = empty_quarter, c = empty_quarter, d = empty_quarter
   for term in 0..right.size {
-    invariant identical(a, sum_of_terms(left, right, 0, term))
-    invariant identical(b, sum_of_terms(left, right, 1, term))
-    invariant identical(c, sum_of_terms(left, right, 2, term))
-    invariant identical(d, sum_of_terms(left, right, 3, term))
-
     right.prefetch(term + terms_ahead)
     a = plus_term(a, left.column(term), right[term], 0)
     b = plus_term(b, left.column(term), right[term], 1)

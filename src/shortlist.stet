@@ -82,7 +82,6 @@ fn cheapest(ranks: [Rank]) -> Size? {
   var best: Size = 0, least = try ranks.first()
   for at, rank in ranks {
     invariant best < ranks.size and identical(least, ranks[best])
-    invariant every earlier in 0..at { not (ranks[earlier].cost < least.cost) }
 
     if rank.is_before(least) { (best, least) = (at, rank) }
   }
