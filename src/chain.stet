@@ -76,6 +76,8 @@ pub fn Chain.new(
   (graph, stage) = match take table {
     :listed(links) => {
       count = min(blocking.early_drops else early_drops(links, drops), drops)
+      stocked = margins.size - count
+      matrix.check_memory(count + (if count < drops { stocked } else { 0 }), max(count, stocked))
       all = Frozen.of(Graph(links))
       (all, Stage.early(Inverse(all, count)))
     }

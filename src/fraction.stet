@@ -1,7 +1,5 @@
 // Reads the usual spellings of a chance, such as 0.25 and 1.5e-05, with almost no branches.
 
-import hint
-
 // Three words of eight digits are read, back from the last digit.
 const max_places = 24
 const max_exponent = 99
@@ -22,7 +20,6 @@ pub inline fn parse(text: [u8], start: Size, end: Size) -> F64? {
     return value
   }
 
-  hint.cold_path()
   text[start..end].to_float()
 }
 

@@ -119,6 +119,7 @@ fn empty_table(count: Size, expected_links: Int) -> Chances {
     return :listed(List.filled(count, List<Link>()))
   }
 
+  matrix.check_memory(count, count)
   :full(parallel.filled_by(count, _ => List.filled(matrix.padded(count + 1), unlisted)))
 }
 
