@@ -39,10 +39,8 @@ pub fn Destinations.solve(
   take upper: Matrix,
 ) -> Destinations {
   kept = state_at.size - upper.size
-  var solved = matrix.by_bands(
-    matrix.band_edges(kept, columns_per_pass, tile_width),
-    (start, end) => { back_substitute(upper, kept, start, end) },
-  )
+  edges = matrix.band_edges(kept, columns_per_pass, tile_width)
+  var solved = matrix.by_bands(edges, (start, end) => back_substitute(upper, kept, start, end))
 
   positions = List.filled_by(kept, at => at).sorted_by(at => state_at[at])
   var shares = Matrix()

@@ -12,6 +12,9 @@ import ./shortlist { Batch }
 // One core works out this many columns of a batch's rows at a time.
 const columns_per_pass = 6 * matrix.tile_width
 
+// One core works out this many rows of a block at a time.
+const listed_per_pass = 24
+
 // Reading the factors for a batch takes about as long as this many more drops in it would.
 const batch_overhead = 32
 
@@ -69,7 +72,8 @@ pub fn Factors.block(edit self, products: [Size], margins: [F64]) -> Matrix {
 
   width = shortlist.block_width(positions.size)
   pending = matrix.pack_rows(@pending_block, width)
-  matrix.by_bands(matrix.band_edges(positions.size, 24, 12), (start, end) => {
+  edges = matrix.band_edges(positions.size, listed_per_pass, listed_per_pass / 2)
+  matrix.by_bands(edges, (start, end) => {
     var band = positions[start..end].map(position => block_row(@rows[position], positions, outside))
     matrix.add_product(edit band, @pending_arrivals(positions[start..end], 0), pending)
     band
@@ -169,21 +173,19 @@ fn Factors.arrivals(self, batch: Batch, positions: [Size]) -> Matrix {
 // For each stocked state, its chance of following each of a batch's drops.
 fn Factors.exits(self, batch: Batch, positions: [Size]) -> Matrix {
   pending = @rows[@first_dropped..@first_applied]
-  matrix.by_bands(
-    matrix.band_edges(@first_dropped, columns_per_pass, 2 * matrix.tile_width),
-    (start, end) => {
-      width = end - start
-      var rows = positions.map(position => copy @rows[position][start..][..matrix.padded(width)])
-      var part = Packed.empty(width, min(block_depth, pending.size))
-      for first in 0..pending.size by block_depth {
-        part.clear()
-        part.push_rows(pending[first..min(first + block_depth, pending.size)], start)
-        matrix.add_product(edit rows, @pending_arrivals(positions, first), part)
-      }
+  edges = matrix.band_edges(@first_dropped, columns_per_pass, 2 * matrix.tile_width)
+  matrix.by_bands(edges, (start, end) => {
+    width = end - start
+    var rows = positions.map(position => copy @rows[position][start..][..matrix.padded(width)])
+    var part = Packed.empty(width, min(block_depth, pending.size))
+    for first in 0..pending.size by block_depth {
+      part.clear()
+      part.push_rows(pending[first..min(first + block_depth, pending.size)], start)
+      matrix.add_product(edit rows, @pending_arrivals(positions, first), part)
+    }
 
-      matrix.product(matrix.transposed(rows, width), batch.to_exits)
-    },
-  )
+    matrix.product(matrix.transposed(rows, width), batch.to_exits)
+  })
 }
 
 // Swaps each dropped product with the last stocked one, and writes its row and column.

@@ -146,23 +146,20 @@ pub fn Inverse.reduce(take self, products: [Size], order: [Size]) -> Reduced {
   var exits = take @visits
   var entrances = List<[Link]>()
   for state in order { entrances.push(@from_dropped[state]) }
-  matrix.edit_bands(
-    edit exits,
-    matrix.band_edges(@dropped.size, 4 * tile_width, tile_width),
-    (_, edit band) => {
-      var strip = List.filled(@dropped.size, [0.0; tile_width])
-      for first in 0..band.size by tile_width {
-        edit rows = band[first..min(first + tile_width, band.size)]
-        strips.join(rows, edit strip)
-        for edit row in rows {
-          row.truncate(order.size)
-          row.grow_to(matrix.padded(order.size), 0.0)
-        }
-
-        strips.times_links(strip, entrances, edit rows)
+  edges = matrix.band_edges(@dropped.size, 4 * tile_width, tile_width)
+  matrix.edit_bands(edit exits, edges, (_, edit band) => {
+    var strip = List.filled(@dropped.size, [0.0; tile_width])
+    for first in 0..band.size by tile_width {
+      edit rows = band[first..min(first + tile_width, band.size)]
+      strips.join(rows, edit strip)
+      for edit row in rows {
+        row.truncate(order.size)
+        row.grow_to(matrix.padded(order.size), 0.0)
       }
-    },
-  )
+
+      strips.times_links(strip, entrances, edit rows)
+    }
+  })
 
   var column_of: List<Size?> = List.filled(@graph.sources.size, none)
   for column, state in order { column_of[state] = column }
@@ -232,23 +229,21 @@ fn Inverse.through(self, factor: Matrix, products: [Size], links: [List<Link>]) 
 // For each dropped product, how often the shoppers of each of `products` would miss it.
 fn Inverse.missed_by(self, products: [Size]) -> Matrix {
   arrivals = @through(@leading, products, @to_dropped)
-  matrix.by_bands(
-    matrix.band_edges(@dropped.size, columns_per_pass, 4 * tile_width),
-    (start, end) => {
-      var rows = matrix.zeros(products.size, end - start)
-      for place, edit row in rows {
-        matrix.add_rows(edit row, @visits, start, @applied(@to_dropped[products[place]]))
-      }
+  edges = matrix.band_edges(@dropped.size, columns_per_pass, 4 * tile_width)
+  matrix.by_bands(edges, (start, end) => {
+    var rows = matrix.zeros(products.size, end - start)
+    for place, edit row in rows {
+      matrix.add_rows(edit row, @visits, start, @applied(@to_dropped[products[place]]))
+    }
 
-      var band = matrix.transposed(rows, end - start)
-      if @pending() > 0 {
-        matrix.add_product(edit band, matrix.from_column(@missing[start..end], 0), arrivals)
-      }
+    var band = matrix.transposed(rows, end - start)
+    if @pending() > 0 {
+      matrix.add_product(edit band, matrix.from_column(@missing[start..end], 0), arrivals)
+    }
 
-      for edit row in band { matrix.clear_negligible(edit row) }
-      band
-    },
-  )
+    for edit row in band { matrix.clear_negligible(edit row) }
+    band
+  })
 }
 
 // For each product in the latest block, the sums over the ways to go outside it by way of a dropped

@@ -2,7 +2,7 @@
 import ./catalog { Product }
 
 // A cell is read a word at a time, so a text needs this many more bytes after its last cell.
-pub const padding = 8
+const padding = 8
 
 const needs_quotes = ascii_set(",\"")
 const line_breaks = ascii_set("\r\n")
