@@ -24,7 +24,9 @@
 - Shoppers have no memory. One who is sent back to a product that they missed chooses again.
 - Every missing product loses at least 1 shopper in 10^100, so those who would need about that many
   tries or more count as departures.
-- Of drops with exactly equal computed costs, the product that's listed first goes.
+- Of drops with exactly equal computed costs, the product that's listed first goes. Costs that are
+  equal only on paper can differ by rounding, and so can a figure that's exactly halfway between two
+  printed ones.
 - A product's chances may add up to 0.000001 over 1, as rounded figures can. They're scaled to 1.
 - A demand or a margin can't be larger than 1e100, so that no total overflows.
 - Names are matched exactly, apart from spaces around them. Headers, `yes` and `no` ignore case.

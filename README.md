@@ -59,35 +59,48 @@ files, and with 102 if memory runs out.
 
 ## What's proved, checked and tested
 
-**Proved,** of every plan that's made:
-- The range has exactly as many products as the shelf holds, or all of them if they fit.
-- Every protected product is kept, and every product is either kept or dropped, once.
+**Proved:**
 - Planning is refused if the protected products outnumber the capacity, and for no other reason.
-- The search for the next drop finds an unprotected product, and no other has a lower computed cost.
+- Of the products on a shortlist (see below), none has a lower computed cost than the one that's
+  picked. That no product off the shortlist is cheaper is only tested.
+- The matrix product's inner loop gives the same bits with and without AVX-512.
 
-The matrix product's inner loop is also proved to give the same bits with and without AVX-512.
+**Checked on every run,** before anything is printed:
+- Each drop is of a product that's still stocked and isn't protected, and leaves the shelf full.
+  It's proved from that check that the range has exactly as many products as the shelf holds, or all
+  of them if they fit, that every protected product is kept, and that every product is either kept
+  or dropped, once.
+- Purchases plus departures equal the demand within **one billionth** of it (or of one shopper, if
+  the demand is below 1). The report then rounds each figure to two places.
 
-**Checked on every run,** before anything is printed: purchases plus departures equal the demand
-within **one billionth** of it (or of one shopper, if the demand is below 1). The report then rounds
-each figure to two places.
-
-**Only tested:** that the costs are right and so each drop really is the cheapest, where shoppers
-end up, reading the files, the report, and that nothing panics. The numbers are compared with a
-plain model that solves each range afresh (src/model.tests), and the built program with shoppers who
-are followed step by step, on 2,000 products (test/large.py) and 10,000 (slow/largest.sh).
+**Only tested:** that the costs are right and each drop really is the cheapest, where shoppers end
+up, which destinations are named, reading the files, the report, and that nothing panics. The
+numbers are compared with a model that solves each range afresh (src/model.tests) and with the
+method in its plain form (src/plain.tests). The built program is compared with shoppers who are
+followed step by step, on 2,000 products (test/large.py) and 10,000 (slow/largest.sh). The quick
+reader is compared with the plain one (src/pieces.tests, test/readers.sh).
 
 ## How it works
 
-Dropping a product is one step of factoring the chain's dense matrix into LU, with the cheapest
-product as the pivot. So all the drops together take one factoring (src/chain.stet), and one back
-substitution then says where shoppers go (src/destinations.stet). Both are blocked, and spend their
-time in a SIMD matrix product that runs on every core (src/matrix.stet).
+Dropping a product is one step of factoring the chain's dense matrix, with the cheapest product as
+the pivot. Most of the time goes to a SIMD matrix product that runs on every core (src/matrix.stet).
 
-Keeping a fifth of the range, on four 2 GHz cores with AVX-512:
+- **Batches** (src/chain.stet). The next drops are forecast on a shortlist of cheap products, and
+  factored together. Every other product's cost is then checked against each drop, and a batch is
+  cut short where the forecast was wrong (src/shortlist.stet, src/ledger.stet).
+- **Two stages.** If products have few substitutes, the early drops update the dense inverse of the
+  dropped products' system, which starts empty (src/inverse.stet). Once the stocked products' matrix
+  is the cheaper one, it's factored into LU (src/factors.stet).
+- **Destinations** come from a blocked back substitution (src/destinations.stet). An early drop's
+  are bounded first, and only those that the report could name are solved (src/outcomes.stet).
+- **The substitutes** are read in pieces on every core (src/pieces.stet). A pipe, or a file with a
+  mistake, is left to the plain reader (src/input.stet).
 
-| Products | Substitutes each | Time | Memory |
-|-:|-:|-:|-:|
-| 2,000 | 50 | 0.2 s | 41 MB |
-| 3,000 | 2,999 | 1.7 s | 380 MB |
-| 10,000 | 50 | 9 s | 780 MB |
-| 20,000 | 50 | 56 s | 3 GB |
+On four shared 2 GHz cores with AVX-512, with files from bench/make_load.py:
+
+| Products | Kept | Substitutes each | Time | Memory |
+|-:|-:|-:|-:|-:|
+| 2,000 | 400 | 50 | 0.12 s | 36 MB |
+| 3,000 | 750 | 2,999 | 0.55 s | 95 MB |
+| 12,000 | 3,000 | 50 | 4 s | 650 MB |
+| 20,000 | 4,000 | 50 | 15 s | 1.8 GB |
