@@ -15,6 +15,8 @@ data Cells { ends: List<u32>, lines: Int }
 
 // Reads `text[start..end]`, which is whole lines.
 pub simd fn read(text: [u8], start: u32, end: u32, columns: Columns, known: Names) -> List<Pair>? {
+  require 0 < start <= end, Int(end) + padding <= text.size
+
   cells = try find_cells(text, start, end)
   if cells.ends.size != 1 + cells.lines * columns.count { return none }
 
