@@ -1,10 +1,10 @@
 // What dropping each stocked, unprotected product would cost.
-import parallel
 import ./matrix { lanes }
-import ./onward { Change, Onward }
+import ./onward { Onward, Sums }
+import ./replay { Flows, Replayed }
 
-// One core takes this many accounts at a time.
-const accounts_per_pass = 256
+// One core takes this many groups of accounts at a time.
+const groups_per_pass = 32
 
 pub data Account {
   product: Size,
@@ -24,6 +24,11 @@ pub inline fn Rank.is_before(self, other: Rank) -> Bool {
 // The cost is the expected margin that dropping the product now would lose.
 pub fn Account.rank(self) -> Rank { Rank { cost: @shoppers * @loss(), product: @product } }
 
+// The same, unless the account has lost precision, and then it's the earliest that the rank can be.
+pub inline fn Account.earliest_rank(self) -> Rank {
+  Rank { cost: @shoppers * (@margin - @onward.highest_mean()), product: @product }
+}
+
 // How much less each of the product's shoppers would earn without it.
 pub fn Account.loss(self) -> F64 { @margin - @onward.mean_margin() }
 
@@ -34,20 +39,12 @@ pub data Step { rank: Rank, shoppers: F64, gain: F64, growth: F64 }
 // Allows for another product's drop. A share `arrival` of this product's shoppers would have bought
 // that one, and a share `exit` of that one's shoppers now come here.
 pub inline fn Account.bypass(edit self, step: Step, arrival: F64, exit: F64) {
-  margin = arrival * (step.gain - exit * @margin)
-  magnitude = arrival * (step.growth - exit * @margin.abs())
   @shoppers += step.shoppers * exit
-  @onward.apply(Change {
-    returning: arrival * exit,
-    margin_rise: positive_part(margin),
-    margin_fall: positive_part(-margin),
-    magnitude_rise: positive_part(magnitude),
-    magnitude_fall: positive_part(-magnitude),
+  @onward.add(arrival, Sums {
+    chance: -exit,  // Those shoppers now only come back to this product.
+    margin: step.gain - exit * @margin,
+    magnitude: step.growth - exit * @margin.abs(),
   })
-}
-
-inline fn positive_part(x: F64) -> F64 {
-  if x > 0.0 { x } else { 0.0 }
 }
 
 // Makes the steps, up to the first one that a product off the shortlist might have been cheaper
@@ -63,135 +60,58 @@ pub fn settle(
 ) -> Size {
   var count = steps.size
   loop {
-    run = Run(steps[..count])
-    parts = parallel.map(accounts.chunks(accounts_per_pass).list(), part => {
-      run.replay(part, is_shortlisted, flows)
-    })
-
-    sure = parts.map(part => part.sure_steps).min() else count
+    groups = replay_all(accounts, steps[..count], flows)
+    sure = hear_objections(edit accounts, groups, is_shortlisted, count)
     if sure == count {
+      for at, edit account in accounts {
+        after = groups[at / lanes].account(at % lanes)
+        (account.shoppers, account.onward) = (after.shoppers, after.onward)
+      }
+
       var is_dropped = List.filled(is_shortlisted.size, false)
-      for step in run.steps { is_dropped[step.rank.product] = true }
-      accounts.clear()
-      for part in parts { accounts.extend(part.accounts) }
+      for step in steps[..count] { is_dropped[step.rank.product] = true }
       accounts.retain(account => not is_dropped[account.product])
       return count
     }
 
     count = sure
-    for i, part in parts {
-      for at, account in part.accounts {
-        accounts[i * accounts_per_pass + at].has_objected = account.has_objected
-      }
-    }
   }
 }
 
-// Some steps, and their numbers again as padded rows.
-type Run {
-  steps: [Step],
-  highest_cost: F64,
-  shoppers: List<F64>,
-  gain: List<F64>,
-  growth: List<F64>,
-}
-
-data Replayed { accounts: List<Account>, sure_steps: Size }
-
-fn Run.new(steps: [Step]) -> Run {
-  zeros = matrix.zero_row(steps.size)
-  var run = Run {
-    steps,
-    highest_cost: -F64.infinity(),
-    shoppers: zeros,
-    gain: zeros,
-    growth: zeros,
-  }
-
-  for at, step in steps {
-    run.highest_cost = max(run.highest_cost, step.rank.cost)
-    (run.shoppers[at], run.gain[at], run.growth[at]) = (step.shoppers, step.gain, step.growth)
-  }
-
-  run
-}
-
-fn Run.replay(
-  self,
+fn replay_all(
   accounts: [Account],
-  is_shortlisted: [Bool],
+  steps: [Step],
   flows: pure fn(Size, edit [F64], edit [F64]),
-) -> Replayed {
-  var replayed = Replayed { accounts: copy accounts, sure_steps: @steps.size }
-  var arrivals = matrix.zero_row(@steps.size), exits = matrix.zero_row(@steps.size)
-  for at, before in accounts {
-    arrivals.fill(0.0)
-    exits.fill(0.0)
-    flows(before.product, edit arrivals, edit exits)
-    arrivals[@steps.size..].fill(0.0)
-    (newcomers, change) = @totals(before.margin, arrivals, exits)
-    replayed.accounts[at].shoppers += newcomers
-    replayed.accounts[at].onward.apply(change)
-    if is_shortlisted[before.product] { continue }
+) -> List<Replayed> {
+  var groups = List.filled(accounts.size.ceil_div(lanes), Replayed {})
+  groups.parallel_chunks(groups_per_pass, (first, edit part) => {
+    var loaded = Flows(steps.size)
+    for at, edit group in part {
+      members = accounts[(first + at) * lanes..min((first + at + 1) * lanes, accounts.size)]
+      loaded.load(members, flows)
+      group = replay.follow(members, steps, loaded)
+    }
+  })
 
-    // Most products never come near the steps' costs, and needn't be followed step by step.
-    least_loss = before.margin - before.onward.highest_mean_during(change)
-    shoppers = if least_loss < 0.0 { before.shoppers + newcomers } else { before.shoppers }
-    if not (shoppers * least_loss > @highest_cost) {
-      sure = sure_steps(before, @steps, arrivals, exits)
-      replayed.sure_steps = min(replayed.sure_steps, sure)
-      if sure < @steps.size { replayed.accounts[at].has_objected = true }
+  groups
+}
+
+// Marks the accounts off the shortlist that object to one of `count` steps, and returns how many
+// steps come before the first objection.
+fn hear_objections(
+  edit accounts: List<Account>,
+  groups: [Replayed],
+  is_shortlisted: [Bool],
+  count: Size,
+) -> Size {
+  var sure = count
+  for at, edit account in accounts {
+    unopposed = max(groups[at / lanes].sure_steps[at % lanes], 1)
+    if unopposed < count and not is_shortlisted[account.product] {
+      sure = min(sure, unopposed)
+      account.has_objected = true
     }
   }
 
-  replayed
-}
-
-// What `bypass` would add to a product's shoppers and do to its sums, over all the steps.
-simd fn Run.totals(self, own_margin: F64, arrivals: [F64], exits: [F64]) -> (F64, Change) {
-  size = arrivals.size
-  (backs, shoppers, gain, growth) =
-    (exits[..size], @shoppers[..size], @gain[..size], @growth[..size])
-  var sums = [[0.0; lanes]; 6]
-  for at in 0..size - (lanes - 1) by lanes {
-    for k in 0..lanes {
-      (arrival, exit) = (arrivals[at + k], backs[at + k])
-      margin = arrival * (gain[at + k] - exit * own_margin)
-      magnitude = arrival * (growth[at + k] - exit * own_margin.abs())
-      sums[0][k] += shoppers[at + k] * exit
-      sums[1][k] += arrival * exit
-      sums[2][k] += positive_part(margin)
-      sums[3][k] += positive_part(-margin)
-      sums[4][k] += positive_part(magnitude)
-      sums[5][k] += positive_part(-magnitude)
-    }
-  }
-
-  change = Change {
-    returning: total(sums[1]),
-    margin_rise: total(sums[2]),
-    margin_fall: total(sums[3]),
-    magnitude_rise: total(sums[4]),
-    magnitude_fall: total(sums[5]),
-  }
-
-  (total(sums[0]), change)
-}
-
-inline fn total(x: [F64; lanes]) -> F64 {
-  ((x[0] + x[4]) + (x[2] + x[6])) + ((x[1] + x[5]) + (x[3] + x[7]))
-}
-
-// How many of the steps are sure to rank before this account's drop, at the time that they're made.
-fn sure_steps(before: Account, steps: [Step], arrivals: [F64], exits: [F64]) -> Size {
-  var account = before
-  for at in 1..steps.size {
-    account.bypass(steps[at - 1], arrivals[at - 1], exits[at - 1])
-    least_cost = account.shoppers * (account.margin - account.onward.highest_mean())
-    if not steps[at].rank.is_before(Rank { cost: least_cost, product: account.product }) {
-      return at
-    }
-  }
-
-  steps.size
+  sure
 }

@@ -54,48 +54,28 @@ pub simd fn Weights.sums(self, row: [F64]) -> Sums {
 }
 
 // The sums over the other states that a shopper who misses the product may reach next.
-pub type Onward { sums: Sums, peak_chance: F64, peak_magnitude: F64 }
+pub data Onward { sums: Sums, peak_chance: F64, peak_magnitude: F64 }
 
 pub fn Onward.of(sums: Sums) -> Onward {
   Onward { sums, peak_chance: sums.chance, peak_magnitude: sums.magnitude }
 }
 
-// What some drops do to the sums, with the rises and the falls apart.
-pub data Change {
-  returning: F64,  // the chance of a shopper who now only comes back to the missing product
-  margin_rise: F64,
-  margin_fall: F64,
-  magnitude_rise: F64,
-  magnitude_fall: F64,
-}
-
-pub inline fn Onward.apply(edit self, change: Change) {
-  highest = @sums.magnitude + change.magnitude_rise
-  if highest > @peak_magnitude { @peak_magnitude = highest }
-  @sums.chance -= change.returning
-  @sums.margin += change.margin_rise - change.margin_fall
-  @sums.magnitude += change.magnitude_rise - change.magnitude_fall
+// Adds what a drop does to the sums.
+pub inline fn Onward.add(edit self, weight: F64, change: Sums) {
+  @sums.add(weight, change)
+  if @sums.magnitude > @peak_magnitude { @peak_magnitude = @sums.magnitude }
 }
 
 pub fn Onward.mean_margin(self) -> F64 { @sums.margin / @sums.chance }
 
-// `apply` subtracts, so once a sum has mostly canceled it has to be taken from the row again.
+// A change may subtract, so once a sum has mostly canceled it has to be taken from the row again.
 pub fn Onward.has_lost_precision(self) -> Bool { @has_lost_chance() or @has_lost_margin() }
 
 // The mean margin, or if that's in doubt, the most that it can be.
-pub fn Onward.highest_mean(self) -> F64 {
-  if @has_lost_chance() { return F64.infinity() }
-  if not @has_lost_margin() { return @mean_margin() }
-  (@sums.margin + max_error_of_peak * @peak_magnitude) / @sums.chance
-}
-
-// The most that the mean margin can be at any point in a change, whatever order it comes in.
-pub fn Onward.highest_mean_during(self, change: Change) -> F64 {
-  var worst = self
-  worst.apply(Change { ..change, margin_fall: 0.0 })
-  worst.sums.magnitude = @sums.magnitude - change.magnitude_fall
-  mean = worst.highest_mean()
-  if mean < 0.0 { mean * (worst.sums.chance / @sums.chance) } else { mean }
+pub inline fn Onward.highest_mean(self) -> F64 {
+  error = if @has_lost_margin() { max_error_of_peak * @peak_magnitude } else { 0.0 }
+  mean = (@sums.margin + error) / @sums.chance
+  if @has_lost_chance() { F64.infinity() } else { mean }
 }
 
 fn Onward.has_lost_chance(self) -> Bool { @sums.chance < @peak_chance * min_fraction_of_peak }

@@ -1,0 +1,99 @@
+// Follows a group of accounts through a batch of drops, side by side in vectors, to find what each
+// would have cost at every step.
+import cpu/simd512
+import ./ledger { Account, Step }
+import ./matrix { Matrix, lanes }
+import ./onward { Onward, Sums }
+import ./strips
+
+// A number for each account in a group.
+type Lanes = [F64; lanes]
+const zeros: Lanes = [0.0; lanes]
+
+// By step, each account's arrival and exit, as `Account.bypass` takes them.
+pub type Flows {
+  arrivals: List<Lanes>,
+  exits: List<Lanes>,
+  arrival_rows: Matrix,
+  exit_rows: Matrix,
+}
+
+pub fn Flows.new(steps: Size) -> Flows {
+  (strip, rows) = (List.filled(steps, zeros), matrix.zeros(lanes, steps))
+  Flows { arrivals: strip, exits: strip, arrival_rows: rows, exit_rows: rows }
+}
+
+// `fill` is given a product and two rows of zeros, for its arrivals and its exits.
+pub fn Flows.load(edit self, accounts: [Account], fill: pure fn(Size, edit [F64], edit [F64])) {
+  for lane, account in accounts {
+    @arrival_rows[lane].fill(0.0)
+    @exit_rows[lane].fill(0.0)
+    fill(account.product, edit @arrival_rows[lane], edit @exit_rows[lane])
+  }
+
+  strips.join(@arrival_rows[..accounts.size], edit @arrivals)
+  strips.join(@exit_rows[..accounts.size], edit @exits)
+}
+
+// The accounts after the steps, and how many of the steps were sure to rank before each account.
+pub data Replayed { group: Group = Group {}, sure_steps: [Size; lanes] = [0; lanes] }
+
+pub inline fn Replayed.account(self, lane: Size) -> Account { @group.get(lane) }
+
+pub simd fn follow(accounts: [Account], steps: [Step], flows: Flows) -> Replayed {
+  simd512.enable()
+  var group = Group {}, sure_steps: [Size; lanes] = [steps.size; lanes]
+  for lane, account in accounts { group.set(lane, account) }
+  for at, step in steps {
+    (arrivals, exits) = (flows.arrivals[at], flows.exits[at])
+    for lane in 0..lanes {
+      var account = group.get(lane)
+      is_sure = step.rank.is_before(account.earliest_rank())
+      sure_steps[lane] = if is_sure { sure_steps[lane] } else { min(sure_steps[lane], at) }
+      account.bypass(step, arrivals[lane], exits[lane])
+      group.set(lane, account)
+    }
+  }
+
+  Replayed { group, sure_steps }
+}
+
+// Some accounts, with a vector for each of their numbers.
+pub type Group {
+  product: [Size; lanes] = [0; lanes],
+  shoppers: Lanes = zeros,
+  margin: Lanes = zeros,
+  onward_chance: Lanes = zeros,
+  onward_margin: Lanes = zeros,
+  onward_magnitude: Lanes = zeros,
+  peak_chance: Lanes = zeros,
+  peak_magnitude: Lanes = zeros,
+}
+
+inline fn Group.get(self, lane: Size) -> Account {
+  Account {
+    product: @product[lane],
+    shoppers: @shoppers[lane],
+    margin: @margin[lane],
+    onward: Onward {
+      sums: Sums {
+        chance: @onward_chance[lane],
+        margin: @onward_margin[lane],
+        magnitude: @onward_magnitude[lane],
+      },
+      peak_chance: @peak_chance[lane],
+      peak_magnitude: @peak_magnitude[lane],
+    },
+  }
+}
+
+inline fn Group.set(edit self, lane: Size, account: Account) {
+  @product[lane] = account.product
+  @shoppers[lane] = account.shoppers
+  @margin[lane] = account.margin
+  @onward_chance[lane] = account.onward.sums.chance
+  @onward_margin[lane] = account.onward.sums.margin
+  @onward_magnitude[lane] = account.onward.sums.magnitude
+  @peak_chance[lane] = account.onward.peak_chance
+  @peak_magnitude[lane] = account.onward.peak_magnitude
+}
