@@ -14,7 +14,7 @@ import ./chances { Chances, Graph, Link }
 import ./destinations { Destinations, EarlyDrops }
 import ./factors { Factors }
 import ./inverse { Inverse }
-import ./ledger { Account, Rank }
+import ./ledger { Account, Drop, Rank, have_same_products, is_settled, times_held }
 import ./least
 import ./matrix { Matrix }
 import ./onward { Onward, Sums }
@@ -37,15 +37,25 @@ pub data Blocking {
 type Stage = early(Inverse) | late(Factors)
 
 pub type Chain {
-  accounts: List<Account>,  // of the products that can still be dropped
-  margins: List<F64>,       // by state
-  graph: Frozen<Graph>,     // for the scout, so a full table's has only the strong links
+  pub readonly accounts: List<Account>,  // of the products that can still be dropped
+  margins: List<F64>,  // by state
+  graph: Frozen<Graph>,  // for the scout, so a full table's has only the strong links
   stage: Stage,
   early: EarlyDrops = EarlyDrops {},
   fixed: List<Size>,  // leaving and the protected products
   blocking: Blocking,
   batch_size: Size,  // It shrinks while forecasts are failing.
-  drops_left: Size,
+  pub readonly drops_left: Size,
+}
+  claim @drops_left <= @accounts.size
+  claim every product: Size { times_held(@accounts, product) <= 1 }
+
+// There's an account for each product that isn't protected, and no other.
+pub spec fn are_droppable(accounts: [Account], products: [Product]) -> Bool {
+  every product: Size {
+    times_held(accounts, product)
+      == Int(product < products.size and not products[product].is_protected)
+  }
 }
 
 // Starts with every product in stock, of which `drops` will go.
@@ -55,24 +65,17 @@ pub fn Chain.new(
   drops: Size,
   blocking: Blocking = Blocking {},
 ) -> Chain {
+  proved require drops <= products.count(product => not product.is_protected)
+  claim are_droppable(result.accounts, products) and result.drops_left == drops
+
   var margins = products.map(product => product.margin)
   margins.push(0.0)
-  var fixed: List<Size> = [products.size], droppable = List<Size>()
+  var fixed: List<Size> = [products.size]
   for at, product in products {
-    if product.is_protected { fixed.push(at) } else { droppable.push(at) }
+    if product.is_protected { fixed.push(at) }
   }
 
-  accounts = parallel.map(droppable, product => {
-    var sums = Sums {}
-    table.each_link(product, link => sums.add(link.chance, Sums.of_margin(margins[link.state])))
-    Account {
-      product,
-      shoppers: products[product].demand,
-      margin: margins[product],
-      onward: Onward.of(sums),
-    }
-  })
-
+  accounts = open_accounts(products, table, margins)
   (graph, stage) = match take table {
     :listed(links) => {
       count = min(blocking.early_drops else early_drops(links, drops), drops)
@@ -84,7 +87,7 @@ pub fn Chain.new(
     :full(rows) => {
       strong = Frozen.of(Graph(parallel.map(rows, row => matrix.links_from(row, strong_chance))))
       var by_product = rows, chosen = Matrix()
-      for product in droppable { chosen.push(replace(edit by_product[product], [])) }
+      for account in accounts { chosen.push(replace(edit by_product[account.product], [])) }
       states = List.filled_by(margins.size, state => state)
       (strong, Stage.late(sorted_factors(chosen, accounts, fixed, states)))
     }
@@ -106,16 +109,57 @@ pub fn Chain.new(
   chain
 }
 
+fn open_accounts(products: [Product], table: Chances, margins: [F64]) -> List<Account> {
+  claim are_droppable(result, products)
+  claim result.size == products.count(product => not product.is_protected)
+
+  var droppable = List<Size>()
+  for at, product in products {
+    invariant droppable.size == products[..at].count(each => not each.is_protected)
+    invariant every other: Size {
+      droppable.count(each => each == other) == Int(other < at and not products[other].is_protected)
+    }
+
+    if not product.is_protected { droppable.push(at) }
+  }
+
+  onwards = parallel.map(droppable, product => {
+    var sums = Sums {}
+    table.each_link(product, link => sums.add(link.chance, Sums.of_margin(margins[link.state])))
+    Onward.of(sums)
+  })
+
+  var accounts = List<Account>()
+  for at, product in droppable {
+    invariant accounts.size == at and every other: Size {
+      times_held(accounts, other) == droppable[..at].count(each => each == other)
+    }
+
+    accounts.push(Account {
+      product,
+      shoppers: products[product].demand,
+      margin: margins[product],
+      onward: onwards[at],
+    })
+  }
+
+  accounts
+}
+
 // Drops the cheapest unprotected product, at least once, and returns each drop's product and cost.
-pub fn Chain.drop_cheapest(edit self) -> List<Rank> {
-  require @drops_left > 0
+pub fn Chain.drop_cheapest(edit self) -> List<Drop> {
+  proved require @drops_left > 0
+  claim is_settled(old @accounts, @accounts, result)
+  claim @drops_left + result.size == old @drops_left
 
   limit =
     min(@batch_size, if @stage is :early(inverse) { inverse.drops_left() } else { @drops_left })
-  (places, unlisted) = @guess_drops(min(limit + (3 * limit).ceil_div(8), @accounts.size))
+  var (places, unlisted) = @guess_drops(min(limit + (3 * limit).ceil_div(8), @accounts.size))
+  places.push_unique(shortlist.cheapest(@accounts.map(account => account.rank())) else never)
   objectors = @take_objectors(places)
-  (drops, forecast) = @drop_among(places + objectors, (made, rank) => {
-    made < limit and (made <= limit / 2 or not (unlisted is some(next) and next.is_before(rank)))
+  proof ledger.same_products_held(old @accounts, @accounts)
+  (drops, forecast) = @drop_among(places + objectors, limit, (made, rank) => {
+    made <= limit / 2 or not (unlisted is some(next) and next.is_before(rank))
   })
 
   // Listing the objectors usually mends a forecast. If it didn't, the batches had better be small.
@@ -149,6 +193,8 @@ fn Chain.guess_drops(self, count: Size) -> (List<Int>, Rank?) {
 // The places of the accounts that objected to the last batch, up to as many as `listed` has, and
 // apart from those.
 fn Chain.take_objectors(edit self, listed: [Int]) -> List<Int> {
+  claim have_same_products(old @accounts, @accounts) and @drops_left == old @drops_left
+
   for at in listed { @accounts[at].has_objected = false }
   var places = List<Int>()
   for at, edit account in @accounts {
@@ -158,22 +204,27 @@ fn Chain.take_objectors(edit self, listed: [Int]) -> List<Int> {
   places
 }
 
-// Forecasts drops among the accounts at `places`. Returns those that were made, and how many were
-// forecast.
+// Forecasts up to `limit` drops among the accounts at `places`. Returns those that were made, and
+// how many were forecast.
 fn Chain.drop_among(
   edit self,
   places: [Int],
+  limit: Size,
   goes_on: fn(Size, Rank) -> Bool,
-) -> (List<Rank>, Size) {
-  var is_shortlisted = List.filled(@margins.size, false)
-  for at in places { is_shortlisted[@accounts[at].product] = true }
-  batch = @shortlist(places).forecast(goes_on)
-  count = match edit @stage {
+) -> (List<Drop>, Size) {
+  proved require @drops_left > 0 and places.size > 0
+  claim is_settled(old @accounts, @accounts, result.0)
+  claim @drops_left + result.0.size == old @drops_left
+
+  (listed, is_shortlisted) = list_once(@accounts, places, @margins.size)
+  batch = @shortlist(listed).forecast(min(limit, @drops_left), goes_on)
+  drops = match edit @stage {
     :early(inverse) => inverse.drop_batch(batch, edit @accounts, is_shortlisted)
     :late(factors) => factors.drop_batch(batch, edit @accounts, is_shortlisted)
   }
 
-  @drops_left -= count
+  @drops_left -= drops.size
+  spec settled = @accounts
   match edit @stage {
     :early(inverse) => inverse.consider_update(@blocking.block_size)
     :late(factors) => factors.consider_update(@blocking.block_size, @drops_left)
@@ -181,11 +232,36 @@ fn Chain.drop_among(
 
   @leave_early_stage_if_done()
   if @drops_left > 0 { @restore_precision() }
-  (batch.steps[..count].map(step => step.rank), batch.steps.size)
+  proof ledger.same_products_held(settled, @accounts)
+  (drops, batch.steps.size)
 }
 
-fn Chain.shortlist(edit self, places: [Int]) -> Shortlist {
-  listed = places.map(at => @accounts[at])
+// Returns the accounts at `places`, each once however bad the guess was, and which states they are.
+fn list_once(accounts: [Account], places: [Int], states: Size) -> (List<Account>, List<Bool>) {
+  claim result.0.size >= min(places.size, 1)
+  claim every product: Size {
+    times_held(result.0, product) <= times_held(accounts, product)
+  }
+
+  var listed = List<Account>(), is_listed = List.filled(states, false)
+  for done, at in places {
+    invariant listed.size >= min(done, 1) and is_listed.size == states
+    invariant every product: Size {
+      times_held(listed, product) == Int(product < states and is_listed[product])
+        and times_held(listed, product) <= times_held(accounts, product)
+    }
+
+    account = accounts[at]
+    if not replace(edit is_listed[account.product], true) { listed.push(account) }
+  }
+
+  (listed, is_listed)
+}
+
+fn Chain.shortlist(edit self, take listed: List<Account>) -> Shortlist {
+  claim identical(@accounts, old @accounts) and @drops_left == old @drops_left
+  claim result.is_new() and identical(result.accounts, old listed)
+
   products = listed.map(account => account.product)
   block = match edit @stage {
     :early(inverse) => inverse.block(products, @margins)
@@ -196,6 +272,8 @@ fn Chain.shortlist(edit self, places: [Int]) -> Shortlist {
 }
 
 fn Chain.leave_early_stage_if_done(edit self) {
+  claim identical(@accounts, old @accounts) and @drops_left == old @drops_left
+
   if not (@stage is :early(inverse) and inverse.drops_left() == 0) { return }
   :early(finished) = replace(edit @stage, :late(Factors([], [], 0))) else return
   droppable = @accounts.map(account => account.product)
@@ -253,13 +331,15 @@ fn sorted_factors(
 }
 
 fn Chain.restore_precision(edit self) {
+  claim have_same_products(old @accounts, @accounts) and @drops_left == old @drops_left
+
   var doubtful = List<Int>()
   for at, account in @accounts {
     if account.onward.has_lost_precision() { doubtful.push(at) }
   }
 
   for places in doubtful.chunks(@blocking.batch_size) {
-    listed = @shortlist(places)
+    listed = @shortlist(places.map(at => @accounts[at]))
     for place, at in places { @accounts[at].onward = listed.fresh_onward(place) }
   }
 }

@@ -13,7 +13,7 @@ fn Chain.cost(self, product: Int) -> F64 { @accounts[@place_of(product)].rank().
 
 // Drops a product, whatever it costs.
 fn Chain.drop_product(edit self, product: Int) {
-  _ = @drop_among([@place_of(product)], (_, _) => true)
+  _ = @drop_among([@place_of(product)], 1, (_, _) => true)
 }
 
 fn shuffled_unprotected(products: [Item], seed: Int) -> List<Int> {

@@ -4,7 +4,7 @@
 // its own shoppers go. A batch of drops works out only its own rows and columns (Crout's method).
 // The rest of the matrix is updated, by one matrix product, only when that's likely to save work.
 import parallel
-import ./ledger { Account }
+import ./ledger { Account, Drop }
 import ./matrix { Matrix, Packed, block_depth }
 import ./onward { Sums, Weights }
 import ./shortlist { Batch }
@@ -80,18 +80,22 @@ pub fn Factors.block(edit self, products: [Size], margins: [F64]) -> Matrix {
   })
 }
 
-// Makes as many of a batch's drops as the ledger confirms, and returns their number. The batch has
-// to come from the latest block.
+// Makes as many of a batch's drops as the ledger confirms. The batch has to come from the latest
+// block.
 pub fn Factors.drop_batch(
   edit self,
   batch: Batch,
   edit accounts: List<Account>,
   is_shortlisted: [Bool],
-) -> Size {
+) -> List<Drop> {
+  proved require ledger.is_forecast(batch.steps, accounts)
+  claim result.size <= batch.steps.size
+  claim ledger.is_settled(old accounts, accounts, result)
+
   positions = batch.steps.map(step => @position_of[step.rank.product])
   arrivals = @arrivals(batch, positions)
   exits = @exits(batch, positions)
-  count = ledger.settle(
+  drops = ledger.settle(
     edit accounts,
     batch.steps,
     is_shortlisted,
@@ -102,10 +106,10 @@ pub fn Factors.drop_batch(
     },
   )
 
-  @store(batch.steps[..count].map(step => step.rank.product), arrivals, exits)
+  @store(drops.map(drop => drop.product), arrivals, exits)
   @drops_worked += matrix.padded(positions.size) + batch_overhead
-  @drops_made += count
-  count
+  @drops_made += drops.size
+  drops
 }
 
 // Applies the pending drops to the stocked rows, if there are `block_size` of them and later

@@ -8,7 +8,7 @@
 // A dropped product is known here by its turn, which is the number of drops before it.
 import parallel
 import ./chances { Graph, Link }
-import ./ledger { Account }
+import ./ledger { Account, Drop }
 import ./matrix { Matrix, Packed, lanes, tile_width }
 import ./onward { Sums }
 import ./shortlist { Batch }
@@ -83,14 +83,18 @@ pub fn Inverse.block(edit self, products: [Size], margins: [F64]) -> Matrix {
   })
 }
 
-// Makes as many of a batch's drops as the ledger confirms, and returns their number. The batch has
-// to come from the latest block.
+// Makes as many of a batch's drops as the ledger confirms. The batch has to come from the latest
+// block.
 pub fn Inverse.drop_batch(
   edit self,
   batch: Batch,
   edit accounts: List<Account>,
   is_shortlisted: [Bool],
-) -> Size {
+) -> List<Drop> {
+  proved require ledger.is_forecast(batch.steps, accounts)
+  claim result.size <= batch.steps.size
+  claim ledger.is_settled(old accounts, accounts, result)
+
   products = batch.steps.map(step => step.rank.product)
   missing = @border(products.size, batch.to_exits, (start, end) => {
     @listed_missing[start..end].map(row => batch.places.map(place => row[place]))
@@ -100,7 +104,7 @@ pub fn Inverse.drop_batch(
   leading = @leading_to(products, batch.to_arrivals)
   width = @pending()
   for product in products { @link(product) }
-  count = ledger.settle(
+  drops = ledger.settle(
     edit accounts,
     batch.steps,
     is_shortlisted,
@@ -110,10 +114,10 @@ pub fn Inverse.drop_batch(
     },
   )
 
-  for _ in count..products.size { @unlink_latest() }
-  @leading = side_by_side(@leading, width, leading, count, @dropped.size)
-  @missing = side_by_side(@missing, width, missing, count, @dropped.size)
-  count
+  for _ in drops.size..products.size { @unlink_latest() }
+  @leading = side_by_side(@leading, width, leading, drops.size, @dropped.size)
+  @missing = side_by_side(@missing, width, missing, drops.size, @dropped.size)
+  drops
 }
 
 // Adds the pending drops to the inverse, if there are `block_size` of them.

@@ -1,8 +1,9 @@
-// Decides which products to drop. The claims here hold whatever the chain comes up with.
-import ./catalog { Product }
-import ./chain { Chain }
+// Decides which products to drop.
+must only panic explicitly
 
-pub data Drop { product: Size, cost: F64 }
+import ./catalog { Product }
+import ./chain { Chain, are_droppable }
+import ./ledger { Drop, times_dropped, times_held }
 
 // The kept products are in the catalog's order, and the drops in the order that they were made.
 pub data Range { kept: List<Size>, drops: List<Drop> }
@@ -27,22 +28,53 @@ pub fn drops_needed(products: [Product], capacity: Size) -> Size {
 
 // Drops products from a new chain of `products`, one at a time, until the rest fit the shelf.
 pub fn choose(products: [Product], capacity: Size, edit chain: Chain) -> Range {
+  proved require are_droppable(chain.accounts, products)
+  proved require chain.drops_left == max(products.size - capacity, 0)
   claim is_valid(result, products, capacity)
 
-  var kept: List<Size> = List.filled_by(products.size, product => product), drops = List<Drop>()
-  while kept.size > capacity {
-    for next in chain.drop_cheapest() {
-      at = kept.partition_point(product => product < next.product)
-      product = kept.remove(at)
-      if product != next.product or products[product].is_protected or kept.size < capacity {
-        panic("the chain made a drop that isn't permitted")
-      }
-
-      drops.push(Drop { product, cost: next.cost })
+  var drops = List<Drop>()
+  while chain.drops_left > 0 {
+    invariant drops.size + chain.drops_left == old chain.drops_left
+    invariant every product: Size {
+      times_held(chain.accounts, product) + times_dropped(drops, product)
+        == times_held(old chain.accounts, product)
     }
+
+    decreases chain.drops_left
+
+    drops.append(chain.drop_cheapest())
   }
 
-  Range { kept, drops }
+  Range { kept: undropped(drops, products.size), drops }
+}
+
+// Those of the first `count` products that weren't dropped.
+fn undropped(drops: [Drop], count: Size) -> List<Size> {
+  proved require every product: Size { times_dropped(drops, product) <= Int(product < count) }
+  claim lists_each_once(result, drops, count)
+
+  var is_kept = List.filled(count, true)
+  for at, drop in drops {
+    invariant is_kept.size == count and is_kept.count(flag => flag) == count - at
+    invariant every product in 0..count {
+      Int(is_kept[product]) + times_dropped(drops[..at], product) == 1
+    }
+
+    prove times_dropped(drops[..at], drop.product) < times_dropped(drops, drop.product)
+    is_kept[drop.product] = false
+  }
+
+  var kept = List<Size>()
+  for product, flag in is_kept {
+    invariant kept.size == is_kept[..product].count(each => each)
+    invariant every other in 0..count {
+      kept.count(each => each == other) == Int(other < product and is_kept[other])
+    }
+
+    if flag { kept.push(product) }
+  }
+
+  kept
 }
 
 pub spec fn is_valid(range: Range, products: [Product], capacity: Int) -> Bool {

@@ -4,7 +4,7 @@
 // The matrix is called a block. Each shortlisted product has a row in it, with its chance of
 // leading to each of the others, and then its three sums over all the states that aren't listed.
 import ./chances { Link }
-import ./ledger { Account, Rank, Step }
+import ./ledger { Account, Rank, Step, have_same_products, times_forecast, times_held }
 import ./matrix { Matrix, Packed }
 import ./onward { Onward, Sums, Weights }
 
@@ -25,7 +25,7 @@ pub fn set_outside(edit row: [F64], count: Size, outside: Sums) {
 pub data Batch { steps: List<Step>, places: List<Size>, to_exits: Packed, to_arrivals: Packed }
 
 pub type Shortlist {
-  accounts: List<Account>,
+  pub readonly accounts: List<Account>,
   stocked: List<Size>,  // the places of those that haven't been dropped
   block: Matrix,
   weights: Weights,
@@ -42,6 +42,8 @@ pub type Shortlist {
 }
 
 pub fn Shortlist.new(take accounts: List<Account>, take block: Matrix) -> Shortlist {
+  claim result.is_new() and identical(result.accounts, old accounts)
+
   count = accounts.size
   var weights = Weights(block_width(count))
   for place, account in accounts { weights.set(place, Sums.of_margin(account.margin)) }
@@ -51,13 +53,35 @@ pub fn Shortlist.new(take accounts: List<Account>, take block: Matrix) -> Shortl
   Shortlist { accounts, stocked: List.filled_by(count, place => place), block, weights }
 }
 
-// Drops the cheapest product again and again, while `goes_on` accepts the number of drops so far
-// and the next one's rank.
-pub fn Shortlist.forecast(take self, goes_on: fn(Size, Rank) -> Bool) -> Batch {
+pub spec fn Shortlist.is_new(self) -> Bool {
+  @steps.size == 0 and @stocked == range_list(0, @accounts.size)
+}
+
+// Drops the cheapest product, and then again up to `limit` times in all, while `goes_on` accepts
+// the number of drops so far and the next one's rank.
+pub fn Shortlist.forecast(take self, limit: Size, goes_on: fn(Size, Rank) -> Bool) -> Batch {
+  proved require @is_new()
+  claim min((old @accounts).size, 1) <= result.steps.size <= max(limit, 1)
+  claim every product: Size {
+    times_forecast(result.steps, product) <= times_held(old @accounts, product)
+  }
+
+  spec listed = @accounts
   loop {
+    invariant have_same_products(listed, @accounts)
+    invariant @steps.size <= max(limit, 1) and @steps.size + @stocked.size == listed.size
+    invariant every place in @stocked { place < listed.size }
+    invariant every product: Size {
+      times_forecast(@steps, product)
+          + @stocked.count(place => listed.get(place)?.product == product)
+        == times_held(listed, product)
+    }
+
+    decreases @stocked.size
+
     ranks = @stocked.map(place => @accounts[place].rank())
     at = cheapest(ranks) else break
-    if not goes_on(@steps.size, ranks[at]) { break }
+    if @steps.size > 0 and not (@steps.size < limit and goes_on(@steps.size, ranks[at])) { break }
     place = @stocked.remove(at)
     @drop_product(place)
   }
@@ -73,7 +97,7 @@ pub fn Shortlist.fresh_onward(self, place: Size) -> Onward {
 }
 
 // Returns the place of the rank that comes first.
-fn cheapest(ranks: [Rank]) -> Size? {
+pub fn cheapest(ranks: [Rank]) -> Size? {
   claim (result is none) == ranks.is_empty()
   claim if result is some(at) {
     at < ranks.size and every other in ranks { not (other.cost < ranks[at].cost) }
@@ -93,6 +117,11 @@ fn cheapest(ranks: [Rank]) -> Size? {
 // Grassmann, Taksar and Heyman). So the factors involve no subtraction, and stay accurate in any
 // pivot order, even when shoppers go round a loop a billion times.
 simd fn Shortlist.drop_product(edit self, place: Size) {
+  claim have_same_products(old @accounts, @accounts) and @stocked == old @stocked
+  claim @steps.size == (old @steps).size + 1 and identical(@steps[..@steps.size - 1], old @steps)
+  claim place < @accounts.size
+    and identical(@steps[@steps.size - 1].rank, (old @accounts)[place].rank())
+
   count = @accounts.size
   leading = weights_in(@arrivals, place)
   following = weights_in(@exits, place)
