@@ -14,10 +14,13 @@ import ./chances { Chances, Graph, Link }
 import ./destinations { Destinations, EarlyDrops }
 import ./factors { Factors }
 import ./inverse { Inverse }
-import ./ledger { Account, Drop, Rank, have_same_products, is_settled, times_held }
+import ./ledger {
+  Account, Drop, are_cheapest, have_same_products, is_settled, ranks_of, times_held,
+}
 import ./least
 import ./matrix { Matrix }
 import ./onward { Onward, Sums }
+import ./ranks { Rank, cheapest, comes_first }
 import ./scout
 import ./shortlist { Shortlist }
 
@@ -151,14 +154,16 @@ pub fn Chain.drop_cheapest(edit self) -> List<Drop> {
   proved require @drops_left > 0
   claim is_settled(old @accounts, @accounts, result)
   claim @drops_left + result.size == old @drops_left
+  claim are_cheapest(result, old @accounts)
 
   limit =
     min(@batch_size, if @stage is :early(inverse) { inverse.drops_left() } else { @drops_left })
-  var (places, unlisted) = @guess_drops(min(limit + (3 * limit).ceil_div(8), @accounts.size))
-  places.push_unique(shortlist.cheapest(@accounts.map(account => account.rank())) else never)
+  (places, unlisted) = @guess_drops(min(limit + (3 * limit).ceil_div(8), @accounts.size))
   objectors = @take_objectors(places)
   proof ledger.same_products_held(old @accounts, @accounts)
-  (drops, forecast) = @drop_among(places + objectors, limit, (made, rank) => {
+  first =
+    cheapest(@accounts.map(account => account.rank())) else panic("a product's cost isn't a number")
+  (drops, forecast) = @drop_among([first] + places + objectors, limit, (made, rank) => {
     made <= limit / 2 or not (unlisted is some(next) and next.is_before(rank))
   })
 
@@ -184,16 +189,16 @@ pub fn Chain.into_destinations(take self) -> Destinations {
 // A drop that ranks after that one is seldom right.
 fn Chain.guess_drops(self, count: Size) -> (List<Int>, Rank?) {
   ranks = List.filled_by(@accounts.size, at => (@accounts[at].rank(), at))
-  cheapest = least.of(ranks, count + 1, (a, b) => a.0.is_before(b.0))
-  places = cheapest[..count].map(ranked => ranked.1)
-  if cheapest[0].0.cost < 0.0 { return (scout.next_drops(@graph, @accounts, places), none) }
-  (places, cheapest.get(count)?.0)
+  ranked = least.of(ranks, count + 1, (a, b) => a.0.is_before(b.0))
+  places = ranked[..count].map(each => each.1)
+  if ranked[0].0.cost < 0.0 { return (scout.next_drops(@graph, @accounts, places), none) }
+  (places, ranked.get(count)?.0)
 }
 
 // The places of the accounts that objected to the last batch, up to as many as `listed` has, and
 // apart from those.
 fn Chain.take_objectors(edit self, listed: [Int]) -> List<Int> {
-  claim have_same_products(old @accounts, @accounts) and @drops_left == old @drops_left
+  claim ledger.have_same_figures(old @accounts, @accounts) and @drops_left == old @drops_left
 
   for at in listed { @accounts[at].has_objected = false }
   var places = List<Int>()
@@ -212,7 +217,12 @@ fn Chain.drop_among(
   limit: Size,
   goes_on: fn(Size, Rank) -> Bool,
 ) -> (List<Drop>, Size) {
-  proved require @drops_left > 0 and places.size > 0
+  proved require @drops_left > 0 and places.size > 0 and ledger.have_costs(@accounts)
+  proved require 0 <= places[0] < @accounts.size
+  claim if comes_first((old @accounts)[places[0]].rank(), ranks_of(old @accounts)) {
+    are_cheapest(result.0, old @accounts)
+  }
+
   claim is_settled(old @accounts, @accounts, result.0)
   claim @drops_left + result.0.size == old @drops_left
 
@@ -238,14 +248,35 @@ fn Chain.drop_among(
 
 // Returns the accounts at `places`, each once however bad the guess was, and which states they are.
 fn list_once(accounts: [Account], places: [Int], states: Size) -> (List<Account>, List<Bool>) {
-  claim result.0.size >= min(places.size, 1)
+  claim if places.size > 0 {
+    result.0.size > 0 and identical(accounts.get(places[0]), result.0[0])
+  }
+
+  claim every each in result.0 {
+    any account in accounts { identical(account, each) }
+  }
+
+  claim every product, is_listed in result.1 {
+    if is_listed { times_held(result.0, product) > 0 }
+  }
+
   claim every product: Size {
     times_held(result.0, product) <= times_held(accounts, product)
   }
 
   var listed = List<Account>(), is_listed = List.filled(states, false)
   for done, at in places {
-    invariant listed.size >= min(done, 1) and is_listed.size == states
+    invariant is_listed.size == states
+    invariant if done == 0 {
+      listed.size == 0
+    } else {
+      listed.size > 0 and identical(accounts.get(places[0]), listed[0])
+    }
+
+    invariant every each in listed {
+      any account in accounts { identical(account, each) }
+    }
+
     invariant every product: Size {
       times_held(listed, product) == Int(product < states and is_listed[product])
         and times_held(listed, product) <= times_held(accounts, product)

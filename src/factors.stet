@@ -91,6 +91,9 @@ pub fn Factors.drop_batch(
   proved require ledger.is_forecast(batch.steps, accounts)
   claim result.size <= batch.steps.size
   claim ledger.is_settled(old accounts, accounts, result)
+  claim if ledger.is_well_chosen(batch.steps, old accounts, is_shortlisted) {
+    ledger.are_cheapest(result, old accounts)
+  }
 
   positions = batch.steps.map(step => @position_of[step.rank.product])
   arrivals = @arrivals(batch, positions)

@@ -94,6 +94,9 @@ pub fn Inverse.drop_batch(
   proved require ledger.is_forecast(batch.steps, accounts)
   claim result.size <= batch.steps.size
   claim ledger.is_settled(old accounts, accounts, result)
+  claim if ledger.is_well_chosen(batch.steps, old accounts, is_shortlisted) {
+    ledger.are_cheapest(result, old accounts)
+  }
 
   products = batch.steps.map(step => step.rank.product)
   missing = @border(products.size, batch.to_exits, (start, end) => {

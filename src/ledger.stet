@@ -1,6 +1,9 @@
 // What dropping each stocked, unprotected product would cost.
+part proofs/ledger
+
 import ./matrix { lanes }
 import ./onward { Onward, Sums }
+import ./ranks { Rank, comes_first, has_rank }
 import ./replay { Flows, Replayed }
 
 // One core takes this many groups of accounts at a time.
@@ -12,13 +15,6 @@ pub data Account {
   margin: F64,
   onward: Onward,
   has_objected: Bool = false,  // to a step of the latest batch, which should have listed it
-}
-
-// Drops are made in the order of their ranks.
-pub data Rank { cost: F64, product: Size }
-
-pub inline fn Rank.is_before(self, other: Rank) -> Bool {
-  @cost < other.cost or (@cost == other.cost and @product < other.product)
 }
 
 // The cost is the expected margin that dropping the product now would lose.
@@ -33,8 +29,14 @@ pub inline fn Account.earliest_rank(self) -> Rank {
 pub fn Account.loss(self) -> F64 { @margin - @onward.mean_margin() }
 
 // One drop. `gain` is how much more each of its shoppers earns afterward, and `growth` is the same
-// for margins without their signs.
-pub data Step { rank: Rank, shoppers: F64, gain: F64, growth: F64 }
+// for margins without their signs. The rivals are the shortlist's ranks that it was chosen from.
+pub data Step {
+  rank: Rank,
+  shoppers: F64,
+  gain: F64,
+  growth: F64,
+  rivals: ProofOnly<List<Rank>> = proof_only([]),
+}
 
 // Allows for another product's drop. A share `arrival` of this product's shoppers would have bought
 // that one, and a share `exit` of that one's shoppers now come here.
@@ -47,44 +49,8 @@ pub inline fn Account.bypass(edit self, step: Step, arrival: F64, exit: F64) {
   })
 }
 
-pub data Drop { product: Size, cost: F64 }
-
-// How many times a product appears.
-pub spec fn times_held(accounts: [Account], product: Int) -> Int {
-  accounts.count(account => account.product == product)
-}
-
-pub spec fn times_forecast(steps: [Step], product: Int) -> Int {
-  steps.count(step => step.rank.product == product)
-}
-
-pub spec fn times_dropped(drops: [Drop], product: Int) -> Int {
-  drops.count(drop => drop.product == product)
-}
-
-// There's at least one step, and each is of a different one of the accounts.
-pub spec fn is_forecast(steps: [Step], accounts: [Account]) -> Bool {
-  steps.size > 0 and every product: Size {
-    times_forecast(steps, product) <= times_held(accounts, product) <= 1
-  }
-}
-
-// There's at least one drop, and the accounts that have gone are exactly those of the drops.
-pub spec fn is_settled(before: [Account], after: [Account], drops: [Drop]) -> Bool {
-  drops.size > 0 and after.size + drops.size == before.size and every product: Size {
-    times_held(after, product) + times_dropped(drops, product) == times_held(before, product)
-  }
-}
-
-pub spec fn have_same_products(before: [Account], after: [Account]) -> Bool {
-  after.size == before.size
-    and every at in 0..before.size { after[at].product == before[at].product }
-}
-
-pub proof fn same_products_held(before: [Account], after: [Account]) {
-  require have_same_products(before, after)
-  claim every product: Size { times_held(after, product) == times_held(before, product) }
-}
+// The rivals are the ranks that were computed for all the accounts, just before the drop.
+pub data Drop { product: Size, cost: F64, rivals: ProofOnly<List<Rank>> = proof_only([]) }
 
 // Makes the steps, up to the first one that a product off the shortlist might have been cheaper
 // than. The first step is always made.
@@ -100,28 +66,131 @@ pub fn settle(
   proved require is_forecast(steps, accounts)
   claim result.size <= steps.size
   claim is_settled(old accounts, accounts, result)
+  claim if is_well_chosen(steps, old accounts, is_shortlisted) {
+    are_cheapest(result, old accounts)
+  }
 
   var count = steps.size
   loop {
-    invariant 0 < count <= steps.size and have_same_products(old accounts, accounts)
+    invariant 0 < count <= steps.size and have_same_figures(old accounts, accounts)
     decreases count
 
     groups = replay_all(accounts, steps[..count], flows)
     sure = hear_objections(edit accounts, groups, is_shortlisted, count)
     if sure == count {
-      drops = steps[..count].map(step => Drop { product: step.rank.product, cost: step.rank.cost })
-      carry_forward(edit accounts, groups)
+      drops = confirm(steps[..count], accounts, groups, is_shortlisted)
       proof same_products_held(old accounts, accounts)
-      prove every product: Size {
-        times_dropped(drops, product) <= times_forecast(steps, product)
+      prove identical(ranks_of(accounts), ranks_of(old accounts))
+      prove if is_well_chosen(steps, old accounts, is_shortlisted) {
+        is_well_chosen(steps[..count], accounts, is_shortlisted)
       }
 
+      carry_forward(edit accounts, groups)
+      proof same_products_held(old accounts, accounts)
       close(edit accounts, drops, is_shortlisted.size)
       return drops
     }
 
     count = sure
   }
+}
+
+fn replay_all(
+  accounts: [Account],
+  steps: [Step],
+  flows: pure fn(Size, edit [F64], edit [F64]),
+) -> List<Replayed> {
+  claim are_replayed(result, accounts, steps)
+
+  var groups = List.filled(accounts.size.ceil_div(lanes), Replayed {})
+  groups.parallel_chunks(groups_per_pass, (first, edit part) => {
+    var loaded = Flows(steps.size)
+    for at, edit group in part {
+      members = accounts[(first + at) * lanes..min((first + at + 1) * lanes, accounts.size)]
+      loaded.load(members, flows)
+      group = replay.follow(members, steps, loaded)
+    }
+  })
+
+  groups
+}
+
+// Marks the accounts off the shortlist that object to one of `count` steps, and returns how many
+// steps come before the first objection.
+fn hear_objections(
+  edit accounts: List<Account>,
+  groups: [Replayed],
+  is_shortlisted: [Bool],
+  count: Size,
+) -> Size {
+  proved require groups.size == accounts.size.ceil_div(lanes)
+  claim min(count, 1) <= result <= count
+  claim have_same_figures(old accounts, accounts)
+  claim are_unopposed(groups, accounts, is_shortlisted, result)
+
+  var sure = count
+  for at, edit account in accounts {
+    unopposed = max(groups[at / lanes].sure_steps[at % lanes], 1)
+    if unopposed < count and not is_shortlisted[account.product] {
+      sure = min(sure, unopposed)
+      account.has_objected = true
+    }
+  }
+
+  sure
+}
+
+// Turns steps that nobody objects to into drops.
+fn confirm(
+  steps: [Step],
+  accounts: [Account],
+  groups: [Replayed],
+  is_shortlisted: [Bool],
+) -> List<Drop> {
+  proved require are_replayed(groups, accounts, steps)
+  proved require are_unopposed(groups, accounts, is_shortlisted, steps.size)
+  claim result.size == steps.size
+    and every turn in 0..steps.size { identical(result[turn].rank(), steps[turn].rank) }
+  claim every product: Size {
+    times_dropped(result, product) == times_forecast(steps, product)
+  }
+
+  claim if is_well_chosen(steps, accounts, is_shortlisted) { are_cheapest(result, accounts) }
+
+  var drops = List<Drop>()
+  for turn, step in steps {
+    invariant drops.size == turn and every done in 0..turn {
+      identical(drops[done].rank(), steps[done].rank)
+        and identical(drops[done].rivals, rivals_at(done, steps, accounts, groups, is_shortlisted))
+    }
+
+    spec rivals = rivals_at(turn, steps, accounts, groups, is_shortlisted)
+    drops.push(Drop {
+      product: step.rank.product,
+      cost: step.rank.cost,
+      rivals: proof_only(rivals),
+    })
+  }
+
+  prove every turn in 0..steps.size {
+    every product: Size {
+      times_dropped(drops[..turn], product) == times_forecast(steps[..turn], product)
+    }
+  }
+
+  prove every turn in 0..steps.size {
+    if is_well_chosen(steps, accounts, is_shortlisted) {
+      comes_first(drops[turn].rank(), drops[turn].rivals) and every product: Size {
+        if times_held(accounts, product) > 0 and times_forecast(steps[..turn], product) == 0 {
+          has_rank(drops[turn].rivals, product)
+        }
+      }
+    }
+  } by {
+    beats_every_account(turn, steps, accounts, groups, is_shortlisted)
+  }
+
+  drops
 }
 
 fn carry_forward(edit accounts: List<Account>, groups: [Replayed]) {
@@ -155,66 +224,100 @@ fn close(edit accounts: List<Account>, drops: [Drop], states: Size) {
   proof each_drop_closes_one(old accounts, drops)
 }
 
-spec fn undropped(accounts: [Account], drops: [Drop]) -> [Account] {
-  accounts.filter(account => times_dropped(drops, account.product) == 0)
+// How many times a product appears.
+pub spec fn times_held(accounts: [Account], product: Int) -> Int {
+  accounts.count(account => account.product == product)
 }
 
-proof fn each_drop_closes_one(accounts: [Account], drops: [Drop]) {
-  require every product: Size {
-    times_dropped(drops, product) <= times_held(accounts, product) <= 1
-  }
+pub spec fn times_forecast(steps: [Step], product: Int) -> Int {
+  steps.count(step => step.rank.product == product)
+}
 
-  claim undropped(accounts, drops).size + drops.size == accounts.size
-  claim every product: Size {
-    times_held(undropped(accounts, drops), product) + times_dropped(drops, product)
-      == times_held(accounts, product)
-  }
+pub spec fn times_dropped(drops: [Drop], product: Int) -> Int {
+  drops.count(drop => drop.product == product)
+}
 
-  if drops.last() is some(last) {
-    earlier = drops[..drops.size - 1]
-    each_drop_closes_one(accounts, earlier)
-    prove undropped(accounts, drops).size + times_held(accounts, last.product)
-      == undropped(accounts, earlier).size
+// There's at least one step, and each is of a different one of the accounts.
+pub spec fn is_forecast(steps: [Step], accounts: [Account]) -> Bool {
+  steps.size > 0 and every product: Size {
+    times_forecast(steps, product) <= times_held(accounts, product) <= 1
   }
 }
 
-fn replay_all(
-  accounts: [Account],
-  steps: [Step],
-  flows: pure fn(Size, edit [F64], edit [F64]),
-) -> List<Replayed> {
-  var groups = List.filled(accounts.size.ceil_div(lanes), Replayed {})
-  groups.parallel_chunks(groups_per_pass, (first, edit part) => {
-    var loaded = Flows(steps.size)
-    for at, edit group in part {
-      members = accounts[(first + at) * lanes..min((first + at + 1) * lanes, accounts.size)]
-      loaded.load(members, flows)
-      group = replay.follow(members, steps, loaded)
+// There's at least one drop, and the accounts that have gone are exactly those of the drops.
+pub spec fn is_settled(before: [Account], after: [Account], drops: [Drop]) -> Bool {
+  drops.size > 0 and after.size + drops.size == before.size and every product: Size {
+    times_held(after, product) + times_dropped(drops, product) == times_held(before, product)
+  }
+}
+
+pub spec fn ranks_of(accounts: [Account]) -> [Rank] { accounts.map(account => account.rank()) }
+
+pub spec fn have_costs(accounts: [Account]) -> Bool {
+  every account in accounts { not account.rank().cost.is_nan() }
+}
+
+// The first step is the cheapest of all, and each is the cheapest on the shortlist.
+pub spec fn is_well_chosen(steps: [Step], accounts: [Account], is_shortlisted: [Bool]) -> Bool {
+  steps.size > 0
+    and comes_first(steps[0].rank, ranks_of(accounts))
+    and are_cheapest_listed(steps, is_shortlisted)
+}
+
+// Each step ranks first among its rivals, and they include each shortlisted product that's left.
+spec fn are_cheapest_listed(steps: [Step], is_shortlisted: [Bool]) -> Bool {
+  every turn in 0..steps.size {
+    comes_first(steps[turn].rank, steps[turn].rivals) and every product in 0..is_shortlisted.size {
+      if is_shortlisted[product] and times_forecast(steps[..turn], product) == 0 {
+        has_rank(steps[turn].rivals, product)
+      }
     }
-  })
-
-  groups
+  }
 }
 
-// Marks the accounts off the shortlist that object to one of `count` steps, and returns how many
-// steps come before the first objection.
-fn hear_objections(
-  edit accounts: List<Account>,
+pub spec fn Drop.rank(self) -> Rank { Rank { cost: @cost, product: @product } }
+
+// Each drop ranks first among its rivals, and they include each of the accounts that's still open.
+// The first drop also ranks first among the accounts as they stand.
+pub spec fn are_cheapest(drops: [Drop], accounts: [Account]) -> Bool {
+  drops.size > 0
+    and comes_first(drops[0].rank(), ranks_of(accounts))
+    and every turn in 0..drops.size {
+      comes_first(drops[turn].rank(), drops[turn].rivals) and every product: Size {
+        if times_held(accounts, product) > 0 and times_dropped(drops[..turn], product) == 0 {
+          has_rank(drops[turn].rivals, product)
+        }
+      }
+    }
+}
+
+pub spec fn have_same_products(before: [Account], after: [Account]) -> Bool {
+  after.size == before.size
+    and every at in 0..before.size { after[at].product == before[at].product }
+}
+
+pub spec fn have_same_figures(before: [Account], after: [Account]) -> Bool {
+  after.size == before.size and every at in 0..before.size {
+    identical(after[at], Account { ..before[at], has_objected: after[at].has_objected })
+  }
+}
+
+// Where each computed rank comes from. Before the first step they're the accounts' own. After it
+// they're the shortlist's, and the replay's for the accounts that aren't on it.
+spec fn rivals_at(
+  turn: Int,
+  steps: [Step],
+  accounts: [Account],
   groups: [Replayed],
   is_shortlisted: [Bool],
-  count: Size,
-) -> Size {
-  claim min(count, 1) <= result <= count
-  claim have_same_products(old accounts, accounts)
+) -> [Rank] {
+  require 0 <= turn < steps.size, are_replayed(groups, accounts, steps)
 
-  var sure = count
-  for at, edit account in accounts {
-    unopposed = max(groups[at / lanes].sure_steps[at % lanes], 1)
-    if unopposed < count and not is_shortlisted[account.product] {
-      sure = min(sure, unopposed)
-      account.has_objected = true
-    }
-  }
-
-  sure
+  if turn == 0 { return ranks_of(accounts) }
+  unlisted =
+    range_list(0, accounts.size).filter(at => is_shortlisted.get(accounts[at].product) != true)
+  steps[turn].rivals + unlisted.map(
+    at => replay.account_at(turn, accounts[at], steps, groups[at / lanes].flows, at % lanes)
+      .earliest_rank()
+  )
 }

@@ -18,6 +18,7 @@ pub data Sales { purchases: List<F64>, departures: F64 }
 pub fn make(products: [Product], take table: Chances, capacity: Size) -> Plan {
   claim fails == (products.count(product => product.is_protected) > capacity)
   claim if succeeds { range.is_valid(result.range, products, capacity) }
+  claim if succeeds { range.drops_the_cheapest(result.range.drops, products) }
   claim if succeeds { result.sales.is_balanced(products) }
 
   var chain = Chain(products, table, range.drops_needed(products, capacity))

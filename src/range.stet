@@ -4,6 +4,7 @@ must only panic explicitly
 import ./catalog { Product }
 import ./chain { Chain, are_droppable }
 import ./ledger { Drop, times_dropped, times_held }
+import ./ranks { comes_first, has_rank }
 
 // The kept products are in the catalog's order, and the drops in the order that they were made.
 pub data Range { kept: List<Size>, drops: List<Drop> }
@@ -31,6 +32,7 @@ pub fn choose(products: [Product], capacity: Size, edit chain: Chain) -> Range {
   proved require are_droppable(chain.accounts, products)
   proved require chain.drops_left == max(products.size - capacity, 0)
   claim is_valid(result, products, capacity)
+  claim drops_the_cheapest(result.drops, products)
 
   var drops = List<Drop>()
   while chain.drops_left > 0 {
@@ -40,6 +42,7 @@ pub fn choose(products: [Product], capacity: Size, edit chain: Chain) -> Range {
         == times_held(old chain.accounts, product)
     }
 
+    invariant drops_the_cheapest(drops, products)
     decreases chain.drops_left
 
     drops.append(chain.drop_cheapest())
@@ -81,6 +84,18 @@ pub spec fn is_valid(range: Range, products: [Product], capacity: Int) -> Bool {
   range.kept.size == min(capacity, products.size)
     and keeps_protected(range.kept, products)
     and lists_each_once(range.kept, range.drops, products.size)
+}
+
+// Each drop's cost is no more than any of its rivals', and none of them is NaN. A tie goes to the
+// product that's listed first. Every unprotected product that's still stocked is one of the rivals.
+pub spec fn drops_the_cheapest(drops: [Drop], products: [Product]) -> Bool {
+  every turn in 0..drops.size {
+    comes_first(drops[turn].rank(), drops[turn].rivals) and every product in 0..products.size {
+      if not products[product].is_protected and times_dropped(drops[..turn], product) == 0 {
+        has_rank(drops[turn].rivals, product)
+      }
+    }
+  }
 }
 
 spec fn keeps_protected(kept: [Size], products: [Product]) -> Bool {

@@ -35,10 +35,9 @@ test "a best seller goes first if it has a good substitute, which then has to st
     model.product(10.0, 1.0, []),
   ]
 
-  expect chosen(products, 1) == Range {
-    kept: [1],
-    drops: [Drop { product: 0, cost: 3.125 }, Drop { product: 2, cost: 10.0 }],
-  }
+  range = chosen(products, 1)
+  expect range.kept == [1]
+  expect range.drops.map(drop => (drop.product, drop.cost)) == [(0, 3.125), (2, 10.0)]
 }
 
 test "of equal costs, the first listed goes" {

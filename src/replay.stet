@@ -36,15 +36,68 @@ pub fn Flows.load(edit self, accounts: [Account], fill: pure fn(Size, edit [F64]
 }
 
 // The accounts after the steps, and how many of the steps were sure to rank before each account.
-pub data Replayed { group: Group = Group {}, sure_steps: [Size; lanes] = [0; lanes] }
+pub data Replayed {
+  group: Group = Group {},
+  sure_steps: [Size; lanes] = [0; lanes],
+  flows: ProofOnly<Flows> =
+    proof_only(Flows { arrivals: [], exits: [], arrival_rows: [], exit_rows: [] }),
+}
+
+// An account after `turn` steps, one at a time.
+pub spec fn account_at(
+  turn: Int,
+  account: Account,
+  steps: [Step],
+  flows: Flows,
+  lane: Int,
+) -> Account {
+  claim result.product == account.product
+
+  if not (0 < turn <= min(steps.size, min(flows.arrivals.size, flows.exits.size))
+      and 0 <= lane < lanes) {
+    return Account { ..account, has_objected: false }
+  }
+
+  var next = account_at(turn - 1, account, steps, flows, lane)
+  next.bypass(steps[turn - 1], flows.arrivals[turn - 1][lane], flows.exits[turn - 1][lane])
+  next
+}
+
+// Each step that's counted as sure did rank before the account, as it stood at that step.
+pub spec fn Replayed.has_followed(self, lane: Int, account: Account, steps: [Step]) -> Bool {
+  0 <= lane < lanes and @sure_steps[lane] <= steps.size and every turn in 0..@sure_steps[lane] {
+    steps[turn].rank.is_no_later_than(
+      account_at(turn, account, steps, @flows, lane).earliest_rank()
+    )
+  }
+}
 
 pub inline fn Replayed.account(self, lane: Size) -> Account { @group.get(lane) }
 
 pub simd fn follow(accounts: [Account], steps: [Step], flows: Flows) -> Replayed {
+  claim every lane, account in accounts { result.has_followed(lane, account, steps) }
+  claim every lane, account in accounts {
+    lane < lanes
+      and identical(result.account(lane), account_at(steps.size, account, steps, flows, lane))
+  }
+
   simd512.enable()
   var group = Group {}, sure_steps: [Size; lanes] = [steps.size; lanes]
   for lane, account in accounts { group.set(lane, account) }
   for at, step in steps {
+    invariant accounts.size <= lanes
+    invariant every lane, account in accounts {
+      identical(group.get(lane), account_at(at, account, steps, flows, lane))
+    }
+
+    invariant every lane, account in accounts {
+      sure_steps[lane] <= steps.size and every turn in 0..min(at, sure_steps[lane]) {
+        steps[turn].rank.is_no_later_than(
+          account_at(turn, account, steps, flows, lane).earliest_rank()
+        )
+      }
+    }
+
     (arrivals, exits) = (flows.arrivals[at], flows.exits[at])
     for lane in 0..lanes {
       var account = group.get(lane)
@@ -55,7 +108,7 @@ pub simd fn follow(accounts: [Account], steps: [Step], flows: Flows) -> Replayed
     }
   }
 
-  Replayed { group, sure_steps }
+  Replayed { group, sure_steps, flows: proof_only(flows) }
 }
 
 // Some accounts, with a vector for each of their numbers.

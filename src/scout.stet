@@ -4,7 +4,8 @@
 // Taking the cheapest products as they stand guesses badly while drops gain margin, because a best
 // seller's shoppers then make its substitutes the next to go.
 import ./chances { Graph }
-import ./ledger { Account, Rank }
+import ./ledger { Account }
+import ./ranks { Rank }
 
 // Links by way of dropped products add to each effect, so this allows for some of them.
 const indirect_allowance = 1.2

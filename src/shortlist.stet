@@ -4,9 +4,10 @@
 // The matrix is called a block. Each shortlisted product has a row in it, with its chance of
 // leading to each of the others, and then its three sums over all the states that aren't listed.
 import ./chances { Link }
-import ./ledger { Account, Rank, Step, have_same_products, times_forecast, times_held }
+import ./ledger { Account, Step, have_same_products, ranks_of, times_forecast, times_held }
 import ./matrix { Matrix, Packed }
 import ./onward { Onward, Sums, Weights }
+import ./ranks { Rank, cheapest, comes_first, has_rank }
 
 // The block is updated once it has this many pending drops.
 const max_pending = 24
@@ -61,7 +62,10 @@ pub spec fn Shortlist.is_new(self) -> Bool {
 // the number of drops so far and the next one's rank.
 pub fn Shortlist.forecast(take self, limit: Size, goes_on: fn(Size, Rank) -> Bool) -> Batch {
   proved require @is_new()
-  claim min((old @accounts).size, 1) <= result.steps.size <= max(limit, 1)
+  claim result.steps.size <= max(limit, 1)
+  claim if (old @accounts).size > 0 and ledger.have_costs(old @accounts) { result.steps.size > 0 }
+  claim if result.steps.size > 0 { comes_first(result.steps[0].rank, ranks_of(old @accounts)) }
+  claim are_cheapest(result.steps, old @accounts)
   claim every product: Size {
     times_forecast(result.steps, product) <= times_held(old @accounts, product)
   }
@@ -77,13 +81,20 @@ pub fn Shortlist.forecast(take self, limit: Size, goes_on: fn(Size, Rank) -> Boo
         == times_held(listed, product)
     }
 
+    invariant if @steps.size == 0 {
+      @is_new() and identical(@accounts, listed)
+    } else {
+      comes_first(@steps[0].rank, ranks_of(listed))
+    }
+
+    invariant are_cheapest(@steps, listed)
     decreases @stocked.size
 
     ranks = @stocked.map(place => @accounts[place].rank())
     at = cheapest(ranks) else break
     if @steps.size > 0 and not (@steps.size < limit and goes_on(@steps.size, ranks[at])) { break }
     place = @stocked.remove(at)
-    @drop_product(place)
+    @drop_product(place, proof_only(ranks))
   }
 
   to_exits = triangle(@exit_mixes)
@@ -91,32 +102,27 @@ pub fn Shortlist.forecast(take self, limit: Size, goes_on: fn(Size, Rank) -> Boo
   Batch { steps: take @steps, places: take @places, to_exits, to_arrivals }
 }
 
+// Each step ranks first among its rivals, and they include each of the accounts that's still open.
+pub spec fn are_cheapest(steps: [Step], accounts: [Account]) -> Bool {
+  every turn in 0..steps.size {
+    comes_first(steps[turn].rank, steps[turn].rivals) and every product: Size {
+      if times_held(accounts, product) > 0 and times_forecast(steps[..turn], product) == 0 {
+        has_rank(steps[turn].rivals, product)
+      }
+    }
+  }
+}
+
 // Takes a product's sums from its row.
 pub fn Shortlist.fresh_onward(self, place: Size) -> Onward {
   Onward.of(@weights.sums(@current_row(place, weights_in(@arrivals, place))))
 }
 
-// Returns the place of the rank that comes first.
-pub fn cheapest(ranks: [Rank]) -> Size? {
-  claim (result is none) == ranks.is_empty()
-  claim if result is some(at) {
-    at < ranks.size and every other in ranks { not (other.cost < ranks[at].cost) }
-  }
-
-  var best: Size = 0, least = try ranks.first()
-  for at, rank in ranks {
-    invariant best < ranks.size and identical(least, ranks[best])
-
-    if rank.is_before(least) { (best, least) = (at, rank) }
-  }
-
-  best
-}
-
 // A pivot is the sum of the rest of its row, and never 1 minus the diagonal (the method of
 // Grassmann, Taksar and Heyman). So the factors involve no subtraction, and stay accurate in any
 // pivot order, even when shoppers go round a loop a billion times.
-simd fn Shortlist.drop_product(edit self, place: Size) {
+simd fn Shortlist.drop_product(edit self, place: Size, rivals: ProofOnly<List<Rank>>) {
+  claim identical(@steps.last()?.rivals, rivals)
   claim have_same_products(old @accounts, @accounts) and @stocked == old @stocked
   claim @steps.size == (old @steps).size + 1 and identical(@steps[..@steps.size - 1], old @steps)
   claim place < @accounts.size
@@ -143,6 +149,7 @@ simd fn Shortlist.drop_product(edit self, place: Size) {
     shoppers: dropped.shoppers,
     gain: beyond.margin - dropped.margin,
     growth: beyond.magnitude - dropped.margin.abs(),
+    rivals,
   }
 
   @weights.set(place, Sums {})

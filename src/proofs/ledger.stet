@@ -1,0 +1,68 @@
+// Lemmas for the ledger's claims.
+part of ledger
+
+spec fn are_replayed(groups: [Replayed], accounts: [Account], steps: [Step]) -> Bool {
+  groups.size == accounts.size.ceil_div(lanes) and every at in 0..accounts.size {
+    groups[at / lanes].has_followed(at % lanes, accounts[at], steps)
+  }
+}
+
+// Each account that's off the shortlist is sure of `count` steps, unless that's just the first.
+spec fn are_unopposed(
+  groups: [Replayed],
+  accounts: [Account],
+  is_shortlisted: [Bool],
+  count: Int,
+) -> Bool {
+  groups.size == accounts.size.ceil_div(lanes) and every at in 0..accounts.size {
+    count <= 1
+      or is_shortlisted.get(accounts[at].product) == true
+      or groups[at / lanes].sure_steps[at % lanes] >= count
+  }
+}
+
+proof fn beats_every_account(
+  turn: Int,
+  steps: [Step],
+  accounts: [Account],
+  groups: [Replayed],
+  is_shortlisted: [Bool],
+) {
+  require 0 <= turn < steps.size, are_replayed(groups, accounts, steps)
+  require are_unopposed(groups, accounts, is_shortlisted, steps.size),
+    is_well_chosen(steps, accounts, is_shortlisted)
+  claim comes_first(steps[turn].rank, rivals_at(turn, steps, accounts, groups, is_shortlisted))
+  claim every product: Size {
+    if times_held(accounts, product) > 0 and times_forecast(steps[..turn], product) == 0 {
+      has_rank(rivals_at(turn, steps, accounts, groups, is_shortlisted), product)
+    }
+  }
+}
+
+pub proof fn same_products_held(before: [Account], after: [Account]) {
+  require have_same_products(before, after)
+  claim every product: Size { times_held(after, product) == times_held(before, product) }
+}
+
+spec fn undropped(accounts: [Account], drops: [Drop]) -> [Account] {
+  accounts.filter(account => times_dropped(drops, account.product) == 0)
+}
+
+proof fn each_drop_closes_one(accounts: [Account], drops: [Drop]) {
+  require every product: Size {
+    times_dropped(drops, product) <= times_held(accounts, product) <= 1
+  }
+
+  claim undropped(accounts, drops).size + drops.size == accounts.size
+  claim every product: Size {
+    times_held(undropped(accounts, drops), product) + times_dropped(drops, product)
+      == times_held(accounts, product)
+  }
+
+  if drops.last() is some(last) {
+    earlier = drops[..drops.size - 1]
+    each_drop_closes_one(accounts, earlier)
+    prove undropped(accounts, drops).size + times_held(accounts, last.product)
+      == undropped(accounts, earlier).size
+  }
+}
