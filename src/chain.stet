@@ -51,7 +51,9 @@ pub type Chain {
   pub readonly drops_left: Size,
 }
   claim @drops_left <= @accounts.size
-  claim every product: Size { times_held(@accounts, product) <= 1 }
+  claim every product: Size {
+    times_held(@accounts, product) <= Int(product < @margins.size)
+  }
 
 // There's an account for each product that isn't protected, and no other.
 pub spec fn are_droppable(accounts: [Account], products: [Product]) -> Bool {
@@ -256,6 +258,7 @@ fn list_once(accounts: [Account], places: [Int], states: Size) -> (List<Account>
     any account in accounts { identical(account, each) }
   }
 
+  claim result.1.size == states
   claim every product, is_listed in result.1 {
     if is_listed { times_held(result.0, product) > 0 }
   }

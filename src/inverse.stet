@@ -91,7 +91,7 @@ pub fn Inverse.drop_batch(
   edit accounts: List<Account>,
   is_shortlisted: [Bool],
 ) -> List<Drop> {
-  proved require ledger.is_forecast(batch.steps, accounts)
+  proved require ledger.is_forecast(batch.steps, accounts, is_shortlisted.size)
   claim result.size <= batch.steps.size
   claim ledger.is_settled(old accounts, accounts, result)
   claim if ledger.is_well_chosen(batch.steps, old accounts, is_shortlisted) {

@@ -1,10 +1,12 @@
 // What dropping each stocked, unprotected product would cost.
+must only panic explicitly
+
 part proofs/ledger
 
 import ./matrix { lanes }
 import ./onward { Onward, Sums }
 import ./ranks { Rank, comes_first, has_rank }
-import ./replay { Flows, Replayed }
+import ./replay { Loader, Replayed }
 
 // One core takes this many groups of accounts at a time.
 const groups_per_pass = 32
@@ -63,7 +65,7 @@ pub fn settle(
   is_shortlisted: [Bool],
   flows: pure fn(Size, edit [F64], edit [F64]),
 ) -> List<Drop> {
-  proved require is_forecast(steps, accounts)
+  proved require is_forecast(steps, accounts, is_shortlisted.size)
   claim result.size <= steps.size
   claim is_settled(old accounts, accounts, result)
   claim if is_well_chosen(steps, old accounts, is_shortlisted) {
@@ -104,11 +106,11 @@ fn replay_all(
 
   var groups = List.filled(accounts.size.ceil_div(lanes), Replayed {})
   groups.parallel_chunks(groups_per_pass, (first, edit part) => {
-    var loaded = Flows(steps.size)
+    var loader = Loader(steps.size)
     for at, edit group in part {
       members = accounts[(first + at) * lanes..min((first + at + 1) * lanes, accounts.size)]
-      loaded.load(members, flows)
-      group = replay.follow(members, steps, loaded)
+      loader.load(members, flows)
+      group = replay.follow(members, steps, loader.flows)
     }
   })
 
@@ -124,6 +126,7 @@ fn hear_objections(
   count: Size,
 ) -> Size {
   proved require groups.size == accounts.size.ceil_div(lanes)
+  proved require every account in accounts { account.product < is_shortlisted.size }
   claim min(count, 1) <= result <= count
   claim have_same_figures(old accounts, accounts)
   claim are_unopposed(groups, accounts, is_shortlisted, result)
@@ -194,6 +197,7 @@ fn confirm(
 }
 
 fn carry_forward(edit accounts: List<Account>, groups: [Replayed]) {
+  proved require groups.size == accounts.size.ceil_div(lanes)
   claim have_same_products(old accounts, accounts)
 
   for at, edit account in accounts {
@@ -205,7 +209,7 @@ fn carry_forward(edit accounts: List<Account>, groups: [Replayed]) {
 fn close(edit accounts: List<Account>, drops: [Drop], states: Size) {
   proved require drops.size > 0
   proved require every product: Size {
-    times_dropped(drops, product) <= times_held(accounts, product) <= 1
+    times_dropped(drops, product) <= times_held(accounts, product) <= Int(product < states)
   }
 
   claim is_settled(old accounts, accounts, drops)
@@ -238,9 +242,9 @@ pub spec fn times_dropped(drops: [Drop], product: Int) -> Int {
 }
 
 // There's at least one step, and each is of a different one of the accounts.
-pub spec fn is_forecast(steps: [Step], accounts: [Account]) -> Bool {
+pub spec fn is_forecast(steps: [Step], accounts: [Account], states: Int) -> Bool {
   steps.size > 0 and every product: Size {
-    times_forecast(steps, product) <= times_held(accounts, product) <= 1
+    times_forecast(steps, product) <= times_held(accounts, product) <= Int(product < states)
   }
 }
 

@@ -1,4 +1,5 @@
 import ./model { Item, Shape }
+import ./range { TooManyProtected }
 
 type Count = Int where 0 <= it <= 20
 
@@ -39,6 +40,21 @@ test "the most extreme numbers that are allowed still give a plan that adds up" 
   expect made.sales.is_balanced(model.catalog_of(products))
   expect made.margin(model.catalog_of(products)).is_finite()
     and made.range.drops.all(drop => drop.cost.is_finite())
+}
+
+test "a plan is refused only if the protected products outnumber the capacity" (
+  shape: Shape,
+  seed: Int,
+) {
+  products = model.extreme_products(10, shape, seed)
+  protected = products.count(product => product.is_protected)
+  for capacity in 0..protected {
+    expect planned(products, capacity) fails TooManyProtected { .. }
+  }
+
+  for capacity in protected..=11 {
+    expect planned(products, capacity).range.kept.size == min(capacity, 10)
+  }
 }
 
 test "chances that were rounded to just over 1 invent no shoppers, even in a loop" {

@@ -1,5 +1,7 @@
 // Follows a group of accounts through a batch of drops, side by side in vectors, to find what each
 // would have cost at every step.
+must only panic explicitly
+
 import cpu/simd512
 import ./ledger { Account, Step }
 import ./matrix { Matrix, lanes }
@@ -10,82 +12,62 @@ import ./strips
 type Lanes = [F64; lanes]
 const zeros: Lanes = [0.0; lanes]
 
+// An account's place in its group.
+pub type Lane = Int where 0 <= it < lanes
+
 // By step, each account's arrival and exit, as `Account.bypass` takes them.
-pub type Flows {
-  arrivals: List<Lanes>,
-  exits: List<Lanes>,
-  arrival_rows: Matrix,
-  exit_rows: Matrix,
+pub data Flows { arrivals: List<Lanes> = [], exits: List<Lanes> = [] }
+
+pub spec fn Flows.has_steps(self, count: Int) -> Bool {
+  @arrivals.size == count and @exits.size == count
 }
 
-pub fn Flows.new(steps: Size) -> Flows {
+// Makes each group's flows in the same memory, since allocating it would take as long as the
+// replay.
+pub type Loader { pub readonly flows: Flows, arrival_rows: Matrix, exit_rows: Matrix }
+  claim @arrival_rows.size == lanes and @exit_rows.size == lanes
+
+pub fn Loader.new(steps: Size) -> Loader {
+  claim result.flows.has_steps(steps)
+
   (strip, rows) = (List.filled(steps, zeros), matrix.zeros(lanes, steps))
-  Flows { arrivals: strip, exits: strip, arrival_rows: rows, exit_rows: rows }
+  Loader { flows: Flows { arrivals: strip, exits: strip }, arrival_rows: rows, exit_rows: rows }
 }
 
 // `fill` is given a product and two rows of zeros, for its arrivals and its exits.
-pub fn Flows.load(edit self, accounts: [Account], fill: pure fn(Size, edit [F64], edit [F64])) {
+pub fn Loader.load(edit self, accounts: [Account], fill: pure fn(Size, edit [F64], edit [F64])) {
+  proved require accounts.size <= lanes
+
   for lane, account in accounts {
     @arrival_rows[lane].fill(0.0)
     @exit_rows[lane].fill(0.0)
     fill(account.product, edit @arrival_rows[lane], edit @exit_rows[lane])
   }
 
-  strips.join(@arrival_rows[..accounts.size], edit @arrivals)
-  strips.join(@exit_rows[..accounts.size], edit @exits)
+  strips.join(@arrival_rows[..accounts.size], edit @flows.arrivals)
+  strips.join(@exit_rows[..accounts.size], edit @flows.exits)
 }
 
 // The accounts after the steps, and how many of the steps were sure to rank before each account.
 pub data Replayed {
   group: Group = Group {},
   sure_steps: [Size; lanes] = [0; lanes],
-  flows: ProofOnly<Flows> =
-    proof_only(Flows { arrivals: [], exits: [], arrival_rows: [], exit_rows: [] }),
+  flows: ProofOnly<Flows> = proof_only(Flows {}),
 }
 
-// An account after `turn` steps, one at a time.
-pub spec fn account_at(
-  turn: Int,
-  account: Account,
-  steps: [Step],
-  flows: Flows,
-  lane: Int,
-) -> Account {
-  claim result.product == account.product
-
-  if not (0 < turn <= min(steps.size, min(flows.arrivals.size, flows.exits.size))
-      and 0 <= lane < lanes) {
-    return Account { ..account, has_objected: false }
-  }
-
-  var next = account_at(turn - 1, account, steps, flows, lane)
-  next.bypass(steps[turn - 1], flows.arrivals[turn - 1][lane], flows.exits[turn - 1][lane])
-  next
-}
-
-// Each step that's counted as sure did rank before the account, as it stood at that step.
-pub spec fn Replayed.has_followed(self, lane: Int, account: Account, steps: [Step]) -> Bool {
-  0 <= lane < lanes and @sure_steps[lane] <= steps.size and every turn in 0..@sure_steps[lane] {
-    steps[turn].rank.is_no_later_than(
-      account_at(turn, account, steps, @flows, lane).earliest_rank()
-    )
-  }
-}
-
-pub inline fn Replayed.account(self, lane: Size) -> Account { @group.get(lane) }
+pub inline fn Replayed.account(self, lane: Lane) -> Account { @group.get(lane) }
 
 pub simd fn follow(accounts: [Account], steps: [Step], flows: Flows) -> Replayed {
+  proved require accounts.size <= lanes and flows.has_steps(steps.size)
   claim every lane, account in accounts { result.has_followed(lane, account, steps) }
   claim every lane, account in accounts {
-    lane < lanes
-      and identical(result.account(lane), account_at(steps.size, account, steps, flows, lane))
+    identical(result.account(lane), account_at(steps.size, account, steps, flows, lane))
   }
 
   simd512.enable()
   var group = Group {}, sure_steps: [Size; lanes] = [steps.size; lanes]
   for lane, account in accounts { group.set(lane, account) }
   for at, step in steps {
-    invariant accounts.size <= lanes
     invariant every lane, account in accounts {
       identical(group.get(lane), account_at(at, account, steps, flows, lane))
     }
@@ -111,6 +93,34 @@ pub simd fn follow(accounts: [Account], steps: [Step], flows: Flows) -> Replayed
   Replayed { group, sure_steps, flows: proof_only(flows) }
 }
 
+// An account after `turn` steps, one at a time.
+pub spec fn account_at(
+  turn: Int,
+  account: Account,
+  steps: [Step],
+  flows: Flows,
+  lane: Int,
+) -> Account {
+  claim result.product == account.product
+
+  if not (0 < turn <= steps.size and flows.has_steps(steps.size) and 0 <= lane < lanes) {
+    return Account { ..account, has_objected: false }
+  }
+
+  var next = account_at(turn - 1, account, steps, flows, lane)
+  next.bypass(steps[turn - 1], flows.arrivals[turn - 1][lane], flows.exits[turn - 1][lane])
+  next
+}
+
+// Each step that's counted as sure did rank before the account, as it stood at that step.
+pub spec fn Replayed.has_followed(self, lane: Int, account: Account, steps: [Step]) -> Bool {
+  0 <= lane < lanes and @sure_steps[lane] <= steps.size and every turn in 0..@sure_steps[lane] {
+    steps[turn].rank.is_no_later_than(
+      account_at(turn, account, steps, @flows, lane).earliest_rank()
+    )
+  }
+}
+
 // Some accounts, with a vector for each of their numbers.
 pub type Group {
   product: [Size; lanes] = [0; lanes],
@@ -123,7 +133,7 @@ pub type Group {
   peak_magnitude: Lanes = zeros,
 }
 
-inline fn Group.get(self, lane: Size) -> Account {
+inline fn Group.get(self, lane: Lane) -> Account {
   Account {
     product: @product[lane],
     shoppers: @shoppers[lane],
@@ -140,7 +150,7 @@ inline fn Group.get(self, lane: Size) -> Account {
   }
 }
 
-inline fn Group.set(edit self, lane: Size, account: Account) {
+inline fn Group.set(edit self, lane: Lane, account: Account) {
   @product[lane] = account.product
   @shoppers[lane] = account.shoppers
   @margin[lane] = account.margin
