@@ -8,6 +8,7 @@ import ./chances { Link, unless_negligible }
 import ./destinations { Destinations, Route }
 import ./least
 import ./matrix { Matrix, tile_width }
+import ./plan { tolerance }
 
 // The bounds follow chances of at least this exactly.
 const large_chance = 1.0 / 1024.0
@@ -26,6 +27,12 @@ pub data Share { ending: Size, share: F64 }
 // The products that most of a drop's shoppers buy, from the largest share down, then how many
 // other products are bought and by what share in all, and the share that leaves.
 pub data Outcome { named: List<Share>, others: Size, others_share: F64, leaving: F64 }
+
+// No share is negative or NaN, and together they're all of the drop's shoppers.
+pub fn Outcome.is_balanced(self) -> Bool {
+  shares = @named.map(named => named.share) + [@others_share, @leaving]
+  shares.all(share => share >= 0.0) and (shares.sum() - 1.0).abs() <= tolerance
+}
 
 // Takes a share for each ending.
 pub simd fn Outcome.of(endings: [F64], top: Size) -> Outcome {
@@ -72,6 +79,8 @@ pub fn find(
   products: [Size],
   top: Size,
 ) -> List<Outcome> {
+  claim result.size == products.size and every outcome in result { outcome.is_balanced() }
+
   var found = parallel.map(products, product => {
     bounds.outcome(destinations, try destinations.route(product), top)
   })
@@ -84,7 +93,12 @@ pub fn find(
   })
 
   for at, outcome in solved.flatten() { found[unsolved[at]] = outcome }
-  found.map(outcome => outcome else panic("every outcome has been found"))
+  outcomes = found.map(outcome => outcome else panic("every outcome has been found"))
+  if not outcomes.all(outcome => outcome.is_balanced()) {
+    panic("a dropped product's shares don't add up to its shoppers")
+  }
+
+  outcomes
 }
 
 // Returns none if the bounds leave too much to solve.
@@ -106,7 +120,7 @@ simd fn Bounds.outcome(self, destinations: Destinations, route: Route, top: Size
   needed *= 1.0 - bound_slack
   var candidates = List<Size>(), bought = 0
   for ending, least_share in lower {
-    rest = parts.small_norm * @norms[ending] + parts.large_norm * @small_norms[ending]
+    rest = @most_unfollowed(parts, ending)
     is_bought = unless_negligible(least_share / 2.0) > 0.0
     if (least_share + rest >= needed or not is_bought) and least_share + rest > 0.0 {
       if candidates.size == max_candidates { return none }
@@ -117,12 +131,27 @@ simd fn Bounds.outcome(self, destinations: Destinations, route: Route, top: Size
   }
 
   shares = candidates.map(ending => destinations.share(route, ending))
+
+  // The unnamed shares are what the named ones leave over, so a wrong one would still balance.
+  for at, ending in candidates {
+    if not (-tolerance
+        <= shares[at] - lower[ending]
+        <= @most_unfollowed(parts, ending) + tolerance) {
+      panic("a share is outside its bounds")
+    }
+  }
+
   named = largest(shares, top).map(chosen => Share { ..chosen, ending: candidates[chosen.ending] })
   others = Size(bought + shares.count(share => share > 0.0) - named.size)
   total = math.sum(route.direct[..kept]) + math.dot(route.to_late, @buying)
   others_share = if others == 0 { 0.0 } else { total - named.sum(chosen => chosen.share) }
   if others > 0 and others_share < total * min_fraction_unnamed { return none }
   Outcome { named, others, others_share, leaving: destinations.share(route, kept) }
+}
+
+// The most that an ending's share can be above its lower bound.
+inline fn Bounds.most_unfollowed(self, parts: Parts, ending: Size) -> F64 {
+  parts.small_norm * @norms[ending] + parts.large_norm * @small_norms[ending]
 }
 
 // Some chances, parted into the large and the small.

@@ -1,6 +1,7 @@
 import random
 import ./chain { Blocking }
 import ./model { Item, Shape }
+import ./plain { PlainChain }
 
 type Small = Int where 0 <= it <= 6
 
@@ -20,6 +21,24 @@ test "the largest shares are those that a stable sort puts first" (
   expect outcome.others == rest.size and outcome.others_share == rest.sum(each => each.share)
 }
 
+fn balances(named: F64, others_share: F64, leaving: F64) -> Bool {
+  Outcome {
+    named: [Share { ending: 0, share: named }],
+    others: 1,
+    others_share,
+    leaving,
+  }.is_balanced()
+}
+
+test balances {
+  0.5, 0.25, 0.25         => true
+  0.5, 0.25, 0.2500000009 => true
+  0.5, 0.25, 0.2500000011 => false
+  0.5, 0.25, 0.2499999989 => false
+  1.0, -0.25, 0.25        => false
+  F64.nan(), 0.25, 0.25   => false
+}
+
 // Compares each outcome with one from all of the shares, and returns how many the bounds found.
 fn check_bounds(items: [Item], top: Size) -> Int {
   drops = items.size / 2
@@ -32,6 +51,7 @@ fn check_bounds(items: [Item], top: Size) -> Int {
   solved = chain.into_destinations()
   bounds = Bounds(solved)
   found = find(solved, bounds, dropped, top)
+  check_against_plain(items, dropped, found, top)
   for at, row in solved.endings(dropped) {
     (outcome, expected) = (found[at], Outcome.of(row[..solved.shares.size], top))
     expect outcome.named.map(named => named.ending) == expected.named.map(named => named.ending)
@@ -45,6 +65,25 @@ fn check_bounds(items: [Item], top: Size) -> Int {
     product => solved.route(product) is some(route)
       and bounds.outcome(solved, route, top) is not none
   )
+}
+
+// The plain chain shares no code with the bounds, or with the back substitution that they rest on.
+fn check_against_plain(items: [Item], dropped: [Size], found: [Outcome], top: Size) {
+  var plain = PlainChain(items)
+  for product in dropped { plain.drop_product(product) }
+  kept = List.filled_by(items.size, product => product).filter(product => not dropped.has(product))
+  for at, outcome in found {
+    exits = plain.exits(dropped[at])
+    var unnamed = kept.map(product => exits[product])
+    for named in outcome.named {
+      expect unnamed.all(share => share < named.share + 1e-12)
+      expect (replace(edit unnamed[named.ending], 0.0) - named.share).abs() < 1e-12
+    }
+
+    expect outcome.named.size == top or (outcome.named.size < top and outcome.others == 0)
+    expect (outcome.others_share - unnamed.sum()).abs() < 1e-12
+    expect (outcome.leaving - exits[items.size]).abs() < 1e-12
+  }
 }
 
 // Chances of very different sizes, so that some count as large and some as small.
@@ -62,7 +101,12 @@ test "bounding the shares gives the outcomes that solving them all does" (shape:
   _ = check_bounds(uneven_products(shape, seed), Size(seed.floor_mod(5)))
 }
 
-// Otherwise the test above could pass without them.
+test "so it does with the most extreme numbers that are allowed" (shape: Shape, seed: Int) {
+  set_time_limit(120s)
+  _ = check_bounds(model.extreme_products(80, shape, seed), Size(seed.floor_mod(3)))
+}
+
+// Otherwise the tests above could pass without them.
 test "the bounds settle some outcomes of each shape" {
   set_time_limit(120s)
   expect check_bounds(uneven_products(each(Shape.all), 1), each(0, 1, 2)) > 0

@@ -8,7 +8,7 @@ import ./range { Range }
 
 // Purchases plus departures may differ from the demand by this fraction of it, or of one shopper if
 // the demand is less than that.
-const tolerance = 1e-9
+pub const tolerance = 1e-9
 
 pub data Plan { range: Range, destinations: Destinations, sales: Sales }
 

@@ -60,6 +60,8 @@ fn final_range(products: [Product], made: Plan) -> Text {
 }
 
 fn drop_section(products: [Product], made: Plan, step: Int, outcome: Outcome) -> Text {
+  proved require outcome.is_balanced()
+
   drop = made.range.drops[step]
   dropped = products[drop.product]
   var rows = outcome.named.map(named => {

@@ -14,6 +14,7 @@ CAPACITY = COUNT * 15 // 100
 LINKS = 4
 PRINTED_ERROR = 0.0051  # The report has two decimal places.
 LEAVE = "leave"
+OTHERS = "other"
 
 rng = random.Random(1)
 names = [f"p{i}" for i in range(COUNT)]
@@ -86,10 +87,20 @@ check_near(totals["Demand"], sum(demand.values()), "demand")
 check_near(totals["Purchases"], sum(sales[name] for name in kept), "purchases")
 check_near(totals["Departures"], sales[LEAVE], "departures")
 
-for step in range(0, len(drops), 97):
-    ended = follow({dropped[step]: demand[dropped[step]]}, kept)
-    for number, to in re.findall(r"([\d.]+) +[\d.]+%  (?:buy )?(\w+)$", sections[step], re.M):
-        check_near(number, ended[to], f"{dropped[step]} to {to}")
+for step, section in enumerate(sections):
+    name = dropped[step]
+    rows = re.findall(r"^ +([\d.]+) +[\d.]+%  (?:buy |go to \S+ )?(\w+)", section, re.M)
+    assert len(rows) == len(section.splitlines()) - 1
+    total = sum(float(number) for number, _ in rows)
+    assert abs(total - demand[name]) <= PRINTED_ERROR * len(rows), f"{name}'s shoppers don't add up"
+    if step % (COUNT // 100) != 0:
+        continue
+    ended = follow({name: demand[name]}, kept)
+    for number, to in rows:
+        unnamed = [n for product, n in ended.items() if product != LEAVE]
+        if to not in (LEAVE, OTHERS):
+            check_near(number, max(unnamed, default=0), f"the next largest share of {name}")
+        check_near(number, sum(unnamed) if to == OTHERS else ended.pop(to, 0), f"{name} to {to}")
 
 for step in [0, COUNT // 10, COUNT * 43 // 100]:
     stocked = set(names) - set(dropped[:step])
