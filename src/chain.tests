@@ -242,6 +242,32 @@ test "the most extreme numbers that are allowed lose no shopper in any stage" (
   for row in chain.into_destinations().endings(dropped) { expect (row.sum() - 1.0).abs() < 1e-12 }
 }
 
+test "each drop is the cheapest to nine digits, however far apart the sizes of the numbers are" (
+  shape: Shape,
+  seed: Int,
+  small: SmallBlocking,
+) {
+  var rng = random.new(seed), products = model.random_products(40, shape, seed)
+  for edit product in products {
+    product.demand *= 10.0.powi(rng.between(-20, 20))
+    product.margin *= 10.0.powi(rng.between(-20, 20))
+  }
+
+  var stocked = List.filled_by(40, at => at).filter(at => not products[at].is_protected)
+  var chain = model.chain_of(products, stocked.size, small.blocking()), plain = PlainChain(products)
+  while chain.drops_left > 0 {
+    for next in chain.drop_cheapest() {
+      error = 1e-9 * plain.scale(next.product) + 1e-40
+      expect (plain.cost(next.product) - next.cost).abs() <= error
+      expect stocked.all(
+        other => plain.cost(other) + 1e-9 * plain.scale(other) >= next.cost - error
+      )
+      plain.drop_product(next.product)
+      stocked.retain(other => other != next.product)
+    }
+  }
+}
+
 // How many batches it takes to drop four fifths of the products.
 fn batches_for(items: [Item], take table: Chances) -> Int {
   var chain = Chain(model.catalog_of(items), table, items.size * 4 / 5, Blocking { batch_size: 32 })

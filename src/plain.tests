@@ -27,6 +27,13 @@ pub fn PlainChain.cost(self, product: Size) -> F64 {
   @shoppers[product] * (@margins[product] - earned)
 }
 
+// The size of the terms in a product's cost, which its rounding is in proportion to.
+pub fn PlainChain.scale(self, product: Size) -> F64 {
+  var magnitude = @margins[product].abs()
+  for state, share in @exits(product) { magnitude += share * @margins[state].abs() }
+  @shoppers[product] * magnitude
+}
+
 // Where a product's shoppers go, if it's missing.
 pub fn PlainChain.exits(self, product: Size) -> List<F64> {
   var row = @rows[product]
