@@ -2,6 +2,7 @@
 import csv
 import ./catalog { Product }
 import ./chances { Chances, Link }
+import ./sheet { cell, cell_in, number_in, records }
 
 // Far above any real figure, and low enough that no sum of demands times margins overflows.
 const max_amount = 1e100
@@ -52,7 +53,14 @@ pub Mistake is Shown {
 
 // Reads a table with the columns name, demand, margin and protected.
 pub fn read_products(text: Str) -> List<Product> {
-  var rows = open_table(text)
+  claim if succeeds { result.size == records(text).size }
+  claim if succeeds {
+    every row, product in result { is_product_in(text, row, product) }
+  }
+
+  claim if succeeds { are_valid(result) }
+
+  var rows = sheet.open(text)
   name_column = find_column(rows, "name")
   demand_column = find_column(rows, "demand")
   margin_column = find_column(rows, "margin")
@@ -61,7 +69,11 @@ pub fn read_products(text: Str) -> List<Product> {
   protected_column = find_column(rows, "protected")
 
   var products = List<Product>(), names = Set<Text>()
-  while rows.next() {
+  while sheet.next(edit rows, proof_only(text), proof_only(products.size)) {
+    invariant sheet.is_reading(rows, text, products.size)
+    invariant every row, product in products { is_product_in(text, row, product) }
+    invariant are_valid(products) and every product in products { names.has(product.name) }
+
     name = cell(rows, name_column)
     if name.is_empty() { fail InputError.bad_row(rows.line, :blank_name) }
     if names.has(name) { fail InputError.bad_row(rows.line, :repeated_product(name)) }
@@ -77,9 +89,28 @@ pub fn read_products(text: Str) -> List<Product> {
   products
 }
 
+// A product is protected just when its row says yes.
+pub spec fn is_product_in(text: [u8], row: Int, product: Product) -> Bool {
+  protected = cell_in(text, row, "protected").lower_ascii()
+  product.name.bytes == cell_in(text, row, "name")
+    and number_in(text, row, "demand") == product.demand
+    and number_in(text, row, "margin") == product.margin
+    and if product.is_protected { protected == "yes" } else { protected == "no" or protected == "" }
+}
+
+// Every number is in range, and every product has a name of its own.
+pub spec fn are_valid(products: [Product]) -> Bool {
+  every at, product in products {
+    0.0 <= product.demand <= 1e100
+      and -1e100 <= product.margin <= 1e100
+      and product.name.size > 0
+      and every earlier in 0..at { products[earlier].name != product.name }
+  }
+}
+
 // Reads a table with the columns from, to and chance.
 pub fn read_substitutes(text: Str, products: [Product]) -> Chances {
-  var rows = open_table(text), lists = List.filled(products.size, List<Link>())
+  var rows = sheet.open(text), lists = List.filled(products.size, List<Link>())
   columns = find_columns(rows)
   known = by_name(products)
 
@@ -104,7 +135,7 @@ pub fn read_substitutes(text: Str, products: [Product]) -> Chances {
 
 // Reads the same kind of table, but only checks each row by itself.
 pub fn read_pairs(text: Str, products: [Product], known: Map<Text, Size>) -> List<Pair> {
-  var rows = open_table(text), pairs = List<Pair>()
+  var rows = sheet.open(text), pairs = List<Pair>()
   columns = find_columns(rows)
   while rows.next() {
     (from, to) = named_products(rows, columns, products, known)
@@ -114,7 +145,7 @@ pub fn read_pairs(text: Str, products: [Product], known: Map<Text, Size>) -> Lis
   pairs
 }
 
-pub fn read_columns(header: Str) -> Columns { find_columns(open_table(header)) }
+pub fn read_columns(header: Str) -> Columns { find_columns(sheet.open(header)) }
 
 pub fn by_name(products: [Product]) -> Map<Text, Size> {
   var known = Map<Text, Size>()
@@ -146,25 +177,24 @@ fn named_products(
   (from, to)
 }
 
-fn open_table(text: Str) -> csv.Reader {
-  var rows = csv.named_reader(text, ',')
-  rows.rename_columns(name => name.trim().lower_ascii())
-  rows
-}
-
-fn find_column(rows: csv.Reader, name: Str) -> Int {
+fn find_column(rows: csv.Reader, name: Str) -> Size {
   rows.names.find_where(header => header == name) else fail InputError.missing_column(name)
 }
 
-fn cell(rows: csv.Reader, column: Int) -> Str { rows.row[column].trim() }
+fn number(rows: csv.Reader, column: Size, low: F64, high: F64) -> F64 {
+  claim succeeds == (cell(rows, column).to_float() is some(value) and low <= value <= high)
+  claim if succeeds { cell(rows, column).to_float() == result }
 
-fn number(rows: csv.Reader, column: Int, low: F64, high: F64) -> F64 {
   text = cell(rows, column)
   if text.to_float() is some(value) and low <= value <= high { return value }
   fail InputError.bad_row(rows.line, :bad_number(rows.names[column], text, low, high))
 }
 
-fn yes_or_no(rows: csv.Reader, column: Int) -> Bool {
+fn yes_or_no(rows: csv.Reader, column: Size) -> Bool {
+  spec word = cell(rows, column).lower_ascii()
+  claim succeeds == (word == "yes" or word == "no" or word == "")
+  claim if succeeds { result == (word == "yes") }
+
   text = cell(rows, column)
   match text.lower_ascii() {
     "yes" => true
@@ -173,7 +203,7 @@ fn yes_or_no(rows: csv.Reader, column: Int) -> Bool {
   }
 }
 
-fn named_product(rows: csv.Reader, column: Int, known: Map<Text, Size>) -> Size {
+fn named_product(rows: csv.Reader, column: Size, known: Map<Text, Size>) -> Size {
   name = cell(rows, column)
   known.get(name) else fail InputError.bad_row(rows.line, :unknown_product(name))
 }

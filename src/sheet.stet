@@ -1,0 +1,65 @@
+// Reads a CSV table by its headings. The claims tie each cell to the CSV library's own definition
+// of a text's table, so that the readers' claims can speak of what the file says.
+import csv
+
+pub type Record = List<List<u8>>
+
+// Headings ignore case, and the spaces around them.
+pub fn open(text: Str) -> csv.Reader {
+  claim if succeeds { is_reading(result, text, 0) }
+
+  var rows = csv.named_reader(text, ',')
+  proof csv.table_splits_at_first_record(rows.names, csv.without_bom(text, true), ',')
+  rows.rename_columns(name => name.trim().lower_ascii())
+  rows
+}
+
+// Moves to the next row, or returns false if there's none.
+pub fn next(edit rows: csv.Reader, text: ProofOnly<Str>, done: ProofOnly<Int>) -> Bool {
+  proved require is_reading(rows, text, done)
+  claim rows.names == old rows.names
+  claim if succeeds { result == (done < records(text).size) }
+  claim if succeeds and result {
+    is_reading(rows, text, done + 1) and is_at(rows, records(text)[done])
+  }
+
+  rows.next()
+}
+
+pub fn cell(rows: csv.Reader, column: Size) -> Str { rows.row[column].trim() }
+
+spec fn table_of(text: [u8]) -> List<Record> { csv.table_of(csv.without_bom(text, true), ',') }
+
+// The rows after the header.
+pub spec fn records(text: [u8]) -> List<Record> { table_of(text)[min(1, table_of(text).size)..] }
+
+pub spec fn headings(text: [u8]) -> List<List<u8>> {
+  (table_of(text).first() else []).map(name => name.trim().lower_ascii())
+}
+
+// The cell under a heading, without the spaces around it.
+pub spec fn cell_in(text: [u8], row: Int, heading: [u8]) -> [u8] {
+  column = headings(text).find_where(name => name == heading) else return []
+  (records(text).get(row)?.get(column) else []).trim()
+}
+
+pub spec fn number_in(text: [u8], row: Int, heading: [u8]) -> F64? {
+  digits = cell_in(text, row, heading)
+  if digits.size <= Size.max_items() { digits.to_float() } else { none }
+}
+
+// The reader has read the text's header, and `done` rows after it.
+pub spec fn is_reading(rows: csv.Reader, text: [u8], done: Int) -> Bool {
+  rows.separator_byte() == ','
+    and not rows.is_exact()
+    and 0 <= done <= records(text).size
+    and csv.table_of(rows.remaining(), ',') == records(text)[done..]
+    and are_same(rows.names, headings(text))
+}
+
+pub spec fn is_at(rows: csv.Reader, record: Record) -> Bool { are_same(rows.row, record) }
+
+spec fn are_same(cells: [Text], record: Record) -> Bool {
+  cells.size == record.size
+    and every column in 0..cells.size { cells[column].bytes == record[column] }
+}
