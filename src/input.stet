@@ -1,15 +1,15 @@
 // Reads the planner's two CSV files. Every number's range is checked here.
 import csv
-import ./catalog { Product }
-import ./chances { Chances, Link }
+import ./catalog { Product, are_valid }
+import ./chances { Chances, Link, Pair, lists_hold, times_paired }
+import ./pair_set { PairSet }
 import ./sheet { cell, cell_in, number_in, records }
 
 // Far above any real figure, and low enough that no sum of demands times margins overflows.
 const max_amount = 1e100
 
-// The places of the substitutes file's columns, and one of its rows.
+// The places of the substitutes file's columns.
 pub data Columns { count: Size, from: Size, to: Size, chance: Size, ignored: List<Size> }
-pub data Pair { from: Size, to: Size, chance: F64 }
 
 pub type InputError =
   | missing_column(name: Text)
@@ -69,7 +69,7 @@ pub fn read_products(text: Str) -> List<Product> {
   protected_column = find_column(rows, "protected")
 
   var products = List<Product>(), names = Set<Text>()
-  while sheet.next(edit rows, proof_only(text), proof_only(products.size)) {
+  while sheet.next(edit rows) {
     invariant sheet.is_reading(rows, text, products.size)
     invariant every row, product in products { is_product_in(text, row, product) }
     invariant are_valid(products) and every product in products { names.has(product.name) }
@@ -98,39 +98,66 @@ pub spec fn is_product_in(text: [u8], row: Int, product: Product) -> Bool {
     and if product.is_protected { protected == "yes" } else { protected == "no" or protected == "" }
 }
 
-// Every number is in range, and every product has a name of its own.
-pub spec fn are_valid(products: [Product]) -> Bool {
-  every at, product in products {
-    0.0 <= product.demand <= 1e100
-      and -1e100 <= product.margin <= 1e100
-      and product.name.size > 0
-      and every earlier in 0..at { products[earlier].name != product.name }
-  }
-}
-
 // Reads a table with the columns from, to and chance.
 pub fn read_substitutes(text: Str, products: [Product]) -> Chances {
+  claim if succeeds { result.is_valid(products.size) }
+  claim if succeeds { is_table_in(text, products, result) }
+
   var rows = sheet.open(text), lists = List.filled(products.size, List<Link>())
   columns = find_columns(rows)
   known = by_name(products)
+  var listed = PairSet()
+  spec var pairs = List<Pair>()
+  while sheet.next(edit rows) {
+    invariant sheet.is_reading(rows, text, pairs.size) and are_pairs_in(text, products, pairs)
+    invariant lists.size == products.size and lists_hold(lists, pairs)
+    invariant every from in 0..products.size {
+      every to in 0..products.size { times_paired(pairs, from, to) == Int(listed.has(from, to)) }
+    }
 
-  // A bit for each pair, which is far smaller than a Set once most pairs are listed.
-  var listed = List.filled((products.size * products.size).ceil_div(64), u64(0))
-  while rows.next() {
     (from, to) = named_products(rows, columns, products, known)
-    pair = from * products.size + to
-    bit = u64(1) << (pair % 64)
-    if (listed[pair / 64] & bit) != 0 {
+    if not listed.add(from, to) {
       fail InputError.bad_row(rows.line, :repeated_pair(products[from].name, products[to].name))
     }
 
-    listed[pair / 64] |= bit
-    lists[from].push(Link { state: to, chance: number(rows, columns.chance, 0.0, 1.0) })
+    pair = Pair { from, to, chance: number(rows, columns.chance, 0.0, 1.0) }
+    prove is_pair_in(text, pairs.size, products, pair)
+    chances.add_link(edit lists, pair, proof_only(pairs))
+    spec pairs = pairs + [pair]
   }
 
-  Chances.of_lists(lists) catch e {
+  table = Chances.of_lists(lists) catch e {
     fail InputError.chances_over_one(products[e.product].name, e.total)
   }
+
+  prove are_all_held(Rows { pairs }, text, products, table)
+  table
+}
+
+// The table holds the text's rows, and nothing else.
+pub spec fn is_table_in(text: [u8], products: [Product], table: Chances) -> Bool {
+  any rows: Rows { are_all_held(rows, text, products, table) }
+}
+
+pub spec data Rows { pairs: List<Pair> }
+
+spec fn are_all_held(rows: Rows, text: [u8], products: [Product], table: Chances) -> Bool {
+  rows.pairs.size == records(text).size
+    and are_pairs_in(text, products, rows.pairs)
+    and table.holds(rows.pairs, products.size)
+}
+
+// The pairs are the text's first rows.
+spec fn are_pairs_in(text: [u8], products: [Product], pairs: [Pair]) -> Bool {
+  every row, pair in pairs { is_pair_in(text, row, products, pair) }
+}
+
+spec fn is_pair_in(text: [u8], row: Int, products: [Product], pair: Pair) -> Bool {
+  pair.from < products.size
+    and pair.to < products.size
+    and products[pair.from].name.bytes == cell_in(text, row, "from")
+    and products[pair.to].name.bytes == cell_in(text, row, "to")
+    and number_in(text, row, "chance") == pair.chance
 }
 
 // Reads the same kind of table, but only checks each row by itself.
@@ -148,9 +175,15 @@ pub fn read_pairs(text: Str, products: [Product], known: Map<Text, Size>) -> Lis
 pub fn read_columns(header: Str) -> Columns { find_columns(sheet.open(header)) }
 
 pub fn by_name(products: [Product]) -> Map<Text, Size> {
+  claim is_index(result, products)
+
   var known = Map<Text, Size>()
   for index, product in products { known[product.name] = index }
   known
+}
+
+pub spec fn is_index(known: Map<Text, Size>, products: [Product]) -> Bool {
+  every name, index in known { index < products.size and products[index].name == name }
 }
 
 fn find_columns(rows: csv.Reader) -> Columns {
@@ -168,6 +201,12 @@ fn named_products(
   products: [Product],
   known: Map<Text, Size>,
 ) -> (Size, Size) {
+  claim if succeeds { result.0 != result.1 }
+  claim if succeeds and is_index(known, products) {
+    products.get(result.0)?.name == cell(rows, columns.from)
+      and products.get(result.1)?.name == cell(rows, columns.to)
+  }
+
   from = named_product(rows, columns.from, known)
   to = named_product(rows, columns.to, known)
   if from == to {

@@ -1,8 +1,9 @@
 // Reads the usual rows of the substitutes file, several times faster than the CSV library does.
 // It declines anything else, valid or not.
 import masks
+import ./chances { Pair }
 import ./fraction
-import ./input { Columns, Pair }
+import ./input { Columns }
 import ./names { Guess, Names }
 
 // Separators are found a block at a time, so a text needs this many more bytes after its rows.

@@ -2,12 +2,10 @@
 // and leaves the file to `input.read_substitutes`, which says what's wrong and where.
 import cores
 import io
-import parallel
 import ./catalog { Product }
-import ./chain { max_pairs_per_link }
-import ./chances { Chances, Link }
-import ./input { Columns, Pair }
-import ./matrix
+import ./chances { Chances, Pair }
+import ./draft { Draft }
+import ./input { Columns }
 import ./names { Names }
 import ./pairs
 
@@ -16,9 +14,6 @@ const default_piece_size = 256 * 1024
 
 // A piece's last line is first looked for in this many more bytes.
 const usual_overhang = 512
-
-// Stands for a pair that hasn't been listed.
-const unlisted = -1.0
 
 type GaveUp {}
 
@@ -29,6 +24,8 @@ type Layout { header: Text, columns: Columns, names: Names, by_name: Map<Text, S
 data Piece { text: List<u8>, start: u32, end: u32 }
 
 pub fn read_file(path: Path, products: [Product]) -> Chances? {
+  claim if result is some(table) { table.is_valid(products.size) }
+
   {
     // Opening a pipe would use up what's in it.
     if io.stat(path)?.kind != :file { return none }
@@ -49,6 +46,8 @@ fn read<E: Copy>(
   piece_size: Size,
   read_at: concurrent fn(Int, edit [u8]) fails E,
 ) -> Chances {
+  claim if succeeds { result.is_valid(products.size) }
+
   var first = List.filled(min(size, piece_size), u8(0))
   read_at(0, edit first)
   header_size = 1 + (first.find('\n') else fail GaveUp {})
@@ -63,18 +62,18 @@ fn read<E: Copy>(
   starts =
     List.filled_by((size - header_size).ceil_div(piece_size), i => header_size + i * piece_size)
   expected_links = size / first.size * first.count(byte => byte == '\n')
-  table = cores.fold(
+  filled = cores.fold(
     starts,
     :in_order,
-    empty_table(products.size, expected_links),
+    Draft(products.size, expected_links),
     start => layout.pairs_in(
       read_piece(start, min(start + piece_size, size), size, read_at),
       products,
     ),
-    (edit table, take found) => add_pairs(edit table, found),
+    (edit draft, take found) => draft.add(found),
   )
 
-  finish(table) catch _ { fail GaveUp {} }
+  filled.finish() catch _ { fail GaveUp {} }
 }
 
 // Reads the lines that start from `start` up to `end`.
@@ -112,43 +111,4 @@ fn Layout.pairs_in(self, piece: Piece, products: [Product]) -> List<Pair> {
 
   lines = piece.text[piece.start..piece.end].utf8() else fail GaveUp {}
   input.read_pairs("{@header}{lines}", products, @by_name) catch _ { fail GaveUp {} }
-}
-
-fn empty_table(count: Size, expected_links: Int) -> Chances {
-  if expected_links * max_pairs_per_link < count * count {
-    return :listed(List.filled(count, List<Link>()))
-  }
-
-  matrix.check_memory(count, count)
-  :full(parallel.filled_by(count, _ => List.filled(matrix.padded(count + 1), unlisted)))
-}
-
-fn add_pairs(edit table: Chances, found: [Pair]) {
-  if edit table is :listed(lists) {
-    for pair in found {
-      lists[pair.from].push(Link { state: pair.to, chance: pair.chance })
-    }
-  } else if edit table is :full(rows) {
-    for pair in found {
-      edit cell = rows[pair.from][pair.to]
-      if cell != unlisted { fail GaveUp {} }
-      cell = pair.chance
-    }
-  }
-}
-
-fn finish(take table: Chances) -> Chances {
-  match take table {
-    :full(rows) => Chances.of_rows(rows)
-    :listed(lists) => {
-      var last_from = List.filled(lists.size, -1)
-      for from, links in lists {
-        for link in links {
-          if replace(edit last_from[link.state], from) == from { fail GaveUp {} }
-        }
-      }
-
-      Chances.of_lists(lists)
-    }
-  }
 }

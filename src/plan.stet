@@ -16,6 +16,7 @@ pub data Plan { range: Range, destinations: Destinations, sales: Sales }
 pub data Sales { purchases: List<F64>, departures: F64 }
 
 pub fn make(products: [Product], take table: Chances, capacity: Size) -> Plan {
+  proved require catalog.are_valid(products) and table.is_valid(products.size)
   claim fails == (products.count(product => product.is_protected) > capacity)
   claim if succeeds { range.is_valid(result.range, products, capacity) }
   claim if succeeds { range.drops_the_cheapest(result.range.drops, products) }

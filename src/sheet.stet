@@ -15,12 +15,12 @@ pub fn open(text: Str) -> csv.Reader {
 }
 
 // Moves to the next row, or returns false if there's none.
-pub fn next(edit rows: csv.Reader, text: ProofOnly<Str>, done: ProofOnly<Int>) -> Bool {
-  proved require is_reading(rows, text, done)
-  claim rows.names == old rows.names
-  claim if succeeds { result == (done < records(text).size) }
+pub fn next(edit rows: csv.Reader) -> Bool {
+  proved require is_plain(rows)
+  claim is_plain(rows) and rows.names == old rows.names
+  claim if succeeds { result == (unread(old rows).size > 0) }
   claim if succeeds and result {
-    is_reading(rows, text, done + 1) and is_at(rows, records(text)[done])
+    are_same(rows.row, unread(old rows)[0]) and unread(rows) == unread(old rows)[1..]
   }
 
   rows.next()
@@ -50,14 +50,15 @@ pub spec fn number_in(text: [u8], row: Int, heading: [u8]) -> F64? {
 
 // The reader has read the text's header, and `done` rows after it.
 pub spec fn is_reading(rows: csv.Reader, text: [u8], done: Int) -> Bool {
-  rows.separator_byte() == ','
-    and not rows.is_exact()
-    and 0 <= done <= records(text).size
-    and csv.table_of(rows.remaining(), ',') == records(text)[done..]
+  is_plain(rows)
     and are_same(rows.names, headings(text))
+    and 0 <= done <= records(text).size
+    and unread(rows) == records(text)[done..]
 }
 
-pub spec fn is_at(rows: csv.Reader, record: Record) -> Bool { are_same(rows.row, record) }
+spec fn is_plain(rows: csv.Reader) -> Bool { rows.separator_byte() == ',' and not rows.is_exact() }
+
+spec fn unread(rows: csv.Reader) -> List<Record> { csv.table_of(rows.remaining(), ',') }
 
 spec fn are_same(cells: [Text], record: Record) -> Bool {
   cells.size == record.size

@@ -1,0 +1,132 @@
+// A table of chances while the quick reader is filling it.
+import parallel
+import ./chain { max_pairs_per_link }
+import ./chances { Chances, Link, Pair, chance_among, lists_hold, times_linked, times_paired }
+import ./matrix { Matrix }
+
+// Stands for a pair that hasn't been listed.
+const unlisted = -1.0
+
+pub type Draft {
+  table: Chances,
+  pub readonly count: Size,
+  pub readonly pairs: ProofOnly<List<Pair>> = proof_only([]),  // all that have been added
+}
+  claim match @table {
+    :listed(lists) => lists.size == @count and lists_hold(lists, @pairs)
+    :full(rows) => rows.size == @count and rows_hold(rows, @pairs)
+  }
+
+pub type RepeatedPair {}
+
+pub fn Draft.new(count: Size, expected_links: Int) -> Draft {
+  claim result.count == count and result.pairs.size == 0
+
+  if expected_links * max_pairs_per_link < count * count {
+    return Draft { table: :listed(List.filled(count, List<Link>())), count }
+  }
+
+  matrix.check_memory(count, count)
+  rows = parallel.filled_by(count, _ => List.filled(matrix.padded(count + 1), unlisted))
+  Draft { table: :full(rows), count }
+}
+
+// A pair that's repeated is refused either here or by `finish`.
+pub fn Draft.add(edit self, found: [Pair]) {
+  claim @count == old @count
+  claim if succeeds { identical(@pairs, old @pairs + found) }
+
+  var added = found.size
+  match edit @table {
+    :listed(lists) => add_to_lists(edit lists, found, @pairs)
+    :full(rows) => added = add_to_rows(edit rows, found, @pairs)
+  }
+
+  @pairs = proof_only(@pairs + found[..added])
+  if added < found.size { fail RepeatedPair {} }
+}
+
+pub fn Draft.finish(take self) -> Chances {
+  claim if succeeds { result.holds(old @pairs, old @count) }
+
+  match take @table {
+    :full(rows) => Chances.of_rows(rows)
+    :listed(lists) => {
+      refuse_repeats(lists)
+      Chances.of_lists(lists)
+    }
+  }
+}
+
+fn add_to_lists(edit lists: [List<Link>], found: [Pair], earlier: ProofOnly<List<Pair>>) {
+  proved require lists_hold(lists, earlier)
+  claim lists_hold(lists, earlier + found)
+
+  for at, pair in found {
+    invariant lists_hold(lists, earlier + found[..at])
+
+    check_products(pair, lists.size)
+    chances.add_link(edit lists, pair, proof_only(earlier + found[..at]))
+  }
+}
+
+// Stops at a pair that's repeated, and returns how many it added.
+fn add_to_rows(edit rows: [List<F64>], found: [Pair], earlier: ProofOnly<List<Pair>>) -> Size {
+  proved require rows_hold(rows, earlier)
+  claim result <= found.size and rows_hold(rows, earlier + found[..result])
+
+  for at, pair in found {
+    invariant rows_hold(rows, earlier + found[..at])
+
+    check_products(pair, rows.size)
+    edit cell = rows[pair.from][pair.to]
+    if cell != unlisted { return at }
+    cell = pair.chance
+  }
+
+  found.size
+}
+
+// A padded row has room for more than the products, so no index would catch this.
+inline fn check_products(pair: Pair, count: Size) {
+  if pair.from >= count or pair.to >= count { panic("a pair names a product that isn't listed") }
+}
+
+fn refuse_repeats(lists: [List<Link>]) {
+  claim if succeeds {
+    every links in lists {
+      every to in 0..lists.size { times_linked(links, to) <= 1 }
+    }
+  }
+
+  var last_from = List.filled(lists.size, -1)
+  for from, links in lists {
+    invariant last_from.size == lists.size
+    invariant every done in 0..from {
+      every to in 0..lists.size { times_linked(lists[done], to) <= 1 }
+    }
+
+    for at, link in links {
+      invariant last_from.size == lists.size and every to in 0..lists.size {
+        times_linked(links[..at], to) <= Int(last_from[to] == from)
+      }
+
+      if replace(edit last_from[link.state], from) == from { fail RepeatedPair {} }
+    }
+  }
+}
+
+// Each pair is there once, and has its chance in its cell. The other cells are unlisted.
+spec fn rows_hold(rows: [List<F64>], pairs: [Pair]) -> Bool {
+  every from, row in rows {
+    row.size > rows.size and row[from] == unlisted and every to in 0..rows.size {
+      if row[to] == unlisted {
+        times_paired(pairs, from, to) == 0
+      } else {
+        times_paired(pairs, from, to) == 1
+          and 0.0 <= row[to] <= 1.0
+          and identical(row[to], chance_among(pairs, from, to))
+      }
+    }
+  }
+}
