@@ -116,6 +116,79 @@ test "a damaged file is only accepted as the plain reader accepts it" (
   expect found is none or found == rows_of(plainly(text, products), count)
 }
 
+const odd_cells: [Str] = [
+  "p5",
+  "p6",
+  `"p5"`,
+  " p5",
+  `" p5"`,
+  `p5"`,
+  `"p5`,
+  `"p5"x`,
+  `""`,
+  "",
+  "P5",
+  "p5\r",
+  "p5\0",
+  "\u{feff}p5",
+  "Tea, green",
+  `"Tea, green"`,
+  `12" pizza`,
+  `"12"" pizza"`,
+  "\"two\nlines\"",
+  "\"two\r\nlines\"",
+  "0",
+  "1",
+  "-0",
+  "-1",
+  "0.5",
+  `"0.5"`,
+  "0.5 ",
+  "+.5",
+  "5.0e-01",
+  "5.0E-01",
+  "1.0e-00",
+  "1.0000001",
+  "1.00000000000000001",
+  "1.0e-151",
+  "nan",
+  "inf",
+  "0x1",
+  "0,5",
+]
+
+// A random file seldom has a given spelling in a given place, so this tries each everywhere.
+test "both readers take or refuse an odd cell, in any column and wherever the pieces are cut" {
+  set_time_limit(120s)
+  products = catalog(each(8, 60))
+  column = each(0..4)
+  for cell in odd_cells {
+    var cells: List<Str> = ["p7", "p6", "0.25", "note"]
+    cells[column] = cell
+    for ending in ["", "\n", "\r\n", "\np6,p5,0.125,\n"] {
+      text = "from,to,chance,note\np6,p7,0.5,\n{cells.join(",")}{ending}"
+      expected = rows_of(plainly(text, products), products.size)
+      for piece_size in [20, 21, 24, 100] {
+        found = rows_of(in_pieces(text, products, piece_size), products.size)
+
+        // A piece may be cut at a line break in a cell, and then the plain reader takes over.
+        expect found == expected or (found is none and cell.contains("\n"))
+      }
+    }
+  }
+}
+
+test "a piece can start at any byte, and no row is lost or read twice" {
+  products = catalog(each(8, 60))
+  text = "from,to,chance\np5,p6,0.25\r\n\np6,p5,1\n\"Tea, green\",p7,0.5\np5,p7,0.125"
+  expected = rows_of(plainly(text, products), products.size)
+  expect expected is not none
+  for blank_lines in 0..15 {
+    shifted = text.replace("chance\n", "chance\n{"\n".repeat(blank_lines)}")
+    expect rows_of(in_pieces(shifted, products, 15), products.size) == expected
+  }
+}
+
 test "each mistake is left to the plain reader" {
   rows = each(
     "p5,p6,0\np6,p5,0.1\np5,p6,0\n",
@@ -123,6 +196,7 @@ test "each mistake is left to the plain reader" {
     "p5,p6,1.5\n",
     "p5,p6,-0.5\n",
     "p5,p6,0.6\np5,p7,0.6\n",
+    "p5,p6,0.5\np5,p7,0.5000011\n",
     "p5,p6,0.5\r",
     "p5,p6\n0.5,p6,p5,0.5\n",
   )

@@ -1,0 +1,60 @@
+#!/usr/bin/env python3
+"""A plan whose matrices need a terabyte has to stop at once with exit code 102, and not fill the
+machine a row at a time. The same catalog has to work when little of it is dropped."""
+import os
+import subprocess
+import sys
+import time
+
+COUNT = 500_000
+
+# If the program has missed the problem, it's stopped here, before the machine runs short.
+MAX_RESIDENT_BYTES = 2 << 30
+
+
+def grants_only_what_it_has():
+    try:
+        with open("/proc/sys/vm/overcommit_memory") as file:
+            return file.read().strip() != "1"
+    except OSError:
+        return False
+
+
+def resident_bytes(process):
+    with open(f"/proc/{process.pid}/statm") as file:
+        return int(file.read().split()[1]) * os.sysconf("SC_PAGE_SIZE")
+
+
+def run(substitutes, capacity):
+    """Returns the exit code, the output and the errors."""
+    with open("substitutes.csv", "w") as file:
+        file.write("from,to,chance\n" + substitutes)
+    command = [os.environ["PROGRAM"], "products.csv", "substitutes.csv", "-c", str(capacity)]
+    with open("out.txt", "w") as out, open("errors.txt", "w") as errors:
+        process = subprocess.Popen(command, stdout=out, stderr=errors)
+    while process.poll() is None:
+        if resident_bytes(process) > MAX_RESIDENT_BYTES:
+            process.kill()
+            sys.exit("the program went on allocating")
+        time.sleep(0.02)
+    with open("out.txt") as out, open("errors.txt") as errors:
+        return process.returncode, out.read(), errors.read()
+
+
+if not grants_only_what_it_has():
+    with open(os.environ["SKIP_FILE"], "w") as file:
+        file.write("this system may grant an allocation of any size")
+    sys.exit()
+
+with open("products.csv", "w") as file:
+    file.write("name,demand,margin,protected\n")
+    file.writelines(f"p{i},1,1,\n" for i in range(COUNT))
+
+code, out, errors = run("p0,p1,0.5\n", 0)
+assert code == 102 and out == "" and "ran out of memory" in errors, (code, errors)
+
+code, out, errors = run("p0,p1,0.5\n", COUNT - 1)
+assert code == 0 and "Drop 1: p0, losing 0.50" in out, (code, errors)
+
+code, out, errors = run("p0,p1,0.5\np0,p1,0.25\n", 0)
+assert code == 2 and out == "" and "line 3: the chance from p0 to p1" in errors, (code, errors)
