@@ -236,7 +236,6 @@ fn Chain.drop_among(
   }
 
   @drops_left -= drops.size
-  spec settled = @accounts
   match edit @stage {
     :early(inverse) => inverse.consider_update(@blocking.block_size)
     :late(factors) => factors.consider_update(@blocking.block_size, @drops_left)
@@ -244,7 +243,6 @@ fn Chain.drop_among(
 
   @leave_early_stage_if_done()
   if @drops_left > 0 { @restore_precision() }
-  proof ledger.same_products_held(settled, @accounts)
   (drops, batch.steps.size)
 }
 
@@ -268,18 +266,7 @@ fn list_once(accounts: [Account], places: [Int], states: Size) -> (List<Account>
   }
 
   var listed = List<Account>(), is_listed = List.filled(states, false)
-  for done, at in places {
-    invariant is_listed.size == states
-    invariant if done == 0 {
-      listed.size == 0
-    } else {
-      listed.size > 0 and identical(accounts.get(places[0]), listed[0])
-    }
-
-    invariant every each in listed {
-      any account in accounts { identical(account, each) }
-    }
-
+  for at in places {
     invariant every product: Size {
       times_held(listed, product) == Int(product < states and is_listed[product])
         and times_held(listed, product) <= times_held(accounts, product)

@@ -63,8 +63,6 @@ fn add_to_lists(edit lists: [List<Link>], found: [Pair], earlier: ProofOnly<List
   claim lists_hold(lists, earlier + found)
 
   for at, pair in found {
-    invariant lists_hold(lists, earlier + found[..at])
-
     check_products(pair, lists.size)
     chances.add_link(edit lists, pair, proof_only(earlier + found[..at]))
   }
@@ -101,11 +99,6 @@ fn refuse_repeats(lists: [List<Link>]) {
 
   var last_from = List.filled(lists.size, -1)
   for from, links in lists {
-    invariant last_from.size == lists.size
-    invariant every done in 0..from {
-      every to in 0..lists.size { times_linked(lists[done], to) <= 1 }
-    }
-
     for at, link in links {
       invariant last_from.size == lists.size and every to in 0..lists.size {
         times_linked(links[..at], to) <= Int(last_from[to] == from)

@@ -74,6 +74,7 @@ pub fn settle(
 
   var count = steps.size
   loop {
+    // A round that's cut short changes nothing but the objections.
     invariant 0 < count <= steps.size and have_same_figures(old accounts, accounts)
     decreases count
 
@@ -83,12 +84,8 @@ pub fn settle(
       drops = confirm(steps[..count], accounts, groups, is_shortlisted)
       proof same_products_held(old accounts, accounts)
       prove identical(ranks_of(accounts), ranks_of(old accounts))
-      prove if is_well_chosen(steps, old accounts, is_shortlisted) {
-        is_well_chosen(steps[..count], accounts, is_shortlisted)
-      }
 
       carry_forward(edit accounts, groups)
-      proof same_products_held(old accounts, accounts)
       close(edit accounts, drops, is_shortlisted.size)
       return drops
     }

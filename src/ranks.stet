@@ -15,8 +15,10 @@ pub fn cheapest(ranks: [Rank]) -> Size? {
   var best: Size = 0, least = try ranks.first()
   for at, rank in ranks {
     invariant best < ranks.size and identical(least, ranks[best])
-    invariant every i in 0..at { least.is_no_later_than(ranks[i]) }
     invariant at > 0 or best == 0
+
+    // The order is only transitive because the search stops at a NaN.
+    invariant every i in 0..at { least.is_no_later_than(ranks[i]) }
 
     if rank.cost.is_nan() { return none }
     if rank.is_before(least) { (best, least) = (at, rank) }

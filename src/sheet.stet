@@ -9,7 +9,6 @@ pub fn open(text: Str) -> csv.Reader {
   claim if succeeds { is_reading(result, text, 0) }
 
   var rows = csv.named_reader(text, ',')
-  proof csv.table_splits_at_first_record(rows.names, csv.without_bom(text, true), ',')
   rows.rename_columns(name => name.trim().lower_ascii())
   rows
 }

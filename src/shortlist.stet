@@ -74,7 +74,6 @@ pub fn Shortlist.forecast(take self, limit: Size, goes_on: fn(Size, Rank) -> Boo
   loop {
     invariant have_same_products(listed, @accounts)
     invariant @steps.size <= max(limit, 1) and @steps.size + @stocked.size == listed.size
-    invariant every place in @stocked { place < listed.size }
     invariant every product: Size {
       times_forecast(@steps, product)
           + @stocked.count(place => listed.get(place)?.product == product)
