@@ -59,6 +59,9 @@ pub fn read_products(text: Str) -> List<Product> {
   }
 
   claim if succeeds { are_valid(result) }
+  claim if fails InputError.bad_row(_, _) {
+    any row in 0..records(text).size { not is_good_product(text, row) }
+  }
 
   var rows = sheet.open(text)
   name_column = find_column(rows, "name")
@@ -73,7 +76,12 @@ pub fn read_products(text: Str) -> List<Product> {
     invariant sheet.is_reading(rows, text, products.size)
     invariant every row, product in products { is_product_in(text, row, product) }
     invariant are_valid(products) and every product in products { names.has(product.name) }
+    invariant every known in names {
+      any product in products { product.name == known }
+    }
 
+    spec row_number = products.size
+    spec is_good = is_good_product(text, row_number)
     name = cell(rows, name_column)
     if name.is_empty() { fail InputError.bad_row(rows.line, :blank_name) }
     if names.has(name) { fail InputError.bad_row(rows.line, :repeated_product(name)) }
@@ -98,10 +106,23 @@ pub spec fn is_product_in(text: [u8], row: Int, product: Product) -> Bool {
     and if product.is_protected { protected == "yes" } else { protected == "no" or protected == "" }
 }
 
+spec fn is_good_product(text: [u8], row: Int) -> Bool {
+  name = cell_in(text, row, "name")
+  protected = cell_in(text, row, "protected").lower_ascii()
+  name.size > 0
+    and (every earlier in 0..row { cell_in(text, earlier, "name") != name })
+    and (number_in(text, row, "demand") is some(demand) and 0.0 <= demand <= 1e100)
+    and (number_in(text, row, "margin") is some(margin) and -1e100 <= margin <= 1e100)
+    and (protected == "yes" or protected == "no" or protected == "")
+}
+
 // Reads a table with the columns from, to and chance.
 pub fn read_substitutes(text: Str, products: [Product]) -> Chances {
   claim if succeeds { result.is_valid(products.size) }
   claim if succeeds { is_table_in(text, products, result) }
+  claim if fails InputError.bad_row(_, _) {
+    any row in 0..records(text).size { not is_good_pair(text, row, products) }
+  }
 
   var rows = sheet.open(text), lists = List.filled(products.size, List<Link>())
   columns = find_columns(rows)
@@ -115,8 +136,15 @@ pub fn read_substitutes(text: Str, products: [Product]) -> Chances {
       every to in 0..products.size { times_paired(pairs, from, to) == Int(listed.has(from, to)) }
     }
 
+    spec is_good = is_good_pair(text, pairs.size, products)
+    prove cell(rows, columns.from).bytes == cell_in(text, pairs.size, "from")
+    prove cell(rows, columns.to).bytes == cell_in(text, pairs.size, "to")
+    prove cell(rows, columns.chance).to_float() == number_in(text, pairs.size, "chance")
     (from, to) = named_products(rows, columns, products, known)
+    prove products[from].name.bytes == cell_in(text, pairs.size, "from")
+    prove products[to].name.bytes == cell_in(text, pairs.size, "to")
     if not listed.add(from, to) {
+      proof repeat_is_a_mistake(text, products, pairs, from, to)
       fail InputError.bad_row(rows.line, :repeated_pair(products[from].name, products[to].name))
     }
 
@@ -132,6 +160,17 @@ pub fn read_substitutes(text: Str, products: [Product]) -> Chances {
 
   prove are_all_held(Rows { pairs }, text, products, table)
   table
+}
+
+spec fn is_good_pair(text: [u8], row: Int, products: [Product]) -> Bool {
+  (from, to) = (cell_in(text, row, "from"), cell_in(text, row, "to"))
+  from != to
+    and (any product in products { product.name.bytes == from })
+    and (any product in products { product.name.bytes == to })
+    and (every earlier in 0..row {
+      cell_in(text, earlier, "from") != from or cell_in(text, earlier, "to") != to
+    })
+    and (number_in(text, row, "chance") is some(chance) and 0.0 <= chance <= 1.0)
 }
 
 // The table holds the text's rows, and nothing else.
@@ -160,6 +199,13 @@ spec fn is_pair_in(text: [u8], row: Int, products: [Product], pair: Pair) -> Boo
     and number_in(text, row, "chance") == pair.chance
 }
 
+proof fn repeat_is_a_mistake(text: [u8], products: [Product], pairs: [Pair], from: Int, to: Int) {
+  require are_pairs_in(text, products, pairs), times_paired(pairs, from, to) > 0
+  require 0 <= from < products.size, products[from].name.bytes == cell_in(text, pairs.size, "from")
+  require 0 <= to < products.size, products[to].name.bytes == cell_in(text, pairs.size, "to")
+  claim not is_good_pair(text, pairs.size, products)
+}
+
 // Reads the same kind of table, but only checks each row by itself.
 pub fn read_pairs(text: Str, products: [Product], known: Map<Text, Size>) -> List<Pair> {
   var rows = sheet.open(text), pairs = List<Pair>()
@@ -183,7 +229,8 @@ pub fn by_name(products: [Product]) -> Map<Text, Size> {
 }
 
 pub spec fn is_index(known: Map<Text, Size>, products: [Product]) -> Bool {
-  every name, index in known { index < products.size and products[index].name == name }
+  (every name, index in known { index < products.size and products[index].name == name })
+    and every product in products { known.has(product.name) }
 }
 
 fn find_columns(rows: csv.Reader) -> Columns {
@@ -202,6 +249,12 @@ fn named_products(
   known: Map<Text, Size>,
 ) -> (Size, Size) {
   claim if succeeds { result.0 != result.1 }
+  claim if fails and is_index(known, products) {
+    not known.has(cell(rows, columns.from))
+      or not known.has(cell(rows, columns.to))
+      or cell(rows, columns.from) == cell(rows, columns.to)
+  }
+
   claim if succeeds and is_index(known, products) {
     products.get(result.0)?.name == cell(rows, columns.from)
       and products.get(result.1)?.name == cell(rows, columns.to)
