@@ -114,6 +114,7 @@ pub fn Chain.new(
   chain
 }
 
+// Opens an account for each product that isn't protected.
 fn open_accounts(products: [Product], table: Chances, margins: [F64]) -> List<Account> {
   claim are_droppable(result, products)
   claim result.size == products.count(product => not product.is_protected)
@@ -163,6 +164,8 @@ pub fn Chain.drop_cheapest(edit self) -> List<Drop> {
   (places, unlisted) = @guess_drops(min(limit + (3 * limit).ceil_div(8), @accounts.size))
   objectors = @take_objectors(places)
   proof ledger.same_products_held(old @accounts, @accounts)
+
+  // The guess is unproved, so this search is what makes sure that the cheapest is listed.
   first =
     cheapest(@accounts.map(account => account.rank())) else panic("a product's cost isn't a number")
   (drops, forecast) = @drop_among([first] + places + objectors, limit, (made, rank) => {
@@ -212,7 +215,7 @@ fn Chain.take_objectors(edit self, listed: [Int]) -> List<Int> {
 }
 
 // Forecasts up to `limit` drops among the accounts at `places`. Returns those that were made, and
-// how many were forecast.
+// how many were forecast. They're the cheapest of all if the first place is the cheapest account's.
 fn Chain.drop_among(
   edit self,
   places: [Int],

@@ -80,8 +80,6 @@ pub fn read_products(text: Str) -> List<Product> {
       any product in products { product.name == known }
     }
 
-    spec row_number = products.size
-    spec is_good = is_good_product(text, row_number)
     name = cell(rows, name_column)
     if name.is_empty() { fail InputError.bad_row(rows.line, :blank_name) }
     if names.has(name) { fail InputError.bad_row(rows.line, :repeated_product(name)) }
@@ -95,25 +93,6 @@ pub fn read_products(text: Str) -> List<Product> {
   }
 
   products
-}
-
-// A product is protected just when its row says yes.
-pub spec fn is_product_in(text: [u8], row: Int, product: Product) -> Bool {
-  protected = cell_in(text, row, "protected").lower_ascii()
-  product.name.bytes == cell_in(text, row, "name")
-    and number_in(text, row, "demand") == product.demand
-    and number_in(text, row, "margin") == product.margin
-    and if product.is_protected { protected == "yes" } else { protected == "no" or protected == "" }
-}
-
-spec fn is_good_product(text: [u8], row: Int) -> Bool {
-  name = cell_in(text, row, "name")
-  protected = cell_in(text, row, "protected").lower_ascii()
-  name.size > 0
-    and (every earlier in 0..row { cell_in(text, earlier, "name") != name })
-    and (number_in(text, row, "demand") is some(demand) and 0.0 <= demand <= 1e100)
-    and (number_in(text, row, "margin") is some(margin) and -1e100 <= margin <= 1e100)
-    and (protected == "yes" or protected == "no" or protected == "")
 }
 
 // Reads a table with the columns from, to and chance.
@@ -136,13 +115,10 @@ pub fn read_substitutes(text: Str, products: [Product]) -> Chances {
       every to in 0..products.size { times_paired(pairs, from, to) == Int(listed.has(from, to)) }
     }
 
-    spec is_good = is_good_pair(text, pairs.size, products)
     prove cell(rows, columns.from).bytes == cell_in(text, pairs.size, "from")
     prove cell(rows, columns.to).bytes == cell_in(text, pairs.size, "to")
     prove cell(rows, columns.chance).to_float() == number_in(text, pairs.size, "chance")
     (from, to) = named_products(rows, columns, products, known)
-    prove products[from].name.bytes == cell_in(text, pairs.size, "from")
-    prove products[to].name.bytes == cell_in(text, pairs.size, "to")
     if not listed.add(from, to) {
       proof repeat_is_a_mistake(text, products, pairs, from, to)
       fail InputError.bad_row(rows.line, :repeated_pair(products[from].name, products[to].name))
@@ -160,50 +136,6 @@ pub fn read_substitutes(text: Str, products: [Product]) -> Chances {
 
   prove are_all_held(Rows { pairs }, text, products, table)
   table
-}
-
-spec fn is_good_pair(text: [u8], row: Int, products: [Product]) -> Bool {
-  (from, to) = (cell_in(text, row, "from"), cell_in(text, row, "to"))
-  from != to
-    and (any product in products { product.name.bytes == from })
-    and (any product in products { product.name.bytes == to })
-    and (every earlier in 0..row {
-      cell_in(text, earlier, "from") != from or cell_in(text, earlier, "to") != to
-    })
-    and (number_in(text, row, "chance") is some(chance) and 0.0 <= chance <= 1.0)
-}
-
-// The table holds the text's rows, and nothing else.
-pub spec fn is_table_in(text: [u8], products: [Product], table: Chances) -> Bool {
-  any rows: Rows { are_all_held(rows, text, products, table) }
-}
-
-pub spec data Rows { pairs: List<Pair> }
-
-spec fn are_all_held(rows: Rows, text: [u8], products: [Product], table: Chances) -> Bool {
-  rows.pairs.size == records(text).size
-    and are_pairs_in(text, products, rows.pairs)
-    and table.holds(rows.pairs, products.size)
-}
-
-// The pairs are the text's first rows.
-spec fn are_pairs_in(text: [u8], products: [Product], pairs: [Pair]) -> Bool {
-  every row, pair in pairs { is_pair_in(text, row, products, pair) }
-}
-
-spec fn is_pair_in(text: [u8], row: Int, products: [Product], pair: Pair) -> Bool {
-  pair.from < products.size
-    and pair.to < products.size
-    and products[pair.from].name.bytes == cell_in(text, row, "from")
-    and products[pair.to].name.bytes == cell_in(text, row, "to")
-    and number_in(text, row, "chance") == pair.chance
-}
-
-proof fn repeat_is_a_mistake(text: [u8], products: [Product], pairs: [Pair], from: Int, to: Int) {
-  require are_pairs_in(text, products, pairs), times_paired(pairs, from, to) > 0
-  require 0 <= from < products.size, products[from].name.bytes == cell_in(text, pairs.size, "from")
-  require 0 <= to < products.size, products[to].name.bytes == cell_in(text, pairs.size, "to")
-  claim not is_good_pair(text, pairs.size, products)
 }
 
 // Reads the same kind of table, but only checks each row by itself.
@@ -226,11 +158,6 @@ pub fn by_name(products: [Product]) -> Map<Text, Size> {
   var known = Map<Text, Size>()
   for index, product in products { known[product.name] = index }
   known
-}
-
-pub spec fn is_index(known: Map<Text, Size>, products: [Product]) -> Bool {
-  (every name, index in known { index < products.size and products[index].name == name })
-    and every product in products { known.has(product.name) }
 }
 
 fn find_columns(rows: csv.Reader) -> Columns {
@@ -298,4 +225,72 @@ fn yes_or_no(rows: csv.Reader, column: Size) -> Bool {
 fn named_product(rows: csv.Reader, column: Size, known: Map<Text, Size>) -> Size {
   name = cell(rows, column)
   known.get(name) else fail InputError.bad_row(rows.line, :unknown_product(name))
+}
+
+// A product is protected just when its row says yes.
+pub spec fn is_product_in(text: [u8], row: Int, product: Product) -> Bool {
+  protected = cell_in(text, row, "protected").lower_ascii()
+  product.name.bytes == cell_in(text, row, "name")
+    and number_in(text, row, "demand") == product.demand
+    and number_in(text, row, "margin") == product.margin
+    and if product.is_protected { protected == "yes" } else { protected == "no" or protected == "" }
+}
+
+spec fn is_good_product(text: [u8], row: Int) -> Bool {
+  name = cell_in(text, row, "name")
+  protected = cell_in(text, row, "protected").lower_ascii()
+  name.size > 0
+    and (every earlier in 0..row { cell_in(text, earlier, "name") != name })
+    and (number_in(text, row, "demand") is some(demand) and 0.0 <= demand <= 1e100)
+    and (number_in(text, row, "margin") is some(margin) and -1e100 <= margin <= 1e100)
+    and (protected == "yes" or protected == "no" or protected == "")
+}
+
+spec fn is_good_pair(text: [u8], row: Int, products: [Product]) -> Bool {
+  (from, to) = (cell_in(text, row, "from"), cell_in(text, row, "to"))
+  from != to
+    and (any product in products { product.name.bytes == from })
+    and (any product in products { product.name.bytes == to })
+    and (every earlier in 0..row {
+      cell_in(text, earlier, "from") != from or cell_in(text, earlier, "to") != to
+    })
+    and (number_in(text, row, "chance") is some(chance) and 0.0 <= chance <= 1.0)
+}
+
+// The table holds the text's rows, and nothing else.
+pub spec fn is_table_in(text: [u8], products: [Product], table: Chances) -> Bool {
+  any rows: Rows { are_all_held(rows, text, products, table) }
+}
+
+pub spec data Rows { pairs: List<Pair> }
+
+spec fn are_all_held(rows: Rows, text: [u8], products: [Product], table: Chances) -> Bool {
+  rows.pairs.size == records(text).size
+    and are_pairs_in(text, products, rows.pairs)
+    and table.holds(rows.pairs, products.size)
+}
+
+// The pairs are the text's first rows.
+spec fn are_pairs_in(text: [u8], products: [Product], pairs: [Pair]) -> Bool {
+  every row, pair in pairs { is_pair_in(text, row, products, pair) }
+}
+
+spec fn is_pair_in(text: [u8], row: Int, products: [Product], pair: Pair) -> Bool {
+  pair.from < products.size
+    and pair.to < products.size
+    and products[pair.from].name.bytes == cell_in(text, row, "from")
+    and products[pair.to].name.bytes == cell_in(text, row, "to")
+    and number_in(text, row, "chance") == pair.chance
+}
+
+proof fn repeat_is_a_mistake(text: [u8], products: [Product], pairs: [Pair], from: Int, to: Int) {
+  require are_pairs_in(text, products, pairs), times_paired(pairs, from, to) > 0
+  require 0 <= from < products.size, products[from].name.bytes == cell_in(text, pairs.size, "from")
+  require 0 <= to < products.size, products[to].name.bytes == cell_in(text, pairs.size, "to")
+  claim not is_good_pair(text, pairs.size, products)
+}
+
+pub spec fn is_index(known: Map<Text, Size>, products: [Product]) -> Bool {
+  (every name, index in known { index < products.size and products[index].name == name })
+    and every product in products { known.has(product.name) }
 }

@@ -193,6 +193,7 @@ fn confirm(
   drops
 }
 
+// Gives each account the figures that it has after the replayed steps.
 fn carry_forward(edit accounts: List<Account>, groups: [Replayed]) {
   proved require groups.size == accounts.size.ceil_div(lanes)
   claim have_same_products(old accounts, accounts)
@@ -203,6 +204,7 @@ fn carry_forward(edit accounts: List<Account>, groups: [Replayed]) {
   }
 }
 
+// Removes the dropped products' accounts.
 fn close(edit accounts: List<Account>, drops: [Drop], states: Size) {
   proved require drops.size > 0
   proved require every product: Size {
