@@ -15,7 +15,7 @@
 3. Each drop is the unprotected product whose loss costs me the least expected margin at that point,
    within rounding.
 4. No shopper is lost or invented: purchases plus departures equal the original demand, within a
-   billionth of it.
+   billionth of it. The same goes for each dropped product's own shoppers.
 5. Every product is either kept or dropped, once, and a dropped product's shoppers are shown where
    their chain of second choices really ends.
 6. A mistake in my files is refused with its place, and never planned around.
@@ -27,6 +27,8 @@
 - Of drops with exactly equal computed costs, the product that's listed first goes. Costs that are
   equal only on paper can differ by rounding, and so can a figure that's exactly halfway between two
   printed ones.
+- A report is printed as it's worked out, so a run that doesn't exit with 0 may have printed part of
+  one.
 - A product's chances may add up to 0.000001 over 1, as rounded figures can. They're scaled to 1.
 - A demand or a margin can't be larger than 1e100, so that no total overflows.
 - Names are matched exactly, apart from spaces around them. Headers, `yes` and `no` ignore case.

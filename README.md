@@ -59,26 +59,56 @@ files, and with 102 if memory runs out.
 
 ## What's proved, checked and tested
 
-**Proved:**
+The proofs are about runs that end without a panic or running out of memory.
+
+**Proved of every plan** (`plan.make`):
 - Planning is refused if the protected products outnumber the capacity, and for no other reason.
-- Of the products on a shortlist (see below), none has a lower computed cost than the one that's
-  picked. That no product off the shortlist is cheaper is only tested.
-- The matrix product's inner loop gives the same bits with and without AVX-512.
+- The range has exactly as many products as the shelf holds, or all of them if they fit. Every
+  protected product is kept, and every product is either kept or dropped, once. This follows from
+  how drops are chosen, and not from a check.
+- Each drop has the least computed cost of all the unprotected products that are stocked at that
+  point, on the shortlist (see below) or off it. None of those costs is NaN, and a tie goes to the
+  product that's listed first. If a product's running sums lose precision partway through a batch,
+  its computed cost is the least that it could be. That the computed costs are the true ones is only
+  tested.
+- Every batch makes at least one drop. The code that confirms drops and makes up the range
+  (src/ranks.stet, src/ledger.stet, src/replay.stet, src/range.stet) can't panic, though the matrix
+  code that it calls isn't covered.
 
-**Checked on every run,** before anything is printed:
-- Each drop is of a product that's still stocked and isn't protected, and leaves the shelf full.
-  It's proved from that check that the range has exactly as many products as the shelf holds, or all
-  of them if they fit, that every protected product is kept, and that every product is either kept
-  or dropped, once.
-- Purchases plus departures equal the demand within **one billionth** of it (or of one shopper, if
-  the demand is below 1). The report then rounds each figure to two places.
+**Proved of reading the files,** from the CSV library's definition of a text's rows:
+- The products are the file's rows, in order, with their names and numbers. A product is protected
+  just when its row says `yes`. Names aren't blank or repeated, and numbers are in range.
+- The plain reader's chances are the file's, and 0 for a pair that isn't listed or is under 1e-150.
+  It accepts no file with an unknown product, a chance out of range or a pair that's listed twice.
+- Neither of those reports a mistake in a row's names or values unless some row has one. The line
+  number, and the refusal of a header, of malformed CSV or of chances that total over 1, are only
+  tested.
+- Whichever reader is used, the planner is given at most one chance for each pair, from 0 to 1, and
+  none from a product to itself. The quick reader's table holds just the pairs that are added to it,
+  and is refused if one is added twice (src/draft.stet). That it finds the same pairs in a file as
+  the plain reader is only tested.
 
-**Only tested:** that the costs are right and each drop really is the cheapest, where shoppers end
-up, which destinations are named, reading the files, the report, and that nothing panics. The
-numbers are compared with a model that solves each range afresh (src/model.tests) and with the
-method in its plain form (src/plain.tests). The built program is compared with shoppers who are
-followed step by step, on 2,000 products (test/large.py) and 10,000 (slow/largest.sh). The quick
-reader is compared with the plain one (src/pieces.tests, test/readers.sh).
+**Also proved:** the matrix product's inner loop gives the same bits with and without AVX-512.
+
+**Checked on every run,** which stops with 101 if a check fails:
+- Before each batch, every cost is a number.
+- Before anything is printed, purchases plus departures equal the demand within **one billionth** of
+  it (or of one shopper, if the demand is below 1).
+- Before each drop is printed, its shares aren't negative, and add up to 1 within a billionth. A
+  share that was solved by itself lies within its bounds. The report then rounds each figure to two
+  places.
+
+**Only tested,** besides what's named above: where shoppers end up, which destinations are named,
+the report, exit codes, and that a valid catalog passes those checks and never panics or hangs.
+- The numbers are compared with a model that solves each range afresh (src/model.tests) and with the
+  method in its plain form (src/plain.tests).
+- The built program is compared with shoppers who are followed step by step, on 2,000 products
+  (test/large.py) and 10,000 (slow/largest.sh).
+- The quick reader is compared with the plain one on generated, damaged and oddly spelled files
+  (src/pieces.tests, test/readers.sh).
+- A catalog with few substitutes whose matrices need a terabyte exits with 102 (test/memory.py). The
+  same check for a file that lists most pairs isn't tested. A catalog that only just doesn't fit may
+  be killed by the system instead.
 
 ## How it works
 
@@ -86,8 +116,8 @@ Dropping a product is one step of factoring the chain's dense matrix, with the c
 the pivot. Most of the time goes to a SIMD matrix product that runs on every core (src/matrix.stet).
 
 - **Batches** (src/chain.stet). The next drops are forecast on a shortlist of cheap products, and
-  factored together. Every other product's cost is then checked against each drop, and a batch is
-  cut short where the forecast was wrong (src/shortlist.stet, src/ledger.stet).
+  factored together. Every other product's cost is then worked out at each drop, and a batch is
+  cut short where the forecast was wrong (src/shortlist.stet, src/replay.stet, src/ledger.stet).
 - **Two stages.** If products have few substitutes, the early drops update the dense inverse of the
   dropped products' system, which starts empty (src/inverse.stet). Once the stocked products' matrix
   is the cheaper one, it's factored into LU (src/factors.stet).
