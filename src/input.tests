@@ -59,6 +59,7 @@ test pair_refusal {
   "a,b,-0.1"                => "line 2: the chance must be a number from 0 to 1, not -0.1"
   "a,b,0.6\na,c,0.41"       => "the chances from a add up to 1.01, which is over 1"
   "a,b,0.5\na,c,0.5000009"  => "accepted"
+  "a,b,0.5\na,c,0.500001"   => "accepted"
   "a,b,0.5\na,c,0.5000011"  => "the chances from a add up to 1.0000011, which is over 1"
 }
 
