@@ -1,4 +1,5 @@
 import math
+import random
 import ./model { row_of }
 
 const header = "name,demand,margin,protected\n"
@@ -61,6 +62,41 @@ test pair_refusal {
   "a,b,0.5\na,c,0.5000009"  => "accepted"
   "a,b,0.5\na,c,0.500001"   => "accepted"
   "a,b,0.5\na,c,0.5000011"  => "the chances from a add up to 1.0000011, which is over 1"
+}
+
+type Substitutes = Int where 2 <= it <= 12
+type Places = Int where 6 <= it <= 14
+
+// Cuts a total into chances. It's in units of their last place, so they add up to it on paper.
+fn chances_adding_up_to(total: Int, places: Places, count: Substitutes, seed: Int) -> List<Text> {
+  var rng = random.new(seed)
+  one = 10.pow(places)
+  cuts = List.filled_by(count - 1, _ => rng.between(max(total - one, 0), min(total, one))).sorted()
+  edges = [0] + cuts + [total]
+  List.filled_by(count, at => "{edges[at + 1] - edges[at]}e-{places}")
+}
+
+test "a total is judged as it's written, however its decimals round to floats" (
+  places: Places,
+  count: Substitutes,
+  seed: Int,
+) {
+  one = 10.pow(places)
+  limit = one + one / 1_000_000
+  products = List.filled_by(count + 1, at => Product { name: "p{at}", demand: 1.0, margin: 1.0 })
+  for total in [one - 1, one, one + 1, limit - 1, limit, limit + 1] {
+    var text = "from,to,chance\n"
+    for to, chance in chances_adding_up_to(total, places, count, seed) {
+      text.add("p{count},p{to},{chance}\n")
+    }
+
+    if total > limit {
+      expect read_substitutes(text, products) fails InputError.chances_over_one(_, _)
+    } else {
+      leaving = row_of(read_substitutes(text, products), count, count + 2)[count + 1]
+      expect (leaving > 1e-100) == (total < one)
+    }
+  }
 }
 
 test "a missing column or cell is refused" {
