@@ -138,9 +138,10 @@ fn leave_chance(total: F64) -> F64 {
   if 1.0 - total > F64.epsilon() { 1.0 - total } else { min_leave_chance }
 }
 
+// Decimals that add up to the limit may go just past it as floats.
 fn check_totals(totals: [F64]) {
   for product, total in totals {
-    if total > 1.0 + max_excess_chance { fail OverOne { product, total } }
+    if total - 1.0 > max_excess_chance + 2.0 * F64.epsilon() { fail OverOne { product, total } }
   }
 }
 
