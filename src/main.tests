@@ -54,6 +54,13 @@ test "a refusal says what's wrong and where, and prints no plan" with scenarios 
   })
 }
 
+test "a file that isn't UTF-8 is refused with the line that isn't" with scenarios {
+  with_example(() => {
+    write_file("p.csv", concat(["name,demand,margin,protected\nTea,1,1,\nCaf", [0xe9], ",1,1,\n"]))
+    expect run_command("p.csv s.csv -c 1") == refusal(2, "p.csv: line 3: the text isn't UTF-8")
+  })
+}
+
 test "the capacity has to be given, as a whole number" with scenarios {
   with_example(() => {
     for option in ["", "-c 2.5", "-c -1", "-c many"] {
