@@ -61,6 +61,34 @@ test "a file that isn't UTF-8 is refused with the line that isn't" with scenario
   })
 }
 
+// A blank line and a cell of two lines come first, so a row's line isn't just its number.
+table Sample  | path: Str | top: Str                                     | row: Str {
+  products    | "p.csv"   | "name,demand,margin,protected,x\n\na,1,1,,\"\n\"\n" | "b,1.5,2,no,"
+  substitutes | "s.csv"   | "from,to,chance,x\r\n\r\nb,a,1,\"\r\n\"\r\n" | "a,b,0.5,"
+}
+
+test "whatever byte spoils a row, the refusal names its file and line" (
+  sample: Sample,
+  stray: u8,
+  place: Size,
+  is_last: Bool,
+) with scenarios {
+  scenarios.run(main, autostart: false, () => {
+    write_file("p.csv", "{Sample.products.top}{Sample.products.row}")
+    write_file("s.csv", "from,to,chance\n")
+    var row = copy sample.row.bytes
+    row[place % row.size] = stray
+    write_file(sample.path, concat([sample.top, row, if is_last { "" } else { "\n" }]))
+
+    ran = run_command("p.csv s.csv -c 1")
+    if ran.exit_code == 0 { return }
+    line = if row[0] == '\n' { 6 } else { 5 }
+    expect ran.exit_code == 2 and ran.stdout == ""
+    expect ran.stderr.starts_with("shelf-range: {sample.path}: ")
+    expect ran.stderr.contains("line {line}")
+  })
+}
+
 test "the capacity has to be given, as a whole number" with scenarios {
   with_example(() => {
     for option in ["", "-c 2.5", "-c -1", "-c many"] {
