@@ -12,6 +12,7 @@ const max_amount = 1e100
 pub data Columns { count: Size, from: Size, to: Size, chance: Size, ignored: List<Size> }
 
 pub type InputError =
+  | not_utf8(line: Size)
   | missing_column(name: Text)
   | bad_row(line: Size, Mistake)
   | chances_over_one(product: Text, total: F64)
@@ -28,6 +29,7 @@ pub type Mistake =
 pub InputError is Shown {
   fn text(self) -> LogLine {
     match self {
+      :not_utf8(line) => "line {line}: the text isn't UTF-8"
       :missing_column(name) => "the header has no column called {name}"
       :bad_row(line, mistake) => "line {line}: {mistake}"
       :chances_over_one(product, total) =>
@@ -49,6 +51,18 @@ pub Mistake is Shown {
       :repeated_pair(from, to) => "the chance from {from} to {to} is already listed"
     }
   }
+}
+
+pub fn decode(take bytes: List<u8>) -> Text {
+  if bytes.utf8() is none {
+    var line = 1
+    for text in bytes.split('\n') {
+      if text.utf8() is none { fail InputError.not_utf8(line) }
+      line += 1
+    }
+  }
+
+  bytes.into_text() else panic("a text is UTF-8 if each of its lines is")
 }
 
 // Reads a table with the columns name, demand, margin and protected.

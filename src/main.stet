@@ -34,7 +34,8 @@ Options is cli.Cli {
 type BadFile { message: Text }
 
 fn read_text(file: cli.File) -> Text {
-  io.read_text(file.path()) catch e { fail BadFile { message: e.unquoted() } }
+  bytes = io.read(file.path()) catch e { fail BadFile { message: e.unquoted() } }
+  input.decode(bytes) catch e { fail BadFile { message: "{file.path()}: {e}" } }
 }
 
 fn read_products(file: cli.File) -> List<Product> {
