@@ -54,6 +54,10 @@ fn complain(exit_code: u8, message: Str) -> u8 {
 }
 
 fn main() -> u8 {
+  // A failure that escaped would exit with 1 too.
+  claim succeeds and (result == 1) == (plan.make failed _)
+  claim if succeeds and result == 0 { cli.read failed _ or io.with_stdout returned _ }
+
   options = cli.read<Options>("shelf-range") catch e { return cli.report(e) }
   products = read_products(options.products) catch e { return complain(exit_bad_input, e.message) }
   if products.size >= min_products_for_huge_pages { cores.use_huge_pages() }
