@@ -55,7 +55,7 @@ Both files are CSV with a header. Columns may come in any order, and others are 
 Whatever a product's chances fall short of 1 is the chance of leaving.
 
 It exits with 1 if the protected products don't fit, with 2 for a mistake in the arguments or the
-files, and with 102 if memory runs out.
+files, with 3 if the report can't be written, and with 102 if memory runs out.
 
 ## What's proved, checked and tested
 

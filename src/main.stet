@@ -12,6 +12,7 @@ import ./report
 
 const exit_no_plan: u8 = 1
 const exit_bad_input: u8 = 2
+const exit_lost_report: u8 = 3
 
 // With fewer, the matrix is small enough that huge pages would only cost memory.
 const min_products_for_huge_pages = 2000
@@ -69,6 +70,9 @@ fn main() -> u8 {
     return complain(exit_no_plan, "{e}")
   }
 
-  io.with_stdout(add => report.write(products, made, options.top, add))
+  io.with_stdout(add => report.write(products, made, options.top, add)) catch e {
+    return complain(exit_lost_report, "the report was lost: {e.unquoted()}")
+  }
+
   0
 }
