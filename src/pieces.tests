@@ -189,6 +189,31 @@ test "a piece can start at any byte, and no row is lost or read twice" {
   }
 }
 
+type ByteCount { bytes: Int = 0 }
+
+fn ByteCount.add(edit self, count: Size) { @bytes += count }
+
+fn ByteCount.total(self) -> Int { @bytes }
+
+locked port Tally = ByteCount { add, total }
+
+// How many bytes are read to get through a valid file.
+fn bytes_read(text: [u8], products: [Product], piece_size: Size) -> Int {
+  with Tally = ByteCount {} {
+    _ = read(text.size, products, piece_size, (at, edit into) => {
+      Tally.add(into.size)
+      into.copy_from(text[at..][..into.size])
+    })
+
+    Tally.total()
+  }
+}
+
+test "a line that spans many pieces isn't read again for each of them" {
+  text = "from,to,chance,note\np5,p6,0.5,{"x".repeat(200_000)}\n"
+  expect bytes_read(text, catalog(8), 1000) < 4 * text.size
+}
+
 test "each mistake is left to the plain reader" {
   rows = each(
     "p5,p6,0\np6,p5,0.1\np5,p6,0\n",
