@@ -214,6 +214,21 @@ test "a line that spans many pieces isn't read again for each of them" {
   expect bytes_read(text, catalog(8), 1000) < 4 * text.size
 }
 
+type LineCount = Int where 1 <= it <= 6
+
+// The search for a line's end may go eight times too far, and reads again what it has passed.
+test "the reading is in proportion to the file, however long its lines are" (
+  lines: LineCount,
+  seed: Int,
+) {
+  var rng = random.new(seed), text = "from,to,chance,note"
+  for line in 0..lines {
+    text.add("\np5,p{6 + line},0.1,{"x".repeat(rng.below(1 << rng.between(0, 16)))}")
+  }
+
+  expect bytes_read(text, catalog(12), rng.between(1000, 2000)) <= 12 * text.size
+}
+
 test "each mistake is left to the plain reader" {
   rows = each(
     "p5,p6,0\np6,p5,0.1\np5,p6,0\n",
