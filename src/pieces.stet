@@ -90,8 +90,11 @@ fn read_piece<E: Copy>(
     var text = List.filled(length + 1 + pairs.padding, u8(0))
     read_at(start - 1, edit text[..length])
     if end + overhang >= size { text[length] = '\n' }  // The file's last line may lack one.
+    first = u32(text.find_or_end('\n') + 1)
+
+    // In the middle of a long line, finding its end is left to the piece where it starts.
+    if first > end - start { return Piece { text, start: 1, end: 1 } }
     if text[end - start..].find('\n') is some(at) {
-      first = u32(text.find_or_end('\n') + 1)
       last = u32(end - start + at + 1)
 
       // A bare carriage return is a mistake, which that line feed would hide.
