@@ -229,6 +229,11 @@ test "the reading is in proportion to the file, however long its lines are" (
   expect bytes_read(text, catalog(12), rng.between(1000, 2000)) <= 12 * text.size
 }
 
+test "a file with few pairs gets no full matrix, even if it starts with many short lines" {
+  text = "from,to,chance{"\n".repeat(200)}p5,p6,0.5\n"
+  expect in_pieces(text, catalog(60), 100) is some(:listed(_))
+}
+
 test "each mistake is left to the plain reader" {
   rows = each(
     "p5,p6,0\np6,p5,0.1\np5,p6,0\n",
