@@ -17,6 +17,9 @@ pub type Draft {
     :full(rows) => rows.size == @count and rows_hold(rows, @pairs)
   }
 
+  // Memory is in proportion to the products and the pairs that have really been read.
+  claim if @table is :full(_) { @count * @count <= @pairs.size * max_pairs_per_link }
+
 pub type RepeatedPair {}
 
 pub fn Draft.new(count: Size, expected_links: Int) -> Draft {
