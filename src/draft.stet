@@ -7,13 +7,16 @@ import ./matrix { Matrix }
 // Stands for a pair that hasn't been listed.
 const unlisted = -1.0
 
+// The pairs are held as they come, until there are enough of them for a matrix.
+type Table = few(List<Pair>) | full(Matrix)
+
 pub type Draft {
-  table: Chances,
+  table: Table = :few([]),
   pub readonly count: Size,
   pub readonly pairs: ProofOnly<List<Pair>> = proof_only([]),  // all that have been added
 }
   claim match @table {
-    :listed(lists) => lists.size == @count and lists_hold(lists, @pairs)
+    :few(held) => identical(held, @pairs)
     :full(rows) => rows.size == @count and rows_hold(rows, @pairs)
   }
 
@@ -22,16 +25,10 @@ pub type Draft {
 
 pub type RepeatedPair {}
 
-pub fn Draft.new(count: Size, expected_links: Int) -> Draft {
+pub fn Draft.new(count: Size) -> Draft {
   claim result.count == count and result.pairs.size == 0
 
-  if expected_links * max_pairs_per_link < count * count {
-    return Draft { table: :listed(List.filled(count, List<Link>())), count }
-  }
-
-  matrix.check_memory(count, count)
-  rows = parallel.filled_by(count, _ => List.filled(matrix.padded(count + 1), unlisted))
-  Draft { table: :full(rows), count }
+  Draft { count }
 }
 
 // A pair that's repeated is refused either here or by `finish`.
@@ -41,12 +38,15 @@ pub fn Draft.add(edit self, found: [Pair]) {
 
   var added = found.size
   match edit @table {
-    :listed(lists) => add_to_lists(edit lists, found, @pairs)
+    :few(held) => held.extend(found)
     :full(rows) => added = add_to_rows(edit rows, found, @pairs)
   }
 
   @pairs = proof_only(@pairs + found[..added])
   if added < found.size { fail RepeatedPair {} }
+  if @table is :few(held) and held.size * max_pairs_per_link >= @count * @count {
+    @table = :full(rows_of(held, @count))
+  }
 }
 
 pub fn Draft.finish(take self) -> Chances {
@@ -54,21 +54,33 @@ pub fn Draft.finish(take self) -> Chances {
 
   match take @table {
     :full(rows) => Chances.of_rows(rows)
-    :listed(lists) => {
+    :few(held) => {
+      lists = lists_of(held, @count)
       refuse_repeats(lists)
       Chances.of_lists(lists)
     }
   }
 }
 
-fn add_to_lists(edit lists: [List<Link>], found: [Pair], earlier: ProofOnly<List<Pair>>) {
-  proved require lists_hold(lists, earlier)
-  claim lists_hold(lists, earlier + found)
+fn lists_of(pairs: [Pair], count: Size) -> List<List<Link>> {
+  claim result.size == count and lists_hold(result, pairs)
 
-  for at, pair in found {
-    check_products(pair, lists.size)
-    chances.add_link(edit lists, pair, proof_only(earlier + found[..at]))
+  var lists = List.filled(count, List<Link>())
+  for at, pair in pairs {
+    check_products(pair, count)
+    chances.add_link(edit lists, pair, proof_only(pairs[..at]))
   }
+
+  lists
+}
+
+fn rows_of(pairs: [Pair], count: Size) -> Matrix {
+  claim if succeeds { result.size == count and rows_hold(result, pairs) }
+
+  matrix.check_memory(count, count)
+  var rows = parallel.filled_by(count, _ => List.filled(matrix.padded(count + 1), unlisted))
+  if add_to_rows(edit rows, pairs, proof_only([])) < pairs.size { fail RepeatedPair {} }
+  rows
 }
 
 // Stops at a pair that's repeated, and returns how many it added.

@@ -61,11 +61,10 @@ fn read<E: Copy>(
 
   starts =
     List.filled_by((size - header_size).ceil_div(piece_size), i => header_size + i * piece_size)
-  expected_links = size / first.size * first.count(byte => byte == '\n')
   filled = cores.fold(
     starts,
     :in_order,
-    Draft(products.size, expected_links),
+    Draft(products.size),
     start => layout.pairs_in(
       read_piece(start, min(start + piece_size, size), size, read_at),
       products,
