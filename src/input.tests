@@ -59,6 +59,7 @@ test pair_refusal {
   "a,b,50"                  => "line 2: the chance must be a number from 0 to 1, not 50"
   "a,b,-0.1"                => "line 2: the chance must be a number from 0 to 1, not -0.1"
   "a,b,0.6\na,c,0.41"       => "the chances from a add up to 1.01, which is over 1"
+  "c,a,0.6\nc,d,0.6"        => "the chances from c add up to 1.2, which is over 1"
   "a,b,0.5\na,c,0.5000009"  => "accepted"
   "a,b,0.5\na,c,0.500001"   => "accepted"
   "a,b,0.5\na,c,0.5000011"  => "the chances from a add up to 1.0000011, which is over 1"
@@ -103,4 +104,12 @@ test "a missing column or cell is refused" {
   expect read_products("") fails InputError.missing_column("name")
   expect read_products("name,demand,margin,protect\n") fails InputError.missing_column("protected")
   expect read_products("{header}a,1,1") fails csv.ParseError { line: 2, kind: :wrong_cell_count }
+}
+
+test "a heading that's repeated is refused, so no column of protected products is overlooked" {
+  extra = each("protected", " Protected", "note,note")
+  expect read_products("name,demand,margin,protected,{extra}\n") fails csv.ParseError {
+    line: 1,
+    kind: :duplicate_column,
+  }
 }

@@ -1,6 +1,6 @@
-fn found(listed: [Text], cell: Str) -> Size? {
+fn found(listed: [Text], cell: Str, last: Size = 0) -> Size? {
   names = Names(listed.map(name => Product { name, demand: 1.0, margin: 1.0 }))
-  var guess = Guess {}
+  var guess = Guess { last }
   names.find("x,{cell},12345678", 2, 2 + cell.size, edit guess)
 }
 
@@ -13,6 +13,17 @@ test "names of any length are told apart by any one byte" {
   }
 
   expect found(listed, "a".repeat(size)) is none and found(listed, "") is none
+}
+
+// A search seldom compares two different names, since their hashes part them. A guess does.
+test "a wrong guess is never taken, even if it's only one byte out" {
+  for size in 1..=40 {
+    plain = "a".repeat(size)
+    for at in 0..size {
+      near = "{"a".repeat(at)}b{"a".repeat(size - at - 1)}"
+      expect found([plain, near], plain, last: 1) == 0 and found([plain], near) is none
+    }
+  }
 }
 
 test "a name that needs quotes is only found with them" {

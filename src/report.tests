@@ -46,6 +46,25 @@ test "destinations past the top are added together" {
   )
 }
 
+test "every drop gets its own section, in a report that's written in several batches" {
+  // Naming up to this many products makes the batches as small as they can be.
+  kept = rows_per_batch / min_drops_per_batch
+  drops = 2 * min_drops_per_batch + 1
+  var products = List.filled_by(kept, i => {
+    Item { name: "k{i}", demand: 0.0, margin: 1.0, is_protected: true }
+  })
+
+  var expected = ""
+  for i in 1..=drops {
+    products.push(Item { ..model.product(F64(i), 2.0, [(i % (kept - 1), 1.0)]), name: "d{i}" })
+    expected.add("\nDrop {i}: d{i}, losing {i}.00 of margin. Of its {i}.00 shoppers:\n")
+    expected.add("  {i}.00  100.00%  buy k{i % (kept - 1)}\n")
+    expected.add("  {"0.00".pad_start("{i}.00".size)}    0.00%  leave\n")
+  }
+
+  expect text_of(products, kept, kept).ends_with("protected\n{expected}")
+}
+
 test "a name can't send control characters to the terminal" {
   products = List.filled(2, Item { name: "a\u{1b}[2J", demand: 1.0, margin: 1.0 })
   expect not text_of(products, 1, 5).contains("\u{1b}")
