@@ -54,7 +54,7 @@ pub fn choose(products: [Product], capacity: Size, edit chain: Chain) -> Range {
 // Those of the first `count` products that weren't dropped.
 fn undropped(drops: [Drop], count: Size) -> List<Size> {
   proved require every product: Size { times_dropped(drops, product) <= Int(product < count) }
-  claim lists_each_once(result, drops, count)
+  claim lists_each_once(result, drops, count) and is_in_order(result)
 
   var is_kept = List.filled(count, true)
   for at, drop in drops {
@@ -70,6 +70,7 @@ fn undropped(drops: [Drop], count: Size) -> List<Size> {
   var kept = List<Size>()
   for product, flag in is_kept {
     invariant kept.size == is_kept[..product].count(each => each)
+    invariant is_in_order(kept) and every each in kept { each < product }
     invariant every other in 0..count {
       kept.count(each => each == other) == Int(other < product and is_kept[other])
     }
@@ -82,6 +83,7 @@ fn undropped(drops: [Drop], count: Size) -> List<Size> {
 
 pub spec fn is_valid(range: Range, products: [Product], capacity: Int) -> Bool {
   range.kept.size == min(capacity, products.size)
+    and is_in_order(range.kept)
     and keeps_protected(range.kept, products)
     and lists_each_once(range.kept, range.drops, products.size)
 }
@@ -96,6 +98,11 @@ pub spec fn drops_the_cheapest(drops: [Drop], products: [Product]) -> Bool {
       }
     }
   }
+}
+
+// Purchases and shares are matched to the kept products by their place in this order.
+spec fn is_in_order(kept: [Size]) -> Bool {
+  every at in 1..kept.size { kept[at - 1] < kept[at] }
 }
 
 spec fn keeps_protected(kept: [Size], products: [Product]) -> Bool {
