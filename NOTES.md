@@ -8,6 +8,14 @@
 - **What if shoppers can only go round dropped products for ever?** That happens when two products
   send everyone to each other, and both go. The drop is permitted, and those shoppers count as
   departures, since they never buy.
+- **How coarsely are the chances rounded?** A product's may add up to 0.000001 over 1, and they're
+  then scaled to 1. So six sixths written as 0.166667 are refused. A wider limit would take such
+  exports, and would also scale away a small real mistake.
+- **May the columns that aren't used share a heading?** Any repeated heading is refused, even two
+  called `note`. The alternative is to refuse only the repeats of a column that's used.
+- **Should a catalog that nearly fits in memory be refused at the start?** It's refused only if its
+  matrices alone are larger than the machine, and a run can need a third more than those. So it may
+  be killed partway. A stricter limit would also refuse some that fit.
 
 ## Rules that must always hold
 1. The range never has more products than my shelf holds, and no more are dropped than need be.
@@ -29,7 +37,8 @@
   printed ones.
 - A report is printed as it's worked out, so a run that doesn't exit with 0 may have printed part of
   one.
-- A product's chances may add up to 0.000001 over 1, as rounded figures can. They're scaled to 1.
+- Chances are held to about 16 digits. So a product's that fall short of 1 by 2e-16 or less count as
+  adding up to 1, and a chance of leaving near that size is only roughly right.
 - A demand or a margin can't be larger than 1e100, so that no total overflows.
 - Names are matched exactly, apart from spaces around them. Headers, `yes` and `no` ignore case.
 - The `protected` column has to be there, even if it's all blank.

@@ -41,7 +41,8 @@ Build it with `stet build`, which writes tmp/main.
 A drop's loss is measured when it's made, and its shoppers are followed through the final range.
 Each drop names up to five products and adds the rest together. `--top N` changes that number.
 
-Both files are CSV with a header. Columns may come in any order, and others are ignored.
+Both files are CSV in UTF-8, with a header. Columns may come in any order, and others are ignored,
+but no heading may be repeated.
 
 | File | Column | Meaning |
 |-|-|-|
@@ -65,7 +66,7 @@ The proofs are about runs that end without a panic or running out of memory.
 - Planning is refused if the protected products outnumber the capacity, and for no other reason.
 - The range has exactly as many products as the shelf holds, or all of them if they fit. Every
   protected product is kept, and every product is either kept or dropped, once. This follows from
-  how drops are chosen, and not from a check.
+  how drops are chosen, and not from a check. The kept products are in the catalog's order.
 - Each drop has the least computed cost of all the unprotected products that are stocked at that
   point, on the shortlist (see below) or off it. None of those costs is NaN, and a tie goes to the
   product that's listed first. If a product's running sums lose precision partway through a batch,
@@ -81,14 +82,17 @@ The proofs are about runs that end without a panic or running out of memory.
 - The plain reader's chances are the file's, and 0 for a pair that isn't listed or is under 1e-150.
   It accepts no file with an unknown product, a chance out of range or a pair that's listed twice.
 - Neither of those reports a mistake in a row's names or values unless some row has one. The line
-  number, and the refusal of a header, of malformed CSV or of chances that total over 1, are only
-  tested.
+  number, and the refusal of a header, of malformed CSV or UTF-8, or of chances that total over 1,
+  are only tested. So is the size of the chance of leaving, which is only proved to be above 0.
 - Whichever reader is used, the planner is given at most one chance for each pair, from 0 to 1, and
   none from a product to itself. The quick reader's table holds just the pairs that are added to it,
-  and is refused if one is added twice (src/draft.stet). That it finds the same pairs in a file as
-  the plain reader is only tested.
+  and is refused if one is added twice (src/draft.stet). It's a full matrix only once 1 pair in 32
+  has been added. That it finds the same pairs in a file as the plain reader is only tested.
 
-**Also proved:** the matrix product's inner loop gives the same bits with and without AVX-512.
+**Also proved:**
+- The command exits with 1 just when planning is refused. Apart from `--help`, it exits with 0 only
+  if writing the report succeeded.
+- The matrix product's inner loop gives the same bits with and without AVX-512.
 
 **Checked on every run,** which stops with 101 if a check fails:
 - Before each batch, every cost is a number.
@@ -99,16 +103,18 @@ The proofs are about runs that end without a panic or running out of memory.
   places.
 
 **Only tested,** besides what's named above: where shoppers end up, which destinations are named,
-the report, exit codes, and that a valid catalog passes those checks and never panics or hangs.
+the report, the other exit codes, and that a valid catalog passes those checks and never panics or
+hangs.
 - The numbers are compared with a model that solves each range afresh (src/model.tests) and with the
   method in its plain form (src/plain.tests).
 - The built program is compared with shoppers who are followed step by step, on 2,000 products
   (test/large.py) and 10,000 (slow/largest.sh).
 - The quick reader is compared with the plain one on generated, damaged and oddly spelled files
   (src/pieces.tests, test/readers.sh).
-- A catalog with few substitutes whose matrices need a terabyte exits with 102 (test/memory.py). The
-  same check for a file that lists most pairs isn't tested. A catalog that only just doesn't fit may
-  be killed by the system instead.
+- A catalog whose matrices are larger than the machine exits with 102, whether it has few
+  substitutes (test/memory.py) or many (slow/dense_memory.py). That check counts only the matrices,
+  and doesn't see a container's limit or what other programs hold. So a catalog that only just
+  doesn't fit may be killed by the system instead.
 
 ## How it works
 
