@@ -90,8 +90,8 @@ The proofs are about runs that end without a panic or running out of memory.
   has been added. That it finds the same pairs in a file as the plain reader is only tested.
 
 **Also proved:**
-- The command exits with 1 just when planning is refused. Apart from `--help`, it exits with 0 only
-  if writing the report succeeded.
+- The command exits with 1 just when planning is refused. Once its arguments are accepted, it
+  exits with 0 only if none of its output was lost.
 - The matrix product's inner loop gives the same bits with and without AVX-512.
 
 **Checked on every run,** which stops with 101 if a check fails:
@@ -136,7 +136,7 @@ On four shared 2 GHz cores with AVX-512, with files from bench/make_load.py:
 
 | Products | Kept | Substitutes each | Time | Memory |
 |-:|-:|-:|-:|-:|
-| 2,000 | 400 | 50 | 0.12 s | 36 MB |
-| 3,000 | 750 | 2,999 | 0.55 s | 95 MB |
+| 2,000 | 400 | 50 | 0.12 s | 38 MB |
+| 3,000 | 750 | 2,999 | 0.55 s | 101 MB |
 | 12,000 | 3,000 | 50 | 4 s | 650 MB |
 | 20,000 | 4,000 | 50 | 15 s | 1.8 GB |

@@ -71,6 +71,8 @@ fn undropped(drops: [Drop], count: Size) -> List<Size> {
   for product, flag in is_kept {
     invariant kept.size == is_kept[..product].count(each => each)
     invariant is_in_order(kept) and every each in kept { each < product }
+
+    // Each product so far is listed once if it's kept, and otherwise not at all.
     invariant every other in 0..count {
       kept.count(each => each == other) == Int(other < product and is_kept[other])
     }
