@@ -1,9 +1,21 @@
-// The products that a store could stock. A product is known by its place in their list.
+// The products that a store could stock, and its shelves. Each is known by its place in their list.
+pub const max_whole_number = 1_000_000_000
+
+pub type Width = Int where 1 <= it <= max_whole_number
+
 pub data Product {
   name: Text,
   demand: F64,  // shoppers whose first choice this is
   margin: F64,  // earned on each purchase
   is_protected: Bool = false,
+  shelf: Size = 0,
+  width: Width = 1,
+}
+
+pub data Shelf {
+  name: Text,
+  space: Size,
+  least: Size = 0,  // the fewest products that it may keep
 }
 
 // Every number is in range, and every product has a name of its own.

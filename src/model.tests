@@ -1,7 +1,7 @@
 // A slow, plain model of the spec, and catalogs to try it on. It shares no code with the planner,
 // and solves the whole chain afresh for each range, by Gauss-Jordan elimination.
 import random
-import ./catalog { Product }
+import ./catalog { Product, Shelf, Width }
 import ./chain { Blocking, Chain }
 import ./chances { Chances, Link }
 
@@ -14,6 +14,8 @@ pub data Item {
   margin: F64,
   is_protected: Bool = false,
   substitutes: List<Substitute> = [],
+  shelf: Size = 0,
+  width: Width = 1,
 }
 
 pub fn catalog_of(items: [Item]) -> List<Product> {
@@ -22,6 +24,8 @@ pub fn catalog_of(items: [Item]) -> List<Product> {
     demand: item.demand,
     margin: item.margin,
     is_protected: item.is_protected,
+    shelf: item.shelf,
+    width: item.width,
   })
 }
 
@@ -129,6 +133,49 @@ pub fn drop_costs(products: [Item], is_stocked: [Bool]) -> Map<Size, F64> {
   costs
 }
 
+// The stocked products on a shelf.
+fn on_shelf(products: [Item], is_stocked: [Bool], shelf: Size) -> List<Item> {
+  List
+    .filled_by(products.size, i => i)
+    .filter(i => is_stocked[i] and products[i].shelf == shelf)
+    .map(i => products[i])
+}
+
+pub fn excess(products: [Item], shelves: [Shelf], is_stocked: [Bool], shelf: Size) -> Int {
+  on_shelf(products, is_stocked, shelf).sum(product => product.width) - shelves[shelf].space
+}
+
+// Tries every choice of the shelf's stocked products, keeping the narrowest of each number.
+pub fn can_be_met(products: [Item], shelves: [Shelf], is_stocked: [Bool], shelf: Size) -> Bool {
+  var narrowest = Map.of_pairs([(0, 0)])
+  for product in on_shelf(products, is_stocked, shelf) {
+    var next = if product.is_protected { Map<Int, Int>() } else { copy narrowest }
+    for count, width in narrowest {
+      next[count + 1] = min(width + product.width, next.get(count + 1) else Int.max_value())
+    }
+
+    narrowest = next
+  }
+
+  narrowest.any((count, width) => count >= shelves[shelf].least and width <= shelves[shelf].space)
+}
+
+// The needed space that each permitted drop would free.
+pub fn needed_spaces(products: [Item], shelves: [Shelf], is_stocked: [Bool]) -> Map<Size, Int> {
+  var spaces = Map<Size, Int>()
+  for i, product in products {
+    over = excess(products, shelves, is_stocked, product.shelf)
+    if product.is_protected or not is_stocked[i] or over <= 0 { continue }
+    var without = copy is_stocked
+    without[i] = false
+    if can_be_met(products, shelves, without, product.shelf) {
+      spaces[i] = min(product.width, over)
+    }
+  }
+
+  spaces
+}
+
 // `links` is how many substitutes are drawn for each product, and `loyal` is the share of products
 // whose shoppers never leave, which makes for closed loops.
 pub table Shape | links: Int | loyal: F64 {
@@ -175,6 +222,26 @@ pub fn extreme_products(count: Size, shape: Shape, seed: Int) -> List<Item> {
   }
 
   products
+}
+
+pub type ShelfCount = Int where 1 <= it <= 4
+
+// Gives each product a shelf and a width, and returns shelves that can be met, often only just.
+pub fn shelve(edit products: List<Item>, count: Size, seed: Int) -> List<Shelf> {
+  var rng = random.new(seed ^ 1)
+  widest = [2, 9, 40, 1_000_000_000][rng.below(4)]
+  var shelves = List.filled_by(count, at => Shelf { name: "s{at}", space: rng.below(3) })
+  kept_shares = List.filled_by(count, _ => rng.float().powi(2))
+  for edit product in products {
+    product.shelf = rng.below(count)
+    product.width = rng.between(1, widest)
+    if product.is_protected or rng.chance(kept_shares[product.shelf]) {
+      shelves[product.shelf].space += product.width
+      shelves[product.shelf].least += Int(rng.chance(0.9))
+    }
+  }
+
+  shelves
 }
 
 pub fn product(demand: F64, margin: F64, substitutes: [(Size, F64)]) -> Item {

@@ -1,0 +1,74 @@
+import random
+import ./model { ShelfCount }
+
+type Count = Int where 0 <= it <= 14
+
+test "the permitted drops are the model's, in any order, until every shelf fits" (
+  count: Count,
+  shelf_count: ShelfCount,
+  seed: Int,
+) {
+  var products = model.random_products(count, :loops, seed), rng = random.new(seed)
+  shelves = model.shelve(edit products, shelf_count, seed)
+  var stock = Stock(model.catalog_of(products), shelves)
+  loop {
+    spaces = model.needed_spaces(products, shelves, stock.is_stocked)
+    for at, product in products {
+      if stock.is_stocked[at] and not product.is_protected {
+        expect stock.needed(at) == (spaces.get(at) else 0)
+      }
+    }
+
+    expect stock.is_overfull() == not spaces.is_empty()
+    if spaces.is_empty() { break }
+    _ = stock.remove(spaces.keys()[rng.below(spaces.size)])
+  }
+
+  for at in 0..shelf_count {
+    expect model.excess(products, shelves, stock.is_stocked, at) <= 0
+  }
+}
+
+test "the shelf that's refused is the first that the model can't meet" (
+  count: Count,
+  shelf_count: ShelfCount,
+  seed: Int,
+) {
+  var products = model.random_products(count, :loops, seed), rng = random.new(seed)
+  var shelves = model.shelve(edit products, shelf_count, seed)
+  for edit shelf in shelves {
+    shelf.least += rng.below(2)
+    shelf.space -= min(rng.below(4), shelf.space)
+  }
+
+  all = List.filled(count, true)
+  unmet = List
+    .filled_by(shelf_count, at => at)
+    .find_where(at => not model.can_be_met(products, shelves, all, at))
+  _ = Stock(model.catalog_of(products), shelves) catch e {
+    expect unmet is some(at) and e.name == shelves[at].name
+    return
+  }
+
+  expect unmet is none
+}
+
+fn bread_refusal(space: Size, least: Size) -> Text {
+  products = [
+    Product { name: "Rolls", demand: 1.0, margin: 1.0, width: 12 },
+    Product { name: "White loaf", demand: 1.0, margin: 1.0, is_protected: true, width: 14 },
+    Product { name: "Rye", demand: 1.0, margin: 1.0, width: 7 },
+  ]
+
+  _ = Stock(products, [Shelf { name: "Bread", space, least }]) catch e { return "{e}" }
+  "accepted"
+}
+
+test bread_refusal {
+  14, 1 => "accepted"
+  13, 0 => "the shelf Bread has a space of 13, but its protected products need 14"
+  21, 2 => "accepted"
+  20, 2 => "the shelf Bread has a space of 20, but needs 21 to keep at least 2"
+  33, 3 => "accepted"
+  99, 4 => "the shelf Bread has to keep at least 4, but its products number 3"
+}
