@@ -15,7 +15,7 @@ import ./destinations { Destinations, EarlyDrops }
 import ./factors { Factors }
 import ./inverse { Inverse }
 import ./ledger {
-  Account, Drop, are_cheapest, have_same_products, is_settled, ranks_of, times_held,
+  Account, Drop, are_cheapest, have_same_products, is_settled, ranks_of, times_dropped, times_held,
 }
 import ./least
 import ./matrix { Matrix }
@@ -23,6 +23,7 @@ import ./onward { Onward, Sums }
 import ./ranks { Rank, cheapest, comes_first }
 import ./scout
 import ./shortlist { Shortlist }
+import ./stock { Stock }
 
 // With at least one pair in this many linked, following links is slower than a dense matrix.
 pub const max_pairs_per_link = 32
@@ -40,17 +41,16 @@ pub data Blocking {
 type Stage = early(Inverse) | late(Factors)
 
 pub type Chain {
-  pub readonly accounts: List<Account>,  // of the products that can still be dropped
-  margins: List<F64>,  // by state
+  pub readonly accounts: List<Account>,  // of the products that are stocked and unprotected
+  pub readonly stock: Stock,
+  margins: List<F64>,    // by state
   graph: Frozen<Graph>,  // for the scout, so a full table's has only the strong links
   stage: Stage,
   early: EarlyDrops = EarlyDrops {},
   fixed: List<Size>,  // leaving and the protected products
   blocking: Blocking,
   batch_size: Size,  // It shrinks while forecasts are failing.
-  pub readonly drops_left: Size,
 }
-  claim @drops_left <= @accounts.size
   claim every product: Size {
     times_held(@accounts, product) <= Int(product < @margins.size)
   }
@@ -63,16 +63,23 @@ pub spec fn are_droppable(accounts: [Account], products: [Product]) -> Bool {
   }
 }
 
-// Starts with every product in stock, of which `drops` will go.
+// The products that have gone from the stock are exactly those of the drops.
+pub spec fn has_lost(before: Stock, after: Stock, drops: [Drop]) -> Bool {
+  identical(after.products, before.products) and every product in 0..before.products.size {
+    Int(after.is_stocked[product]) + times_dropped(drops, product)
+      == Int(before.is_stocked[product])
+  }
+}
+
+// Starts with every product in stock, of which enough will go for the shelves to fit.
 pub fn Chain.new(
-  products: [Product],
+  take stock: Stock,
   take table: Chances,
-  drops: Size,
   blocking: Blocking = Blocking {},
 ) -> Chain {
-  proved require drops <= products.count(product => not product.is_protected)
-  claim are_droppable(result.accounts, products) and result.drops_left == drops
+  claim are_droppable(result.accounts, stock.products) and identical(result.stock, old stock)
 
+  products = stock.products
   var margins = products.map(product => product.margin)
   margins.push(0.0)
   var fixed: List<Size> = [products.size]
@@ -80,12 +87,12 @@ pub fn Chain.new(
     if product.is_protected { fixed.push(at) }
   }
 
-  accounts = open_accounts(products, table, margins)
+  accounts = open_accounts(stock, table, margins)
   (graph, stage) = match take table {
     :listed(links) => {
+      drops = stock.most_drops()
       count = min(blocking.early_drops else early_drops(links, drops), drops)
-      stocked = margins.size - count
-      matrix.check_memory(count + (if count < drops { stocked } else { 0 }), max(count, stocked))
+      check_memory(margins.size, count, stock.fewest_drops())
       all = Frozen.of(Graph(links))
       (all, Stage.early(Inverse(all, count)))
     }
@@ -99,29 +106,26 @@ pub fn Chain.new(
   }
 
   batch_size = blocking.batch_size
-  var chain = Chain {
-    accounts,
-    margins,
-    graph,
-    stage,
-    fixed,
-    blocking,
-    batch_size,
-    drops_left: drops,
-  }
+  var chain = Chain { accounts, stock, margins, graph, stage, fixed, blocking, batch_size }
 
   chain.leave_early_stage_if_done()
   chain
 }
 
-// Opens an account for each product that isn't protected.
-fn open_accounts(products: [Product], table: Chances, margins: [F64]) -> List<Account> {
-  claim are_droppable(result, products)
-  claim result.size == products.count(product => not product.is_protected)
+// Stops the program if there's no room for the matrices that `drops` drops would need.
+fn check_memory(states: Size, max_early: Size, drops: Size) {
+  early = min(max_early, drops)
+  stocked = states - early
+  matrix.check_memory(early + (if early < drops { stocked } else { 0 }), max(early, stocked))
+}
 
+// Opens an account for each product that isn't protected.
+fn open_accounts(stock: Stock, table: Chances, margins: [F64]) -> List<Account> {
+  claim are_droppable(result, stock.products)
+
+  products = stock.products
   var droppable = List<Size>()
   for at, product in products {
-    invariant droppable.size == products[..at].count(each => not each.is_protected)
     invariant every other: Size {
       droppable.count(each => each == other) == Int(other < at and not products[other].is_protected)
     }
@@ -146,22 +150,25 @@ fn open_accounts(products: [Product], table: Chances, margins: [F64]) -> List<Ac
       shoppers: products[product].demand,
       margin: margins[product],
       onward: onwards[at],
+      spot: stock.spot(product),
     })
   }
 
   accounts
 }
 
-// Drops the cheapest unprotected product, at least once, and returns each drop's product and cost.
+// Drops the cheapest permitted product, at least once, and returns each drop's product and cost.
 pub fn Chain.drop_cheapest(edit self) -> List<Drop> {
-  proved require @drops_left > 0
+  proved require @stock.is_overfull()
   claim is_settled(old @accounts, @accounts, result)
-  claim @drops_left + result.size == old @drops_left
+  claim has_lost(old @stock, @stock, result)
   claim are_cheapest(result, old @accounts)
 
-  limit =
-    min(@batch_size, if @stage is :early(inverse) { inverse.drops_left() } else { @drops_left })
-  (places, unlisted) = @guess_drops(min(limit + (3 * limit).ceil_div(8), @accounts.size))
+  limit = min(
+    @batch_size,
+    if @stage is :early(inverse) { inverse.drops_left() } else { @stock.most_drops() },
+  )
+  (places, unlisted) = @guess_drops(limit + (3 * limit).ceil_div(8))
   objectors = @take_objectors(places)
   proof ledger.same_products_held(old @accounts, @accounts)
 
@@ -189,13 +196,14 @@ pub fn Chain.into_destinations(take self) -> Destinations {
   Destinations.solve(take @early, state_at, upper)
 }
 
-// Returns the places of `count` accounts that are likely to go next, including the cheapest. While
-// drops lose margin, costs only rise, so it also returns the rank of the cheapest that's left out.
-// A drop that ranks after that one is seldom right.
+// Returns the places of up to `count` accounts that are likely to go next, including the cheapest.
+// While drops lose margin, costs only rise, so it also returns the rank of the cheapest that's left
+// out. A drop that ranks after that one is seldom right.
 fn Chain.guess_drops(self, count: Size) -> (List<Int>, Rank?) {
   ranks = List.filled_by(@accounts.size, at => (@accounts[at].rank(), at))
-  ranked = least.of(ranks, count + 1, (a, b) => a.0.is_before(b.0))
-  places = ranked[..count].map(each => each.1)
+  ranked =
+    least.of(ranks, count + 1, (a, b) => a.0.is_before(b.0)).filter(each => each.0.is_permitted())
+  places = ranked.first_items(count).map(each => each.1)
   if ranked[0].0.cost < 0.0 { return (scout.next_drops(@graph, @accounts, places), none) }
   (places, ranked.get(count)?.0)
 }
@@ -203,7 +211,7 @@ fn Chain.guess_drops(self, count: Size) -> (List<Int>, Rank?) {
 // The places of the accounts that objected to the last batch, up to as many as `listed` has, and
 // apart from those.
 fn Chain.take_objectors(edit self, listed: [Int]) -> List<Int> {
-  claim ledger.have_same_figures(old @accounts, @accounts) and @drops_left == old @drops_left
+  claim ledger.have_same_figures(old @accounts, @accounts) and identical(@stock, old @stock)
 
   for at in listed { @accounts[at].has_objected = false }
   var places = List<Int>()
@@ -222,30 +230,31 @@ fn Chain.drop_among(
   limit: Size,
   goes_on: fn(Size, Rank) -> Bool,
 ) -> (List<Drop>, Size) {
-  proved require @drops_left > 0 and places.size > 0 and ledger.have_costs(@accounts)
+  proved require @stock.is_overfull() and places.size > 0 and ledger.have_costs(@accounts)
   proved require 0 <= places[0] < @accounts.size
   claim if comes_first((old @accounts)[places[0]].rank(), ranks_of(old @accounts)) {
     are_cheapest(result.0, old @accounts)
   }
 
   claim is_settled(old @accounts, @accounts, result.0)
-  claim @drops_left + result.0.size == old @drops_left
+  claim has_lost(old @stock, @stock, result.0)
 
   (listed, is_shortlisted) = list_once(@accounts, places, @margins.size)
-  batch = @shortlist(listed).forecast(min(limit, @drops_left), goes_on)
+  batch = @shortlist(listed).forecast(@stock, limit, goes_on)
   drops = match edit @stage {
     :early(inverse) => inverse.drop_batch(batch, edit @accounts, is_shortlisted)
     :late(factors) => factors.drop_batch(batch, edit @accounts, is_shortlisted)
   }
 
-  @drops_left -= drops.size
+  for drop in drops { _ = @stock.remove(drop.product) }
+  for edit account in @accounts { account.spot = @stock.spot(account.product) }
   match edit @stage {
     :early(inverse) => inverse.consider_update(@blocking.block_size)
-    :late(factors) => factors.consider_update(@blocking.block_size, @drops_left)
+    :late(factors) => factors.consider_update(@blocking.block_size, @stock.most_drops())
   }
 
   @leave_early_stage_if_done()
-  if @drops_left > 0 { @restore_precision() }
+  if @stock.is_overfull() { @restore_precision() }
   (drops, batch.steps.size)
 }
 
@@ -283,7 +292,7 @@ fn list_once(accounts: [Account], places: [Int], states: Size) -> (List<Account>
 }
 
 fn Chain.shortlist(edit self, take listed: List<Account>) -> Shortlist {
-  claim identical(@accounts, old @accounts) and @drops_left == old @drops_left
+  claim identical(@accounts, old @accounts) and identical(@stock, old @stock)
   claim result.is_new() and identical(result.accounts, old listed)
 
   products = listed.map(account => account.product)
@@ -296,17 +305,18 @@ fn Chain.shortlist(edit self, take listed: List<Account>) -> Shortlist {
 }
 
 fn Chain.leave_early_stage_if_done(edit self) {
-  claim identical(@accounts, old @accounts) and @drops_left == old @drops_left
+  claim identical(@accounts, old @accounts) and identical(@stock, old @stock)
 
-  if not (@stage is :early(inverse) and inverse.drops_left() == 0) { return }
+  is_overfull = @stock.is_overfull()
+  if not (@stage is :early(inverse) and (inverse.drops_left() == 0 or not is_overfull)) { return }
   :early(finished) = replace(edit @stage, :late(Factors([], [], 0))) else return
   droppable = @accounts.map(account => account.product)
   order = @fixed + droppable
-  reduced = finished.reduce(if @drops_left > 0 { droppable } else { [] }, order)
+  reduced = finished.reduce(if is_overfull { droppable } else { [] }, order)
   var column_of = List.filled(@margins.size, 0)
   for column, state in order { column_of[state] = column }
   @stage = :late(
-    if @drops_left > 0 {
+    if is_overfull {
       sorted_factors(take reduced.rows, @accounts, @fixed, column_of)
     } else {
       Factors(order, [], @margins.size)
@@ -338,9 +348,9 @@ fn sorted_factors(
   fixed: [Size],
   column_of: [Int],
 ) -> Factors {
-  costs = accounts.map(account => account.rank().cost)
+  rates = accounts.map(account => account.rank().rate())
   var order = copy fixed, rows = Matrix()
-  for at in List.filled_by(accounts.size, at => at).sorted_by(at => -costs[at]) {
+  for at in List.filled_by(accounts.size, at => at).sorted_by(at => -rates[at]) {
     order.push(accounts[at].product)
     rows.push(replace(edit by_account[at], []))
   }
@@ -355,7 +365,7 @@ fn sorted_factors(
 }
 
 fn Chain.restore_precision(edit self) {
-  claim have_same_products(old @accounts, @accounts) and @drops_left == old @drops_left
+  claim have_same_products(old @accounts, @accounts) and identical(@stock, old @stock)
 
   var doubtful = List<Int>()
   for at, account in @accounts {

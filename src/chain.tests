@@ -1,5 +1,5 @@
 import random
-import ./model { Item, Shape, SmallBlocking }
+import ./model { Item, Shape, ShelfCount, SmallBlocking }
 import ./plain { PlainChain }
 
 type Count = Int where 0 <= it <= 14
@@ -137,6 +137,10 @@ fn check_against_plain(products: [Item], drops: Size, blocking: Blocking) {
     }
   }
 
+  check_plain_endings(chain, plain, dropped, is_stocked)
+}
+
+fn check_plain_endings(take chain: Chain, plain: PlainChain, dropped: [Size], is_stocked: [Bool]) {
   for i, found in chain.into_destinations().endings(dropped) {
     expected = plain.exits(dropped[i])
     for ending, state in ending_states(is_stocked) {
@@ -199,18 +203,20 @@ test "shoppers whose chance of arriving is too small for a float leave, and aren
   expect (uphill_walk(400, each(false, true))[1] - 1.0).abs() < 1e-12
 }
 
+fn full_table(products: [Item]) -> Chances {
+  Chances.of_rows(products.map(product => {
+    var row = matrix.zero_row(products.size + 1)
+    for substitute in product.substitutes { row[substitute.product] = substitute.chance }
+    row
+  }))
+}
+
 test "a full table gives the same drops as its lists" (shape: Shape, seed: Int) {
   products = model.random_products(20, shape, seed)
   drops = products.count(product => not product.is_protected)
-  rows = products.map(product => {
-    var row = matrix.zero_row(21)
-    for substitute in product.substitutes { row[substitute.product] = substitute.chance }
-    row
-  })
-
-  var full = Chain(model.catalog_of(products), Chances.of_rows(rows), drops)
+  var full = Chain(model.stock_of(products, drops), full_table(products))
   var plain = PlainChain(products)
-  while full.drops_left > 0 {
+  while full.stock.is_overfull() {
     for next in full.drop_cheapest() {
       expect (plain.cost(next.product) - next.cost).abs() < 1e-10
       plain.drop_product(next.product)
@@ -232,7 +238,7 @@ test "the most extreme numbers that are allowed lose no shopper in any stage" (
   products = model.extreme_products(24, shape, seed)
   drops = products.count(product => not product.is_protected)
   var chain = model.chain_of(products, drops, small.blocking()), dropped = List<Size>()
-  while chain.drops_left > 0 {
+  while chain.stock.is_overfull() {
     for next in chain.drop_cheapest() {
       expect next.cost.is_finite()
       dropped.push(next.product)
@@ -255,7 +261,7 @@ test "each drop is the cheapest to nine digits, however far apart the sizes of t
 
   var stocked = List.filled_by(40, at => at).filter(at => not products[at].is_protected)
   var chain = model.chain_of(products, stocked.size, small.blocking()), plain = PlainChain(products)
-  while chain.drops_left > 0 {
+  while chain.stock.is_overfull() {
     for next in chain.drop_cheapest() {
       error = 1e-9 * plain.scale(next.product) + 1e-40
       expect (plain.cost(next.product) - next.cost).abs() <= error
@@ -270,9 +276,9 @@ test "each drop is the cheapest to nine digits, however far apart the sizes of t
 
 // How many batches it takes to drop four fifths of the products.
 fn batches_for(items: [Item], take table: Chances) -> Int {
-  var chain = Chain(model.catalog_of(items), table, items.size * 4 / 5, Blocking { batch_size: 32 })
+  var chain = Chain(model.stock_of(items, items.size * 4 / 5), table, Blocking { batch_size: 32 })
   var batches = 0
-  while chain.drops_left > 0 {
+  while chain.stock.is_overfull() {
     _ = chain.drop_cheapest()
     batches += 1
   }
@@ -295,4 +301,47 @@ test "and when each drop makes the next, in a full table" {
   var rows = matrix.zeros(200, 201)
   for i in 0..199 { rows[i][i + 1] = 1.0 }
   expect batches_for(items, Chances.of_rows(rows)) == 5
+}
+
+// Puts the products on shelves, and follows the chain's drops with the model and the plain chain.
+fn check_shelved(take products: List<Item>, shelf_count: Size, seed: Int, blocking: Blocking) {
+  shelves = model.shelve(edit products, shelf_count, seed)
+  table = if each(false, true) { full_table(products) } else { model.chances_of(products) }
+  var chain = Chain(Stock(model.catalog_of(products), shelves), table, blocking)
+  var plain = PlainChain(products), dropped = List<Size>()
+  var is_stocked = List.filled(products.size, true)
+  while chain.stock.is_overfull() {
+    for next in chain.drop_cheapest() {
+      spaces = model.needed_spaces(products, shelves, is_stocked)
+      expect spaces.get(next.product) == next.needed
+      expect (plain.cost(next.product) - next.cost).abs() < 1e-10
+      rate = (next.cost - 1e-10) / F64(next.needed)
+      expect spaces.all((other, needed) => (plain.cost(other) + 1e-10) / F64(needed) > rate)
+      plain.drop_product(next.product)
+      is_stocked[next.product] = false
+      dropped.push(next.product)
+    }
+  }
+
+  for at in 0..shelf_count { expect model.excess(products, shelves, is_stocked, at) <= 0 }
+  check_plain_endings(chain, plain, dropped, is_stocked)
+}
+
+test "with shelves, each drop is the permitted one that loses least for its needed space" (
+  shape: Shape,
+  shelf_count: ShelfCount,
+  seed: Int,
+  small: SmallBlocking,
+) {
+  set_time_limit(120s)
+  check_shelved(model.random_products(24, shape, seed), shelf_count, seed, small.blocking())
+}
+
+test "so it is with many shelves, which come to fit partway through wide batches" {
+  set_time_limit(120s)
+  check_shelved(model.random_products(100, each(Shape.all), 4), 15, each(1, 2), Blocking {
+    batch_size: 40,
+    block_size: 20,
+    early_drops: each(30, 100),
+  })
 }

@@ -7,6 +7,7 @@ import ./matrix { lanes }
 import ./onward { Onward, Sums }
 import ./ranks { Rank, comes_first, has_rank }
 import ./replay { Loader, Replayed }
+import ./stock { Crowding, Needed, Spot }
 
 // One core takes this many groups of accounts at a time.
 const groups_per_pass = 32
@@ -16,15 +17,19 @@ pub data Account {
   shoppers: F64,
   margin: F64,
   onward: Onward,
+  spot: Spot = Spot {},
   has_objected: Bool = false,  // to a step of the latest batch, which should have listed it
 }
 
 // The cost is the expected margin that dropping the product now would lose.
-pub fn Account.rank(self) -> Rank { Rank { cost: @shoppers * @loss(), product: @product } }
+pub fn Account.rank(self) -> Rank {
+  Rank { cost: @shoppers * @loss(), product: @product, needed: @spot.needed }
+}
 
 // The same, unless the account has lost precision, and then it's the earliest that the rank can be.
 pub inline fn Account.earliest_rank(self) -> Rank {
-  Rank { cost: @shoppers * (@margin - @onward.highest_mean()), product: @product }
+  cost = @shoppers * (@margin - @onward.highest_mean())
+  Rank { cost, product: @product, needed: @spot.needed }
 }
 
 // How much less each of the product's shoppers would earn without it.
@@ -37,6 +42,7 @@ pub data Step {
   shoppers: F64,
   gain: F64,
   growth: F64,
+  crowding: Crowding,  // of its shelf, afterward
   rivals: ProofOnly<List<Rank>> = proof_only([]),
 }
 
@@ -44,6 +50,7 @@ pub data Step {
 // that one, and a share `exit` of that one's shoppers now come here.
 pub inline fn Account.bypass(edit self, step: Step, arrival: F64, exit: F64) {
   @shoppers += step.shoppers * exit
+  @spot = @spot.after(step.crowding)
   @onward.add(arrival, Sums {
     chance: -exit,  // Those shoppers now only come back to this product.
     margin: step.gain - exit * @margin,
@@ -52,7 +59,12 @@ pub inline fn Account.bypass(edit self, step: Step, arrival: F64, exit: F64) {
 }
 
 // The rivals are the ranks that were computed for all the accounts, just before the drop.
-pub data Drop { product: Size, cost: F64, rivals: ProofOnly<List<Rank>> = proof_only([]) }
+pub data Drop {
+  product: Size,
+  cost: F64,
+  needed: Needed,
+  rivals: ProofOnly<List<Rank>> = proof_only([]),
+}
 
 // Makes the steps, up to the first one that a product off the shortlist might have been cheaper
 // than. The first step is always made.
@@ -168,6 +180,7 @@ fn confirm(
     drops.push(Drop {
       product: step.rank.product,
       cost: step.rank.cost,
+      needed: step.rank.needed,
       rivals: proof_only(rivals),
     })
   }
@@ -257,7 +270,7 @@ pub spec fn is_settled(before: [Account], after: [Account], drops: [Drop]) -> Bo
 pub spec fn ranks_of(accounts: [Account]) -> [Rank] { accounts.map(account => account.rank()) }
 
 pub spec fn have_costs(accounts: [Account]) -> Bool {
-  every account in accounts { not account.rank().cost.is_nan() }
+  every account in accounts { not account.rank().rate().is_nan() }
 }
 
 // The first step is the cheapest of all, and each is the cheapest on the shortlist.
@@ -278,7 +291,7 @@ spec fn are_cheapest_listed(steps: [Step], is_shortlisted: [Bool]) -> Bool {
   }
 }
 
-pub spec fn Drop.rank(self) -> Rank { Rank { cost: @cost, product: @product } }
+pub spec fn Drop.rank(self) -> Rank { Rank { cost: @cost, product: @product, needed: @needed } }
 
 // Each drop ranks first among its rivals, and they include each of the accounts that's still open.
 // The first drop also ranks first among the accounts as they stand.

@@ -9,6 +9,7 @@ fn step_of(account: Account) -> Step {
     shoppers: account.shoppers,
     gain: -account.margin,
     growth: -account.margin.abs(),
+    crowding: Crowding { shelf: 0, excess: 10 - account.product, min_width: 0 },
   }
 }
 
@@ -62,5 +63,21 @@ test "so does one whose sum of margins has canceled, if its rounding could hide 
   rival.onward.peak_magnitude = 1e20
   expect settled_beside(rival, 0.0).size == 3
   rival.onward.peak_magnitude = 1e3
+  expect settled_beside(rival, 0.0).size == 1
+}
+
+test "a wide product objects once its shelf's excess has fallen enough to make it the cheapest" {
+  // The steps' rates are all -1. Each takes 1 from the excess, of which the rival would free all.
+  listed = [lone(0, 1.0, -1.0), lone(1, 1.0, -1.0), lone(2, 1.0, -1.0)]
+  var accounts =
+    listed[..] + [Account { ..lone(3, 1.0, -9.5), spot: Spot { width: 20, needed: 11 } }]
+  steps = listed.map(account => step_of(account))
+  drops = settle(edit accounts, steps, [true, true, true, false], (_, edit _, edit _) => {})
+  expect drops.map(drop => drop.product) == [0, 1]
+}
+
+test "a product that may not be dropped doesn't object, even if it has lost precision" {
+  var rival = Account { ..lone(2, 1.0, each(-5.0, F64.nan())), spot: Spot { shelf: 1, needed: 0 } }
+  rival.onward.sums.chance = each(1.0, 1e-9)
   expect settled_beside(rival, 0.0).size == 1
 }

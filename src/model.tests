@@ -4,6 +4,7 @@ import random
 import ./catalog { Product, Shelf, Width }
 import ./chain { Blocking, Chain }
 import ./chances { Chances, Link }
+import ./stock { Stock }
 
 pub data Substitute { product: Size, chance: F64 }
 
@@ -30,7 +31,12 @@ pub fn catalog_of(items: [Item]) -> List<Product> {
 }
 
 pub fn chain_of(items: [Item], drops: Size, blocking: Blocking = Blocking {}) -> Chain {
-  Chain(catalog_of(items), chances_of(items), drops, blocking)
+  Chain(stock_of(items, drops), chances_of(items), blocking)
+}
+
+// A stock from which `drops` products have to go.
+pub fn stock_of(items: [Item], drops: Size) -> Stock {
+  Stock(catalog_of(items), [Shelf { name: "only", space: items.size - drops }])
 }
 
 // Small enough that a few products take every path.

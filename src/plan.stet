@@ -22,7 +22,7 @@ pub fn make(products: [Product], take table: Chances, capacity: Size) -> Plan {
   claim if succeeds { range.drops_the_cheapest(result.range.drops, products) }
   claim if succeeds { result.sales.is_balanced(products) }
 
-  var chain = Chain(products, table, range.drops_needed(products, capacity))
+  var chain = Chain(range.full_stock(products, capacity), table)
   chosen = range.choose(products, capacity, edit chain)
   destinations = chain.into_destinations()
   sales = expected_sales(products, chosen, destinations)

@@ -1,10 +1,11 @@
 // Decides which products to drop.
 must only panic explicitly
 
-import ./catalog { Product }
-import ./chain { Chain, are_droppable }
+import ./catalog { Product, Shelf }
+import ./chain { Chain, are_droppable, has_lost }
 import ./ledger { Drop, times_dropped, times_held }
 import ./ranks { comes_first, has_rank }
+import ./stock { Stock }
 
 // The kept products are in the catalog's order, and the drops in the order that they were made.
 pub data Range { kept: List<Size>, drops: List<Drop> }
@@ -17,33 +18,32 @@ pub TooManyProtected is Shown {
   }
 }
 
-// How many products have to go.
-pub fn drops_needed(products: [Product], capacity: Size) -> Size {
+// A capacity is the space of one shelf, on which every product is 1 wide.
+pub fn full_stock(products: [Product], capacity: Size) -> Stock {
   claim fails == (products.count(product => product.is_protected) > capacity)
-  claim if succeeds { result == products.size - min(capacity, products.size) }
 
   protected = products.count(product => product.is_protected)
   if protected > capacity { fail TooManyProtected { protected, capacity } }
-  max(products.size - capacity, 0)
+  Stock(products, [Shelf { name: "", space: capacity }])
 }
 
 // Drops products from a new chain of `products`, one at a time, until the rest fit the shelf.
 pub fn choose(products: [Product], capacity: Size, edit chain: Chain) -> Range {
   proved require are_droppable(chain.accounts, products)
-  proved require chain.drops_left == max(products.size - capacity, 0)
+  proved require identical(chain.stock, full_stock(products, capacity))
   claim is_valid(result, products, capacity)
   claim drops_the_cheapest(result.drops, products)
 
   var drops = List<Drop>()
-  while chain.drops_left > 0 {
-    invariant drops.size + chain.drops_left == old chain.drops_left
+  while chain.stock.is_overfull() {
+    invariant has_lost(old chain.stock, chain.stock, drops)
     invariant every product: Size {
       times_held(chain.accounts, product) + times_dropped(drops, product)
         == times_held(old chain.accounts, product)
     }
 
     invariant drops_the_cheapest(drops, products)
-    decreases chain.drops_left
+    decreases chain.accounts.size
 
     drops.append(chain.drop_cheapest())
   }

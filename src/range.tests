@@ -4,8 +4,8 @@ import ./model { Item, Shape, SmallBlocking }
 type Count = Int where 0 <= it <= 14
 
 fn chosen(products: [Item], capacity: Size, blocking: Blocking = Blocking {}) -> Range {
-  drops = drops_needed(model.catalog_of(products), capacity)
-  var chain = model.chain_of(products, drops, blocking)
+  stock = full_stock(model.catalog_of(products), capacity)
+  var chain = Chain(stock, model.chances_of(products), blocking)
   choose(model.catalog_of(products), capacity, edit chain)
 }
 

@@ -1,15 +1,27 @@
-// The order in which products are dropped: the cheapest first, and of equals, the first listed.
+// The order in which products are dropped: the cheapest for the needed space that it frees first,
+// and of equals, the first listed. Those that may not be dropped come after all the rest.
 must not panic
 
-pub data Rank { cost: F64, product: Size }
+import ./stock { Needed }
 
-pub inline fn Rank.is_before(self, other: Rank) -> Bool {
-  @cost < other.cost or (@cost == other.cost and @product < other.product)
+pub data Rank { cost: F64, product: Size, needed: Needed = 1 }
+
+pub inline fn Rank.is_permitted(self) -> Bool { @needed > 0 }
+
+// Multiplying by a reciprocal would be quicker, but would round exact ties apart.
+pub inline fn Rank.rate(self) -> F64 {
+  if @is_permitted() { @cost / F64(@needed) } else { F64.infinity() }
 }
 
-// Returns the place of the rank that comes first, or none if a cost isn't a number.
+pub inline fn Rank.is_before(self, other: Rank) -> Bool {
+  (rate, other_rate) = (@rate(), other.rate())
+  is_cheaper = rate < other_rate or (rate == other_rate and @product < other.product)
+  @is_permitted() and (is_cheaper or not other.is_permitted())
+}
+
+// Returns the place of the rank that comes first, or none if a rate isn't a number.
 pub fn cheapest(ranks: [Rank]) -> Size? {
-  claim (result is none) == (ranks.is_empty() or ranks.any(rank => rank.cost.is_nan()))
+  claim (result is none) == (ranks.is_empty() or ranks.any(rank => rank.rate().is_nan()))
   claim if result is some(at) { at < ranks.size and comes_first(ranks[at], ranks) }
 
   var best: Size = 0, least = try ranks.first()
@@ -20,16 +32,20 @@ pub fn cheapest(ranks: [Rank]) -> Size? {
     // The order is only transitive because the search stops at a NaN.
     invariant every i in 0..at { least.is_no_later_than(ranks[i]) }
 
-    if rank.cost.is_nan() { return none }
+    if rank.rate().is_nan() { return none }
     if rank.is_before(least) { (best, least) = (at, rank) }
   }
 
   best
 }
 
-// This is false if either cost is NaN.
+// Of two permitted ranks, this is false if either rate is NaN.
 pub spec fn Rank.is_no_later_than(self, other: Rank) -> Bool {
-  @cost <= other.cost and (@cost < other.cost or @product <= other.product)
+  if other.needed > 0 {
+    @needed > 0
+      and @rate() <= other.rate()
+      and (@rate() < other.rate() or @product <= other.product)
+  }
 }
 
 // The rank is one of the rivals, and none of them is earlier.

@@ -3,9 +3,11 @@
 must only panic explicitly
 
 import cpu/simd512
+import ./catalog { Width }
 import ./ledger { Account, Step }
 import ./matrix { Matrix, lanes }
 import ./onward { Onward, Sums }
+import ./stock { Needed, Spot }
 import ./strips
 
 // A number for each account in a group.
@@ -131,6 +133,9 @@ pub type Group {
   onward_magnitude: Lanes = zeros,
   peak_chance: Lanes = zeros,
   peak_magnitude: Lanes = zeros,
+  shelf: [Size; lanes] = [0; lanes],
+  width: [Width; lanes] = [1; lanes],
+  needed: [Needed; lanes] = [0; lanes],
 }
 
 inline fn Group.get(self, lane: Lane) -> Account {
@@ -147,6 +152,7 @@ inline fn Group.get(self, lane: Lane) -> Account {
       peak_chance: @peak_chance[lane],
       peak_magnitude: @peak_magnitude[lane],
     },
+    spot: Spot { shelf: @shelf[lane], width: @width[lane], needed: @needed[lane] },
   }
 }
 
@@ -159,4 +165,7 @@ inline fn Group.set(edit self, lane: Lane, account: Account) {
   @onward_magnitude[lane] = account.onward.sums.magnitude
   @peak_chance[lane] = account.onward.peak_chance
   @peak_magnitude[lane] = account.onward.peak_magnitude
+  @shelf[lane] = account.spot.shelf
+  @width[lane] = account.spot.width
+  @needed[lane] = account.spot.needed
 }

@@ -6,23 +6,29 @@
 import ./chances { Graph }
 import ./ledger { Account }
 import ./ranks { Rank }
+import ./stock { Needed }
 
 // Links by way of dropped products add to each effect, so this allows for some of them.
 const indirect_allowance = 1.2
 
-data Guess { shoppers: F64, loss: F64, product: Size }
+data Guess { shoppers: F64, loss: F64, product: Size, needed: Needed }
 
 // Takes the places of the cheapest accounts, in order, and returns as many places, starting with
 // the same one.
 pub fn next_drops(graph: Graph, accounts: [Account], cheapest: [Int]) -> List<Int> {
   var place_of = List.filled(graph.sources.size, -1)
   var guesses = accounts.map(account => {
-    Guess { shoppers: account.shoppers, loss: account.loss(), product: account.product }
+    Guess {
+      shoppers: account.shoppers,
+      loss: account.loss(),
+      product: account.product,
+      needed: account.spot.needed,
+    }
   })
 
   for place, account in accounts { place_of[account.product] = place }
   var queue = Heap.of(cheapest.map(place => guesses[place].rank()), Rank.is_before)
-  highest = cheapest.last().map(place => guesses[place].rank().cost) else 0.0
+  highest = cheapest.last().map(place => guesses[place].rank().rate()) else 0.0
   var chosen = List<Int>()
   while chosen.size < cheapest.size and queue.pop(Rank.is_before) is some(next) {
     place = place_of[next.product]
@@ -30,7 +36,7 @@ pub fn next_drops(graph: Graph, accounts: [Account], cheapest: [Int]) -> List<In
 
     // A product is only queued again when its cost falls, so it may have risen since.
     dropped = guesses[place]
-    if dropped.rank().cost > next.cost {
+    if dropped.rank().rate() > next.rate() {
       queue.push(dropped.rank(), Rank.is_before)
       continue
     }
@@ -42,7 +48,7 @@ pub fn next_drops(graph: Graph, accounts: [Account], cheapest: [Int]) -> List<In
       if other < 0 { continue }
       edit guess = guesses[other]
       guess.shoppers += indirect_allowance * link.chance * dropped.shoppers
-      if guess.loss < 0.0 and guess.rank().cost < highest {
+      if guess.loss < 0.0 and guess.rank().rate() < highest {
         queue.push(guess.rank(), Rank.is_before)
       }
     }
@@ -52,7 +58,7 @@ pub fn next_drops(graph: Graph, accounts: [Account], cheapest: [Int]) -> List<In
       if other < 0 { continue }
       edit guess = guesses[other]
       guess.loss += indirect_allowance * link.chance * dropped.loss
-      if dropped.loss < 0.0 and guess.rank().cost < highest {
+      if dropped.loss < 0.0 and guess.rank().rate() < highest {
         queue.push(guess.rank(), Rank.is_before)
       }
     }
@@ -61,4 +67,6 @@ pub fn next_drops(graph: Graph, accounts: [Account], cheapest: [Int]) -> List<In
   chosen
 }
 
-inline fn Guess.rank(self) -> Rank { Rank { cost: @shoppers * @loss, product: @product } }
+inline fn Guess.rank(self) -> Rank {
+  Rank { cost: @shoppers * @loss, product: @product, needed: @needed }
+}

@@ -8,6 +8,7 @@ import ./ledger { Account, Step, have_same_products, ranks_of, times_forecast, t
 import ./matrix { Matrix, Packed }
 import ./onward { Onward, Sums, Weights }
 import ./ranks { Rank, cheapest, comes_first, has_rank }
+import ./stock { Crowding, Stock }
 
 // The block is updated once it has this many pending drops.
 const max_pending = 24
@@ -58,12 +59,22 @@ pub spec fn Shortlist.is_new(self) -> Bool {
   @steps.size == 0 and @stocked == range_list(0, @accounts.size)
 }
 
-// Drops the cheapest product, and then again up to `limit` times in all, while `goes_on` accepts
-// the number of drops so far and the next one's rank.
-pub fn Shortlist.forecast(take self, limit: Size, goes_on: fn(Size, Rank) -> Bool) -> Batch {
+// Drops the cheapest permitted product, and then again up to `limit` times in all, while `goes_on`
+// accepts the number of drops so far and the next one's rank.
+pub fn Shortlist.forecast(
+  take self,
+  take stock: Stock,
+  limit: Size,
+  goes_on: fn(Size, Rank) -> Bool,
+) -> Batch {
   proved require @is_new()
   claim result.steps.size <= max(limit, 1)
-  claim if (old @accounts).size > 0 and ledger.have_costs(old @accounts) { result.steps.size > 0 }
+  claim if (old @accounts).size > 0
+      and ledger.have_costs(old @accounts)
+      and (old @accounts)[0].rank().is_permitted() {
+    result.steps.size > 0
+  }
+
   claim if result.steps.size > 0 { comes_first(result.steps[0].rank, ranks_of(old @accounts)) }
   claim are_cheapest(result.steps, old @accounts)
   claim every product: Size {
@@ -91,9 +102,10 @@ pub fn Shortlist.forecast(take self, limit: Size, goes_on: fn(Size, Rank) -> Boo
 
     ranks = @stocked.map(place => @accounts[place].rank())
     at = cheapest(ranks) else break
+    if not ranks[at].is_permitted() { break }
     if @steps.size > 0 and not (@steps.size < limit and goes_on(@steps.size, ranks[at])) { break }
     place = @stocked.remove(at)
-    @drop_product(place, proof_only(ranks))
+    @drop_product(place, stock.remove(ranks[at].product), proof_only(ranks))
   }
 
   to_exits = triangle(@exit_mixes)
@@ -120,7 +132,12 @@ pub fn Shortlist.fresh_onward(self, place: Size) -> Onward {
 // A pivot is the sum of the rest of its row, and never 1 minus the diagonal (the method of
 // Grassmann, Taksar and Heyman). So the factors involve no subtraction, and stay accurate in any
 // pivot order, even when shoppers go round a loop a billion times.
-simd fn Shortlist.drop_product(edit self, place: Size, rivals: ProofOnly<List<Rank>>) {
+simd fn Shortlist.drop_product(
+  edit self,
+  place: Size,
+  crowding: Crowding,
+  rivals: ProofOnly<List<Rank>>,
+) {
   claim identical(@steps.last()?.rivals, rivals)
   claim have_same_products(old @accounts, @accounts) and @stocked == old @stocked
   claim @steps.size == (old @steps).size + 1 and identical(@steps[..@steps.size - 1], old @steps)
@@ -148,6 +165,7 @@ simd fn Shortlist.drop_product(edit self, place: Size, rivals: ProofOnly<List<Ra
     shoppers: dropped.shoppers,
     gain: beyond.margin - dropped.margin,
     growth: beyond.magnitude - dropped.margin.abs(),
+    crowding,
     rivals,
   }
 

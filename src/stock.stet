@@ -11,6 +11,15 @@ pub inline fn Crowding.needed(self, width: Width) -> Needed {
   if @excess > 0 and width >= @min_width { min(width, @excess) } else { 0 }
 }
 
+// A product's place in the store.
+pub data Spot { shelf: Size = 0, width: Width = 1, needed: Needed = 1 }
+
+// Allows for a drop, after which its shelf stands as `crowding` says.
+pub inline fn Spot.after(self, crowding: Crowding) -> Spot {
+  needed = if crowding.shelf == @shelf { crowding.needed(@width) } else { @needed }
+  Spot { ..self, needed }
+}
+
 pub data UnmetShelf { name: Text, reason: Reason }
 
 pub type Reason =
@@ -66,9 +75,16 @@ pub fn Stock.new(products: [Product], shelves: [Shelf]) -> Stock {
 pub fn Stock.is_overfull(self) -> Bool { @crowding.any(shelf => shelf.excess > 0) }
 
 // Takes a product that's stocked and unprotected.
-pub fn Stock.needed(self, product: Size) -> Needed {
-  @crowding[@products[product].shelf].needed(@products[product].width)
+pub fn Stock.spot(self, product: Size) -> Spot {
+  (shelf, width) = (@products[product].shelf, @products[product].width)
+  Spot { shelf, width, needed: @crowding[shelf].needed(width) }
 }
+
+// No more drops than this are left to make, since it's what dropping the narrowest would take.
+pub fn Stock.most_drops(self) -> Size { @count_drops(left => left) }
+
+// Nor fewer than this.
+pub fn Stock.fewest_drops(self) -> Size { @count_drops(left => left.reversed()) }
 
 // Makes a permitted drop, and returns how its shelf then stands.
 pub fn Stock.remove(edit self, product: Size) -> Crowding {
@@ -77,6 +93,21 @@ pub fn Stock.remove(edit self, product: Size) -> Crowding {
   @crowding[shelf].excess -= @products[product].width
   @crowding[shelf].min_width = @bays[shelf].min_width(@products, @is_stocked)
   @crowding[shelf]
+}
+
+// How many drops it would take to make every shelf fit, if each one's products went in some order.
+fn Stock.count_drops(self, order: fn(List<Size>) -> List<Size>) -> Size {
+  var count: Size = 0
+  for shelf, bay in @bays {
+    var excess = @crowding[shelf].excess
+    for product in order(bay.left(@is_stocked)) {
+      if excess <= 0 { break }
+      excess -= @products[product].width
+      count += 1
+    }
+  }
+
+  count
 }
 
 // Takes all of a shelf's products, and fails if it can't be met.

@@ -11,11 +11,12 @@ test "the permitted drops are the model's, in any order, until every shelf fits"
   var products = model.random_products(count, :loops, seed), rng = random.new(seed)
   shelves = model.shelve(edit products, shelf_count, seed)
   var stock = Stock(model.catalog_of(products), shelves)
+  (fewest, most) = (stock.fewest_drops(), stock.most_drops())
   loop {
     spaces = model.needed_spaces(products, shelves, stock.is_stocked)
     for at, product in products {
       if stock.is_stocked[at] and not product.is_protected {
-        expect stock.needed(at) == (spaces.get(at) else 0)
+        expect stock.spot(at).needed == (spaces.get(at) else 0)
       }
     }
 
@@ -24,6 +25,7 @@ test "the permitted drops are the model's, in any order, until every shelf fits"
     _ = stock.remove(spaces.keys()[rng.below(spaces.size)])
   }
 
+  expect fewest <= stock.is_stocked.count(flag => not flag) <= most
   for at in 0..shelf_count {
     expect model.excess(products, shelves, stock.is_stocked, at) <= 0
   }
