@@ -1,6 +1,6 @@
-// Reads the planner's two CSV files. Every number's range is checked here.
+// Reads the planner's CSV files. Every number's range is checked here.
 import csv
-import ./catalog { Product, are_valid }
+import ./catalog { Product, Shelf, Width, are_valid, max_whole_number }
 import ./chances { Chances, Link, Pair, lists_hold, times_paired }
 import ./pair_set { PairSet }
 import ./sheet { cell, cell_in, number_in, records }
@@ -11,9 +11,13 @@ const max_amount = 1e100
 // The places of the substitutes file's columns.
 pub data Columns { count: Size, from: Size, to: Size, chance: Size, ignored: List<Size> }
 
+// The places of the products file's columns about shelves, and of each shelf in its own file.
+data Shelving { shelf_column: Size, width_column: Size, known: Map<Text, Size> }
+
 pub type InputError =
   | not_utf8(line: Size)
   | missing_column(name: Text)
+  | missing_shelf_column(line: Size, name: Text)
   | bad_row(line: Size, Mistake)
   | chances_over_one(product: Text, total: F64)
 
@@ -25,12 +29,17 @@ pub type Mistake =
   | unknown_product(Text)
   | own_substitute(Text)
   | repeated_pair(from: Text, to: Text)
+  | blank_shelf
+  | repeated_shelf(Text)
+  | unknown_shelf(Text)
+  | bad_whole_number(column: Text, cell: Text, low: Int)
 
 pub InputError is Shown {
   fn text(self) -> LogLine {
     match self {
       :not_utf8(line) => "line {line}: the text isn't UTF-8"
       :missing_column(name) => "the header has no column called {name}"
+      :missing_shelf_column(line, name) => "line {line}: the header has no column called {name}"
       :bad_row(line, mistake) => "line {line}: {mistake}"
       :chances_over_one(product, total) =>
         "the chances from {product} add up to {total.round_to(9)}, which is over 1"
@@ -49,6 +58,10 @@ pub Mistake is Shown {
       :unknown_product(name) => "there's no product called {name}"
       :own_substitute(name) => "the product {name} can't be its own substitute"
       :repeated_pair(from, to) => "the chance from {from} to {to} is already listed"
+      :blank_shelf => "the shelf has no name"
+      :repeated_shelf(name) => "the shelf {name} is already listed"
+      :unknown_shelf(name) => "there's no shelf called {name}"
+      :bad_whole_number(column, cell, low) => "the {column} must be a whole number from {low} to {max_whole_number}, in digits, not {cell}"
     }
   }
 }
@@ -65,8 +78,31 @@ pub fn decode(take bytes: List<u8>) -> Text {
   bytes.into_text() else panic("a text is UTF-8 if each of its lines is")
 }
 
-// Reads a table with the columns name, demand, margin and protected.
-pub fn read_products(text: Str) -> List<Product> {
+// Reads a table with the columns shelf, space and least.
+pub fn read_shelves(text: Str) -> List<Shelf> {
+  var rows = sheet.open(text)
+  name_column = find_shelf_column(rows, "shelf")
+  space_column = find_shelf_column(rows, "space")
+  least_column = find_shelf_column(rows, "least")
+
+  var shelves = List<Shelf>(), names = Set<Text>()
+  while sheet.next(edit rows) {
+    name = cell(rows, name_column)
+    if name.is_empty() { fail InputError.bad_row(rows.line, :blank_shelf) }
+    if names.has(name) { fail InputError.bad_row(rows.line, :repeated_shelf(name)) }
+    names.add(name)
+    space = whole_number(rows, space_column, 0)
+    is_blank = cell(rows, least_column).is_empty()
+    least = if is_blank { 0 } else { whole_number(rows, least_column, 0) }
+    shelves.push(Shelf { name, space, least })
+  }
+
+  shelves
+}
+
+// Reads a table with the columns name, demand, margin and protected. If there are shelves, it also
+// has the columns shelf and width.
+pub fn read_products(text: Str, shelves: [Shelf]? = none) -> List<Product> {
   claim if succeeds { result.size == records(text).size }
   claim if succeeds {
     every row, product in result { is_product_in(text, row, product) }
@@ -84,6 +120,7 @@ pub fn read_products(text: Str) -> List<Product> {
 
   // If this column were optional, a misspelled header would quietly protect nothing.
   protected_column = find_column(rows, "protected")
+  shelving = if shelves is some(listed) { Shelving(rows, listed) } else { none }
 
   var products = List<Product>(), names = Set<Text>()
   while sheet.next(edit rows) {
@@ -98,11 +135,14 @@ pub fn read_products(text: Str) -> List<Product> {
     if name.is_empty() { fail InputError.bad_row(rows.line, :blank_name) }
     if names.has(name) { fail InputError.bad_row(rows.line, :repeated_product(name)) }
     names.add(name)
+    (shelf, width) = if shelving is some(columns) { columns.read(rows) } else { (0, 1) }
     products.push(Product {
       name,
       demand: number(rows, demand_column, 0.0, max_amount),
       margin: number(rows, margin_column, -max_amount, max_amount),
       is_protected: yes_or_no(rows, protected_column),
+      shelf,
+      width,
     })
   }
 
@@ -174,6 +214,23 @@ pub fn by_name(products: [Product]) -> Map<Text, Size> {
   known
 }
 
+fn Shelving.new(rows: csv.Reader, shelves: [Shelf]) -> Shelving {
+  var known = Map<Text, Size>()
+  for index, shelf in shelves { known[shelf.name] = index }
+  Shelving {
+    shelf_column: find_shelf_column(rows, "shelf"),
+    width_column: find_shelf_column(rows, "width"),
+    known,
+  }
+}
+
+// A product's shelf and width.
+fn Shelving.read(self, rows: csv.Reader) -> (Size, Width) {
+  name = cell(rows, @shelf_column)
+  shelf = @known.get(name) else fail InputError.bad_row(rows.line, :unknown_shelf(name))
+  (shelf, whole_number(rows, @width_column, 1))
+}
+
 fn find_columns(rows: csv.Reader) -> Columns {
   from = find_column(rows, "from")
   to = find_column(rows, "to")
@@ -212,6 +269,16 @@ fn named_products(
 
 fn find_column(rows: csv.Reader, name: Str) -> Size {
   rows.names.find_where(header => header == name) else fail InputError.missing_column(name)
+}
+
+fn find_shelf_column(rows: csv.Reader, name: Str) -> Size {
+  find_column(rows, name) catch _ { fail InputError.missing_shelf_column(rows.line, name) }
+}
+
+fn whole_number(rows: csv.Reader, column: Size, low: Size) -> Size {
+  text = cell(rows, column)
+  if text.parse_digits(10) is some(value) and low <= value <= max_whole_number { return value }
+  fail InputError.bad_row(rows.line, :bad_whole_number(rows.names[column], text, low))
 }
 
 fn number(rows: csv.Reader, column: Size, low: F64, high: F64) -> F64 {
