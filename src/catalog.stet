@@ -18,6 +18,17 @@ pub data Shelf {
   least: Size = 0,  // the fewest products that it may keep
 }
 
+// What the range has to fit.
+pub type Limit = capacity(Size) | shelves(List<Shelf>)
+
+// A capacity is the space of one shelf, on which every product is 1 wide.
+pub fn Limit.as_shelves(self) -> List<Shelf> {
+  match self {
+    :capacity(space) => [Shelf { name: "", space }]
+    :shelves(shelves) => shelves
+  }
+}
+
 // Every number is in range, and every product has a name of its own.
 pub spec fn are_valid(products: [Product]) -> Bool {
   every at, product in products {

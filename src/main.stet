@@ -1,9 +1,9 @@
-// shelf-range PRODUCTS SUBSTITUTES --capacity N [--top N]
+// shelf-range PRODUCTS SUBSTITUTES (--capacity N | --shelves FILE) [--top N]
 import cli
 import cores
 import io
 import system
-import ./catalog { Product }
+import ./catalog { Limit, Product }
 import ./chances { Chances }
 import ./input
 import ./pieces
@@ -21,14 +21,17 @@ const min_products_for_huge_pages = 2000
 data Options {
   products: cli.File,     // CSV with the columns name, demand, margin and protected
   substitutes: cli.File,  // CSV with the columns from, to and chance
-  capacity: Size,         // how many products the shelf holds
-  top: Size = 5,          // how many destinations to name for each dropped product
-}
+  capacity: Size?,        // how many products the shelf holds
+  // CSV with the columns shelf, space and least; PRODUCTS then needs shelf and width
+  shelves: cli.File?,
+  top: Size = 5,  // how many destinations to name for each dropped product
+} where (capacity is none) != (shelves is none), "give either --capacity or --shelves, and not both"
 
 Options is cli.Cli {
   products as "PRODUCTS"
   substitutes as "SUBSTITUTES"
   capacity as "-c --capacity N"
+  shelves as "--shelves FILE"
   top as "--top N"
 }
 
@@ -39,9 +42,17 @@ fn read_text(file: cli.File) -> Text {
   input.decode(bytes) catch e { fail BadFile { message: "{file.path()}: {e}" } }
 }
 
-fn read_products(file: cli.File) -> List<Product> {
+fn read_limit(options: Options) -> Limit {
+  if options.capacity is some(capacity) { return :capacity(capacity) }
+  file = options.shelves else panic("one of the two options is given")
   text = read_text(file)
-  input.read_products(text) catch e { fail BadFile { message: "{file.path()}: {e}" } }
+  :shelves(input.read_shelves(text) catch e { fail BadFile { message: "{file.path()}: {e}" } })
+}
+
+fn read_products(file: cli.File, limit: Limit) -> List<Product> {
+  text = read_text(file)
+  shelves = if limit is :shelves(listed) { listed[..] } else { none }
+  input.read_products(text, shelves) catch e { fail BadFile { message: "{file.path()}: {e}" } }
 }
 
 fn read_substitutes(file: cli.File, products: [Product]) -> Chances {
@@ -60,15 +71,17 @@ fn main() -> u8 {
   claim if succeeds and result == 0 { cli.read failed _ or io.with_stdout returned _ }
 
   options = cli.read<Options>("shelf-range") catch e { return cli.report(e) }
-  products = read_products(options.products) catch e { return complain(exit_bad_input, e.message) }
+  limit = read_limit(options) catch e { return complain(exit_bad_input, e.message) }
+  products = read_products(options.products, limit) catch e {
+    return complain(exit_bad_input, e.message)
+  }
+
   if products.size >= min_products_for_huge_pages { cores.use_huge_pages() }
   table = read_substitutes(options.substitutes, products) catch e {
     return complain(exit_bad_input, e.message)
   }
 
-  made = plan.make(products, table, options.capacity) catch e {
-    return complain(exit_no_plan, "{e}")
-  }
+  made = plan.make(products, table, limit) catch e { return complain(exit_no_plan, "{e}") }
 
   io.with_stdout(add => report.write(products, made, options.top, add)) catch e {
     return complain(exit_lost_report, "the report was lost: {e.unquoted()}")

@@ -97,3 +97,52 @@ test "the capacity has to be given, as a whole number" with scenarios {
     }
   })
 }
+
+test "exactly one of the capacity and the shelves has to be given" with scenarios {
+  with_example(() => {
+    write_file("h.csv", "shelf,space,least\nHot drinks,10,\n")
+    expect run_command("p.csv s.csv {each("", "--shelves h.csv --capacity 1")}")
+      == refusal(2, "give either --capacity or --shelves, and not both (see --help)")
+  })
+}
+
+// Plans from the rows of the three files, below their headers.
+fn with_shelves(products: Str, substitutes: Str, shelves: Str, check: fn()) {
+  scenarios.run(main, autostart: false, () => {
+    write_file("p.csv", "name,demand,margin,protected,shelf,width\n{products}")
+    write_file("s.csv", "from,to,chance\n{substitutes}")
+    write_file("h.csv", "shelf,space,least\n{shelves}")
+    check()
+  })
+}
+
+const by_shelves = "p.csv s.csv --shelves h.csv"
+
+test "a store with no shelves has no table of them, and one with no products has" with scenarios {
+  with_shelves("", "", "", () => {
+    expect run_command(by_shelves).stdout.ends_with("Margin of the final range  0.00\n")
+    write_file("h.csv", "shelf,space,least\nBay,5,\n")
+    expect run_command(by_shelves).stdout.ends_with("Earns\nBay        5     0         0   0.00\n")
+  })
+}
+
+test "a mistake in any file is refused with its place, even if a shelf can't be met"
+    with scenarios {
+  with_shelves("Tea,1,1,,Bay,1\n", "Tea,Jam,1\n", "Bay,5,2\n", () => {
+    expect run_command(by_shelves) == refusal(2, "s.csv: line 2: there's no product called Jam")
+    write_file("h.csv", "shelf,space,least\nEnd,5,2\n")
+    expect run_command(by_shelves) == refusal(2, "p.csv: line 2: there's no shelf called Bay")
+    write_file("h.csv", "shelf,space,least\nBay,5,2\nBay,5,2\n")
+    expect run_command(by_shelves) == refusal(2, "h.csv: line 3: the shelf Bay is already listed")
+    expect run_command("p.csv s.csv --shelves x.csv") == refusal(2, "x.csv: no such file or folder")
+  })
+}
+
+test "a shelf's name can't send control characters to the terminal" with scenarios {
+  name = "a\u{1b}[2J"
+  with_shelves("Tea,1,1,,{name},1\nJam,1,1,,{name},1\n", "", "{name},1,{each(1, 3)}\n", () => {
+    ran = run_command(by_shelves)
+    expect (ran.stdout + ran.stderr).contains("[2J")
+    expect not (ran.stdout + ran.stderr).contains("\u{1b}")
+  })
+}

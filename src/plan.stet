@@ -1,6 +1,6 @@
 // A whole plan: the range, and what the store can expect from it.
 import math
-import ./catalog { Product }
+import ./catalog { Limit, Product }
 import ./chain { Chain }
 import ./chances { Chances }
 import ./destinations { Destinations }
@@ -10,27 +10,30 @@ import ./range { Range }
 // the demand is less than that.
 pub const tolerance = 1e-9
 
-pub data Plan { range: Range, destinations: Destinations, sales: Sales }
+pub data Plan { limit: Limit, range: Range, destinations: Destinations, sales: Sales }
 
 // The purchases are in the same order as the kept products.
 pub data Sales { purchases: List<F64>, departures: F64 }
 
-pub fn make(products: [Product], take table: Chances, capacity: Size) -> Plan {
+pub fn make(products: [Product], take table: Chances, limit: Limit) -> Plan {
   proved require catalog.are_valid(products) and table.is_valid(products.size)
-  claim fails == (products.count(product => product.is_protected) > capacity)
-  claim if succeeds { range.is_valid(result.range, products, capacity) }
+  claim if limit is :capacity(capacity) {
+    fails == (products.count(product => product.is_protected) > capacity)
+  }
+
+  claim if succeeds { range.is_valid(result.range, products, limit) }
   claim if succeeds { range.drops_the_cheapest(result.range.drops, products) }
   claim if succeeds { result.sales.is_balanced(products) }
 
-  var chain = Chain(range.full_stock(products, capacity), table)
-  chosen = range.choose(products, capacity, edit chain)
+  var chain = Chain(range.full_stock(products, limit), table)
+  chosen = range.choose(products, limit, edit chain)
   destinations = chain.into_destinations()
   sales = expected_sales(products, chosen, destinations)
   if not sales.is_balanced(products) {
     panic("purchases and departures don't add up to the demand")
   }
 
-  Plan { range: chosen, destinations, sales }
+  Plan { limit, range: chosen, destinations, sales }
 }
 
 fn expected_sales(products: [Product], chosen: Range, destinations: Destinations) -> Sales {

@@ -4,7 +4,7 @@ import ./range { TooManyProtected }
 type Count = Int where 0 <= it <= 20
 
 fn planned(items: [Item], capacity: Size) -> Plan {
-  make(model.catalog_of(items), model.chances_of(items), capacity)
+  make(model.catalog_of(items), model.chances_of(items), :capacity(capacity))
 }
 
 test "sales match the model's, and the drops' costs add up to the lost margin" (

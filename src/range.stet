@@ -1,7 +1,7 @@
 // Decides which products to drop.
 must only panic explicitly
 
-import ./catalog { Product, Shelf }
+import ./catalog { Limit, Product }
 import ./chain { Chain, are_droppable, has_lost }
 import ./ledger { Drop, times_dropped, times_held }
 import ./ranks { comes_first, has_rank }
@@ -18,20 +18,25 @@ pub TooManyProtected is Shown {
   }
 }
 
-// A capacity is the space of one shelf, on which every product is 1 wide.
-pub fn full_stock(products: [Product], capacity: Size) -> Stock {
-  claim fails == (products.count(product => product.is_protected) > capacity)
+// Stocks every product, or fails if no range could meet the limit.
+pub fn full_stock(products: [Product], limit: Limit) -> Stock {
+  claim if limit is :capacity(capacity) {
+    fails == (products.count(product => product.is_protected) > capacity)
+  }
 
-  protected = products.count(product => product.is_protected)
-  if protected > capacity { fail TooManyProtected { protected, capacity } }
-  Stock(products, [Shelf { name: "", space: capacity }])
+  if limit is :capacity(capacity) {
+    protected = products.count(product => product.is_protected)
+    if protected > capacity { fail TooManyProtected { protected, capacity } }
+  }
+
+  Stock(products, limit.as_shelves())
 }
 
-// Drops products from a new chain of `products`, one at a time, until the rest fit the shelf.
-pub fn choose(products: [Product], capacity: Size, edit chain: Chain) -> Range {
+// Drops products from a new chain of `products`, one at a time, until the rest fit.
+pub fn choose(products: [Product], limit: Limit, edit chain: Chain) -> Range {
   proved require are_droppable(chain.accounts, products)
-  proved require identical(chain.stock, full_stock(products, capacity))
-  claim is_valid(result, products, capacity)
+  proved require identical(chain.stock, full_stock(products, limit))
+  claim is_valid(result, products, limit)
   claim drops_the_cheapest(result.drops, products)
 
   var drops = List<Drop>()
@@ -83,8 +88,8 @@ fn undropped(drops: [Drop], count: Size) -> List<Size> {
   kept
 }
 
-pub spec fn is_valid(range: Range, products: [Product], capacity: Int) -> Bool {
-  range.kept.size == min(capacity, products.size)
+pub spec fn is_valid(range: Range, products: [Product], limit: Limit) -> Bool {
+  (if limit is :capacity(capacity) { range.kept.size == min(capacity, products.size) })
     and is_in_order(range.kept)
     and keeps_protected(range.kept, products)
     and lists_each_once(range.kept, range.drops, products.size)

@@ -4,9 +4,9 @@ import ./model { Item, Shape, SmallBlocking }
 type Count = Int where 0 <= it <= 14
 
 fn chosen(products: [Item], capacity: Size, blocking: Blocking = Blocking {}) -> Range {
-  stock = full_stock(model.catalog_of(products), capacity)
+  stock = full_stock(model.catalog_of(products), :capacity(capacity))
   var chain = Chain(stock, model.chances_of(products), blocking)
-  choose(model.catalog_of(products), capacity, edit chain)
+  choose(model.catalog_of(products), :capacity(capacity), edit chain)
 }
 
 test "each drop is the model's cheapest" (

@@ -1,8 +1,9 @@
 // Writes a plan for a person to read.
+import math
 import parallel
 import printf
 import unicode
-import ./catalog { Product }
+import ./catalog { Product, Shelf }
 import ./outcomes { Bounds, Outcome }
 import ./plan { Plan }
 
@@ -14,6 +15,10 @@ const min_drops_per_batch = 128
 pub fn write<E>(products: [Product], made: Plan, top: Size, add: fn([u8]) fails E) {
   add("Keep {made.range.kept.size} of {products.size.with_noun("product", "products")}.\n\n")
   add(summary(products, made))
+  if made.limit is :shelves(shelves) and not shelves.is_empty() {
+    add("\n{shelf_table(products, made, shelves)}")
+  }
+
   if not made.range.kept.is_empty() { add("\n{final_range(products, made)}") }
 
   drops = made.range.drops
@@ -40,23 +45,42 @@ fn summary(products: [Product], made: Plan) -> Text {
   unicode.format_table(rows, [:left, :right])
 }
 
+fn shelf_table(products: [Product], made: Plan, shelves: [Shelf]) -> Text {
+  var used = List.filled(shelves.size, 0), earnings = List.filled(shelves.size, List<F64>())
+  for at, kept in made.range.kept {
+    product = products[kept]
+    used[product.shelf] += product.width
+    earnings[product.shelf].push(made.sales.purchases[at] * product.margin)
+  }
+
+  var rows: List<List<Text>> = [["Shelf", "Space", "Used", "Products", "Earns"]]
+  for at, shelf in shelves {
+    earns = amount(math.exact_sum(earnings[at]))
+    rows.push([shelf.name, "{shelf.space}", "{used[at]}", "{earnings[at].size}", earns])
+  }
+
+  unicode.format_table(rows, [:left, :right, :right, :right, :right])
+}
+
 fn final_range(products: [Product], made: Plan) -> Text {
   var rows: List<List<Text>> = [["Final range", "Demand", "Purchases", "Earns"]]
+  var alignments: List<unicode.Align> = [:left, :right, :right, :right]
+  if made.limit is :shelves(_) {
+    rows = [["Final range", "Shelf", "Width", "Demand", "Purchases", "Earns"]]
+    alignments = [:left, :left, :right, :right, :right, :right]
+  }
+
   for at, kept in made.range.kept {
     product = products[kept]
     purchases = made.sales.purchases[at]
-    var row: List<Text> = [
-      product.name,
-      amount(product.demand),
-      amount(purchases),
-      amount(purchases * product.margin),
-    ]
-
+    var row: List<Text> = [product.name]
+    if made.limit is :shelves(shelves) { row += [shelves[product.shelf].name, "{product.width}"] }
+    row += [amount(product.demand), amount(purchases), amount(purchases * product.margin)]
     if product.is_protected { row.push("protected") }
     rows.push(row)
   }
 
-  unicode.format_table(rows, [:left, :right, :right, :right])
+  unicode.format_table(rows, alignments)
 }
 
 fn drop_section(products: [Product], made: Plan, step: Int, outcome: Outcome) -> Text {
@@ -75,7 +99,11 @@ fn drop_section(products: [Product], made: Plan, step: Int, outcome: Outcome) ->
 
   rows.push(share_row(dropped, outcome.leaving, "leave"))
 
-  name = printf.replace_control_chars(dropped.name)
+  name = printf.replace_control_chars(match made.limit {
+    :capacity(_) => dropped.name
+    :shelves(shelves) => "{dropped.name}, {dropped.width} wide on {shelves[dropped.shelf].name}"
+  })
+
   heading =
     "Drop {step + 1}: {name}, {effect(drop.cost)}. Of its {amount(dropped.demand)} shoppers:"
   "\n{heading}\n{unicode.format_table(rows, [:left, :right, :right])}"
