@@ -10,6 +10,7 @@ pub inline fn Rank.is_permitted(self) -> Bool { @needed > 0 }
 
 // Multiplying by a reciprocal would be quicker, but would round exact ties apart.
 pub inline fn Rank.rate(self) -> F64 {
+  if @needed == 1 { return @cost }  // With a capacity, this is always so.
   if @is_permitted() { @cost / F64(@needed) } else { F64.infinity() }
 }
 

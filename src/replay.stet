@@ -7,12 +7,14 @@ import ./catalog { Width }
 import ./ledger { Account, Step }
 import ./matrix { Matrix, lanes }
 import ./onward { Onward, Sums }
+import ./ranks { Rank }
 import ./stock { Needed, Spot }
 import ./strips
 
 // A number for each account in a group.
 type Lanes = [F64; lanes]
 const zeros: Lanes = [0.0; lanes]
+const ones: [Needed; lanes] = [1; lanes]
 
 // An account's place in its group.
 pub type Lane = Int where 0 <= it < lanes
@@ -82,11 +84,16 @@ pub simd fn follow(accounts: [Account], steps: [Step], flows: Flows) -> Replayed
       }
     }
 
+    // The constant saves a division, which would slow every plan for a capacity.
+    if group.needed == ones {
+      group.object(step.rank, at, ones, edit sure_steps)
+    } else {
+      group.object(step.rank, at, group.needed, edit sure_steps)
+    }
+
     (arrivals, exits) = (flows.arrivals[at], flows.exits[at])
     for lane in 0..lanes {
       var account = group.get(lane)
-      is_sure = step.rank.is_before(account.earliest_rank())
-      sure_steps[lane] = if is_sure { sure_steps[lane] } else { min(sure_steps[lane], at) }
       account.bypass(step, arrivals[lane], exits[lane])
       group.set(lane, account)
     }
@@ -135,7 +142,21 @@ pub type Group {
   peak_magnitude: Lanes = zeros,
   shelf: [Size; lanes] = [0; lanes],
   width: [Width; lanes] = [1; lanes],
-  needed: [Needed; lanes] = [0; lanes],
+  needed: [Needed; lanes] = ones,
+}
+
+// Ends the sure steps at `turn` for each account that might rank before that turn's drop.
+inline fn Group.object(
+  self,
+  drop: Rank,
+  turn: Size,
+  needed: [Needed; lanes],
+  edit sure_steps: [Size; lanes],
+) {
+  for lane in 0..lanes {
+    is_sure = drop.is_before(Rank { ..@get(lane).earliest_rank(), needed: needed[lane] })
+    sure_steps[lane] = if is_sure { sure_steps[lane] } else { min(sure_steps[lane], turn) }
+  }
 }
 
 inline fn Group.get(self, lane: Lane) -> Account {
