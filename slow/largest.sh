@@ -1,5 +1,6 @@
 #!/bin/sh
-# Runs test/large.py on 10,000 products. Its argument is the built program.
+# Runs test/large.py on 10,000 products, and on 12,000 with 60 shelves. Its argument is the built
+# program.
 set -e
 PROGRAM=$(realpath "$1")
 export PROGRAM
@@ -8,3 +9,4 @@ folder=$(mktemp -d)
 trap 'rm -r "$folder"' EXIT
 cd "$folder"
 "$script" 10000
+"$script" 12000 60
