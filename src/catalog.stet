@@ -29,6 +29,17 @@ pub fn Limit.as_shelves(self) -> List<Shelf> {
   }
 }
 
+pub spec fn are_shelved(products: [Product], shelves: [Shelf]) -> Bool {
+  every product in products { product.shelf < shelves.size }
+}
+
+pub spec fn Limit.suits(self, products: [Product]) -> Bool {
+  match self {
+    :capacity(_) => every product in products { product.shelf == 0 and product.width == 1 }
+    :shelves(shelves) => are_shelved(products, shelves)
+  }
+}
+
 // Every number is in range, and every product has a name of its own.
 pub spec fn are_valid(products: [Product]) -> Bool {
   every at, product in products {

@@ -8,22 +8,26 @@
 // An early drop is cheaper to make in the dropped products' matrix, which grows, and a late one in
 // the stocked products', which shrinks. So if products have few links, the chain starts as the one
 // and becomes the other.
+part proofs/chain
+
 import parallel
-import ./catalog { Product }
+import ./catalog { Product, Shelf }
 import ./chances { Chances, Graph, Link }
 import ./destinations { Destinations, EarlyDrops }
 import ./factors { Factors }
 import ./inverse { Inverse }
 import ./ledger {
-  Account, Drop, are_cheapest, have_same_products, is_settled, ranks_of, times_dropped, times_held,
+  Account, Drop, Step, are_cheapest, are_current, have_same_products, is_settled, ranks_of,
+  times_dropped, times_held,
 }
 import ./least
 import ./matrix { Matrix }
 import ./onward { Onward, Sums }
 import ./ranks { Rank, cheapest, comes_first }
+import ./rules { is_optional, needed_space }
 import ./scout
 import ./shortlist { Shortlist }
-import ./stock { Stock }
+import ./stock { Stock, needs_as_the_rules_say, some_drop_is_permitted }
 
 // With at least one pair in this many linked, following links is slower than a dense matrix.
 pub const max_pairs_per_link = 32
@@ -52,22 +56,62 @@ pub type Chain {
   batch_size: Size,  // It shrinks while forecasts are failing.
 }
   claim every product: Size {
-    times_held(@accounts, product) <= Int(product < @margins.size)
+    times_held(@accounts, product) == Int(@stock.is_optional(product))
   }
 
+  claim @margins.size > @stock.products.size and are_current(@accounts, @stock)
+
 // There's an account for each product that isn't protected, and no other.
-pub spec fn are_droppable(accounts: [Account], products: [Product]) -> Bool {
+spec fn are_droppable(accounts: [Account], products: [Product]) -> Bool {
   every product: Size {
     times_held(accounts, product)
       == Int(product < products.size and not products[product].is_protected)
   }
 }
 
-// The products that have gone from the stock are exactly those of the drops.
+// What's still in stock after some drops.
+pub spec fn left_after(is_stocked: [Bool], drops: [Drop]) -> [Bool] {
+  opaque
+
+  claim result.size == is_stocked.size
+  claim every at in 0..is_stocked.size {
+    result[at] == (is_stocked[at] and times_dropped(drops, at) == 0)
+  }
+
+  range_list(0, is_stocked.size)
+    .map(at => is_stocked.get(at) == true and times_dropped(drops, at) == 0)
+}
+
 pub spec fn has_lost(before: Stock, after: Stock, drops: [Drop]) -> Bool {
-  identical(after.products, before.products) and every product in 0..before.products.size {
-    Int(after.is_stocked[product]) + times_dropped(drops, product)
-      == Int(before.is_stocked[product])
+  after.is_same_store(before) and after.is_stocked == left_after(before.is_stocked, drops)
+}
+
+// The rules permit the drop, and it and each of its rivals have the needed space that they give.
+pub spec fn is_permitted(
+  drop: Drop,
+  products: [Product],
+  shelves: [Shelf],
+  is_stocked: [Bool],
+) -> Bool {
+  opaque
+  is_optional(products, is_stocked, drop.product)
+    and drop.needed > 0
+    and drop.needed == needed_space(products, shelves, is_stocked, drop.product)
+    and every rival in drop.rivals {
+      if is_optional(products, is_stocked, rival.product) {
+        rival.needed == needed_space(products, shelves, is_stocked, rival.product)
+      }
+    }
+}
+
+pub spec fn are_permitted(
+  drops: [Drop],
+  products: [Product],
+  shelves: [Shelf],
+  is_stocked: [Bool],
+) -> Bool {
+  every turn in 0..drops.size {
+    is_permitted(drops[turn], products, shelves, left_after(is_stocked, drops[..turn]))
   }
 }
 
@@ -77,7 +121,8 @@ pub fn Chain.new(
   take table: Chances,
   blocking: Blocking = Blocking {},
 ) -> Chain {
-  claim are_droppable(result.accounts, stock.products) and identical(result.stock, old stock)
+  proved require every flag in stock.is_stocked { flag }
+  claim identical(result.stock, old stock)
 
   products = stock.products
   var margins = products.map(product => product.margin)
@@ -121,7 +166,7 @@ fn check_memory(states: Size, max_early: Size, drops: Size) {
 
 // Opens an account for each product that isn't protected.
 fn open_accounts(stock: Stock, table: Chances, margins: [F64]) -> List<Account> {
-  claim are_droppable(result, stock.products)
+  claim are_droppable(result, stock.products) and are_current(result, stock)
 
   products = stock.products
   var droppable = List<Size>()
@@ -141,6 +186,7 @@ fn open_accounts(stock: Stock, table: Chances, margins: [F64]) -> List<Account> 
 
   var accounts = List<Account>()
   for at, product in droppable {
+    invariant are_current(accounts, stock)
     invariant accounts.size == at and every other: Size {
       times_held(accounts, other) == droppable[..at].count(each => each == other)
     }
@@ -162,6 +208,7 @@ pub fn Chain.drop_cheapest(edit self) -> List<Drop> {
   proved require @stock.is_overfull()
   claim is_settled(old @accounts, @accounts, result)
   claim has_lost(old @stock, @stock, result)
+  claim are_permitted(result, @stock.products, @stock.shelves, (old @stock).is_stocked)
   claim are_cheapest(result, old @accounts)
 
   limit = min(
@@ -175,6 +222,7 @@ pub fn Chain.drop_cheapest(edit self) -> List<Drop> {
   // The guess is unproved, so this search is what makes sure that the cheapest is listed.
   first =
     cheapest(@accounts.map(account => account.rank())) else panic("a product's cost isn't a number")
+  proof some_account_is_permitted(@accounts, @stock)
   (drops, forecast) = @drop_among([first] + places + objectors, limit, (made, rank) => {
     made <= limit / 2 or not (unlisted is some(next) and next.is_before(rank))
   })
@@ -231,23 +279,32 @@ fn Chain.drop_among(
   goes_on: fn(Size, Rank) -> Bool,
 ) -> (List<Drop>, Size) {
   proved require @stock.is_overfull() and places.size > 0 and ledger.have_costs(@accounts)
-  proved require 0 <= places[0] < @accounts.size
+  proved require 0 <= places[0] < @accounts.size and @accounts[places[0]].rank().is_permitted()
   claim if comes_first((old @accounts)[places[0]].rank(), ranks_of(old @accounts)) {
     are_cheapest(result.0, old @accounts)
   }
 
   claim is_settled(old @accounts, @accounts, result.0)
   claim has_lost(old @stock, @stock, result.0)
+  claim are_permitted(result.0, @stock.products, @stock.shelves, (old @stock).is_stocked)
 
   (listed, is_shortlisted) = list_once(@accounts, places, @margins.size)
+  spec shortlisted = listed
   batch = @shortlist(listed).forecast(@stock, limit, goes_on)
+  prove if comes_first(@accounts[places[0]].rank(), ranks_of(@accounts)) {
+    comes_first(batch.steps[0].rank, ranks_of(@accounts))
+  } by {
+    first_of_the_listed(batch.steps[0].rank, shortlisted, @accounts)
+  }
+
   drops = match edit @stage {
     :early(inverse) => inverse.drop_batch(batch, edit @accounts, is_shortlisted)
     :late(factors) => factors.drop_batch(batch, edit @accounts, is_shortlisted)
   }
 
-  for drop in drops { _ = @stock.remove(drop.product) }
-  for edit account in @accounts { account.spot = @stock.spot(account.product) }
+  proof permitted_steps_are_permitted_drops(drops, batch.steps, old @accounts, @stock)
+  take_from(edit @stock, drops)
+  update_spots(edit @accounts, @stock)
   match edit @stage {
     :early(inverse) => inverse.consider_update(@blocking.block_size)
     :late(factors) => factors.consider_update(@blocking.block_size, @stock.most_drops())
@@ -256,6 +313,25 @@ fn Chain.drop_among(
   @leave_early_stage_if_done()
   if @stock.is_overfull() { @restore_precision() }
   (drops, batch.steps.size)
+}
+
+fn take_from(edit stock: Stock, drops: [Drop]) {
+  proved require are_permitted(drops, stock.products, stock.shelves, stock.is_stocked)
+  claim has_lost(old stock, stock, drops)
+
+  for turn, drop in drops {
+    invariant has_lost(old stock, stock, drops[..turn])
+
+    prove is_permitted(drop, stock.products, stock.shelves, stock.is_stocked)
+    proof needs_as_the_rules_say(stock, drop.product)
+    _ = stock.remove(drop.product)
+  }
+}
+
+fn update_spots(edit accounts: List<Account>, stock: Stock) {
+  claim are_current(accounts, stock) and have_same_products(old accounts, accounts)
+
+  for edit account in accounts { account.spot = stock.spot(account.product) }
 }
 
 // Returns the accounts at `places`, each once however bad the guess was, and which states they are.

@@ -89,7 +89,7 @@ pub fn Factors.drop_batch(
   is_shortlisted: [Bool],
 ) -> List<Drop> {
   proved require ledger.is_forecast(batch.steps, accounts, is_shortlisted.size)
-  claim result.size <= batch.steps.size
+  claim ledger.are_made_from(result, batch.steps, old accounts)
   claim ledger.is_settled(old accounts, accounts, result)
   claim if ledger.is_well_chosen(batch.steps, old accounts, is_shortlisted) {
     ledger.are_cheapest(result, old accounts)

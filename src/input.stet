@@ -80,6 +80,15 @@ pub fn decode(take bytes: List<u8>) -> Text {
 
 // Reads a table with the columns shelf, space and least.
 pub fn read_shelves(text: Str) -> List<Shelf> {
+  claim if succeeds { result.size == records(text).size }
+  claim if succeeds {
+    every row, shelf in result { is_shelf_in(text, row, shelf) and is_good_shelf(text, row) }
+  }
+
+  claim if fails InputError.bad_row(_, _) {
+    any row in 0..records(text).size { not is_good_shelf(text, row) }
+  }
+
   var rows = sheet.open(text)
   name_column = find_shelf_column(rows, "shelf")
   space_column = find_shelf_column(rows, "space")
@@ -87,6 +96,19 @@ pub fn read_shelves(text: Str) -> List<Shelf> {
 
   var shelves = List<Shelf>(), names = Set<Text>()
   while sheet.next(edit rows) {
+    invariant sheet.is_reading(rows, text, shelves.size)
+    invariant every row, shelf in shelves {
+      is_shelf_in(text, row, shelf) and is_good_shelf(text, row)
+    }
+
+    invariant every shelf in shelves { names.has(shelf.name) }
+    invariant every known in names {
+      any shelf in shelves { shelf.name == known }
+    }
+
+    prove cell(rows, name_column).bytes == cell_in(text, shelves.size, "shelf")
+    prove cell(rows, space_column).bytes == cell_in(text, shelves.size, "space")
+    prove cell(rows, least_column).bytes == cell_in(text, shelves.size, "least")
     name = cell(rows, name_column)
     if name.is_empty() { fail InputError.bad_row(rows.line, :blank_shelf) }
     if names.has(name) { fail InputError.bad_row(rows.line, :repeated_shelf(name)) }
@@ -108,9 +130,17 @@ pub fn read_products(text: Str, shelves: [Shelf]? = none) -> List<Product> {
     every row, product in result { is_product_in(text, row, product) }
   }
 
+  claim if succeeds {
+    every row, product in result {
+      is_placed_in(text, row, shelves, product.shelf, product.width)
+    }
+  }
+
   claim if succeeds { are_valid(result) }
   claim if fails InputError.bad_row(_, _) {
-    any row in 0..records(text).size { not is_good_product(text, row) }
+    any row in 0..records(text).size {
+      not is_good_product(text, row) or not is_good_place(text, row, shelves)
+    }
   }
 
   var rows = sheet.open(text)
@@ -121,14 +151,31 @@ pub fn read_products(text: Str, shelves: [Shelf]? = none) -> List<Product> {
   // If this column were optional, a misspelled header would quietly protect nothing.
   protected_column = find_column(rows, "protected")
   shelving = if shelves is some(listed) { Shelving(rows, listed) } else { none }
+  prove if shelving is some(columns) {
+    sheet.headings(text).find_where(name => name == "shelf".bytes) == columns.shelf_column
+      and sheet.headings(text).find_where(name => name == "width".bytes) == columns.width_column
+  }
 
   var products = List<Product>(), names = Set<Text>()
   while sheet.next(edit rows) {
     invariant sheet.is_reading(rows, text, products.size)
     invariant every row, product in products { is_product_in(text, row, product) }
+    invariant every row, product in products {
+      is_placed_in(text, row, shelves, product.shelf, product.width)
+    }
+
     invariant are_valid(products) and every product in products { names.has(product.name) }
     invariant every known in names {
       any product in products { product.name == known }
+    }
+
+    prove cell(rows, name_column).bytes == cell_in(text, products.size, "name")
+    prove cell(rows, demand_column).to_float() == number_in(text, products.size, "demand")
+    prove cell(rows, margin_column).to_float() == number_in(text, products.size, "margin")
+    prove cell(rows, protected_column).bytes == cell_in(text, products.size, "protected")
+    prove if shelving is some(columns) {
+      cell(rows, columns.shelf_column).bytes == cell_in(text, products.size, "shelf")
+        and cell(rows, columns.width_column).bytes == cell_in(text, products.size, "width")
     }
 
     name = cell(rows, name_column)
@@ -136,6 +183,7 @@ pub fn read_products(text: Str, shelves: [Shelf]? = none) -> List<Product> {
     if names.has(name) { fail InputError.bad_row(rows.line, :repeated_product(name)) }
     names.add(name)
     (shelf, width) = if shelving is some(columns) { columns.read(rows) } else { (0, 1) }
+    prove is_placed_in(text, products.size, shelves, shelf, width)
     products.push(Product {
       name,
       demand: number(rows, demand_column, 0.0, max_amount),
@@ -215,6 +263,20 @@ pub fn by_name(products: [Product]) -> Map<Text, Size> {
 }
 
 fn Shelving.new(rows: csv.Reader, shelves: [Shelf]) -> Shelving {
+  claim if fails { fails InputError.missing_shelf_column(_, _) }
+  claim if succeeds {
+    rows.names.find_where(header => header == "shelf") == result.shelf_column
+      and rows.names.find_where(header => header == "width") == result.width_column
+  }
+
+  claim if succeeds {
+    every name, index in result.known { index < shelves.size and shelves[index].name == name }
+  }
+
+  claim if succeeds {
+    every shelf in shelves { result.known.has(shelf.name) }
+  }
+
   var known = Map<Text, Size>()
   for index, shelf in shelves { known[shelf.name] = index }
   Shelving {
@@ -276,6 +338,9 @@ fn find_shelf_column(rows: csv.Reader, name: Str) -> Size {
 }
 
 fn whole_number(rows: csv.Reader, column: Size, low: Size) -> Size {
+  claim succeeds == is_whole(cell(rows, column).bytes, low)
+  claim if succeeds { whole_value(cell(rows, column).bytes) == result }
+
   text = cell(rows, column)
   if text.parse_digits(10) is some(value) and low <= value <= max_whole_number { return value }
   fail InputError.bad_row(rows.line, :bad_whole_number(rows.names[column], text, low))
@@ -325,6 +390,43 @@ spec fn is_good_product(text: [u8], row: Int) -> Bool {
     and (number_in(text, row, "demand") is some(demand) and 0.0 <= demand <= 1e100)
     and (number_in(text, row, "margin") is some(margin) and -1e100 <= margin <= 1e100)
     and (protected == "yes" or protected == "no" or protected == "")
+}
+
+pub spec fn is_shelf_in(text: [u8], row: Int, shelf: Shelf) -> Bool {
+  least = cell_in(text, row, "least")
+  shelf.name.bytes == cell_in(text, row, "shelf")
+    and whole_value(cell_in(text, row, "space")) == shelf.space
+    and if least.size == 0 { shelf.least == 0 } else { whole_value(least) == shelf.least }
+}
+
+pub spec fn is_good_shelf(text: [u8], row: Int) -> Bool {
+  (name, least) = (cell_in(text, row, "shelf"), cell_in(text, row, "least"))
+  name.size > 0
+    and (every earlier in 0..row { cell_in(text, earlier, "shelf") != name })
+    and is_whole(cell_in(text, row, "space"), 0)
+    and (least.size == 0 or is_whole(least, 0))
+}
+
+// Without shelves, every product is 1 wide, whatever its row says.
+pub spec fn is_placed_in(text: [u8], row: Int, shelves: [Shelf]?, shelf: Int, width: Int) -> Bool {
+  listed = shelves else return shelf == 0 and width == 1
+  0 <= shelf < listed.size
+    and listed[shelf].name.bytes == cell_in(text, row, "shelf")
+    and whole_value(cell_in(text, row, "width")) == width
+}
+
+spec fn is_good_place(text: [u8], row: Int, shelves: [Shelf]?) -> Bool {
+  listed = shelves else return true
+  (any shelf in listed { shelf.name.bytes == cell_in(text, row, "shelf") })
+    and is_whole(cell_in(text, row, "width"), 1)
+}
+
+spec fn whole_value(digits: [u8]) -> Int? {
+  if digits.size <= Size.max_items() { digits.parse_digits(10) } else { none }
+}
+
+spec fn is_whole(digits: [u8], low: Int) -> Bool {
+  whole_value(digits) is some(value) and low <= value <= 1_000_000_000
 }
 
 spec fn is_good_pair(text: [u8], row: Int, products: [Product]) -> Bool {

@@ -5,9 +5,9 @@ part proofs/ledger
 
 import ./matrix { lanes }
 import ./onward { Onward, Sums }
-import ./ranks { Rank, comes_first, has_rank }
+import ./ranks { Needed, Rank, comes_first, has_rank }
 import ./replay { Loader, Replayed }
-import ./stock { Crowding, Needed, Spot }
+import ./stock { Crowding, Spot, Stock }
 
 // One core takes this many groups of accounts at a time.
 const groups_per_pass = 32
@@ -42,7 +42,8 @@ pub data Step {
   shoppers: F64,
   gain: F64,
   growth: F64,
-  crowding: Crowding,  // of its shelf, afterward
+  crowding: Crowding,       // of its shelf, afterward
+  stock: ProofOnly<Stock>,  // as it was before
   rivals: ProofOnly<List<Rank>> = proof_only([]),
 }
 
@@ -78,7 +79,7 @@ pub fn settle(
   flows: pure fn(Size, edit [F64], edit [F64]),
 ) -> List<Drop> {
   proved require is_forecast(steps, accounts, is_shortlisted.size)
-  claim result.size <= steps.size
+  claim are_made_from(result, steps, old accounts)
   claim is_settled(old accounts, accounts, result)
   claim if is_well_chosen(steps, old accounts, is_shortlisted) {
     are_cheapest(result, old accounts)
@@ -96,6 +97,9 @@ pub fn settle(
       drops = confirm(steps[..count], accounts, groups, is_shortlisted)
       proof same_products_held(old accounts, accounts)
       prove identical(ranks_of(accounts), ranks_of(old accounts))
+      prove are_made_from(drops, steps, old accounts) by {
+        first_steps_will_do(drops, steps, count, old accounts, accounts)
+      }
 
       carry_forward(edit accounts, groups)
       close(edit accounts, drops, is_shortlisted.size)
@@ -115,8 +119,17 @@ fn replay_all(
 
   var groups = List.filled(accounts.size.ceil_div(lanes), Replayed {})
   groups.parallel_chunks(groups_per_pass, (first, edit part) => {
+    invariant every done in 0..min(first * lanes, accounts.size) {
+      groups[done / lanes].has_followed(done % lanes, accounts[done], steps)
+    }
+
     var loader = Loader(steps.size)
     for at, edit group in part {
+      invariant loader.flows.has_steps(steps.size)
+      invariant every done in first * lanes..min((first + at) * lanes, accounts.size) {
+        part[done / lanes - first].has_followed(done % lanes, accounts[done], steps)
+      }
+
       members = accounts[(first + at) * lanes..min((first + at + 1) * lanes, accounts.size)]
       loader.load(members, flows)
       group = replay.follow(members, steps, loader.flows)
@@ -161,8 +174,7 @@ fn confirm(
 ) -> List<Drop> {
   proved require are_replayed(groups, accounts, steps)
   proved require are_unopposed(groups, accounts, is_shortlisted, steps.size)
-  claim result.size == steps.size
-    and every turn in 0..steps.size { identical(result[turn].rank(), steps[turn].rank) }
+  claim result.size == steps.size and are_made_from(result, steps, accounts)
   claim every product: Size {
     times_dropped(result, product) == times_forecast(steps, product)
   }
@@ -201,6 +213,12 @@ fn confirm(
     }
   } by {
     beats_every_account(turn, steps, accounts, groups, is_shortlisted)
+  }
+
+  prove every turn in 0..steps.size {
+    if are_in_turn(steps, accounts) { are_weighed(drops[turn].rivals, steps[turn].stock) }
+  } by {
+    rivals_are_weighed(turn, steps, accounts, groups, is_shortlisted)
   }
 
   drops
@@ -305,6 +323,44 @@ pub spec fn are_cheapest(drops: [Drop], accounts: [Account]) -> Bool {
         }
       }
     }
+}
+
+pub spec fn Account.is_current(self, stock: Stock) -> Bool {
+  @product < stock.products.size and @spot == stock.spot_of(@product)
+}
+
+pub spec fn are_current(accounts: [Account], stock: Stock) -> Bool {
+  every account in accounts { account.is_current(stock) }
+}
+
+// Each rank has the needed space that its product has in the stock.
+pub spec fn are_weighed(ranks: [Rank], stock: Stock) -> Bool {
+  every rank in ranks { rank.needed == stock.spot_of(rank.product).needed }
+}
+
+// Each step's stock is what the one before it left, and its rivals are weighed by that.
+pub spec fn are_chained(steps: [Step]) -> Bool {
+  (every step in steps { are_weighed(step.rivals, step.stock) }) and every turn in 1..steps.size {
+    steps[turn].stock.follows(
+      steps[turn - 1].stock,
+      steps[turn - 1].rank.product,
+      steps[turn - 1].crowding,
+    )
+  }
+}
+
+pub spec fn are_in_turn(steps: [Step], accounts: [Account]) -> Bool {
+  opaque
+  steps.size > 0 and are_current(accounts, steps[0].stock) and are_chained(steps)
+}
+
+// The drops are the first of the steps, and all their rivals are weighed as the steps' own are.
+pub spec fn are_made_from(drops: [Drop], steps: [Step], accounts: [Account]) -> Bool {
+  opaque
+  drops.size <= steps.size and every turn in 0..drops.size {
+    identical(drops[turn].rank(), steps[turn].rank)
+      and if are_in_turn(steps, accounts) { are_weighed(drops[turn].rivals, steps[turn].stock) }
+  }
 }
 
 pub spec fn have_same_products(before: [Account], after: [Account]) -> Bool {

@@ -1,3 +1,5 @@
+import ./model
+
 // A product whose shoppers all leave if it's missing.
 fn lone(product: Size, shoppers: F64, margin: F64) -> Account {
   Account { product, shoppers, margin, onward: Onward.of(Sums.of_margin(0.0)) }
@@ -10,6 +12,7 @@ fn step_of(account: Account) -> Step {
     gain: -account.margin,
     growth: -account.margin.abs(),
     crowding: Crowding { shelf: 0, excess: 10 - account.product, min_width: 0 },
+    stock: proof_only(model.stock_of([], 0)),
   }
 }
 

@@ -1,7 +1,7 @@
 // A whole plan: the range, and what the store can expect from it.
 import math
 import ./catalog { Limit, Product }
-import ./chain { Chain }
+import ./chain { Chain, are_permitted }
 import ./chances { Chances }
 import ./destinations { Destinations }
 import ./range { Range }
@@ -17,12 +17,18 @@ pub data Sales { purchases: List<F64>, departures: F64 }
 
 pub fn make(products: [Product], take table: Chances, limit: Limit) -> Plan {
   proved require catalog.are_valid(products) and table.is_valid(products.size)
+  proved require limit.suits(products)
+  claim fails == not range.can_all_be_met(products, limit.as_shelves())
   claim if limit is :capacity(capacity) {
     fails == (products.count(product => product.is_protected) > capacity)
   }
 
   claim if succeeds { range.is_valid(result.range, products, limit) }
   claim if succeeds { range.drops_the_cheapest(result.range.drops, products) }
+  claim if succeeds {
+    are_permitted(result.range.drops, products, limit.as_shelves(), products.map(_ => true))
+  }
+
   claim if succeeds { result.sales.is_balanced(products) }
 
   var chain = Chain(range.full_stock(products, limit), table)

@@ -1,11 +1,14 @@
 // Decides which products to drop.
 must only panic explicitly
 
-import ./catalog { Limit, Product }
-import ./chain { Chain, are_droppable, has_lost }
+part proofs/range
+
+import ./catalog { Limit, Product, Shelf }
+import ./chain { Chain, are_permitted, has_lost, left_after }
 import ./ledger { Drop, times_dropped, times_held }
 import ./ranks { comes_first, has_rank }
-import ./stock { Stock }
+import ./rules { can_be_met_at_first, width_of }
+import ./stock { Stock, UnmetShelf, every_shelf_is_met }
 
 // The kept products are in the catalog's order, and the drops in the order that they were made.
 pub data Range { kept: List<Size>, drops: List<Drop> }
@@ -20,12 +23,16 @@ pub TooManyProtected is Shown {
 
 // Stocks every product, or fails if no range could meet the limit.
 pub fn full_stock(products: [Product], limit: Limit) -> Stock {
+  proved require limit.suits(products)
+  claim fails == not can_all_be_met(products, limit.as_shelves())
+  claim if succeeds { result.is_full(products, limit.as_shelves()) }
   claim if limit is :capacity(capacity) {
     fails == (products.count(product => product.is_protected) > capacity)
   }
 
   if limit is :capacity(capacity) {
     protected = products.count(product => product.is_protected)
+    proof capacity_can_be_met(products, limit.as_shelves())
     if protected > capacity { fail TooManyProtected { protected, capacity } }
   }
 
@@ -34,11 +41,14 @@ pub fn full_stock(products: [Product], limit: Limit) -> Stock {
 
 // Drops products from a new chain of `products`, one at a time, until the rest fit.
 pub fn choose(products: [Product], limit: Limit, edit chain: Chain) -> Range {
-  proved require are_droppable(chain.accounts, products)
-  proved require identical(chain.stock, full_stock(products, limit))
+  proved require limit.suits(products) and chain.stock.is_full(products, limit.as_shelves())
   claim is_valid(result, products, limit)
   claim drops_the_cheapest(result.drops, products)
+  claim are_permitted(result.drops, products, limit.as_shelves(), products.map(_ => true))
 
+  spec all = products.map(_ => true)
+  spec shelves = chain.stock.shelves
+  prove chain.stock.is_stocked == all
   var drops = List<Drop>()
   while chain.stock.is_overfull() {
     invariant has_lost(old chain.stock, chain.stock, drops)
@@ -48,18 +58,29 @@ pub fn choose(products: [Product], limit: Limit, edit chain: Chain) -> Range {
     }
 
     invariant drops_the_cheapest(drops, products)
+    invariant are_permitted(drops, products, shelves, all)
     decreases chain.accounts.size
 
-    drops.append(chain.drop_cheapest())
+    batch = chain.drop_cheapest()
+    proof batches_join(drops, batch, products, shelves, all)
+    drops.append(batch)
   }
 
-  Range { kept: undropped(drops, products.size), drops }
+  kept = undropped(drops, products.size)
+  proof every_shelf_is_met(chain.stock)
+  proof flags_give_the_range(kept, drops, products, shelves)
+  prove if limit is :capacity(capacity) { kept.size == min(capacity, products.size) } by {
+    capacity_is_filled(kept, drops, products, shelves)
+  }
+
+  Range { kept, drops }
 }
 
 // Those of the first `count` products that weren't dropped.
 fn undropped(drops: [Drop], count: Size) -> List<Size> {
   proved require every product: Size { times_dropped(drops, product) <= Int(product < count) }
   claim lists_each_once(result, drops, count) and is_in_order(result)
+  claim result == range_list(0, count).filter(product => times_dropped(drops, product) == 0)
 
   var is_kept = List.filled(count, true)
   for at, drop in drops {
@@ -74,6 +95,7 @@ fn undropped(drops: [Drop], count: Size) -> List<Size> {
 
   var kept = List<Size>()
   for product, flag in is_kept {
+    invariant kept == range_list(0, product).filter(each => times_dropped(drops, each) == 0)
     invariant kept.size == is_kept[..product].count(each => each)
     invariant is_in_order(kept) and every each in kept { each < product }
 
@@ -90,13 +112,28 @@ fn undropped(drops: [Drop], count: Size) -> List<Size> {
 
 pub spec fn is_valid(range: Range, products: [Product], limit: Limit) -> Bool {
   (if limit is :capacity(capacity) { range.kept.size == min(capacity, products.size) })
+    and fits(range.kept, products, limit.as_shelves())
     and is_in_order(range.kept)
     and keeps_protected(range.kept, products)
     and lists_each_once(range.kept, range.drops, products.size)
 }
 
-// Each drop's cost is no more than any of its rivals', and none of them is NaN. A tie goes to the
-// product that's listed first. Every unprotected product that's still stocked is one of the rivals.
+pub spec fn can_all_be_met(products: [Product], shelves: [Shelf]) -> Bool {
+  every at in 0..shelves.size { can_be_met_at_first(products, shelves, at) }
+}
+
+// Every shelf is within its space, and has at least its least number.
+spec fn fits(kept: [Size], products: [Product], shelves: [Shelf]) -> Bool {
+  every at in 0..shelves.size {
+    on_it = kept.filter(product => products.get(product)?.shelf == at)
+    on_it.sum(product => width_of(products, product)) <= shelves[at].space
+      and on_it.size >= shelves[at].least
+  }
+}
+
+// Each drop's cost for its needed space is no more than any permitted rival's, and none of those is
+// NaN. A tie goes to the product that's listed first. Every unprotected product that's still
+// stocked is one of the rivals.
 pub spec fn drops_the_cheapest(drops: [Drop], products: [Product]) -> Bool {
   every turn in 0..drops.size {
     comes_first(drops[turn].rank(), drops[turn].rivals) and every product in 0..products.size {

@@ -2,7 +2,10 @@
 // and of equals, the first listed. Those that may not be dropped come after all the rest.
 must not panic
 
-import ./stock { Needed }
+import ./catalog { max_whole_number }
+
+// The needed space that dropping a product would free. It's 0 if that drop isn't permitted.
+pub type Needed = Int where 0 <= it <= max_whole_number
 
 pub data Rank { cost: F64, product: Size, needed: Needed = 1 }
 
@@ -28,7 +31,7 @@ pub fn cheapest(ranks: [Rank]) -> Size? {
   var best: Size = 0, least = try ranks.first()
   for at, rank in ranks {
     invariant best < ranks.size and identical(least, ranks[best])
-    invariant at > 0 or best == 0
+    invariant if at == 0 { best == 0 } else { not least.rate().is_nan() }
 
     // The order is only transitive because the search stops at a NaN.
     invariant every i in 0..at { least.is_no_later_than(ranks[i]) }

@@ -7,8 +7,8 @@ import ./catalog { Width }
 import ./ledger { Account, Step }
 import ./matrix { Matrix, lanes }
 import ./onward { Onward, Sums }
-import ./ranks { Rank }
-import ./stock { Needed, Spot }
+import ./ranks { Needed, Rank }
+import ./stock { Spot }
 import ./strips
 
 // A number for each account in a group.
@@ -123,11 +123,14 @@ pub spec fn account_at(
 
 // Each step that's counted as sure did rank before the account, as it stood at that step.
 pub spec fn Replayed.has_followed(self, lane: Int, account: Account, steps: [Step]) -> Bool {
-  0 <= lane < lanes and @sure_steps[lane] <= steps.size and every turn in 0..@sure_steps[lane] {
-    steps[turn].rank.is_no_later_than(
-      account_at(turn, account, steps, @flows, lane).earliest_rank()
-    )
-  }
+  @flows.has_steps(steps.size)
+    and 0 <= lane < lanes
+    and @sure_steps[lane] <= steps.size
+    and every turn in 0..@sure_steps[lane] {
+      steps[turn].rank.is_no_later_than(
+        account_at(turn, account, steps, @flows, lane).earliest_rank()
+      )
+    }
 }
 
 // Some accounts, with a vector for each of their numbers.

@@ -5,8 +5,7 @@
 // seller's shoppers then make its substitutes the next to go.
 import ./chances { Graph }
 import ./ledger { Account }
-import ./ranks { Rank }
-import ./stock { Needed }
+import ./ranks { Needed, Rank }
 
 // Links by way of dropped products add to each effect, so this allows for some of them.
 const indirect_allowance = 1.2

@@ -3,6 +3,8 @@
 //
 // The matrix is called a block. Each shortlisted product has a row in it, with its chance of
 // leading to each of the others, and then its three sums over all the states that aren't listed.
+part proofs/shortlist
+
 import ./chances { Link }
 import ./ledger { Account, Step, have_same_products, ranks_of, times_forecast, times_held }
 import ./matrix { Matrix, Packed }
@@ -67,7 +69,12 @@ pub fn Shortlist.forecast(
   limit: Size,
   goes_on: fn(Size, Rank) -> Bool,
 ) -> Batch {
-  proved require @is_new()
+  proved require @is_new() and ledger.are_current(@accounts, stock)
+  proved require every product: Size {
+    times_held(@accounts, product) <= Int(stock.is_optional(product))
+  }
+
+  claim are_permitted(result.steps, old stock)
   claim result.steps.size <= max(limit, 1)
   claim if (old @accounts).size > 0
       and ledger.have_costs(old @accounts)
@@ -98,14 +105,32 @@ pub fn Shortlist.forecast(
     }
 
     invariant are_cheapest(@steps, listed)
+    invariant every place in @stocked { place < listed.size and @accounts[place].is_current(stock) }
+    invariant are_permitted(@steps, old stock) and is_left_by(stock, @steps, old stock)
     decreases @stocked.size
 
     ranks = @stocked.map(place => @accounts[place].rank())
+    prove if @steps.size == 0 { identical(ranks, ranks_of(listed)) }
+    prove every product: Size {
+      if times_held(listed, product) > 0 and times_forecast(@steps, product) == 0 {
+        has_rank(ranks, product)
+      }
+    }
+
     at = cheapest(ranks) else break
+    prove if ranks[0].is_permitted() { ranks[at].is_permitted() }
     if not ranks[at].is_permitted() { break }
     if @steps.size > 0 and not (@steps.size < limit and goes_on(@steps.size, ranks[at])) { break }
     place = @stocked.remove(at)
-    @drop_product(place, stock.remove(ranks[at].product), proof_only(ranks))
+    spec before = stock
+    spec earlier = @steps
+    prove ledger.are_weighed(ranks, stock)
+    prove times_forecast(@steps, ranks[at].product) == 0
+      and (old stock).is_optional(ranks[at].product)
+    crowding = stock.remove(ranks[at].product)
+    @drop_product(place, crowding, proof_only(before), proof_only(ranks))
+    proof one_more_cheapest(earlier, @steps, listed)
+    proof one_more_step(earlier, @steps, old stock, before, stock)
   }
 
   to_exits = triangle(@exit_mixes)
@@ -124,6 +149,31 @@ pub spec fn are_cheapest(steps: [Step], accounts: [Account]) -> Bool {
   }
 }
 
+// Each step is permitted by the stock that the earlier ones left of `first`.
+pub spec fn are_permitted(steps: [Step], first: Stock) -> Bool {
+  opaque
+  ledger.are_chained(steps) and every turn, step in steps {
+    is_left_by(step.stock, steps[..turn], first)
+      and step.stock.is_optional(step.rank.product)
+      and step.rank.needed == step.stock.spot_of(step.rank.product).needed
+      and step.rank.needed > 0
+  }
+}
+
+pub spec fn is_left_by(stock: Stock, steps: [Step], first: Stock) -> Bool {
+  (if steps.last() is some(last) {
+    stock.follows(last.stock, last.rank.product, last.crowding)
+  } else {
+    identical(stock, first)
+  })
+    and stock.is_same_store(first)
+    and stock.is_stocked.size == first.is_stocked.size
+    and every product in 0..first.is_stocked.size {
+      stock.is_stocked[product]
+        == (first.is_stocked[product] and times_forecast(steps, product) == 0)
+    }
+}
+
 // Takes a product's sums from its row.
 pub fn Shortlist.fresh_onward(self, place: Size) -> Onward {
   Onward.of(@weights.sums(@current_row(place, weights_in(@arrivals, place))))
@@ -136,9 +186,15 @@ simd fn Shortlist.drop_product(
   edit self,
   place: Size,
   crowding: Crowding,
+  stock: ProofOnly<Stock>,
   rivals: ProofOnly<List<Rank>>,
 ) {
   claim identical(@steps.last()?.rivals, rivals)
+  claim identical(@steps.last()?.stock, stock) and @steps.last()?.crowding == crowding
+  claim every other in @stocked {
+    other < @accounts.size and @accounts[other].spot == (old @accounts)[other].spot.after(crowding)
+  }
+
   claim have_same_products(old @accounts, @accounts) and @stocked == old @stocked
   claim @steps.size == (old @steps).size + 1 and identical(@steps[..@steps.size - 1], old @steps)
   claim place < @accounts.size
@@ -166,11 +222,24 @@ simd fn Shortlist.drop_product(
     gain: beyond.margin - dropped.margin,
     growth: beyond.magnitude - dropped.margin.abs(),
     crowding,
+    stock,
     rivals,
   }
 
   @weights.set(place, Sums {})
-  for other in @stocked { @accounts[other].bypass(step, arrivals[other], exits[other]) }
+  for at, other in @stocked {
+    invariant have_same_products(old @accounts, @accounts)
+    invariant every each in 0..count {
+      @accounts[each].spot.after(crowding) == (old @accounts)[each].spot.after(crowding)
+    }
+
+    invariant every done in @stocked[..at] {
+      done < count and @accounts[done].spot == (old @accounts)[done].spot.after(crowding)
+    }
+
+    @accounts[other].bypass(step, arrivals[other], exits[other])
+  }
+
   @exit_mixes.push(next_mix(@exit_mixes, leading, pivot, count))
   @arrival_mixes.push(next_mix(@arrival_mixes, following, 1.0, count))
   @exits.push(exits)

@@ -1,8 +1,12 @@
 // What's left on each shelf, which of it may be dropped, and how much needed space that would free.
-import ./catalog { Product, Shelf, Width, max_whole_number }
+part proofs/stock
 
-// The needed space that dropping a product would free. It's 0 if that drop isn't permitted.
-pub type Needed = Int where 0 <= it <= max_whole_number
+import ./catalog { Product, Shelf, Width, are_shelved }
+import ./ranks { Needed }
+import ./rules {
+  Choice, can_be_met, can_be_met_at_first, is_chosen_from, keeps_protected, meets, needed_space,
+  on_shelf, used, width_of,
+}
 
 // How a shelf stands. It can't be met without an unprotected product that's under `min_width`.
 pub data Crowding { shelf: Size, excess: Int, min_width: Int }
@@ -50,32 +54,119 @@ data Bay {
 // Every shelf can be met. What never changes is shared, since each forecast works on a copy.
 pub type Stock {
   pub readonly products: Frozen<List<Product>>,
+  pub readonly shelves: ProofOnly<List<Shelf>>,
   pub readonly is_stocked: List<Bool>,
   bays: Frozen<List<Bay>>,
   crowding: List<Crowding>,
 }
+  claim @is_stocked.size == @products.size and are_shelved(@products, @shelves)
+  claim every at in 0..@products.size {
+    if @products[at].is_protected { @is_stocked[at] }
+  }
+  claim @bays.size == @shelves.size and @crowding.size == @shelves.size
+  claim every at in 0..@shelves.size {
+    @crowding[at].shelf == at
+      and @bays[at].is_sound(@products, @shelves, @is_stocked, @crowding[at])
+  }
+
+pub spec fn Stock.is_optional(self, product: Int) -> Bool {
+  rules.is_optional(@products, @is_stocked, product)
+}
+
+pub spec fn Stock.is_full(self, products: [Product], shelves: [Shelf]) -> Bool {
+  identical(@products[..], products)
+    and identical(@shelves[..], shelves)
+    and every flag in @is_stocked { flag }
+}
+
+pub spec fn Stock.is_same_store(self, other: Stock) -> Bool {
+  identical(@products, other.products) and identical(@shelves, other.shelves)
+}
+
+pub spec fn Stock.spot_of(self, product: Int) -> Spot {
+  opaque
+  item = @products.get(product) else return Spot {}
+  crowding = @crowding.get(item.shelf) else return Spot {}
+  Spot { shelf: item.shelf, width: item.width, needed: crowding.needed(item.width) }
+}
+
+// This is the stock after one more drop, which left its shelf as `crowding` says.
+pub spec fn Stock.follows(self, before: Stock, product: Int, crowding: Crowding) -> Bool {
+  before.is_optional(product)
+    and @is_same_store(before)
+    and @is_stocked == before.is_stocked.with_item_at(product, false)
+    and every other in 0..@products.size {
+      @spot_of(other) == before.spot_of(other).after(crowding)
+    }
+}
 
 // Starts with every product in stock, or fails for the first shelf that can't be met.
 pub fn Stock.new(products: [Product], shelves: [Shelf]) -> Stock {
-  var members = List.filled(shelves.size, List<Size>())
-  for at, product in products { members[product.shelf].push(at) }
+  proved require are_shelved(products, shelves)
+  claim fails == any at in 0..shelves.size { not can_be_met_at_first(products, shelves, at) }
+  claim if fails UnmetShelf(unmet) {
+    any at in 0..shelves.size {
+      unmet.name == shelves[at].name
+        and not can_be_met_at_first(products, shelves, at)
+        and every earlier in 0..at { can_be_met_at_first(products, shelves, earlier) }
+    }
+  }
 
-  is_stocked = List.filled(products.size, true)
+  claim if succeeds { result.is_full(products, shelves) }
+
+  var members = List.filled(shelves.size, List<Size>())
+  for at, product in products {
+    invariant members.size == shelves.size and every shelf in 0..shelves.size {
+      members[shelf] == range_list(0, at).filter(each => products.get(each)?.shelf == shelf)
+    }
+
+    members[product.shelf].push(at)
+  }
+
+  is_stocked = products.map(_ => true)
   var bays = List<Bay>(), crowding = List<Crowding>()
   for at, shelf in shelves {
+    invariant bays.size == at and crowding.size == at and every done in 0..at {
+      crowding[done].shelf == done
+        and bays[done].is_sound(products, shelves, is_stocked, crowding[done])
+        and can_be_met_at_first(products, shelves, done)
+    }
+
     bay = Bay(products, shelf, members[at])
-    excess = total_width(products, members[at]) - shelf.space
+    proof members_are_parted(products, at, true)
+    proof members_are_parted(products, at, false)
+    proof in_order_when_sorted(products, at, bay.optional)
+    prove bay.is_for(products, shelves, at)
+    prove flagged(bay.optional, is_stocked) == bay.optional by {
+      optional_members(bay, products, shelves, at)
+    }
+
+    proof met_by_the_narrowest(bay, products, shelves, at, is_stocked)
+    prove can_be_met_at_first(products, shelves, at) == bay.has_room(products, bay.optional)
+    if bay.refusal(products, shelf, members[at].size) is some(reason) {
+      fail UnmetShelf { name: shelf.name, reason }
+    }
+
+    excess = total_width(products, bay.optional) - bay.room
     crowding.push(Crowding { shelf: at, excess, min_width: bay.min_width(products, is_stocked) })
     bays.push(bay)
   }
 
-  Stock { products: Frozen.of(copy products), is_stocked, bays: Frozen.of(bays), crowding }
+  Stock {
+    products: Frozen.of(copy products),
+    shelves: proof_only(shelves),
+    is_stocked,
+    bays: Frozen.of(bays),
+    crowding,
+  }
 }
 
 pub fn Stock.is_overfull(self) -> Bool { @crowding.any(shelf => shelf.excess > 0) }
 
 // Takes a product that's stocked and unprotected.
 pub fn Stock.spot(self, product: Size) -> Spot {
+  claim result == @spot_of(product)
+
   (shelf, width) = (@products[product].shelf, @products[product].width)
   Spot { shelf, width, needed: @crowding[shelf].needed(width) }
 }
@@ -88,10 +179,29 @@ pub fn Stock.fewest_drops(self) -> Size { @count_drops(left => left.reversed()) 
 
 // Makes a permitted drop, and returns how its shelf then stands.
 pub fn Stock.remove(edit self, product: Size) -> Crowding {
+  proved require @is_optional(product) and @spot_of(product).needed > 0
+  claim @follows(old self, product, result)
+
   shelf = @products[product].shelf
+  prove @bays[shelf].is_sound(@products, @shelves, @is_stocked, @crowding[shelf])
+  proof dropping(@bays[shelf], @products, @shelves, @is_stocked, @crowding[shelf], product)
+  prove every at in 0..@shelves.size {
+    if at != shelf {
+      @bays[at].is_sound(
+        @products,
+        @shelves,
+        @is_stocked.with_item_at(product, false),
+        @crowding[at],
+      )
+    }
+  } by {
+    others_are_unchanged(@bays[at], @products, @shelves, @is_stocked, @crowding[at], product)
+  }
+
   @is_stocked[product] = false
   @crowding[shelf].excess -= @products[product].width
   @crowding[shelf].min_width = @bays[shelf].min_width(@products, @is_stocked)
+  prove @bays[shelf].is_sound(@products, @shelves, @is_stocked, @crowding[shelf])
   @crowding[shelf]
 }
 
@@ -110,38 +220,55 @@ fn Stock.count_drops(self, order: fn(List<Size>) -> List<Size>) -> Size {
   count
 }
 
-// Takes all of a shelf's products, and fails if it can't be met.
+// Takes all of a shelf's products.
 fn Bay.new(products: [Product], shelf: Shelf, members: [Size]) -> Bay {
+  spec kept = members.filter(at => products.get(at)?.is_protected == true)
+  claim is_permutation(
+    result.optional,
+    members.filter(at => products.get(at)?.is_protected == false),
+  )
+  claim is_sorted_by_width(products, result.optional)
+  claim result.room == shelf.space - widths(products, kept)
+    and result.wanted == max(shelf.least - kept.size, 0)
+
   protected = members.filter(at => products[at].is_protected)
   optional = members.filter(at => not products[at].is_protected).sorted_by(at => products[at].width)
-  taken = total_width(products, protected)
-  wanted = max(shelf.least - protected.size, 0)
-  if wanted > optional.size {
-    fail UnmetShelf { name: shelf.name, reason: :too_few(members.size, shelf.least) }
+  room = shelf.space - total_width(products, protected)
+  Bay { optional, room, wanted: max(shelf.least - protected.size, 0) }
+}
+
+// Why a shelf can't be met, with all `count` of its products in stock.
+fn Bay.refusal(self, products: [Product], shelf: Shelf, count: Size) -> Reason? {
+  claim (result is none) == @has_room(products, @optional)
+
+  if @wanted > @optional.size { return :too_few(count, shelf.least) }
+  taken = shelf.space - @room
+  if @room < 0 { return :protected_too_wide(taken, shelf.space) }
+  narrowest = total_width(products, @optional[..@wanted])
+  if narrowest > @room {
+    return :least_too_wide(taken + narrowest, shelf.space, shelf.least)
   }
 
-  if taken > shelf.space {
-    fail UnmetShelf { name: shelf.name, reason: :protected_too_wide(taken, shelf.space) }
-  }
-
-  narrowest = taken + total_width(products, optional[..wanted])
-  if narrowest > shelf.space {
-    fail UnmetShelf {
-      name: shelf.name,
-      reason: :least_too_wide(narrowest, shelf.space, shelf.least),
-    }
-  }
-
-  Bay { optional, room: shelf.space - taken, wanted }
+  none
 }
 
 // The narrowest choice is the first `wanted` products that are left. If one of those goes, the next
 // takes its place, so the one that goes has to be as wide as they all overflow the room together.
 fn Bay.min_width(self, products: [Product], is_stocked: [Bool]) -> Int {
+  claim result == @least_width(products, flagged(@optional, is_stocked))
+
   if @wanted == 0 { return 0 }
   total_width(products, @left(is_stocked).first_items(@wanted + 1)) - @room
 }
 
-fn Bay.left(self, is_stocked: [Bool]) -> List<Size> { @optional.filter(at => is_stocked[at]) }
+fn Bay.left(self, is_stocked: [Bool]) -> List<Size> {
+  claim result == flagged(@optional, is_stocked)
 
-fn total_width(products: [Product], chosen: [Size]) -> Int { chosen.sum(at => products[at].width) }
+  @optional.filter(at => is_stocked[at])
+}
+
+fn total_width(products: [Product], chosen: [Size]) -> Int {
+  claim result == widths(products, chosen)
+
+  chosen.sum(at => products[at].width)
+}

@@ -39,6 +39,50 @@ proof fn beats_every_account(
   }
 }
 
+// The replay keeps an account's spot as the stock has it.
+proof fn stays_current(turn: Int, account: Account, steps: [Step], flows: replay.Flows, lane: Int) {
+  require 0 <= turn < steps.size, flows.has_steps(steps.size), 0 <= lane < lanes
+  require account.is_current(steps[0].stock), are_chained(steps)
+  claim replay.account_at(turn, account, steps, flows, lane).is_current(steps[turn].stock)
+
+  if turn > 0 { stays_current(turn - 1, account, steps, flows, lane) }
+}
+
+proof fn rivals_are_weighed(
+  turn: Int,
+  steps: [Step],
+  accounts: [Account],
+  groups: [Replayed],
+  is_shortlisted: [Bool],
+) {
+  require 0 <= turn < steps.size,
+    are_replayed(groups, accounts, steps),
+    are_in_turn(steps, accounts)
+  claim are_weighed(rivals_at(turn, steps, accounts, groups, is_shortlisted), steps[turn].stock)
+
+  prove every at in 0..accounts.size {
+    replay.account_at(turn, accounts[at], steps, groups[at / lanes].flows, at % lanes)
+      .is_current(steps[turn].stock)
+  } by {
+    stays_current(turn, accounts[at], steps, groups[at / lanes].flows, at % lanes)
+  }
+}
+
+proof fn first_steps_will_do(
+  drops: [Drop],
+  steps: [Step],
+  count: Int,
+  before: [Account],
+  after: [Account],
+) {
+  require 0 < count <= steps.size,
+    have_same_figures(before, after),
+    are_made_from(drops, steps[..count], after)
+  claim are_made_from(drops, steps, before)
+
+  prove if are_in_turn(steps, before) { are_in_turn(steps[..count], after) }
+}
+
 pub proof fn same_products_held(before: [Account], after: [Account]) {
   require have_same_products(before, after)
   claim every product: Size { times_held(after, product) == times_held(before, product) }

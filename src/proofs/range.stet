@@ -1,0 +1,109 @@
+// Lemmas for the range's claims.
+part of range
+
+proof fn batches_join(
+  drops: [Drop],
+  batch: [Drop],
+  products: [Product],
+  shelves: [Shelf],
+  first: [Bool],
+) {
+  require are_permitted(drops, products, shelves, first)
+  require are_permitted(batch, products, shelves, left_after(first, drops))
+  claim are_permitted(drops + batch, products, shelves, first)
+  claim left_after(left_after(first, drops), batch) == left_after(first, drops + batch)
+
+  both = drops + batch
+  prove every turn in 0..both.size {
+    chain.is_permitted(both[turn], products, shelves, left_after(first, both[..turn]))
+  } by {
+    if turn < drops.size {
+      prove identical(both[..turn], drops[..turn])
+    } else {
+      prove identical(both[..turn], drops + batch[..turn - drops.size])
+      prove left_after(first, both[..turn])
+        == left_after(left_after(first, drops), batch[..turn - drops.size])
+    }
+  }
+}
+
+proof fn flags_give_the_range(kept: [Size], drops: [Drop], products: [Product], shelves: [Shelf]) {
+  spec left = left_after(products.map(_ => true), drops)
+
+  require kept == range_list(0, products.size).filter(product => times_dropped(drops, product) == 0)
+  require every at in 0..shelves.size { rules.meets(products, shelves, left, at) }
+
+  claim fits(kept, products, shelves)
+
+  prove every at in 0..shelves.size {
+    kept.filter(product => products.get(product)?.shelf == at) == rules.on_shelf(products, left, at)
+  } by {
+    rules.filters_join(
+      range_list(0, products.size),
+      product => times_dropped(drops, product) == 0,
+      product => products.get(product)?.shelf == at,
+      product => rules.is_on(products, left, at, product),
+    )
+  }
+}
+
+spec fn is_capacity(products: [Product], shelves: [Shelf]) -> Bool {
+  shelves.size == 1
+    and shelves[0].least == 0
+    and every product in products { product.shelf == 0 and product.width == 1 }
+}
+
+proof fn used_is_a_count(products: [Product], shelves: [Shelf], is_kept: [Bool]) {
+  require is_capacity(products, shelves), is_kept.size == products.size
+  claim rules.used(products, is_kept, 0) == is_kept.count(flag => flag)
+}
+
+proof fn capacity_can_be_met(products: [Product], shelves: [Shelf]) {
+  require is_capacity(products, shelves)
+
+  spec protected = products.count(product => product.is_protected)
+  claim can_be_met_at_first(products, shelves, 0) == (protected <= shelves[0].space)
+
+  if protected <= shelves[0].space {
+    is_kept = products.map(product => product.is_protected)
+    used_is_a_count(products, shelves, is_kept)
+    rules.met_by(products, shelves, products.map(_ => true), 0, rules.Choice { is_kept })
+  } else {
+    prove every choice: rules.Choice {
+      if choice.is_kept.size == products.size {
+        not rules.meets(products, shelves, choice.is_kept, 0)
+      }
+    } by {
+      used_is_a_count(products, shelves, choice.is_kept)
+      prove if rules.keeps_protected(products, choice.is_kept, 0) {
+        choice.is_kept.count(flag => flag) >= protected
+      }
+    }
+  }
+}
+
+// The last drop was permitted, so the range didn't fit before it.
+proof fn capacity_is_filled(kept: [Size], drops: [Drop], products: [Product], shelves: [Shelf]) {
+  spec all = products.map(_ => true)
+
+  require is_capacity(products, shelves), are_permitted(drops, products, shelves, all)
+  require kept == range_list(0, products.size).filter(product => times_dropped(drops, product) == 0)
+  require rules.meets(products, shelves, left_after(all, drops), 0)
+
+  claim kept.size == min(shelves[0].space, products.size)
+
+  left = left_after(all, drops)
+  used_is_a_count(products, shelves, left)
+  prove kept.size == left.count(flag => flag)
+  if drops.last() is some(last) {
+    before = left_after(all, drops[..drops.size - 1])
+    prove chain.is_permitted(last, products, shelves, before)
+    prove rules.is_optional(products, before, last.product)
+      and rules.needed_space(products, shelves, before, last.product) > 0
+    used_is_a_count(products, shelves, before)
+    prove before.count(flag => flag) > shelves[0].space
+    prove left == before.with_item_at(last.product, false)
+  } else {
+    prove left == all
+  }
+}
