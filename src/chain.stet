@@ -186,7 +186,6 @@ fn open_accounts(stock: Stock, table: Chances, margins: [F64]) -> List<Account> 
 
   var accounts = List<Account>()
   for at, product in droppable {
-    invariant are_current(accounts, stock)
     invariant accounts.size == at and every other: Size {
       times_held(accounts, other) == droppable[..at].count(each => each == other)
     }

@@ -119,13 +119,8 @@ fn replay_all(
 
   var groups = List.filled(accounts.size.ceil_div(lanes), Replayed {})
   groups.parallel_chunks(groups_per_pass, (first, edit part) => {
-    invariant every done in 0..min(first * lanes, accounts.size) {
-      groups[done / lanes].has_followed(done % lanes, accounts[done], steps)
-    }
-
     var loader = Loader(steps.size)
     for at, edit group in part {
-      invariant loader.flows.has_steps(steps.size)
       invariant every done in first * lanes..min((first + at) * lanes, accounts.size) {
         part[done / lanes - first].has_followed(done % lanes, accounts[done], steps)
       }

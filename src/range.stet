@@ -95,9 +95,7 @@ fn undropped(drops: [Drop], count: Size) -> List<Size> {
 
   var kept = List<Size>()
   for product, flag in is_kept {
-    invariant kept == range_list(0, product).filter(each => times_dropped(drops, each) == 0)
     invariant kept.size == is_kept[..product].count(each => each)
-    invariant is_in_order(kept) and every each in kept { each < product }
 
     // Each product so far is listed once if it's kept, and otherwise not at all.
     invariant every other in 0..count {

@@ -78,18 +78,6 @@ pub spec fn needed_space(
   if is_permitted { min(products[product].width, excess) } else { 0 }
 }
 
-pub proof fn met_by(
-  products: [Product],
-  shelves: [Shelf],
-  is_stocked: [Bool],
-  shelf: Int,
-  choice: Choice,
-) {
-  require is_chosen_from(choice.is_kept, is_stocked),
-    meets(products, shelves, choice.is_kept, shelf)
-  claim can_be_met(products, shelves, is_stocked, shelf)
-}
-
 pub proof fn filters_join(
   items: [Int],
   first: fn(Int) -> Bool,

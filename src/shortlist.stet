@@ -91,7 +91,6 @@ pub fn Shortlist.forecast(
   spec listed = @accounts
   loop {
     invariant have_same_products(listed, @accounts)
-    invariant @steps.size <= max(limit, 1) and @steps.size + @stocked.size == listed.size
     invariant every product: Size {
       times_forecast(@steps, product)
           + @stocked.count(place => listed.get(place)?.product == product)
@@ -104,6 +103,7 @@ pub fn Shortlist.forecast(
       comes_first(@steps[0].rank, ranks_of(listed))
     }
 
+    // Each step so far was the cheapest, and the stock is what those steps left.
     invariant are_cheapest(@steps, listed)
     invariant every place in @stocked { place < listed.size and @accounts[place].is_current(stock) }
     invariant are_permitted(@steps, old stock) and is_left_by(stock, @steps, old stock)
@@ -118,19 +118,15 @@ pub fn Shortlist.forecast(
     }
 
     at = cheapest(ranks) else break
-    prove if ranks[0].is_permitted() { ranks[at].is_permitted() }
     if not ranks[at].is_permitted() { break }
     if @steps.size > 0 and not (@steps.size < limit and goes_on(@steps.size, ranks[at])) { break }
     place = @stocked.remove(at)
     spec before = stock
     spec earlier = @steps
     prove ledger.are_weighed(ranks, stock)
-    prove times_forecast(@steps, ranks[at].product) == 0
-      and (old stock).is_optional(ranks[at].product)
     crowding = stock.remove(ranks[at].product)
     @drop_product(place, crowding, proof_only(before), proof_only(ranks))
     proof one_more_cheapest(earlier, @steps, listed)
-    proof one_more_step(earlier, @steps, old stock, before, stock)
   }
 
   to_exits = triangle(@exit_mixes)

@@ -183,7 +183,6 @@ pub fn Stock.remove(edit self, product: Size) -> Crowding {
   claim @follows(old self, product, result)
 
   shelf = @products[product].shelf
-  prove @bays[shelf].is_sound(@products, @shelves, @is_stocked, @crowding[shelf])
   proof dropping(@bays[shelf], @products, @shelves, @is_stocked, @crowding[shelf], product)
   prove every at in 0..@shelves.size {
     if at != shelf {

@@ -37,8 +37,6 @@ proof fn permitted_steps_are_permitted_drops(
   require steps.size > 0, shortlist.are_permitted(steps, stock)
   claim are_permitted(drops, stock.products, stock.shelves, stock.is_stocked)
 
-  prove drops.size <= steps.size and identical(steps[0].stock, stock)
-  prove ledger.are_in_turn(steps, accounts)
   prove every turn in 0..drops.size { drops[turn].product == steps[turn].rank.product }
   prove every turn in 0..drops.size {
     is_permitted(
@@ -52,7 +50,6 @@ proof fn permitted_steps_are_permitted_drops(
       times_dropped(drops[..turn], product) == ledger.times_forecast(steps[..turn], product)
     }
 
-    prove shortlist.is_left_by(steps[turn].stock, steps[..turn], stock)
     prove steps[turn].stock.is_stocked == left_after(stock.is_stocked, drops[..turn])
     permitted_step_is_a_permitted_drop(drops[turn], steps[turn].stock)
   }

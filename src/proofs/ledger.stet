@@ -79,8 +79,6 @@ proof fn first_steps_will_do(
     have_same_figures(before, after),
     are_made_from(drops, steps[..count], after)
   claim are_made_from(drops, steps, before)
-
-  prove if are_in_turn(steps, before) { are_in_turn(steps[..count], after) }
 }
 
 pub proof fn same_products_held(before: [Account], after: [Account]) {

@@ -12,19 +12,6 @@ proof fn batches_join(
   require are_permitted(batch, products, shelves, left_after(first, drops))
   claim are_permitted(drops + batch, products, shelves, first)
   claim left_after(left_after(first, drops), batch) == left_after(first, drops + batch)
-
-  both = drops + batch
-  prove every turn in 0..both.size {
-    chain.is_permitted(both[turn], products, shelves, left_after(first, both[..turn]))
-  } by {
-    if turn < drops.size {
-      prove identical(both[..turn], drops[..turn])
-    } else {
-      prove identical(both[..turn], drops + batch[..turn - drops.size])
-      prove left_after(first, both[..turn])
-        == left_after(left_after(first, drops), batch[..turn - drops.size])
-    }
-  }
 }
 
 proof fn flags_give_the_range(kept: [Size], drops: [Drop], products: [Product], shelves: [Shelf]) {
@@ -67,18 +54,6 @@ proof fn capacity_can_be_met(products: [Product], shelves: [Shelf]) {
   if protected <= shelves[0].space {
     is_kept = products.map(product => product.is_protected)
     used_is_a_count(products, shelves, is_kept)
-    rules.met_by(products, shelves, products.map(_ => true), 0, rules.Choice { is_kept })
-  } else {
-    prove every choice: rules.Choice {
-      if choice.is_kept.size == products.size {
-        not rules.meets(products, shelves, choice.is_kept, 0)
-      }
-    } by {
-      used_is_a_count(products, shelves, choice.is_kept)
-      prove if rules.keeps_protected(products, choice.is_kept, 0) {
-        choice.is_kept.count(flag => flag) >= protected
-      }
-    }
   }
 }
 
@@ -97,13 +72,9 @@ proof fn capacity_is_filled(kept: [Size], drops: [Drop], products: [Product], sh
   prove kept.size == left.count(flag => flag)
   if drops.last() is some(last) {
     before = left_after(all, drops[..drops.size - 1])
-    prove chain.is_permitted(last, products, shelves, before)
     prove rules.is_optional(products, before, last.product)
       and rules.needed_space(products, shelves, before, last.product) > 0
     used_is_a_count(products, shelves, before)
-    prove before.count(flag => flag) > shelves[0].space
     prove left == before.with_item_at(last.product, false)
-  } else {
-    prove left == all
   }
 }

@@ -16,17 +16,3 @@ proof fn one_more_cheapest(earlier: [Step], steps: [Step], accounts: [Account]) 
 
   claim are_cheapest(steps, accounts)
 }
-
-proof fn one_more_step(earlier: [Step], steps: [Step], first: Stock, before: Stock, after: Stock) {
-  require are_permitted(earlier, first), is_left_by(before, earlier, first)
-  require steps.size == earlier.size + 1, identical(steps[..earlier.size], earlier)
-
-  spec step = steps[earlier.size]
-
-  require identical(step.stock, before), after.follows(before, step.rank.product, step.crowding)
-  require ledger.are_weighed(step.rivals, before),
-    step.rank.needed == before.spot_of(step.rank.product).needed,
-    step.rank.needed > 0
-
-  claim are_permitted(steps, first) and is_left_by(after, steps, first)
-}

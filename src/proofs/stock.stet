@@ -137,7 +137,6 @@ proof fn bay_stands_for_shelf(
   others = members_of(products, shelf, false)
   protected = members_of(products, shelf, true)
   prove is_permutation(bay.optional, others)
-  prove is_permutation(flagged(bay.optional, is_kept), flagged(others, is_kept))
   prove widths(products, flagged(bay.optional, is_kept))
     == widths(products, flagged(others, is_kept))
   prove used(products, is_kept, shelf)
@@ -183,11 +182,9 @@ proof fn met_by_the_narrowest(
       is_stocked.get(at) == true and every later in bay.wanted..left.size { left[later] != at }
     })
 
-    prove is_chosen_from(is_kept, is_stocked)
     first_can_be_chosen(products, left, is_kept, bay.wanted)
     flagged_twice(bay.optional, is_kept, is_stocked)
     bay_stands_for_shelf(bay, products, shelves, shelf, is_kept)
-    rules.met_by(products, shelves, is_stocked, shelf, Choice { is_kept })
   } else {
     prove every choice: Choice {
       if is_chosen_from(choice.is_kept, is_stocked)
@@ -196,7 +193,6 @@ proof fn met_by_the_narrowest(
       }
     } by {
       bay_stands_for_shelf(bay, products, shelves, shelf, choice.is_kept)
-      flagged_twice(bay.optional, choice.is_kept, is_stocked)
       first_are_narrowest(products, left, choice.is_kept, bay.wanted)
     }
   }
@@ -210,15 +206,12 @@ proof fn room_without(bay: Bay, products: [Product], left: [Int], at: Int) {
     == (width_of(products, left[at]) >= bay.least_width(products, left))
 
   count = bay.wanted
-  prove count < left.size
   prove widths(products, left[..count + 1])
     == widths(products, left[..count]) + width_of(products, left[count])
-  if at < count {
-    prove left.without(at)[..count] == left[..count + 1].without(at)
-    sum_without(left[..count + 1], at, product => width_of(products, product))
-  } else {
-    prove left.without(at)[..count] == left[..count]
-  }
+
+  // If it was in the narrowest choice, the next product takes its place.
+  prove left.without(at)[..count]
+    == if at < count { left[..count + 1].without(at) } else { left[..count] }
 }
 
 proof fn unflagging_removes(products: [Product], chosen: [Int], is_kept: [Bool], at: Int) {
@@ -228,12 +221,8 @@ proof fn unflagging_removes(products: [Product], chosen: [Int], is_kept: [Bool],
   claim 0 <= left[at] < is_kept.size
   claim flagged(chosen, is_kept.with_item_at(left[at], false)) == left.without(at)
 
-  flagged_in_order(products, chosen, is_kept)
   without = is_kept.with_item_at(left[at], false)
   flagged_twice(chosen, without, is_kept)
-  prove left == left[..at] + [left[at]] + left[at + 1..]
-  prove flagged(left[..at], without) == left[..at]
-  prove flagged(left[at + 1..], without) == left[at + 1..]
 }
 
 // What dropping one of a shelf's optional products would do.
@@ -256,11 +245,9 @@ proof fn dropping(
   left = flagged(bay.optional, is_stocked)
   optional_members(bay, products, shelves, products[product].shelf)
   flagged_in_order(products, bay.optional, is_stocked)
-  prove any each in left { each == product }
   if left.find_where(each => each == product) is some(at) {
     unflagging_removes(products, bay.optional, is_stocked, at)
     room_without(bay, products, left, at)
-    sum_without(left, at, each => width_of(products, each))
   }
 }
 
@@ -313,7 +300,6 @@ proof fn widest_can_go(
   left = flagged(bay.optional, is_stocked)
   optional_members(bay, products, shelves, crowding.shelf)
   flagged_in_order(products, bay.optional, is_stocked)
-  prove bay.wanted < left.size
   prove left.without(left.size - 1)[..bay.wanted] == left[..bay.wanted]
   room_without(bay, products, left, left.size - 1)
   prove any each in bay.optional { each == left[left.size - 1] }
@@ -327,7 +313,6 @@ pub proof fn needs_as_the_rules_say(stock: Stock, product: Size) {
 
   shelf = stock.products[product].shelf
   (bay, crowding) = (stock.bays[shelf], stock.crowding[shelf])
-  prove bay.is_sound(stock.products, stock.shelves, stock.is_stocked, crowding)
   bay_stands_for_shelf(bay, stock.products, stock.shelves, shelf, stock.is_stocked)
   if crowding.excess > 0 {
     dropping(bay, stock.products, stock.shelves, stock.is_stocked, crowding, product)
