@@ -23,6 +23,8 @@ pub type Limit = capacity(Size) | shelves(List<Shelf>)
 
 // A capacity is the space of one shelf, on which every product is 1 wide.
 pub fn Limit.as_shelves(self) -> List<Shelf> {
+  claim if self is :shelves(shelves) { result == shelves }
+
   match self {
     :capacity(space) => [Shelf { name: "", space }]
     :shelves(shelves) => shelves

@@ -13,6 +13,8 @@ pub inline fn Rank.is_permitted(self) -> Bool { @needed > 0 }
 
 // Multiplying by a reciprocal would be quicker, but would round exact ties apart.
 pub inline fn Rank.rate(self) -> F64 {
+  claim if @needed > 0 and not @cost.is_nan() { result == @cost / F64(@needed) }
+
   if @needed == 1 { return @cost }  // With a capacity, this is always so.
   if @is_permitted() { @cost / F64(@needed) } else { F64.infinity() }
 }
