@@ -387,3 +387,17 @@ test "with a capacity, the shelf and width columns are ignored" with scenarios {
     expect run_command("p.csv s.csv --capacity 1") == CommandResult { exit_code: 0, stdout: report }
   })
 }
+
+test "an exact tie goes to the product that's listed first, whatever its shelf" with scenarios {
+  products = "a,49,1,,B,49\nb,1,1,,A,1\nc,3,1,,B,3\n"
+  with_shelves(products, "", "A,0,\nB,0,\n", () => {
+    report = run_command(by_shelves).stdout
+    expect ["Drop 1: a,", "Drop 2: b,", "Drop 3: c,"].all(heading => report.contains(heading))
+  })
+}
+
+test "nothing is put back, even if it would now fit" with scenarios {
+  with_shelves("Gum,1,1,,Till,1\nCrate,50,1,,Till,10\n", "", "Till,5,\n", () => {
+    expect run_command(by_shelves).stdout.starts_with("Keep 0 of 2 products.\n")
+  })
+}

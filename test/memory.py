@@ -25,11 +25,14 @@ def resident_bytes(process):
         return int(file.read().split()[1]) * os.sysconf("SC_PAGE_SIZE")
 
 
-def run(substitutes, capacity):
-    """Returns the exit code, the output and the errors."""
+def run(substitutes, capacity=None, space=None):
+    """Plans for a capacity, or one shelf's space. Returns the exit code, the output and the errors."""
     with open("substitutes.csv", "w") as file:
         file.write("from,to,chance\n" + substitutes)
-    command = [os.environ["PROGRAM"], "products.csv", "substitutes.csv", "-c", str(capacity)]
+    with open("shelves.csv", "w") as file:
+        file.write(f"shelf,space,least\ns,{space},\n")
+    limit = ["-c", str(capacity)] if space is None else ["--shelves", "shelves.csv"]
+    command = [os.environ["PROGRAM"], "products.csv", "substitutes.csv", *limit]
     with open("out.txt", "w") as out, open("errors.txt", "w") as errors:
         process = subprocess.Popen(command, stdout=out, stderr=errors)
     while process.poll() is None:
@@ -47,14 +50,21 @@ if not grants_only_what_it_has():
     sys.exit()
 
 with open("products.csv", "w") as file:
-    file.write("name,demand,margin,protected\n")
-    file.writelines(f"p{i},1,1,\n" for i in range(COUNT))
+    file.write("name,demand,margin,protected,shelf,width\n")
+    file.writelines(f"p{i},1,1,,s,{COUNT if i == 0 else 1}\n" for i in range(COUNT))
 
 code, out, errors = run("p0,p1,0.5\n", 0)
 assert code == 102 and out == "" and "ran out of memory" in errors, (code, errors)
 
 code, out, errors = run("p0,p1,0.5\n", COUNT - 1)
 assert code == 0 and "Drop 1: p0, losing 0.50" in out, (code, errors)
+
+code, out, errors = run("p0,p1,0.5\n", space=0)
+assert code == 102 and out == "" and "ran out of memory" in errors, (code, errors)
+
+# Dropping the narrow products would take a terabyte too, but the wide one is all that has to go.
+code, out, errors = run("p0,p1,0.5\n", space=COUNT)
+assert code == 0 and f"Drop 1: p0, {COUNT} wide on s, losing 0.50" in out, (code, errors)
 
 code, out, errors = run("p0,p1,0.5\np0,p1,0.25\n", 0)
 assert code == 2 and out == "" and "line 3: the chance from p0 to p1" in errors, (code, errors)
