@@ -2,8 +2,9 @@
 
 Decides which products a small store should keep. A shopper who misses a product tries another or
 leaves, and goes on until they find one that's stocked. The planner follows those chains, and drops
-the product that loses the least expected margin, again and again, until the range fits the shelf.
-Each drop is the best at its step, so the result needn't be the best of all possible ranges.
+the product that loses the least expected margin, again and again, until the range fits. That's
+either a number of products, or real shelves with a length each. Each drop is the best at its step,
+so the result needn't be the best of all possible ranges.
 
 ## Running it
 
@@ -41,7 +42,45 @@ Build it with `stet build`, which writes tmp/main.
 A drop's loss is measured when it's made, and its shoppers are followed through the final range.
 Each drop names up to five products and adds the rest together. `--top N` changes that number.
 
-Both files are CSV in UTF-8, with a header. Columns may come in any order, and others are ignored,
+### Shelves
+
+Give `--shelves FILE` in place of `--capacity`, and not both. Shoppers still substitute across
+shelves, so it's one plan for the whole store.
+
+    $ tmp/main example/products.csv example/substitutes.csv --shelves example/shelves.csv
+    Keep 5 of 7 products.
+    ...
+    Shelf         Space  Used  Products  Earns
+    Colas            45    30         2  94.07
+    Other drinks     36    35         3  33.54
+
+    Final range      Shelf         Width  Demand  Purchases  Earns
+    Cola             Colas            20  120.00     151.19  60.47
+    Diet cola        Colas            10   80.00      80.00  33.60
+    Cloudy lemonade  Other drinks     10   15.00      44.25  24.34
+    Ginger beer      Other drinks      7   12.00      12.00   7.20
+    Still water      Other drinks     18   20.00      20.00   2.00  protected
+
+    Drop 1: Own-brand cola, 40 wide on Colas, losing 1.24 of margin. Of its 45.00 shoppers:
+      25.52  56.70%  buy Cola
+       3.48   7.73%  buy Cloudy lemonade
+      16.01  35.57%  leave
+    ...
+
+- A shelf's *excess* is its stocked products' total width minus its space. It's *overfull* if that's
+  above 0.
+- A shelf *can be met* if some choice of its stocked products has all its protected ones, numbers at
+  least its `least`, and fits. If one can't at the start, there's no plan, and the first is named.
+- A drop is *permitted* if the product is unprotected, its shelf is overfull, and that shelf can
+  still be met without it.
+- A drop frees *needed space*: its width, or its shelf's excess if that's smaller. The permitted
+  product that loses least for that goes next. The report gives its whole loss.
+- Dropping stops once no shelf is overfull. **Nothing is put back, even if it would now fit,** since
+  stores fill spare space with extra facings.
+
+### Files and exit codes
+
+The files are CSV in UTF-8, with a header. Columns may come in any order, and others are ignored,
 but no heading may be repeated.
 
 | File | Column | Meaning |
@@ -50,38 +89,52 @@ but no heading may be repeated.
 | | `demand` | Shoppers whose first choice it is, 0 or more |
 | | `margin` | Earned on each purchase, and may be negative |
 | | `protected` | `yes` if it must be kept, or else `no` or blank |
+| | `shelf` | One of the shelves. Ignored with `--capacity` |
+| | `width` | From 1. Ignored with `--capacity` |
 | substitutes | `from`, `to` | Two different products. List a pair at most once |
 | | `chance` | From 0 to 1, that a shopper who misses `from` tries `to` |
+| shelves | `shelf` | A name, different for each shelf |
+| | `space` | Its length, from 0 |
+| | `least` | The fewest products that it may keep. Blank means 0 |
 
+A width, a space and a least number are whole, in digits alone, and at most 1,000,000,000.
 Whatever a product's chances fall short of 1 is the chance of leaving.
 
-It exits with 1 if the protected products don't fit, with 2 for a mistake in the arguments or the
-files, with 3 if the report can't be written, and with 102 if memory runs out.
+It exits with 1 if the protected products don't fit or a shelf can't be met, with 2 for a mistake in
+the arguments or the files, with 3 if the report can't be written, and with 102 if memory runs out.
 
 ## What's proved, checked and tested
 
 The proofs are about runs that end without a panic or running out of memory.
 
 **Proved of every plan** (`plan.make`):
-- Planning is refused if the protected products outnumber the capacity, and for no other reason.
-- The range has exactly as many products as the shelf holds, or all of them if they fit. Every
-  protected product is kept, and every product is either kept or dropped, once. This follows from
-  how drops are chosen, and not from a check. The kept products are in the catalog's order.
-- Each drop has the least computed cost of all the unprotected products that are stocked at that
-  point, on the shortlist (see below) or off it. None of those costs is NaN, and a tie goes to the
-  product that's listed first. If a product's running sums lose precision partway through a batch,
-  its computed cost is the least that it could be. That the computed costs are the true ones is only
-  tested.
+- Planning is refused if the protected products outnumber the capacity, or if no choice of some
+  shelf's products would meet it, and for no other reason. The shelf that's named is the first such.
+  The reason that's given for it is only tested.
+- With a capacity, the range has exactly that many products, or all of them if they fit. With
+  shelves, each ends within its space and with at least its least number. Every protected product is
+  kept, and every product is either kept or dropped, once. This follows from how drops are chosen,
+  and not from a check. The kept products are in the catalog's order.
+- Each drop is permitted, so none is from a shelf that already fits. While a shelf is overfull, some
+  drop is permitted. The claims use the rules as they're given above (src/rules.stet), and a
+  capacity is one shelf of products that are 1 wide.
+- Each drop has the least computed cost for its needed space of all the permitted products at that
+  point, on the shortlist (see below) or off it. Their needed spaces are exact, none of their costs
+  is NaN, and a tie goes to the product that's listed first. If a product's running sums lose
+  precision partway through a batch, its computed cost is the least that it could be. That the
+  computed costs are the true ones is only tested.
 - Every batch makes at least one drop. The code that confirms drops and makes up the range
   (src/ranks.stet, src/ledger.stet, src/replay.stet, src/range.stet) can't panic, though the matrix
-  code that it calls isn't covered.
+  and shelf code that it calls isn't covered.
 
 **Proved of reading the files,** from the CSV library's definition of a text's rows:
 - The products are the file's rows, in order, with their names and numbers. A product is protected
   just when its row says `yes`. Names aren't blank or repeated, and numbers are in range.
+- The shelves are their file's rows, in the same way. With shelves, each product has the shelf and
+  the width that its row gives, and with a capacity those cells have no effect.
 - The plain reader's chances are the file's, and 0 for a pair that isn't listed or is under 1e-150.
   It accepts no file with an unknown product, a chance out of range or a pair that's listed twice.
-- Neither of those reports a mistake in a row's names or values unless some row has one. The line
+- None of those reports a mistake in a row's names or values unless some row has one. The line
   number, and the refusal of a header, of malformed CSV or UTF-8, or of chances that total over 1,
   are only tested. So is the size of the chance of leaving, which is only proved to be above 0.
 - Whichever reader is used, the planner is given at most one chance for each pair, from 0 to 1, and
@@ -95,7 +148,7 @@ The proofs are about runs that end without a panic or running out of memory.
 - The matrix product's inner loop gives the same bits with and without AVX-512.
 
 **Checked on every run,** which stops with 101 if a check fails:
-- Before each batch, every cost is a number.
+- Before each batch, every permitted drop's cost is a number.
 - Before anything is printed, purchases plus departures equal the demand within **one billionth** of
   it (or of one shopper, if the demand is below 1).
 - Before each drop is printed, its shares aren't negative, and add up to 1 within a billionth. A
@@ -106,15 +159,17 @@ The proofs are about runs that end without a panic or running out of memory.
 the report, the other exit codes, and that a valid catalog passes those checks and never panics or
 hangs.
 - The numbers are compared with a model that solves each range afresh (src/model.tests) and with the
-  method in its plain form (src/plain.tests).
+  method in its plain form (src/plain.tests). The model finds the permitted drops by trying every
+  choice of a shelf's products.
 - The built program is compared with shoppers who are followed step by step, on 2,000 products
-  (test/large.py) and 10,000 (slow/largest.sh).
+  (test/large.py, test/large_shelves.sh), and on 10,000 and 12,000 (slow/largest.sh).
 - The quick reader is compared with the plain one on generated, damaged and oddly spelled files
   (src/pieces.tests, test/readers.sh).
 - A catalog whose matrices are larger than the machine exits with 102, whether it has few
   substitutes (test/memory.py) or many (slow/dense_memory.py). That check counts only the matrices,
   and doesn't see a container's limit or what other programs hold. So a catalog that only just
-  doesn't fit may be killed by the system instead.
+  doesn't fit may be killed by the system instead. With shelves, it counts the fewest drops that
+  could make them fit, so one that needs many more may be killed too.
 
 ## How it works
 
@@ -124,6 +179,9 @@ the pivot. Most of the time goes to a SIMD matrix product that runs on every cor
 - **Batches** (src/chain.stet). The next drops are forecast on a shortlist of cheap products, and
   factored together. Every other product's cost is then worked out at each drop, and a batch is
   cut short where the forecast was wrong (src/shortlist.stet, src/replay.stet, src/ledger.stet).
+- **Shelves** (src/stock.stet). A shelf's excess, and the least width that may go from it, give all
+  its products' needed spaces. Each forecast drop carries those two numbers, so a batch goes on when
+  they change.
 - **Two stages.** If products have few substitutes, the early drops update the dense inverse of the
   dropped products' system, which starts empty (src/inverse.stet). Once the stocked products' matrix
   is the cheaper one, it's factored into LU (src/factors.stet).
@@ -140,3 +198,5 @@ On four shared 2 GHz cores with AVX-512, with files from bench/make_load.py:
 | 3,000 | 750 | 2,999 | 0.55 s | 101 MB |
 | 12,000 | 3,000 | 50 | 4 s | 650 MB |
 | 20,000 | 4,000 | 50 | 15 s | 1.8 GB |
+
+With those 12,000 products on 60 shelves, it takes about as long as for a capacity.
