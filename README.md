@@ -109,8 +109,8 @@ The proofs are about runs that end without a panic or running out of memory.
 
 **Proved of every plan** (`plan.make`):
 - Planning is refused if the protected products outnumber the capacity, or if no choice of some
-  shelf's products would meet it, and for no other reason. The shelf that's named is the first such.
-  The reason that's given for it is only tested.
+  shelf's products would meet it, and for no other reason. The shelf that's named is the first such
+  (`Stock.new`). The reason that's given for it is only tested.
 - With a capacity, the range has exactly that many products, or all of them if they fit. With
   shelves, each ends within its space and with at least its least number. Every protected product is
   kept, and every product is either kept or dropped, once. This follows from how drops are chosen,
@@ -159,8 +159,8 @@ The proofs are about runs that end without a panic or running out of memory.
 the report, the other exit codes, and that a valid catalog passes those checks and never panics or
 hangs.
 - The numbers are compared with a model that solves each range afresh (src/model.tests) and with the
-  method in its plain form (src/plain.tests). The model finds the permitted drops by trying every
-  choice of a shelf's products.
+  method in its plain form (src/plain.tests). The model finds the permitted drops by a search over the
+  choices of a shelf's products, with no sorting.
 - The built program is compared with shoppers who are followed step by step, on 2,000 products
   (test/large.py, test/large_shelves.sh), and on 10,000 and 12,000 (slow/largest.sh).
 - The quick reader is compared with the plain one on generated, damaged and oddly spelled files

@@ -50,7 +50,8 @@ for shelf in range(SHELVES):
     products = on_shelf(shelf, names)
     least.append(rng.randrange(len(products) // 2))
     share = rng.choice([0.1, 0.2, 0.2, 0.3, 0.5, 1])
-    space.append(max(int(used(products) * share), used(narrowest_choice(products, least[shelf])) + 9))
+    narrowest = used(narrowest_choice(products, least[shelf]))
+    space.append(max(int(used(products) * share), narrowest + 9))
 
 
 def needed_spaces(stocked):

@@ -26,7 +26,7 @@ def resident_bytes(process):
 
 
 def run(substitutes, capacity=None, space=None):
-    """Plans for a capacity, or one shelf's space. Returns the exit code, the output and the errors."""
+    """Plans for a capacity or a shelf's space. Returns the exit code, output and errors."""
     with open("substitutes.csv", "w") as file:
         file.write("from,to,chance\n" + substitutes)
     with open("shelves.csv", "w") as file:
