@@ -1,24 +1,30 @@
 # Notes
 
 ## Open questions
-- **Should a plan for shelves be refused at the start if it only might not fit in memory?** How many
-  products will go isn't known until they've gone, so the memory check counts the fewest that could.
-  A catalog that needs many more drops than that may be killed partway. Counting the most that could
-  go would also refuse some that fit.
+- **Should withdrawing a protected product override its protection?** Rule 2 says that it's never
+  dropped, and rule 7 that it's never stocked. No plan keeps both, so it's refused with exit code 1.
+  To withdraw it, first clear its `protected` cell.
+- **Should a withdrawal be allowed to take a shelf below its least number?** The ticket doesn't lift
+  rule 1. So if a shelf can't be met without its withdrawn products, because too few are left or
+  they're too wide, the plan is refused with exit code 1. To go ahead, lower its `least`.
 
 ## Rules that must always hold
-1. With a capacity, the range never has more products than that, and no more are dropped than need
-   be. With shelves, each one ends within its space and with at least its least number.
+1. With a capacity, the range never has more products than that, and apart from those that I
+   withdrew, no more are dropped than need be. With shelves, each one ends within its space and with
+   at least its least number.
 2. A product that I protected is never dropped. I'm refused a plan only when no range keeps those
-   and meets rule 1.
-3. With a capacity, each drop is the unprotected product whose loss costs me the least expected
-   margin at that point, within rounding. With shelves, it's the permitted one that loses least for
-   the needed space that it frees, so nothing is dropped from a shelf that already fits.
+   and meets rules 1 and 7.
+3. The products that I withdrew are the first drops, in the order that I gave them. With a capacity,
+   each later drop is the unprotected product whose loss costs me the least expected margin at that
+   point, within rounding. With shelves, it's the permitted one that loses least for the needed
+   space that it frees, so nothing else is dropped from a shelf that already fits.
 4. No shopper is lost or invented, whichever shelves they cross: purchases plus departures equal the
-   original demand, within a billionth of it. The same goes for each dropped product's own shoppers.
+   original demand, within a billionth of it. The same goes for each dropped product's own shoppers,
+   so each of a withdrawn product's buys something or leaves.
 5. Every product is either kept or dropped, once, and a dropped product's shoppers are shown where
    their chain of second choices really ends.
 6. A mistake in my files is refused with its place, and never planned around.
+7. No plan that I'm given stocks a product that I withdrew.
 
 ## Other rules
 - Dropping stops as soon as the range fits, even if another drop would raise the margin.
@@ -40,7 +46,10 @@
   `yes` and `no` ignore case.
 - A space, a width or a least number may have spaces around it, and zeros in front.
 - The `protected` and `least` columns have to be there, even if they're all blank.
-- Only the first mistake is reported. The shelves are read first, then the products, and then the
-  substitutes.
+- Only the first mistake is reported. The shelves are read first, then the products, then the names
+  to withdraw, and then the substitutes.
+- If a plan is refused for several reasons, the first protected product that I withdrew is named,
+  ahead of the capacity or any shelf.
+- The argument after `--withdraw` is always a name, even if it starts with a dash.
 - A shelf's least number counts its protected products too.
 - The final range is listed in the order of the products file.
