@@ -42,6 +42,17 @@ pub spec fn Limit.suits(self, products: [Product]) -> Bool {
   }
 }
 
+// The list has nothing but products, and none of them twice.
+pub spec fn are_distinct(listed: [Size], products: [Product]) -> Bool {
+  every product: Size {
+    listed.count(each => each == product) <= Int(product < products.size)
+  }
+}
+
+pub spec fn are_unprotected(listed: [Size], products: [Product]) -> Bool {
+  every product in listed { products.get(product)?.is_protected == false }
+}
+
 // Every number is in range, and every product has a name of its own.
 pub spec fn are_valid(products: [Product]) -> Bool {
   every at, product in products {

@@ -250,6 +250,28 @@ pub fn shelve(edit products: List<Item>, count: Size, seed: Int) -> List<Shelf> 
   shelves
 }
 
+// Some of the unprotected products, in any order. It may be none of them, or all.
+pub fn random_withdrawals(products: [Item], seed: Int) -> List<Size> {
+  var rng = random.new(seed ^ 2)
+  share = [0.1, 0.2, 0.5, 1.0][rng.below(4)]
+  all: List<Size> = List.filled_by(products.size, i => i)
+  var withdrawn = all.filter(i => not products[i].is_protected and rng.chance(share))
+  rng.shuffle(edit withdrawn)
+  withdrawn
+}
+
+pub fn without(products: [Item], withdrawn: [Size]) -> List<Bool> {
+  List.filled_by(products.size, i => not withdrawn.has(i))
+}
+
+// Lowers each shelf's least number until it can be met without the withdrawn products.
+pub fn allow_for(products: [Item], edit shelves: List<Shelf>, withdrawn: [Size]) {
+  is_stocked = without(products, withdrawn)
+  for at in 0..shelves.size {
+    while not can_be_met(products, shelves, is_stocked, at) { shelves[at].least -= 1 }
+  }
+}
+
 pub fn product(demand: F64, margin: F64, substitutes: [(Size, F64)]) -> Item {
   Item {
     name: "unnamed",

@@ -7,7 +7,7 @@ import ./catalog { Limit, Product, Shelf }
 import ./chain { Chain, are_permitted, has_lost, left_after }
 import ./ledger { Drop, times_dropped, times_held }
 import ./ranks { comes_first, has_rank }
-import ./rules { can_be_met_at_first, width_of }
+import ./rules { available, can_be_met, width_of }
 import ./stock { Stock, UnmetShelf, every_shelf_is_met }
 
 // The kept products are in the catalog's order, and the drops in the order that they were made.
@@ -25,7 +25,7 @@ pub TooManyProtected is Shown {
 pub fn full_stock(products: [Product], limit: Limit) -> Stock {
   proved require limit.suits(products)
   claim fails == not can_all_be_met(products, limit.as_shelves())
-  claim if succeeds { result.is_full(products, limit.as_shelves()) }
+  claim if succeeds { result.is_full(products, limit.as_shelves(), []) }
   claim if limit is :capacity(capacity) {
     fails == (products.count(product => product.is_protected) > capacity)
   }
@@ -41,7 +41,7 @@ pub fn full_stock(products: [Product], limit: Limit) -> Stock {
 
 // Drops products from a new chain of `products`, one at a time, until the rest fit.
 pub fn choose(products: [Product], limit: Limit, edit chain: Chain) -> Range {
-  proved require limit.suits(products) and chain.stock.is_full(products, limit.as_shelves())
+  proved require limit.suits(products) and chain.stock.is_full(products, limit.as_shelves(), [])
   claim is_valid(result, products, limit)
   claim drops_the_cheapest(result.drops, products)
   claim are_permitted(result.drops, products, limit.as_shelves(), products.map(_ => true))
@@ -117,7 +117,7 @@ pub spec fn is_valid(range: Range, products: [Product], limit: Limit) -> Bool {
 }
 
 pub spec fn can_all_be_met(products: [Product], shelves: [Shelf]) -> Bool {
-  every at in 0..shelves.size { can_be_met_at_first(products, shelves, at) }
+  every at in 0..shelves.size { can_be_met(products, shelves, available(products, []), at) }
 }
 
 // Every shelf is within its space, and has at least its least number.

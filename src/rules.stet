@@ -54,8 +54,14 @@ pub spec fn can_be_met(
   }
 }
 
-pub spec fn can_be_met_at_first(products: [Product], shelves: [Shelf], shelf: Int) -> Bool {
-  can_be_met(products, shelves, products.map(_ => true), shelf)
+// What a range can be chosen from.
+pub spec fn available(products: [Product], withdrawn: [Int]) -> [Bool] {
+  opaque
+
+  claim result.size == products.size
+  claim every at in 0..products.size { result[at] == not withdrawn.has(at) }
+
+  range_list(0, products.size).map(at => not withdrawn.has(at))
 }
 
 pub spec fn is_optional(products: [Product], is_stocked: [Bool], product: Int) -> Bool {

@@ -1,11 +1,11 @@
 // What's left on each shelf, which of it may be dropped, and how much needed space that would free.
 part proofs/stock
 
-import ./catalog { Product, Shelf, Width, are_shelved }
+import ./catalog { Product, Shelf, Width, are_shelved, are_unprotected }
 import ./ranks { Needed }
 import ./rules {
-  Choice, can_be_met, can_be_met_at_first, is_chosen_from, keeps_protected, meets, needed_space,
-  on_shelf, used, width_of,
+  Choice, available, can_be_met, is_chosen_from, keeps_protected, meets, needed_space, on_shelf,
+  used, width_of,
 }
 
 // How a shelf stands. It can't be met without an unprotected product that's under `min_width`.
@@ -24,7 +24,8 @@ pub inline fn Spot.after(self, crowding: Crowding) -> Spot {
   Spot { ..self, needed }
 }
 
-pub data UnmetShelf { name: Text, reason: Reason }
+// `withdrawn` names the products that were withdrawn from it.
+pub data UnmetShelf { name: Text, reason: Reason, withdrawn: List<Text> }
 
 pub type Reason =
   | too_few(products: Size, least: Size)
@@ -33,7 +34,7 @@ pub type Reason =
 
 pub UnmetShelf is Shown {
   fn text(self) -> LogLine {
-    match @reason {
+    var line: LogLine = match @reason {
       :too_few(products, least) =>
         "the shelf {@name} has to keep at least {least}, but its products number {products}"
       :protected_too_wide(width, space) =>
@@ -41,6 +42,12 @@ pub UnmetShelf is Shown {
       :least_too_wide(width, space, least) =>
         "the shelf {@name} has a space of {space}, but needs {width} to keep at least {least}"
     }
+
+    for at, product in @withdrawn {
+      line = if at == 0 { "{line}, after withdrawing {product}" } else { "{line}, {product}" }
+    }
+
+    line
   }
 }
 
@@ -73,10 +80,10 @@ pub spec fn Stock.is_optional(self, product: Int) -> Bool {
   rules.is_optional(@products, @is_stocked, product)
 }
 
-pub spec fn Stock.is_full(self, products: [Product], shelves: [Shelf]) -> Bool {
+pub spec fn Stock.is_full(self, products: [Product], shelves: [Shelf], withdrawn: [Size]) -> Bool {
   identical(@products[..], products)
     and identical(@shelves[..], shelves)
-    and every flag in @is_stocked { flag }
+    and @is_stocked == available(products, withdrawn)
 }
 
 pub spec fn Stock.is_same_store(self, other: Stock) -> Bool {
@@ -100,19 +107,21 @@ pub spec fn Stock.follows(self, before: Stock, product: Int, crowding: Crowding)
     }
 }
 
-// Starts with every product in stock, or fails for the first shelf that can't be met.
-pub fn Stock.new(products: [Product], shelves: [Shelf]) -> Stock {
-  proved require are_shelved(products, shelves)
-  claim fails == any at in 0..shelves.size { not can_be_met_at_first(products, shelves, at) }
+// Starts with every product that isn't withdrawn, or fails for the first shelf that can't be met.
+pub fn Stock.new(products: [Product], shelves: [Shelf], withdrawn: [Size] = []) -> Stock {
+  proved require are_shelved(products, shelves) and are_unprotected(withdrawn, products)
+
+  spec first = available(products, withdrawn)
+  claim fails == any at in 0..shelves.size { not can_be_met(products, shelves, first, at) }
   claim if fails UnmetShelf(unmet) {
     any at in 0..shelves.size {
       unmet.name == shelves[at].name
-        and not can_be_met_at_first(products, shelves, at)
-        and every earlier in 0..at { can_be_met_at_first(products, shelves, earlier) }
+        and not can_be_met(products, shelves, first, at)
+        and every earlier in 0..at { can_be_met(products, shelves, first, earlier) }
     }
   }
 
-  claim if succeeds { result.is_full(products, shelves) }
+  claim if succeeds { result.is_full(products, shelves, withdrawn) }
 
   var members = List.filled(shelves.size, List<Size>())
   for at, product in products {
@@ -123,13 +132,13 @@ pub fn Stock.new(products: [Product], shelves: [Shelf]) -> Stock {
     members[product.shelf].push(at)
   }
 
-  is_stocked = products.map(_ => true)
+  is_stocked = flag_available(products, withdrawn)
   var bays = List<Bay>(), crowding = List<Crowding>()
   for at, shelf in shelves {
     invariant bays.size == at and crowding.size == at and every done in 0..at {
       crowding[done].shelf == done
         and bays[done].is_sound(products, shelves, is_stocked, crowding[done])
-        and can_be_met_at_first(products, shelves, done)
+        and can_be_met(products, shelves, is_stocked, done)
     }
 
     bay = Bay(products, shelf, members[at])
@@ -137,17 +146,14 @@ pub fn Stock.new(products: [Product], shelves: [Shelf]) -> Stock {
     proof members_are_parted(products, at, false)
     proof in_order_when_sorted(products, at, bay.optional)
     prove bay.is_for(products, shelves, at)
-    prove flagged(bay.optional, is_stocked) == bay.optional by {
-      optional_members(bay, products, shelves, at)
-    }
-
     proof met_by_the_narrowest(bay, products, shelves, at, is_stocked)
-    prove can_be_met_at_first(products, shelves, at) == bay.has_room(products, bay.optional)
-    if bay.refusal(products, shelf, members[at].size) is some(reason) {
-      fail UnmetShelf { name: shelf.name, reason }
+    left = bay.left(is_stocked)
+    if bay.refusal(products, shelf, left) is some(reason) {
+      gone = withdrawn.map(product => products[product]).filter(product => product.shelf == at)
+      fail UnmetShelf { name: shelf.name, reason, withdrawn: gone.map(product => product.name) }
     }
 
-    excess = total_width(products, bay.optional) - bay.room
+    excess = total_width(products, left) - bay.room
     crowding.push(Crowding { shelf: at, excess, min_width: bay.min_width(products, is_stocked) })
     bays.push(bay)
   }
@@ -219,6 +225,14 @@ fn Stock.count_drops(self, order: fn(List<Size>) -> List<Size>) -> Size {
   count
 }
 
+fn flag_available(products: [Product], withdrawn: [Size]) -> List<Bool> {
+  claim result == available(products, withdrawn)
+
+  var is_available = List.filled(products.size, true)
+  for product in withdrawn { is_available[product] = false }
+  is_available
+}
+
 // Takes all of a shelf's products.
 fn Bay.new(products: [Product], shelf: Shelf, members: [Size]) -> Bay {
   spec kept = members.filter(at => products.get(at)?.is_protected == true)
@@ -236,14 +250,15 @@ fn Bay.new(products: [Product], shelf: Shelf, members: [Size]) -> Bay {
   Bay { optional, room, wanted: max(shelf.least - protected.size, 0) }
 }
 
-// Why a shelf can't be met, with all `count` of its products in stock.
-fn Bay.refusal(self, products: [Product], shelf: Shelf, count: Size) -> Reason? {
-  claim (result is none) == @has_room(products, @optional)
+// Why a shelf can't be met, with its protected products and those that are `left`.
+fn Bay.refusal(self, products: [Product], shelf: Shelf, left: [Size]) -> Reason? {
+  claim (result is none) == @has_room(products, left)
 
-  if @wanted > @optional.size { return :too_few(count, shelf.least) }
+  missing = @wanted - left.size
+  if missing > 0 { return :too_few(shelf.least - missing, shelf.least) }
   taken = shelf.space - @room
   if @room < 0 { return :protected_too_wide(taken, shelf.space) }
-  narrowest = total_width(products, @optional[..@wanted])
+  narrowest = total_width(products, left[..@wanted])
   if narrowest > @room {
     return :least_too_wide(taken + narrowest, shelf.space, shelf.least)
   }

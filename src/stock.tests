@@ -9,8 +9,11 @@ test "the permitted drops are the model's, in any order, until every shelf fits"
   seed: Int,
 ) {
   var products = model.random_products(count, :loops, seed), rng = random.new(seed)
-  shelves = model.shelve(edit products, shelf_count, seed)
-  var stock = Stock(model.catalog_of(products), shelves)
+  var shelves = model.shelve(edit products, shelf_count, seed)
+  withdrawn = if each(false, true) { model.random_withdrawals(products, seed) } else { [] }
+  model.allow_for(products, edit shelves, withdrawn)
+  var stock = Stock(model.catalog_of(products), shelves, withdrawn)
+  expect stock.is_stocked == model.without(products, withdrawn)
   (fewest, most) = (stock.fewest_drops(), stock.most_drops())
   loop {
     spaces = model.needed_spaces(products, shelves, stock.is_stocked)
@@ -25,7 +28,7 @@ test "the permitted drops are the model's, in any order, until every shelf fits"
     _ = stock.remove(spaces.keys()[rng.below(spaces.size)])
   }
 
-  expect fewest <= stock.is_stocked.count(flag => not flag) <= most
+  expect fewest <= stock.is_stocked.count(flag => not flag) - withdrawn.size <= most
   for at in 0..shelf_count {
     expect model.excess(products, shelves, stock.is_stocked, at) <= 0
   }
@@ -43,11 +46,12 @@ test "the shelf that's refused is the first that the model can't meet" (
     shelf.space -= min(rng.below(4), shelf.space)
   }
 
-  all = List.filled(count, true)
+  withdrawn = if each(false, true) { model.random_withdrawals(products, seed) } else { [] }
+  left = model.without(products, withdrawn)
   unmet = List
     .filled_by(shelf_count, at => at)
-    .find_where(at => not model.can_be_met(products, shelves, all, at))
-  _ = Stock(model.catalog_of(products), shelves) catch e {
+    .find_where(at => not model.can_be_met(products, shelves, left, at))
+  _ = Stock(model.catalog_of(products), shelves, withdrawn) catch e {
     expect unmet is some(at) and e.name == shelves[at].name
     return
   }
@@ -55,14 +59,14 @@ test "the shelf that's refused is the first that the model can't meet" (
   expect unmet is none
 }
 
-fn bread_refusal(space: Size, least: Size) -> Text {
+fn bread_refusal(space: Size, least: Size, withdrawn: [Size] = []) -> Text {
   products = [
     Product { name: "Rolls", demand: 1.0, margin: 1.0, width: 12 },
     Product { name: "White loaf", demand: 1.0, margin: 1.0, is_protected: true, width: 14 },
     Product { name: "Rye", demand: 1.0, margin: 1.0, width: 7 },
   ]
 
-  _ = Stock(products, [Shelf { name: "Bread", space, least }]) catch e { return "{e}" }
+  _ = Stock(products, [Shelf { name: "Bread", space, least }], withdrawn) catch e { return "{e}" }
   "accepted"
 }
 
@@ -73,4 +77,12 @@ test bread_refusal {
   20, 2 => "the shelf Bread has a space of 20, but needs 21 to keep at least 2"
   33, 3 => "accepted"
   99, 4 => "the shelf Bread has to keep at least 4, but its products number 3"
+}
+
+test "a shelf can't be met if what's left after withdrawals is too few, or too wide" {
+  expect bread_refusal(26, 2, [2]) == "accepted"
+  expect bread_refusal(25, 2, [2])
+    == "the shelf Bread has a space of 25, but needs 26 to keep at least 2, after withdrawing Rye"
+  expect bread_refusal(99, 2, [2, 0])
+    == "the shelf Bread has to keep at least 2, but its products number 1, after withdrawing Rye, Rolls"
 }

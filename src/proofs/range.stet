@@ -49,7 +49,7 @@ proof fn capacity_can_be_met(products: [Product], shelves: [Shelf]) {
   require is_capacity(products, shelves)
 
   spec protected = products.count(product => product.is_protected)
-  claim can_be_met_at_first(products, shelves, 0) == (protected <= shelves[0].space)
+  claim can_be_met(products, shelves, available(products, []), 0) == (protected <= shelves[0].space)
 
   if protected <= shelves[0].space {
     is_kept = products.map(product => product.is_protected)
