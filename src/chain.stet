@@ -8,10 +8,12 @@
 // An early drop is cheaper to make in the dropped products' matrix, which grows, and a late one in
 // the stocked products', which shrinks. So if products have few links, the chain starts as the one
 // and becomes the other.
+//
+// Withdrawn products go before any others. Their order is given, so they need no forecast.
 part proofs/chain
 
 import parallel
-import ./catalog { Product, Shelf }
+import ./catalog { Product, Shelf, are_distinct, are_unprotected }
 import ./chances { Chances, Graph, Link }
 import ./destinations { Destinations, EarlyDrops }
 import ./factors { Factors }
@@ -24,9 +26,9 @@ import ./least
 import ./matrix { Matrix }
 import ./onward { Onward, Sums }
 import ./ranks { Rank, cheapest, comes_first }
-import ./rules { is_optional, needed_space }
+import ./rules { available, is_optional, needed_space }
 import ./scout
-import ./shortlist { Shortlist }
+import ./shortlist { Batch, Shortlist }
 import ./stock { Stock, needs_as_the_rules_say, some_drop_is_permitted }
 
 // With at least one pair in this many linked, following links is slower than a dense matrix.
@@ -45,9 +47,10 @@ pub data Blocking {
 type Stage = early(Inverse) | late(Factors)
 
 pub type Chain {
-  pub readonly accounts: List<Account>,  // of the products that are stocked and unprotected
+  pub readonly accounts: List<Account>,  // of the unprotected products that haven't been dropped
   pub readonly stock: Stock,
-  margins: List<F64>,    // by state
+  pub readonly to_withdraw: List<Size>,  // out of the stock, but not yet dropped from the chain
+  margins: List<F64>,  // by state
   graph: Frozen<Graph>,  // for the scout, so a full table's has only the strong links
   stage: Stage,
   early: EarlyDrops = EarlyDrops {},
@@ -56,7 +59,9 @@ pub type Chain {
   batch_size: Size,  // It shrinks while forecasts are failing.
 }
   claim every product: Size {
-    times_held(@accounts, product) == Int(@stock.is_optional(product))
+    times_held(@accounts, product)
+        == Int(@stock.is_optional(product)) + @to_withdraw.count(each => each == product)
+      and times_held(@accounts, product) <= Int(product < @stock.products.size)
   }
 
   claim @margins.size > @stock.products.size and are_current(@accounts, @stock)
@@ -115,14 +120,16 @@ pub spec fn are_permitted(
   }
 }
 
-// Starts with every product in stock, of which enough will go for the shelves to fit.
+// Starts with every product. The withdrawn ones will go, and then enough for the shelves to fit.
 pub fn Chain.new(
   take stock: Stock,
   take table: Chances,
   blocking: Blocking = Blocking {},
+  withdrawn: [Size] = [],
 ) -> Chain {
-  proved require every flag in stock.is_stocked { flag }
-  claim identical(result.stock, old stock)
+  proved require are_distinct(withdrawn, stock.products), are_unprotected(withdrawn, stock.products)
+  proved require stock.is_stocked == available(stock.products, withdrawn)
+  claim identical(result.stock, old stock) and result.to_withdraw == withdrawn
 
   products = stock.products
   var margins = products.map(product => product.margin)
@@ -135,9 +142,9 @@ pub fn Chain.new(
   accounts = open_accounts(stock, table, margins)
   (graph, stage) = match take table {
     :listed(links) => {
-      drops = stock.most_drops()
+      drops = most_drops(stock, withdrawn)
       count = min(blocking.early_drops else early_drops(links, drops), drops)
-      check_memory(margins.size, count, stock.fewest_drops())
+      check_memory(margins.size, count, withdrawn.size + stock.fewest_drops())
       all = Frozen.of(Graph(links))
       (all, Stage.early(Inverse(all, count)))
     }
@@ -150,8 +157,18 @@ pub fn Chain.new(
     }
   }
 
-  batch_size = blocking.batch_size
-  var chain = Chain { accounts, stock, margins, graph, stage, fixed, blocking, batch_size }
+  (to_withdraw, batch_size) = (copy withdrawn, blocking.batch_size)
+  var chain = Chain {
+    accounts,
+    stock,
+    to_withdraw,
+    margins,
+    graph,
+    stage,
+    fixed,
+    blocking,
+    batch_size,
+  }
 
   chain.leave_early_stage_if_done()
   chain
@@ -202,18 +219,36 @@ fn open_accounts(stock: Stock, table: Chances, margins: [F64]) -> List<Account> 
   accounts
 }
 
+// Drops at least one of the products that are still to be withdrawn, in order, whatever they cost.
+pub fn Chain.drop_withdrawn(edit self) -> List<Drop> {
+  proved require @to_withdraw.size > 0
+  claim result.size > 0 and result.map(drop => drop.product) + @to_withdraw == old @to_withdraw
+  claim identical(@stock, old @stock)
+
+  listed = @to_withdraw.first_items(@batch_limit()).map(product => {
+    @accounts.first_where(account => account.product == product) else panic("it has an account")
+  })
+
+  batch = @shortlist(listed).withdraw(@stock)
+
+  // Only a product that's off the shortlist can object to a step, and none may object to these.
+  drops = @stage.drop_batch(batch, edit @accounts, List.filled(@margins.size, true))
+  @to_withdraw.remove_range(0, drops.size)
+  update_spots(edit @accounts, @stock)
+  @end_batch()
+  drops
+}
+
 // Drops the cheapest permitted product, at least once, and returns each drop's product and cost.
 pub fn Chain.drop_cheapest(edit self) -> List<Drop> {
-  proved require @stock.is_overfull()
+  proved require @stock.is_overfull() and @to_withdraw.is_empty()
+  claim @to_withdraw.is_empty()
   claim is_settled(old @accounts, @accounts, result)
   claim has_lost(old @stock, @stock, result)
   claim are_permitted(result, @stock.products, @stock.shelves, (old @stock).is_stocked)
   claim are_cheapest(result, old @accounts)
 
-  limit = min(
-    @batch_size,
-    if @stage is :early(inverse) { inverse.drops_left() } else { @stock.most_drops() },
-  )
+  limit = @batch_limit()
   (places, unlisted) = @guess_drops(limit + (3 * limit).ceil_div(8))
   objectors = @take_objectors(places)
   proof ledger.same_products_held(old @accounts, @accounts)
@@ -243,6 +278,18 @@ pub fn Chain.into_destinations(take self) -> Destinations {
   Destinations.solve(take @early, state_at, upper)
 }
 
+fn Chain.has_drops_left(self) -> Bool { not @to_withdraw.is_empty() or @stock.is_overfull() }
+
+fn most_drops(stock: Stock, to_withdraw: [Size]) -> Size { to_withdraw.size + stock.most_drops() }
+
+// The most drops that the next batch may make.
+fn Chain.batch_limit(self) -> Size {
+  min(
+    @batch_size,
+    if @stage is :early(inverse) { inverse.drops_left() } else { most_drops(@stock, @to_withdraw) },
+  )
+}
+
 // Returns the places of up to `count` accounts that are likely to go next, including the cheapest.
 // While drops lose margin, costs only rise, so it also returns the rank of the cheapest that's left
 // out. A drop that ranks after that one is seldom right.
@@ -259,6 +306,7 @@ fn Chain.guess_drops(self, count: Size) -> (List<Int>, Rank?) {
 // apart from those.
 fn Chain.take_objectors(edit self, listed: [Int]) -> List<Int> {
   claim ledger.have_same_figures(old @accounts, @accounts) and identical(@stock, old @stock)
+  claim @to_withdraw == old @to_withdraw
 
   for at in listed { @accounts[at].has_objected = false }
   var places = List<Int>()
@@ -278,12 +326,13 @@ fn Chain.drop_among(
   goes_on: fn(Size, Rank) -> Bool,
 ) -> (List<Drop>, Size) {
   proved require @stock.is_overfull() and places.size > 0 and ledger.have_costs(@accounts)
+  proved require @to_withdraw.is_empty()
   proved require 0 <= places[0] < @accounts.size and @accounts[places[0]].rank().is_permitted()
   claim if comes_first((old @accounts)[places[0]].rank(), ranks_of(old @accounts)) {
     are_cheapest(result.0, old @accounts)
   }
 
-  claim is_settled(old @accounts, @accounts, result.0)
+  claim is_settled(old @accounts, @accounts, result.0) and @to_withdraw.is_empty()
   claim has_lost(old @stock, @stock, result.0)
   claim are_permitted(result.0, @stock.products, @stock.shelves, (old @stock).is_stocked)
 
@@ -296,22 +345,41 @@ fn Chain.drop_among(
     first_of_the_listed(batch.steps[0].rank, shortlisted, @accounts)
   }
 
-  drops = match edit @stage {
-    :early(inverse) => inverse.drop_batch(batch, edit @accounts, is_shortlisted)
-    :late(factors) => factors.drop_batch(batch, edit @accounts, is_shortlisted)
-  }
-
+  drops = @stage.drop_batch(batch, edit @accounts, is_shortlisted)
   proof permitted_steps_are_permitted_drops(drops, batch.steps, old @accounts, @stock)
   take_from(edit @stock, drops)
   update_spots(edit @accounts, @stock)
+  @end_batch()
+  (drops, batch.steps.size)
+}
+
+fn Stage.drop_batch(
+  edit self,
+  batch: Batch,
+  edit accounts: List<Account>,
+  is_shortlisted: [Bool],
+) -> List<Drop> {
+  proved require ledger.is_forecast(batch.steps, accounts, is_shortlisted.size)
+
+  match edit self {
+    :early(inverse) => inverse.drop_batch(batch, edit accounts, is_shortlisted)
+    :late(factors) => factors.drop_batch(batch, edit accounts, is_shortlisted)
+  }
+}
+
+// Gets the matrix and the accounts ready for the next batch.
+fn Chain.end_batch(edit self) {
+  claim have_same_products(old @accounts, @accounts) and identical(@stock, old @stock)
+  claim @to_withdraw == old @to_withdraw
+
   match edit @stage {
     :early(inverse) => inverse.consider_update(@blocking.block_size)
-    :late(factors) => factors.consider_update(@blocking.block_size, @stock.most_drops())
+    :late(factors) =>
+      factors.consider_update(@blocking.block_size, most_drops(@stock, @to_withdraw))
   }
 
   @leave_early_stage_if_done()
-  if @stock.is_overfull() { @restore_precision() }
-  (drops, batch.steps.size)
+  if @has_drops_left() { @restore_precision() }
 }
 
 fn take_from(edit stock: Stock, drops: [Drop]) {
@@ -382,16 +450,16 @@ fn Chain.shortlist(edit self, take listed: List<Account>) -> Shortlist {
 fn Chain.leave_early_stage_if_done(edit self) {
   claim identical(@accounts, old @accounts) and identical(@stock, old @stock)
 
-  is_overfull = @stock.is_overfull()
-  if not (@stage is :early(inverse) and (inverse.drops_left() == 0 or not is_overfull)) { return }
+  goes_on = @has_drops_left()
+  if not (@stage is :early(inverse) and (inverse.drops_left() == 0 or not goes_on)) { return }
   :early(finished) = replace(edit @stage, :late(Factors([], [], 0))) else return
   droppable = @accounts.map(account => account.product)
   order = @fixed + droppable
-  reduced = finished.reduce(if is_overfull { droppable } else { [] }, order)
+  reduced = finished.reduce(if goes_on { droppable } else { [] }, order)
   var column_of = List.filled(@margins.size, 0)
   for column, state in order { column_of[state] = column }
   @stage = :late(
-    if is_overfull {
+    if goes_on {
       sorted_factors(take reduced.rows, @accounts, @fixed, column_of)
     } else {
       Factors(order, [], @margins.size)

@@ -303,13 +303,34 @@ test "and when each drop makes the next, in a full table" {
   expect batches_for(items, Chances.of_rows(rows)) == 5
 }
 
+fn Chain.drop_all_withdrawn(edit self) -> List<Drop> {
+  var drops = List<Drop>()
+  while not @to_withdraw.is_empty() { drops.append(@drop_withdrawn()) }
+  drops
+}
+
 // Puts the products on shelves, and follows the chain's drops with the model and the plain chain.
-fn check_shelved(take products: List<Item>, shelf_count: Size, seed: Int, blocking: Blocking) {
-  shelves = model.shelve(edit products, shelf_count, seed)
+fn check_shelved(
+  take products: List<Item>,
+  shelf_count: Size,
+  seed: Int,
+  blocking: Blocking,
+  withdrawn: [Size] = [],
+) {
+  var shelves = model.shelve(edit products, shelf_count, seed)
+  model.allow_for(products, edit shelves, withdrawn)
   table = if each(false, true) { full_table(products) } else { model.chances_of(products) }
-  var chain = Chain(Stock(model.catalog_of(products), shelves), table, blocking)
+  stock = Stock(model.catalog_of(products), shelves, withdrawn)
+  var chain = Chain(stock, table, blocking, withdrawn)
   var plain = PlainChain(products), dropped = List<Size>()
-  var is_stocked = List.filled(products.size, true)
+  for next in chain.drop_all_withdrawn() {
+    expect (plain.cost(next.product) - next.cost).abs() < 1e-10
+    plain.drop_product(next.product)
+    dropped.push(next.product)
+  }
+
+  expect dropped == withdrawn
+  var is_stocked = model.without(products, withdrawn)
   while chain.stock.is_overfull() {
     for next in chain.drop_cheapest() {
       spaces = model.needed_spaces(products, shelves, is_stocked)
@@ -344,4 +365,61 @@ test "so it is with many shelves, which come to fit partway through wide batches
     block_size: 20,
     early_drops: each(30, 100),
   })
+}
+
+test "withdrawn products go first and in order, in any stage, and planning goes on from there" (
+  shape: Shape,
+  shelf_count: ShelfCount,
+  seed: Int,
+  small: SmallBlocking,
+) {
+  set_time_limit(120s)
+  products = model.random_products(24, shape, seed)
+  withdrawn = model.random_withdrawals(products, seed)
+  check_shelved(products, shelf_count, seed, small.blocking(), withdrawn)
+}
+
+test "so they do in batches that are wider than a tile" {
+  set_time_limit(120s)
+  products = model.random_products(130, each(Shape.all), 5)
+  withdrawn = shuffled_unprotected(products, 6)[..90].map(product => Size(product))
+  blocking = Blocking { batch_size: 70, block_size: 20, early_drops: each(10, 100) }
+  check_shelved(products, 15, 1, blocking, withdrawn)
+}
+
+// A chain with room for every product.
+fn roomy_chain(products: [Item], withdrawn: [Size], blocking: Blocking) -> Chain {
+  shelves = [Shelf { name: "only", space: products.size }]
+  stock = Stock(model.catalog_of(products), shelves, withdrawn)
+  Chain(stock, model.chances_of(products), blocking, withdrawn)
+}
+
+test "cheaper products don't cut a batch of withdrawals short" {
+  products = List.filled_by(50, i => model.product(1.0, F64(i), []))
+  var chain = roomy_chain(products, [49, 20, 30], Blocking { early_drops: each(0, 3) })
+  expect chain.drop_withdrawn().map(drop => drop.cost) == [49.0, 20.0, 30.0]
+}
+
+test "a withdrawn product's huge margin leaves no rounding in the next one's loss" {
+  products = [
+    model.product(1.0, -1e50, []),
+    model.product(10.0, 2.0, [(0, 0.3), (2, 0.5)]),
+    model.product(1.0, 3.0, []),
+  ]
+
+  blocking = Blocking { batch_size: each(1, 2), early_drops: each(0, 1, 2) }
+  var chain = roomy_chain(products, [0, 1], blocking)
+  expect (chain.drop_all_withdrawn()[1].cost - 5.0).abs() < 1e-12
+}
+
+test "the most extreme numbers that are allowed lose none of a withdrawn product's shoppers" (
+  shape: Shape,
+  seed: Int,
+  small: SmallBlocking,
+) {
+  products = model.extreme_products(24, shape, seed)
+  withdrawn = model.random_withdrawals(products, seed)
+  var chain = roomy_chain(products, withdrawn, small.blocking())
+  expect chain.drop_all_withdrawn().all(drop => drop.cost.is_finite())
+  for row in chain.into_destinations().endings(withdrawn) { expect (row.sum() - 1.0).abs() < 1e-12 }
 }

@@ -129,6 +129,25 @@ pub fn Shortlist.forecast(
     proof one_more_cheapest(earlier, @steps, listed)
   }
 
+  @into_batch()
+}
+
+// Drops every listed product in turn. They're already out of the stock, so no shelf changes.
+pub fn Shortlist.withdraw(take self, stock: Stock) -> Batch {
+  proved require @is_new()
+  claim result.steps.map(step => step.rank.product)
+    == (old @accounts).map(account => account.product)
+
+  for place in 0..@accounts.size {
+    _ = @stocked.remove(0)
+    crowding = stock.crowding[@accounts[place].spot.shelf]
+    @drop_product(place, crowding, proof_only(stock), proof_only([]))
+  }
+
+  @into_batch()
+}
+
+fn Shortlist.into_batch(take self) -> Batch {
   to_exits = triangle(@exit_mixes)
   to_arrivals = triangle(@arrival_mixes)
   Batch { steps: take @steps, places: take @places, to_exits, to_arrivals }

@@ -63,8 +63,8 @@ pub type Stock {
   pub readonly products: Frozen<List<Product>>,
   pub readonly shelves: ProofOnly<List<Shelf>>,
   pub readonly is_stocked: List<Bool>,
+  pub readonly crowding: List<Crowding>,
   bays: Frozen<List<Bay>>,
-  crowding: List<Crowding>,
 }
   claim @is_stocked.size == @products.size and are_shelved(@products, @shelves)
   claim every at in 0..@products.size {
