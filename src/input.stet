@@ -1,6 +1,6 @@
-// Reads the planner's CSV files. Every number's range is checked here.
+// Reads the planner's CSV files, and the names to withdraw. Every number's range is checked here.
 import csv
-import ./catalog { Product, Shelf, Width, are_valid, max_whole_number }
+import ./catalog { Product, Shelf, Width, are_distinct, are_valid, max_whole_number }
 import ./chances { Chances, Link, Pair, lists_hold, times_paired }
 import ./pair_set { PairSet }
 import ./sheet { cell, cell_in, number_in, records }
@@ -62,6 +62,17 @@ pub Mistake is Shown {
       :repeated_shelf(name) => "the shelf {name} is already listed"
       :unknown_shelf(name) => "there's no shelf called {name}"
       :bad_whole_number(column, cell, low) => "the {column} must be a whole number from {low} to {max_whole_number}, in digits, not {cell}"
+    }
+  }
+}
+
+pub type BadWithdrawal = unknown(Text) | repeated(Text)
+
+pub BadWithdrawal is Shown {
+  fn text(self) -> LogLine {
+    match self {
+      :unknown(name) => "there's no product called {name}"
+      :repeated(name) => "the product {name} is named twice"
     }
   }
 }
@@ -250,6 +261,32 @@ pub fn read_pairs(text: Str, products: [Product], known: Map<Text, Size>) -> Lis
   }
 
   pairs
+}
+
+// Finds the products that are named for withdrawal, as a file's cells would name them.
+pub fn find_withdrawn(names: [Text], products: [Product]) -> List<Size> {
+  claim if succeeds {
+    are_distinct(result, products) and are_named(result, names, products)
+  }
+
+  claim if fails {
+    any at in 0..names.size {
+      (every product in products { product.name != names[at].trim() })
+        or any earlier in 0..at { names[earlier].trim() == names[at].trim() }
+    }
+  }
+
+  if names.is_empty() { return [] }
+  known = by_name(products)
+  var withdrawn = List<Size>(), is_withdrawn = List.filled(products.size, false)
+  for given in names {
+    name = given.trim()
+    product = known.get(name) else fail BadWithdrawal.unknown(name)
+    if replace(edit is_withdrawn[product], true) { fail BadWithdrawal.repeated(name) }
+    withdrawn.push(product)
+  }
+
+  withdrawn
 }
 
 pub fn read_columns(header: Str) -> Columns { find_columns(sheet.open(header)) }
@@ -471,6 +508,11 @@ proof fn repeat_is_a_mistake(text: [u8], products: [Product], pairs: [Pair], fro
   require 0 <= from < products.size, products[from].name.bytes == cell_in(text, pairs.size, "from")
   require 0 <= to < products.size, products[to].name.bytes == cell_in(text, pairs.size, "to")
   claim not is_good_pair(text, pairs.size, products)
+}
+
+pub spec fn are_named(listed: [Size], names: [Text], products: [Product]) -> Bool {
+  listed.size == names.size
+    and every at in 0..names.size { products.get(listed[at])?.name == names[at].trim() }
 }
 
 pub spec fn is_index(known: Map<Text, Size>, products: [Product]) -> Bool {

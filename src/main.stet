@@ -1,4 +1,4 @@
-// shelf-range PRODUCTS SUBSTITUTES (--capacity N | --shelves FILE) [--top N]
+// shelf-range PRODUCTS SUBSTITUTES (--capacity N | --shelves FILE) [--withdraw NAME]... [--top N]
 import cli
 import cores
 import io
@@ -24,7 +24,8 @@ data Options {
   capacity: Size?,        // how many products the shelf holds
   // CSV with the columns shelf, space and least; PRODUCTS then needs shelf and width
   shelves: cli.File?,
-  top: Size = 5,  // how many destinations to name for each dropped product
+  withdraw: List<cli.AnyText>,  // a product that you can't get, to drop first; may be repeated
+  top: Size = 5,                // how many destinations to name for each dropped product
 } where (capacity is none) != (shelves is none), "give either --capacity or --shelves, and not both"
 
 Options is cli.Cli {
@@ -32,6 +33,7 @@ Options is cli.Cli {
   substitutes as "SUBSTITUTES"
   capacity as "-c --capacity N"
   shelves as "--shelves FILE"
+  withdraw as "--withdraw NAME"
   top as "--top N"
 }
 
@@ -76,12 +78,18 @@ fn main() -> u8 {
     return complain(exit_bad_input, e.message)
   }
 
+  withdrawn = input.find_withdrawn(options.withdraw.map(name => name.text()), products) catch e {
+    return complain(exit_bad_input, "--withdraw: {e}")
+  }
+
   if products.size >= min_products_for_huge_pages { cores.use_huge_pages() }
   table = read_substitutes(options.substitutes, products) catch e {
     return complain(exit_bad_input, e.message)
   }
 
-  made = plan.make(products, table, limit) catch e { return complain(exit_no_plan, "{e}") }
+  made = plan.make(products, table, limit, withdrawn) catch e {
+    return complain(exit_no_plan, "{e}")
+  }
 
   io.with_stdout(add => report.write(products, made, options.top, add)) catch e {
     return complain(exit_lost_report, "the report was lost: {e.unquoted()}")

@@ -1,7 +1,7 @@
 // A whole plan: the range, and what the store can expect from it.
 import math
 import ./catalog { Limit, Product }
-import ./chain { Chain, are_permitted }
+import ./chain { Chain }
 import ./chances { Chances }
 import ./destinations { Destinations }
 import ./range { Range }
@@ -15,23 +15,34 @@ pub data Plan { limit: Limit, range: Range, destinations: Destinations, sales: S
 // The purchases are in the same order as the kept products.
 pub data Sales { purchases: List<F64>, departures: F64 }
 
-pub fn make(products: [Product], take table: Chances, limit: Limit) -> Plan {
+pub fn make(
+  products: [Product],
+  take table: Chances,
+  limit: Limit,
+  withdrawn: [Size] = [],
+) -> Plan {
   proved require catalog.are_valid(products) and table.is_valid(products.size)
-  proved require limit.suits(products)
-  claim fails == not range.can_all_be_met(products, limit.as_shelves())
+  proved require limit.suits(products) and catalog.are_distinct(withdrawn, products)
+  claim fails == not range.can_all_be_met(products, limit.as_shelves(), withdrawn)
   claim if limit is :capacity(capacity) {
-    fails == (products.count(product => product.is_protected) > capacity)
+    fails
+      == (products.count(product => product.is_protected) > capacity
+        or not catalog.are_unprotected(withdrawn, products))
   }
 
   claim if succeeds { range.is_valid(result.range, products, limit) }
-  claim if succeeds { range.drops_the_cheapest(result.range.drops, products) }
   claim if succeeds {
-    are_permitted(result.range.drops, products, limit.as_shelves(), products.map(_ => true))
+    range.follows_the_rules(result.range, products, limit.as_shelves(), withdrawn)
+  }
+
+  // Whatever the rules say, the store is never told to stock something that it can't get.
+  claim if succeeds {
+    every product in withdrawn { not result.range.kept.has(product) }
   }
 
   claim if succeeds { result.sales.is_balanced(products) }
 
-  var chain = Chain(range.full_stock(products, limit), table)
+  var chain = Chain(range.full_stock(products, limit, withdrawn), table, withdrawn: withdrawn)
   chosen = range.choose(products, limit, edit chain)
   destinations = chain.into_destinations()
   sales = expected_sales(products, chosen, destinations)

@@ -3,8 +3,8 @@ import ./range { TooManyProtected }
 
 type Count = Int where 0 <= it <= 20
 
-fn planned(items: [Item], capacity: Size) -> Plan {
-  make(model.catalog_of(items), model.chances_of(items), :capacity(capacity))
+fn planned(items: [Item], capacity: Size, withdrawn: [Size] = []) -> Plan {
+  make(model.catalog_of(items), model.chances_of(items), :capacity(capacity), withdrawn)
 }
 
 test "sales match the model's, and the drops' costs add up to the lost margin" (
@@ -14,7 +14,8 @@ test "sales match the model's, and the drops' costs add up to the lost margin" (
   seed: Int,
 ) {
   products = model.random_products(count, shape, seed)
-  made = planned(products, products.count(product => product.is_protected) + spare / 2)
+  withdrawn = if each(false, true) { model.random_withdrawals(products, seed) } else { [] }
+  made = planned(products, products.count(product => product.is_protected) + spare / 2, withdrawn)
 
   is_stocked = List.filled_by(count, product => made.range.kept.has(product))
   expected = model.outcomes(products, is_stocked)

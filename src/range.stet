@@ -3,15 +3,22 @@ must only panic explicitly
 
 part proofs/range
 
-import ./catalog { Limit, Product, Shelf }
+import ./catalog { Limit, Product, Shelf, are_distinct, are_unprotected }
 import ./chain { Chain, are_permitted, has_lost, left_after }
 import ./ledger { Drop, times_dropped, times_held }
 import ./ranks { comes_first, has_rank }
-import ./rules { available, can_be_met, width_of }
+import ./rules { available, can_be_met, is_optional, width_of }
 import ./stock { Stock, UnmetShelf, every_shelf_is_met }
 
 // The kept products are in the catalog's order, and the drops in the order that they were made.
-pub data Range { kept: List<Size>, drops: List<Drop> }
+// The first `withdrawals` of those are of the withdrawn products.
+pub data Range { kept: List<Size>, drops: List<Drop>, withdrawals: Size }
+
+pub data ProtectedWithdrawal { name: Text }
+
+pub ProtectedWithdrawal is Shown {
+  fn text(self) -> LogLine { "the product {@name} is protected, so it can't be withdrawn" }
+}
 
 pub data TooManyProtected { protected: Size, capacity: Size }
 
@@ -21,59 +28,91 @@ pub TooManyProtected is Shown {
   }
 }
 
-// Stocks every product, or fails if no range could meet the limit.
-pub fn full_stock(products: [Product], limit: Limit) -> Stock {
-  proved require limit.suits(products)
-  claim fails == not can_all_be_met(products, limit.as_shelves())
-  claim if succeeds { result.is_full(products, limit.as_shelves(), []) }
-  claim if limit is :capacity(capacity) {
+// Stocks every product that isn't withdrawn, or fails if no range of those could meet the limit.
+pub fn full_stock(products: [Product], limit: Limit, withdrawn: [Size]) -> Stock {
+  proved require limit.suits(products) and are_distinct(withdrawn, products)
+  claim fails == not can_all_be_met(products, limit.as_shelves(), withdrawn)
+  claim if succeeds { result.is_full(products, limit.as_shelves(), withdrawn) }
+  claim if succeeds { are_unprotected(withdrawn, products) }
+  claim if limit is :capacity(capacity) and are_unprotected(withdrawn, products) {
     fails == (products.count(product => product.is_protected) > capacity)
+  }
+
+  if withdrawn.first_where(product => products[product].is_protected) is some(product) {
+    fail ProtectedWithdrawal { name: products[product].name }
   }
 
   if limit is :capacity(capacity) {
     protected = products.count(product => product.is_protected)
-    proof capacity_can_be_met(products, limit.as_shelves())
+    proof capacity_can_be_met(products, limit.as_shelves(), withdrawn)
     if protected > capacity { fail TooManyProtected { protected, capacity } }
   }
 
-  Stock(products, limit.as_shelves())
+  Stock(products, limit.as_shelves(), withdrawn)
 }
 
-// Drops products from a new chain of `products`, one at a time, until the rest fit.
+// Drops the withdrawn products from a new chain of `products`, and then others until the rest fit.
 pub fn choose(products: [Product], limit: Limit, edit chain: Chain) -> Range {
-  proved require limit.suits(products) and chain.stock.is_full(products, limit.as_shelves(), [])
-  claim is_valid(result, products, limit)
-  claim drops_the_cheapest(result.drops, products)
-  claim are_permitted(result.drops, products, limit.as_shelves(), products.map(_ => true))
+  spec withdrawn = (old chain).to_withdraw
 
-  spec all = products.map(_ => true)
+  proved require limit.suits(products)
+  proved require chain.stock.is_full(products, limit.as_shelves(), withdrawn)
+  claim is_valid(result, products, limit)
+  claim follows_the_rules(result, products, limit.as_shelves(), withdrawn)
+
+  spec first = chain.stock.is_stocked
   spec shelves = chain.stock.shelves
-  prove chain.stock.is_stocked == all
+  var withdrawals = List<Drop>()
+  while not chain.to_withdraw.is_empty() {
+    invariant withdrawals.map(drop => drop.product) + chain.to_withdraw == withdrawn
+    invariant identical(chain.stock, old chain.stock)
+    decreases chain.to_withdraw.size
+
+    withdrawals.append(chain.drop_withdrawn())
+  }
+
+  chosen = drop_until_it_fits(edit chain)
+  spec later = chosen
+  drops = withdrawals + chosen
+  kept = undropped(drops, products.size)
+  proof every_shelf_is_met(chain.stock)
+  proof flags_give_the_range(kept, chain.stock.is_stocked, products, shelves)
+  prove if limit is :capacity(capacity) { kept.size == min(capacity, kept.size + later.size) } by {
+    capacity_is_filled(kept, later, products, shelves, first)
+  }
+
+  Range { kept, drops, withdrawals: withdrawals.size }
+}
+
+fn drop_until_it_fits(edit chain: Chain) -> List<Drop> {
+  spec first = (old chain).stock
+
+  proved require chain.to_withdraw.is_empty()
+  claim has_lost(first, chain.stock, result) and not chain.stock.is_overfull()
+  claim drops_the_cheapest(result, first.products, first.is_stocked)
+  claim are_permitted(result, first.products, first.shelves, first.is_stocked)
+  claim every product: Size {
+    times_dropped(result, product) <= Int(first.is_optional(product))
+  }
+
   var drops = List<Drop>()
   while chain.stock.is_overfull() {
-    invariant has_lost(old chain.stock, chain.stock, drops)
+    invariant has_lost(first, chain.stock, drops) and chain.to_withdraw.is_empty()
     invariant every product: Size {
       times_held(chain.accounts, product) + times_dropped(drops, product)
         == times_held(old chain.accounts, product)
     }
 
-    invariant drops_the_cheapest(drops, products)
-    invariant are_permitted(drops, products, shelves, all)
+    invariant drops_the_cheapest(drops, first.products, first.is_stocked)
+    invariant are_permitted(drops, first.products, first.shelves, first.is_stocked)
     decreases chain.accounts.size
 
     batch = chain.drop_cheapest()
-    proof batches_join(drops, batch, products, shelves, all)
+    proof batches_join(drops, batch, first.products, first.shelves, first.is_stocked)
     drops.append(batch)
   }
 
-  kept = undropped(drops, products.size)
-  proof every_shelf_is_met(chain.stock)
-  proof flags_give_the_range(kept, drops, products, shelves)
-  prove if limit is :capacity(capacity) { kept.size == min(capacity, products.size) } by {
-    capacity_is_filled(kept, drops, products, shelves)
-  }
-
-  Range { kept, drops }
+  drops
 }
 
 // Those of the first `count` products that weren't dropped.
@@ -109,15 +148,34 @@ fn undropped(drops: [Drop], count: Size) -> List<Size> {
 }
 
 pub spec fn is_valid(range: Range, products: [Product], limit: Limit) -> Bool {
-  (if limit is :capacity(capacity) { range.kept.size == min(capacity, products.size) })
+  (if limit is :capacity(capacity) {
+    range.kept.size == min(capacity, products.size - range.withdrawals)
+  })
     and fits(range.kept, products, limit.as_shelves())
     and is_in_order(range.kept)
     and keeps_protected(range.kept, products)
     and lists_each_once(range.kept, range.drops, products.size)
 }
 
-pub spec fn can_all_be_met(products: [Product], shelves: [Shelf]) -> Bool {
-  every at in 0..shelves.size { can_be_met(products, shelves, available(products, []), at) }
+// The withdrawn products are the first drops, in order, and each later one is the cheapest that's
+// permitted.
+pub spec fn follows_the_rules(
+  range: Range,
+  products: [Product],
+  shelves: [Shelf],
+  withdrawn: [Size],
+) -> Bool {
+  (count, left) = (range.withdrawals, available(products, withdrawn))
+  count <= range.drops.size
+    and range.drops[..count].map(drop => drop.product) == withdrawn
+    and drops_the_cheapest(range.drops[count..], products, left)
+    and are_permitted(range.drops[count..], products, shelves, left)
+}
+
+pub spec fn can_all_be_met(products: [Product], shelves: [Shelf], withdrawn: [Size]) -> Bool {
+  every at in 0..shelves.size {
+    can_be_met(products, shelves, available(products, withdrawn), at)
+  }
 }
 
 // Every shelf is within its space, and has at least its least number.
@@ -132,10 +190,10 @@ spec fn fits(kept: [Size], products: [Product], shelves: [Shelf]) -> Bool {
 // Each drop's cost for its needed space is no more than any permitted rival's, and none of those is
 // NaN. A tie goes to the product that's listed first. Every unprotected product that's still
 // stocked is one of the rivals.
-pub spec fn drops_the_cheapest(drops: [Drop], products: [Product]) -> Bool {
+spec fn drops_the_cheapest(drops: [Drop], products: [Product], is_stocked: [Bool]) -> Bool {
   every turn in 0..drops.size {
     comes_first(drops[turn].rank(), drops[turn].rivals) and every product in 0..products.size {
-      if not products[product].is_protected and times_dropped(drops[..turn], product) == 0 {
+      if is_optional(products, is_stocked, product) and times_dropped(drops[..turn], product) == 0 {
         has_rank(drops[turn].rivals, product)
       }
     }

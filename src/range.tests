@@ -3,9 +3,14 @@ import ./model { Item, Shape, SmallBlocking }
 
 type Count = Int where 0 <= it <= 14
 
-fn chosen(products: [Item], capacity: Size, blocking: Blocking = Blocking {}) -> Range {
-  stock = full_stock(model.catalog_of(products), :capacity(capacity))
-  var chain = Chain(stock, model.chances_of(products), blocking)
+fn chosen(
+  products: [Item],
+  capacity: Size,
+  blocking: Blocking = Blocking {},
+  withdrawn: [Size] = [],
+) -> Range {
+  stock = full_stock(model.catalog_of(products), :capacity(capacity), withdrawn)
+  var chain = Chain(stock, model.chances_of(products), blocking, withdrawn)
   choose(model.catalog_of(products), :capacity(capacity), edit chain)
 }
 
@@ -50,4 +55,36 @@ test "a product that loses money stays if there's room, or if it's protected" {
   products[0].is_protected = true
   expect chosen(products, 1).kept == [0]
   expect chosen(products, 0) fails TooManyProtected { protected: 1, capacity: 0 }
+}
+
+test "withdrawals come first at the model's costs, and then its cheapest until the rest fit" (
+  count: Count,
+  spare: Count,
+  shape: Shape,
+  seed: Int,
+  small: SmallBlocking,
+) {
+  products = model.random_products(count, shape, seed)
+  withdrawn = model.random_withdrawals(products, seed)
+  capacity = products.count(product => product.is_protected) + spare / 2
+  range = chosen(products, capacity, small.blocking(), withdrawn)
+  expect range.drops[..range.withdrawals].map(drop => drop.product) == withdrawn
+  expect range.kept.size == min(capacity, count - withdrawn.size)
+
+  var is_stocked = List.filled(count, true)
+  for turn, drop in range.drops {
+    costs = model.drop_costs(products, is_stocked)
+    cost = costs.get(drop.product) else panic("that drop isn't permitted")
+    expect (drop.cost - cost).abs() < 1e-10
+    expect turn < withdrawn.size or costs.all((_, other) => cost < other + 1e-10)
+    is_stocked[drop.product] = false
+  }
+}
+
+test "a protected product can't be withdrawn, whatever the capacity" {
+  var products = List.filled(3, model.product(1.0, 1.0, []))
+  products[1] = Item { ..products[1], name: "Decaf", is_protected: true }
+  expect chosen(products, each(0, 1, 3), withdrawn: [2, 1]) fails ProtectedWithdrawal {
+    name: "Decaf",
+  }
 }

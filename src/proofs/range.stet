@@ -14,10 +14,8 @@ proof fn batches_join(
   claim left_after(left_after(first, drops), batch) == left_after(first, drops + batch)
 }
 
-proof fn flags_give_the_range(kept: [Size], drops: [Drop], products: [Product], shelves: [Shelf]) {
-  spec left = left_after(products.map(_ => true), drops)
-
-  require kept == range_list(0, products.size).filter(product => times_dropped(drops, product) == 0)
+proof fn flags_give_the_range(kept: [Size], left: [Bool], products: [Product], shelves: [Shelf]) {
+  require kept == range_list(0, products.size).filter(product => left.get(product) == true)
   require every at in 0..shelves.size { rules.meets(products, shelves, left, at) }
 
   claim fits(kept, products, shelves)
@@ -27,7 +25,7 @@ proof fn flags_give_the_range(kept: [Size], drops: [Drop], products: [Product], 
   } by {
     rules.filters_join(
       range_list(0, products.size),
-      product => times_dropped(drops, product) == 0,
+      product => left.get(product) == true,
       product => products.get(product)?.shelf == at,
       product => rules.is_on(products, left, at, product),
     )
@@ -45,11 +43,12 @@ proof fn used_is_a_count(products: [Product], shelves: [Shelf], is_kept: [Bool])
   claim rules.used(products, is_kept, 0) == is_kept.count(flag => flag)
 }
 
-proof fn capacity_can_be_met(products: [Product], shelves: [Shelf]) {
-  require is_capacity(products, shelves)
+proof fn capacity_can_be_met(products: [Product], shelves: [Shelf], withdrawn: [Size]) {
+  require is_capacity(products, shelves), are_unprotected(withdrawn, products)
 
   spec protected = products.count(product => product.is_protected)
-  claim can_be_met(products, shelves, available(products, []), 0) == (protected <= shelves[0].space)
+  claim can_be_met(products, shelves, available(products, withdrawn), 0)
+    == (protected <= shelves[0].space)
 
   if protected <= shelves[0].space {
     is_kept = products.map(product => product.is_protected)
@@ -58,20 +57,25 @@ proof fn capacity_can_be_met(products: [Product], shelves: [Shelf]) {
 }
 
 // The last drop was permitted, so the range didn't fit before it.
-proof fn capacity_is_filled(kept: [Size], drops: [Drop], products: [Product], shelves: [Shelf]) {
-  spec all = products.map(_ => true)
+proof fn capacity_is_filled(
+  kept: [Size],
+  drops: [Drop],
+  products: [Product],
+  shelves: [Shelf],
+  first: [Bool],
+) {
+  spec left = left_after(first, drops)
 
-  require is_capacity(products, shelves), are_permitted(drops, products, shelves, all)
-  require kept == range_list(0, products.size).filter(product => times_dropped(drops, product) == 0)
-  require rules.meets(products, shelves, left_after(all, drops), 0)
+  require is_capacity(products, shelves), are_permitted(drops, products, shelves, first)
+  require kept == range_list(0, products.size).filter(product => left.get(product) == true)
+  require first.size == products.size, rules.meets(products, shelves, left, 0)
 
-  claim kept.size == min(shelves[0].space, products.size)
+  claim kept.size == min(shelves[0].space, kept.size + drops.size)
 
-  left = left_after(all, drops)
   used_is_a_count(products, shelves, left)
   prove kept.size == left.count(flag => flag)
   if drops.last() is some(last) {
-    before = left_after(all, drops[..drops.size - 1])
+    before = left_after(first, drops[..drops.size - 1])
     prove rules.is_optional(products, before, last.product)
       and rules.needed_space(products, shelves, before, last.product) > 0
     used_is_a_count(products, shelves, before)
