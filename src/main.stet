@@ -24,7 +24,7 @@ data Options {
   capacity: Size?,        // how many products the shelf holds
   // CSV with the columns shelf, space and least; PRODUCTS then needs shelf and width
   shelves: cli.File?,
-  withdraw: List<cli.AnyText>,  // a product that you can't get, to drop first; may be repeated
+  withdraw: List<cli.AnyText>,  // a product that you can't get, to drop first
   top: Size = 5,                // how many destinations to name for each dropped product
 } where (capacity is none) != (shelves is none), "give either --capacity or --shelves, and not both"
 

@@ -1,7 +1,8 @@
 #!/usr/bin/env python3
 """Plans a large range with the built program, and checks its report with no linear algebra,
 by passing shoppers from one product to the next until hardly any are left.
-An argument sets the number of products, and a second plans for that many shelves."""
+An argument sets the number of products, a second plans for that many shelves, and a third
+withdraws that many products."""
 import os
 import random
 import re
@@ -11,6 +12,7 @@ from collections import defaultdict
 
 COUNT = int(sys.argv[1]) if len(sys.argv) > 1 else 2_000
 SHELVES = int(sys.argv[2]) if len(sys.argv) > 2 else 0
+WITHDRAWALS = int(sys.argv[3]) if len(sys.argv) > 3 else 0
 CAPACITY = COUNT * 15 // 100
 LINKS = 4
 PRINTED_ERROR = 0.0051  # The report has two decimal places.
@@ -29,6 +31,7 @@ substitutes = {
 }
 shelf_of = {name: i * SHELVES // COUNT for i, name in enumerate(names)}
 width = {name: rng.randint(5, 40) if SHELVES else 1 for name in names}
+withdrawn = rng.sample([name for name in names if name not in protected], WITHDRAWALS)
 
 
 def on_shelf(shelf, stocked):
@@ -47,7 +50,7 @@ def narrowest_choice(products, count):
 # Some shelves already fit, and on many the least number rules out the cheapest drops.
 space, least = [], []
 for shelf in range(SHELVES):
-    products = on_shelf(shelf, names)
+    products = [name for name in on_shelf(shelf, names) if name not in withdrawn]
     least.append(rng.randrange(len(products) // 2))
     share = rng.choice([0.1, 0.2, 0.2, 0.3, 0.5, 1])
     narrowest = used(narrowest_choice(products, least[shelf]))
@@ -87,6 +90,7 @@ def run_planner():
             print(shelf, space[shelf], least[shelf], sep=",", file=file)
     limit = ["--shelves", "shelves.csv"] if SHELVES else ["-c", str(CAPACITY)]
     command = [os.environ["PROGRAM"], "products.csv", "substitutes.csv", *limit]
+    command += [f"--withdraw={name}" for name in withdrawn]
     return subprocess.check_output(command, text=True)
 
 
@@ -124,13 +128,16 @@ totals = dict(line.rsplit(None, 1) for line in summary.splitlines())
 purchases = {row[0]: row[4 if SHELVES else 2]
              for row in map(str.split, final_range.splitlines()[1:])}
 place = r"\d+ wide on \d+, " if SHELVES else ""
-drops = [re.match(rf"Drop \d+: (\w+), {place}(\w+) ([\d.]+)", section).groups()
+drops = [re.match(rf"Drop \d+: (\w+), {place}(?:withdrawn, )?(\w+) ([\d.]+)", section).groups()
          for section in sections]
 dropped = [name for name, _, _ in drops]
 kept = set(purchases)
 
 assert (SHELVES or len(kept) == CAPACITY) and protected <= kept
 assert sorted([*kept, *dropped]) == sorted(names)
+assert dropped[:WITHDRAWALS] == withdrawn
+assert all((", withdrawn, " in section) == (step < WITHDRAWALS)
+           for step, section in enumerate(sections))
 
 sales = follow(demand, kept)
 for name in kept:
@@ -146,7 +153,7 @@ for shelf, row in enumerate(shelf_rows):
     assert list(map(int, figures)) == [shelf, space[shelf], used(products), len(products)]
     check_near(earns, sum(sales[name] * margin[name] for name in products), f"shelf {shelf}")
     assert used(products) <= space[shelf] and len(products) >= least[shelf]
-    if gone := on_shelf(shelf, dropped):
+    if gone := on_shelf(shelf, dropped[WITHDRAWALS:]):
         assert used(products) + width[gone[-1]] > space[shelf], f"shelf {shelf} already fitted"
 
 for step, section in enumerate(sections):
@@ -164,7 +171,14 @@ for step, section in enumerate(sections):
             check_near(number, max(unnamed, default=0), f"the next largest share of {name}")
         check_near(number, sum(unnamed) if to == OTHERS else ended.pop(to, 0), f"{name} to {to}")
 
-for step in [0, COUNT // 10, COUNT * 43 // 100, *([len(drops) - 20] if SHELVES else [])]:
+for step in [0, WITHDRAWALS // 2, WITHDRAWALS - 1] if withdrawn else []:
+    stocked = set(names) - set(dropped[:step])
+    name, verb, change = drops[step]
+    cost = cost_of_dropping(name, follow(demand, stocked)[name], stocked)
+    check_near(change, cost if verb == "losing" else -cost, f"cost of withdrawing {name}")
+
+later = [WITHDRAWALS + step for step in [0, COUNT // 10, COUNT * 43 // 100]]
+for step in later + ([len(drops) - 20] if SHELVES else []):
     stocked = set(names) - set(dropped[:step])
     buyers = follow(demand, stocked)
     spaces = needed_spaces(stocked)

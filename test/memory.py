@@ -25,7 +25,7 @@ def resident_bytes(process):
         return int(file.read().split()[1]) * os.sysconf("SC_PAGE_SIZE")
 
 
-def run(substitutes, capacity=None, space=None):
+def run(substitutes, capacity=None, space=None, withdrawn=()):
     """Plans for a capacity or a shelf's space. Returns the exit code, output and errors."""
     with open("substitutes.csv", "w") as file:
         file.write("from,to,chance\n" + substitutes)
@@ -33,6 +33,7 @@ def run(substitutes, capacity=None, space=None):
         file.write(f"shelf,space,least\ns,{space},\n")
     limit = ["-c", str(capacity)] if space is None else ["--shelves", "shelves.csv"]
     command = [os.environ["PROGRAM"], "products.csv", "substitutes.csv", *limit]
+    command += [f"--withdraw={name}" for name in withdrawn]
     with open("out.txt", "w") as out, open("errors.txt", "w") as errors:
         process = subprocess.Popen(command, stdout=out, stderr=errors)
     while process.poll() is None:
@@ -65,6 +66,15 @@ assert code == 102 and out == "" and "ran out of memory" in errors, (code, error
 # Dropping the narrow products would take a terabyte too, but the wide one is all that has to go.
 code, out, errors = run("p0,p1,0.5\n", space=COUNT)
 assert code == 0 and f"Drop 1: p0, {COUNT} wide on s, losing 0.50" in out, (code, errors)
+
+code, out, errors = run("p0,p1,0.5\n", COUNT, withdrawn=["p1", "p0"])
+assert code == 0 and "Drop 2: p0, withdrawn, losing 1.00" in out, (code, errors)
+
+# Withdrawals count as drops, though the range already fits. A command line can't hold a
+# terabyte's worth, so a very large machine might have room for these, which take 147 GB.
+if os.sysconf("SC_PHYS_PAGES") * os.sysconf("SC_PAGE_SIZE") < 100e9:
+    code, out, errors = run("p0,p1,0.5\n", COUNT, withdrawn=[f"p{i}" for i in range(40_000)])
+    assert code == 102 and out == "" and "ran out of memory" in errors, (code, errors)
 
 code, out, errors = run("p0,p1,0.5\np0,p1,0.25\n", 0)
 assert code == 2 and out == "" and "line 3: the chance from p0 to p1" in errors, (code, errors)
