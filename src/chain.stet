@@ -225,14 +225,14 @@ pub fn Chain.drop_withdrawn(edit self) -> List<Drop> {
   claim result.size > 0 and result.map(drop => drop.product) + @to_withdraw == old @to_withdraw
   claim identical(@stock, old @stock)
 
-  listed = @to_withdraw.first_items(@batch_limit()).map(product => {
-    @accounts.first_where(account => account.product == product) else panic("it has an account")
-  })
-
-  batch = @shortlist(listed).withdraw(@stock)
+  products = @to_withdraw.first_items(@batch_limit())
+  if products.is_empty() { panic("the early stage is left once it's full") }
+  batch = @shortlist(accounts_of(@accounts, products)).withdraw(@stock)
+  proof withdrawals_are_forecast(batch.steps, @to_withdraw)
 
   // Only a product that's off the shortlist can object to a step, and none may object to these.
   drops = @stage.drop_batch(batch, edit @accounts, List.filled(@margins.size, true))
+  proof withdrawals_are_made(drops, batch.steps, old @accounts, @to_withdraw)
   @to_withdraw.remove_range(0, drops.size)
   update_spots(edit @accounts, @stock)
   @end_batch()
@@ -399,6 +399,15 @@ fn update_spots(edit accounts: List<Account>, stock: Stock) {
   claim are_current(accounts, stock) and have_same_products(old accounts, accounts)
 
   for edit account in accounts { account.spot = stock.spot(account.product) }
+}
+
+fn accounts_of(accounts: [Account], products: [Size]) -> List<Account> {
+  claim result.size == products.size
+  claim every at in 0..products.size { result[at].product == products[at] }
+
+  products.map(product => {
+    accounts.first_where(account => account.product == product) else panic("it has an account")
+  })
 }
 
 // Returns the accounts at `places`, each once however bad the guess was, and which states they are.

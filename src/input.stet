@@ -279,10 +279,20 @@ pub fn find_withdrawn(names: [Text], products: [Product]) -> List<Size> {
   if names.is_empty() { return [] }
   known = by_name(products)
   var withdrawn = List<Size>(), is_withdrawn = List.filled(products.size, false)
-  for given in names {
+  for at, given in names {
+    invariant are_named(withdrawn, names[..at], products) and is_withdrawn.size == products.size
+    invariant every product: Size {
+      withdrawn.count(each => each == product)
+        == Int(product < products.size and is_withdrawn[product])
+    }
+
     name = given.trim()
     product = known.get(name) else fail BadWithdrawal.unknown(name)
-    if replace(edit is_withdrawn[product], true) { fail BadWithdrawal.repeated(name) }
+    if replace(edit is_withdrawn[product], true) {
+      prove any earlier in 0..at { withdrawn[earlier] == product }
+      fail BadWithdrawal.repeated(name)
+    }
+
     withdrawn.push(product)
   }
 

@@ -71,6 +71,7 @@ fn main() -> u8 {
   // A failure that escaped would exit with 1 too.
   claim succeeds and (result == 1) == (plan.make failed _)
   claim if succeeds and result == 0 { cli.read failed _ or io.with_stdout returned _ }
+  claim before plan.make(withdrawn: given) { input.find_withdrawn returned given }
 
   options = cli.read<Options>("shelf-range") catch e { return cli.report(e) }
   limit = read_limit(options) catch e { return complain(exit_bad_input, e.message) }

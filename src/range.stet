@@ -39,6 +39,12 @@ pub fn full_stock(products: [Product], limit: Limit, withdrawn: [Size]) -> Stock
   }
 
   if withdrawn.first_where(product => products[product].is_protected) is some(product) {
+    proof protected_cant_be_left_out(
+      products,
+      limit.as_shelves(),
+      available(products, withdrawn),
+      product,
+    )
     fail ProtectedWithdrawal { name: products[product].name }
   }
 
@@ -73,6 +79,7 @@ pub fn choose(products: [Product], limit: Limit, edit chain: Chain) -> Range {
 
   chosen = drop_until_it_fits(edit chain)
   spec later = chosen
+  proof undropped_are_left(withdrawals, chosen, products, withdrawn)
   drops = withdrawals + chosen
   kept = undropped(drops, products.size)
   proof every_shelf_is_met(chain.stock)

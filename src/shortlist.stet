@@ -135,8 +135,8 @@ pub fn Shortlist.forecast(
 // Drops every listed product in turn. They're already out of the stock, so no shelf changes.
 pub fn Shortlist.withdraw(take self, stock: Stock) -> Batch {
   proved require @is_new()
-  claim result.steps.map(step => step.rank.product)
-    == (old @accounts).map(account => account.product)
+  claim result.steps.size == (old @accounts).size
+  claim every at, step in result.steps { step.rank.product == (old @accounts)[at].product }
 
   for place in 0..@accounts.size {
     _ = @stocked.remove(0)

@@ -67,3 +67,37 @@ proof fn first_of_the_listed(rank: Rank, listed: [Account], accounts: [Account])
 
   prove rank.is_no_later_than(listed[0].rank())
 }
+
+spec fn are_first_of(steps: [Step], products: [Size]) -> Bool {
+  steps.size <= products.size
+    and every at in 0..steps.size { steps[at].rank.product == products[at] }
+}
+
+proof fn withdrawals_are_forecast(steps: [Step], to_withdraw: [Size]) {
+  require are_first_of(steps, to_withdraw)
+  claim every product: Size {
+    ledger.times_forecast(steps, product) <= to_withdraw.count(each => each == product)
+  }
+
+  prove every product: Size {
+    ledger.times_forecast(steps, product)
+      == to_withdraw[..steps.size].count(each => each == product)
+  }
+}
+
+proof fn withdrawals_are_made(
+  drops: [Drop],
+  steps: [Step],
+  accounts: [Account],
+  to_withdraw: [Size],
+) {
+  require are_first_of(steps, to_withdraw), ledger.are_made_from(drops, steps, accounts)
+  claim drops.size <= to_withdraw.size
+  claim drops.map(drop => drop.product) + to_withdraw[drops.size..] == to_withdraw
+  claim every product: Size {
+    times_dropped(drops, product) + to_withdraw[drops.size..].count(each => each == product)
+      == to_withdraw.count(each => each == product)
+  }
+
+  prove drops.map(drop => drop.product) == to_withdraw[..drops.size]
+}

@@ -82,3 +82,31 @@ proof fn capacity_is_filled(
     prove left == before.with_item_at(last.product, false)
   }
 }
+
+proof fn protected_cant_be_left_out(
+  products: [Product],
+  shelves: [Shelf],
+  is_stocked: [Bool],
+  product: Int,
+) {
+  require products.get(product)?.is_protected == true, is_stocked.get(product) == false
+  claim not can_be_met(products, shelves, is_stocked, products[product].shelf)
+}
+
+proof fn undropped_are_left(
+  withdrawals: [Drop],
+  chosen: [Drop],
+  products: [Product],
+  withdrawn: [Size],
+) {
+  require withdrawals.map(drop => drop.product) == withdrawn
+
+  spec left = left_after(available(products, withdrawn), chosen)
+  claim range_list(0, products.size)
+      .filter(product => times_dropped(withdrawals + chosen, product) == 0)
+    == range_list(0, products.size).filter(product => left.get(product) == true)
+
+  prove every product in 0..products.size {
+    (times_dropped(withdrawals, product) > 0) == withdrawn.has(product)
+  }
+}
