@@ -288,10 +288,7 @@ pub fn find_withdrawn(names: [Text], products: [Product]) -> List<Size> {
 
     name = given.trim()
     product = known.get(name) else fail BadWithdrawal.unknown(name)
-    if replace(edit is_withdrawn[product], true) {
-      prove any earlier in 0..at { withdrawn[earlier] == product }
-      fail BadWithdrawal.repeated(name)
-    }
+    if replace(edit is_withdrawn[product], true) { fail BadWithdrawal.repeated(name) }
 
     withdrawn.push(product)
   }

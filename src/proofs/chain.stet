@@ -46,10 +46,6 @@ proof fn permitted_steps_are_permitted_drops(
       left_after(stock.is_stocked, drops[..turn]),
     )
   } by {
-    prove every product: Size {
-      times_dropped(drops[..turn], product) == ledger.times_forecast(steps[..turn], product)
-    }
-
     prove steps[turn].stock.is_stocked == left_after(stock.is_stocked, drops[..turn])
     permitted_step_is_a_permitted_drop(drops[turn], steps[turn].stock)
   }
@@ -64,8 +60,6 @@ proof fn first_of_the_listed(rank: Rank, listed: [Account], accounts: [Account])
   }
 
   claim comes_first(rank, ranks_of(accounts))
-
-  prove rank.is_no_later_than(listed[0].rank())
 }
 
 spec fn are_first_of(steps: [Step], products: [Size]) -> Bool {
@@ -77,11 +71,6 @@ proof fn withdrawals_are_forecast(steps: [Step], to_withdraw: [Size]) {
   require are_first_of(steps, to_withdraw)
   claim every product: Size {
     ledger.times_forecast(steps, product) <= to_withdraw.count(each => each == product)
-  }
-
-  prove every product: Size {
-    ledger.times_forecast(steps, product)
-      == to_withdraw[..steps.size].count(each => each == product)
   }
 }
 
@@ -98,6 +87,4 @@ proof fn withdrawals_are_made(
     times_dropped(drops, product) + to_withdraw[drops.size..].count(each => each == product)
       == to_withdraw.count(each => each == product)
   }
-
-  prove drops.map(drop => drop.product) == to_withdraw[..drops.size]
 }
