@@ -78,6 +78,27 @@ shelves, so it's one plan for the whole store.
 - Dropping stops once no shelf is overfull. **Nothing is put back, even if it would now fit,** since
   stores fill spare space with extra facings.
 
+### Withdrawing a product
+
+If you can't get a product any more, leave its rows in the files and give `--withdraw NAME`, with
+either `--capacity` or `--shelves`. Repeat it for each product.
+
+    $ tmp/main example/products.csv example/substitutes.csv --capacity 4 --withdraw Cola
+    ...
+    Drop 1: Cola, withdrawn, losing 20.28 of margin. Of its 120.00 shoppers:
+      42.00  35.00%  buy Own-brand cola
+      36.00  30.00%  buy Diet cola
+      42.00  35.00%  leave
+    ...
+
+- Withdrawn products are the first drops, in the order that you give them, whatever they cost and
+  even if the range already fits. Planning then goes on from what's left, with their room free.
+- They still count in the number of products, the demand and the margin of the full range.
+- A name is matched exactly, apart from spaces around it. One that isn't a product's, or a product
+  that's named twice, is a mistake in the arguments.
+- **There's no plan if a withdrawn product is protected, or its shelf can't be met without it.**
+  Clear its `protected` cell, or lower the shelf's `least`.
+
 ### Files and exit codes
 
 The files are CSV in UTF-8, with a header. Columns may come in any order, and others are ignored,
@@ -100,32 +121,35 @@ but no heading may be repeated.
 A width, a space and a least number are whole, in digits alone, and at most 1,000,000,000.
 Whatever a product's chances fall short of 1 is the chance of leaving.
 
-It exits with 1 if the protected products don't fit or a shelf can't be met, with 2 for a mistake in
-the arguments or the files, with 3 if the report can't be written, and with 102 if memory runs out.
+It exits with 1 if the protected products don't fit, one of them is withdrawn or a shelf can't be
+met, with 2 for a mistake in the arguments or the files, with 3 if the report can't be written, and
+with 102 if memory runs out.
 
 ## What's proved, checked and tested
 
 The proofs are about runs that end without a panic or running out of memory.
 
 **Proved of every plan** (`plan.make`):
-- Planning is refused if the protected products outnumber the capacity, or if no choice of some
-  shelf's products would meet it, and for no other reason. The shelf that's named is the first such
-  (`Stock.new`). The reason that's given for it is only tested.
-- With a capacity, the range has exactly that many products, or all of them if they fit. With
-  shelves, each ends within its space and with at least its least number. Every protected product is
-  kept, and every product is either kept or dropped, once. This follows from how drops are chosen,
-  and not from a check. The kept products are in the catalog's order.
-- Each drop is permitted, so none is from a shelf that already fits. While a shelf is overfull, some
-  drop is permitted. The claims use the rules as they're given above (src/rules.stet), and a
-  capacity is one shelf of products that are 1 wide.
-- Each drop has the least computed cost for its needed space of all the permitted products at that
-  point, on the shortlist (see below) or off it. Their needed spaces are exact, none of their costs
-  is NaN, and a tie goes to the product that's listed first. If a product's running sums lose
+- Planning is refused if a protected product is withdrawn, if the protected products outnumber the
+  capacity, or if some shelf can't be met without its withdrawn products, and for no other reason.
+  A shelf that's named is the first such (`Stock.new`). The rest of the message is only tested.
+- With a capacity, the range has exactly that many products, or all that aren't withdrawn if they
+  fit. With shelves, each ends within its space and with at least its least number. Every protected
+  product is kept, no withdrawn one is, and every product is either kept or dropped, once. This
+  follows from how drops are chosen, and not from a check. The kept products are in the catalog's
+  order.
+- The withdrawn products are the first drops, in the order given. Their losses are only tested.
+- Each later drop is permitted, so none is from a shelf that already fits. While a shelf is
+  overfull, some drop is permitted. The claims use the rules as they're given above
+  (src/rules.stet), and a capacity is one shelf of products that are 1 wide.
+- Each later drop has the least computed cost for its needed space of all the permitted products at
+  that point, on the shortlist (see below) or off it. Their needed spaces are exact, none of their
+  costs is NaN, and a tie goes to the product that's listed first. If a product's running sums lose
   precision partway through a batch, its computed cost is the least that it could be. That the
   computed costs are the true ones is only tested.
-- Every batch makes at least one drop. The code that confirms drops and makes up the range
-  (src/ranks.stet, src/ledger.stet, src/replay.stet, src/range.stet) can't panic, though the matrix
-  and shelf code that it calls isn't covered.
+- Every batch after the withdrawals makes at least one drop. The code that confirms drops and makes
+  up the range (src/ranks.stet, src/ledger.stet, src/replay.stet, src/range.stet) can't panic,
+  though the matrix and shelf code that it calls isn't covered.
 
 **Proved of reading the files,** from the CSV library's definition of a text's rows:
 - The products are the file's rows, in order, with their names and numbers. A product is protected
@@ -143,17 +167,21 @@ The proofs are about runs that end without a panic or running out of memory.
   has been added. That it finds the same pairs in a file as the plain reader is only tested.
 
 **Also proved:**
+- The products that the planner is told to withdraw are the ones that are named, in order. The names
+  are refused just when one isn't a product's or a product is named twice (`input.find_withdrawn`).
+  Taking them from the command line is only tested.
 - The command exits with 1 just when planning is refused. Once its arguments are accepted, it
   exits with 0 only if none of its output was lost.
 - The matrix product's inner loop gives the same bits with and without AVX-512.
 
 **Checked on every run,** which stops with 101 if a check fails:
-- Before each batch, every permitted drop's cost is a number.
+- Each batch of withdrawals has at least one. Before each later batch, every permitted drop's cost
+  is a number.
 - Before anything is printed, purchases plus departures equal the demand within **one billionth** of
-  it (or of one shopper, if the demand is below 1).
-- Before each drop is printed, its shares aren't negative, and add up to 1 within a billionth. A
-  share that was solved by itself lies within its bounds. The report then rounds each figure to two
-  places.
+  it (or of one shopper, if the demand is below 1). The demand includes the withdrawn products'.
+- Before each drop is printed, withdrawn or not, its shares aren't negative, and add up to 1 within
+  a billionth. A share that was solved by itself lies within its bounds. The report then rounds each
+  figure to two places.
 
 **Only tested,** besides what's named above: where shoppers end up, which destinations are named,
 the report, the other exit codes, and that a valid catalog passes those checks and never panics or
@@ -162,7 +190,8 @@ hangs.
   method in its plain form (src/plain.tests). The model finds the permitted drops by a search over the
   choices of a shelf's products, with no sorting.
 - The built program is compared with shoppers who are followed step by step, on 2,000 products
-  (test/large.py, test/large_shelves.sh), and on 10,000 and 12,000 (slow/largest.sh).
+  (test/large.py, test/large_shelves.sh, test/large_withdrawals.sh), and on 10,000 and 12,000
+  (slow/largest.sh).
 - The quick reader is compared with the plain one on generated, damaged and oddly spelled files
   (src/pieces.tests, test/readers.sh).
 - A catalog whose matrices are larger than the machine exits with 102, whether it has few
@@ -182,6 +211,8 @@ the pivot. Most of the time goes to a SIMD matrix product that runs on every cor
 - **Shelves** (src/stock.stet). A shelf's excess, and the least width that may go from it, give all
   its products' needed spaces. Each forecast drop carries those two numbers, so a batch goes on when
   they change.
+- **Withdrawals** are batches whose order is given, so nothing cuts them short. The shelves are
+  worked out without those products from the start.
 - **Two stages.** If products have few substitutes, the early drops update the dense inverse of the
   dropped products' system, which starts empty (src/inverse.stet). Once the stocked products' matrix
   is the cheaper one, it's factored into LU (src/factors.stet).
@@ -199,4 +230,4 @@ On four shared 2 GHz cores with AVX-512, with files from bench/make_load.py:
 | 12,000 | 3,000 | 50 | 4 s | 650 MB |
 | 20,000 | 4,000 | 50 | 15 s | 1.8 GB |
 
-With those 12,000 products on 60 shelves, it takes about as long as for a capacity.
+With those 12,000 products on 60 shelves, or with 300 of them withdrawn, it takes about as long.
