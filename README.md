@@ -127,65 +127,62 @@ with 102 if memory runs out.
 
 ## What's proved, checked and tested
 
-The proofs are about runs that end without a panic or running out of memory.
+The proofs are about runs that end without a panic or running out of memory. They cover which
+products are kept and dropped. **That the losses, purchases and shares are the right numbers is only
+tested,** and so are taking the options from the command line and printing the report.
 
-**Proved of every plan** (`plan.make`):
-- Planning is refused if a protected product is withdrawn, if the protected products outnumber the
+**Proved of every plan** (`plan.make`, with the rules for shelves in src/rules.stet):
+- A plan is refused if a protected product is withdrawn, if the protected products outnumber the
   capacity, or if some shelf can't be met without its withdrawn products, and for no other reason.
-  A shelf that's named is the first such (`Stock.new`). The rest of the message is only tested.
+  A shelf that's named is the first such. The rest of the message is only tested.
 - With a capacity, the range has exactly that many products, or all that aren't withdrawn if they
-  fit. With shelves, each ends within its space and with at least its least number. Every protected
-  product is kept, no withdrawn one is, and every product is either kept or dropped, once. This
-  follows from how drops are chosen, and not from a check. The kept products are in the catalog's
-  order.
-- The withdrawn products are the first drops, in the order given. Their losses are only tested.
+  fit. With shelves, each ends within its space and with at least its least number.
+- Every protected product is kept, no withdrawn one is, and every product is either kept or dropped,
+  once. The kept products are in the order of the products file.
+- The withdrawn products are the first drops, in the order given.
 - Each later drop is permitted, so none is from a shelf that already fits. While a shelf is
-  overfull, some drop is permitted. The claims use the rules as they're given above
-  (src/rules.stet), and a capacity is one shelf of products that are 1 wide.
-- Each later drop has the least computed cost for its needed space of all the permitted products at
-  that point, on the shortlist (see below) or off it. Their needed spaces are exact, none of their
-  costs is NaN, and a tie goes to the product that's listed first. If a product's running sums lose
-  precision partway through a batch, its computed cost is the least that it could be. That the
-  computed costs are the true ones is only tested.
-- Every batch after the withdrawals makes at least one drop. The code that confirms drops and makes
-  up the range (src/ranks.stet, src/ledger.stet, src/replay.stet, src/range.stet) can't panic,
-  though the matrix and shelf code that it calls isn't covered.
+  overfull, some drop is permitted. A capacity counts as one shelf of products that are 1 wide.
+- Each later drop is the permitted one that loses least for the needed space that it frees. That's
+  proved of the losses as the planner works them out, or of its lower estimate where rounding leaves
+  one in doubt. An exact tie goes to the product that's listed first, but rounding can part two
+  losses that are equal on paper.
 
-**Proved of reading the files,** from the CSV library's definition of a text's rows:
+**Proved of reading the files,** taking a file's rows to be what the CSV library says they are:
 - The products are the file's rows, in order, with their names and numbers. A product is protected
   just when its row says `yes`. Names aren't blank or repeated, and numbers are in range.
 - The shelves are their file's rows, in the same way. With shelves, each product has the shelf and
   the width that its row gives, and with a capacity those cells have no effect.
-- The plain reader's chances are the file's, and 0 for a pair that isn't listed or is under 1e-150.
-  It accepts no file with an unknown product, a chance out of range or a pair that's listed twice.
-- None of those reports a mistake in a row's names or values unless some row has one. The line
-  number, and the refusal of a header, of malformed CSV or UTF-8, or of chances that total over 1,
-  are only tested. So is the size of the chance of leaving, which is only proved to be above 0.
-- Whichever reader is used, the planner is given at most one chance for each pair, from 0 to 1, and
-  none from a product to itself. The quick reader's table holds just the pairs that are added to it,
-  and is refused if one is added twice (src/draft.stet). It's a full matrix only once 1 pair in 32
-  has been added. That it finds the same pairs in a file as the plain reader is only tested.
+- The planner is given at most one chance for each pair, from 0 to 1, and none from a product to
+  itself.
+- The chances are the file's, with 0 for a pair that isn't listed or is under 1e-150. A file with an
+  unknown product, a chance out of range or a repeated pair is refused. **This is proved only of the
+  plain reader, which is used for a pipe.** An ordinary file goes to a quick reader, and that the
+  two agree is only tested.
+- A row's names or values are called a mistake only if some row has one. The line number is only
+  tested, and so is refusing a bad header, malformed CSV or UTF-8, or chances that total over 1.
+- The chance of leaving is above 0. That it's what the other chances fall short of 1 is only tested.
 
 **Also proved:**
-- The products that the planner is told to withdraw are the ones that are named, in order. The names
-  are refused just when one isn't a product's or a product is named twice (`input.find_withdrawn`).
-  Taking them from the command line is only tested.
-- The command exits with 1 just when planning is refused. Once its arguments are accepted, it
-  exits with 0 only if none of its output was lost.
+- The products to withdraw are the ones that are named, in order. The names are refused just when
+  one isn't a product's or a product is named twice (`input.find_withdrawn`).
+- The command exits with 1 just when a plan is refused. Once its arguments are accepted, it exits
+  with 0 only if none of its output was lost.
 - The matrix product's inner loop gives the same bits with and without AVX-512.
+- Every batch of drops after the withdrawals (see "How it works") makes at least one.
+- The lines that confirm drops and make up the range can't panic (src/ranks.stet, src/ledger.stet,
+  src/replay.stet, src/range.stet). The code that they call can, and that's most of the planner.
 
 **Checked on every run,** which stops with 101 if a check fails:
-- Each batch of withdrawals has at least one. Before each later batch, every permitted drop's cost
-  is a number.
 - Before anything is printed, purchases plus departures equal the demand within **one billionth** of
   it (or of one shopper, if the demand is below 1). The demand includes the withdrawn products'.
 - Before each drop is printed, withdrawn or not, its shares aren't negative, and add up to 1 within
-  a billionth. A share that was solved by itself lies within its bounds. The report then rounds each
-  figure to two places.
+  a billionth. A share that was first estimated lies within that estimate's bounds. The report then
+  rounds each figure to two places.
+- Each batch of withdrawals has at least one. Before each later batch, every permitted drop's loss
+  is a number.
 
-**Only tested,** besides what's named above: where shoppers end up, which destinations are named,
-the report, the other exit codes, and that a valid catalog passes those checks and never panics or
-hangs.
+**Only tested,** besides what's named above: which destinations are named, the other exit codes, and
+that valid files pass those checks and never cause a panic or a hang.
 - The numbers are compared with a model that solves each range afresh (src/model.tests) and with the
   method in its plain form (src/plain.tests). The model finds the permitted drops by a search over the
   choices of a shelf's products, with no sorting.
