@@ -40,3 +40,54 @@ None of these breaks a rule, but each could hurt a user.
    and then B (demand 1, margin 0.3), no substitutes and `--capacity 1`, B goes, though both lose
    0.30. NOTES.md allows it, and no margin is lost at that drop, but the order of the file can't be
    relied on to settle ties. Is that enough?
+
+## 2027-01-08, a second review, of c7f8c48
+
+**One bug was found,** and it takes a very large catalog. No wrong plan was found.
+
+### Bug: a plan that needs under half the machine's memory is stopped as out of memory
+The input is 69,000 products, two thirds of them protected, on a machine with 25 GB and no swap:
+
+    python3 - <<'END'
+    n = 69000
+    with open("P.csv", "w") as p, open("S.csv", "w") as s:
+        print("name,demand,margin,protected", file=p)
+        print("from,to,chance", file=s)
+        for i in range(n):
+            print(f"p{i},{1 + i % 97},{1 + i % 7},{'yes' if i % 3 else ''}", file=p)
+            print(f"p{i},p{(i + 1) % n},0.3\np{i},p{(i + 3) % n},0.3", file=s)
+    END
+    tmp/main P.csv S.csv --capacity 47000
+
+- **The right answer** is a plan that keeps 47,000, with a final margin of 11655068.33. A scratch
+  build without the memory check made it in 40 s, with a peak of 11.6 GB. NOTES.md's rule 2 refuses a
+  plan only when no range fits, and README.md has 102 for when memory runs out, or the matrices are
+  larger than the machine. Neither is so here.
+- **The program** exits at once with 102 and "The program ran out of memory", having used 40 MB. So
+  it does with `--capacity 46100`, and with one shelf of that space. With `n = 66000` and
+  `--capacity 45000` it plans, in 9.5 GB.
+- The size that shows it depends on the machine's memory.
+
+### What else was tried
+- 1,623 catalogs of 200 to 2,600 products, against a separate plain elimination, with `--top` from 0
+  to all. It checked each drop's permission, rank and loss, purchases, departures and every printed
+  share. They had rings, ladders, grids, trees, hubs and closed groups, flat and zero margins, up to
+  half protected, up to 200 shelves and up to a third withdrawn. All agreed.
+- 1,067 such stores of 5,000 products were timed, and the slowest kinds were run at 12,000 (18 s at
+  worst) and two of them at 20,000 (33 s). The slowest all have chances that add up to 1.
+- 200,000 products with a few hundred drops, 11,000 withdrawals from 12,000, and 12,000 shelves.
+  Each took under 2 s.
+- Four plans gave the same bytes on one, three and four cores, and under valgrind, without AVX-512.
+- Nine limits on memory, on 12,000 products. Each gave either the same report, or 102 and no report.
+- UTF-16, bare carriage returns, a spreadsheet's empty rows and columns, a file joined to itself,
+  swapped and empty files, odd arguments and a closed output. Each was read rightly or refused.
+
+### For the owner to decide
+This follows on from the three above, which are still open.
+
+4. **Ditto marks in an ignored column can swallow rows without warning.** With a `note` column, the
+   rows `B,5,1,,"` and `C,1,1,yes,"` are read as one, whose note has a line break in it. So the
+   protected C is neither kept nor dropped, its demand is missing, and the exit code is 0. That
+   needs C to be in no substitutes row. In the substitutes file, `B,A,0.3,"` and then `B,C,0.6,"`
+   lose the second chance, so 70% of B's shoppers leave, and not 10%. It's valid CSV, and
+   only a file that's typed by hand would have it. Should a cell that spans lines get a warning?
