@@ -687,3 +687,62 @@ test "nor one that takes a shelf below its least number" with scenarios {
     )
   })
 }
+
+fn with_files(products: Str, substitutes: Str, check: fn()) {
+  scenarios.run(main, autostart: false, () => {
+    write_file("p.csv", products)
+    write_file("s.csv", substitutes)
+    check()
+  })
+}
+
+fn line_break_refusal(path: Str, line: Int) -> CommandResult {
+  refusal(
+    2,
+    "{path}: line {line}: a quote isn't closed before a line break, which no cell may have",
+  )
+}
+
+const noted_products = "name,demand,margin,protected,note\n"
+
+test "ditto marks don't swallow a protected product" with scenarios {
+  products = "{noted_products}A,9,1,,local\nB,5,1,,\"\nC,1,1,yes,\"\n"
+  with_files(products, "from,to,chance\n", () => {
+    expect run_command("p.csv s.csv --capacity 2") == line_break_refusal("p.csv", 3)
+  })
+}
+
+test "nor do they swallow a chance" with scenarios {
+  products = "name,demand,margin,protected\nA,9,1,\nB,5,1,\nC,1,1,yes\n"
+  with_files(products, "from,to,chance,note\nB,A,0.3,\"\nB,C,0.6,\"\n", () => {
+    expect run_command("p.csv s.csv --capacity 2") == line_break_refusal("s.csv", 2)
+  })
+}
+
+test "a cell may have quotes and commas in it, if they're spelled as CSV has them" with scenarios {
+  ditto = `""""`
+  products = "{noted_products}A,9,1,,\"local, 12\"\" box\"\nB,5,1,,{ditto}\nC,1,1,yes,{ditto}\n"
+  with_files(products, "from,to,chance,note\r\nB,A,0.3,{ditto}\r\nB,C,0.6,{ditto}\r\n", () => {
+    report = """
+      Keep 2 of 3 products.
+
+      Demand                     15.00
+      Purchases                  14.50
+      Departures                  0.50
+      Margin of the full range   15.00
+      Margin of the final range  14.50
+
+      Final range  Demand  Purchases  Earns
+      A              9.00      10.50  10.50
+      C              1.00       4.00   4.00  protected
+
+      Drop 1: B, losing 0.50 of margin. Of its 5.00 shoppers:
+        3.00  60.00%  buy C
+        1.50  30.00%  buy A
+        0.50  10.00%  leave
+
+      """
+
+    expect run_command("p.csv s.csv --capacity 2") == CommandResult { exit_code: 0, stdout: report }
+  })
+}
