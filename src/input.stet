@@ -3,7 +3,7 @@ import csv
 import ./catalog { Product, Shelf, Width, are_distinct, are_valid, max_whole_number }
 import ./chances { Chances, Link, Pair, lists_hold, times_paired }
 import ./pair_set { PairSet }
-import ./sheet { cell, cell_in, number_in, records }
+import ./sheet { cell, cell_in, has_no_line_breaks, number_in, records }
 
 // Far above any real figure, and low enough that no sum of demands times margins overflows.
 const max_amount = 1e100
@@ -91,7 +91,7 @@ pub fn decode(take bytes: List<u8>) -> Text {
 
 // Reads a table with the columns shelf, space and least.
 pub fn read_shelves(text: Str) -> List<Shelf> {
-  claim if succeeds { result.size == records(text).size }
+  claim if succeeds { result.size == records(text).size and has_no_line_breaks(text) }
   claim if succeeds {
     every row, shelf in result { is_shelf_in(text, row, shelf) and is_good_shelf(text, row) }
   }
@@ -136,7 +136,7 @@ pub fn read_shelves(text: Str) -> List<Shelf> {
 // Reads a table with the columns name, demand, margin and protected. If there are shelves, it also
 // has the columns shelf and width.
 pub fn read_products(text: Str, shelves: [Shelf]? = none) -> List<Product> {
-  claim if succeeds { result.size == records(text).size }
+  claim if succeeds { result.size == records(text).size and has_no_line_breaks(text) }
   claim if succeeds {
     every row, product in result { is_product_in(text, row, product) }
   }
@@ -211,7 +211,7 @@ pub fn read_products(text: Str, shelves: [Shelf]? = none) -> List<Product> {
 // Reads a table with the columns from, to and chance.
 pub fn read_substitutes(text: Str, products: [Product]) -> Chances {
   claim if succeeds { result.is_valid(products.size) }
-  claim if succeeds { is_table_in(text, products, result) }
+  claim if succeeds { is_table_in(text, products, result) and has_no_line_breaks(text) }
   claim if fails InputError.bad_row(_, _) {
     any row in 0..records(text).size { not is_good_pair(text, row, products) }
   }

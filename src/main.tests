@@ -746,3 +746,53 @@ test "a cell may have quotes and commas in it, if they're spelled as CSV has the
     expect run_command("p.csv s.csv --capacity 2") == CommandResult { exit_code: 0, stdout: report }
   })
 }
+
+// Valid files, each with a column that's ignored.
+table Input   | path: Str | text: Str {
+  shelves     | "h.csv"   | "note,shelf,space,least\nx,A,2,\nx,B,1,1\n"
+  products    | "p.csv"   | "name,demand,margin,note,protected,shelf,width\na,9,1,x,,A,2\nb,5,1,x,,A,2\n\nc,1,1,x,yes,B,1\n"
+  substitutes | "s.csv"   | "from,to,chance,note\nb,a,0.3,x\nb,c,0.6,x\na,b,0.1,x\n"
+}
+
+fn with_inputs(check: fn()) {
+  scenarios.run(main, autostart: false, () => {
+    for file in Input.all { write_file(file.path, file.text) }
+    check()
+  })
+}
+
+// Ways for a cell to run past the end of its line. A # stands for what it had in it.
+table Overrun | spelling: Str {
+  ditto       | `"`
+  unclosed    | `"#`
+  leading     | "\"\n#\""
+  trailing    | "\"#\r\n\""
+  lone_return | "\"#\r\""
+  many_lines  | "\"#\"\"\n\n,\n\""
+  extra_cell  | "\"#\n\",#"
+  stray_text  | "\"\n\"#."
+}
+
+data Spoiled { line: Size, column: Size, overrun: Overrun }
+
+test "a cell that runs past its line is refused where it starts, in any file, row or column" (
+  file: Input,
+  first: Spoiled,
+  second: Spoiled?,
+  has_returns: Bool,
+) with scenarios {
+  var rows = file.text.lines().map(line => line.split(',').map(cell => "{cell}"))
+  var first_line = rows.size
+  for spoiled in [first, second else first] {
+    line = spoiled.line % rows.size
+    edit cell = rows[line][spoiled.column % rows[line].size]
+    if not cell.has('"') { cell = spoiled.overrun.spelling.replace("#", cell) }
+    first_line = min(first_line, line + 1)
+  }
+
+  ending = if has_returns { "\r\n" } else { "\n" }
+  with_inputs(() => {
+    write_file(file.path, rows.map(row => row.join(",") + ending).join(""))
+    expect run_command(by_shelves) == line_break_refusal(file.path, first_line)
+  })
+}

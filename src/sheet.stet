@@ -36,6 +36,15 @@ pub spec fn headings(text: [u8]) -> List<List<u8>> {
   (table_of(text).first() else []).map(name => name.trim().lower_ascii())
 }
 
+// Every row and the header has a line to itself, so none can have swallowed another.
+pub spec fn has_no_line_breaks(text: [u8]) -> Bool {
+  every record in table_of(text) { is_one_line(record) }
+}
+
+spec fn is_one_line(record: Record) -> Bool {
+  every content in record { not content.has('\n') and not content.has('\r') }
+}
+
 // The cell under a heading, without the spaces around it.
 pub spec fn cell_in(text: [u8], row: Int, heading: [u8]) -> [u8] {
   column = headings(text).find_where(name => name == heading) else return []
