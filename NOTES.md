@@ -25,6 +25,7 @@
    their chain of second choices really ends.
 6. A mistake in my files is refused with its place, and never planned around.
 7. No plan that I'm given stocks a product that I withdrew.
+8. No row of my files is ever swallowed by another.
 
 ## Other rules
 - Dropping stops as soon as the range fits, even if another drop would raise the margin.
@@ -46,6 +47,8 @@
   `yes` and `no` ignore case.
 - A space, a width or a least number may have spaces around it, and zeros in front.
 - The `protected` and `least` columns have to be there, even if they're all blank.
+- A carriage return between quotes is a line break too. A quote that's still open at the end of its
+  line is reported as a line break, even if it's never closed.
 - Only the first mistake is reported. The shelves are read first, then the products, then the names
   to withdraw, and then the substitutes.
 - If a plan is refused for several reasons, the first protected product that I withdrew is named,

@@ -102,7 +102,9 @@ either `--capacity` or `--shelves`. Repeat it for each product.
 ### Files and exit codes
 
 The files are CSV in UTF-8, with a header. Columns may come in any order, and others are ignored,
-but no heading may be repeated.
+but no heading may be repeated. **No cell may have a line break in it,** even a heading or one in an
+ignored column, since two ditto marks (`"`) would otherwise swallow the rows between them. To have a
+ditto mark in a cell, write `""""`.
 
 | File | Column | Meaning |
 |-|-|-|
@@ -148,6 +150,8 @@ tested,** and so are taking the options from the command line and printing the r
   losses that are equal on paper.
 
 **Proved of reading the files,** taking a file's rows to be what the CSV library says they are:
+- No cell or heading of a file that's accepted has a line break in it. Of the substitutes, that's
+  proved of the plain reader, and only tested of the quick one (see below).
 - The products are the file's rows, in order, with their names and numbers. A product is protected
   just when its row says `yes`. Names aren't blank or repeated, and numbers are in range.
 - The shelves are their file's rows, in the same way. With shelves, each product has the shelf and

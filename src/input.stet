@@ -91,7 +91,10 @@ pub fn decode(take bytes: List<u8>) -> Text {
 
 // Reads a table with the columns shelf, space and least.
 pub fn read_shelves(text: Str) -> List<Shelf> {
-  claim if succeeds { result.size == records(text).size and has_no_line_breaks(text) }
+  claim if succeeds {
+    result.size == records(text).size and has_no_line_breaks(text)
+  }
+
   claim if succeeds {
     every row, shelf in result { is_shelf_in(text, row, shelf) and is_good_shelf(text, row) }
   }
@@ -106,7 +109,7 @@ pub fn read_shelves(text: Str) -> List<Shelf> {
   least_column = find_shelf_column(rows, "least")
 
   var shelves = List<Shelf>(), names = Set<Text>()
-  while sheet.next(edit rows) {
+  while sheet.next(edit rows, text) {
     invariant sheet.is_reading(rows, text, shelves.size)
     invariant every row, shelf in shelves {
       is_shelf_in(text, row, shelf) and is_good_shelf(text, row)
@@ -136,7 +139,10 @@ pub fn read_shelves(text: Str) -> List<Shelf> {
 // Reads a table with the columns name, demand, margin and protected. If there are shelves, it also
 // has the columns shelf and width.
 pub fn read_products(text: Str, shelves: [Shelf]? = none) -> List<Product> {
-  claim if succeeds { result.size == records(text).size and has_no_line_breaks(text) }
+  claim if succeeds {
+    result.size == records(text).size and has_no_line_breaks(text)
+  }
+
   claim if succeeds {
     every row, product in result { is_product_in(text, row, product) }
   }
@@ -168,7 +174,7 @@ pub fn read_products(text: Str, shelves: [Shelf]? = none) -> List<Product> {
   }
 
   var products = List<Product>(), names = Set<Text>()
-  while sheet.next(edit rows) {
+  while sheet.next(edit rows, text) {
     invariant sheet.is_reading(rows, text, products.size)
     invariant every row, product in products { is_product_in(text, row, product) }
     invariant every row, product in products {
@@ -211,7 +217,10 @@ pub fn read_products(text: Str, shelves: [Shelf]? = none) -> List<Product> {
 // Reads a table with the columns from, to and chance.
 pub fn read_substitutes(text: Str, products: [Product]) -> Chances {
   claim if succeeds { result.is_valid(products.size) }
-  claim if succeeds { is_table_in(text, products, result) and has_no_line_breaks(text) }
+  claim if succeeds {
+    is_table_in(text, products, result) and has_no_line_breaks(text)
+  }
+
   claim if fails InputError.bad_row(_, _) {
     any row in 0..records(text).size { not is_good_pair(text, row, products) }
   }
@@ -221,7 +230,7 @@ pub fn read_substitutes(text: Str, products: [Product]) -> Chances {
   known = by_name(products)
   var listed = PairSet()
   spec var pairs = List<Pair>()
-  while sheet.next(edit rows) {
+  while sheet.next(edit rows, text) {
     invariant sheet.is_reading(rows, text, pairs.size) and are_pairs_in(text, products, pairs)
     invariant lists.size == products.size and lists_hold(lists, pairs)
     invariant every from in 0..products.size {
@@ -255,7 +264,7 @@ pub fn read_substitutes(text: Str, products: [Product]) -> Chances {
 pub fn read_pairs(text: Str, products: [Product], known: Map<Text, Size>) -> List<Pair> {
   var rows = sheet.open(text), pairs = List<Pair>()
   columns = find_columns(rows)
-  while rows.next() {
+  while sheet.next(edit rows, text) {
     (from, to) = named_products(rows, columns, products, known)
     pairs.push(Pair { from, to, chance: number(rows, columns.chance, 0.0, 1.0) })
   }

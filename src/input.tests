@@ -163,3 +163,18 @@ test "a missing column about shelves is refused with the header's line" {
     "width",
   )
 }
+
+test "a line break isn't blamed for an earlier mistake, or for a quote that opens no cell" {
+  expect product_refusal(" ,1,1,\n\"b\n\",1,1,\n") == "line 2: the product has no name"
+  expect read_products("{header}a,1,1\n\"b\n\",1,1,\n") fails csv.ParseError {
+    line: 2,
+    kind: :wrong_cell_count,
+  }
+
+  expect read_products("{header}12\" a,1,1,\n9\" b,1,1,\n") fails csv.ParseError {
+    line: 2,
+    kind: :bare_quote,
+  }
+
+  expect read_products("{header}a,1,1,\"ye") fails csv.ParseError { line: 2, kind: :unclosed_quote }
+}

@@ -61,10 +61,10 @@ test "a file that isn't UTF-8 is refused with the line that isn't" with scenario
   })
 }
 
-// A blank line and a cell of two lines come first, so a row's line isn't just its number.
+// Blank lines come first, so a row's line isn't just its number.
 table Sample  | path: Str | top: Str                                     | row: Str {
-  products    | "p.csv"   | "name,demand,margin,protected,x\n\na,1,1,,\"\n\"\n" | "b,1.5,2,no,"
-  substitutes | "s.csv"   | "from,to,chance,x\r\n\r\nb,a,1,\"\r\n\"\r\n" | "a,b,0.5,"
+  products    | "p.csv"   | "name,demand,margin,protected,x\n\na,1,1,,\"\"\n\n" | "b,1.5,2,no,"
+  substitutes | "s.csv"   | "from,to,chance,x\r\n\r\nb,a,1,\"\"\r\n\r\n" | "a,b,0.5,"
 }
 
 test "whatever byte spoils a row, the refusal names its file and line" (
@@ -785,8 +785,9 @@ test "a cell that runs past its line is refused where it starts, in any file, ro
   var first_line = rows.size
   for spoiled in [first, second else first] {
     line = spoiled.line % rows.size
+    if rows[line].any(cell => cell.has('"')) { continue }  // A second quote would close the first.
     edit cell = rows[line][spoiled.column % rows[line].size]
-    if not cell.has('"') { cell = spoiled.overrun.spelling.replace("#", cell) }
+    cell = spoiled.overrun.spelling.replace("#", cell)
     first_line = min(first_line, line + 1)
   }
 

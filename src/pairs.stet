@@ -9,7 +9,7 @@ import ./names { Guess, Names }
 // Separators are found a block at a time, so a text needs this many more bytes after its rows.
 pub const padding = 64
 
-const quote_or_return = ascii_set("\"\r")
+const quote_or_line_break = ascii_set("\"\r\n")
 
 // Where each cell ends, and how many of them end a line.
 data Cells { ends: List<u32>, lines: Int }
@@ -91,5 +91,5 @@ inline fn running_parity(bits: u64) -> u64 {
 
 fn is_simple_cell(cell: [u8]) -> Bool {
   inner = cell.strip_prefix("\"")?.strip_suffix("\"") else cell
-  inner.find_in(quote_or_return) is none and inner.utf8() is not none
+  inner.find_in(quote_or_line_break) is none and inner.utf8() is not none
 }

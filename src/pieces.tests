@@ -169,10 +169,7 @@ test "both readers take or refuse an odd cell, in any column and wherever the pi
       text = "from,to,chance,note\np6,p7,0.5,\n{cells.join(",")}{ending}"
       expected = rows_of(plainly(text, products), products.size)
       for piece_size in [20, 21, 24, 100] {
-        found = rows_of(in_pieces(text, products, piece_size), products.size)
-
-        // A piece may be cut at a line break in a cell, and then the plain reader takes over.
-        expect found == expected or (found is none and cell.contains("\n"))
+        expect rows_of(in_pieces(text, products, piece_size), products.size) == expected
       }
     }
   }

@@ -4,17 +4,29 @@ import csv
 
 pub type Record = List<List<u8>>
 
+const line_breaks = ascii_set("\r\n")
+
+// CSV allows a line break between quotes, but then two stray quotes swallow the rows between them.
+pub data LineBreak { line: Size }
+
+pub LineBreak is Shown {
+  fn text(self) -> LogLine {
+    "line {@line}: a quote isn't closed before a line break, which no cell may have"
+  }
+}
+
 // Headings ignore case, and the spaces around them.
 pub fn open(text: Str) -> csv.Reader {
   claim if succeeds { is_reading(result, text, 0) }
 
-  var rows = csv.named_reader(text, ',')
+  var rows = csv.named_reader(text, ',') catch e { refuse_malformed(text, e) }
+  refuse_line_breaks(rows.names, rows.line)
   rows.rename_columns(name => name.trim().lower_ascii())
   rows
 }
 
-// Moves to the next row, or returns false if there's none.
-pub fn next(edit rows: csv.Reader) -> Bool {
+// Moves to the next row of `text`, or returns false if there's none.
+pub fn next(edit rows: csv.Reader, text: Str) -> Bool {
   proved require is_plain(rows)
   claim is_plain(rows) and rows.names == old rows.names
   claim if succeeds { result == (unread(old rows).size > 0) }
@@ -22,7 +34,36 @@ pub fn next(edit rows: csv.Reader) -> Bool {
     are_same(rows.row, unread(old rows)[0]) and unread(rows) == unread(old rows)[1..]
   }
 
-  rows.next()
+  claim if succeeds and result { is_one_line(unread(old rows)[0]) }
+
+  has_row = rows.next() catch e { refuse_malformed(text, e) }
+  if has_row { refuse_line_breaks(rows.row, rows.line) }
+  has_row
+}
+
+// The first cell that has a line break starts on its row's first line.
+fn refuse_line_breaks(cells: [Text], line: Size) {
+  claim succeeds == every content in cells { is_unbroken(content.bytes) }
+
+  if cells.any(content => content.find_in(line_breaks) is not none) { fail LineBreak { line } }
+}
+
+// A quote that's left open often spoils the CSV further on, and then it's the first mistake.
+fn refuse_malformed(text: Str, error: csv.ParseError) -> never {
+  var rest = text
+  for line in 1..=error.line {
+    end = rest.find_in(line_breaks) else break
+    if ends_in_quotes(rest[..end]) { fail LineBreak { line } }
+    rest = rest.cut('\n').1 else break
+  }
+
+  fail error
+}
+
+fn ends_in_quotes(line: Str) -> Bool {
+  if not line.has('"') { return false }
+  _ = csv.rows(line, ',') catch e { return e.kind is :unclosed_quote }
+  false
 }
 
 pub fn cell(rows: csv.Reader, column: Size) -> Str { rows.row[column].trim() }
@@ -42,8 +83,10 @@ pub spec fn has_no_line_breaks(text: [u8]) -> Bool {
 }
 
 spec fn is_one_line(record: Record) -> Bool {
-  every content in record { not content.has('\n') and not content.has('\r') }
+  every content in record { is_unbroken(content) }
 }
+
+spec fn is_unbroken(content: [u8]) -> Bool { not content.has('\n') and not content.has('\r') }
 
 // The cell under a heading, without the spaces around it.
 pub spec fn cell_in(text: [u8], row: Int, heading: [u8]) -> [u8] {
@@ -62,6 +105,9 @@ pub spec fn is_reading(rows: csv.Reader, text: [u8], done: Int) -> Bool {
     and are_same(rows.names, headings(text))
     and 0 <= done <= records(text).size
     and unread(rows) == records(text)[done..]
+    and every row, record in table_of(text) {
+      if row <= done { is_one_line(record) }
+    }
 }
 
 spec fn is_plain(rows: csv.Reader) -> Bool { rows.separator_byte() == ',' and not rows.is_exact() }
