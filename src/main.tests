@@ -797,3 +797,37 @@ test "a cell that runs past its line is refused where it starts, in any file, ro
     expect run_command(by_shelves) == line_break_refusal(file.path, first_line)
   })
 }
+
+fn cut_warning(path: Str) -> Text {
+  "shelf-range: {path}: warning: the last line has no line end, so the file may be cut short\n"
+}
+
+test "a file that may be cut short is planned from, with a warning" with scenarios {
+  products = "name,demand,margin,protected\nB,5,1,\nA,3,0.1,"
+  with_files(products, "from,to,chance\n", () => {
+    report = """
+      Keep 1 of 2 products.
+
+      Demand                     8.00
+      Purchases                  5.00
+      Departures                 3.00
+      Margin of the full range   5.30
+      Margin of the final range  5.00
+
+      Final range  Demand  Purchases  Earns
+      B              5.00       5.00   5.00
+
+      Drop 1: A, losing 0.30 of margin. Of its 3.00 shoppers:
+        3.00  100.00%  leave
+
+      """
+
+    expect run_command("p.csv s.csv --capacity 1")
+      == CommandResult { exit_code: 0, stdout: report, stderr: cut_warning("p.csv") }
+
+    write_file("p.csv", "{products}\n")
+    write_file("s.csv", "from,to,chance\nA,B,0.")
+    expect run_command("p.csv s.csv --capacity 1")
+      == CommandResult { exit_code: 0, stdout: report, stderr: cut_warning("s.csv") }
+  })
+}
