@@ -831,3 +831,46 @@ test "a file that may be cut short is planned from, with a warning" with scenari
       == CommandResult { exit_code: 0, stdout: report, stderr: cut_warning("s.csv") }
   })
 }
+
+test "wherever a file is cut inside a line, it's either refused or warned of" with scenarios {
+  file = each(Input.all)
+  text = file.text.replace("\n", each("\n", "\r\n"))
+  with_inputs(() => {
+    for size in 0..=text.size {
+      write_file(file.path, text[..size])
+      ran = run_command(by_shelves)
+      if ran.exit_code != 0 {
+        expect ran.stderr.count("\n") == 1 and not ran.stderr.contains("warning")
+      } else if text[..size].ends_with("\n") {
+        expect ran.stderr == ""
+      } else {
+        expect ran.stderr == cut_warning(file.path)
+        write_file(file.path, "{text[..size]}\n")
+        expect run_command(by_shelves) == CommandResult { ..ran, stderr: "" }
+      }
+    }
+  })
+}
+
+test "each file that has no final line end gets one warning, and only with a plan" with scenarios {
+  with_inputs(() => {
+    var warnings = ""
+    for file in Input.all {
+      if each(false, true) {
+        write_file(file.path, file.text.trim_end())
+        warnings.add(cut_warning(file.path))
+      }
+    }
+
+    expect run_command(by_shelves).stderr == warnings
+    expect run_command("{by_shelves} --withdraw c")
+      == refusal(1, "the product c is protected, so it can't be withdrawn")
+  })
+}
+
+test "so does a file that's given twice" with scenarios {
+  both = "name,demand,margin,protected,shelf,width,space,least\na,1,1,,A,1,1,"
+  with_files(both, "from,to,chance\n", () => {
+    expect run_command("p.csv s.csv --shelves p.csv").stderr == cut_warning("p.csv")
+  })
+}
