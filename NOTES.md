@@ -51,6 +51,8 @@
   line is reported as a line break, even if it's never closed.
 - Only the first mistake is reported. The shelves are read first, then the products, then the names
   to withdraw, and then the substitutes.
+- Warnings of a missing line end come before the report, in that same order, and not with a refusal.
+  A file that's given twice by one name gets one.
 - If a plan is refused for several reasons, the first protected product that I withdrew is named,
   ahead of the capacity or any shelf.
 - The argument after `--withdraw` is always a name, even if it starts with a dash.

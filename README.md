@@ -123,6 +123,13 @@ ditto mark in a cell, write `""""`.
 A width, a space and a least number are whole, in digits alone, and at most 1,000,000,000.
 Whatever a product's chances fall short of 1 is the chance of leaving.
 
+A file or a pipe that doesn't finish with a line end may have been cut short. It's still planned
+from, with the same report and exit code, but the plan comes with a warning on standard error:
+
+    shelf-range: p.csv: warning: the last line has no line end, so the file may be cut short
+
+**A cut between lines goes unnoticed.**
+
 It exits with 1 if the protected products don't fit, one of them is withdrawn or a shelf can't be
 met, with 2 for a mistake in the arguments or the files, with 3 if the report can't be written, and
 with 102 if memory runs out.
@@ -185,8 +192,8 @@ tested,** and so are taking the options from the command line and printing the r
 - Each batch of withdrawals has at least one. Before each later batch, every permitted drop's loss
   is a number.
 
-**Only tested,** besides what's named above: which destinations are named, the other exit codes, and
-that valid files pass those checks and never cause a panic or a hang.
+**Only tested,** besides what's named above: which destinations are named, the warnings, the other
+exit codes, and that valid files pass those checks and never cause a panic or a hang.
 - The numbers are compared with a model that solves each range afresh (src/model.tests) and with the
   method in its plain form (src/plain.tests). The model finds the permitted drops by a search over the
   choices of a shelf's products, with no sorting.

@@ -39,32 +39,43 @@ Options is cli.Cli {
 
 type BadFile { message: Text }
 
-fn read_text(file: cli.File) -> Text {
+// `unended` collects the names of the files that don't finish with a line end.
+fn read_text(file: cli.File, edit unended: Set<Text>) -> Text {
   bytes = io.read(file.path()) catch e { fail BadFile { message: e.unquoted() } }
+  if not bytes.ends_with("\n") { unended.add("{file.path()}") }
   input.decode(bytes) catch e { fail BadFile { message: "{file.path()}: {e}" } }
 }
 
-fn read_limit(options: Options) -> Limit {
+fn read_limit(options: Options, edit unended: Set<Text>) -> Limit {
   if options.capacity is some(capacity) { return :capacity(capacity) }
   file = options.shelves else panic("one of the two options is given")
-  text = read_text(file)
+  text = read_text(file, edit unended)
   :shelves(input.read_shelves(text) catch e { fail BadFile { message: "{file.path()}: {e}" } })
 }
 
-fn read_products(file: cli.File, limit: Limit) -> List<Product> {
-  text = read_text(file)
+fn read_products(file: cli.File, limit: Limit, edit unended: Set<Text>) -> List<Product> {
+  text = read_text(file, edit unended)
   shelves = if limit is :shelves(listed) { listed[..] } else { none }
   input.read_products(text, shelves) catch e { fail BadFile { message: "{file.path()}: {e}" } }
 }
 
-fn read_substitutes(file: cli.File, products: [Product]) -> Chances {
-  if pieces.read_file(file.path(), products) is some(table) { return table }
-  text = read_text(file)
+fn read_substitutes(file: cli.File, products: [Product], edit unended: Set<Text>) -> Chances {
+  if pieces.read_file(file.path(), products) is some(found) {
+    if not found.has_line_end { unended.add("{file.path()}") }
+    return take found.table
+  }
+
+  text = read_text(file, edit unended)
   input.read_substitutes(text, products) catch e { fail BadFile { message: "{file.path()}: {e}" } }
 }
 
 fn complain(exit_code: u8, message: Str) -> u8 {
   io.report(exit_code, "shelf-range: {system.unquoted_line(message)}")
+}
+
+fn warn_of_cut(name: Str) {
+  message = "{name}: warning: the last line has no line end, so the file may be cut short"
+  Log.line("shelf-range: {system.unquoted_line(message)}")
 }
 
 fn main() -> u8 {
@@ -74,8 +85,9 @@ fn main() -> u8 {
   claim before plan.make(withdrawn: given) { input.find_withdrawn returned given }
 
   options = cli.read<Options>("shelf-range") catch e { return cli.report(e) }
-  limit = read_limit(options) catch e { return complain(exit_bad_input, e.message) }
-  products = read_products(options.products, limit) catch e {
+  var unended = Set<Text>()
+  limit = read_limit(options, edit unended) catch e { return complain(exit_bad_input, e.message) }
+  products = read_products(options.products, limit, edit unended) catch e {
     return complain(exit_bad_input, e.message)
   }
 
@@ -84,7 +96,7 @@ fn main() -> u8 {
   }
 
   if products.size >= min_products_for_huge_pages { cores.use_huge_pages() }
-  table = read_substitutes(options.substitutes, products) catch e {
+  table = read_substitutes(options.substitutes, products, edit unended) catch e {
     return complain(exit_bad_input, e.message)
   }
 
@@ -92,6 +104,7 @@ fn main() -> u8 {
     return complain(exit_no_plan, "{e}")
   }
 
+  for name in unended { warn_of_cut(name) }
   io.with_stdout(add => report.write(products, made, options.top, add)) catch e {
     return complain(exit_lost_report, "the report was lost: {e.unquoted()}")
   }

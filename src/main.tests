@@ -158,6 +158,7 @@ test "shoppers cross shelves, which are listed in their file's order" with scena
     Sparkling water,30,0.22,,Water and juice,18
     Orange juice,26,0.70,,Water and juice,9
     Apple juice,14,0.64,,Water and juice,9
+
     """
 
   substitutes = """
@@ -175,6 +176,7 @@ test "shoppers cross shelves, which are listed in their file's order" with scena
     Sparkling water,Ginger beer,0.10
     Orange juice,Apple juice,0.50
     Apple juice,Orange juice,0.60
+
     """
 
   shelves = "Water and juice,40,2\nFizzy,45,\n"
@@ -257,6 +259,7 @@ test "a product stays if its shelf couldn't keep its least number without it" wi
     Pepper,3,1,,Spices,5
     Spice rack,50,4,,Spices,20
     Curry kit,40,3,,Spices,16
+
     """
 
   substitutes = "Spice rack,Curry kit,0.50\nSpice rack,Pepper,0.10\nPepper,Salt,0.20\n"
@@ -300,6 +303,7 @@ test "a shelf that just fits is left alone, and one with no space is emptied" wi
     Wrapping paper,0,1,,Seasonal,5
     Crackers,0,2,,Seasonal,25
     Mince pies,8,0.25,,Seasonal,12
+
     """
 
   substitutes = "Milk,Oat drink,0.20\nMince pies,Crackers,1\nCrackers,Mince pies,1\n"
@@ -345,6 +349,7 @@ test "the first shelf that can't be met is named" with scenarios {
     White loaf,50,0.20,yes,Bread,14
     Rye,5,0.50,,Bread,7
     Rolls,9,0.40,,Bread,12
+
     """
 
   with_shelves(products, "Rye,Rolls,0.50\n", "Bread,20,2\nHot drinks,30,3\n", () => {
@@ -410,6 +415,7 @@ fn with_teas(check: fn()) {
     Earl Grey,30,0.60,
     Mint tea,15,0.80,
     Decaf tea,5,0.20,yes
+
     """
 
   substitutes = """
@@ -419,6 +425,7 @@ fn with_teas(check: fn()) {
     Own-brand tea,Breakfast tea,0.50
     Earl Grey,Breakfast tea,0.40
     Mint tea,Earl Grey,0.20
+
     """
 
   scenarios.run(main, autostart: false, () => {
@@ -556,6 +563,7 @@ fn with_rice_and_pasta(check: fn()) {
     Rice sack,30,1,,Rice,30
     Spaghetti,60,0.50,,Pasta,8
     Penne,20,0.50,,Pasta,8
+
     """
 
   substitutes = """
@@ -564,6 +572,7 @@ fn with_rice_and_pasta(check: fn()) {
     Spaghetti,Penne,0.50
     Spaghetti,Risotto,0.20
     Basmati,Rice sack,0.20
+
     """
 
   with_shelves(products, substitutes, "Rice,44,\nPasta,20,\n", check)

@@ -23,17 +23,24 @@ type Layout { header: Text, columns: Columns, names: Names, by_name: Map<Text, S
 // Whole lines are in `text[start..end]`, with a line feed before them and padding after.
 data Piece { text: List<u8>, start: u32, end: u32 }
 
-pub fn read_file(path: Path, products: [Product]) -> Chances? {
-  claim if result is some(table) { table.is_valid(products.size) }
+// A file's chances, and whether it finishes with a line end.
+pub data Contents { table: Chances, has_line_end: Bool }
+
+pub fn read_file(path: Path, products: [Product]) -> Contents? {
+  claim if result is some(found) { found.table.is_valid(products.size) }
 
   {
     // Opening a pipe would use up what's in it.
     if io.stat(path)?.kind != :file { return none }
     file = io.open(path)
     file.fail_if_changed(() => {
-      read(file.size(), products, default_piece_size, (at, edit into) => {
+      size = file.size()
+      table = read(size, products, default_piece_size, (at, edit into) => {
         if file.read_at(at, edit into) < into.size { fail GaveUp {} }
       })
+
+      last = file.read_exact(size - 1, 1) else fail GaveUp {}
+      Contents { table, has_line_end: last == "\n" }
     })
   } catch _ {
     return none
