@@ -65,6 +65,11 @@ test "every drop gets its own section, in a report that's written in several bat
   expect text_of(products, kept, kept).ends_with("protected\n{expected}")
 }
 
+test "the first line separates thousands in both of its counts" {
+  products = List.filled(1002, model.product(1.0, 1.0, []))
+  expect text_of(products, 1001, 5).starts_with("Keep 1,001 of 1,002 products.\n")
+}
+
 test "a name can't send control characters to the terminal" {
   products = List.filled(2, Item { name: "a\u{1b}[2J", demand: 1.0, margin: 1.0 })
   expect not text_of(products, 1, 5).contains("\u{1b}")
