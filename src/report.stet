@@ -13,7 +13,8 @@ const min_drops_per_batch = 128
 
 // Passes the report to `add` a piece at a time. Each drop names at most `top` products.
 pub fn write<E>(products: [Product], made: Plan, top: Size, add: fn([u8]) fails E) {
-  add("Keep {made.range.kept.size} of {products.size.with_noun("product", "products")}.\n\n")
+  kept = made.range.kept.size.with_commas()
+  add("Keep {kept} of {products.size.with_noun("product", "products")}.\n\n")
   add(summary(products, made))
   if made.limit is :shelves(shelves) and not shelves.is_empty() {
     add("\n{shelf_table(products, made, shelves)}")
