@@ -883,3 +883,146 @@ test "so does a file that's given twice" with scenarios {
     expect run_command("p.csv s.csv --shelves p.csv").stderr == cut_warning("p.csv")
   })
 }
+
+test "a best seller that's wider than its shelf doesn't push out those that fit" with scenarios {
+  products = """
+    Sack,100,1,,Rice,30
+    Basmati,20,1,,Rice,10
+    Risotto,12,1,,Rice,10
+
+    """
+
+  with_shelves(products, "", "Rice,20,\n", () => {
+    report = """
+      Keep 2 of 3 products.
+
+      Demand                     132.00
+      Purchases                   32.00
+      Departures                 100.00
+      Margin of the full range   132.00
+      Margin of the final range   32.00
+
+      Shelf  Space  Used  Products  Earns
+      Rice      20    20         2  32.00
+
+      Final range  Shelf  Width  Demand  Purchases  Earns
+      Basmati      Rice      10   20.00      20.00  20.00
+      Risotto      Rice      10   12.00      12.00  12.00
+
+      Drop 1: Sack, 30 wide on Rice, too wide, losing 100.00 of margin. Of its 100.00 shoppers:
+        100.00  100.00%  leave
+
+      """
+
+    expect run_command(by_shelves) == CommandResult { exit_code: 0, stdout: report }
+  })
+}
+
+test "a product is too wide if it can't fit beside the protected ones" with scenarios {
+  products = """
+    Still water,20,0.10,yes,Water,18
+    Multipack,90,0.50,,Water,23
+    Sparkling water,60,0.40,,Water,22
+    Tonic,10,0.30,,Water,8
+
+    """
+
+  substitutes = """
+    Multipack,Still water,0.50
+    Multipack,Sparkling water,0.20
+    Tonic,Sparkling water,0.30
+
+    """
+
+  with_shelves(products, substitutes, "Water,40,\n", () => {
+    report = """
+      Keep 2 of 4 products.
+
+      Demand                     180.00
+      Purchases                  146.00
+      Departures                  34.00
+      Margin of the full range    74.00
+      Margin of the final range   38.90
+
+      Shelf  Space  Used  Products  Earns
+      Water     40    40         2  38.90
+
+      Final range      Shelf  Width  Demand  Purchases  Earns
+      Still water      Water     18   20.00      65.00   6.50  protected
+      Sparkling water  Water     22   60.00      81.00  32.40
+
+      Drop 1: Multipack, 23 wide on Water, too wide, losing 33.30 of margin. Of its 90.00 shoppers:
+        45.00  50.00%  buy Still water
+        18.00  20.00%  buy Sparkling water
+        27.00  30.00%  leave
+
+      Drop 2: Tonic, 8 wide on Water, losing 1.80 of margin. Of its 10.00 shoppers:
+        3.00  30.00%  buy Sparkling water
+        7.00  70.00%  leave
+
+      """
+
+    expect run_command(by_shelves) == CommandResult { exit_code: 0, stdout: report }
+  })
+}
+
+test "so is one that leaves no room for the least number, and withdrawals go before them"
+    with scenarios {
+  products = """
+    Sack,100,1,,Rice,30
+    Basmati,20,1,,Rice,10
+    Rice bin,6,2,,Rice,50
+    Salt,2,0.50,,Spices,4
+    Curry kit,10,3,,Spices,16
+    Pepper,3,1,,Spices,5
+    Cumin,4,1.50,,Spices,6
+
+    """
+
+  substitutes = """
+    Sack,Basmati,0.40
+    Rice bin,Sack,0.50
+    Curry kit,Cumin,0.20
+
+    """
+
+  with_shelves(products, substitutes, "Spices,20,2\nRice,20,\n", () => {
+    report = """
+      Keep 3 of 7 products.
+
+      Demand                     145.00
+      Purchases                   70.20
+      Departures                  74.80
+      Margin of the full range   172.00
+      Margin of the final range   73.20
+
+      Shelf   Space  Used  Products  Earns
+      Spices     20    11         2  12.00
+      Rice       20    10         1  61.20
+
+      Final range  Shelf   Width  Demand  Purchases  Earns
+      Basmati      Rice       10   20.00      61.20  61.20
+      Pepper       Spices      5    3.00       3.00   3.00
+      Cumin        Spices      6    4.00       6.00   9.00
+
+      Drop 1: Salt, 4 wide on Spices, withdrawn, losing 1.00 of margin. Of its 2.00 shoppers:
+        2.00  100.00%  leave
+
+      Drop 2: Rice bin, 50 wide on Rice, withdrawn, losing 9.00 of margin. Of its 6.00 shoppers:
+        1.20  20.00%  buy Basmati
+        4.80  80.00%  leave
+
+      Drop 3: Sack, 30 wide on Rice, too wide, losing 61.80 of margin. Of its 100.00 shoppers:
+        40.00  40.00%  buy Basmati
+        60.00  60.00%  leave
+
+      Drop 4: Curry kit, 16 wide on Spices, too wide, losing 27.00 of margin. Of its 10.00 shoppers:
+        2.00  20.00%  buy Cumin
+        8.00  80.00%  leave
+
+      """
+
+    expect run_command("{by_shelves} --withdraw Salt --withdraw 'Rice bin'")
+      == CommandResult { exit_code: 0, stdout: report }
+  })
+}
