@@ -40,6 +40,15 @@ pub fn make(
     every product in withdrawn { not result.range.kept.has(product) }
   }
 
+  // Nor does it lose products for the sake of one that it could never keep.
+  claim if succeeds and limit is :shelves(shelves) {
+    range.wastes_no_shelf(result.range.kept, products, shelves, withdrawn)
+  }
+
+  claim if succeeds and limit is :shelves(shelves) {
+    range.makes_no_room_in_vain(result.range.drops, products, shelves, withdrawn)
+  }
+
   claim if succeeds { result.sales.is_balanced(products) }
 
   var chain = Chain(range.full_stock(products, limit, withdrawn), table, withdrawn: withdrawn)

@@ -7,7 +7,7 @@ import ./catalog { Limit, Product, Shelf, are_distinct, are_unprotected }
 import ./chain { Chain, are_permitted, has_lost, left_after }
 import ./ledger { Drop, times_dropped, times_held }
 import ./ranks { comes_first, has_rank }
-import ./rules { available, can_be_met, is_optional, width_of }
+import ./rules { available, can_be_met, fits_alone, is_optional, is_too_wide, width_of }
 import ./stock { Stock, UnmetShelf, every_shelf_is_met }
 
 // The kept products are in the catalog's order, and the drops in the order that they were made.
@@ -177,6 +177,37 @@ pub spec fn follows_the_rules(
     and range.drops[..count].map(drop => drop.product) == withdrawn
     and drops_the_cheapest(range.drops[count..], products, left)
     and are_permitted(range.drops[count..], products, shelves, left)
+}
+
+// No shelf is left empty if one of its products that isn't withdrawn would fit on it.
+pub spec fn wastes_no_shelf(
+  kept: [Size],
+  products: [Product],
+  shelves: [Shelf],
+  withdrawn: [Size],
+) -> Bool {
+  every at in 0..products.size {
+    if available(products, withdrawn)[at] and fits_alone(products, shelves, at) {
+      any other in kept { products.get(other)?.shelf == products[at].shelf }
+    }
+  }
+}
+
+// Any product that's dropped to make room goes after all those that are too wide.
+pub spec fn makes_no_room_in_vain(
+  drops: [Drop],
+  products: [Product],
+  shelves: [Shelf],
+  withdrawn: [Size],
+) -> Bool {
+  left = available(products, withdrawn)
+  every turn, drop in drops {
+    if not withdrawn.has(drop.product) and not is_too_wide(products, shelves, left, drop.product) {
+      every wide in 0..products.size {
+        if is_too_wide(products, shelves, left, wide) { times_dropped(drops[..turn], wide) > 0 }
+      }
+    }
+  }
 }
 
 pub spec fn can_all_be_met(products: [Product], shelves: [Shelf], withdrawn: [Size]) -> Bool {

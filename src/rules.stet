@@ -54,6 +54,27 @@ pub spec fn can_be_met(
   }
 }
 
+// No choice of the stocked products that includes this one meets its shelf.
+pub spec fn is_too_wide(
+  products: [Product],
+  shelves: [Shelf],
+  is_stocked: [Bool],
+  product: Int,
+) -> Bool {
+  opaque
+  0 <= product < products.size and is_stocked.get(product) == true and not any choice: Choice {
+    is_chosen_from(choice.is_kept, is_stocked)
+      and choice.is_kept.get(product) == true
+      and meets(products, shelves, choice.is_kept, products[product].shelf)
+  }
+}
+
+pub spec fn fits_alone(products: [Product], shelves: [Shelf], product: Int) -> Bool {
+  products.get(product) is some(item)
+    and shelves.get(item.shelf) is some(shelf)
+    and item.width <= shelf.space
+}
+
 // What a range can be chosen from.
 pub spec fn available(products: [Product], withdrawn: [Int]) -> [Bool] {
   opaque
