@@ -9,7 +9,7 @@
 // the stocked products', which shrinks. So if products have few links, the chain starts as the one
 // and becomes the other.
 //
-// Withdrawn products go before any others. Their order is given, so they need no forecast.
+// Forced drops, such as withdrawals, come first. Their order is given, so they need no forecast.
 part proofs/chain
 
 import parallel
@@ -49,9 +49,9 @@ type Stage = early(Inverse) | late(Factors)
 pub type Chain {
   pub readonly accounts: List<Account>,  // of the unprotected products that haven't been dropped
   pub readonly stock: Stock,
-  pub readonly to_withdraw: List<Size>,  // out of the stock, but not yet dropped from the chain
-  margins: List<F64>,  // by state
-  graph: Frozen<Graph>,  // for the scout, so a full table's has only the strong links
+  pub readonly forced: List<Size>,  // out of the stock, but not yet dropped from the chain
+  margins: List<F64>,               // by state
+  graph: Frozen<Graph>,             // for the scout, so a full table's has only the strong links
   stage: Stage,
   early: EarlyDrops = EarlyDrops {},
   fixed: List<Size>,  // leaving and the protected products
@@ -60,7 +60,7 @@ pub type Chain {
 }
   claim every product: Size {
     times_held(@accounts, product)
-        == Int(@stock.is_optional(product)) + @to_withdraw.count(each => each == product)
+        == Int(@stock.is_optional(product)) + @forced.count(each => each == product)
       and times_held(@accounts, product) <= Int(product < @stock.products.size)
   }
 
@@ -120,16 +120,16 @@ pub spec fn are_permitted(
   }
 }
 
-// Starts with every product. The withdrawn ones will go, and then enough for the shelves to fit.
+// Starts with every product. The `forced` ones will go, and then enough for the shelves to fit.
 pub fn Chain.new(
   take stock: Stock,
   take table: Chances,
   blocking: Blocking = Blocking {},
-  withdrawn: [Size] = [],
+  forced: [Size] = [],
 ) -> Chain {
-  proved require are_distinct(withdrawn, stock.products), are_unprotected(withdrawn, stock.products)
-  proved require stock.is_stocked == available(stock.products, withdrawn)
-  claim identical(result.stock, old stock) and result.to_withdraw == withdrawn
+  proved require are_distinct(forced, stock.products), are_unprotected(forced, stock.products)
+  proved require stock.is_stocked == available(stock.products, forced)
+  claim identical(result.stock, old stock) and result.forced == forced
 
   products = stock.products
   var margins = products.map(product => product.margin)
@@ -142,9 +142,9 @@ pub fn Chain.new(
   accounts = open_accounts(stock, table, margins)
   (graph, stage) = match take table {
     :listed(links) => {
-      drops = most_drops(stock, withdrawn)
+      drops = most_drops(stock, forced)
       count = min(blocking.early_drops else early_drops(links, drops), drops)
-      check_memory(margins.size, count, withdrawn.size + stock.fewest_drops())
+      check_memory(margins.size, count, forced.size + stock.fewest_drops())
       all = Frozen.of(Graph(links))
       (all, Stage.early(Inverse(all, count)))
     }
@@ -157,17 +157,16 @@ pub fn Chain.new(
     }
   }
 
-  (to_withdraw, batch_size) = (copy withdrawn, blocking.batch_size)
   var chain = Chain {
     accounts,
     stock,
-    to_withdraw,
+    forced,
     margins,
     graph,
     stage,
     fixed,
     blocking,
-    batch_size,
+    batch_size: blocking.batch_size,
   }
 
   chain.leave_early_stage_if_done()
@@ -219,21 +218,21 @@ fn open_accounts(stock: Stock, table: Chances, margins: [F64]) -> List<Account> 
   accounts
 }
 
-// Drops at least one of the products that are still to be withdrawn, in order, whatever they cost.
-pub fn Chain.drop_withdrawn(edit self) -> List<Drop> {
-  proved require @to_withdraw.size > 0
-  claim result.size > 0 and result.map(drop => drop.product) + @to_withdraw == old @to_withdraw
+// Makes at least one of the forced drops that are left, in order, whatever they cost.
+pub fn Chain.drop_forced(edit self) -> List<Drop> {
+  proved require @forced.size > 0
+  claim result.size > 0 and result.map(drop => drop.product) + @forced == old @forced
   claim identical(@stock, old @stock)
 
-  products = @to_withdraw.first_items(@batch_limit())
+  products = @forced.first_items(@batch_limit())
   if products.is_empty() { panic("the early stage is left once it's full") }
-  batch = @shortlist(accounts_of(@accounts, products)).withdraw(@stock)
-  proof withdrawals_are_forecast(batch.steps, @to_withdraw)
+  batch = @shortlist(accounts_of(@accounts, products)).drop_all(@stock)
+  proof forced_drops_are_forecast(batch.steps, @forced)
 
   // Only a product that's off the shortlist can object to a step, and none may object to these.
   drops = @stage.drop_batch(batch, edit @accounts, List.filled(@margins.size, true))
-  proof withdrawals_are_made(drops, batch.steps, old @accounts, @to_withdraw)
-  @to_withdraw.remove_range(0, drops.size)
+  proof forced_drops_are_made(drops, batch.steps, old @accounts, @forced)
+  @forced.remove_range(0, drops.size)
   update_spots(edit @accounts, @stock)
   @end_batch()
   drops
@@ -241,8 +240,8 @@ pub fn Chain.drop_withdrawn(edit self) -> List<Drop> {
 
 // Drops the cheapest permitted product, at least once, and returns each drop's product and cost.
 pub fn Chain.drop_cheapest(edit self) -> List<Drop> {
-  proved require @stock.is_overfull() and @to_withdraw.is_empty()
-  claim @to_withdraw.is_empty()
+  proved require @stock.is_overfull() and @forced.is_empty()
+  claim @forced.is_empty()
   claim is_settled(old @accounts, @accounts, result)
   claim has_lost(old @stock, @stock, result)
   claim are_permitted(result, @stock.products, @stock.shelves, (old @stock).is_stocked)
@@ -278,15 +277,15 @@ pub fn Chain.into_destinations(take self) -> Destinations {
   Destinations.solve(take @early, state_at, upper)
 }
 
-fn Chain.has_drops_left(self) -> Bool { not @to_withdraw.is_empty() or @stock.is_overfull() }
+fn Chain.has_drops_left(self) -> Bool { not @forced.is_empty() or @stock.is_overfull() }
 
-fn most_drops(stock: Stock, to_withdraw: [Size]) -> Size { to_withdraw.size + stock.most_drops() }
+fn most_drops(stock: Stock, forced: [Size]) -> Size { forced.size + stock.most_drops() }
 
 // The most drops that the next batch may make.
 fn Chain.batch_limit(self) -> Size {
   min(
     @batch_size,
-    if @stage is :early(inverse) { inverse.drops_left() } else { most_drops(@stock, @to_withdraw) },
+    if @stage is :early(inverse) { inverse.drops_left() } else { most_drops(@stock, @forced) },
   )
 }
 
@@ -306,7 +305,7 @@ fn Chain.guess_drops(self, count: Size) -> (List<Int>, Rank?) {
 // apart from those.
 fn Chain.take_objectors(edit self, listed: [Int]) -> List<Int> {
   claim ledger.have_same_figures(old @accounts, @accounts) and identical(@stock, old @stock)
-  claim @to_withdraw == old @to_withdraw
+  claim @forced == old @forced
 
   for at in listed { @accounts[at].has_objected = false }
   var places = List<Int>()
@@ -326,13 +325,13 @@ fn Chain.drop_among(
   goes_on: fn(Size, Rank) -> Bool,
 ) -> (List<Drop>, Size) {
   proved require @stock.is_overfull() and places.size > 0 and ledger.have_costs(@accounts)
-  proved require @to_withdraw.is_empty()
+  proved require @forced.is_empty()
   proved require 0 <= places[0] < @accounts.size and @accounts[places[0]].rank().is_permitted()
   claim if comes_first((old @accounts)[places[0]].rank(), ranks_of(old @accounts)) {
     are_cheapest(result.0, old @accounts)
   }
 
-  claim is_settled(old @accounts, @accounts, result.0) and @to_withdraw.is_empty()
+  claim is_settled(old @accounts, @accounts, result.0) and @forced.is_empty()
   claim has_lost(old @stock, @stock, result.0)
   claim are_permitted(result.0, @stock.products, @stock.shelves, (old @stock).is_stocked)
 
@@ -370,12 +369,11 @@ fn Stage.drop_batch(
 // Gets the matrix and the accounts ready for the next batch.
 fn Chain.end_batch(edit self) {
   claim have_same_products(old @accounts, @accounts) and identical(@stock, old @stock)
-  claim @to_withdraw == old @to_withdraw
+  claim @forced == old @forced
 
   match edit @stage {
     :early(inverse) => inverse.consider_update(@blocking.block_size)
-    :late(factors) =>
-      factors.consider_update(@blocking.block_size, most_drops(@stock, @to_withdraw))
+    :late(factors) => factors.consider_update(@blocking.block_size, most_drops(@stock, @forced))
   }
 
   @leave_early_stage_if_done()

@@ -303,9 +303,9 @@ test "and when each drop makes the next, in a full table" {
   expect batches_for(items, Chances.of_rows(rows)) == 5
 }
 
-fn Chain.drop_all_withdrawn(edit self) -> List<Drop> {
+fn Chain.drop_all_forced(edit self) -> List<Drop> {
   var drops = List<Drop>()
-  while not @to_withdraw.is_empty() { drops.append(@drop_withdrawn()) }
+  while not @forced.is_empty() { drops.append(@drop_forced()) }
   drops
 }
 
@@ -323,7 +323,7 @@ fn check_shelved(
   stock = Stock(model.catalog_of(products), shelves, withdrawn)
   var chain = Chain(stock, table, blocking, withdrawn)
   var plain = PlainChain(products), dropped = List<Size>()
-  for next in chain.drop_all_withdrawn() {
+  for next in chain.drop_all_forced() {
     expect (plain.cost(next.product) - next.cost).abs() < 1e-10
     plain.drop_product(next.product)
     dropped.push(next.product)
@@ -397,7 +397,7 @@ fn roomy_chain(products: [Item], withdrawn: [Size], blocking: Blocking) -> Chain
 test "cheaper products don't cut a batch of withdrawals short" {
   products = List.filled_by(50, i => model.product(1.0, F64(i), []))
   var chain = roomy_chain(products, [49, 20, 30], Blocking { early_drops: each(0, 3) })
-  expect chain.drop_withdrawn().map(drop => drop.cost) == [49.0, 20.0, 30.0]
+  expect chain.drop_forced().map(drop => drop.cost) == [49.0, 20.0, 30.0]
 }
 
 test "a withdrawn product's huge margin leaves no rounding in the next one's loss" {
@@ -409,7 +409,7 @@ test "a withdrawn product's huge margin leaves no rounding in the next one's los
 
   blocking = Blocking { batch_size: each(1, 2), early_drops: each(0, 1, 2) }
   var chain = roomy_chain(products, [0, 1], blocking)
-  expect (chain.drop_all_withdrawn()[1].cost - 5.0).abs() < 1e-12
+  expect (chain.drop_all_forced()[1].cost - 5.0).abs() < 1e-12
 }
 
 test "the most extreme numbers that are allowed lose none of a withdrawn product's shoppers" (
@@ -420,6 +420,6 @@ test "the most extreme numbers that are allowed lose none of a withdrawn product
   products = model.extreme_products(24, shape, seed)
   withdrawn = model.random_withdrawals(products, seed)
   var chain = roomy_chain(products, withdrawn, small.blocking())
-  expect chain.drop_all_withdrawn().all(drop => drop.cost.is_finite())
+  expect chain.drop_all_forced().all(drop => drop.cost.is_finite())
   for row in chain.into_destinations().endings(withdrawn) { expect (row.sum() - 1.0).abs() < 1e-12 }
 }

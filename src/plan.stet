@@ -51,7 +51,7 @@ pub fn make(
 
   claim if succeeds { result.sales.is_balanced(products) }
 
-  var chain = Chain(range.full_stock(products, limit, withdrawn), table, withdrawn: withdrawn)
+  var chain = Chain(range.full_stock(products, limit, withdrawn), table, forced: withdrawn)
   chosen = range.choose(products, limit, edit chain)
   destinations = chain.into_destinations()
   sales = expected_sales(products, chosen, destinations)

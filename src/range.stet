@@ -11,8 +11,8 @@ import ./rules { available, can_be_met, fits_alone, is_optional, is_too_wide, wi
 import ./stock { Stock, UnmetShelf, every_shelf_is_met }
 
 // The kept products are in the catalog's order, and the drops in the order that they were made.
-// The first `withdrawals` of those are of the withdrawn products.
-pub data Range { kept: List<Size>, drops: List<Drop>, withdrawals: Size }
+// The first `forced` of those were made whatever they cost.
+pub data Range { kept: List<Size>, drops: List<Drop>, forced: Size }
 
 pub data ProtectedWithdrawal { name: Text }
 
@@ -57,30 +57,30 @@ pub fn full_stock(products: [Product], limit: Limit, withdrawn: [Size]) -> Stock
   Stock(products, limit.as_shelves(), withdrawn)
 }
 
-// Drops the withdrawn products from a new chain of `products`, and then others until the rest fit.
+// Makes the forced drops of a new chain of `products`, and then others until the rest fit.
 pub fn choose(products: [Product], limit: Limit, edit chain: Chain) -> Range {
-  spec withdrawn = (old chain).to_withdraw
+  spec forced = (old chain).forced
 
   proved require limit.suits(products)
-  proved require chain.stock.is_full(products, limit.as_shelves(), withdrawn)
+  proved require chain.stock.is_full(products, limit.as_shelves(), forced)
   claim is_valid(result, products, limit)
-  claim follows_the_rules(result, products, limit.as_shelves(), withdrawn)
+  claim follows_the_rules(result, products, limit.as_shelves(), forced)
 
   spec first = chain.stock.is_stocked
   spec shelves = chain.stock.shelves
-  var withdrawals = List<Drop>()
-  while not chain.to_withdraw.is_empty() {
-    invariant withdrawals.map(drop => drop.product) + chain.to_withdraw == withdrawn
+  var given = List<Drop>()
+  while not chain.forced.is_empty() {
+    invariant given.map(drop => drop.product) + chain.forced == forced
     invariant identical(chain.stock, old chain.stock)
-    decreases chain.to_withdraw.size
+    decreases chain.forced.size
 
-    withdrawals.append(chain.drop_withdrawn())
+    given.append(chain.drop_forced())
   }
 
   chosen = drop_until_it_fits(edit chain)
   spec later = chosen
-  proof undropped_are_left(withdrawals, chosen, products, withdrawn)
-  drops = withdrawals + chosen
+  proof undropped_are_left(given, chosen, products, forced)
+  drops = given + chosen
   kept = undropped(drops, products.size)
   proof every_shelf_is_met(chain.stock)
   proof flags_give_the_range(kept, chain.stock.is_stocked, products, shelves)
@@ -88,13 +88,13 @@ pub fn choose(products: [Product], limit: Limit, edit chain: Chain) -> Range {
     capacity_is_filled(kept, later, products, shelves, first)
   }
 
-  Range { kept, drops, withdrawals: withdrawals.size }
+  Range { kept, drops, forced: given.size }
 }
 
 fn drop_until_it_fits(edit chain: Chain) -> List<Drop> {
   spec first = (old chain).stock
 
-  proved require chain.to_withdraw.is_empty()
+  proved require chain.forced.is_empty()
   claim has_lost(first, chain.stock, result) and not chain.stock.is_overfull()
   claim drops_the_cheapest(result, first.products, first.is_stocked)
   claim are_permitted(result, first.products, first.shelves, first.is_stocked)
@@ -104,7 +104,7 @@ fn drop_until_it_fits(edit chain: Chain) -> List<Drop> {
 
   var drops = List<Drop>()
   while chain.stock.is_overfull() {
-    invariant has_lost(first, chain.stock, drops) and chain.to_withdraw.is_empty()
+    invariant has_lost(first, chain.stock, drops) and chain.forced.is_empty()
     invariant every product: Size {
       times_held(chain.accounts, product) + times_dropped(drops, product)
         == times_held(old chain.accounts, product)
@@ -156,7 +156,7 @@ fn undropped(drops: [Drop], count: Size) -> List<Size> {
 
 pub spec fn is_valid(range: Range, products: [Product], limit: Limit) -> Bool {
   (if limit is :capacity(capacity) {
-    range.kept.size == min(capacity, products.size - range.withdrawals)
+    range.kept.size == min(capacity, products.size - range.forced)
   })
     and fits(range.kept, products, limit.as_shelves())
     and is_in_order(range.kept)
@@ -164,17 +164,17 @@ pub spec fn is_valid(range: Range, products: [Product], limit: Limit) -> Bool {
     and lists_each_once(range.kept, range.drops, products.size)
 }
 
-// The withdrawn products are the first drops, in order, and each later one is the cheapest that's
+// The forced products are the first drops, in order, and each later one is the cheapest that's
 // permitted.
 pub spec fn follows_the_rules(
   range: Range,
   products: [Product],
   shelves: [Shelf],
-  withdrawn: [Size],
+  forced: [Size],
 ) -> Bool {
-  (count, left) = (range.withdrawals, available(products, withdrawn))
+  (count, left) = (range.forced, available(products, forced))
   count <= range.drops.size
-    and range.drops[..count].map(drop => drop.product) == withdrawn
+    and range.drops[..count].map(drop => drop.product) == forced
     and drops_the_cheapest(range.drops[count..], products, left)
     and are_permitted(range.drops[count..], products, shelves, left)
 }

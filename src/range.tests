@@ -68,7 +68,7 @@ test "withdrawals come first at the model's costs, and then its cheapest until t
   withdrawn = model.random_withdrawals(products, seed)
   capacity = products.count(product => product.is_protected) + spare / 2
   range = chosen(products, capacity, small.blocking(), withdrawn)
-  expect range.drops[..range.withdrawals].map(drop => drop.product) == withdrawn
+  expect range.drops[..range.forced].map(drop => drop.product) == withdrawn
   expect range.kept.size == min(capacity, count - withdrawn.size)
 
   var is_stocked = List.filled(count, true)

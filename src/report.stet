@@ -105,7 +105,7 @@ fn drop_section(products: [Product], made: Plan, step: Int, outcome: Outcome) ->
     :shelves(shelves) => "{dropped.name}, {dropped.width} wide on {shelves[dropped.shelf].name}"
   })
 
-  why = if step < made.range.withdrawals { "withdrawn, " } else { "" }
+  why = if step < made.range.forced { "withdrawn, " } else { "" }
   heading =
     "Drop {step + 1}: {name}, {why}{effect(drop.cost)}. Of its {amount(dropped.demand)} shoppers:"
   "\n{heading}\n{unicode.format_table(rows, [:left, :right, :right])}"

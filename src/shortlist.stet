@@ -133,7 +133,7 @@ pub fn Shortlist.forecast(
 }
 
 // Drops every listed product in turn. They're already out of the stock, so no shelf changes.
-pub fn Shortlist.withdraw(take self, stock: Stock) -> Batch {
+pub fn Shortlist.drop_all(take self, stock: Stock) -> Batch {
   proved require @is_new()
   claim result.steps.size == (old @accounts).size
   claim every at, step in result.steps { step.rank.product == (old @accounts)[at].product }

@@ -67,24 +67,19 @@ spec fn are_first_of(steps: [Step], products: [Size]) -> Bool {
     and every at in 0..steps.size { steps[at].rank.product == products[at] }
 }
 
-proof fn withdrawals_are_forecast(steps: [Step], to_withdraw: [Size]) {
-  require are_first_of(steps, to_withdraw)
+proof fn forced_drops_are_forecast(steps: [Step], forced: [Size]) {
+  require are_first_of(steps, forced)
   claim every product: Size {
-    ledger.times_forecast(steps, product) <= to_withdraw.count(each => each == product)
+    ledger.times_forecast(steps, product) <= forced.count(each => each == product)
   }
 }
 
-proof fn withdrawals_are_made(
-  drops: [Drop],
-  steps: [Step],
-  accounts: [Account],
-  to_withdraw: [Size],
-) {
-  require are_first_of(steps, to_withdraw), ledger.are_made_from(drops, steps, accounts)
-  claim drops.size <= to_withdraw.size
-  claim drops.map(drop => drop.product) + to_withdraw[drops.size..] == to_withdraw
+proof fn forced_drops_are_made(drops: [Drop], steps: [Step], accounts: [Account], forced: [Size]) {
+  require are_first_of(steps, forced), ledger.are_made_from(drops, steps, accounts)
+  claim drops.size <= forced.size
+  claim drops.map(drop => drop.product) + forced[drops.size..] == forced
   claim every product: Size {
-    times_dropped(drops, product) + to_withdraw[drops.size..].count(each => each == product)
-      == to_withdraw.count(each => each == product)
+    times_dropped(drops, product) + forced[drops.size..].count(each => each == product)
+      == forced.count(each => each == product)
   }
 }

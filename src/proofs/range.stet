@@ -93,20 +93,14 @@ proof fn protected_cant_be_left_out(
   claim not can_be_met(products, shelves, is_stocked, products[product].shelf)
 }
 
-proof fn undropped_are_left(
-  withdrawals: [Drop],
-  chosen: [Drop],
-  products: [Product],
-  withdrawn: [Size],
-) {
-  require withdrawals.map(drop => drop.product) == withdrawn
+proof fn undropped_are_left(given: [Drop], chosen: [Drop], products: [Product], forced: [Size]) {
+  require given.map(drop => drop.product) == forced
 
-  spec left = left_after(available(products, withdrawn), chosen)
-  claim range_list(0, products.size)
-      .filter(product => times_dropped(withdrawals + chosen, product) == 0)
+  spec left = left_after(available(products, forced), chosen)
+  claim range_list(0, products.size).filter(product => times_dropped(given + chosen, product) == 0)
     == range_list(0, products.size).filter(product => left.get(product) == true)
 
   prove every product in 0..products.size {
-    (times_dropped(withdrawals, product) > 0) == withdrawn.has(product)
+    (times_dropped(given, product) > 0) == forced.has(product)
   }
 }
