@@ -1,12 +1,7 @@
 # Notes
 
 ## Open questions
-- **Should withdrawing a protected product override its protection?** Rule 2 says that it's never
-  dropped, and rule 7 that it's never stocked. No plan keeps both, so it's refused with exit code 1.
-  To withdraw it, first clear its `protected` cell.
-- **Should a withdrawal be allowed to take a shelf below its least number?** The ticket doesn't lift
-  rule 1. So if a shelf can't be met without its withdrawn products, because too few are left or
-  they're too wide, the plan is refused with exit code 1. To go ahead, lower its `least`.
+None.
 
 ## Rules that must always hold
 1. With a capacity, the range never has more products than that, and apart from those that I
@@ -16,8 +11,9 @@
    and meets rules 1 and 7.
 3. The products that I withdrew are the first drops, in the order that I gave them. With a capacity,
    each later drop is the unprotected product whose loss costs me the least expected margin at that
-   point, within rounding. With shelves, it's the permitted one that loses least for the needed
-   space that it frees, so nothing else is dropped from a shelf that already fits.
+   point, within rounding. With shelves, those that are too wide go next, in the order of my file.
+   Each drop after that is the permitted one that loses least for the needed space that it frees,
+   so nothing else is dropped from a shelf that already fits.
 4. No shopper is lost or invented, whichever shelves they cross: purchases plus departures equal the
    original demand, within a billionth of it. The same goes for each dropped product's own shoppers,
    so each of a withdrawn product's buys something or leaves.
@@ -26,6 +22,8 @@
 6. A mistake in my files is refused with its place, and never planned around.
 7. No plan that I'm given stocks a product that I withdrew.
 8. No row of my files is ever swallowed by another.
+9. With shelves, none is left empty if one of its products that I haven't withdrawn would fit on it.
+10. No product is dropped to make room for one that's too wide.
 
 ## Other rules
 - Dropping stops as soon as the range fits, even if another drop would raise the margin.

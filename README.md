@@ -71,6 +71,10 @@ shelves, so it's one plan for the whole store.
   above 0.
 - A shelf *can be met* if some choice of its stocked products has all its protected ones, numbers at
   least its `least`, and fits. If one can't at the start, there's no plan, and the first is named.
+- A product is *too wide* if no such choice includes it. That's judged once, just after any
+  withdrawals. Those products go next, whatever they cost, in the order of the products file, as in
+  `Drop 1: Sack, 30 wide on Rice, too wide, losing 100.00 of margin.` With `--capacity`, nothing is
+  too wide.
 - A drop is *permitted* if the product is unprotected, its shelf is overfull, and that shelf can
   still be met without it.
 - A drop frees *needed space*: its width, or its shelf's excess if that's smaller. The permitted

@@ -280,14 +280,14 @@ test "a product stays if its shelf couldn't keep its least number without it" wi
       Salt         Spices      4    2.00       3.60    1.80
       Curry kit    Spices     16   40.00      65.00  195.00
 
-      Drop 1: Pepper, 5 wide on Spices, losing 2.70 of margin. Of its 3.00 shoppers:
-        0.60  20.00%  buy Salt
-        2.40  80.00%  leave
-
-      Drop 2: Spice rack, 20 wide on Spices, losing 124.50 of margin. Of its 50.00 shoppers:
+      Drop 1: Spice rack, 20 wide on Spices, too wide, losing 120.00 of margin. Of its 50.00 shoppers:
         25.00  50.00%  buy Curry kit
          1.00   2.00%  go to 1 other product
         24.00  48.00%  leave
+
+      Drop 2: Pepper, 5 wide on Spices, losing 7.20 of margin. Of its 3.00 shoppers:
+        0.60  20.00%  buy Salt
+        2.40  80.00%  leave
 
       """
 
@@ -327,14 +327,14 @@ test "a shelf that just fits is left alone, and one with no space is emptied" wi
       Milk         Dairy     30  100.00     100.00  -4.00
       Oat drink    Dairy     10   10.00      10.00   5.00
 
-      Drop 1: Mince pies, 12 wide on Seasonal, gaining 14.00 of margin. Of its 8.00 shoppers:
+      Drop 1: Wrapping paper, 5 wide on Seasonal, too wide, losing 0.00 of margin. Of its 0.00 shoppers:
+        0.00  100.00%  leave
+
+      Drop 2: Crackers, 25 wide on Seasonal, too wide, losing 0.00 of margin. Of its 0.00 shoppers:
+        0.00  100.00%  leave
+
+      Drop 3: Mince pies, 12 wide on Seasonal, too wide, losing 2.00 of margin. Of its 8.00 shoppers:
         8.00  100.00%  leave
-
-      Drop 2: Wrapping paper, 5 wide on Seasonal, losing 0.00 of margin. Of its 0.00 shoppers:
-        0.00  100.00%  leave
-
-      Drop 3: Crackers, 25 wide on Seasonal, losing 16.00 of margin. Of its 0.00 shoppers:
-        0.00  100.00%  leave
 
       """
 
@@ -394,16 +394,17 @@ test "with a capacity, the shelf and width columns are ignored" with scenarios {
 }
 
 test "an exact tie goes to the product that's listed first, whatever its shelf" with scenarios {
-  products = "a,49,1,,B,49\nb,1,1,,A,1\nc,3,1,,B,3\n"
-  with_shelves(products, "", "A,0,\nB,0,\n", () => {
+  products = "a,49,1,,B,49\nb,1,1,,A,1\nc,3,1,,B,3\nd,999,1,,A,50\ne,999,1,,B,50\n"
+  with_shelves(products, "", "A,50,\nB,50,\n", () => {
     report = run_command(by_shelves).stdout
+    expect not report.contains("too wide")
     expect ["Drop 1: a,", "Drop 2: b,", "Drop 3: c,"].all(heading => report.contains(heading))
   })
 }
 
 test "nothing is put back, even if it would now fit" with scenarios {
-  with_shelves("Gum,1,1,,Till,1\nCrate,50,1,,Till,10\n", "", "Till,5,\n", () => {
-    expect run_command(by_shelves).stdout.starts_with("Keep 0 of 2 products.\n")
+  with_shelves("Gum,1,1,,Till,1\nMints,50,1,,Till,4\nCrate,60,1,,Till,4\n", "", "Till,5,\n", () => {
+    expect run_command(by_shelves).stdout.starts_with("Keep 1 of 3 products.\n")
   })
 }
 

@@ -166,6 +166,17 @@ pub fn can_be_met(products: [Item], shelves: [Shelf], is_stocked: [Bool], shelf:
   narrowest.any((count, width) => count >= shelves[shelf].least and width <= shelves[shelf].space)
 }
 
+// The stocked products that no choice which meets their shelf includes. Protecting one leaves just
+// the choices that include it.
+pub fn too_wide(products: [Item], shelves: [Shelf], is_stocked: [Bool]) -> List<Size> {
+  all: List<Size> = List.filled_by(products.size, i => i)
+  all.filter(i => {
+    var insisted = copy products
+    insisted[i].is_protected = true
+    is_stocked[i] and not can_be_met(insisted, shelves, is_stocked, products[i].shelf)
+  })
+}
+
 // The needed space that each permitted drop would free.
 pub fn needed_spaces(products: [Item], shelves: [Shelf], is_stocked: [Bool]) -> Map<Size, Int> {
   var spaces = Map<Size, Int>()

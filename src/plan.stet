@@ -10,7 +10,14 @@ import ./range { Range }
 // the demand is less than that.
 pub const tolerance = 1e-9
 
-pub data Plan { limit: Limit, range: Range, destinations: Destinations, sales: Sales }
+// Of the forced drops, the first `withdrawals` were withdrawn, and the rest were too wide.
+pub data Plan {
+  limit: Limit,
+  range: Range,
+  withdrawals: Size,
+  destinations: Destinations,
+  sales: Sales,
+}
 
 // The purchases are in the same order as the kept products.
 pub data Sales { purchases: List<F64>, departures: F64 }
@@ -32,7 +39,12 @@ pub fn make(
 
   claim if succeeds { range.is_valid(result.range, products, limit) }
   claim if succeeds {
-    range.follows_the_rules(result.range, products, limit.as_shelves(), withdrawn)
+    range.follows_the_rules(
+      result.range,
+      products,
+      limit.as_shelves(),
+      range.forced_by(products, limit, withdrawn),
+    )
   }
 
   // Whatever the rules say, the store is never told to stock something that it can't get.
@@ -51,7 +63,8 @@ pub fn make(
 
   claim if succeeds { result.sales.is_balanced(products) }
 
-  var chain = Chain(range.full_stock(products, limit, withdrawn), table, forced: withdrawn)
+  forced = range.forced_drops(products, limit, withdrawn)
+  var chain = Chain(range.full_stock(products, limit, forced), table, forced: forced)
   chosen = range.choose(products, limit, edit chain)
   destinations = chain.into_destinations()
   sales = expected_sales(products, chosen, destinations)
@@ -59,7 +72,7 @@ pub fn make(
     panic("purchases and departures don't add up to the demand")
   }
 
-  Plan { limit, range: chosen, destinations, sales }
+  Plan { limit, range: chosen, withdrawals: withdrawn.size, destinations, sales }
 }
 
 fn expected_sales(products: [Product], chosen: Range, destinations: Destinations) -> Sales {

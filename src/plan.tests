@@ -1,4 +1,4 @@
-import ./model { Item, Shape }
+import ./model { Item, Shape, ShelfCount }
 import ./range { TooManyProtected }
 
 type Count = Int where 0 <= it <= 20
@@ -30,6 +30,37 @@ test "sales match the model's, and the drops' costs add up to the lost margin" (
 
   lost = full_range_margin(model.catalog_of(products)) - made.margin(model.catalog_of(products))
   expect (math.sum_of(made.range.drops, drop => drop.cost) - lost).abs() < 1e-10
+}
+
+test "the model's too wide products go after the withdrawals, and then its cheapest" (
+  count: Count,
+  shelf_count: ShelfCount,
+  shape: Shape,
+  seed: Int,
+) {
+  set_time_limit(120s)
+  var products = model.random_products(count, shape, seed)
+  var shelves = model.shelve(edit products, shelf_count, seed)
+  withdrawn = if each(false, true) { model.random_withdrawals(products, seed) } else { [] }
+  model.allow_for(products, edit shelves, withdrawn)
+  forced = withdrawn + model.too_wide(products, shelves, model.without(products, withdrawn))
+  made = make(model.catalog_of(products), model.chances_of(products), :shelves(shelves), withdrawn)
+  expect made.range.drops[..made.range.forced].map(drop => drop.product) == forced
+
+  var is_stocked = List.filled(count, true)
+  for turn, drop in made.range.drops {
+    costs = model.drop_costs(products, is_stocked)
+    expect costs.get(drop.product) is some(cost) and (drop.cost - cost).abs() < 1e-10
+    if turn >= forced.size {
+      spaces = model.needed_spaces(products, shelves, is_stocked)
+      rate = (drop.cost - 1e-10) / F64(spaces.get(drop.product) else panic("it isn't permitted"))
+      expect spaces.all(
+        (other, needed) => costs.get(other) is some(rival) and (rival + 1e-10) / F64(needed) > rate
+      )
+    }
+
+    is_stocked[drop.product] = false
+  }
 }
 
 test "the most extreme numbers that are allowed still give a plan that adds up" (

@@ -7,7 +7,7 @@ import ./catalog { Limit, Product, Shelf, are_distinct, are_unprotected }
 import ./chain { Chain, are_permitted, has_lost, left_after }
 import ./ledger { Drop, times_dropped, times_held }
 import ./ranks { comes_first, has_rank }
-import ./rules { available, can_be_met, fits_alone, is_optional, is_too_wide, width_of }
+import ./rules { available, can_be_met, fits_alone, is_optional, is_too_wide, too_wide, width_of }
 import ./stock { Stock, UnmetShelf, every_shelf_is_met }
 
 // The kept products are in the catalog's order, and the drops in the order that they were made.
@@ -55,6 +55,28 @@ pub fn full_stock(products: [Product], limit: Limit, withdrawn: [Size]) -> Stock
   }
 
   Stock(products, limit.as_shelves(), withdrawn)
+}
+
+// The products that go whatever they cost: the withdrawn ones, and then those that are too wide.
+pub fn forced_drops(products: [Product], limit: Limit, withdrawn: [Size]) -> List<Size> {
+  proved require limit.suits(products) and are_distinct(withdrawn, products)
+  claim fails == not can_all_be_met(products, limit.as_shelves(), withdrawn)
+  claim if limit is :capacity(capacity) {
+    fails
+      == (products.count(product => product.is_protected) > capacity
+        or not are_unprotected(withdrawn, products))
+  }
+
+  claim if succeeds { result == forced_by(products, limit, withdrawn) }
+  claim if succeeds {
+    are_distinct(result, products) and can_all_be_met(products, limit.as_shelves(), result)
+  }
+
+  left = full_stock(products, limit, withdrawn)
+  if limit is :capacity(_) { return withdrawn }
+  forced = withdrawn + left.too_wide()
+  proof met_without_the_too_wide(products, limit.as_shelves(), withdrawn, forced)
+  forced
 }
 
 // Makes the forced drops of a new chain of `products`, and then others until the rest fit.
@@ -164,13 +186,20 @@ pub spec fn is_valid(range: Range, products: [Product], limit: Limit) -> Bool {
     and lists_each_once(range.kept, range.drops, products.size)
 }
 
+pub spec fn forced_by(products: [Product], limit: Limit, withdrawn: [Int]) -> [Int] {
+  match limit {
+    :capacity(_) => withdrawn
+    :shelves(shelves) => withdrawn + too_wide(products, shelves, available(products, withdrawn))
+  }
+}
+
 // The forced products are the first drops, in order, and each later one is the cheapest that's
 // permitted.
 pub spec fn follows_the_rules(
   range: Range,
   products: [Product],
   shelves: [Shelf],
-  forced: [Size],
+  forced: [Int],
 ) -> Bool {
   (count, left) = (range.forced, available(products, forced))
   count <= range.drops.size

@@ -105,7 +105,14 @@ fn drop_section(products: [Product], made: Plan, step: Int, outcome: Outcome) ->
     :shelves(shelves) => "{dropped.name}, {dropped.width} wide on {shelves[dropped.shelf].name}"
   })
 
-  why = if step < made.range.forced { "withdrawn, " } else { "" }
+  why = if step < made.withdrawals {
+    "withdrawn, "
+  } else if step < made.range.forced {
+    "too wide, "
+  } else {
+    ""
+  }
+
   heading =
     "Drop {step + 1}: {name}, {why}{effect(drop.cost)}. Of its {amount(dropped.demand)} shoppers:"
   "\n{heading}\n{unicode.format_table(rows, [:left, :right, :right])}"

@@ -69,6 +69,10 @@ pub spec fn is_too_wide(
   }
 }
 
+pub spec fn too_wide(products: [Product], shelves: [Shelf], is_stocked: [Bool]) -> [Int] {
+  range_list(0, products.size).filter(each => is_too_wide(products, shelves, is_stocked, each))
+}
+
 pub spec fn fits_alone(products: [Product], shelves: [Shelf], product: Int) -> Bool {
   products.get(product) is some(item)
     and shelves.get(item.shelf) is some(shelf)
@@ -115,4 +119,28 @@ pub proof fn filters_join(
   claim items.filter(first).filter(second) == items.filter(both)
 
   if items.size > 0 { filters_join(items[..items.size - 1], first, second, both) }
+}
+
+pub proof fn chosen_is_not_too_wide(
+  products: [Product],
+  shelves: [Shelf],
+  is_stocked: [Bool],
+  is_kept: [Bool],
+  product: Int,
+) {
+  require 0 <= product < products.size, is_kept.get(product) == true
+  require is_chosen_from(is_kept, is_stocked),
+    meets(products, shelves, is_kept, products[product].shelf)
+  claim not is_too_wide(products, shelves, is_stocked, product)
+}
+
+pub proof fn protected_is_not_too_wide(
+  products: [Product],
+  shelves: [Shelf],
+  is_stocked: [Bool],
+  product: Int,
+) {
+  require products.get(product)?.is_protected == true
+  require can_be_met(products, shelves, is_stocked, products[product].shelf)
+  claim not is_too_wide(products, shelves, is_stocked, product)
 }

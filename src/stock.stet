@@ -4,8 +4,8 @@ part proofs/stock
 import ./catalog { Product, Shelf, Width, are_shelved, are_unprotected }
 import ./ranks { Needed }
 import ./rules {
-  Choice, available, can_be_met, is_chosen_from, keeps_protected, meets, needed_space, on_shelf,
-  used, width_of,
+  Choice, available, can_be_met, is_chosen_from, is_too_wide, keeps_protected, meets, needed_space,
+  on_shelf, used, width_of,
 }
 
 // How a shelf stands. It can't be met without an unprotected product that's under `min_width`.
@@ -169,6 +169,25 @@ pub fn Stock.new(products: [Product], shelves: [Shelf], withdrawn: [Size] = []) 
 
 pub fn Stock.is_overfull(self) -> Bool { @crowding.any(shelf => shelf.excess > 0) }
 
+// The stocked products that their shelves can't be met with, in the catalog's order.
+pub fn Stock.too_wide(self) -> List<Size> {
+  claim result == rules.too_wide(@products, @shelves, @is_stocked)
+
+  max_widths = @bays.map(bay => bay.max_width(@products, @is_stocked))
+  var found = List<Size>()
+  for at, product in @products {
+    invariant found
+      == range_list(0, at).filter(each => is_too_wide(@products, @shelves, @is_stocked, each))
+
+    proof too_wide_as_the_rules_say(self, at)
+    if @is_stocked[at] and not product.is_protected and product.width > max_widths[product.shelf] {
+      found.push(at)
+    }
+  }
+
+  found
+}
+
 // Takes a product that's stocked and unprotected.
 pub fn Stock.spot(self, product: Size) -> Spot {
   claim result == @spot_of(product)
@@ -273,6 +292,13 @@ fn Bay.min_width(self, products: [Product], is_stocked: [Bool]) -> Int {
 
   if @wanted == 0 { return 0 }
   total_width(products, @left(is_stocked).first_items(@wanted + 1)) - @room
+}
+
+// A product has the most room beside the narrowest that make up the number wanted.
+fn Bay.max_width(self, products: [Product], is_stocked: [Bool]) -> Int {
+  claim result == @most_width(products, flagged(@optional, is_stocked))
+
+  @room - total_width(products, @left(is_stocked).first_items(max(@wanted - 1, 0)))
 }
 
 fn Bay.left(self, is_stocked: [Bool]) -> List<Size> {

@@ -50,6 +50,10 @@ spec fn Bay.least_width(self, products: [Product], left: [Int]) -> Int {
   }
 }
 
+spec fn Bay.most_width(self, products: [Product], left: [Int]) -> Int {
+  @room - widths(products, left[..min(max(@wanted - 1, 0), left.size)])
+}
+
 spec fn Bay.stands_as(self, products: [Product], left: [Int], crowding: Crowding) -> Bool {
   @has_room(products, left)
     and crowding.excess == widths(products, left) - @room
@@ -356,5 +360,119 @@ pub proof fn every_shelf_is_met(stock: Stock) {
       stock.crowding[at],
     )
     bay_stands_for_shelf(stock.bays[at], stock.products, stock.shelves, at, stock.is_stocked)
+  }
+}
+
+// A choice that has a product and meets its shelf has the narrowest beside it, or wider ones.
+proof fn chosen_is_narrow_enough(
+  bay: Bay,
+  products: [Product],
+  shelves: [Shelf],
+  is_stocked: [Bool],
+  is_kept: [Bool],
+  product: Int,
+) {
+  require rules.is_optional(products, is_kept, product), is_chosen_from(is_kept, is_stocked)
+  require bay.is_for(products, shelves, products[product].shelf)
+  require meets(products, shelves, is_kept, products[product].shelf)
+  claim products[product].width <= bay.most_width(products, flagged(bay.optional, is_stocked))
+
+  others = is_kept.with_item_at(product, false)
+  optional_members(bay, products, shelves, products[product].shelf)
+  flagged_in_order(products, bay.optional, is_stocked)
+  bay_stands_for_shelf(bay, products, shelves, products[product].shelf, is_kept)
+  if flagged(bay.optional, is_kept).find_where(each => each == product) is some(at) {
+    unflagging_removes(products, bay.optional, is_kept, at)
+    flagged_twice(bay.optional, others, is_stocked)
+    first_are_narrowest(products, flagged(bay.optional, is_stocked), others, max(bay.wanted - 1, 0))
+  }
+}
+
+proof fn first_and_one_more_can_be_chosen(
+  products: [Product],
+  left: [Int],
+  is_kept: [Bool],
+  count: Int,
+  extra: Int,
+) {
+  require 0 <= count <= extra < left.size
+  require every at in 0..left.size {
+    (is_kept.get(left[at]) == true) == (at < count or at == extra)
+  }
+
+  claim flagged(left, is_kept) == left[..count] + [left[extra]]
+
+  prove left == left[..extra] + left[extra..]
+
+  first_can_be_chosen(products, left[..extra], is_kept, count)
+  first_can_be_chosen(products, left[extra..], is_kept, 1)
+}
+
+// The narrowest meet the shelf together with any product that fits beside them.
+proof fn narrow_enough_can_be_chosen(
+  bay: Bay,
+  products: [Product],
+  shelves: [Shelf],
+  is_stocked: [Bool],
+  product: Int,
+) {
+  spec left = flagged(bay.optional, is_stocked)
+
+  require rules.is_optional(products, is_stocked, product), is_stocked.size == products.size
+  require bay.is_for(products, shelves, products[product].shelf), bay.has_room(products, left)
+  require keeps_protected(products, is_stocked, products[product].shelf)
+  require products[product].width <= bay.most_width(products, left)
+
+  claim not is_too_wide(products, shelves, is_stocked, product)
+
+  shelf = products[product].shelf
+  count = max(bay.wanted - 1, 0)
+  optional_members(bay, products, shelves, shelf)
+  flagged_in_order(products, bay.optional, is_stocked)
+  if left.find_where(each => each == product) is some(place) {
+    // If it's one of the narrowest itself, the next makes up the number.
+    extra = max(place, count)
+    is_kept = range_list(0, products.size).map(at => {
+      is_stocked.get(at) == true
+        and every later in count..left.size { later == extra or left[later] != at }
+    })
+
+    first_and_one_more_can_be_chosen(products, left, is_kept, count, extra)
+    flagged_twice(bay.optional, is_kept, is_stocked)
+    bay_stands_for_shelf(bay, products, shelves, shelf, is_kept)
+    prove widths(products, left[..count + 1])
+      == widths(products, left[..count]) + width_of(products, left[count])
+    prove is_kept.get(product) == true
+    prove meets(products, shelves, is_kept, shelf)
+    rules.chosen_is_not_too_wide(products, shelves, is_stocked, is_kept, product)
+  }
+}
+
+proof fn too_wide_as_the_rules_say(stock: Stock, product: Int) {
+  require 0 <= product < stock.products.size
+
+  spec shelf = stock.products[product].shelf
+  spec bay = stock.bays[shelf]
+  spec most = bay.most_width(stock.products, flagged(bay.optional, stock.is_stocked))
+  claim is_too_wide(stock.products, stock.shelves, stock.is_stocked, product)
+    == (stock.is_optional(product) and stock.products[product].width > most)
+
+  (products, shelves, is_stocked) = (stock.products[..], stock.shelves[..], stock.is_stocked[..])
+  prove bay.is_sound(products, shelves, is_stocked, stock.crowding[shelf])
+  if products[product].is_protected {
+    met_by_the_narrowest(bay, products, shelves, shelf, is_stocked)
+    rules.protected_is_not_too_wide(products, shelves, is_stocked, product)
+  } else if products[product].width > most {
+    prove every choice: Choice {
+      if is_chosen_from(choice.is_kept, is_stocked)
+          and choice.is_kept.get(product) == true
+          and meets(products, shelves, choice.is_kept, shelf) {
+        false
+      }
+    } by {
+      chosen_is_narrow_enough(bay, products, shelves, is_stocked, choice.is_kept, product)
+    }
+  } else if is_stocked[product] {
+    narrow_enough_can_be_chosen(bay, products, shelves, is_stocked, product)
   }
 }
