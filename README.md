@@ -152,7 +152,10 @@ tested,** and so are taking the options from the command line and printing the r
   fit. With shelves, each ends within its space and with at least its least number.
 - Every protected product is kept, no withdrawn one is, and every product is either kept or dropped,
   once. The kept products are in the order of the products file.
-- The withdrawn products are the first drops, in the order given.
+- The withdrawn products are the first drops, in the order given. With shelves, the next are just
+  those that are too wide, in the order of the products file. So nothing is dropped to make room for
+  one of those.
+- With shelves, none is left empty if one of its products that isn't withdrawn would fit on it.
 - Each later drop is permitted, so none is from a shelf that already fits. While a shelf is
   overfull, some drop is permitted. A capacity counts as one shelf of products that are 1 wide.
 - Each later drop is the permitted one that loses least for the needed space that it frees. That's

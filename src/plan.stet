@@ -66,6 +66,12 @@ pub fn make(
   forced = range.forced_drops(products, limit, withdrawn)
   var chain = Chain(range.full_stock(products, limit, forced), table, forced: forced)
   chosen = range.choose(products, limit, edit chain)
+  prove every product in withdrawn { product < products.size and forced.has(product) }
+  if limit is :shelves(shelves) {
+    proof range.no_shelf_is_wasted(chosen, products, shelves, withdrawn, forced)
+    proof range.no_room_is_made_in_vain(chosen, products, shelves, withdrawn, forced)
+  }
+
   destinations = chain.into_destinations()
   sales = expected_sales(products, chosen, destinations)
   if not sales.is_balanced(products) {

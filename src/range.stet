@@ -87,6 +87,7 @@ pub fn choose(products: [Product], limit: Limit, edit chain: Chain) -> Range {
   proved require chain.stock.is_full(products, limit.as_shelves(), forced)
   claim is_valid(result, products, limit)
   claim follows_the_rules(result, products, limit.as_shelves(), forced)
+  claim keeps_the_rest(result, products, limit.as_shelves(), forced)
 
   spec first = chain.stock.is_stocked
   spec shelves = chain.stock.shelves
@@ -206,6 +207,19 @@ pub spec fn follows_the_rules(
     and range.drops[..count].map(drop => drop.product) == forced
     and drops_the_cheapest(range.drops[count..], products, left)
     and are_permitted(range.drops[count..], products, shelves, left)
+}
+
+// The kept products are what the drops left, and they meet every shelf.
+pub spec fn keeps_the_rest(
+  range: Range,
+  products: [Product],
+  shelves: [Shelf],
+  forced: [Size],
+) -> Bool {
+  if range.forced > range.drops.size { return false }
+  rest = left_after(available(products, forced), range.drops[range.forced..])
+  range.kept == range_list(0, products.size).filter(product => rest.get(product) == true)
+    and every at in 0..shelves.size { rules.meets(products, shelves, rest, at) }
 }
 
 // No shelf is left empty if one of its products that isn't withdrawn would fit on it.

@@ -176,3 +176,153 @@ proof fn met_without_the_too_wide(
     }
   }
 }
+
+spec fn has_any(products: [Product], is_stocked: [Bool], shelf: Int) -> Bool {
+  any at in 0..products.size { rules.is_on(products, is_stocked, shelf, at) }
+}
+
+// A shelf that's overfull, though a product fits it alone, has another.
+proof fn last_product_stays(drop: Drop, products: [Product], shelves: [Shelf], is_stocked: [Bool]) {
+  require chain.is_permitted(drop, products, shelves, is_stocked),
+    fits_alone(products, shelves, drop.product)
+  claim any at in 0..products.size {
+    at != drop.product and rules.is_on(products, is_stocked, products[drop.product].shelf, at)
+  }
+
+  shelf = products[drop.product].shelf
+  on_it = rules.on_shelf(products, is_stocked, shelf)
+  prove rules.needed_space(products, shelves, is_stocked, drop.product) > 0
+  prove rules.used(products, is_stocked, shelf) > shelves[shelf].space
+  prove on_it.size > 0
+  if on_it.size > 1 { prove on_it[0] != on_it[1] } else { prove on_it[0] != drop.product }
+}
+
+proof fn shelf_is_never_emptied(
+  drops: [Drop],
+  products: [Product],
+  shelves: [Shelf],
+  first: [Bool],
+  shelf: Int,
+  count: Int,
+) {
+  require are_permitted(drops, products, shelves, first), 0 <= count <= drops.size
+  require first.size == products.size, has_any(products, first, shelf)
+  require every at in 0..products.size {
+    if first[at] { fits_alone(products, shelves, at) }
+  }
+
+  claim has_any(products, left_after(first, drops[..count]), shelf)
+
+  if count > 0 {
+    shelf_is_never_emptied(drops, products, shelves, first, shelf, count - 1)
+    before = left_after(first, drops[..count - 1])
+    prove is_optional(products, before, drops[count - 1].product)
+    last_product_stays(drops[count - 1], products, shelves, before)
+    prove left_after(first, drops[..count]) == before.with_item_at(drops[count - 1].product, false)
+  }
+}
+
+proof fn fits_unless_too_wide(products: [Product], shelves: [Shelf], left: [Bool], product: Int) {
+  require 0 <= product < products.size, left.get(product) == true
+  require not is_too_wide(products, shelves, left, product)
+  claim fits_alone(products, shelves, product)
+
+  shelf = products[product].shelf
+  prove every choice: rules.Choice {
+    if choice.is_kept.get(product) == true {
+      products[product].width <= rules.used(products, choice.is_kept, shelf)
+    }
+  } by {
+    prove rules.on_shelf(products, choice.is_kept, shelf).has(product)
+  }
+}
+
+// If a shelf is met with nothing on it, it's met by any one product that fits.
+proof fn one_is_enough(
+  products: [Product],
+  shelves: [Shelf],
+  left: [Bool],
+  is_kept: [Bool],
+  product: Int,
+) {
+  require fits_alone(products, shelves, product), left.size == products.size, left[product]
+  require rules.meets(products, shelves, is_kept, products[product].shelf)
+  require not has_any(products, is_kept, products[product].shelf)
+  claim not is_too_wide(products, shelves, left, product)
+
+  shelf = products[product].shelf
+  alone = range_list(0, products.size).map(at => at == product)
+  prove rules.on_shelf(products, is_kept, shelf).size == 0
+  prove rules.on_shelf(products, alone, shelf) == [product]
+  rules.chosen_is_not_too_wide(products, shelves, left, alone, product)
+}
+
+// Whatever isn't too wide fits its shelf alone, so the last of those is never dropped.
+pub proof fn no_shelf_is_wasted(
+  range: Range,
+  products: [Product],
+  shelves: [Shelf],
+  withdrawn: [Size],
+  forced: [Size],
+) {
+  spec left = available(products, withdrawn)
+
+  require forced == withdrawn + too_wide(products, shelves, left)
+  require follows_the_rules(range, products, shelves, forced),
+    keeps_the_rest(range, products, shelves, forced)
+
+  claim wastes_no_shelf(range.kept, products, shelves, withdrawn)
+
+  first = available(products, forced)
+  later = range.drops[range.forced..]
+  rest = left_after(first, later)
+  forced_leave_the_rest(products, shelves, withdrawn, forced)
+  prove every at in 0..products.size {
+    if first[at] { fits_alone(products, shelves, at) }
+  } by {
+    fits_unless_too_wide(products, shelves, left, at)
+  }
+
+  prove every at in 0..products.size {
+    if left[at] and fits_alone(products, shelves, at) {
+      has_any(products, rest, products[at].shelf)
+    }
+  } by {
+    if not has_any(products, rest, products[at].shelf) {
+      one_is_enough(products, shelves, left, rest, at)
+      prove rules.is_on(products, first, products[at].shelf, at)
+      shelf_is_never_emptied(later, products, shelves, first, products[at].shelf, later.size)
+    }
+  }
+
+  prove every at in 0..products.size {
+    if rest[at] { range.kept.has(at) }
+  }
+}
+
+pub proof fn no_room_is_made_in_vain(
+  range: Range,
+  products: [Product],
+  shelves: [Shelf],
+  withdrawn: [Size],
+  forced: [Size],
+) {
+  spec left = available(products, withdrawn)
+
+  require forced == withdrawn + too_wide(products, shelves, left)
+  require follows_the_rules(range, products, shelves, forced)
+
+  claim makes_no_room_in_vain(range.drops, products, shelves, withdrawn)
+
+  given = range.drops[..range.forced]
+  prove every turn in 0..range.forced { range.drops[turn].product == forced[turn] }
+  prove every product in forced {
+    withdrawn.has(product) or is_too_wide(products, shelves, left, product)
+  }
+
+  prove every wide in 0..products.size {
+    if is_too_wide(products, shelves, left, wide) { times_dropped(given, wide) > 0 }
+  } by {
+    prove forced.has(wide)
+  }
+}

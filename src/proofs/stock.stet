@@ -434,7 +434,7 @@ proof fn narrow_enough_can_be_chosen(
     extra = max(place, count)
     is_kept = range_list(0, products.size).map(at => {
       is_stocked.get(at) == true
-        and every later in count..left.size { later == extra or left[later] != at }
+        and every other in 0..left.size { other < count or other == extra or left[other] != at }
     })
 
     first_and_one_more_can_be_chosen(products, left, is_kept, count, extra)
