@@ -423,3 +423,16 @@ test "the most extreme numbers that are allowed lose none of a withdrawn product
   expect chain.drop_all_forced().all(drop => drop.cost.is_finite())
   for row in chain.into_destinations().endings(withdrawn) { expect (row.sum() - 1.0).abs() < 1e-12 }
 }
+
+// A row for every product would take 720 GB.
+test "protected products need no rows, so they don't stop a plan for lack of memory" {
+  set_time_limit(120s)
+  products =
+    List.filled_by(300_000, i => Item { ..model.product(1.0, 1.0, []), is_protected: i >= 3 })
+  var chain = model.chain_of(products, 2, Blocking { early_drops: 1 }), dropped = List<Size>()
+  while chain.stock.is_overfull() {
+    dropped.extend(chain.drop_cheapest().map(drop => drop.product))
+  }
+
+  expect dropped == [0, 1]
+}
