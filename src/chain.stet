@@ -144,7 +144,7 @@ pub fn Chain.new(
     :listed(links) => {
       drops = most_drops(stock, forced)
       count = min(blocking.early_drops else early_drops(links, drops), drops)
-      check_memory(margins.size, count, forced.size + stock.fewest_drops())
+      matrix.check_memory(cells_needed(products, count, forced.size + stock.fewest_drops()))
       all = Frozen.of(Graph(links))
       (all, Stage.early(Inverse(all, count)))
     }
@@ -173,11 +173,12 @@ pub fn Chain.new(
   chain
 }
 
-// Stops the program if there's no room for the matrices that `drops` drops would need.
-fn check_memory(states: Size, max_early: Size, drops: Size) {
+// How many cells the matrices hold at their largest, if there are `drops` drops. More drops never
+// need fewer.
+fn cells_needed(products: [Product], max_early: Size, drops: Size) -> Int {
   early = min(max_early, drops)
-  stocked = states - early
-  matrix.check_memory(early + (if early < drops { stocked } else { 0 }), max(early, stocked))
+  stocked = products.size + 1 - early
+  (early + (if early < drops { stocked } else { 0 })) * max(early, stocked)
 }
 
 // Opens an account for each product that isn't protected.

@@ -436,3 +436,47 @@ test "protected products need no rows, so they don't stop a plan for lack of mem
 
   expect dropped == [0, 1]
 }
+
+// Makes every drop, and returns how many that was, and the most cells that were held at once. Rows
+// keep the room that they had in the inverse, which was square.
+fn watch_matrices(take chain: Chain) -> (Size, Int) {
+  var drops: Size = 0, factored = 0
+  while chain.has_drops_left() {
+    if chain.stage is :late(_) {
+      factored = max(factored, chain.accounts.size * chain.early.states.size)
+    }
+
+    drops += if chain.forced.is_empty() {
+      chain.drop_cheapest().size
+    } else {
+      chain.drop_forced().size
+    }
+  }
+
+  solved = chain.into_destinations()
+  (height, width) = (solved.early.exits.size, solved.early.states.size)
+  solving = solved.late.size * width + solved.shares.size * solved.late.size
+  (drops, height * max(height, width) + max(factored, solving))
+}
+
+test "the memory check counts the matrices that a plan makes, and never more" (
+  shelf_count: ShelfCount,
+  seed: Int,
+  small: SmallBlocking,
+) {
+  var products = model.random_products(24, :sparse, seed), rng = random.new(seed)
+  share = rng.float()
+  for edit product in products { product.is_protected = rng.chance(share) }
+  var shelves = model.shelve(edit products, shelf_count, seed)
+  withdrawn = if each(false, true) { model.random_withdrawals(products, seed) } else { [] }
+  model.allow_for(products, edit shelves, withdrawn)
+  stock = Stock(model.catalog_of(products), shelves, withdrawn)
+  (drops, held) =
+    watch_matrices(Chain(stock, model.chances_of(products), small.blocking(), withdrawn))
+  expect cells_needed(stock.products, small.early_drops, drops) == held
+
+  // With shelves, the check only knows the fewest drops that there could be.
+  for fewer in 0..drops {
+    expect cells_needed(stock.products, small.early_drops, fewer) <= held
+  }
+}

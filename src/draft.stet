@@ -77,7 +77,7 @@ fn lists_of(pairs: [Pair], count: Size) -> List<List<Link>> {
 fn rows_of(pairs: [Pair], count: Size) -> Matrix {
   claim if succeeds { result.size == count and rows_hold(result, pairs) }
 
-  matrix.check_memory(count, count)
+  matrix.check_memory(count * count)
   var rows = parallel.filled_by(count, _ => List.filled(matrix.padded(count + 1), unlisted))
   if add_to_rows(edit rows, pairs, proof_only([])) < pairs.size { fail RepeatedPair {} }
   rows

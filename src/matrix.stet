@@ -34,10 +34,10 @@ pub fn zero_row(width: Size) -> List<F64> { List.filled(padded(width), 0.0) }
 pub fn zeros(height: Size, width: Size) -> Matrix { List.filled_by(height, _ => zero_row(width)) }
 
 // Rows are allocated one at a time, which a system allows until it has to kill the program. Asking
-// for all of their memory at once makes a hopeless run stop straight away, as out of memory.
-pub fn check_memory(height: Size, width: Size) {
+// for all `count` cells at once makes a hopeless run stop straight away, as out of memory.
+pub fn check_memory(count: Int) {
   var cells = List<F64>()
-  cells.reserve(height * width)
+  cells.reserve(count)
 }
 
 // Where to cut some rows into bands of at most `max_height`, from 0 to `height`. The last bands are
