@@ -57,6 +57,18 @@ for shelf in range(SHELVES):
     space.append(max(int(used(products) * share), narrowest + 9))
 
 
+def is_too_wide(name, products):
+    others = [other for other in products if other != name]
+    shelf = shelf_of[name]
+    return width[name] + used(narrowest_choice(others, least[shelf] - 1)) > space[shelf]
+
+
+left = [on_shelf(shelf, set(names) - set(withdrawn)) for shelf in range(SHELVES)]
+too_wide = [name for name in names
+            if SHELVES and name not in withdrawn and is_too_wide(name, left[shelf_of[name]])]
+forced = withdrawn + too_wide
+
+
 def needed_spaces(stocked):
     """Returns the needed space that each permitted drop would free."""
     if not SHELVES:
@@ -128,15 +140,17 @@ totals = dict(line.rsplit(None, 1) for line in summary.splitlines())
 purchases = {row[0]: row[4 if SHELVES else 2]
              for row in map(str.split, final_range.splitlines()[1:])}
 place = r"\d+ wide on \d+, " if SHELVES else ""
-drops = [re.match(rf"Drop \d+: (\w+), {place}(?:withdrawn, )?(\w+) ([\d.]+)", section).groups()
+why = "(?:withdrawn, |too wide, )?"
+drops = [re.match(rf"Drop \d+: (\w+), {place}{why}(\w+) ([\d.]+)", section).groups()
          for section in sections]
 dropped = [name for name, _, _ in drops]
 kept = set(purchases)
 
 assert (SHELVES or len(kept) == CAPACITY) and protected <= kept
 assert sorted([*kept, *dropped]) == sorted(names)
-assert dropped[:WITHDRAWALS] == withdrawn
+assert dropped[:len(forced)] == forced
 assert all((", withdrawn, " in section) == (step < WITHDRAWALS)
+           and (", too wide, " in section) == (WITHDRAWALS <= step < len(forced))
            for step, section in enumerate(sections))
 
 sales = follow(demand, kept)
@@ -171,13 +185,14 @@ for step, section in enumerate(sections):
             check_near(number, max(unnamed, default=0), f"the next largest share of {name}")
         check_near(number, sum(unnamed) if to == OTHERS else ended.pop(to, 0), f"{name} to {to}")
 
-for step in [0, WITHDRAWALS // 2, WITHDRAWALS - 1] if withdrawn else []:
+given = [0, WITHDRAWALS // 2, WITHDRAWALS - 1] if withdrawn else []
+for step in given + ([WITHDRAWALS, len(forced) - 1] if too_wide else []):
     stocked = set(names) - set(dropped[:step])
     name, verb, change = drops[step]
     cost = cost_of_dropping(name, follow(demand, stocked)[name], stocked)
-    check_near(change, cost if verb == "losing" else -cost, f"cost of withdrawing {name}")
+    check_near(change, cost if verb == "losing" else -cost, f"cost of forcing out {name}")
 
-later = [WITHDRAWALS + step for step in [0, COUNT // 10, COUNT * 43 // 100]]
+later = [max(WITHDRAWALS + step, len(forced)) for step in [0, COUNT // 10, COUNT * 43 // 100]]
 for step in later + ([len(drops) - 20] if SHELVES else []):
     stocked = set(names) - set(dropped[:step])
     buyers = follow(demand, stocked)
