@@ -209,11 +209,13 @@ exit codes, and that valid files pass those checks and never cause a panic or a 
   (slow/largest.sh).
 - The quick reader is compared with the plain one on generated, damaged and oddly spelled files
   (src/pieces.tests, test/readers.sh).
-- A catalog whose matrices are larger than the machine exits with 102, whether it has few
-  substitutes (test/memory.py) or many (slow/dense_memory.py). That check counts only the matrices,
-  and doesn't see a container's limit or what other programs hold. So a catalog that only just
-  doesn't fit may be killed by the system instead. With shelves, it counts the fewest drops that
-  could make them fit, so one that needs many more may be killed too.
+- A plan whose matrices are larger than the machine exits at once with 102, whether it has few
+  substitutes (test/memory.py) or many (slow/dense_memory.py). One whose matrices fit isn't stopped
+  in advance (src/chain.tests, slow/protected_memory.py). Protected products take no rows, unless an
+  ordinary file lists at least 1 pair in 32, which is read into a row for every product.
+- That check counts only the matrices, and doesn't see a container's limit or what other programs
+  hold. So a catalog that only just doesn't fit may be killed by the system instead. With shelves,
+  it counts the fewest drops that could make them fit, so one that needs many more may be killed too.
 
 ## How it works
 
@@ -226,8 +228,8 @@ the pivot. Most of the time goes to a SIMD matrix product that runs on every cor
 - **Shelves** (src/stock.stet). A shelf's excess, and the least width that may go from it, give all
   its products' needed spaces. Each forecast drop carries those two numbers, so a batch goes on when
   they change.
-- **Withdrawals** are batches whose order is given, so nothing cuts them short. The shelves are
-  worked out without those products from the start.
+- **Forced drops,** of products that are withdrawn or too wide, are batches whose order is given, so
+  nothing cuts them short. The shelves are worked out without those products from the start.
 - **Two stages.** If products have few substitutes, the early drops update the dense inverse of the
   dropped products' system, which starts empty (src/inverse.stet). Once the stocked products' matrix
   is the cheaper one, it's factored into LU (src/factors.stet).

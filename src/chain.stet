@@ -178,7 +178,14 @@ pub fn Chain.new(
 fn cells_needed(products: [Product], max_early: Size, drops: Size) -> Int {
   early = min(max_early, drops)
   stocked = products.size + 1 - early
-  (early + (if early < drops { stocked } else { 0 })) * max(early, stocked)
+  inverse = early * max(early, stocked)
+  late = drops - early
+  if late == 0 { return inverse }
+
+  // Protected products have no rows. The kept ones' are freed before the shares are solved.
+  factors = (products.count(product => not product.is_protected) - early) * stocked
+  shares = late * (stocked - late)
+  inverse + max(factors, late * stocked + shares)
 }
 
 // Opens an account for each product that isn't protected.

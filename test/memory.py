@@ -60,8 +60,10 @@ assert code == 102 and out == "" and "ran out of memory" in errors, (code, error
 code, out, errors = run("p0,p1,0.5\n", COUNT - 1)
 assert code == 0 and "Drop 1: p0, losing 0.50" in out, (code, errors)
 
-code, out, errors = run("p0,p1,0.5\n", space=0)
-assert code == 102 and out == "" and "ran out of memory" in errors, (code, errors)
+# Every product is too wide for the first of these, and only one for the second.
+for space in [0, 1]:
+    code, out, errors = run("p0,p1,0.5\n", space=space)
+    assert code == 102 and out == "" and "ran out of memory" in errors, (code, errors)
 
 # Dropping the narrow products would take a terabyte too, but the wide one is all that has to go.
 code, out, errors = run("p0,p1,0.5\n", space=COUNT)
