@@ -94,7 +94,6 @@ pub fn choose(products: [Product], limit: Limit, edit chain: Chain) -> Range {
   var given = List<Drop>()
   while not chain.forced.is_empty() {
     invariant given.map(drop => drop.product) + chain.forced == forced
-    invariant identical(chain.stock, old chain.stock)
     decreases chain.forced.size
 
     given.append(chain.drop_forced())

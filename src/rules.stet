@@ -120,27 +120,3 @@ pub proof fn filters_join(
 
   if items.size > 0 { filters_join(items[..items.size - 1], first, second, both) }
 }
-
-pub proof fn chosen_is_not_too_wide(
-  products: [Product],
-  shelves: [Shelf],
-  is_stocked: [Bool],
-  is_kept: [Bool],
-  product: Int,
-) {
-  require 0 <= product < products.size, is_kept.get(product) == true
-  require is_chosen_from(is_kept, is_stocked),
-    meets(products, shelves, is_kept, products[product].shelf)
-  claim not is_too_wide(products, shelves, is_stocked, product)
-}
-
-pub proof fn protected_is_not_too_wide(
-  products: [Product],
-  shelves: [Shelf],
-  is_stocked: [Bool],
-  product: Int,
-) {
-  require products.get(product)?.is_protected == true
-  require can_be_met(products, shelves, is_stocked, products[product].shelf)
-  claim not is_too_wide(products, shelves, is_stocked, product)
-}

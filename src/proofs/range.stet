@@ -140,12 +140,9 @@ proof fn choice_is_still_there(
   on_it = range_list(0, products.size).map(at => rules.is_on(products, is_kept, shelf, at))
   prove every at in 0..products.size {
     if on_it[at] { rest[at] }
-  } by {
-    rules.chosen_is_not_too_wide(products, shelves, left, is_kept, at)
   }
 
   prove rules.on_shelf(products, on_it, shelf) == rules.on_shelf(products, is_kept, shelf)
-  prove rules.is_chosen_from(on_it, rest) and rules.meets(products, shelves, on_it, shelf)
 }
 
 proof fn met_without_the_too_wide(
@@ -163,9 +160,7 @@ proof fn met_without_the_too_wide(
   claim are_distinct(forced, products)
 
   rest = available(products, forced)
-  forced_leave_the_rest(products, shelves, withdrawn, forced)
   prove every at in 0..shelves.size { can_be_met(products, shelves, rest, at) } by {
-    prove can_be_met(products, shelves, left, at)
     prove every choice: rules.Choice {
       if rules.is_chosen_from(choice.is_kept, left)
           and rules.meets(products, shelves, choice.is_kept, at) {
@@ -191,9 +186,7 @@ proof fn last_product_stays(drop: Drop, products: [Product], shelves: [Shelf], i
 
   shelf = products[drop.product].shelf
   on_it = rules.on_shelf(products, is_stocked, shelf)
-  prove rules.needed_space(products, shelves, is_stocked, drop.product) > 0
   prove rules.used(products, is_stocked, shelf) > shelves[shelf].space
-  prove on_it.size > 0
   if on_it.size > 1 { prove on_it[0] != on_it[1] } else { prove on_it[0] != drop.product }
 }
 
@@ -216,9 +209,7 @@ proof fn shelf_is_never_emptied(
   if count > 0 {
     shelf_is_never_emptied(drops, products, shelves, first, shelf, count - 1)
     before = left_after(first, drops[..count - 1])
-    prove is_optional(products, before, drops[count - 1].product)
     last_product_stays(drops[count - 1], products, shelves, before)
-    prove left_after(first, drops[..count]) == before.with_item_at(drops[count - 1].product, false)
   }
 }
 
@@ -254,7 +245,7 @@ proof fn one_is_enough(
   alone = range_list(0, products.size).map(at => at == product)
   prove rules.on_shelf(products, is_kept, shelf).size == 0
   prove rules.on_shelf(products, alone, shelf) == [product]
-  rules.chosen_is_not_too_wide(products, shelves, left, alone, product)
+  prove rules.is_chosen_from(alone, left) and rules.meets(products, shelves, alone, shelf)
 }
 
 // Whatever isn't too wide fits its shelf alone, so the last of those is never dropped.
@@ -315,14 +306,8 @@ pub proof fn no_room_is_made_in_vain(
   claim makes_no_room_in_vain(range.drops, products, shelves, withdrawn)
 
   given = range.drops[..range.forced]
-  prove every turn in 0..range.forced { range.drops[turn].product == forced[turn] }
-  prove every product in forced {
-    withdrawn.has(product) or is_too_wide(products, shelves, left, product)
-  }
 
   prove every wide in 0..products.size {
     if is_too_wide(products, shelves, left, wide) { times_dropped(given, wide) > 0 }
-  } by {
-    prove forced.has(wide)
   }
 }

@@ -402,8 +402,6 @@ proof fn first_and_one_more_can_be_chosen(
 
   claim flagged(left, is_kept) == left[..count] + [left[extra]]
 
-  prove left == left[..extra] + left[extra..]
-
   first_can_be_chosen(products, left[..extra], is_kept, count)
   first_can_be_chosen(products, left[extra..], is_kept, 1)
 }
@@ -444,7 +442,6 @@ proof fn narrow_enough_can_be_chosen(
       == widths(products, left[..count]) + width_of(products, left[count])
     prove is_kept.get(product) == true
     prove meets(products, shelves, is_kept, shelf)
-    rules.chosen_is_not_too_wide(products, shelves, is_stocked, is_kept, product)
   }
 }
 
@@ -458,10 +455,8 @@ proof fn too_wide_as_the_rules_say(stock: Stock, product: Int) {
     == (stock.is_optional(product) and stock.products[product].width > most)
 
   (products, shelves, is_stocked) = (stock.products[..], stock.shelves[..], stock.is_stocked[..])
-  prove bay.is_sound(products, shelves, is_stocked, stock.crowding[shelf])
   if products[product].is_protected {
     met_by_the_narrowest(bay, products, shelves, shelf, is_stocked)
-    rules.protected_is_not_too_wide(products, shelves, is_stocked, product)
   } else if products[product].width > most {
     prove every choice: Choice {
       if is_chosen_from(choice.is_kept, is_stocked)
