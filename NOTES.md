@@ -1,7 +1,10 @@
 # Notes
 
 ## Open questions
-None.
+- **Should the planner fall back on a slower method when that would fit in memory?** What a plan
+  "really needs" is taken to be the matrices that its usual, quickest method makes. So from about
+  56,000 products on a 25 GB machine, a plan can still be refused that a slower one could make: if
+  few products are protected, or if an ordinary file lists at least 1 pair in 32.
 
 ## Rules that must always hold
 1. With a capacity, the range never has more products than that, and apart from those that I

@@ -150,12 +150,12 @@ tested,** and so are taking the options from the command line and printing the r
   A shelf that's named is the first such. The rest of the message is only tested.
 - With a capacity, the range has exactly that many products, or all that aren't withdrawn if they
   fit. With shelves, each ends within its space and with at least its least number.
+- With shelves, none is left empty if one of its products that isn't withdrawn would fit on it.
 - Every protected product is kept, no withdrawn one is, and every product is either kept or dropped,
   once. The kept products are in the order of the products file.
 - The withdrawn products are the first drops, in the order given. With shelves, the next are just
   those that are too wide, in the order of the products file. So nothing is dropped to make room for
   one of those.
-- With shelves, none is left empty if one of its products that isn't withdrawn would fit on it.
 - Each later drop is permitted, so none is from a shelf that already fits. While a shelf is
   overfull, some drop is permitted. A capacity counts as one shelf of products that are 1 wide.
 - Each later drop is the permitted one that loses least for the needed space that it frees. That's
@@ -186,7 +186,7 @@ tested,** and so are taking the options from the command line and printing the r
 - The command exits with 1 just when a plan is refused. Once its arguments are accepted, it exits
   with 0 only if none of its output was lost.
 - The matrix product's inner loop gives the same bits with and without AVX-512.
-- Every batch of drops after the withdrawals (see "How it works") makes at least one.
+- Every batch of drops after the forced ones (see "How it works") makes at least one.
 - The lines that confirm drops and make up the range can't panic (src/ranks.stet, src/ledger.stet,
   src/replay.stet, src/range.stet). The code that they call can, and that's most of the planner.
 
@@ -196,7 +196,7 @@ tested,** and so are taking the options from the command line and printing the r
 - Before each drop is printed, withdrawn or not, its shares aren't negative, and add up to 1 within
   a billionth. A share that was first estimated lies within that estimate's bounds. The report then
   rounds each figure to two places.
-- Each batch of withdrawals has at least one. Before each later batch, every permitted drop's loss
+- Each batch of forced drops has at least one. Before each later batch, every permitted drop's loss
   is a number.
 
 **Only tested,** besides what's named above: which destinations are named, the warnings, the other
@@ -215,7 +215,8 @@ exit codes, and that valid files pass those checks and never cause a panic or a 
   ordinary file lists at least 1 pair in 32, which is read into a row for every product.
 - That check counts only the matrices, and doesn't see a container's limit or what other programs
   hold. So a catalog that only just doesn't fit may be killed by the system instead. With shelves,
-  it counts the fewest drops that could make them fit, so one that needs many more may be killed too.
+  it counts the fewest drops that could make them fit, so one that needs many more may be killed
+  too.
 
 ## How it works
 
