@@ -122,7 +122,7 @@ ditto mark in a cell, write `""""`.
 | | `chance` | From 0 to 1, that a shopper who misses `from` tries `to` |
 | shelves | `shelf` | A name, different for each shelf |
 | | `space` | Its length, from 0 |
-| | `least` | The fewest products that it may keep. Blank means 0 |
+| | `least` | The fewest products that it may keep, counting its protected ones. Blank means 0 |
 
 A width, a space and a least number are whole, in digits alone, and at most 1,000,000,000.
 Whatever a product's chances fall short of 1 is the chance of leaving.
@@ -137,6 +137,14 @@ from, with the same report and exit code, but the plan comes with a warning on s
 It exits with 1 if the protected products don't fit, one of them is withdrawn or a shelf can't be
 met, with 2 for a mistake in the arguments or the files, with 3 if the report can't be written, and
 with 102 if memory runs out.
+
+### Memory
+
+The planner has one method, whose matrices grow with the square of the number of products. **If they
+don't fit in memory, it exits with 102, and there's no slower method to fall back on.** On a machine
+with 25 GB, that can happen from about 56,000 products, if few of them are protected or if the
+substitutes file lists at least 1 pair in 32. That figure is worked out from the code, and wasn't
+measured.
 
 ## What's proved, checked and tested
 
@@ -160,8 +168,8 @@ tested,** and so are taking the options from the command line and printing the r
   overfull, some drop is permitted. A capacity counts as one shelf of products that are 1 wide.
 - Each later drop is the permitted one that loses least for the needed space that it frees. That's
   proved of the losses as the planner works them out, or of its lower estimate where rounding leaves
-  one in doubt. An exact tie goes to the product that's listed first, but rounding can part two
-  losses that are equal on paper.
+  one in doubt. An exact tie goes to the product that's listed first, whatever its shelf, but
+  rounding can part two losses that are equal on paper.
 
 **Proved of reading the files,** taking a file's rows to be what the CSV library says they are:
 - No cell or heading of a file that's accepted has a line break in it. Of the substitutes, that's
