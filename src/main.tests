@@ -1,23 +1,46 @@
 // These tests run the real main on a simulated machine.
 import server/scenarios { CommandResult, run_command, write_file }
 
-const example_products: [u8] = embed "../example/products.csv"
-const example_substitutes: [u8] = embed "../example/substitutes.csv"
+// What's in p.csv, s.csv and, if there is one, h.csv.
+data Store { products: Text, substitutes: Text = "from,to,chance\n", shelves: Text? = none }
 
-fn with_example(scene: fn()) {
+// Takes the rows of two files, below their headers.
+fn plain_store(products: Str, substitutes: Str) -> Store {
+  Store {
+    products: "name,demand,margin,protected\n{products}",
+    substitutes: "from,to,chance\n{substitutes}",
+  }
+}
+
+// Takes the rows of three files, below their headers.
+fn shelved_store(products: Str, substitutes: Str, shelves: Str) -> Store {
+  Store {
+    products: "name,demand,margin,protected,shelf,width\n{products}",
+    substitutes: "from,to,chance\n{substitutes}",
+    shelves: "shelf,space,least\n{shelves}",
+  }
+}
+
+// Runs the scene on a machine that has the store's files.
+fn with_store(store: Store, scene: fn()) {
   scenarios.run(main, autostart: false, () => {
-    write_file("p.csv", example_products)
-    write_file("s.csv", example_substitutes)
+    write_file("p.csv", store.products)
+    write_file("s.csv", store.substitutes)
+    if store.shelves is some(shelves) { write_file("h.csv", shelves) }
     scene()
   })
 }
+
+const example_products: Str = embed "../example/products.csv"
+const example_substitutes: Str = embed "../example/substitutes.csv"
+const example = Store { products: example_products, substitutes: example_substitutes }
 
 fn refusal(exit_code: u8, message: Str) -> CommandResult {
   CommandResult { exit_code, stderr: "shelf-range: {message}\n" }
 }
 
 test "the example is planned for each capacity" with scenarios {
-  with_example(() => {
+  with_store(example, () => {
     for capacity in 1..=8 {
       ran = run_command("p.csv s.csv --capacity {capacity}")
       expect ran.exit_code == 0 and ran.stderr == ""
@@ -31,9 +54,7 @@ test "the example is planned for each capacity" with scenarios {
 }
 
 test "an empty catalog, or an empty shelf, still has a plan" with scenarios {
-  with_example(() => {
-    write_file("s.csv", "from,to,chance\n")
-    write_file("p.csv", "name,demand,margin,protected\n")
+  with_store(plain_store("", ""), () => {
     expect run_command("p.csv s.csv -c 3").stdout.starts_with("Keep 0 of 0 products.\n")
     write_file("p.csv", "name,demand,margin,protected\nTea,2,1,\n")
     expect run_command("p.csv s.csv -c 0").stdout.ends_with(":\n  2.00  100.00%  leave\n")
@@ -41,7 +62,7 @@ test "an empty catalog, or an empty shelf, still has a plan" with scenarios {
 }
 
 test "a refusal says what's wrong and where, and prints no plan" with scenarios {
-  with_example(() => {
+  with_store(example, () => {
     expect run_command("p.csv s.csv -c 0")
       == refusal(1, "the capacity is 0, but the protected products need 1")
     expect run_command("p.csv x.csv -c 4") == refusal(2, "x.csv: no such file or folder")
@@ -55,7 +76,7 @@ test "a refusal says what's wrong and where, and prints no plan" with scenarios 
 }
 
 test "a file that isn't UTF-8 is refused with the line that isn't" with scenarios {
-  with_example(() => {
+  with_store(example, () => {
     write_file("p.csv", concat(["name,demand,margin,protected\nTea,1,1,\nCaf", [0xe9], ",1,1,\n"]))
     expect run_command("p.csv s.csv -c 1") == refusal(2, "p.csv: line 3: the text isn't UTF-8")
   })
@@ -73,9 +94,7 @@ test "whatever byte spoils a row, the refusal names its file and line" (
   place: Size,
   is_last: Bool,
 ) with scenarios {
-  scenarios.run(main, autostart: false, () => {
-    write_file("p.csv", "{Sample.products.top}{Sample.products.row}")
-    write_file("s.csv", "from,to,chance\n")
+  with_store(Store { products: "{Sample.products.top}{Sample.products.row}" }, () => {
     var row = copy sample.row.bytes
     row[place % row.size] = stray
     write_file(sample.path, concat([sample.top, row, if is_last { "" } else { "\n" }]))
@@ -90,7 +109,7 @@ test "whatever byte spoils a row, the refusal names its file and line" (
 }
 
 test "the capacity has to be given, as a whole number" with scenarios {
-  with_example(() => {
+  with_store(example, () => {
     for option in ["", "-c 2.5", "-c -1", "-c many"] {
       ran = run_command("p.csv s.csv {option}")
       expect ran.exit_code == 2 and ran.stdout == ""
@@ -99,27 +118,17 @@ test "the capacity has to be given, as a whole number" with scenarios {
 }
 
 test "exactly one of the capacity and the shelves has to be given" with scenarios {
-  with_example(() => {
+  with_store(example, () => {
     write_file("h.csv", "shelf,space,least\nHot drinks,10,\n")
     expect run_command("p.csv s.csv {each("", "--shelves h.csv --capacity 1")}")
       == refusal(2, "give either --capacity or --shelves, and not both (see --help)")
   })
 }
 
-// Plans from the rows of the three files, below their headers.
-fn with_shelves(products: Str, substitutes: Str, shelves: Str, check: fn()) {
-  scenarios.run(main, autostart: false, () => {
-    write_file("p.csv", "name,demand,margin,protected,shelf,width\n{products}")
-    write_file("s.csv", "from,to,chance\n{substitutes}")
-    write_file("h.csv", "shelf,space,least\n{shelves}")
-    check()
-  })
-}
-
 const by_shelves = "p.csv s.csv --shelves h.csv"
 
 test "a store with no shelves has no table of them, and one with no products has" with scenarios {
-  with_shelves("", "", "", () => {
+  with_store(shelved_store("", "", ""), () => {
     expect run_command(by_shelves).stdout.ends_with("Margin of the final range  0.00\n")
     write_file("h.csv", "shelf,space,least\nBay,5,\n")
     expect run_command(by_shelves).stdout.ends_with("Earns\nBay        5     0         0   0.00\n")
@@ -128,7 +137,7 @@ test "a store with no shelves has no table of them, and one with no products has
 
 test "a mistake in any file is refused with its place, even if a shelf can't be met"
     with scenarios {
-  with_shelves("Tea,1,1,,Bay,1\n", "Tea,Jam,1\n", "Bay,5,2\n", () => {
+  with_store(shelved_store("Tea,1,1,,Bay,1\n", "Tea,Jam,1\n", "Bay,5,2\n"), () => {
     expect run_command(by_shelves) == refusal(2, "s.csv: line 2: there's no product called Jam")
     write_file("h.csv", "shelf,space,least\nEnd,5,2\n")
     expect run_command(by_shelves) == refusal(2, "p.csv: line 2: there's no shelf called Bay")
@@ -140,11 +149,14 @@ test "a mistake in any file is refused with its place, even if a shelf can't be 
 
 test "a shelf's name can't send control characters to the terminal" with scenarios {
   name = "a\u{1b}[2J"
-  with_shelves("Tea,1,1,,{name},1\nJam,1,1,,{name},1\n", "", "{name},1,{each(1, 3)}\n", () => {
-    ran = run_command(by_shelves)
-    expect (ran.stdout + ran.stderr).contains("[2J")
-    expect not (ran.stdout + ran.stderr).contains("\u{1b}")
-  })
+  with_store(
+    shelved_store("Tea,1,1,,{name},1\nJam,1,1,,{name},1\n", "", "{name},1,{each(1, 3)}\n"),
+    () => {
+      ran = run_command(by_shelves)
+      expect (ran.stdout + ran.stderr).contains("[2J")
+      expect not (ran.stdout + ran.stderr).contains("\u{1b}")
+    },
+  )
 }
 
 test "shoppers cross shelves, which are listed in their file's order" with scenarios {
@@ -180,7 +192,7 @@ test "shoppers cross shelves, which are listed in their file's order" with scena
     """
 
   shelves = "Water and juice,40,2\nFizzy,45,\n"
-  with_shelves(products, substitutes, shelves, () => {
+  with_store(shelved_store(products, substitutes, shelves), () => {
     report = """
       Keep 6 of 9 products.
 
@@ -226,7 +238,7 @@ test "shoppers cross shelves, which are listed in their file's order" with scena
 
 test "a wide product is only credited with the space that's needed" with scenarios {
   products = "Rice sack,30,1,,Rice,30\nBasmati,40,1,,Rice,10\nRisotto,12,1,,Rice,6\n"
-  with_shelves(products, "Risotto,Basmati,0.25\n", "Rice,44,0\n", () => {
+  with_store(shelved_store(products, "Risotto,Basmati,0.25\n", "Rice,44,0\n"), () => {
     report = """
       Keep 2 of 3 products.
 
@@ -263,7 +275,7 @@ test "a product stays if its shelf couldn't keep its least number without it" wi
     """
 
   substitutes = "Spice rack,Curry kit,0.50\nSpice rack,Pepper,0.10\nPepper,Salt,0.20\n"
-  with_shelves(products, substitutes, "Spices,20,2\n", () => {
+  with_store(shelved_store(products, substitutes, "Spices,20,2\n"), () => {
     report = """
       Keep 2 of 4 products.
 
@@ -308,7 +320,7 @@ test "a shelf that just fits is left alone, and one with no space is emptied" wi
 
   substitutes = "Milk,Oat drink,0.20\nMince pies,Crackers,1\nCrackers,Mince pies,1\n"
   shelves = "Seasonal,0,\nDairy,40,1\nSpare bay,50,0\n"
-  with_shelves(products, substitutes, shelves, () => {
+  with_store(shelved_store(products, substitutes, shelves), () => {
     report = """
       Keep 2 of 5 products.
 
@@ -352,7 +364,7 @@ test "the first shelf that can't be met is named" with scenarios {
 
     """
 
-  with_shelves(products, "Rye,Rolls,0.50\n", "Bread,20,2\nHot drinks,30,3\n", () => {
+  with_store(shelved_store(products, "Rye,Rolls,0.50\n", "Bread,20,2\nHot drinks,30,3\n"), () => {
     expect run_command(by_shelves)
       == refusal(1, "the shelf Bread has a space of 20, but needs 21 to keep at least 2")
   })
@@ -360,7 +372,7 @@ test "the first shelf that can't be met is named" with scenarios {
 
 test "a width has to be whole" with scenarios {
   products = "Tea,10,1,,Hot drinks,10\nCoffee,20,1,,Hot drinks,7.5\n"
-  with_shelves(products, "", "Hot drinks,10,\n", () => {
+  with_store(shelved_store(products, "", "Hot drinks,10,\n"), () => {
     expect run_command(by_shelves) == refusal(
       2,
       "p.csv: line 3: the width must be a whole number from 1 to 1000000000, in digits, not 7.5",
@@ -370,7 +382,7 @@ test "a width has to be whole" with scenarios {
 
 test "with a capacity, the shelf and width columns are ignored" with scenarios {
   products = "Tea,10,1,,Nowhere,wide\nCoffee,20,1,,,7.5\n"
-  with_shelves(products, "Tea,Coffee,0.40\n", "", () => {
+  with_store(shelved_store(products, "Tea,Coffee,0.40\n", ""), () => {
     report = """
       Keep 1 of 2 products.
 
@@ -395,7 +407,7 @@ test "with a capacity, the shelf and width columns are ignored" with scenarios {
 
 test "an exact tie goes to the product that's listed first, whatever its shelf" with scenarios {
   products = "a,49,1,,B,49\nb,1,1,,A,1\nc,3,1,,B,3\nd,999,1,,A,50\ne,999,1,,B,50\n"
-  with_shelves(products, "", "A,50,\nB,50,\n", () => {
+  with_store(shelved_store(products, "", "A,50,\nB,50,\n"), () => {
     report = run_command(by_shelves).stdout
     expect not report.contains("too wide")
     expect ["Drop 1: a,", "Drop 2: b,", "Drop 3: c,"].all(heading => report.contains(heading))
@@ -403,14 +415,16 @@ test "an exact tie goes to the product that's listed first, whatever its shelf" 
 }
 
 test "nothing is put back, even if it would now fit" with scenarios {
-  with_shelves("Gum,1,1,,Till,1\nMints,50,1,,Till,4\nCrate,60,1,,Till,4\n", "", "Till,5,\n", () => {
-    expect run_command(by_shelves).stdout.starts_with("Keep 1 of 3 products.\n")
-  })
+  with_store(
+    shelved_store("Gum,1,1,,Till,1\nMints,50,1,,Till,4\nCrate,60,1,,Till,4\n", "", "Till,5,\n"),
+    () => {
+      expect run_command(by_shelves).stdout.starts_with("Keep 1 of 3 products.\n")
+    },
+  )
 }
 
-fn with_teas(check: fn()) {
+fn teas() -> Store {
   products = """
-    name,demand,margin,protected
     Breakfast tea,100,0.50,
     Own-brand tea,20,0.30,
     Earl Grey,30,0.60,
@@ -420,7 +434,6 @@ fn with_teas(check: fn()) {
     """
 
   substitutes = """
-    from,to,chance
     Breakfast tea,Own-brand tea,0.60
     Breakfast tea,Earl Grey,0.10
     Own-brand tea,Breakfast tea,0.50
@@ -429,15 +442,11 @@ fn with_teas(check: fn()) {
 
     """
 
-  scenarios.run(main, autostart: false, () => {
-    write_file("p.csv", products)
-    write_file("s.csv", substitutes)
-    check()
-  })
+  plain_store(products, substitutes)
 }
 
 test "a withdrawn product goes first, though it isn't the cheapest" with scenarios {
-  with_teas(() => {
+  with_store(teas(), () => {
     report = """
       Keep 3 of 5 products.
 
@@ -469,7 +478,7 @@ test "a withdrawn product goes first, though it isn't the cheapest" with scenari
 }
 
 test "it goes even if the range fits, and its name may have spaces around it" with scenarios {
-  with_teas(() => {
+  with_store(teas(), () => {
     report = """
       Keep 4 of 5 products.
 
@@ -497,7 +506,7 @@ test "it goes even if the range fits, and its name may have spaces around it" wi
 }
 
 test "withdrawals go in the order given, and each loss is measured then" with scenarios {
-  with_teas(() => {
+  with_store(teas(), () => {
     report = """
       Keep 3 of 5 products.
 
@@ -529,9 +538,8 @@ test "withdrawals go in the order given, and each loss is measured then" with sc
 
 test "a withdrawal can gain margin" with scenarios {
   products = "Cheap oil,50,-0.20,\nOlive oil,20,1.50,\nSunflower oil,30,0.40,\n"
-  scenarios.run(main, autostart: false, () => {
-    write_file("p.csv", "name,demand,margin,protected\n{products}")
-    write_file("s.csv", "from,to,chance\nCheap oil,Sunflower oil,0.50\nCheap oil,Olive oil,0.10\n")
+  substitutes = "Cheap oil,Sunflower oil,0.50\nCheap oil,Olive oil,0.10\n"
+  with_store(plain_store(products, substitutes), () => {
     report = """
       Keep 2 of 3 products.
 
@@ -557,7 +565,7 @@ test "a withdrawal can gain margin" with scenarios {
   })
 }
 
-fn with_rice_and_pasta(check: fn()) {
+fn rice_and_pasta() -> Store {
   products = """
     Basmati,40,1,,Rice,10
     Risotto,12,1,,Rice,6
@@ -576,11 +584,11 @@ fn with_rice_and_pasta(check: fn()) {
 
     """
 
-  with_shelves(products, substitutes, "Rice,44,\nPasta,20,\n", check)
+  shelved_store(products, substitutes, "Rice,44,\nPasta,20,\n")
 }
 
 test "the room that a withdrawn product took up is free" with scenarios {
-  with_rice_and_pasta(() => {
+  with_store(rice_and_pasta(), () => {
     report = """
       Keep 4 of 5 products.
 
@@ -613,7 +621,7 @@ test "the room that a withdrawn product took up is free" with scenarios {
 
 test "a product is withdrawn from a shelf that fits, and planning goes on elsewhere"
     with scenarios {
-  with_rice_and_pasta(() => {
+  with_store(rice_and_pasta(), () => {
     report = """
       Keep 3 of 5 products.
 
@@ -649,7 +657,7 @@ test "a product is withdrawn from a shelf that fits, and planning goes on elsewh
 }
 
 test "a name to withdraw has to be exactly a product's, and be given once" with scenarios {
-  with_teas(() => {
+  with_store(teas(), () => {
     start = "p.csv s.csv --capacity 3 --withdraw"
     expect run_command("{start} Lapsang")
       == refusal(2, "--withdraw: there's no product called Lapsang")
@@ -664,7 +672,7 @@ test "a name to withdraw has to be exactly a product's, and be given once" with 
 }
 
 test "any product can be named, and all of them can be withdrawn" with scenarios {
-  with_shelves("-x,1,1,,Bay,1\n\"Thé, vert\",1,1,,Bay,1\n", "", "Bay,5,\n", () => {
+  with_store(shelved_store("-x,1,1,,Bay,1\n\"Thé, vert\",1,1,,Bay,1\n", "", "Bay,5,\n"), () => {
     limit = each("-c 5", "--shelves h.csv")
     report = run_command("p.csv s.csv --withdraw 'Thé, vert' --withdraw -x {limit}").stdout
     expect report.starts_with("Keep 0 of 2 products.\n")
@@ -673,7 +681,7 @@ test "any product can be named, and all of them can be withdrawn" with scenarios
 }
 
 test "there's no plan that withdraws a protected product" with scenarios {
-  with_shelves("Tea,1,1,,Bay,1\nJam,1,1,yes,Bay,1\n", "", "Bay,5,\n", () => {
+  with_store(shelved_store("Tea,1,1,,Bay,1\nJam,1,1,yes,Bay,1\n", "", "Bay,5,\n"), () => {
     command = "p.csv s.csv {each("-c 5", "--shelves h.csv")} --withdraw Tea --withdraw Jam"
     expect run_command(command)
       == refusal(1, "the product Jam is protected, so it can't be withdrawn")
@@ -684,7 +692,7 @@ test "there's no plan that withdraws a protected product" with scenarios {
 }
 
 test "nor one that takes a shelf below its least number" with scenarios {
-  with_rice_and_pasta(() => {
+  with_store(rice_and_pasta(), () => {
     write_file("h.csv", "shelf,space,least\nRice,35,2\nPasta,20,2\n")
     expect run_command("{by_shelves} --withdraw 'Rice sack' --withdraw Penne") == refusal(
       1,
@@ -695,14 +703,6 @@ test "nor one that takes a shelf below its least number" with scenarios {
       1,
       "the shelf Rice has a space of 35, but needs 36 to keep at least 2, after withdrawing Basmati",
     )
-  })
-}
-
-fn with_files(products: Str, substitutes: Str, check: fn()) {
-  scenarios.run(main, autostart: false, () => {
-    write_file("p.csv", products)
-    write_file("s.csv", substitutes)
-    check()
   })
 }
 
@@ -717,14 +717,15 @@ const noted_products = "name,demand,margin,protected,note\n"
 
 test "ditto marks don't swallow a protected product" with scenarios {
   products = "{noted_products}A,9,1,,local\nB,5,1,,\"\nC,1,1,yes,\"\n"
-  with_files(products, "from,to,chance\n", () => {
+  with_store(Store { products }, () => {
     expect run_command("p.csv s.csv --capacity 2") == line_break_refusal("p.csv", 3)
   })
 }
 
 test "nor do they swallow a chance" with scenarios {
   products = "name,demand,margin,protected\nA,9,1,\nB,5,1,\nC,1,1,yes\n"
-  with_files(products, "from,to,chance,note\nB,A,0.3,\"\nB,C,0.6,\"\n", () => {
+  substitutes = "from,to,chance,note\nB,A,0.3,\"\nB,C,0.6,\"\n"
+  with_store(Store { products, substitutes }, () => {
     expect run_command("p.csv s.csv --capacity 2") == line_break_refusal("s.csv", 2)
   })
 }
@@ -732,7 +733,8 @@ test "nor do they swallow a chance" with scenarios {
 test "a cell may have quotes and commas in it, if they're spelled as CSV has them" with scenarios {
   ditto = `""""`
   products = "{noted_products}A,9,1,,\"local, 12\"\" box\"\nB,5,1,,{ditto}\nC,1,1,yes,{ditto}\n"
-  with_files(products, "from,to,chance,note\r\nB,A,0.3,{ditto}\r\nB,C,0.6,{ditto}\r\n", () => {
+  substitutes = "from,to,chance,note\r\nB,A,0.3,{ditto}\r\nB,C,0.6,{ditto}\r\n"
+  with_store(Store { products, substitutes }, () => {
     report = """
       Keep 2 of 3 products.
 
@@ -764,11 +766,10 @@ table Input   | path: Str | text: Str {
   substitutes | "s.csv"   | "from,to,chance,note\nb,a,0.3,x\nb,c,0.6,x\na,b,0.1,x\n"
 }
 
-fn with_inputs(check: fn()) {
-  scenarios.run(main, autostart: false, () => {
-    for file in Input.all { write_file(file.path, file.text) }
-    check()
-  })
+const noted_store = Store {
+  products: Input.products.text,
+  substitutes: Input.substitutes.text,
+  shelves: Input.shelves.text,
 }
 
 // Ways for a cell to run past the end of its line. A # stands for what it had in it.
@@ -802,7 +803,7 @@ test "a cell that runs past its line is refused where it starts, in any file, ro
   }
 
   ending = if has_returns { "\r\n" } else { "\n" }
-  with_inputs(() => {
+  with_store(noted_store, () => {
     write_file(file.path, rows.map(row => row.join(",") + ending).join(""))
     expect run_command(by_shelves) == line_break_refusal(file.path, first_line)
   })
@@ -814,7 +815,7 @@ fn cut_warning(path: Str) -> Text {
 
 test "a file that may be cut short is planned from, with a warning" with scenarios {
   products = "name,demand,margin,protected\nB,5,1,\nA,3,0.1,"
-  with_files(products, "from,to,chance\n", () => {
+  with_store(Store { products }, () => {
     report = """
       Keep 1 of 2 products.
 
@@ -845,7 +846,7 @@ test "a file that may be cut short is planned from, with a warning" with scenari
 test "wherever a file is cut inside a line, it's either refused or warned of" with scenarios {
   file = each(Input.all)
   text = file.text.replace("\n", each("\n", "\r\n"))
-  with_inputs(() => {
+  with_store(noted_store, () => {
     for size in 0..=text.size {
       write_file(file.path, text[..size])
       ran = run_command(by_shelves)
@@ -863,7 +864,7 @@ test "wherever a file is cut inside a line, it's either refused or warned of" wi
 }
 
 test "each file that has no final line end gets one warning, and only with a plan" with scenarios {
-  with_inputs(() => {
+  with_store(noted_store, () => {
     var warnings = ""
     for file in Input.all {
       if each(false, true) {
@@ -880,7 +881,7 @@ test "each file that has no final line end gets one warning, and only with a pla
 
 test "so does a file that's given twice" with scenarios {
   both = "name,demand,margin,protected,shelf,width,space,least\na,1,1,,A,1,1,"
-  with_files(both, "from,to,chance\n", () => {
+  with_store(Store { products: both }, () => {
     expect run_command("p.csv s.csv --shelves p.csv").stderr == cut_warning("p.csv")
   })
 }
@@ -893,7 +894,7 @@ test "a best seller that's wider than its shelf doesn't push out those that fit"
 
     """
 
-  with_shelves(products, "", "Rice,20,\n", () => {
+  with_store(shelved_store(products, "", "Rice,20,\n"), () => {
     report = """
       Keep 2 of 3 products.
 
@@ -935,7 +936,7 @@ test "a product is too wide if it can't fit beside the protected ones" with scen
 
     """
 
-  with_shelves(products, substitutes, "Water,40,\n", () => {
+  with_store(shelved_store(products, substitutes, "Water,40,\n"), () => {
     report = """
       Keep 2 of 4 products.
 
@@ -987,7 +988,7 @@ test "so is one that leaves no room for the least number, and withdrawals go bef
 
     """
 
-  with_shelves(products, substitutes, "Spices,20,2\nRice,20,\n", () => {
+  with_store(shelved_store(products, substitutes, "Spices,20,2\nRice,20,\n"), () => {
     report = """
       Keep 3 of 7 products.
 
