@@ -24,6 +24,39 @@ test "an empty catalog, or an empty shelf, still has a plan" with scenarios {
   })
 }
 
+test "a drop can gain margin, and dropping stops once the range fits" with scenarios {
+  products = "Milk,100,-0.04,\nBread,50,-0.10,\nOat drink,10,0.50,\n"
+  with_store(plain_store(products, "Milk,Oat drink,0.20\n"), () => {
+    report = """
+      Keep 2 of 3 products.
+
+      Demand                     160.00
+      Purchases                   80.00
+      Departures                  80.00
+      Margin of the full range    -4.00
+      Margin of the final range   10.00
+
+      Final range  Demand  Purchases  Earns
+      Bread         50.00      50.00  -5.00
+      Oat drink     10.00      30.00  15.00
+
+      Drop 1: Milk, gaining 14.00 of margin. Of its 100.00 shoppers:
+        20.00  20.00%  buy Oat drink
+        80.00  80.00%  leave
+
+      """
+
+    expect run_command("p.csv s.csv --capacity 2") == CommandResult { exit_code: 0, stdout: report }
+  })
+}
+
+test "there's no plan if the protected products outnumber the capacity" with scenarios {
+  with_store(plain_store("Milk,100,0.04,yes\nBread,50,0.10,yes\nJam,10,0.50,\n", ""), () => {
+    expect run_command("p.csv s.csv --capacity 1")
+      == refusal(1, "the capacity is 1, but the protected products need 2")
+  })
+}
+
 test "with a capacity, the shelf and width columns are ignored" with scenarios {
   products = "Tea,10,1,,Nowhere,wide\nCoffee,20,1,,,7.5\n"
   with_store(shelved_store(products, "Tea,Coffee,0.40\n", ""), () => {

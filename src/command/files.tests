@@ -1,6 +1,6 @@
 // How files may be spelled, how mistakes in them are refused, and the warning of a cut file.
 import server/scenarios { CommandResult, run_command, write_file }
-import ./scene { Store, by_shelves, example, refusal, shelved_store, with_store }
+import ./scene { Store, by_shelves, cut_warning, example, refusal, shelved_store, with_store }
 
 const noted_products = "name,demand,margin,protected,note\n"
 
@@ -15,6 +15,35 @@ const noted_store = Store {
   products: Input.products.text,
   substitutes: Input.substitutes.text,
   shelves: Input.shelves.text,
+}
+
+test "files are read as a spreadsheet writes them, with their columns in any order" with scenarios {
+  products = "\u{feff}Margin,Aisle, Name ,PROTECTED,Demand\r\n"
+    + "0.50,4,\"Jam, plum\",No,10\r\n\r\n1,4, Honey ,,4e1\r\n0.80,4,Marmalade,YES,20\r\n"
+  substitutes =
+    "\u{feff}Chance,To,From\r\n0.20,Honey,\"Jam, plum\"\r\n0.10,Marmalade,\"Jam, plum\"\r\n"
+  with_store(Store { products, substitutes }, () => {
+    report = """
+      Keep 2 of 3 products.
+
+      Demand                     70.00
+      Purchases                  63.00
+      Departures                  7.00
+      Margin of the full range   61.00
+      Margin of the final range  58.80
+
+      Final range  Demand  Purchases  Earns
+      Honey         40.00      42.00  42.00
+      Marmalade     20.00      21.00  16.80  protected
+
+      Drop 1: Jam, plum, losing 2.20 of margin. Of its 10.00 shoppers:
+        3.00  30.00%  go to 2 other products
+        7.00  70.00%  leave
+
+      """
+
+    expect run_command("p.csv s.csv -c 2 --top 0") == CommandResult { exit_code: 0, stdout: report }
+  })
 }
 
 test "a cell may have quotes and commas in it, if they're spelled as CSV has them" with scenarios {
@@ -69,6 +98,19 @@ test "a mistake in any file is refused with its place, even if a shelf can't be 
     write_file("h.csv", "shelf,space,least\nBay,5,2\nBay,5,2\n")
     expect run_command(by_shelves) == refusal(2, "h.csv: line 3: the shelf Bay is already listed")
     expect run_command("p.csv s.csv --shelves x.csv") == refusal(2, "x.csv: no such file or folder")
+  })
+}
+
+test "a missing column is refused, with the header's line only if it's about shelves"
+    with scenarios {
+  with_store(shelved_store("", "", "Bay,5,\n"), () => {
+    write_file("p.csv", "name,demand,margin\nTea,10,1\n")
+    expect run_command("p.csv s.csv --capacity 1")
+      == refusal(2, "p.csv: the header has no column called protected")
+
+    write_file("p.csv", "name,demand,margin,protected,shelf\nTea,10,1,,Bay\n")
+    expect run_command(by_shelves)
+      == refusal(2, "p.csv: line 1: the header has no column called width")
   })
 }
 
@@ -172,10 +214,6 @@ test "a cell that runs past its line is refused where it starts, in any file, ro
     write_file(file.path, rows.map(row => row.join(",") + ending).join(""))
     expect run_command(by_shelves) == line_break_refusal(file.path, first_line)
   })
-}
-
-fn cut_warning(path: Str) -> Text {
-  "shelf-range: {path}: warning: the last line has no line end, so the file may be cut short\n"
 }
 
 test "a file that may be cut short is planned from, with a warning" with scenarios {

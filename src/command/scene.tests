@@ -41,3 +41,7 @@ pub const by_shelves = "p.csv s.csv --shelves h.csv"
 pub fn refusal(exit_code: u8, message: Str) -> CommandResult {
   CommandResult { exit_code, stderr: "shelf-range: {message}\n" }
 }
+
+pub fn cut_warning(path: Str) -> Text {
+  "shelf-range: {path}: warning: the last line has no line end, so the file may be cut short\n"
+}

@@ -1,6 +1,6 @@
 // Plans with --withdraw, and its refusals.
 import server/scenarios { CommandResult, run_command, write_file }
-import ./scene { Store, by_shelves, plain_store, refusal, shelved_store, with_store }
+import ./scene { Store, by_shelves, cut_warning, plain_store, refusal, shelved_store, with_store }
 
 fn teas() -> Store {
   products = """
@@ -236,6 +236,53 @@ test "a product is withdrawn from a shelf that fits, and planning goes on elsewh
   })
 }
 
+test "a report says which drops were withdrawn, and which were too wide" with scenarios {
+  products = """
+    Sack,40,-0.10,,Rice,30
+    Basmati,20,1,,Rice,10
+    Risotto,12,1,,Rice,8
+    Wild rice,4,2,,Rice,7
+    Jasmine,10,1.20,,Rice,9
+
+    """
+
+  substitutes = "Jasmine,Sack,0.50\nSack,Basmati,0.40\nWild rice,Risotto,0.25\n"
+  with_store(shelved_store(products, substitutes, "Rice,20,1"), () => {
+    report = """
+      Keep 2 of 5 products.
+
+      Demand                     86.00
+      Purchases                  51.00
+      Departures                 35.00
+      Margin of the full range   48.00
+      Margin of the final range  51.00
+
+      Shelf  Space  Used  Products  Earns
+      Rice      20    18         2  51.00
+
+      Final range  Shelf  Width  Demand  Purchases  Earns
+      Basmati      Rice      10   20.00      38.00  38.00
+      Risotto      Rice       8   12.00      13.00  13.00
+
+      Drop 1: Jasmine, 9 wide on Rice, withdrawn, losing 12.50 of margin. Of its 10.00 shoppers:
+        2.00  20.00%  buy Basmati
+        8.00  80.00%  leave
+
+      Drop 2: Sack, 30 wide on Rice, too wide, gaining 22.50 of margin. Of its 40.00 shoppers:
+        16.00  40.00%  buy Basmati
+        24.00  60.00%  leave
+
+      Drop 3: Wild rice, 7 wide on Rice, losing 7.00 of margin. Of its 4.00 shoppers:
+        1.00  25.00%  buy Risotto
+        3.00  75.00%  leave
+
+      """
+
+    expect run_command("{by_shelves} --withdraw Jasmine")
+      == CommandResult { exit_code: 0, stdout: report, stderr: cut_warning("h.csv") }
+  })
+}
+
 test "a name to withdraw has to be exactly a product's, and be given once" with scenarios {
   with_store(teas(), () => {
     start = "p.csv s.csv --capacity 3 --withdraw"
@@ -271,6 +318,13 @@ test "there's no plan that withdraws a protected product" with scenarios {
   })
 }
 
+test "a protected product that's withdrawn is named ahead of the capacity" with scenarios {
+  with_store(plain_store("Milk,100,0.04,yes\nBread,50,0.10,yes\nJam,10,0.50,\n", ""), () => {
+    expect run_command("p.csv s.csv --capacity 1 --withdraw Jam --withdraw Bread")
+      == refusal(1, "the product Bread is protected, so it can't be withdrawn")
+  })
+}
+
 test "there's no plan whose withdrawals take a shelf below its least number" with scenarios {
   with_store(rice_and_pasta(), () => {
     write_file("h.csv", "shelf,space,least\nRice,35,2\nPasta,20,2\n")
@@ -282,6 +336,17 @@ test "there's no plan whose withdrawals take a shelf below its least number" wit
     expect run_command("{by_shelves} --withdraw Penne --withdraw Basmati") == refusal(
       1,
       "the shelf Rice has a space of 35, but needs 36 to keep at least 2, after withdrawing Basmati",
+    )
+  })
+}
+
+test "a shelf's refusal names its withdrawn products, and not those that are too wide"
+    with scenarios {
+  products = "Sack,30,1,,Rice,30\nBasmati,20,1,,Rice,10\nRisotto,12,1,,Rice,8\n"
+  with_store(shelved_store(products, "", "Rice,20,2\n"), () => {
+    expect run_command("{by_shelves} --withdraw Basmati") == refusal(
+      1,
+      "the shelf Rice has a space of 20, but needs 38 to keep at least 2, after withdrawing Basmati",
     )
   })
 }
