@@ -111,7 +111,7 @@ test "shoppers end up where the model says" (
   check_endings(model.random_products(count, shape, seed), seed, small.blocking())
 }
 
-test "so they do across several full-size blocks, tiles and bands" {
+test "shoppers end up where the model says, across several full-size blocks, tiles and bands" {
   set_time_limit(120s)
   check_endings(model.random_products(230, each(Shape.all), 1), 2, Blocking {
     early_drops: each(0, 100),
@@ -159,7 +159,7 @@ test "each drop is the plain chain's cheapest, even when it wasn't on the shortl
   check_against_plain(products, drops, small.blocking())
 }
 
-test "so it is with batches that are wider than a tile" {
+test "each drop is the plain chain's cheapest, in batches that are wider than a tile" {
   set_time_limit(120s)
   products = model.random_products(230, each(Shape.all), 3)
   check_against_plain(products, 170, Blocking {
@@ -296,7 +296,7 @@ test "batches stay large when each drop closes a loop" {
   expect batches_for(items, model.chances_of(items)) < 30
 }
 
-test "and when each drop makes the next, in a full table" {
+test "batches stay large when each drop makes the next, in a full table" {
   items = List.filled_by(200, i => model.product(if i == 0 { 1000.0 } else { 1.0 }, F64(i), []))
   var rows = matrix.zeros(200, 201)
   for i in 0..199 { rows[i][i + 1] = 1.0 }
@@ -358,7 +358,7 @@ test "with shelves, each drop is the permitted one that loses least for its need
   check_shelved(model.random_products(24, shape, seed), shelf_count, seed, small.blocking())
 }
 
-test "so it is with many shelves, which come to fit partway through wide batches" {
+test "each drop is the cheapest permitted, as many shelves come to fit partway through wide batches" {
   set_time_limit(120s)
   check_shelved(model.random_products(100, each(Shape.all), 4), 15, each(1, 2), Blocking {
     batch_size: 40,
@@ -379,7 +379,7 @@ test "withdrawn products go first and in order, in any stage, and planning goes 
   check_shelved(products, shelf_count, seed, small.blocking(), withdrawn)
 }
 
-test "so they do in batches that are wider than a tile" {
+test "withdrawn products go first and in order, in batches that are wider than a tile" {
   set_time_limit(120s)
   products = model.random_products(130, each(Shape.all), 5)
   withdrawn = shuffled_unprotected(products, 6)[..90].map(product => Size(product))

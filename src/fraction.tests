@@ -18,7 +18,9 @@ test "odd spellings are read as the library reads them" {
   }
 }
 
-test "so are generated ones, with or without a stray byte" (seed: Int) {
+test "generated numbers are read as the library reads them, with or without a stray byte" (
+  seed: Int,
+) {
   var rng = random.new(seed)
   for _ in 0..100 {
     var bytes = concat([if rng.chance(0.5) { "0." } else { "{rng.below(10)}." }])
@@ -30,7 +32,7 @@ test "so are generated ones, with or without a stray byte" (seed: Int) {
   }
 }
 
-test "so are numbers next to halfway between two floats" (seed: Int) {
+test "numbers next to halfway between two floats are read as the library reads them" (seed: Int) {
   var rng = random.new(seed)
   below = 0.5 + rng.float() / 2.0
   digits = below.to_fixed(19)[2..].to_u64() else panic("those are digits")

@@ -61,7 +61,7 @@ test "a product that has lost precision objects, however dear it seems" {
   expect settled_beside(rival, 0.0).size == 3
 }
 
-test "so does one whose sum of margins has canceled, if its rounding could hide a cheaper cost" {
+test "a product whose sum of margins has canceled objects, if rounding could hide a cheaper cost" {
   var rival = lone(2, 1.0, 100.0)
   rival.onward.peak_magnitude = 1e20
   expect settled_beside(rival, 0.0).size == 3

@@ -101,7 +101,10 @@ test "bounding the shares gives the outcomes that solving them all does" (shape:
   _ = check_bounds(uneven_products(shape, seed), Size(seed.floor_mod(5)))
 }
 
-test "so it does with the most extreme numbers that are allowed" (shape: Shape, seed: Int) {
+test "bounding the shares gives the same outcomes with the most extreme numbers allowed" (
+  shape: Shape,
+  seed: Int,
+) {
   set_time_limit(120s)
   _ = check_bounds(model.extreme_products(80, shape, seed), Size(seed.floor_mod(3)))
 }
