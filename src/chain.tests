@@ -1,6 +1,8 @@
 import random
-import ./model { Item, Shape, ShelfCount, SmallBlocking }
+import ./convert { SmallBlocking }
+import ./model { Item }
 import ./plain { PlainChain }
+import ./samples { Shape, ShelfCount }
 
 type Count = Int where 0 <= it <= 14
 type LargerCount = Int where 0 <= it <= 24
@@ -29,9 +31,9 @@ test "every cost matches the model's, in any order of drops" (
   seed: Int,
   small: SmallBlocking,
 ) {
-  products = model.random_products(count, shape, seed)
+  products = samples.random_products(count, shape, seed)
   order = shuffled_unprotected(products, seed)
-  var chain = model.chain_of(products, order.size, small.blocking())
+  var chain = convert.chain_of(products, order.size, small.blocking())
   var is_stocked = List.filled(count, true)
   for next in order {
     for product, cost in model.drop_costs(products, is_stocked) {
@@ -45,7 +47,7 @@ test "every cost matches the model's, in any order of drops" (
 
 // Two drops, of which none, one or both are early.
 fn short_chain(products: [Item]) -> Chain {
-  model.chain_of(products, 2, Blocking { early_drops: each(0, 1, 2) })
+  convert.chain_of(products, 2, Blocking { early_drops: each(0, 1, 2) })
 }
 
 test "closing a loop loses all of its shoppers' margin" {
@@ -84,7 +86,7 @@ fn check_endings(products: [Item], seed: Int, blocking: Blocking) {
   var rng = random.new(seed), is_stocked = List.filled(products.size, true)
   var dropped: List<Size> = shuffled_unprotected(products, seed).map(product => Size(product))
   dropped.truncate(rng.between(dropped.size / 2, dropped.size))
-  var chain = model.chain_of(products, dropped.size, blocking)
+  var chain = convert.chain_of(products, dropped.size, blocking)
   for product in dropped {
     chain.drop_product(product)
     is_stocked[product] = false
@@ -108,19 +110,19 @@ test "shoppers end up where the model says" (
   seed: Int,
   small: SmallBlocking,
 ) {
-  check_endings(model.random_products(count, shape, seed), seed, small.blocking())
+  check_endings(samples.random_products(count, shape, seed), seed, small.blocking())
 }
 
 test "shoppers end up where the model says, across several full-size blocks, tiles and bands" {
   set_time_limit(120s)
-  check_endings(model.random_products(230, each(Shape.all), 1), 2, Blocking {
+  check_endings(samples.random_products(230, each(Shape.all), 1), 2, Blocking {
     early_drops: each(0, 100),
   })
 }
 
 // Lets the chain choose its own drops, and follows them with the plain chain.
 fn check_against_plain(products: [Item], drops: Size, blocking: Blocking) {
-  var chain = model.chain_of(products, drops, blocking), plain = PlainChain(products)
+  var chain = convert.chain_of(products, drops, blocking), plain = PlainChain(products)
   var dropped = List<Size>(), is_stocked = List.filled(products.size, true)
   while dropped.size < drops {
     for next in chain.drop_cheapest() {
@@ -154,14 +156,14 @@ test "each drop is the plain chain's cheapest, even when it wasn't on the shortl
   seed: Int,
   small: SmallBlocking,
 ) {
-  products = model.random_products(40, shape, seed)
+  products = samples.random_products(40, shape, seed)
   drops = products.count(product => not product.is_protected) * 4 / 5
   check_against_plain(products, drops, small.blocking())
 }
 
 test "each drop is the plain chain's cheapest, in batches that are wider than a tile" {
   set_time_limit(120s)
-  products = model.random_products(230, each(Shape.all), 3)
+  products = samples.random_products(230, each(Shape.all), 3)
   check_against_plain(products, 170, Blocking {
     batch_size: 70,
     block_size: 40,
@@ -180,7 +182,7 @@ fn uphill_walk(length: Size, is_forecast: Bool) -> List<F64> {
   products.push(Item { ..model.product(1.0, 1.0, []), is_protected: true })
 
   var chain =
-    model.chain_of(products, length, Blocking { early_drops: each(0, length / 2, length) })
+    convert.chain_of(products, length, Blocking { early_drops: each(0, length / 2, length) })
   var made = 0
   while made < length {
     if is_forecast {
@@ -212,9 +214,9 @@ fn full_table(products: [Item]) -> Chances {
 }
 
 test "a full table gives the same drops as its lists" (shape: Shape, seed: Int) {
-  products = model.random_products(20, shape, seed)
+  products = samples.random_products(20, shape, seed)
   drops = products.count(product => not product.is_protected)
-  var full = Chain(model.stock_of(products, drops), full_table(products))
+  var full = Chain(convert.stock_of(products, drops), full_table(products))
   var plain = PlainChain(products)
   while full.stock.is_overfull() {
     for next in full.drop_cheapest() {
@@ -235,9 +237,9 @@ test "the most extreme numbers that are allowed lose no shopper in any stage" (
   seed: Int,
   small: SmallBlocking,
 ) {
-  products = model.extreme_products(24, shape, seed)
+  products = samples.extreme_products(24, shape, seed)
   drops = products.count(product => not product.is_protected)
-  var chain = model.chain_of(products, drops, small.blocking()), dropped = List<Size>()
+  var chain = convert.chain_of(products, drops, small.blocking()), dropped = List<Size>()
   while chain.stock.is_overfull() {
     for next in chain.drop_cheapest() {
       expect next.cost.is_finite()
@@ -253,14 +255,15 @@ test "each drop is the cheapest to nine digits, however far apart the sizes of t
   seed: Int,
   small: SmallBlocking,
 ) {
-  var rng = random.new(seed), products = model.random_products(40, shape, seed)
+  var rng = random.new(seed), products = samples.random_products(40, shape, seed)
   for edit product in products {
     product.demand *= 10.0.powi(rng.between(-20, 20))
     product.margin *= 10.0.powi(rng.between(-20, 20))
   }
 
   var stocked = List.filled_by(40, at => at).filter(at => not products[at].is_protected)
-  var chain = model.chain_of(products, stocked.size, small.blocking()), plain = PlainChain(products)
+  var chain = convert.chain_of(products, stocked.size, small.blocking())
+  var plain = PlainChain(products)
   while chain.stock.is_overfull() {
     for next in chain.drop_cheapest() {
       error = 1e-9 * plain.scale(next.product) + 1e-40
@@ -276,7 +279,7 @@ test "each drop is the cheapest to nine digits, however far apart the sizes of t
 
 // How many batches it takes to drop four fifths of the products.
 fn batches_for(items: [Item], take table: Chances) -> Int {
-  var chain = Chain(model.stock_of(items, items.size * 4 / 5), table, Blocking { batch_size: 32 })
+  var chain = Chain(convert.stock_of(items, items.size * 4 / 5), table, Blocking { batch_size: 32 })
   var batches = 0
   while chain.stock.is_overfull() {
     _ = chain.drop_cheapest()
@@ -293,7 +296,7 @@ test "batches stay large when each drop closes a loop" {
     model.product(100.0 * rng.float(), 3.0 * rng.float(), others)
   })
 
-  expect batches_for(items, model.chances_of(items)) < 30
+  expect batches_for(items, convert.chances_of(items)) < 30
 }
 
 test "batches stay large when each drop makes the next, in a full table" {
@@ -317,10 +320,10 @@ fn check_shelved(
   blocking: Blocking,
   withdrawn: [Size] = [],
 ) {
-  var shelves = model.shelve(edit products, shelf_count, seed)
-  model.allow_for(products, edit shelves, withdrawn)
-  table = if each(false, true) { full_table(products) } else { model.chances_of(products) }
-  stock = Stock(model.catalog_of(products), shelves, withdrawn)
+  var shelves = samples.shelve(edit products, shelf_count, seed)
+  samples.allow_for(products, edit shelves, withdrawn)
+  table = if each(false, true) { full_table(products) } else { convert.chances_of(products) }
+  stock = Stock(convert.catalog_of(products), shelves, withdrawn)
   var chain = Chain(stock, table, blocking, withdrawn)
   var plain = PlainChain(products), dropped = List<Size>()
   for next in chain.drop_all_forced() {
@@ -355,12 +358,12 @@ test "with shelves, each drop is the permitted one that loses least for its need
   small: SmallBlocking,
 ) {
   set_time_limit(120s)
-  check_shelved(model.random_products(24, shape, seed), shelf_count, seed, small.blocking())
+  check_shelved(samples.random_products(24, shape, seed), shelf_count, seed, small.blocking())
 }
 
 test "each drop is the cheapest permitted, as many shelves come to fit partway through wide batches" {
   set_time_limit(120s)
-  check_shelved(model.random_products(100, each(Shape.all), 4), 15, each(1, 2), Blocking {
+  check_shelved(samples.random_products(100, each(Shape.all), 4), 15, each(1, 2), Blocking {
     batch_size: 40,
     block_size: 20,
     early_drops: each(30, 100),
@@ -374,14 +377,14 @@ test "withdrawn products go first and in order, in any stage, and planning goes 
   small: SmallBlocking,
 ) {
   set_time_limit(120s)
-  products = model.random_products(24, shape, seed)
-  withdrawn = model.random_withdrawals(products, seed)
+  products = samples.random_products(24, shape, seed)
+  withdrawn = samples.random_withdrawals(products, seed)
   check_shelved(products, shelf_count, seed, small.blocking(), withdrawn)
 }
 
 test "withdrawn products go first and in order, in batches that are wider than a tile" {
   set_time_limit(120s)
-  products = model.random_products(130, each(Shape.all), 5)
+  products = samples.random_products(130, each(Shape.all), 5)
   withdrawn = shuffled_unprotected(products, 6)[..90].map(product => Size(product))
   blocking = Blocking { batch_size: 70, block_size: 20, early_drops: each(10, 100) }
   check_shelved(products, 15, 1, blocking, withdrawn)
@@ -390,8 +393,8 @@ test "withdrawn products go first and in order, in batches that are wider than a
 // A chain with room for every product.
 fn roomy_chain(products: [Item], withdrawn: [Size], blocking: Blocking) -> Chain {
   shelves = [Shelf { name: "only", space: products.size }]
-  stock = Stock(model.catalog_of(products), shelves, withdrawn)
-  Chain(stock, model.chances_of(products), blocking, withdrawn)
+  stock = Stock(convert.catalog_of(products), shelves, withdrawn)
+  Chain(stock, convert.chances_of(products), blocking, withdrawn)
 }
 
 test "cheaper products don't cut a batch of withdrawals short" {
@@ -417,8 +420,8 @@ test "the most extreme numbers that are allowed lose none of a withdrawn product
   seed: Int,
   small: SmallBlocking,
 ) {
-  products = model.extreme_products(24, shape, seed)
-  withdrawn = model.random_withdrawals(products, seed)
+  products = samples.extreme_products(24, shape, seed)
+  withdrawn = samples.random_withdrawals(products, seed)
   var chain = roomy_chain(products, withdrawn, small.blocking())
   expect chain.drop_all_forced().all(drop => drop.cost.is_finite())
   for row in chain.into_destinations().endings(withdrawn) { expect (row.sum() - 1.0).abs() < 1e-12 }
@@ -429,7 +432,7 @@ test "protected products need no rows, so they don't stop a plan for lack of mem
   set_time_limit(120s)
   products =
     List.filled_by(300_000, i => Item { ..model.product(1.0, 1.0, []), is_protected: i >= 3 })
-  var chain = model.chain_of(products, 2, Blocking { early_drops: 1 }), dropped = List<Size>()
+  var chain = convert.chain_of(products, 2, Blocking { early_drops: 1 }), dropped = List<Size>()
   while chain.stock.is_overfull() {
     dropped.extend(chain.drop_cheapest().map(drop => drop.product))
   }
@@ -464,15 +467,15 @@ test "the memory check counts the matrices that a plan makes, and never more" (
   seed: Int,
   small: SmallBlocking,
 ) {
-  var products = model.random_products(24, :sparse, seed), rng = random.new(seed)
+  var products = samples.random_products(24, :sparse, seed), rng = random.new(seed)
   share = rng.float()
   for edit product in products { product.is_protected = rng.chance(share) }
-  var shelves = model.shelve(edit products, shelf_count, seed)
-  withdrawn = if each(false, true) { model.random_withdrawals(products, seed) } else { [] }
-  model.allow_for(products, edit shelves, withdrawn)
-  stock = Stock(model.catalog_of(products), shelves, withdrawn)
+  var shelves = samples.shelve(edit products, shelf_count, seed)
+  withdrawn = if each(false, true) { samples.random_withdrawals(products, seed) } else { [] }
+  samples.allow_for(products, edit shelves, withdrawn)
+  stock = Stock(convert.catalog_of(products), shelves, withdrawn)
   (drops, held) =
-    watch_matrices(Chain(stock, model.chances_of(products), small.blocking(), withdrawn))
+    watch_matrices(Chain(stock, convert.chances_of(products), small.blocking(), withdrawn))
   expect cells_needed(stock.products, small.early_drops, drops) == held
 
   // With shelves, the check only knows the fewest drops that there could be.

@@ -1,6 +1,6 @@
 import math
 import random
-import ./model { row_of }
+import ./convert { row_of }
 
 const header = "name,demand,margin,protected\n"
 

@@ -1,4 +1,4 @@
-import ./model
+import ./convert
 
 // A product whose shoppers all leave if it's missing.
 fn lone(product: Size, shoppers: F64, margin: F64) -> Account {
@@ -12,7 +12,7 @@ fn step_of(account: Account) -> Step {
     gain: -account.margin,
     growth: -account.margin.abs(),
     crowding: Crowding { shelf: 0, excess: 10 - account.product, min_width: 0 },
-    stock: proof_only(model.stock_of([], 0)),
+    stock: proof_only(convert.stock_of([], 0)),
   }
 }
 

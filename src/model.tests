@@ -1,10 +1,6 @@
-// A slow, plain model of the spec, and catalogs to try it on. It shares no code with the planner,
-// and solves the whole chain afresh for each range, by Gauss-Jordan elimination.
-import random
-import ./catalog { Product, Shelf, Width }
-import ./chain { Blocking, Chain }
-import ./chances { Chances, Link }
-import ./stock { Stock }
+// A slow, plain model of the spec, which solves the whole chain afresh for each range, by
+// Gauss-Jordan elimination. It calls none of the planner's code, and takes only two types from it.
+import ./catalog { Shelf, Width }
 
 pub data Substitute { product: Size, chance: F64 }
 
@@ -17,50 +13,6 @@ pub data Item {
   substitutes: List<Substitute> = [],
   shelf: Size = 0,
   width: Width = 1,
-}
-
-pub fn catalog_of(items: [Item]) -> List<Product> {
-  items.map(item => Product {
-    name: item.name,
-    demand: item.demand,
-    margin: item.margin,
-    is_protected: item.is_protected,
-    shelf: item.shelf,
-    width: item.width,
-  })
-}
-
-pub fn chain_of(items: [Item], drops: Size, blocking: Blocking = Blocking {}) -> Chain {
-  Chain(stock_of(items, drops), chances_of(items), blocking)
-}
-
-// A stock from which `drops` products have to go.
-pub fn stock_of(items: [Item], drops: Size) -> Stock {
-  Stock(catalog_of(items), [Shelf { name: "only", space: items.size - drops }])
-}
-
-// Small enough that a few products take every path.
-pub data SmallBlocking {
-  batch_size: Int where 1 <= it <= 6,
-  block_size: Int where 1 <= it <= 6,
-  early_drops: Int where 0 <= it <= 24,
-}
-
-pub fn SmallBlocking.blocking(self) -> Blocking {
-  Blocking { batch_size: @batch_size, block_size: @block_size, early_drops: Size(@early_drops) }
-}
-
-// A product's chance of going to each of the states.
-pub fn row_of(table: Chances, product: Size, states: Size) -> List<F64> {
-  var row = List.filled(states, 0.0)
-  table.each_link(product, link => { row[link.state] = link.chance })
-  row
-}
-
-pub fn chances_of(items: [Item]) -> Chances {
-  Chances.of_lists(items.map(item => {
-    item.substitutes.map(to => Link { state: to.product, chance: to.chance })
-  }))
 }
 
 // For each product's shoppers, the share that buys each product, and last the share that leaves.
@@ -193,94 +145,8 @@ pub fn needed_spaces(products: [Item], shelves: [Shelf], is_stocked: [Bool]) -> 
   spaces
 }
 
-// `links` is how many substitutes are drawn for each product, and `loyal` is the share of products
-// whose shoppers never leave, which makes for closed loops.
-pub table Shape | links: Int | loyal: F64 {
-  loops         | 1          | 0.8
-  sparse        | 3          | 0.3
-  dense         | 200        | 0.3
-}
-
-// Small whole numbers give plenty of ties, zero demands, and zero or negative margins.
-pub fn random_products(count: Size, shape: Shape, seed: Int) -> List<Item> {
-  var rng = random.new(seed), products = List<Item>()
-  for i in 0..count {
-    switch_chance = if rng.chance(shape.loyal) { 1.0 } else { rng.float() }
-    var chances = Map<Size, F64>()
-    for _ in 0..shape.links {
-      other = rng.below(count)
-      if other != i {
-        chances.get_or_insert(other, 0.0) += switch_chance / F64(shape.links)
-      }
-    }
-
-    products.push(Item {
-      name: "p{i}",
-      demand: F64(rng.below(10)),
-      margin: F64(rng.below(8) - 1),
-      is_protected: rng.chance(0.15),
-      substitutes: chances.map((product, chance) => Substitute { product, chance }),
-    })
-  }
-
-  products
-}
-
-pub fn extreme_products(count: Size, shape: Shape, seed: Int) -> List<Item> {
-  var rng = random.new(seed), products = random_products(count, shape, seed)
-  amounts = [0.0, 5e-324, 1e-200, 1.0, 1e100]
-  scales = [1.0, 1.0, 1.0, 1e-17, 1e-100, 1e-310]
-  for edit product in products {
-    product.demand = amounts[rng.below(amounts.size)]
-    product.margin = product.margin.sign() * amounts[rng.below(amounts.size)]
-    for edit substitute in product.substitutes {
-      substitute.chance *= scales[rng.below(scales.size)]
-    }
-  }
-
-  products
-}
-
-pub type ShelfCount = Int where 1 <= it <= 4
-
-// Gives each product a shelf and a width, and returns shelves that can be met, often only just.
-pub fn shelve(edit products: List<Item>, count: Size, seed: Int) -> List<Shelf> {
-  var rng = random.new(seed ^ 1)
-  widest = [2, 9, 40, 1_000_000_000][rng.below(4)]
-  var shelves = List.filled_by(count, at => Shelf { name: "s{at}", space: rng.below(3) })
-  kept_shares = List.filled_by(count, _ => rng.float().powi(2))
-  for edit product in products {
-    product.shelf = rng.below(count)
-    product.width = rng.between(1, widest)
-    if product.is_protected or rng.chance(kept_shares[product.shelf]) {
-      shelves[product.shelf].space += product.width
-      shelves[product.shelf].least += Int(rng.chance(0.9))
-    }
-  }
-
-  shelves
-}
-
-// Some of the unprotected products, in any order. It may be none of them, or all.
-pub fn random_withdrawals(products: [Item], seed: Int) -> List<Size> {
-  var rng = random.new(seed ^ 2)
-  share = [0.1, 0.2, 0.5, 1.0][rng.below(4)]
-  all: List<Size> = List.filled_by(products.size, i => i)
-  var withdrawn = all.filter(i => not products[i].is_protected and rng.chance(share))
-  rng.shuffle(edit withdrawn)
-  withdrawn
-}
-
 pub fn without(products: [Item], withdrawn: [Size]) -> List<Bool> {
   List.filled_by(products.size, i => not withdrawn.has(i))
-}
-
-// Lowers each shelf's least number until it can be met without the withdrawn products.
-pub fn allow_for(products: [Item], edit shelves: List<Shelf>, withdrawn: [Size]) {
-  is_stocked = without(products, withdrawn)
-  for at in 0..shelves.size {
-    while not can_be_met(products, shelves, is_stocked, at) { shelves[at].least -= 1 }
-  }
 }
 
 pub fn product(demand: F64, margin: F64, substitutes: [(Size, F64)]) -> Item {

@@ -1,7 +1,9 @@
 import random
 import ./chain { Blocking }
-import ./model { Item, Shape }
+import ./convert
+import ./model { Item }
 import ./plain { PlainChain }
+import ./samples { Shape }
 
 type Small = Int where 0 <= it <= 6
 
@@ -42,7 +44,7 @@ test balances {
 // Compares each outcome with one from all of the shares, and returns how many the bounds found.
 fn check_bounds(items: [Item], top: Size) -> Int {
   drops = items.size / 2
-  var chain = model.chain_of(items, drops, Blocking { early_drops: drops * 2 / 3 })
+  var chain = convert.chain_of(items, drops, Blocking { early_drops: drops * 2 / 3 })
   var dropped = List<Size>()
   while dropped.size < drops {
     dropped.extend(chain.drop_cheapest().map(rank => rank.product))
@@ -88,7 +90,7 @@ fn check_against_plain(items: [Item], dropped: [Size], found: [Outcome], top: Si
 
 // Chances of very different sizes, so that some count as large and some as small.
 fn uneven_products(shape: Shape, seed: Int) -> List<Item> {
-  var rng = random.new(seed), items = model.random_products(160, shape, seed)
+  var rng = random.new(seed), items = samples.random_products(160, shape, seed)
   for edit item in items {
     for edit substitute in item.substitutes { substitute.chance *= rng.float().powi(4) }
   }
@@ -106,7 +108,7 @@ test "bounding the shares gives the same outcomes with the most extreme numbers 
   seed: Int,
 ) {
   set_time_limit(120s)
-  _ = check_bounds(model.extreme_products(80, shape, seed), Size(seed.floor_mod(3)))
+  _ = check_bounds(samples.extreme_products(80, shape, seed), Size(seed.floor_mod(3)))
 }
 
 // Otherwise the tests above could pass without them.

@@ -1,5 +1,5 @@
 import random
-import ./model
+import ./convert
 
 const odd_names: [Str] = [
   "Tea, green",
@@ -33,7 +33,7 @@ fn plainly(text: [u8], products: [Product]) -> Chances? {
 }
 
 fn rows_of(table: Chances?, count: Size) -> List<List<F64>>? {
-  table.map(found => List.filled_by(count, product => model.row_of(found, product, count + 1)))
+  table.map(found => List.filled_by(count, product => convert.row_of(found, product, count + 1)))
 }
 
 fn spelled(edit rng: random.Rng, cell: Str) -> Text {

@@ -1,6 +1,7 @@
 // The planner's method with none of its tuning: one drop at a time, each of which updates the whole
 // matrix. It's quick enough for larger catalogs than the model is.
 import ./model { Item }
+import ./samples
 
 // Row i has the chance of each stocked product, and last of leaving, for a shopper who misses i.
 pub type PlainChain { rows: List<List<F64>>, shoppers: List<F64>, margins: List<F64> }
@@ -52,8 +53,8 @@ pub fn PlainChain.drop_product(edit self, product: Size) {
   }
 }
 
-test "the plain chain agrees with the model" (shape: model.Shape, seed: Int) {
-  items = model.random_products(8, shape, seed)
+test "the plain chain agrees with the model" (shape: samples.Shape, seed: Int) {
+  items = samples.random_products(8, shape, seed)
   var plain = PlainChain(items), is_stocked = List.filled(8, true)
   for next in 0..6 {
     for product, cost in model.drop_costs(items, is_stocked) {

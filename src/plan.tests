@@ -1,10 +1,12 @@
-import ./model { Item, Shape, ShelfCount }
+import ./convert
+import ./model { Item }
 import ./range { TooManyProtected }
+import ./samples { Shape, ShelfCount }
 
 type Count = Int where 0 <= it <= 20
 
 fn planned(items: [Item], capacity: Size, withdrawn: [Size] = []) -> Plan {
-  make(model.catalog_of(items), model.chances_of(items), :capacity(capacity), withdrawn)
+  make(convert.catalog_of(items), convert.chances_of(items), :capacity(capacity), withdrawn)
 }
 
 test "sales match the model's, and the drops' costs add up to the lost margin" (
@@ -13,8 +15,8 @@ test "sales match the model's, and the drops' costs add up to the lost margin" (
   shape: Shape,
   seed: Int,
 ) {
-  products = model.random_products(count, shape, seed)
-  withdrawn = if each(false, true) { model.random_withdrawals(products, seed) } else { [] }
+  products = samples.random_products(count, shape, seed)
+  withdrawn = if each(false, true) { samples.random_withdrawals(products, seed) } else { [] }
   made = planned(products, products.count(product => product.is_protected) + spare / 2, withdrawn)
 
   is_stocked = List.filled_by(count, product => made.range.kept.has(product))
@@ -25,10 +27,10 @@ test "sales match the model's, and the drops' costs add up to the lost margin" (
 
   expect (made.sales.departures - expected[count]).abs() < 1e-10
   expect (
-    made.margin(model.catalog_of(products)) - model.expected_margin(products, is_stocked)
+    made.margin(convert.catalog_of(products)) - model.expected_margin(products, is_stocked)
   ).abs() < 1e-10
 
-  lost = full_range_margin(model.catalog_of(products)) - made.margin(model.catalog_of(products))
+  lost = full_range_margin(convert.catalog_of(products)) - made.margin(convert.catalog_of(products))
   expect (math.sum_of(made.range.drops, drop => drop.cost) - lost).abs() < 1e-10
 }
 
@@ -39,12 +41,13 @@ test "the model's too wide products go after the withdrawals, and then its cheap
   seed: Int,
 ) {
   set_time_limit(120s)
-  var products = model.random_products(count, shape, seed)
-  var shelves = model.shelve(edit products, shelf_count, seed)
-  withdrawn = if each(false, true) { model.random_withdrawals(products, seed) } else { [] }
-  model.allow_for(products, edit shelves, withdrawn)
+  var products = samples.random_products(count, shape, seed)
+  var shelves = samples.shelve(edit products, shelf_count, seed)
+  withdrawn = if each(false, true) { samples.random_withdrawals(products, seed) } else { [] }
+  samples.allow_for(products, edit shelves, withdrawn)
   forced = withdrawn + model.too_wide(products, shelves, model.without(products, withdrawn))
-  made = make(model.catalog_of(products), model.chances_of(products), :shelves(shelves), withdrawn)
+  made =
+    make(convert.catalog_of(products), convert.chances_of(products), :shelves(shelves), withdrawn)
   expect made.range.drops[..made.range.forced].map(drop => drop.product) == forced
 
   var is_stocked = List.filled(count, true)
@@ -67,10 +70,10 @@ test "the most extreme numbers that are allowed still give a plan that adds up" 
   shape: Shape,
   seed: Int,
 ) {
-  products = model.extreme_products(12, shape, seed)
+  products = samples.extreme_products(12, shape, seed)
   made = planned(products, products.count(product => product.is_protected) + 1)
-  expect made.sales.is_balanced(model.catalog_of(products))
-  expect made.margin(model.catalog_of(products)).is_finite()
+  expect made.sales.is_balanced(convert.catalog_of(products))
+  expect made.margin(convert.catalog_of(products)).is_finite()
     and made.range.drops.all(drop => drop.cost.is_finite())
 }
 
@@ -78,7 +81,7 @@ test "a plan is refused only if the protected products outnumber the capacity" (
   shape: Shape,
   seed: Int,
 ) {
-  products = model.extreme_products(10, shape, seed)
+  products = samples.extreme_products(10, shape, seed)
   protected = products.count(product => product.is_protected)
   for capacity in 0..protected {
     expect planned(products, capacity) fails TooManyProtected { .. }

@@ -1,5 +1,7 @@
 import ./chain { Blocking }
-import ./model { Item, Shape, SmallBlocking }
+import ./convert { SmallBlocking }
+import ./model { Item }
+import ./samples { Shape }
 
 type Count = Int where 0 <= it <= 14
 
@@ -9,9 +11,9 @@ fn chosen(
   blocking: Blocking = Blocking {},
   withdrawn: [Size] = [],
 ) -> Range {
-  stock = full_stock(model.catalog_of(products), :capacity(capacity), withdrawn)
-  var chain = Chain(stock, model.chances_of(products), blocking, withdrawn)
-  choose(model.catalog_of(products), :capacity(capacity), edit chain)
+  stock = full_stock(convert.catalog_of(products), :capacity(capacity), withdrawn)
+  var chain = Chain(stock, convert.chances_of(products), blocking, withdrawn)
+  choose(convert.catalog_of(products), :capacity(capacity), edit chain)
 }
 
 test "each drop is the model's cheapest" (
@@ -21,7 +23,7 @@ test "each drop is the model's cheapest" (
   seed: Int,
   small: SmallBlocking,
 ) {
-  products = model.random_products(count, shape, seed)
+  products = samples.random_products(count, shape, seed)
   capacity = products.count(product => product.is_protected) + spare / 2
   var is_stocked = List.filled(count, true)
   for drop in chosen(products, capacity, small.blocking()).drops {
@@ -64,8 +66,8 @@ test "withdrawals come first at the model's costs, and then its cheapest until t
   seed: Int,
   small: SmallBlocking,
 ) {
-  products = model.random_products(count, shape, seed)
-  withdrawn = model.random_withdrawals(products, seed)
+  products = samples.random_products(count, shape, seed)
+  withdrawn = samples.random_withdrawals(products, seed)
   capacity = products.count(product => product.is_protected) + spare / 2
   range = chosen(products, capacity, small.blocking(), withdrawn)
   expect range.drops[..range.forced].map(drop => drop.product) == withdrawn

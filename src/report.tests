@@ -1,9 +1,10 @@
+import ./convert
 import ./model { Item }
 
 fn text_of(products: [Item], capacity: Size, top: Size) -> Text {
   var text = ""
-  listed = model.catalog_of(products)
-  made = plan.make(listed, model.chances_of(products), :capacity(capacity))
+  listed = convert.catalog_of(products)
+  made = plan.make(listed, convert.chances_of(products), :capacity(capacity))
   write(listed, made, top, piece => text.add(piece.utf8_lossy()))
   text
 }

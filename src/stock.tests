@@ -1,5 +1,7 @@
 import random
-import ./model { ShelfCount }
+import ./convert
+import ./model
+import ./samples { ShelfCount }
 
 type Count = Int where 0 <= it <= 14
 
@@ -8,11 +10,11 @@ test "the permitted drops are the model's, in any order, until every shelf fits"
   shelf_count: ShelfCount,
   seed: Int,
 ) {
-  var products = model.random_products(count, :loops, seed), rng = random.new(seed)
-  var shelves = model.shelve(edit products, shelf_count, seed)
-  withdrawn = if each(false, true) { model.random_withdrawals(products, seed) } else { [] }
-  model.allow_for(products, edit shelves, withdrawn)
-  var stock = Stock(model.catalog_of(products), shelves, withdrawn)
+  var products = samples.random_products(count, :loops, seed), rng = random.new(seed)
+  var shelves = samples.shelve(edit products, shelf_count, seed)
+  withdrawn = if each(false, true) { samples.random_withdrawals(products, seed) } else { [] }
+  samples.allow_for(products, edit shelves, withdrawn)
+  var stock = Stock(convert.catalog_of(products), shelves, withdrawn)
   expect stock.is_stocked == model.without(products, withdrawn)
   (fewest, most) = (stock.fewest_drops(), stock.most_drops())
   loop {
@@ -39,19 +41,19 @@ test "the shelf that's refused is the first that the model can't meet" (
   shelf_count: ShelfCount,
   seed: Int,
 ) {
-  var products = model.random_products(count, :loops, seed), rng = random.new(seed)
-  var shelves = model.shelve(edit products, shelf_count, seed)
+  var products = samples.random_products(count, :loops, seed), rng = random.new(seed)
+  var shelves = samples.shelve(edit products, shelf_count, seed)
   for edit shelf in shelves {
     shelf.least += rng.below(2)
     shelf.space -= min(rng.below(4), shelf.space)
   }
 
-  withdrawn = if each(false, true) { model.random_withdrawals(products, seed) } else { [] }
+  withdrawn = if each(false, true) { samples.random_withdrawals(products, seed) } else { [] }
   left = model.without(products, withdrawn)
   unmet = List
     .filled_by(shelf_count, at => at)
     .find_where(at => not model.can_be_met(products, shelves, left, at))
-  _ = Stock(model.catalog_of(products), shelves, withdrawn) catch e {
+  _ = Stock(convert.catalog_of(products), shelves, withdrawn) catch e {
     expect unmet is some(at) and e.name == shelves[at].name
     return
   }
