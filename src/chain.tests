@@ -18,6 +18,48 @@ fn Chain.drop_product(edit self, product: Int) {
   _ = @drop_among([@place_of(product)], 1, (_, _) => true)
 }
 
+fn Chain.drop_all_forced(edit self) -> List<Drop> {
+  var drops = List<Drop>()
+  while not @forced.is_empty() { drops.append(@drop_forced()) }
+  drops
+}
+
+fn Chain.drop_until_it_fits(edit self) -> List<Drop> {
+  var drops = List<Drop>()
+  while @stock.is_overfull() { drops.append(@drop_cheapest()) }
+  drops
+}
+
+// Repeats a chain's drops in the plain chain.
+type Follower { plain: PlainChain, is_stocked: List<Bool>, dropped: List<Size> = [] }
+
+fn Follower.new(products: [Item]) -> Follower {
+  Follower { plain: PlainChain(products), is_stocked: List.filled(products.size, true) }
+}
+
+// `check` is given each drop, and the follower as it stands just before that drop.
+fn Follower.follow(edit self, drops: [Drop], check: fn(Drop, Follower)) {
+  for next in drops {
+    check(next, self)
+    @plain.drop_product(next.product)
+    @is_stocked[next.product] = false
+    @dropped.push(next.product)
+  }
+}
+
+fn Follower.check_cost(self, next: Drop) {
+  expect (@plain.cost(next.product) - next.cost).abs() < 1e-10
+}
+
+fn Follower.check_endings(self, take chain: Chain) {
+  for i, found in chain.into_destinations().endings(@dropped) {
+    expected = @plain.exits(@dropped[i])
+    for ending, state in ending_states(@is_stocked) {
+      expect (found[ending] - expected[state]).abs() < 1e-12
+    }
+  }
+}
+
 fn shuffled_unprotected(products: [Item], seed: Int) -> List<Int> {
   var order = List.filled_by(products.size, i => i).filter(i => not products[i].is_protected)
   var rng = random.new(seed)
@@ -122,33 +164,18 @@ test "shoppers end up where the model says, across several full-size blocks, til
 
 // Lets the chain choose its own drops, and follows them with the plain chain.
 fn check_against_plain(products: [Item], drops: Size, blocking: Blocking) {
-  var chain = convert.chain_of(products, drops, blocking), plain = PlainChain(products)
-  var dropped = List<Size>(), is_stocked = List.filled(products.size, true)
-  while dropped.size < drops {
-    for next in chain.drop_cheapest() {
-      expect (plain.cost(next.product) - next.cost).abs() < 1e-10
-      for other, product in products {
-        expect product.is_protected
-          or not is_stocked[other]
-          or plain.cost(other) > next.cost - 1e-10
-      }
-
-      plain.drop_product(next.product)
-      is_stocked[next.product] = false
-      dropped.push(next.product)
+  var chain = convert.chain_of(products, drops, blocking), follower = Follower(products)
+  follower.follow(chain.drop_until_it_fits(), (next, before) => {
+    before.check_cost(next)
+    for other, product in products {
+      expect product.is_protected
+        or not before.is_stocked[other]
+        or before.plain.cost(other) > next.cost - 1e-10
     }
-  }
+  })
 
-  check_plain_endings(chain, plain, dropped, is_stocked)
-}
-
-fn check_plain_endings(take chain: Chain, plain: PlainChain, dropped: [Size], is_stocked: [Bool]) {
-  for i, found in chain.into_destinations().endings(dropped) {
-    expected = plain.exits(dropped[i])
-    for ending, state in ending_states(is_stocked) {
-      expect (found[ending] - expected[state]).abs() < 1e-12
-    }
-  }
+  expect follower.dropped.size == drops
+  follower.check_endings(chain)
 }
 
 test "each drop is the plain chain's cheapest, even when it wasn't on the shortlist" (
@@ -217,13 +244,8 @@ test "a full table gives the same drops as its lists" (shape: Shape, seed: Int) 
   products = samples.random_products(20, shape, seed)
   drops = products.count(product => not product.is_protected)
   var full = Chain(convert.stock_of(products, drops), full_table(products))
-  var plain = PlainChain(products)
-  while full.stock.is_overfull() {
-    for next in full.drop_cheapest() {
-      expect (plain.cost(next.product) - next.cost).abs() < 1e-10
-      plain.drop_product(next.product)
-    }
-  }
+  var follower = Follower(products)
+  follower.follow(full.drop_until_it_fits(), (next, before) => before.check_cost(next))
 }
 
 test "drops are made early only while that's less work" {
@@ -239,14 +261,10 @@ test "the most extreme numbers that are allowed lose no shopper in any stage" (
 ) {
   products = samples.extreme_products(24, shape, seed)
   drops = products.count(product => not product.is_protected)
-  var chain = convert.chain_of(products, drops, small.blocking()), dropped = List<Size>()
-  while chain.stock.is_overfull() {
-    for next in chain.drop_cheapest() {
-      expect next.cost.is_finite()
-      dropped.push(next.product)
-    }
-  }
-
+  var chain = convert.chain_of(products, drops, small.blocking())
+  made = chain.drop_until_it_fits()
+  expect made.all(drop => drop.cost.is_finite())
+  dropped = made.map(drop => drop.product)
   for row in chain.into_destinations().endings(dropped) { expect (row.sum() - 1.0).abs() < 1e-12 }
 }
 
@@ -261,20 +279,17 @@ test "each drop is the cheapest to nine digits, however far apart the sizes of t
     product.margin *= 10.0.powi(rng.between(-20, 20))
   }
 
-  var stocked = List.filled_by(40, at => at).filter(at => not products[at].is_protected)
-  var chain = convert.chain_of(products, stocked.size, small.blocking())
-  var plain = PlainChain(products)
-  while chain.stock.is_overfull() {
-    for next in chain.drop_cheapest() {
-      error = 1e-9 * plain.scale(next.product) + 1e-40
-      expect (plain.cost(next.product) - next.cost).abs() <= error
-      expect stocked.all(
-        other => plain.cost(other) + 1e-9 * plain.scale(other) >= next.cost - error
-      )
-      plain.drop_product(next.product)
-      stocked.retain(other => other != next.product)
+  unprotected = List.filled_by(40, at => at).filter(at => not products[at].is_protected)
+  var chain = convert.chain_of(products, unprotected.size, small.blocking())
+  var follower = Follower(products)
+  follower.follow(chain.drop_until_it_fits(), (next, before) => {
+    plain = before.plain
+    error = 1e-9 * plain.scale(next.product) + 1e-40
+    expect (plain.cost(next.product) - next.cost).abs() <= error
+    for other in unprotected.filter(at => before.is_stocked[at]) {
+      expect plain.cost(other) + 1e-9 * plain.scale(other) >= next.cost - error
     }
-  }
+  })
 }
 
 // How many batches it takes to drop four fifths of the products.
@@ -306,12 +321,6 @@ test "batches stay large when each drop makes the next, in a full table" {
   expect batches_for(items, Chances.of_rows(rows)) == 5
 }
 
-fn Chain.drop_all_forced(edit self) -> List<Drop> {
-  var drops = List<Drop>()
-  while not @forced.is_empty() { drops.append(@drop_forced()) }
-  drops
-}
-
 // Puts the products on shelves, and follows the chain's drops with the model and the plain chain.
 fn check_shelved(
   take products: List<Item>,
@@ -325,30 +334,22 @@ fn check_shelved(
   table = if each(false, true) { full_table(products) } else { convert.chances_of(products) }
   stock = Stock(convert.catalog_of(products), shelves, withdrawn)
   var chain = Chain(stock, table, blocking, withdrawn)
-  var plain = PlainChain(products), dropped = List<Size>()
-  for next in chain.drop_all_forced() {
-    expect (plain.cost(next.product) - next.cost).abs() < 1e-10
-    plain.drop_product(next.product)
-    dropped.push(next.product)
+  var follower = Follower(products)
+  follower.follow(chain.drop_all_forced(), (next, before) => before.check_cost(next))
+  expect follower.dropped == withdrawn
+  follower.follow(chain.drop_until_it_fits(), (next, before) => {
+    spaces = model.needed_spaces(products, shelves, before.is_stocked)
+    expect spaces.get(next.product) == next.needed
+    before.check_cost(next)
+    rate = (next.cost - 1e-10) / F64(next.needed)
+    expect spaces.all((other, needed) => (before.plain.cost(other) + 1e-10) / F64(needed) > rate)
+  })
+
+  for at in 0..shelf_count {
+    expect model.excess(products, shelves, follower.is_stocked, at) <= 0
   }
 
-  expect dropped == withdrawn
-  var is_stocked = model.without(products, withdrawn)
-  while chain.stock.is_overfull() {
-    for next in chain.drop_cheapest() {
-      spaces = model.needed_spaces(products, shelves, is_stocked)
-      expect spaces.get(next.product) == next.needed
-      expect (plain.cost(next.product) - next.cost).abs() < 1e-10
-      rate = (next.cost - 1e-10) / F64(next.needed)
-      expect spaces.all((other, needed) => (plain.cost(other) + 1e-10) / F64(needed) > rate)
-      plain.drop_product(next.product)
-      is_stocked[next.product] = false
-      dropped.push(next.product)
-    }
-  }
-
-  for at in 0..shelf_count { expect model.excess(products, shelves, is_stocked, at) <= 0 }
-  check_plain_endings(chain, plain, dropped, is_stocked)
+  follower.check_endings(chain)
 }
 
 test "with shelves, each drop is the permitted one that loses least for its needed space" (
@@ -432,12 +433,8 @@ test "protected products need no rows, so they don't stop a plan for lack of mem
   set_time_limit(120s)
   products =
     List.filled_by(300_000, i => Item { ..model.product(1.0, 1.0, []), is_protected: i >= 3 })
-  var chain = convert.chain_of(products, 2, Blocking { early_drops: 1 }), dropped = List<Size>()
-  while chain.stock.is_overfull() {
-    dropped.extend(chain.drop_cheapest().map(drop => drop.product))
-  }
-
-  expect dropped == [0, 1]
+  var chain = convert.chain_of(products, 2, Blocking { early_drops: 1 })
+  expect chain.drop_until_it_fits().map(drop => drop.product) == [0, 1]
 }
 
 // Makes every drop, and returns how many that was, and the most cells that were held at once. Rows

@@ -1,5 +1,4 @@
-// Turns the model's items into the planner's own types, and back, so that tests can compare the
-// two.
+// Builds the planner's own types from the model's items, so that tests can compare the two.
 import ./catalog { Product, Shelf }
 import ./chain { Blocking, Chain }
 import ./chances { Chances, Link }
