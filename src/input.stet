@@ -16,8 +16,7 @@ data Shelving { shelf_column: Size, width_column: Size, known: Map<Text, Size> }
 
 pub type InputError =
   | not_utf8(line: Size)
-  | missing_column(name: Text)
-  | missing_shelf_column(line: Size, name: Text)
+  | missing_column(name: Text, line: Size?)
   | bad_row(line: Size, Mistake)
   | chances_over_one(product: Text, total: F64)
 
@@ -38,8 +37,8 @@ pub InputError is Shown {
   fn text(self) -> LogLine {
     match self {
       :not_utf8(line) => "line {line}: the text isn't UTF-8"
-      :missing_column(name) => "the header has no column called {name}"
-      :missing_shelf_column(line, name) => "line {line}: the header has no column called {name}"
+      :missing_column(name, none) => "the header has no column called {name}"
+      :missing_column(name, some(line)) => "line {line}: the header has no column called {name}"
       :bad_row(line, mistake) => "line {line}: {mistake}"
       :chances_over_one(product, total) =>
         "the chances from {product} add up to {total.round_to(9)}, which is over 1"
@@ -104,9 +103,9 @@ pub fn read_shelves(text: Str) -> List<Shelf> {
   }
 
   var rows = sheet.open(text)
-  name_column = find_shelf_column(rows, "shelf")
-  space_column = find_shelf_column(rows, "space")
-  least_column = find_shelf_column(rows, "least")
+  name_column = find_column(rows, "shelf", rows.line)
+  space_column = find_column(rows, "space", rows.line)
+  least_column = find_column(rows, "least", rows.line)
 
   var shelves = List<Shelf>(), names = Set<Text>()
   while sheet.next(edit rows, text) {
@@ -316,7 +315,7 @@ pub fn by_name(products: [Product]) -> Map<Text, Size> {
 }
 
 fn Shelving.new(rows: csv.Reader, shelves: [Shelf]) -> Shelving {
-  claim if fails { fails InputError.missing_shelf_column(_, _) }
+  claim if fails { fails InputError.missing_column(_, _) }
   claim if succeeds {
     rows.names.find_where(header => header == "shelf") == result.shelf_column
       and rows.names.find_where(header => header == "width") == result.width_column
@@ -333,8 +332,8 @@ fn Shelving.new(rows: csv.Reader, shelves: [Shelf]) -> Shelving {
   var known = Map<Text, Size>()
   for index, shelf in shelves { known[shelf.name] = index }
   Shelving {
-    shelf_column: find_shelf_column(rows, "shelf"),
-    width_column: find_shelf_column(rows, "width"),
+    shelf_column: find_column(rows, "shelf", rows.line),
+    width_column: find_column(rows, "width", rows.line),
     known,
   }
 }
@@ -382,12 +381,9 @@ fn named_products(
   (from, to)
 }
 
-fn find_column(rows: csv.Reader, name: Str) -> Size {
-  rows.names.find_where(header => header == name) else fail InputError.missing_column(name)
-}
-
-fn find_shelf_column(rows: csv.Reader, name: Str) -> Size {
-  find_column(rows, name) catch _ { fail InputError.missing_shelf_column(rows.line, name) }
+// The refusal cites `line`, if there is one. Only those about the shelves' columns do.
+fn find_column(rows: csv.Reader, name: Str, line: Size? = none) -> Size {
+  rows.names.find_where(header => header == name) else fail InputError.missing_column(name, line)
 }
 
 fn whole_number(rows: csv.Reader, column: Size, low: Size) -> Size {

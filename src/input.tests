@@ -101,8 +101,11 @@ test "a total is judged as it's written, however its decimals round to floats" (
 }
 
 test "a missing column or cell is refused" {
-  expect read_products("") fails InputError.missing_column("name")
-  expect read_products("name,demand,margin,protect\n") fails InputError.missing_column("protected")
+  expect read_products("") fails InputError.missing_column("name", none)
+  expect read_products("name,demand,margin,protect\n") fails InputError.missing_column(
+    "protected",
+    none,
+  )
   expect read_products("{header}a,1,1") fails csv.ParseError { line: 2, kind: :wrong_cell_count }
 }
 
@@ -156,11 +159,11 @@ test "a space, a least or a width is digits alone, in its range" {
 }
 
 test "a missing column about shelves is refused with the header's line" {
-  expect read_shelves("") fails InputError.missing_shelf_column(1, "shelf")
-  expect read_shelves("\nshelf,space\n") fails InputError.missing_shelf_column(2, "least")
-  expect read_products("shelf,{header}", List<Shelf>()) fails InputError.missing_shelf_column(
-    1,
+  expect read_shelves("") fails InputError.missing_column("shelf", some(1))
+  expect read_shelves("\nshelf,space\n") fails InputError.missing_column("least", some(2))
+  expect read_products("shelf,{header}", List<Shelf>()) fails InputError.missing_column(
     "width",
+    some(1),
   )
 }
 
