@@ -190,7 +190,7 @@ tested,** and so are taking the options from the command line and printing the r
 
 **Also proved:**
 - The products to withdraw are the ones that are named, in order. The names are refused just when
-  one isn't a product's or a product is named twice (`input.find_withdrawn`).
+  one isn't a product's or a product is named twice (`withdrawals.find_withdrawn`).
 - The command exits with 1 just when a plan is refused. Once its arguments are accepted, it exits
   with 0 only if none of its output was lost.
 - The matrix product's inner loop gives the same bits with and without AVX-512.

@@ -62,3 +62,16 @@ pub spec fn are_valid(products: [Product]) -> Bool {
       and every earlier in 0..at { products[earlier].name != product.name }
   }
 }
+
+pub fn by_name(products: [Product]) -> Map<Text, Size> {
+  claim is_index(result, products)
+
+  var known = Map<Text, Size>()
+  for index, product in products { known[product.name] = index }
+  known
+}
+
+pub spec fn is_index(known: Map<Text, Size>, products: [Product]) -> Bool {
+  (every name, index in known { index < products.size and products[index].name == name })
+    and every product in products { known.has(product.name) }
+}

@@ -1,6 +1,6 @@
-// Reads the planner's CSV files, and the names to withdraw. Every number's range is checked here.
+// Reads the planner's CSV files. Every number's range is checked here.
 import csv
-import ./catalog { Product, Shelf, Width, are_distinct, are_valid, max_whole_number }
+import ./catalog { Product, Shelf, Width, are_valid, max_whole_number }
 import ./chances { Chances, Link, Pair, lists_hold, times_paired }
 import ./pair_set { PairSet }
 import ./sheet { cell, cell_in, has_no_line_breaks, number_in, records }
@@ -61,17 +61,6 @@ pub Mistake is Shown {
       :repeated_shelf(name) => "the shelf {name} is already listed"
       :unknown_shelf(name) => "there's no shelf called {name}"
       :bad_whole_number(column, cell, low) => "the {column} must be a whole number from {low} to {max_whole_number}, in digits, not {cell}"
-    }
-  }
-}
-
-pub type BadWithdrawal = unknown(Text) | repeated(Text)
-
-pub BadWithdrawal is Shown {
-  fn text(self) -> LogLine {
-    match self {
-      :unknown(name) => "there's no product called {name}"
-      :repeated(name) => "the product {name} is named twice"
     }
   }
 }
@@ -226,7 +215,7 @@ pub fn read_substitutes(text: Str, products: [Product]) -> Chances {
 
   var rows = sheet.open(text), lists = List.filled(products.size, List<Link>())
   columns = find_columns(rows)
-  known = by_name(products)
+  known = catalog.by_name(products)
   var listed = PairSet()
   spec var pairs = List<Pair>()
   while sheet.next(edit rows, text) {
@@ -257,61 +246,6 @@ pub fn read_substitutes(text: Str, products: [Product]) -> Chances {
 
   prove are_all_held(Rows { pairs }, text, products, table)
   table
-}
-
-// Reads the same kind of table, but only checks each row by itself.
-pub fn read_pairs(text: Str, products: [Product], known: Map<Text, Size>) -> List<Pair> {
-  var rows = sheet.open(text), pairs = List<Pair>()
-  columns = find_columns(rows)
-  while sheet.next(edit rows, text) {
-    (from, to) = named_products(rows, columns, products, known)
-    pairs.push(Pair { from, to, chance: number(rows, columns.chance, 0.0, 1.0) })
-  }
-
-  pairs
-}
-
-// Finds the products that are named for withdrawal, as a file's cells would name them.
-pub fn find_withdrawn(names: [Text], products: [Product]) -> List<Size> {
-  claim if succeeds {
-    are_distinct(result, products) and are_named(result, names, products)
-  }
-
-  claim if fails {
-    any at in 0..names.size {
-      (every product in products { product.name != names[at].trim() })
-        or any earlier in 0..at { names[earlier].trim() == names[at].trim() }
-    }
-  }
-
-  if names.is_empty() { return [] }
-  known = by_name(products)
-  var withdrawn = List<Size>(), is_withdrawn = List.filled(products.size, false)
-  for at, given in names {
-    invariant are_named(withdrawn, names[..at], products) and is_withdrawn.size == products.size
-    invariant every product: Size {
-      withdrawn.count(each => each == product)
-        == Int(product < products.size and is_withdrawn[product])
-    }
-
-    name = given.trim()
-    product = known.get(name) else fail BadWithdrawal.unknown(name)
-    if replace(edit is_withdrawn[product], true) { fail BadWithdrawal.repeated(name) }
-
-    withdrawn.push(product)
-  }
-
-  withdrawn
-}
-
-pub fn read_columns(header: Str) -> Columns { find_columns(sheet.open(header)) }
-
-pub fn by_name(products: [Product]) -> Map<Text, Size> {
-  claim is_index(result, products)
-
-  var known = Map<Text, Size>()
-  for index, product in products { known[product.name] = index }
-  known
 }
 
 fn Shelving.new(rows: csv.Reader, shelves: [Shelf]) -> Shelving {
@@ -345,7 +279,7 @@ fn Shelving.read(self, rows: csv.Reader) -> (Size, Width) {
   (shelf, whole_number(rows, @width_column, 1))
 }
 
-fn find_columns(rows: csv.Reader) -> Columns {
+pub fn find_columns(rows: csv.Reader) -> Columns {
   from = find_column(rows, "from")
   to = find_column(rows, "to")
   chance = find_column(rows, "chance")
@@ -354,20 +288,20 @@ fn find_columns(rows: csv.Reader) -> Columns {
   Columns { count: all.size, from, to, chance, ignored }
 }
 
-fn named_products(
+pub fn named_products(
   rows: csv.Reader,
   columns: Columns,
   products: [Product],
   known: Map<Text, Size>,
 ) -> (Size, Size) {
   claim if succeeds { result.0 != result.1 }
-  claim if fails and is_index(known, products) {
+  claim if fails and catalog.is_index(known, products) {
     not known.has(cell(rows, columns.from))
       or not known.has(cell(rows, columns.to))
       or cell(rows, columns.from) == cell(rows, columns.to)
   }
 
-  claim if succeeds and is_index(known, products) {
+  claim if succeeds and catalog.is_index(known, products) {
     products.get(result.0)?.name == cell(rows, columns.from)
       and products.get(result.1)?.name == cell(rows, columns.to)
   }
@@ -395,7 +329,7 @@ fn whole_number(rows: csv.Reader, column: Size, low: Size) -> Size {
   fail InputError.bad_row(rows.line, :bad_whole_number(rows.names[column], text, low))
 }
 
-fn number(rows: csv.Reader, column: Size, low: F64, high: F64) -> F64 {
+pub fn number(rows: csv.Reader, column: Size, low: F64, high: F64) -> F64 {
   claim succeeds == (cell(rows, column).to_float() is some(value) and low <= value <= high)
   claim if succeeds { cell(rows, column).to_float() == result }
 
@@ -520,14 +454,4 @@ proof fn repeat_is_a_mistake(text: [u8], products: [Product], pairs: [Pair], fro
   require 0 <= from < products.size, products[from].name.bytes == cell_in(text, pairs.size, "from")
   require 0 <= to < products.size, products[to].name.bytes == cell_in(text, pairs.size, "to")
   claim not is_good_pair(text, pairs.size, products)
-}
-
-pub spec fn are_named(listed: [Size], names: [Text], products: [Product]) -> Bool {
-  listed.size == names.size
-    and every at in 0..names.size { products.get(listed[at])?.name == names[at].trim() }
-}
-
-pub spec fn is_index(known: Map<Text, Size>, products: [Product]) -> Bool {
-  (every name, index in known { index < products.size and products[index].name == name })
-    and every product in products { known.has(product.name) }
 }

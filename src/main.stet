@@ -9,6 +9,7 @@ import ./input
 import ./pieces
 import ./plan
 import ./report
+import ./withdrawals
 
 const exit_no_plan: u8 = 1
 const exit_bad_input: u8 = 2
@@ -82,7 +83,7 @@ fn main() -> u8 {
   // A failure that escaped would exit with 1 too.
   claim succeeds and (result == 1) == (plan.make failed _)
   claim if succeeds and result == 0 { cli.read failed _ or io.with_stdout returned _ }
-  claim before plan.make(withdrawn: given) { input.find_withdrawn returned given }
+  claim before plan.make(withdrawn: given) { withdrawals.find_withdrawn returned given }
 
   options = cli.read<Options>("shelf-range") catch e { return cli.report(e) }
   var unended = Set<Text>()
@@ -91,7 +92,8 @@ fn main() -> u8 {
     return complain(exit_bad_input, e.message)
   }
 
-  withdrawn = input.find_withdrawn(options.withdraw.map(name => name.text()), products) catch e {
+  names = options.withdraw.map(name => name.text())
+  withdrawn = withdrawals.find_withdrawn(names, products) catch e {
     return complain(exit_bad_input, "--withdraw: {e}")
   }
 

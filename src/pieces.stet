@@ -8,6 +8,7 @@ import ./draft { Draft }
 import ./input { Columns }
 import ./names { Names }
 import ./pairs
+import ./sheet
 
 // A piece and all that's made from it fit in the second-level cache.
 const default_piece_size = 256 * 1024
@@ -61,9 +62,9 @@ fn read<E: Copy>(
   header = first[..header_size].utf8() else fail GaveUp {}
   layout = Layout {
     header,
-    columns: input.read_columns(header) catch _ { fail GaveUp {} },
+    columns: read_columns(header) catch _ { fail GaveUp {} },
     names: Names(products),
-    by_name: input.by_name(products),
+    by_name: catalog.by_name(products),
   }
 
   starts =
@@ -119,5 +120,19 @@ fn Layout.pairs_in(self, piece: Piece, products: [Product]) -> List<Pair> {
   }
 
   lines = piece.text[piece.start..piece.end].utf8() else fail GaveUp {}
-  input.read_pairs("{@header}{lines}", products, @by_name) catch _ { fail GaveUp {} }
+  read_pairs("{@header}{lines}", products, @by_name) catch _ { fail GaveUp {} }
 }
+
+// Reads unusual rows with the CSV library. It only checks each row by itself.
+fn read_pairs(text: Str, products: [Product], known: Map<Text, Size>) -> List<Pair> {
+  var rows = sheet.open(text), pairs = List<Pair>()
+  columns = input.find_columns(rows)
+  while sheet.next(edit rows, text) {
+    (from, to) = input.named_products(rows, columns, products, known)
+    pairs.push(Pair { from, to, chance: input.number(rows, columns.chance, 0.0, 1.0) })
+  }
+
+  pairs
+}
+
+fn read_columns(header: Str) -> Columns { input.find_columns(sheet.open(header)) }

@@ -248,7 +248,7 @@ test "each mistake is left to the plain reader" {
 }
 
 test "the usual rows don't need the CSV library" {
-  columns = input.read_columns("to,note,from,chance")
+  columns = read_columns("to,note,from,chance")
   text = "\np5,,p6,0.25\r\n\"Tea, green\",\"a, b\",\"p5\",1e-3\n"
   expect pairs.read(text + " ".repeat(pairs.padding), 1, u32(text.size), columns, Names(catalog(8)))
     == [Pair { from: 6, to: 5, chance: 0.25 }, Pair { from: 5, to: 0, chance: 0.001 }]
