@@ -245,7 +245,7 @@ the pivot. Most of the time goes to a SIMD matrix product that runs on every cor
 - **Destinations** come from a blocked back substitution (src/destinations.stet). An early drop's
   are bounded first, and only those that the report could name are solved (src/outcomes.stet).
 - **The substitutes** are read in pieces on every core (src/pieces.stet). A pipe, or a file with a
-  mistake, is left to the plain reader (src/input.stet).
+  mistake, is left to the plain reader (src/input/substitutes_file.stet).
 
 On four shared 2 GHz cores with AVX-512, with files from bench/make_load.py:
 

@@ -5,7 +5,10 @@ import io
 import system
 import ./catalog { Limit, Product }
 import ./chances { Chances }
-import ./input
+import ./input/errors { InputError }
+import ./input/products_file
+import ./input/shelves_file
+import ./input/substitutes_file
 import ./pieces
 import ./plan
 import ./report
@@ -44,20 +47,36 @@ type BadFile { message: Text }
 fn read_text(file: cli.File, edit unended: Set<Text>) -> Text {
   bytes = io.read(file.path()) catch e { fail BadFile { message: e.unquoted() } }
   if not bytes.ends_with("\n") { unended.add("{file.path()}") }
-  input.decode(bytes) catch e { fail BadFile { message: "{file.path()}: {e}" } }
+  decode(bytes) catch e { fail BadFile { message: "{file.path()}: {e}" } }
+}
+
+fn decode(take bytes: List<u8>) -> Text {
+  if bytes.utf8() is none {
+    var line = 1
+    for text in bytes.split('\n') {
+      if text.utf8() is none { fail InputError.not_utf8(line) }
+      line += 1
+    }
+  }
+
+  bytes.into_text() else panic("a text is UTF-8 if each of its lines is")
 }
 
 fn read_limit(options: Options, edit unended: Set<Text>) -> Limit {
   if options.capacity is some(capacity) { return :capacity(capacity) }
   file = options.shelves else panic("one of the two options is given")
   text = read_text(file, edit unended)
-  :shelves(input.read_shelves(text) catch e { fail BadFile { message: "{file.path()}: {e}" } })
+  :shelves(shelves_file.read_shelves(text) catch e {
+    fail BadFile { message: "{file.path()}: {e}" }
+  })
 }
 
 fn read_products(file: cli.File, limit: Limit, edit unended: Set<Text>) -> List<Product> {
   text = read_text(file, edit unended)
   shelves = if limit is :shelves(listed) { listed[..] } else { none }
-  input.read_products(text, shelves) catch e { fail BadFile { message: "{file.path()}: {e}" } }
+  products_file.read_products(text, shelves) catch e {
+    fail BadFile { message: "{file.path()}: {e}" }
+  }
 }
 
 fn read_substitutes(file: cli.File, products: [Product], edit unended: Set<Text>) -> Chances {
@@ -67,7 +86,9 @@ fn read_substitutes(file: cli.File, products: [Product], edit unended: Set<Text>
   }
 
   text = read_text(file, edit unended)
-  input.read_substitutes(text, products) catch e { fail BadFile { message: "{file.path()}: {e}" } }
+  substitutes_file.read_substitutes(text, products) catch e {
+    fail BadFile { message: "{file.path()}: {e}" }
+  }
 }
 
 fn complain(exit_code: u8, message: Str) -> u8 {

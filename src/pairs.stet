@@ -3,7 +3,7 @@
 import masks
 import ./chances { Pair }
 import ./fraction
-import ./input { Columns }
+import ./input/substitutes_file { Columns }
 import ./names { Guess, Names }
 
 // Separators are found a block at a time, so a text needs this many more bytes after its rows.

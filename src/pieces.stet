@@ -1,11 +1,12 @@
 // Reads a long substitutes file a piece at a time, on all cores. If anything is amiss it gives up,
-// and leaves the file to `input.read_substitutes`, which says what's wrong and where.
+// and leaves the file to the plain reader, which says what's wrong and where.
 import cores
 import io
 import ./catalog { Product }
 import ./chances { Chances, Pair }
 import ./draft { Draft }
-import ./input { Columns }
+import ./input/cells { number }
+import ./input/substitutes_file { Columns, find_columns, named_products }
 import ./names { Names }
 import ./pairs
 import ./sheet
@@ -126,13 +127,13 @@ fn Layout.pairs_in(self, piece: Piece, products: [Product]) -> List<Pair> {
 // Reads unusual rows with the CSV library. It only checks each row by itself.
 fn read_pairs(text: Str, products: [Product], known: Map<Text, Size>) -> List<Pair> {
   var rows = sheet.open(text), pairs = List<Pair>()
-  columns = input.find_columns(rows)
+  columns = find_columns(rows)
   while sheet.next(edit rows, text) {
-    (from, to) = input.named_products(rows, columns, products, known)
-    pairs.push(Pair { from, to, chance: input.number(rows, columns.chance, 0.0, 1.0) })
+    (from, to) = named_products(rows, columns, products, known)
+    pairs.push(Pair { from, to, chance: number(rows, columns.chance, 0.0, 1.0) })
   }
 
   pairs
 }
 
-fn read_columns(header: Str) -> Columns { input.find_columns(sheet.open(header)) }
+fn read_columns(header: Str) -> Columns { find_columns(sheet.open(header)) }

@@ -29,7 +29,7 @@ fn in_pieces(text: [u8], products: [Product], piece_size: Size) -> Chances? {
 }
 
 fn plainly(text: [u8], products: [Product]) -> Chances? {
-  input.read_substitutes(try text.utf8(), products) catch _ { return none }
+  substitutes_file.read_substitutes(try text.utf8(), products) catch _ { return none }
 }
 
 fn rows_of(table: Chances?, count: Size) -> List<List<F64>>? {
