@@ -3,13 +3,8 @@ import cli
 import cores
 import io
 import system
-import ./catalog { Limit, Product }
-import ./chances { Chances }
-import ./input/errors { InputError }
-import ./input/products_file
-import ./input/shelves_file
-import ./input/substitutes_file
-import ./pieces
+import ./catalog { Limit }
+import ./input/files { Files }
 import ./plan
 import ./report
 import ./withdrawals
@@ -41,54 +36,10 @@ Options is cli.Cli {
   top as "--top N"
 }
 
-type BadFile { message: Text }
-
-// `unended` collects the names of the files that don't finish with a line end.
-fn read_text(file: cli.File, edit unended: Set<Text>) -> Text {
-  bytes = io.read(file.path()) catch e { fail BadFile { message: e.unquoted() } }
-  if not bytes.ends_with("\n") { unended.add("{file.path()}") }
-  decode(bytes) catch e { fail BadFile { message: "{file.path()}: {e}" } }
-}
-
-fn decode(take bytes: List<u8>) -> Text {
-  if bytes.utf8() is none {
-    var line = 1
-    for text in bytes.split('\n') {
-      if text.utf8() is none { fail InputError.not_utf8(line) }
-      line += 1
-    }
-  }
-
-  bytes.into_text() else panic("a text is UTF-8 if each of its lines is")
-}
-
-fn read_limit(options: Options, edit unended: Set<Text>) -> Limit {
+fn read_limit(options: Options, edit files: Files) -> Limit {
   if options.capacity is some(capacity) { return :capacity(capacity) }
   file = options.shelves else panic("one of the two options is given")
-  text = read_text(file, edit unended)
-  :shelves(shelves_file.read_shelves(text) catch e {
-    fail BadFile { message: "{file.path()}: {e}" }
-  })
-}
-
-fn read_products(file: cli.File, limit: Limit, edit unended: Set<Text>) -> List<Product> {
-  text = read_text(file, edit unended)
-  shelves = if limit is :shelves(listed) { listed[..] } else { none }
-  products_file.read_products(text, shelves) catch e {
-    fail BadFile { message: "{file.path()}: {e}" }
-  }
-}
-
-fn read_substitutes(file: cli.File, products: [Product], edit unended: Set<Text>) -> Chances {
-  if pieces.read_file(file.path(), products) is some(found) {
-    if not found.has_line_end { unended.add("{file.path()}") }
-    return take found.table
-  }
-
-  text = read_text(file, edit unended)
-  substitutes_file.read_substitutes(text, products) catch e {
-    fail BadFile { message: "{file.path()}: {e}" }
-  }
+  :shelves(files.read_shelves(file.path()))
 }
 
 fn complain(exit_code: u8, message: Str) -> u8 {
@@ -107,9 +58,9 @@ fn main() -> u8 {
   claim before plan.make(withdrawn: given) { withdrawals.find_withdrawn returned given }
 
   options = cli.read<Options>("shelf-range") catch e { return cli.report(e) }
-  var unended = Set<Text>()
-  limit = read_limit(options, edit unended) catch e { return complain(exit_bad_input, e.message) }
-  products = read_products(options.products, limit, edit unended) catch e {
+  var files = Files()
+  limit = read_limit(options, edit files) catch e { return complain(exit_bad_input, e.message) }
+  products = files.read_products(options.products.path(), limit) catch e {
     return complain(exit_bad_input, e.message)
   }
 
@@ -119,7 +70,7 @@ fn main() -> u8 {
   }
 
   if products.size >= min_products_for_huge_pages { cores.use_huge_pages() }
-  table = read_substitutes(options.substitutes, products, edit unended) catch e {
+  table = files.read_substitutes(options.substitutes.path(), products) catch e {
     return complain(exit_bad_input, e.message)
   }
 
@@ -127,7 +78,7 @@ fn main() -> u8 {
     return complain(exit_no_plan, "{e}")
   }
 
-  for name in unended { warn_of_cut(name) }
+  for name in files.unended { warn_of_cut(name) }
   io.with_stdout(add => report.write(products, made, options.top, add)) catch e {
     return complain(exit_lost_report, "the report was lost: {e.unquoted()}")
   }
