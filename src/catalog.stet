@@ -63,6 +63,11 @@ pub spec fn are_valid(products: [Product]) -> Bool {
   }
 }
 
+// No name has a line break in it.
+pub spec fn have_unbroken_names(products: [Product]) -> Bool {
+  every product in products { not product.name.has('\n') and not product.name.has('\r') }
+}
+
 pub fn by_name(products: [Product]) -> Map<Text, Size> {
   claim is_index(result, products)
 

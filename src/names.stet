@@ -1,11 +1,10 @@
 // Finds the product that a CSV cell names, straight from the file's bytes.
-import ./catalog { Product }
+import ./catalog { Product, have_unbroken_names }
 
 // A cell is read a word at a time, so a text needs this many more bytes after its last cell.
 const padding = 8
 
 const needs_quotes = ascii_set(",\"")
-const line_breaks = ascii_set("\r\n")
 const golden_ratio: u64 = 0x9e37_79b9_7f4a_7c15
 
 // Few enough slots are filled that a search seldom looks at a second one.
@@ -31,20 +30,16 @@ pub type Names {
 pub data Guess { last: Size = 0, step: Size = 0 }
 
 pub fn Names.new(products: [Product]) -> Names {
+  // So a cell that has a line break is never found, and is left to be refused.
+  proved require have_unbroken_names(products)
+
   bits = u64(products.size * slots_per_product + 1).bit_width()
   var names = Names { slots: List.filled(1 << bits, u32(0)), shift: 64 - bits }
   for at, product in products {
-    if product.name.find_in(line_breaks) is none and product.name.find_in(needs_quotes) is none {
-      names.add(product.name, at)
-    }
+    if product.name.find_in(needs_quotes) is none { names.add(product.name, at) }
   }
 
-  for at, product in products {
-    if product.name.find_in(line_breaks) is none {
-      names.add("\"{product.name.replace("\"", "\"\"")}\"", at)
-    }
-  }
-
+  for at, product in products { names.add("\"{product.name.replace("\"", "\"\"")}\"", at) }
   names
 }
 

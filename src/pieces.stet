@@ -29,6 +29,7 @@ data Piece { text: List<u8>, start: u32, end: u32 }
 pub data Contents { table: Chances, has_line_end: Bool }
 
 pub fn read_file(path: Path, products: [Product]) -> Contents? {
+  proved require catalog.have_unbroken_names(products)
   claim if result is some(found) { found.table.is_valid(products.size) }
 
   {
@@ -55,6 +56,7 @@ fn read<E: Copy>(
   piece_size: Size,
   read_at: concurrent fn(Int, edit [u8]) fails E,
 ) -> Chances {
+  proved require catalog.have_unbroken_names(products)
   claim if succeeds { result.is_valid(products.size) }
 
   var first = List.filled(min(size, piece_size), u8(0))

@@ -5,7 +5,7 @@ const odd_names: [Str] = [
   "Tea, green",
   `12" pizza`,
   "Café",
-  "two\nlines",
+  "two lines",
   "a name of more than 16 bytes",
 ]
 
@@ -44,7 +44,7 @@ fn spelled(edit rng: random.Rng, cell: Str) -> Text {
   if rng.chance(0.02) { " {cell} " } else { cell }
 }
 
-// A valid file, in which product 3 is named only if a cell may have a line break.
+// A valid file, unless it `may_break`, and then each cell that names product 3 has a line break.
 fn random_file(edit rng: random.Rng, products: [Product], may_break: Bool) -> List<u8> {
   var columns: List<Str> = ["from", "to", "chance", "note"]
   columns.truncate(rng.between(3, 4))
@@ -53,10 +53,7 @@ fn random_file(edit rng: random.Rng, products: [Product], may_break: Bool) -> Li
   var lines: List<Text> = [columns.join(",")], listed = Set<(Int, Int)>()
   for _ in 0..rng.below(40) {
     (from, to) = (rng.below(products.size), rng.below(products.size))
-    if from == to or listed.has((from, to)) or ((from == 3 or to == 3) and not may_break) {
-      continue
-    }
-
+    if from == to or listed.has((from, to)) { continue }
     listed.add((from, to))
     var cells = List<Text>()
     for column in columns {
@@ -67,7 +64,8 @@ fn random_file(edit rng: random.Rng, products: [Product], may_break: Bool) -> Li
         else => ["", "fitted", "é, \"so\"", "x".repeat(600)][rng.below(4)]
       }
 
-      cells.push(spelled(edit rng, cell))
+      written = if may_break { cell.replace("two lines", "two\nlines") } else { cell }
+      cells.push(spelled(edit rng, written))
     }
 
     lines.push(cells.join(","))

@@ -26,6 +26,8 @@ pub fn Files.read_products(edit self, path: Path, limit: Limit) -> List<Product>
 
 // The plain reader takes whatever the quick one gives up on.
 pub fn Files.read_substitutes(edit self, path: Path, products: [Product]) -> Chances {
+  proved require catalog.have_unbroken_names(products)
+
   if pieces.read_file(path, products) is some(found) {
     if not found.has_line_end { @unended.add("{path}") }
     return take found.table

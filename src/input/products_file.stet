@@ -1,6 +1,6 @@
 // Reads the products file.
 import csv
-import ../catalog { Product, Shelf, Width, are_valid }
+import ../catalog { Product, Shelf, Width, are_valid, have_unbroken_names }
 import ../sheet { cell, cell_in, has_no_line_breaks, number_in, records }
 import ./cells { find_column, is_whole, number, whole_number, whole_value }
 import ./errors { InputError }
@@ -28,7 +28,7 @@ pub fn read_products(text: Str, shelves: [Shelf]? = none) -> List<Product> {
     }
   }
 
-  claim if succeeds { are_valid(result) }
+  claim if succeeds { are_valid(result) and have_unbroken_names(result) }
   claim if fails InputError.bad_row(_, _) {
     any row in 0..records(text).size {
       not is_good_product(text, row) or not is_good_place(text, row, shelves)
@@ -56,6 +56,7 @@ pub fn read_products(text: Str, shelves: [Shelf]? = none) -> List<Product> {
       is_placed_in(text, row, shelves, product.shelf, product.width)
     }
 
+    invariant have_unbroken_names(products)
     invariant are_valid(products) and every product in products { names.has(product.name) }
     invariant every known in names {
       any product in products { product.name == known }
