@@ -19,7 +19,7 @@ import ./destinations { Destinations, EarlyDrops }
 import ./factors { Factors }
 import ./inverse { Inverse }
 import ./ledger {
-  Account, Drop, Step, are_cheapest, are_current, have_same_products, is_settled, ranks_of,
+  Account, Drop, Step, are_cheapest_drops, are_current, have_same_products, is_settled, ranks_of,
   times_dropped, times_held,
 }
 import ./least
@@ -253,7 +253,7 @@ pub fn Chain.drop_cheapest(edit self) -> List<Drop> {
   claim is_settled(old @accounts, @accounts, result)
   claim has_lost(old @stock, @stock, result)
   claim are_permitted(result, @stock.products, @stock.shelves, (old @stock).is_stocked)
-  claim are_cheapest(result, old @accounts)
+  claim are_cheapest_drops(result, old @accounts)
 
   limit = @batch_limit()
   (places, unlisted) = @guess_drops(limit + (3 * limit).ceil_div(8))
@@ -336,7 +336,7 @@ fn Chain.drop_among(
   proved require @forced.is_empty()
   proved require 0 <= places[0] < @accounts.size and @accounts[places[0]].rank().is_permitted()
   claim if comes_first((old @accounts)[places[0]].rank(), ranks_of(old @accounts)) {
-    are_cheapest(result.0, old @accounts)
+    are_cheapest_drops(result.0, old @accounts)
   }
 
   claim is_settled(old @accounts, @accounts, result.0) and @forced.is_empty()

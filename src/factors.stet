@@ -92,7 +92,7 @@ pub fn Factors.drop_batch(
   claim ledger.are_made_from(result, batch.steps, old accounts)
   claim ledger.is_settled(old accounts, accounts, result)
   claim if ledger.is_well_chosen(batch.steps, old accounts, is_shortlisted) {
-    ledger.are_cheapest(result, old accounts)
+    ledger.are_cheapest_drops(result, old accounts)
   }
 
   positions = batch.steps.map(step => @position_of[step.rank.product])

@@ -5,7 +5,7 @@ part proofs/ledger
 
 import ./matrix { lanes }
 import ./onward { Onward, Sums }
-import ./ranks { Needed, Rank, comes_first, has_rank }
+import ./ranks { Needed, Rank, comes_first, has_rank, is_cheapest }
 import ./replay { Loader, Replayed }
 import ./stock { Crowding, Spot, Stock }
 
@@ -82,7 +82,7 @@ pub fn settle(
   claim are_made_from(result, steps, old accounts)
   claim is_settled(old accounts, accounts, result)
   claim if is_well_chosen(steps, old accounts, is_shortlisted) {
-    are_cheapest(result, old accounts)
+    are_cheapest_drops(result, old accounts)
   }
 
   var count = steps.size
@@ -174,7 +174,7 @@ fn confirm(
     times_dropped(result, product) == times_forecast(steps, product)
   }
 
-  claim if is_well_chosen(steps, accounts, is_shortlisted) { are_cheapest(result, accounts) }
+  claim if is_well_chosen(steps, accounts, is_shortlisted) { are_cheapest_drops(result, accounts) }
 
   var drops = List<Drop>()
   for turn, step in steps {
@@ -200,11 +200,11 @@ fn confirm(
 
   prove every turn in 0..steps.size {
     if is_well_chosen(steps, accounts, is_shortlisted) {
-      comes_first(drops[turn].rank(), drops[turn].rivals) and every product: Size {
-        if times_held(accounts, product) > 0 and times_forecast(steps[..turn], product) == 0 {
-          has_rank(drops[turn].rivals, product)
-        }
-      }
+      is_cheapest(
+        drops[turn].rank(),
+        drops[turn].rivals,
+        product => is_open(accounts, steps[..turn], product),
+      )
     }
   } by {
     beats_every_account(turn, steps, accounts, groups, is_shortlisted)
@@ -249,7 +249,7 @@ fn close(edit accounts: List<Account>, drops: [Drop], states: Size) {
   }
 
   accounts.retain(account => not is_dropped[account.product])
-  prove identical(accounts, undropped(old accounts, drops))
+  prove identical(accounts, still_open(old accounts, drops))
   proof each_drop_closes_one(old accounts, drops)
 }
 
@@ -290,33 +290,34 @@ pub spec fn have_costs(accounts: [Account]) -> Bool {
 pub spec fn is_well_chosen(steps: [Step], accounts: [Account], is_shortlisted: [Bool]) -> Bool {
   steps.size > 0
     and comes_first(steps[0].rank, ranks_of(accounts))
-    and are_cheapest_listed(steps, is_shortlisted)
+    and are_cheapest_steps(steps, product => is_shortlisted.get(product) == true)
 }
 
-// Each step ranks first among its rivals, and they include each shortlisted product that's left.
-spec fn are_cheapest_listed(steps: [Step], is_shortlisted: [Bool]) -> Bool {
+// The product has an account, and none of the steps drops it.
+pub spec fn is_open(accounts: [Account], steps: [Step], product: Int) -> Bool {
+  times_held(accounts, product) > 0 and times_forecast(steps, product) == 0
+}
+
+// Each step is the cheapest of the listed products that the earlier steps left.
+pub spec fn are_cheapest_steps(steps: [Step], is_listed: fn(Size) -> Bool) -> Bool {
   every turn in 0..steps.size {
-    comes_first(steps[turn].rank, steps[turn].rivals) and every product in 0..is_shortlisted.size {
-      if is_shortlisted[product] and times_forecast(steps[..turn], product) == 0 {
-        has_rank(steps[turn].rivals, product)
-      }
-    }
+    is_cheapest(steps[turn].rank, steps[turn].rivals, product => {
+      is_listed(product) and times_forecast(steps[..turn], product) == 0
+    })
   }
 }
 
 pub spec fn Drop.rank(self) -> Rank { Rank { cost: @cost, product: @product, needed: @needed } }
 
-// Each drop ranks first among its rivals, and they include each of the accounts that's still open.
-// The first drop also ranks first among the accounts as they stand.
-pub spec fn are_cheapest(drops: [Drop], accounts: [Account]) -> Bool {
+// Each drop is the cheapest of the accounts that the earlier drops left open. The first also ranks
+// first among the accounts as they stand.
+pub spec fn are_cheapest_drops(drops: [Drop], accounts: [Account]) -> Bool {
   drops.size > 0
     and comes_first(drops[0].rank(), ranks_of(accounts))
     and every turn in 0..drops.size {
-      comes_first(drops[turn].rank(), drops[turn].rivals) and every product: Size {
-        if times_held(accounts, product) > 0 and times_dropped(drops[..turn], product) == 0 {
-          has_rank(drops[turn].rivals, product)
-        }
-      }
+      is_cheapest(drops[turn].rank(), drops[turn].rivals, product => {
+        times_held(accounts, product) > 0 and times_dropped(drops[..turn], product) == 0
+      })
     }
 }
 

@@ -6,7 +6,7 @@ part proofs/range
 import ./catalog { Limit, Product, Shelf, are_distinct, are_unprotected }
 import ./chain { Chain, are_permitted, has_lost, left_after }
 import ./ledger { Drop, times_dropped, times_held }
-import ./ranks { comes_first, has_rank }
+import ./ranks { is_cheapest }
 import ./rules { available, can_be_met, fits_alone, is_optional, is_too_wide, too_wide, width_of }
 import ./stock { Stock, UnmetShelf, every_shelf_is_met }
 
@@ -182,7 +182,7 @@ pub spec fn is_valid(range: Range, products: [Product], limit: Limit) -> Bool {
   })
     and fits(range.kept, products, limit.as_shelves())
     and is_in_order(range.kept)
-    and keeps_protected(range.kept, products)
+    and has_every_protected(range.kept, products)
     and lists_each_once(range.kept, range.drops, products.size)
 }
 
@@ -272,11 +272,9 @@ spec fn fits(kept: [Size], products: [Product], shelves: [Shelf]) -> Bool {
 // stocked is one of the rivals.
 spec fn drops_the_cheapest(drops: [Drop], products: [Product], is_stocked: [Bool]) -> Bool {
   every turn in 0..drops.size {
-    comes_first(drops[turn].rank(), drops[turn].rivals) and every product in 0..products.size {
-      if is_optional(products, is_stocked, product) and times_dropped(drops[..turn], product) == 0 {
-        has_rank(drops[turn].rivals, product)
-      }
-    }
+    is_cheapest(drops[turn].rank(), drops[turn].rivals, product => {
+      is_optional(products, is_stocked, product) and times_dropped(drops[..turn], product) == 0
+    })
   }
 }
 
@@ -285,7 +283,7 @@ spec fn is_in_order(kept: [Size]) -> Bool {
   every at in 1..kept.size { kept[at - 1] < kept[at] }
 }
 
-spec fn keeps_protected(kept: [Size], products: [Product]) -> Bool {
+spec fn has_every_protected(kept: [Size], products: [Product]) -> Bool {
   every i in 0..products.size {
     if products[i].is_protected { kept.has(i) }
   }

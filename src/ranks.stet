@@ -63,3 +63,10 @@ pub spec fn comes_first(rank: Rank, rivals: [Rank]) -> Bool {
 pub spec fn has_rank(ranks: [Rank], product: Int) -> Bool {
   any rank in ranks { rank.product == product }
 }
+
+// The rank comes first among its rivals, and they include every product that `is_left` accepts.
+pub spec fn is_cheapest(rank: Rank, rivals: [Rank], is_left: fn(Size) -> Bool) -> Bool {
+  comes_first(rank, rivals) and every product: Size {
+    if is_left(product) { has_rank(rivals, product) }
+  }
+}

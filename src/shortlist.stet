@@ -6,10 +6,10 @@
 part proofs/shortlist
 
 import ./chances { Link }
-import ./ledger { Account, Step, have_same_products, ranks_of, times_forecast, times_held }
+import ./ledger { Account, Step, have_same_products, is_open, ranks_of, times_forecast, times_held }
 import ./matrix { Matrix, Packed }
 import ./onward { Onward, Sums, Weights }
-import ./ranks { Rank, cheapest, comes_first, has_rank }
+import ./ranks { Rank, cheapest, comes_first, has_rank, is_cheapest }
 import ./stock { Crowding, Stock }
 
 // The block is updated once it has this many pending drops.
@@ -74,7 +74,7 @@ pub fn Shortlist.forecast(
     times_held(@accounts, product) <= Int(stock.is_optional(product))
   }
 
-  claim are_permitted(result.steps, old stock)
+  claim are_permitted_steps(result.steps, old stock)
   claim result.steps.size <= max(limit, 1)
   claim if (old @accounts).size > 0
       and ledger.have_costs(old @accounts)
@@ -83,7 +83,7 @@ pub fn Shortlist.forecast(
   }
 
   claim if result.steps.size > 0 { comes_first(result.steps[0].rank, ranks_of(old @accounts)) }
-  claim are_cheapest(result.steps, old @accounts)
+  claim are_cheapest_among(result.steps, old @accounts)
   claim every product: Size {
     times_forecast(result.steps, product) <= times_held(old @accounts, product)
   }
@@ -104,17 +104,15 @@ pub fn Shortlist.forecast(
     }
 
     // Each step so far was the cheapest, and the stock is what those steps left.
-    invariant are_cheapest(@steps, listed)
+    invariant are_cheapest_among(@steps, listed)
     invariant every place in @stocked { place < listed.size and @accounts[place].is_current(stock) }
-    invariant are_permitted(@steps, old stock) and is_left_by(stock, @steps, old stock)
+    invariant are_permitted_steps(@steps, old stock) and is_left_by(stock, @steps, old stock)
     decreases @stocked.size
 
     ranks = @stocked.map(place => @accounts[place].rank())
     prove if @steps.size == 0 { identical(ranks, ranks_of(listed)) }
     prove every product: Size {
-      if times_held(listed, product) > 0 and times_forecast(@steps, product) == 0 {
-        has_rank(ranks, product)
-      }
+      if is_open(listed, @steps, product) { has_rank(ranks, product) }
     }
 
     at = cheapest(ranks) else break
@@ -153,19 +151,13 @@ fn Shortlist.into_batch(take self) -> Batch {
   Batch { steps: take @steps, places: take @places, to_exits, to_arrivals }
 }
 
-// Each step ranks first among its rivals, and they include each of the accounts that's still open.
-pub spec fn are_cheapest(steps: [Step], accounts: [Account]) -> Bool {
-  every turn in 0..steps.size {
-    comes_first(steps[turn].rank, steps[turn].rivals) and every product: Size {
-      if times_held(accounts, product) > 0 and times_forecast(steps[..turn], product) == 0 {
-        has_rank(steps[turn].rivals, product)
-      }
-    }
-  }
+// Each step is the cheapest of the accounts that the earlier steps left open.
+pub spec fn are_cheapest_among(steps: [Step], accounts: [Account]) -> Bool {
+  ledger.are_cheapest_steps(steps, product => times_held(accounts, product) > 0)
 }
 
 // Each step is permitted by the stock that the earlier ones left of `first`.
-pub spec fn are_permitted(steps: [Step], first: Stock) -> Bool {
+pub spec fn are_permitted_steps(steps: [Step], first: Stock) -> Bool {
   opaque
   ledger.are_chained(steps) and every turn, step in steps {
     is_left_by(step.stock, steps[..turn], first)

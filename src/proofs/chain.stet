@@ -34,7 +34,7 @@ proof fn permitted_steps_are_permitted_drops(
   stock: Stock,
 ) {
   require ledger.are_made_from(drops, steps, accounts), are_current(accounts, stock)
-  require steps.size > 0, shortlist.are_permitted(steps, stock)
+  require steps.size > 0, shortlist.are_permitted_steps(steps, stock)
   claim are_permitted(drops, stock.products, stock.shelves, stock.is_stocked)
 
   prove every turn in 0..drops.size { drops[turn].product == steps[turn].rank.product }

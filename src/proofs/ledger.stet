@@ -31,10 +31,14 @@ proof fn beats_every_account(
   require 0 <= turn < steps.size, are_replayed(groups, accounts, steps)
   require are_unopposed(groups, accounts, is_shortlisted, steps.size),
     is_well_chosen(steps, accounts, is_shortlisted)
-  claim comes_first(steps[turn].rank, rivals_at(turn, steps, accounts, groups, is_shortlisted))
-  claim every product: Size {
-    if times_held(accounts, product) > 0 and times_forecast(steps[..turn], product) == 0 {
-      has_rank(rivals_at(turn, steps, accounts, groups, is_shortlisted), product)
+
+  spec rivals = rivals_at(turn, steps, accounts, groups, is_shortlisted)
+  claim is_cheapest(steps[turn].rank, rivals, product => is_open(accounts, steps[..turn], product))
+
+  // Without this step, the search takes several times as long.
+  prove every at in 0..accounts.size {
+    if times_forecast(steps[..turn], accounts[at].product) == 0 {
+      has_rank(rivals, accounts[at].product)
     }
   }
 }
@@ -86,7 +90,7 @@ pub proof fn same_products_held(before: [Account], after: [Account]) {
   claim every product: Size { times_held(after, product) == times_held(before, product) }
 }
 
-spec fn undropped(accounts: [Account], drops: [Drop]) -> [Account] {
+spec fn still_open(accounts: [Account], drops: [Drop]) -> [Account] {
   accounts.filter(account => times_dropped(drops, account.product) == 0)
 }
 
@@ -95,16 +99,16 @@ proof fn each_drop_closes_one(accounts: [Account], drops: [Drop]) {
     times_dropped(drops, product) <= times_held(accounts, product) <= 1
   }
 
-  claim undropped(accounts, drops).size + drops.size == accounts.size
+  claim still_open(accounts, drops).size + drops.size == accounts.size
   claim every product: Size {
-    times_held(undropped(accounts, drops), product) + times_dropped(drops, product)
+    times_held(still_open(accounts, drops), product) + times_dropped(drops, product)
       == times_held(accounts, product)
   }
 
   if drops.last() is some(last) {
     earlier = drops[..drops.size - 1]
     each_drop_closes_one(accounts, earlier)
-    prove undropped(accounts, drops).size + times_held(accounts, last.product)
-      == undropped(accounts, earlier).size
+    prove still_open(accounts, drops).size + times_held(accounts, last.product)
+      == still_open(accounts, earlier).size
   }
 }
