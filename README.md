@@ -152,7 +152,7 @@ The proofs are about runs that end without a panic or running out of memory. The
 products are kept and dropped. **That the losses, purchases and shares are the right numbers is only
 tested,** and so are taking the options from the command line and printing the report.
 
-**Proved of every plan** (`plan.make`, with the rules for shelves in src/rules.stet):
+**Proved of every plan** (`plan.make`, with the rules in src/rules.stet):
 - A plan is refused if a protected product is withdrawn, if the protected products outnumber the
   capacity, or if some shelf can't be met without its withdrawn products, and for no other reason.
   A shelf that's named is the first such. The rest of the message is only tested.

@@ -26,7 +26,7 @@ import ./least
 import ./matrix { Matrix }
 import ./onward { Onward, Sums }
 import ./ranks { Rank, cheapest, comes_first }
-import ./rules { available, is_optional, needed_space }
+import ./rules { are_permitted, available, is_permitted, left_after, needed_space }
 import ./scout
 import ./shortlist { Batch, Shortlist }
 import ./stock { Stock, needs_as_the_rules_say, some_drop_is_permitted }
@@ -74,50 +74,8 @@ spec fn are_droppable(accounts: [Account], products: [Product]) -> Bool {
   }
 }
 
-// What's still in stock after some drops.
-pub spec fn left_after(is_stocked: [Bool], drops: [Drop]) -> [Bool] {
-  opaque
-
-  claim result.size == is_stocked.size
-  claim every at in 0..is_stocked.size {
-    result[at] == (is_stocked[at] and times_dropped(drops, at) == 0)
-  }
-
-  range_list(0, is_stocked.size)
-    .map(at => is_stocked.get(at) == true and times_dropped(drops, at) == 0)
-}
-
 pub spec fn has_lost(before: Stock, after: Stock, drops: [Drop]) -> Bool {
   after.is_same_store(before) and after.is_stocked == left_after(before.is_stocked, drops)
-}
-
-// The rules permit the drop, and it and each of its rivals have the needed space that they give.
-pub spec fn is_permitted(
-  drop: Drop,
-  products: [Product],
-  shelves: [Shelf],
-  is_stocked: [Bool],
-) -> Bool {
-  opaque
-  is_optional(products, is_stocked, drop.product)
-    and drop.needed > 0
-    and drop.needed == needed_space(products, shelves, is_stocked, drop.product)
-    and every rival in drop.rivals {
-      if is_optional(products, is_stocked, rival.product) {
-        rival.needed == needed_space(products, shelves, is_stocked, rival.product)
-      }
-    }
-}
-
-pub spec fn are_permitted(
-  drops: [Drop],
-  products: [Product],
-  shelves: [Shelf],
-  is_stocked: [Bool],
-) -> Bool {
-  every turn in 0..drops.size {
-    is_permitted(drops[turn], products, shelves, left_after(is_stocked, drops[..turn]))
-  }
 }
 
 // Starts with every product. The `forced` ones will go, and then enough for the shelves to fit.

@@ -5,6 +5,7 @@ import ./chain { Chain }
 import ./chances { Chances }
 import ./destinations { Destinations }
 import ./range { Range }
+import ./rules
 
 // Purchases plus departures may differ from the demand by this fraction of it, or of one shopper if
 // the demand is less than that.
@@ -30,20 +31,20 @@ pub fn make(
 ) -> Plan {
   proved require catalog.are_valid(products) and table.is_valid(products.size)
   proved require limit.suits(products) and catalog.are_distinct(withdrawn, products)
-  claim fails == not range.can_all_be_met(products, limit.as_shelves(), withdrawn)
+  claim fails == not rules.can_all_be_met(products, limit.as_shelves(), withdrawn)
   claim if limit is :capacity(capacity) {
     fails
       == (products.count(product => product.is_protected) > capacity
         or not catalog.are_unprotected(withdrawn, products))
   }
 
-  claim if succeeds { range.is_valid(result.range, products, limit) }
+  claim if succeeds { rules.is_valid(result.range, products, limit) }
   claim if succeeds {
-    range.follows_the_rules(
+    rules.follows_the_rules(
       result.range,
       products,
       limit.as_shelves(),
-      range.forced_by(products, limit, withdrawn),
+      rules.forced_by(products, limit, withdrawn),
     )
   }
 
@@ -54,11 +55,11 @@ pub fn make(
 
   // Nor does it lose products for the sake of one that it could never keep.
   claim if succeeds and limit is :shelves(shelves) {
-    range.wastes_no_shelf(result.range.kept, products, shelves, withdrawn)
+    rules.wastes_no_shelf(result.range.kept, products, shelves, withdrawn)
   }
 
   claim if succeeds and limit is :shelves(shelves) {
-    range.makes_no_room_in_vain(result.range.drops, products, shelves, withdrawn)
+    rules.makes_no_room_in_vain(result.range.drops, products, shelves, withdrawn)
   }
 
   claim if succeeds { result.sales.is_balanced(products) }

@@ -4,10 +4,13 @@ must only panic explicitly
 part proofs/range
 
 import ./catalog { Limit, Product, Shelf, are_distinct, are_unprotected }
-import ./chain { Chain, are_permitted, has_lost, left_after }
+import ./chain { Chain, has_lost }
 import ./ledger { Drop, times_dropped, times_held }
-import ./ranks { is_cheapest }
-import ./rules { available, can_be_met, fits_alone, is_optional, is_too_wide, too_wide, width_of }
+import ./rules {
+  are_permitted, available, can_all_be_met, can_be_met, drops_the_cheapest, fits, fits_alone,
+  follows_the_rules, forced_by, is_in_order, is_too_wide, is_valid, left_after, lists_each_once,
+  makes_no_room_in_vain, too_wide, wastes_no_shelf,
+}
 import ./stock { Stock, UnmetShelf, every_shelf_is_met }
 
 // The kept products are in the catalog's order, and the drops in the order that they were made.
@@ -174,123 +177,4 @@ fn undropped(drops: [Drop], count: Size) -> List<Size> {
   }
 
   kept
-}
-
-pub spec fn is_valid(range: Range, products: [Product], limit: Limit) -> Bool {
-  (if limit is :capacity(capacity) {
-    range.kept.size == min(capacity, products.size - range.forced)
-  })
-    and fits(range.kept, products, limit.as_shelves())
-    and is_in_order(range.kept)
-    and has_every_protected(range.kept, products)
-    and lists_each_once(range.kept, range.drops, products.size)
-}
-
-pub spec fn forced_by(products: [Product], limit: Limit, withdrawn: [Int]) -> [Int] {
-  match limit {
-    :capacity(_) => withdrawn
-    :shelves(shelves) => withdrawn + too_wide(products, shelves, available(products, withdrawn))
-  }
-}
-
-// The forced products are the first drops, in order, and each later one is the cheapest that's
-// permitted.
-pub spec fn follows_the_rules(
-  range: Range,
-  products: [Product],
-  shelves: [Shelf],
-  forced: [Int],
-) -> Bool {
-  (count, left) = (range.forced, available(products, forced))
-  count <= range.drops.size
-    and range.drops[..count].map(drop => drop.product) == forced
-    and drops_the_cheapest(range.drops[count..], products, left)
-    and are_permitted(range.drops[count..], products, shelves, left)
-}
-
-// The kept products are what the drops left, and they meet every shelf.
-pub spec fn keeps_the_rest(
-  range: Range,
-  products: [Product],
-  shelves: [Shelf],
-  forced: [Size],
-) -> Bool {
-  if range.forced > range.drops.size { return false }
-  rest = left_after(available(products, forced), range.drops[range.forced..])
-  range.kept == range_list(0, products.size).filter(product => rest.get(product) == true)
-    and every at in 0..shelves.size { rules.meets(products, shelves, rest, at) }
-}
-
-// No shelf is left empty if one of its products that isn't withdrawn would fit on it.
-pub spec fn wastes_no_shelf(
-  kept: [Size],
-  products: [Product],
-  shelves: [Shelf],
-  withdrawn: [Size],
-) -> Bool {
-  every at in 0..products.size {
-    if available(products, withdrawn)[at] and fits_alone(products, shelves, at) {
-      any other in kept { products.get(other)?.shelf == products[at].shelf }
-    }
-  }
-}
-
-// Any product that's dropped to make room goes after all those that are too wide.
-pub spec fn makes_no_room_in_vain(
-  drops: [Drop],
-  products: [Product],
-  shelves: [Shelf],
-  withdrawn: [Size],
-) -> Bool {
-  left = available(products, withdrawn)
-  every turn, drop in drops {
-    if not withdrawn.has(drop.product) and not is_too_wide(products, shelves, left, drop.product) {
-      every wide in 0..products.size {
-        if is_too_wide(products, shelves, left, wide) { times_dropped(drops[..turn], wide) > 0 }
-      }
-    }
-  }
-}
-
-pub spec fn can_all_be_met(products: [Product], shelves: [Shelf], withdrawn: [Size]) -> Bool {
-  every at in 0..shelves.size {
-    can_be_met(products, shelves, available(products, withdrawn), at)
-  }
-}
-
-// Every shelf is within its space, and has at least its least number.
-spec fn fits(kept: [Size], products: [Product], shelves: [Shelf]) -> Bool {
-  every at in 0..shelves.size {
-    on_it = kept.filter(product => products.get(product)?.shelf == at)
-    on_it.sum(product => width_of(products, product)) <= shelves[at].space
-      and on_it.size >= shelves[at].least
-  }
-}
-
-// Each drop's cost for its needed space is no more than any permitted rival's, and none of those is
-// NaN. A tie goes to the product that's listed first. Every unprotected product that's still
-// stocked is one of the rivals.
-spec fn drops_the_cheapest(drops: [Drop], products: [Product], is_stocked: [Bool]) -> Bool {
-  every turn in 0..drops.size {
-    is_cheapest(drops[turn].rank(), drops[turn].rivals, product => {
-      is_optional(products, is_stocked, product) and times_dropped(drops[..turn], product) == 0
-    })
-  }
-}
-
-// Purchases and shares are matched to the kept products by their place in this order.
-spec fn is_in_order(kept: [Size]) -> Bool {
-  every at in 1..kept.size { kept[at - 1] < kept[at] }
-}
-
-spec fn has_every_protected(kept: [Size], products: [Product]) -> Bool {
-  every i in 0..products.size {
-    if products[i].is_protected { kept.has(i) }
-  }
-}
-
-spec fn lists_each_once(kept: [Size], drops: [Drop], count: Int) -> Bool {
-  kept.size + drops.size == count and every i in 0..count {
-    kept.count(product => product == i) + drops.count(drop => drop.product == i) == 1
-  }
 }

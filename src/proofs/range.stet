@@ -1,6 +1,19 @@
 // Lemmas for the range's claims.
 part of range
 
+// The kept products are what the drops left, and they meet every shelf.
+pub spec fn keeps_the_rest(
+  range: Range,
+  products: [Product],
+  shelves: [Shelf],
+  forced: [Size],
+) -> Bool {
+  if range.forced > range.drops.size { return false }
+  rest = left_after(available(products, forced), range.drops[range.forced..])
+  range.kept == range_list(0, products.size).filter(product => rest.get(product) == true)
+    and every at in 0..shelves.size { rules.meets(products, shelves, rest, at) }
+}
+
 proof fn batches_join(
   drops: [Drop],
   batch: [Drop],
@@ -178,7 +191,7 @@ spec fn has_any(products: [Product], is_stocked: [Bool], shelf: Int) -> Bool {
 
 // A shelf that's overfull, though a product fits it alone, has another.
 proof fn last_product_stays(drop: Drop, products: [Product], shelves: [Shelf], is_stocked: [Bool]) {
-  require chain.is_permitted(drop, products, shelves, is_stocked),
+  require rules.is_permitted(drop, products, shelves, is_stocked),
     fits_alone(products, shelves, drop.product)
   claim any at in 0..products.size {
     at != drop.product and rules.is_on(products, is_stocked, products[drop.product].shelf, at)
