@@ -4,7 +4,7 @@ import ./catalog { Limit, Product }
 import ./chain { Chain }
 import ./chances { Chances }
 import ./destinations { Destinations }
-import ./range { Range }
+import ./range { Range, Start }
 import ./rules
 
 // Purchases plus departures may differ from the demand by this fraction of it, or of one shopper if
@@ -64,8 +64,8 @@ pub fn make(
 
   claim if succeeds { result.sales.is_balanced(products) }
 
-  forced = range.forced_drops(products, limit, withdrawn)
-  var chain = Chain(range.full_stock(products, limit, forced), table, forced: forced)
+  Start { forced, stock } = range.start(products, limit, withdrawn)
+  var chain = Chain(stock, table, forced: forced)
   chosen = range.choose(products, limit, edit chain)
   prove every product in withdrawn { product < products.size and forced.has(product) }
   if limit is :shelves(shelves) {

@@ -31,11 +31,43 @@ pub TooManyProtected is Shown {
   }
 }
 
-// Stocks every product that isn't withdrawn, or fails if no range of those could meet the limit.
-pub fn full_stock(products: [Product], limit: Limit, withdrawn: [Size]) -> Stock {
+// The products that go whatever they cost, in order, and a stock of all the others.
+pub data Start { forced: List<Size>, stock: Stock }
+
+// Takes out the withdrawn products, and then those that are too wide for what's left.
+pub fn start(products: [Product], limit: Limit, withdrawn: [Size]) -> Start {
   proved require limit.suits(products) and are_distinct(withdrawn, products)
   claim fails == not can_all_be_met(products, limit.as_shelves(), withdrawn)
-  claim if succeeds { result.is_full(products, limit.as_shelves(), withdrawn) }
+  claim if limit is :capacity(capacity) {
+    fails
+      == (products.count(product => product.is_protected) > capacity
+        or not are_unprotected(withdrawn, products))
+  }
+
+  claim if succeeds { result.forced == forced_by(products, limit, withdrawn) }
+  claim if succeeds {
+    are_distinct(result.forced, products) and are_unprotected(result.forced, products)
+  }
+
+  claim if succeeds {
+    result.stock.has_all_but(products, limit.as_shelves(), result.forced)
+  }
+
+  var stock = available_stock(products, limit, withdrawn)
+  if limit is :capacity(_) { return Start { forced: withdrawn, stock } }
+  wide = stock.remove_too_wide()
+  proof too_wide_are_distinct(products, limit.as_shelves(), available(products, withdrawn), wide)
+  proof distinct_lists_join(withdrawn, wide, products)
+  forced = withdrawn + wide
+  proof forced_leave_the_rest(products, limit.as_shelves(), withdrawn, forced)
+  Start { forced, stock }
+}
+
+// Stocks every product that isn't withdrawn, or fails if no range of those could meet the limit.
+fn available_stock(products: [Product], limit: Limit, withdrawn: [Size]) -> Stock {
+  proved require limit.suits(products) and are_distinct(withdrawn, products)
+  claim fails == not can_all_be_met(products, limit.as_shelves(), withdrawn)
+  claim if succeeds { result.has_all_but(products, limit.as_shelves(), withdrawn) }
   claim if succeeds { are_unprotected(withdrawn, products) }
   claim if limit is :capacity(capacity) and are_unprotected(withdrawn, products) {
     fails == (products.count(product => product.is_protected) > capacity)
@@ -60,34 +92,12 @@ pub fn full_stock(products: [Product], limit: Limit, withdrawn: [Size]) -> Stock
   Stock(products, limit.as_shelves(), withdrawn)
 }
 
-// The products that go whatever they cost: the withdrawn ones, and then those that are too wide.
-pub fn forced_drops(products: [Product], limit: Limit, withdrawn: [Size]) -> List<Size> {
-  proved require limit.suits(products) and are_distinct(withdrawn, products)
-  claim fails == not can_all_be_met(products, limit.as_shelves(), withdrawn)
-  claim if limit is :capacity(capacity) {
-    fails
-      == (products.count(product => product.is_protected) > capacity
-        or not are_unprotected(withdrawn, products))
-  }
-
-  claim if succeeds { result == forced_by(products, limit, withdrawn) }
-  claim if succeeds {
-    are_distinct(result, products) and can_all_be_met(products, limit.as_shelves(), result)
-  }
-
-  left = full_stock(products, limit, withdrawn)
-  if limit is :capacity(_) { return withdrawn }
-  forced = withdrawn + left.too_wide()
-  proof met_without_the_too_wide(products, limit.as_shelves(), withdrawn, forced)
-  forced
-}
-
 // Makes the forced drops of a new chain of `products`, and then others until the rest fit.
 pub fn choose(products: [Product], limit: Limit, edit chain: Chain) -> Range {
   spec forced = (old chain).forced
 
   proved require limit.suits(products)
-  proved require chain.stock.is_full(products, limit.as_shelves(), forced)
+  proved require chain.stock.has_all_but(products, limit.as_shelves(), forced)
   claim is_valid(result, products, limit)
   claim follows_the_rules(result, products, limit.as_shelves(), forced)
   claim keeps_the_rest(result, products, limit.as_shelves(), forced)

@@ -11,8 +11,8 @@ fn chosen(
   blocking: Blocking = Blocking {},
   withdrawn: [Size] = [],
 ) -> Range {
-  stock = full_stock(convert.catalog_of(products), :capacity(capacity), withdrawn)
-  var chain = Chain(stock, convert.chances_of(products), blocking, withdrawn)
+  Start { forced, stock } = start(convert.catalog_of(products), :capacity(capacity), withdrawn)
+  var chain = Chain(stock, convert.chances_of(products), blocking, forced)
   choose(convert.catalog_of(products), :capacity(capacity), edit chain)
 }
 

@@ -9,7 +9,7 @@ import ./ranks { is_cheapest }
 
 // ---- When there's a plan ----
 
-// There's a plan just when every shelf can be met without the products that have to go.
+// There's a plan just when every shelf can be met without the withdrawn products.
 pub spec fn can_all_be_met(products: [Product], shelves: [Shelf], withdrawn: [Size]) -> Bool {
   every at in 0..shelves.size {
     can_be_met(products, shelves, available(products, withdrawn), at)

@@ -80,10 +80,10 @@ pub spec fn Stock.is_optional(self, product: Int) -> Bool {
   rules.is_optional(@products, @is_stocked, product)
 }
 
-pub spec fn Stock.is_full(self, products: [Product], shelves: [Shelf], withdrawn: [Size]) -> Bool {
+pub spec fn Stock.has_all_but(self, products: [Product], shelves: [Shelf], gone: [Size]) -> Bool {
   identical(@products[..], products)
     and identical(@shelves[..], shelves)
-    and @is_stocked == available(products, withdrawn)
+    and @is_stocked == available(products, gone)
 }
 
 pub spec fn Stock.is_same_store(self, other: Stock) -> Bool {
@@ -121,7 +121,7 @@ pub fn Stock.new(products: [Product], shelves: [Shelf], withdrawn: [Size] = []) 
     }
   }
 
-  claim if succeeds { result.is_full(products, shelves, withdrawn) }
+  claim if succeeds { result.has_all_but(products, shelves, withdrawn) }
 
   var members = List.filled(shelves.size, List<Size>())
   for at, product in products {
@@ -147,14 +147,12 @@ pub fn Stock.new(products: [Product], shelves: [Shelf], withdrawn: [Size] = []) 
     proof in_order_when_sorted(products, at, bay.optional)
     prove bay.is_for(products, shelves, at)
     proof met_by_the_narrowest(bay, products, shelves, at, is_stocked)
-    left = bay.left(is_stocked)
-    if bay.refusal(products, shelf, left) is some(reason) {
+    if bay.refusal(products, shelf, bay.left(is_stocked)) is some(reason) {
       gone = withdrawn.map(product => products[product]).filter(product => product.shelf == at)
       fail UnmetShelf { name: shelf.name, reason, withdrawn: gone.map(product => product.name) }
     }
 
-    excess = total_width(products, left) - bay.room
-    crowding.push(Crowding { shelf: at, excess, min_width: bay.min_width(products, is_stocked) })
+    crowding.push(bay.crowding(at, products, is_stocked))
     bays.push(bay)
   }
 
@@ -169,8 +167,34 @@ pub fn Stock.new(products: [Product], shelves: [Shelf], withdrawn: [Size] = []) 
 
 pub fn Stock.is_overfull(self) -> Bool { @crowding.any(shelf => shelf.excess > 0) }
 
+// Takes out the products that are too wide, and returns them. Every shelf can still be met, since
+// no choice that met it had any of them.
+pub fn Stock.remove_too_wide(edit self) -> List<Size> {
+  claim result == rules.too_wide(@products, @shelves, old @is_stocked)
+  claim @is_same_store(old self) and lacks_the_too_wide(old self, @is_stocked)
+
+  found = @too_wide()
+  var rest = @is_stocked
+  for product in found { rest[product] = false }
+  prove lacks_the_too_wide(self, rest)
+  proof protected_are_not_too_wide(self, rest)
+  var crowding = List<Crowding>()
+  for at, bay in @bays {
+    invariant crowding.size == at and every done in 0..at {
+      crowding[done].shelf == done
+        and @bays[done].is_sound(@products, @shelves, rest, crowding[done])
+    }
+
+    proof met_without_the_too_wide(self, rest, at)
+    crowding.push(bay.crowding(at, @products, rest))
+  }
+
+  (@is_stocked, @crowding) = (rest, crowding)
+  found
+}
+
 // The stocked products that their shelves can't be met with, in the catalog's order.
-pub fn Stock.too_wide(self) -> List<Size> {
+fn Stock.too_wide(self) -> List<Size> {
   claim result == rules.too_wide(@products, @shelves, @is_stocked)
 
   max_widths = @bays.map(bay => bay.max_width(@products, @is_stocked))
@@ -283,6 +307,11 @@ fn Bay.refusal(self, products: [Product], shelf: Shelf, left: [Size]) -> Reason?
   }
 
   none
+}
+
+fn Bay.crowding(self, shelf: Size, products: [Product], is_stocked: [Bool]) -> Crowding {
+  excess = total_width(products, @left(is_stocked)) - @room
+  Crowding { shelf, excess, min_width: @min_width(products, is_stocked) }
 }
 
 // The narrowest choice is the first `wanted` products that are left. If one of those goes, the next

@@ -133,56 +133,16 @@ proof fn forced_leave_the_rest(
   }
 }
 
-// A choice that meets a shelf has none of its products that are too wide.
-proof fn choice_is_still_there(
-  products: [Product],
-  shelves: [Shelf],
-  left: [Bool],
-  rest: [Bool],
-  is_kept: [Bool],
-  shelf: Int,
-) {
-  require left.size == products.size, rest.size == products.size
-  require every at in 0..products.size {
-    rest[at] == (left[at] and not is_too_wide(products, shelves, left, at))
-  }
-
-  require rules.is_chosen_from(is_kept, left), rules.meets(products, shelves, is_kept, shelf)
-  claim can_be_met(products, shelves, rest, shelf)
-
-  on_it = range_list(0, products.size).map(at => rules.is_on(products, is_kept, shelf, at))
-  prove every at in 0..products.size {
-    if on_it[at] { rest[at] }
-  }
-
-  prove rules.on_shelf(products, on_it, shelf) == rules.on_shelf(products, is_kept, shelf)
+proof fn distinct_lists_join(first: [Size], second: [Size], products: [Product]) {
+  require are_distinct(first, products), are_distinct(second, products)
+  require every product in second { not first.has(product) }
+  claim are_distinct(first + second, products)
 }
 
-proof fn met_without_the_too_wide(
-  products: [Product],
-  shelves: [Shelf],
-  withdrawn: [Size],
-  forced: [Size],
-) {
-  spec left = available(products, withdrawn)
-
-  require forced == withdrawn + too_wide(products, shelves, left)
-  require can_all_be_met(products, shelves, withdrawn), are_distinct(withdrawn, products)
-
-  claim can_all_be_met(products, shelves, forced)
-  claim are_distinct(forced, products)
-
-  rest = available(products, forced)
-  prove every at in 0..shelves.size { can_be_met(products, shelves, rest, at) } by {
-    prove every choice: rules.Choice {
-      if rules.is_chosen_from(choice.is_kept, left)
-          and rules.meets(products, shelves, choice.is_kept, at) {
-        can_be_met(products, shelves, rest, at)
-      }
-    } by {
-      choice_is_still_there(products, shelves, left, rest, choice.is_kept, at)
-    }
-  }
+proof fn too_wide_are_distinct(products: [Product], shelves: [Shelf], left: [Bool], wide: [Size]) {
+  require wide == too_wide(products, shelves, left)
+  claim are_distinct(wide, products)
+  claim every product in wide { left.get(product) == true }
 }
 
 spec fn has_any(products: [Product], is_stocked: [Bool], shelf: Int) -> Bool {

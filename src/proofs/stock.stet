@@ -471,3 +471,67 @@ proof fn too_wide_as_the_rules_say(stock: Stock, product: Int) {
     narrow_enough_can_be_chosen(bay, products, shelves, is_stocked, product)
   }
 }
+
+// `rest` is what's in stock, apart from the products that are too wide.
+pub spec fn lacks_the_too_wide(stock: Stock, rest: [Bool]) -> Bool {
+  rest.size == stock.products.size and every at in 0..rest.size {
+    rest[at]
+      == (stock.is_stocked.get(at) == true
+        and not is_too_wide(stock.products, stock.shelves, stock.is_stocked, at))
+  }
+}
+
+proof fn protected_are_not_too_wide(stock: Stock, rest: [Bool]) {
+  require lacks_the_too_wide(stock, rest)
+  claim every at in 0..stock.products.size {
+    if stock.products[at].is_protected { rest[at] }
+  } by {
+    too_wide_as_the_rules_say(stock, at)
+  }
+}
+
+// A choice that meets a shelf has none of its products that are too wide.
+proof fn choice_is_still_there(
+  products: [Product],
+  shelves: [Shelf],
+  left: [Bool],
+  rest: [Bool],
+  is_kept: [Bool],
+  shelf: Int,
+) {
+  require left.size == products.size, rest.size == products.size
+  require every at in 0..products.size {
+    rest[at] == (left[at] and not is_too_wide(products, shelves, left, at))
+  }
+
+  require is_chosen_from(is_kept, left), meets(products, shelves, is_kept, shelf)
+  claim can_be_met(products, shelves, rest, shelf)
+
+  on_it = range_list(0, products.size).map(at => rules.is_on(products, is_kept, shelf, at))
+  prove every at in 0..products.size {
+    if on_it[at] { rest[at] }
+  }
+
+  prove on_shelf(products, on_it, shelf) == on_shelf(products, is_kept, shelf)
+}
+
+proof fn met_without_the_too_wide(stock: Stock, rest: [Bool], shelf: Int) {
+  require lacks_the_too_wide(stock, rest), 0 <= shelf < stock.shelves.size
+
+  spec bay = stock.bays[shelf]
+  claim bay.is_for(stock.products, stock.shelves, shelf)
+  claim bay.has_room(stock.products, flagged(bay.optional, rest))
+
+  (products, shelves, left) = (stock.products[..], stock.shelves[..], stock.is_stocked[..])
+  met_by_the_narrowest(bay, products, shelves, shelf, left)
+  prove every choice: Choice {
+    if is_chosen_from(choice.is_kept, left) and meets(products, shelves, choice.is_kept, shelf) {
+      can_be_met(products, shelves, rest, shelf)
+    }
+  } by {
+    choice_is_still_there(products, shelves, left, rest, choice.is_kept, shelf)
+  }
+
+  protected_are_not_too_wide(stock, rest)
+  met_by_the_narrowest(bay, products, shelves, shelf, rest)
+}
