@@ -19,8 +19,8 @@ import ./destinations { Destinations, EarlyDrops }
 import ./factors { Factors }
 import ./inverse { Inverse }
 import ./ledger {
-  Account, Drop, Step, are_cheapest_drops, are_current, have_same_products, is_settled, ranks_of,
-  times_dropped, times_held,
+  Account, Drop, ForcedDrop, Step, are_cheapest_drops, are_current, have_same_products, is_settled,
+  products_of, ranks_of, times_dropped, times_held,
 }
 import ./least
 import ./matrix { Matrix }
@@ -49,9 +49,12 @@ type Stage = early(Inverse) | late(Factors)
 pub type Chain {
   pub readonly accounts: List<Account>,  // of the unprotected products that haven't been dropped
   pub readonly stock: Stock,
-  pub readonly forced: List<Size>,  // out of the stock, but not yet dropped from the chain
-  margins: List<F64>,               // by state
-  graph: Frozen<Graph>,             // for the scout, so a full table's has only the strong links
+
+  // These are out of the stock, but not yet dropped from the chain.
+  pub readonly forced: List<ForcedDrop>,
+
+  margins: List<F64>,    // by state
+  graph: Frozen<Graph>,  // for the scout, so a full table's has only the strong links
   stage: Stage,
   early: EarlyDrops = EarlyDrops {},
   fixed: List<Size>,  // leaving and the protected products
@@ -60,7 +63,7 @@ pub type Chain {
 }
   claim every product: Size {
     times_held(@accounts, product)
-        == Int(@stock.is_optional(product)) + @forced.count(each => each == product)
+        == Int(@stock.is_optional(product)) + products_of(@forced).count(each => each == product)
       and times_held(@accounts, product) <= Int(product < @stock.products.size)
   }
 
@@ -83,10 +86,12 @@ pub fn Chain.new(
   take stock: Stock,
   take table: Chances,
   blocking: Blocking = Blocking {},
-  forced: [Size] = [],
+  forced: [ForcedDrop] = [],
 ) -> Chain {
-  proved require are_distinct(forced, stock.products), are_unprotected(forced, stock.products)
-  proved require stock.is_stocked == available(stock.products, forced)
+  spec gone = products_of(forced)
+
+  proved require are_distinct(gone, stock.products), are_unprotected(gone, stock.products)
+  proved require stock.is_stocked == available(stock.products, gone)
   claim identical(result.stock, old stock) and result.forced == forced
 
   products = stock.products
@@ -187,17 +192,19 @@ fn open_accounts(stock: Stock, table: Chances, margins: [F64]) -> List<Account> 
 // Makes at least one of the forced drops that are left, in order, whatever they cost.
 pub fn Chain.drop_forced(edit self) -> List<Drop> {
   proved require @forced.size > 0
-  claim result.size > 0 and result.map(drop => drop.product) + @forced == old @forced
+  claim result.size > 0
+  claim result.map(drop => drop.product) + products_of(@forced) == products_of(old @forced)
   claim identical(@stock, old @stock)
 
-  products = @forced.first_items(@batch_limit())
+  products = @forced.first_items(@batch_limit()).map(each => each.product)
   if products.is_empty() { panic("the early stage is left once it's full") }
   batch = @shortlist(accounts_of(@accounts, products)).drop_all(@stock)
-  proof forced_drops_are_forecast(batch.steps, @forced)
+  proof forced_drops_are_forecast(batch.steps, products_of(@forced))
 
   // Only a product that's off the shortlist can object to a step, and none may object to these.
-  drops = @stage.drop_batch(batch, edit @accounts, List.filled(@margins.size, true))
-  proof forced_drops_are_made(drops, batch.steps, old @accounts, @forced)
+  var drops = @stage.drop_batch(batch, edit @accounts, List.filled(@margins.size, true))
+  proof forced_drops_are_made(drops, batch.steps, old @accounts, products_of(@forced))
+  give_causes(edit drops, @forced)
   @forced.remove_range(0, drops.size)
   update_spots(edit @accounts, @stock)
   @end_batch()
@@ -245,7 +252,7 @@ pub fn Chain.into_destinations(take self) -> Destinations {
 
 fn Chain.has_drops_left(self) -> Bool { not @forced.is_empty() or @stock.is_overfull() }
 
-fn most_drops(stock: Stock, forced: [Size]) -> Size { forced.size + stock.most_drops() }
+fn most_drops(stock: Stock, forced: [ForcedDrop]) -> Size { forced.size + stock.most_drops() }
 
 // The most drops that the next batch may make.
 fn Chain.batch_limit(self) -> Size {
@@ -344,6 +351,13 @@ fn Chain.end_batch(edit self) {
 
   @leave_early_stage_if_done()
   if @has_drops_left() { @restore_precision() }
+}
+
+// The drops are the first of the forced ones.
+fn give_causes(edit drops: List<Drop>, forced: [ForcedDrop]) {
+  claim drops.map(drop => drop.product) == (old drops).map(drop => drop.product)
+
+  for turn, edit drop in drops { drop.cause = forced[turn].cause }
 }
 
 fn take_from(edit stock: Stock, drops: [Drop]) {

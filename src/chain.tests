@@ -333,7 +333,7 @@ fn check_shelved(
   samples.allow_for(products, edit shelves, withdrawn)
   table = if each(false, true) { full_table(products) } else { convert.chances_of(products) }
   stock = Stock(convert.catalog_of(products), shelves, withdrawn)
-  var chain = Chain(stock, table, blocking, withdrawn)
+  var chain = Chain(stock, table, blocking, ledger.force(withdrawn, :withdrawn))
   var follower = Follower(products)
   follower.follow(chain.drop_all_forced(), (next, before) => before.check_cost(next))
   expect follower.dropped == withdrawn
@@ -395,7 +395,7 @@ test "withdrawn products go first and in order, in batches that are wider than a
 fn roomy_chain(products: [Item], withdrawn: [Size], blocking: Blocking) -> Chain {
   shelves = [Shelf { name: "only", space: products.size }]
   stock = Stock(convert.catalog_of(products), shelves, withdrawn)
-  Chain(stock, convert.chances_of(products), blocking, withdrawn)
+  Chain(stock, convert.chances_of(products), blocking, ledger.force(withdrawn, :withdrawn))
 }
 
 test "cheaper products don't cut a batch of withdrawals short" {
@@ -471,8 +471,9 @@ test "the memory check counts the matrices that a plan makes, and never more" (
   withdrawn = if each(false, true) { samples.random_withdrawals(products, seed) } else { [] }
   samples.allow_for(products, edit shelves, withdrawn)
   stock = Stock(convert.catalog_of(products), shelves, withdrawn)
+  forced = ledger.force(withdrawn, :withdrawn)
   (drops, held) =
-    watch_matrices(Chain(stock, convert.chances_of(products), small.blocking(), withdrawn))
+    watch_matrices(Chain(stock, convert.chances_of(products), small.blocking(), forced))
   expect cells_needed(stock.products, small.early_drops, drops) == held
 
   // With shelves, the check only knows the fewest drops that there could be.

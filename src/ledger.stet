@@ -59,11 +59,26 @@ pub inline fn Account.bypass(edit self, step: Step, arrival: F64, exit: F64) {
   })
 }
 
+// Why a product is dropped.
+pub type Cause = withdrawn | too_wide | cheapest
+
+// A drop that has to be made, whatever it costs.
+pub data ForcedDrop { product: Size, cause: Cause }
+
+pub fn force(products: [Size], cause: Cause) -> List<ForcedDrop> {
+  claim products_of(result) == products
+
+  products.map(product => ForcedDrop { product, cause })
+}
+
+pub spec fn products_of(forced: [ForcedDrop]) -> [Size] { forced.map(each => each.product) }
+
 // The rivals are the ranks that were computed for all the accounts, just before the drop.
 pub data Drop {
   product: Size,
   cost: F64,
   needed: Needed,
+  cause: Cause = :cheapest,
   rivals: ProofOnly<List<Rank>> = proof_only([]),
 }
 

@@ -4,21 +4,14 @@ import ./catalog { Limit, Product }
 import ./chain { Chain }
 import ./chances { Chances }
 import ./destinations { Destinations }
-import ./range { Range, Start }
+import ./range { Range }
 import ./rules
 
 // Purchases plus departures may differ from the demand by this fraction of it, or of one shopper if
 // the demand is less than that.
 pub const tolerance = 1e-9
 
-// Of the forced drops, the first `withdrawals` were withdrawn, and the rest were too wide.
-pub data Plan {
-  limit: Limit,
-  range: Range,
-  withdrawals: Size,
-  destinations: Destinations,
-  sales: Sales,
-}
+pub data Plan { limit: Limit, range: Range, destinations: Destinations, sales: Sales }
 
 // The purchases are in the same order as the kept products.
 pub data Sales { purchases: List<F64>, departures: F64 }
@@ -38,14 +31,10 @@ pub fn make(
         or not catalog.are_unprotected(withdrawn, products))
   }
 
-  claim if succeeds { rules.is_valid(result.range, products, limit) }
+  spec forced = rules.forced_by(products, limit, withdrawn)
+  claim if succeeds { rules.is_valid(result.range, products, limit, forced) }
   claim if succeeds {
-    rules.follows_the_rules(
-      result.range,
-      products,
-      limit.as_shelves(),
-      rules.forced_by(products, limit, withdrawn),
-    )
+    rules.follows_the_rules(result.range, products, limit.as_shelves(), forced)
   }
 
   // Whatever the rules say, the store is never told to stock something that it can't get.
@@ -64,8 +53,8 @@ pub fn make(
 
   claim if succeeds { result.sales.is_balanced(products) }
 
-  Start { forced, stock } = range.start(products, limit, withdrawn)
-  var chain = Chain(stock, table, forced: forced)
+  start = range.start(products, limit, withdrawn)
+  var chain = Chain(take start.stock, table, forced: start.forced)
   chosen = range.choose(products, limit, edit chain)
   prove every product in withdrawn { product < products.size and forced.has(product) }
   if limit is :shelves(shelves) {
@@ -79,7 +68,7 @@ pub fn make(
     panic("purchases and departures don't add up to the demand")
   }
 
-  Plan { limit, range: chosen, withdrawals: withdrawn.size, destinations, sales }
+  Plan { limit, range: chosen, destinations, sales }
 }
 
 fn expected_sales(products: [Product], chosen: Range, destinations: Destinations) -> Sales {

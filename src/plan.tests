@@ -45,15 +45,18 @@ test "the model's too wide products go after the withdrawals, and then its cheap
   var shelves = samples.shelve(edit products, shelf_count, seed)
   withdrawn = if each(false, true) { samples.random_withdrawals(products, seed) } else { [] }
   samples.allow_for(products, edit shelves, withdrawn)
-  forced = withdrawn + model.too_wide(products, shelves, model.without(products, withdrawn))
+  too_wide = model.too_wide(products, shelves, model.without(products, withdrawn))
+  forced = withdrawn[..] + too_wide
   made =
     make(convert.catalog_of(products), convert.chances_of(products), :shelves(shelves), withdrawn)
-  expect made.range.drops[..made.range.forced].map(drop => drop.product) == forced
+  expect made.range.drops[..forced.size].map(drop => drop.product) == forced
 
   var is_stocked = List.filled(count, true)
   for turn, drop in made.range.drops {
     costs = model.drop_costs(products, is_stocked)
     expect costs.get(drop.product) is some(cost) and (drop.cost - cost).abs() < 1e-10
+    expect (drop.cause == :withdrawn) == withdrawn.has(drop.product)
+    expect (drop.cause == :too_wide) == too_wide.has(drop.product)
     if turn >= forced.size {
       spaces = model.needed_spaces(products, shelves, is_stocked)
       rate = (drop.cost - 1e-10) / F64(spaces.get(drop.product) else panic("it isn't permitted"))

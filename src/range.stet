@@ -5,7 +5,7 @@ part proofs/range
 
 import ./catalog { Limit, Product, Shelf, are_distinct, are_unprotected }
 import ./chain { Chain, has_lost }
-import ./ledger { Drop, times_dropped, times_held }
+import ./ledger { Drop, ForcedDrop, force, products_of, times_dropped, times_held }
 import ./rules {
   are_permitted, available, can_all_be_met, can_be_met, drops_the_cheapest, fits, fits_alone,
   follows_the_rules, forced_by, is_in_order, is_too_wide, is_valid, left_after, lists_each_once,
@@ -14,8 +14,7 @@ import ./rules {
 import ./stock { Stock, UnmetShelf, every_shelf_is_met }
 
 // The kept products are in the catalog's order, and the drops in the order that they were made.
-// The first `forced` of those were made whatever they cost.
-pub data Range { kept: List<Size>, drops: List<Drop>, forced: Size }
+pub data Range { kept: List<Size>, drops: List<Drop> }
 
 pub data ProtectedWithdrawal { name: Text }
 
@@ -31,8 +30,8 @@ pub TooManyProtected is Shown {
   }
 }
 
-// The products that go whatever they cost, in order, and a stock of all the others.
-pub data Start { forced: List<Size>, stock: Stock }
+// The drops that have to come first, in order, and a stock of all the other products.
+pub data Start { forced: List<ForcedDrop>, stock: Stock }
 
 // Takes out the withdrawn products, and then those that are too wide for what's left.
 pub fn start(products: [Product], limit: Limit, withdrawn: [Size]) -> Start {
@@ -44,22 +43,26 @@ pub fn start(products: [Product], limit: Limit, withdrawn: [Size]) -> Start {
         or not are_unprotected(withdrawn, products))
   }
 
-  claim if succeeds { result.forced == forced_by(products, limit, withdrawn) }
   claim if succeeds {
-    are_distinct(result.forced, products) and are_unprotected(result.forced, products)
+    products_of(result.forced) == forced_by(products, limit, withdrawn)
   }
 
   claim if succeeds {
-    result.stock.has_all_but(products, limit.as_shelves(), result.forced)
+    are_distinct(products_of(result.forced), products)
+      and are_unprotected(products_of(result.forced), products)
+  }
+
+  claim if succeeds {
+    result.stock.has_all_but(products, limit.as_shelves(), products_of(result.forced))
   }
 
   var stock = available_stock(products, limit, withdrawn)
-  if limit is :capacity(_) { return Start { forced: withdrawn, stock } }
+  if limit is :capacity(_) { return Start { forced: force(withdrawn, :withdrawn), stock } }
   wide = stock.remove_too_wide()
   proof too_wide_are_distinct(products, limit.as_shelves(), available(products, withdrawn), wide)
   proof distinct_lists_join(withdrawn, wide, products)
-  forced = withdrawn + wide
-  proof forced_leave_the_rest(products, limit.as_shelves(), withdrawn, forced)
+  forced = force(withdrawn, :withdrawn) + force(wide, :too_wide)
+  proof forced_leave_the_rest(products, limit.as_shelves(), withdrawn, products_of(forced))
   Start { forced, stock }
 }
 
@@ -94,11 +97,11 @@ fn available_stock(products: [Product], limit: Limit, withdrawn: [Size]) -> Stoc
 
 // Makes the forced drops of a new chain of `products`, and then others until the rest fit.
 pub fn choose(products: [Product], limit: Limit, edit chain: Chain) -> Range {
-  spec forced = (old chain).forced
+  spec forced = products_of((old chain).forced)
 
   proved require limit.suits(products)
   proved require chain.stock.has_all_but(products, limit.as_shelves(), forced)
-  claim is_valid(result, products, limit)
+  claim is_valid(result, products, limit, forced)
   claim follows_the_rules(result, products, limit.as_shelves(), forced)
   claim keeps_the_rest(result, products, limit.as_shelves(), forced)
 
@@ -106,7 +109,7 @@ pub fn choose(products: [Product], limit: Limit, edit chain: Chain) -> Range {
   spec shelves = chain.stock.shelves
   var given = List<Drop>()
   while not chain.forced.is_empty() {
-    invariant given.map(drop => drop.product) + chain.forced == forced
+    invariant given.map(drop => drop.product) + products_of(chain.forced) == forced
     decreases chain.forced.size
 
     given.append(chain.drop_forced())
@@ -123,7 +126,7 @@ pub fn choose(products: [Product], limit: Limit, edit chain: Chain) -> Range {
     capacity_is_filled(kept, later, products, shelves, first)
   }
 
-  Range { kept, drops, forced: given.size }
+  Range { kept, drops }
 }
 
 fn drop_until_it_fits(edit chain: Chain) -> List<Drop> {

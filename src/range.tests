@@ -70,7 +70,7 @@ test "withdrawals come first at the model's costs, and then its cheapest until t
   withdrawn = samples.random_withdrawals(products, seed)
   capacity = products.count(product => product.is_protected) + spare / 2
   range = chosen(products, capacity, small.blocking(), withdrawn)
-  expect range.drops[..range.forced].map(drop => drop.product) == withdrawn
+  expect range.drops[..withdrawn.size].map(drop => drop.product) == withdrawn
   expect range.kept.size == min(capacity, count - withdrawn.size)
 
   var is_stocked = List.filled(count, true)
@@ -78,6 +78,7 @@ test "withdrawals come first at the model's costs, and then its cheapest until t
     costs = model.drop_costs(products, is_stocked)
     cost = costs.get(drop.product) else panic("that drop isn't permitted")
     expect (drop.cost - cost).abs() < 1e-10
+    expect drop.cause == if turn < withdrawn.size { :withdrawn } else { :cheapest }
     expect turn < withdrawn.size or costs.all((_, other) => cost < other + 1e-10)
     is_stocked[drop.product] = false
   }

@@ -4,6 +4,7 @@ import parallel
 import printf
 import unicode
 import ./catalog { Product, Shelf }
+import ./ledger { Cause }
 import ./outcomes { Bounds, Outcome }
 import ./plan { Plan }
 
@@ -105,17 +106,16 @@ fn drop_section(products: [Product], made: Plan, step: Int, outcome: Outcome) ->
     :shelves(shelves) => "{dropped.name}, {dropped.width} wide on {shelves[dropped.shelf].name}"
   })
 
-  why = if step < made.withdrawals {
-    "withdrawn, "
-  } else if step < made.range.forced {
-    "too wide, "
-  } else {
-    ""
-  }
-
+  why = label(drop.cause)
   heading =
     "Drop {step + 1}: {name}, {why}{effect(drop.cost)}. Of its {amount(dropped.demand)} shoppers:"
   "\n{heading}\n{unicode.format_table(rows, [:left, :right, :right])}"
+}
+
+table label(cause: Cause) -> Str {
+  :withdrawn => "withdrawn, "
+  :too_wide  => "too wide, "
+  :cheapest  => ""
 }
 
 fn effect(cost: F64) -> Text {

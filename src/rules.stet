@@ -19,9 +19,9 @@ pub spec fn can_all_be_met(products: [Product], shelves: [Shelf], withdrawn: [Si
 // ---- The final range ----
 
 // The range is within the limit, has every protected product, and accounts for all the others.
-pub spec fn is_valid(range: Range, products: [Product], limit: Limit) -> Bool {
+pub spec fn is_valid(range: Range, products: [Product], limit: Limit, forced: [Int]) -> Bool {
   (if limit is :capacity(capacity) {
-    range.kept.size == min(capacity, products.size - range.forced)
+    range.kept.size == min(capacity, products.size - forced.size)
   })
     and fits(range.kept, products, limit.as_shelves())
     and is_in_order(range.kept)
@@ -88,7 +88,7 @@ pub spec fn follows_the_rules(
   shelves: [Shelf],
   forced: [Int],
 ) -> Bool {
-  (count, left) = (range.forced, available(products, forced))
+  (count, left) = (forced.size, available(products, forced))
   count <= range.drops.size
     and range.drops[..count].map(drop => drop.product) == forced
     and drops_the_cheapest(range.drops[count..], products, left)

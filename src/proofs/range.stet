@@ -8,8 +8,8 @@ pub spec fn keeps_the_rest(
   shelves: [Shelf],
   forced: [Size],
 ) -> Bool {
-  if range.forced > range.drops.size { return false }
-  rest = left_after(available(products, forced), range.drops[range.forced..])
+  if forced.size > range.drops.size { return false }
+  rest = left_after(available(products, forced), range.drops[forced.size..])
   range.kept == range_list(0, products.size).filter(product => rest.get(product) == true)
     and every at in 0..shelves.size { rules.meets(products, shelves, rest, at) }
 }
@@ -238,7 +238,7 @@ pub proof fn no_shelf_is_wasted(
   claim wastes_no_shelf(range.kept, products, shelves, withdrawn)
 
   first = available(products, forced)
-  later = range.drops[range.forced..]
+  later = range.drops[forced.size..]
   rest = left_after(first, later)
   forced_leave_the_rest(products, shelves, withdrawn, forced)
   prove every at in 0..products.size {
@@ -278,7 +278,7 @@ pub proof fn no_room_is_made_in_vain(
 
   claim makes_no_room_in_vain(range.drops, products, shelves, withdrawn)
 
-  given = range.drops[..range.forced]
+  given = range.drops[..forced.size]
 
   prove every wide in 0..products.size {
     if is_too_wide(products, shelves, left, wide) { times_dropped(given, wide) > 0 }
