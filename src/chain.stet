@@ -16,6 +16,7 @@ import parallel
 import ./catalog { Product, Shelf, are_distinct, are_unprotected }
 import ./chances { Chances, Graph, Link }
 import ./destinations { Destinations, EarlyDrops }
+import ./estimates { cells_needed, early_drops }
 import ./factors { Factors }
 import ./inverse { Inverse }
 import ./ledger {
@@ -30,9 +31,6 @@ import ./rules { are_permitted, available, is_permitted, left_after, needed_spac
 import ./scout
 import ./shortlist { Batch, Shortlist }
 import ./stock { Stock, needs_as_the_rules_say, some_drop_is_permitted }
-
-// With at least one pair in this many linked, following links is slower than a dense matrix.
-pub const max_pairs_per_link = 32
 
 // No product has more than a few dozen links as strong as this.
 const strong_chance = 1.0 / 64.0
@@ -134,21 +132,6 @@ pub fn Chain.new(
 
   chain.leave_early_stage_if_done()
   chain
-}
-
-// How many cells the matrices hold at their largest, if there are `drops` drops. More drops never
-// need fewer.
-fn cells_needed(products: [Product], max_early: Size, drops: Size) -> Int {
-  early = min(max_early, drops)
-  stocked = products.size + 1 - early
-  inverse = early * max(early, stocked)
-  late = drops - early
-  if late == 0 { return inverse }
-
-  // Protected products have no rows. The kept ones' are freed before the shares are solved.
-  factors = (products.count(product => not product.is_protected) - early) * stocked
-  shares = late * (stocked - late)
-  inverse + max(factors, late * stocked + shares)
 }
 
 // Opens an account for each product that isn't protected.
@@ -454,20 +437,6 @@ fn Chain.leave_early_stage_if_done(edit self) {
   )
 
   @early = EarlyDrops { dropped: take reduced.dropped, exits: take reduced.exits, states: order }
-}
-
-// How many of the drops to make early, to do the least arithmetic.
-fn early_drops(links: [List<Link>], drops: Size) -> Size {
-  count = links.sum(outgoing => outgoing.size)
-  if count * max_pairs_per_link >= links.size * links.size { return 0 }
-
-  // Early drops take 2/3 of their number cubed. The late ones do too, and also have a row, a
-  // column and a back substitution for each kept product, after their matrix has been made.
-  (all, kept) = (F64(drops), F64(links.size - drops))
-  late = (all * all / (2.0 * all + 3.0 * kept + 1.0)).floor()
-  making = (kept + late).powi(2) * (100.0 + 8.0 * F64(count) / F64(links.size))
-  split = 2.0 / 3.0 * ((all - late).powi(3) + late.powi(3)) + 3.0 * kept * late * late + making
-  if split < 2.0 / 3.0 * all.powi(3) { drops - late.to_int_clamped(0, drops) } else { drops }
 }
 
 // Takes a row for each account, in which each state has the column that `column_of` says. With the

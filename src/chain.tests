@@ -248,12 +248,6 @@ test "a full table gives the same drops as its lists" (shape: Shape, seed: Int) 
   follower.follow(full.drop_until_it_fits(), (next, before) => before.check_cost(next))
 }
 
-test "drops are made early only while that's less work" {
-  few = List.filled(1200, List.filled(5, Link { state: 0, chance: 0.1 }))
-  expect [0, 100, 900, 1200].map(drops => early_drops(few, drops)) == [0, 100, 601, 601]
-  expect early_drops(few[..100], 75) == 0
-}
-
 test "the most extreme numbers that are allowed lose no shopper in any stage" (
   shape: Shape,
   seed: Int,

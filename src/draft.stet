@@ -1,7 +1,7 @@
 // A table of chances while the quick reader is filling it.
 import parallel
-import ./chain { max_pairs_per_link }
 import ./chances { Chances, Link, Pair, chance_among, lists_hold, times_linked, times_paired }
+import ./estimates { max_pairs_per_link }
 import ./matrix { Matrix }
 
 // Stands for a pair that hasn't been listed.
