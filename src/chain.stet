@@ -204,7 +204,7 @@ pub fn Chain.drop_cheapest(edit self) -> List<Drop> {
   claim are_cheapest_drops(result, old @accounts)
 
   limit = @batch_limit()
-  (places, unlisted) = @guess_drops(limit + (3 * limit).ceil_div(8))
+  (places, unlisted) = @guess_drops(shortlist_size(limit))
   objectors = @take_objectors(places)
   proof ledger.same_products_held(old @accounts, @accounts)
 
@@ -213,16 +213,10 @@ pub fn Chain.drop_cheapest(edit self) -> List<Drop> {
     cheapest(@accounts.map(account => account.rank())) else panic("a product's cost isn't a number")
   proof some_account_is_permitted(@accounts, @stock)
   (drops, forecast) = @drop_among([first] + places + objectors, limit, (made, rank) => {
-    made <= limit / 2 or not (unlisted is some(next) and next.is_before(rank))
+    is_worth_forecasting(rank, unlisted, made, limit)
   })
 
-  // Listing the objectors usually mends a forecast. If it didn't, the batches had better be small.
-  if drops.size == forecast {
-    @batch_size = min(max(@batch_size, matrix.padded(2 * forecast)), @blocking.batch_size)
-  } else if not objectors.is_empty() {
-    @batch_size = min(matrix.padded((limit + drops.size) / 2), @blocking.batch_size)
-  }
-
+  @batch_size = @next_batch_size(limit, forecast, drops.size, not objectors.is_empty())
   drops
 }
 
@@ -245,9 +239,41 @@ fn Chain.batch_limit(self) -> Size {
   )
 }
 
+// The guess is rough, so a shortlist has more products than its batch can drop. Spare ones make the
+// batch less likely to be cut short, but slow its forecast. Three eighths was only found by timing.
+fn shortlist_size(limit: Size) -> Size { limit + (3 * limit).ceil_div(8) }
+
+// Says whether a forecast that has `made` drops goes on to one of this rank. A drop that ranks
+// after the cheapest unlisted product is seldom right. But a batch has a fixed cost, so the first
+// half of one is tried anyway. That share was only found by timing.
+fn is_worth_forecasting(rank: Rank, unlisted: Rank?, made: Size, limit: Size) -> Bool {
+  made <= limit / 2 or not (unlisted is some(next) and next.is_before(rank))
+}
+
+// Sizes the next batch by how the last one went. It could have had `limit` drops, and `made` of its
+// `forecast` ones stood. Sizes are whole tiles, since a part of a tile takes as long as all of it.
+fn Chain.next_batch_size(
+  self,
+  limit: Size,
+  forecast: Size,
+  made: Size,
+  had_objectors: Bool,
+) -> Size {
+  wanted = if made == forecast {
+    max(@batch_size, matrix.padded(2 * forecast))
+  } else if had_objectors {
+    // Listing the objectors didn't mend the forecast, so go halfway to the number that stood.
+    matrix.padded((limit + made) / 2)
+  } else {
+    @batch_size  // The next shortlist has this one's objectors, which usually mends the forecast.
+  }
+
+  min(wanted, @blocking.batch_size)
+}
+
 // Returns the places of up to `count` accounts that are likely to go next, including the cheapest.
 // While drops lose margin, costs only rise, so it also returns the rank of the cheapest that's left
-// out. A drop that ranks after that one is seldom right.
+// out.
 fn Chain.guess_drops(self, count: Size) -> (List<Int>, Rank?) {
   ranks = List.filled_by(@accounts.size, at => (@accounts[at].rank(), at))
   ranked =
