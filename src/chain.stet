@@ -184,8 +184,9 @@ pub fn Chain.drop_forced(edit self) -> List<Drop> {
   batch = @shortlist(accounts_of(@accounts, products)).drop_all(@stock)
   proof forced_drops_are_forecast(batch.steps, products_of(@forced))
 
-  // Only a product that's off the shortlist can object to a step, and none may object to these.
-  var drops = @stage.drop_batch(batch, edit @accounts, List.filled(@margins.size, true))
+  // No product may object to a forced drop, however much cheaper it is.
+  var drops =
+    @stage.drop_batch(batch, edit @accounts, may_object: List.filled(@margins.size, false))
   proof forced_drops_are_made(drops, batch.steps, old @accounts, products_of(@forced))
   give_causes(edit drops, @forced)
   @forced.remove_range(0, drops.size)
@@ -317,7 +318,7 @@ fn Chain.drop_among(
   claim has_lost(old @stock, @stock, result.0)
   claim are_permitted(result.0, @stock.products, @stock.shelves, (old @stock).is_stocked)
 
-  (listed, is_shortlisted) = list_once(@accounts, places, @margins.size)
+  (listed, is_listed) = list_once(@accounts, places, @margins.size)
   spec shortlisted = listed
   batch = @shortlist(listed).forecast(@stock, limit, goes_on)
   prove if comes_first(@accounts[places[0]].rank(), ranks_of(@accounts)) {
@@ -326,7 +327,8 @@ fn Chain.drop_among(
     first_of_the_listed(batch.steps[0].rank, shortlisted, @accounts)
   }
 
-  drops = @stage.drop_batch(batch, edit @accounts, is_shortlisted)
+  // The forecast has already weighed the listed products, so only the others may object to it.
+  drops = @stage.drop_batch(batch, edit @accounts, may_object: is_listed.map(flag => not flag))
   proof permitted_steps_are_permitted_drops(drops, batch.steps, old @accounts, @stock)
   take_from(edit @stock, drops)
   update_spots(edit @accounts, @stock)
@@ -338,13 +340,13 @@ fn Stage.drop_batch(
   edit self,
   batch: Batch,
   edit accounts: List<Account>,
-  is_shortlisted: [Bool],
+  may_object: [Bool],
 ) -> List<Drop> {
-  proved require ledger.is_forecast(batch.steps, accounts, is_shortlisted.size)
+  proved require ledger.is_forecast(batch.steps, accounts, may_object.size)
 
   match edit self {
-    :early(inverse) => inverse.drop_batch(batch, edit accounts, is_shortlisted)
-    :late(factors) => factors.drop_batch(batch, edit accounts, is_shortlisted)
+    :early(inverse) => inverse.drop_batch(batch, edit accounts, may_object)
+    :late(factors) => factors.drop_batch(batch, edit accounts, may_object)
   }
 }
 

@@ -86,28 +86,23 @@ pub fn Factors.drop_batch(
   edit self,
   batch: Batch,
   edit accounts: List<Account>,
-  is_shortlisted: [Bool],
+  may_object: [Bool],
 ) -> List<Drop> {
-  proved require ledger.is_forecast(batch.steps, accounts, is_shortlisted.size)
+  proved require ledger.is_forecast(batch.steps, accounts, may_object.size)
   claim ledger.are_made_from(result, batch.steps, old accounts)
   claim ledger.is_settled(old accounts, accounts, result)
-  claim if ledger.is_well_chosen(batch.steps, old accounts, is_shortlisted) {
+  claim if ledger.is_well_chosen(batch.steps, old accounts, may_object) {
     ledger.are_cheapest_drops(result, old accounts)
   }
 
   positions = batch.steps.map(step => @position_of[step.rank.product])
   arrivals = @arrivals(batch, positions)
   exits = @exits(batch, positions)
-  drops = ledger.settle(
-    edit accounts,
-    batch.steps,
-    is_shortlisted,
-    (product, edit to, edit from) => {
-      position = @position_of[product]
-      to.copy_from(arrivals[position - @first_droppable][..to.size])
-      from.copy_from(exits[position][..from.size])
-    },
-  )
+  drops = ledger.settle(edit accounts, batch.steps, may_object, (product, edit to, edit from) => {
+    position = @position_of[product]
+    to.copy_from(arrivals[position - @first_droppable][..to.size])
+    from.copy_from(exits[position][..from.size])
+  })
 
   @store(drops.map(drop => drop.product), arrivals, exits)
   @drops_worked += matrix.padded(positions.size) + batch_overhead

@@ -89,12 +89,12 @@ pub fn Inverse.drop_batch(
   edit self,
   batch: Batch,
   edit accounts: List<Account>,
-  is_shortlisted: [Bool],
+  may_object: [Bool],
 ) -> List<Drop> {
-  proved require ledger.is_forecast(batch.steps, accounts, is_shortlisted.size)
+  proved require ledger.is_forecast(batch.steps, accounts, may_object.size)
   claim ledger.are_made_from(result, batch.steps, old accounts)
   claim ledger.is_settled(old accounts, accounts, result)
-  claim if ledger.is_well_chosen(batch.steps, old accounts, is_shortlisted) {
+  claim if ledger.is_well_chosen(batch.steps, old accounts, may_object) {
     ledger.are_cheapest_drops(result, old accounts)
   }
 
@@ -107,15 +107,10 @@ pub fn Inverse.drop_batch(
   leading = @leading_to(products, batch.to_arrivals)
   width = @pending()
   for product in products { @link(product) }
-  drops = ledger.settle(
-    edit accounts,
-    batch.steps,
-    is_shortlisted,
-    (product, edit to, edit from) => {
-      matrix.add_rows(edit to, leading, 0, @to_dropped[product])
-      matrix.add_rows(edit from, missing, 0, @from_dropped[product])
-    },
-  )
+  drops = ledger.settle(edit accounts, batch.steps, may_object, (product, edit to, edit from) => {
+    matrix.add_rows(edit to, leading, 0, @to_dropped[product])
+    matrix.add_rows(edit from, missing, 0, @from_dropped[product])
+  })
 
   for _ in drops.size..products.size { @unlink_latest() }
   @leading = side_by_side(@leading, width, leading, drops.size, @dropped.size)

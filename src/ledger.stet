@@ -82,21 +82,21 @@ pub data Drop {
   rivals: ProofOnly<List<Rank>> = proof_only([]),
 }
 
-// Makes the steps, up to the first one that a product off the shortlist might have been cheaper
-// than. The first step is always made.
+// Makes the steps, up to the first one that a product objects to, because it might have been
+// cheaper. `may_object` is by state. The first step is always made.
 //
 // `flows` is given a product and two rows of zeros, for that product's arrival and exit in each
 // step, as `bypass` takes them.
 pub fn settle(
   edit accounts: List<Account>,
   steps: [Step],
-  is_shortlisted: [Bool],
+  may_object: [Bool],
   flows: pure fn(Size, edit [F64], edit [F64]),
 ) -> List<Drop> {
-  proved require is_forecast(steps, accounts, is_shortlisted.size)
+  proved require is_forecast(steps, accounts, may_object.size)
   claim are_made_from(result, steps, old accounts)
   claim is_settled(old accounts, accounts, result)
-  claim if is_well_chosen(steps, old accounts, is_shortlisted) {
+  claim if is_well_chosen(steps, old accounts, may_object) {
     are_cheapest_drops(result, old accounts)
   }
 
@@ -107,9 +107,9 @@ pub fn settle(
     decreases count
 
     groups = replay_all(accounts, steps[..count], flows)
-    sure = hear_objections(edit accounts, groups, is_shortlisted, count)
+    sure = hear_objections(edit accounts, groups, may_object, count)
     if sure == count {
-      drops = confirm(steps[..count], accounts, groups, is_shortlisted)
+      drops = confirm(steps[..count], accounts, groups, may_object)
       proof same_products_held(old accounts, accounts)
       prove identical(ranks_of(accounts), ranks_of(old accounts))
       prove are_made_from(drops, steps, old accounts) by {
@@ -117,7 +117,7 @@ pub fn settle(
       }
 
       carry_forward(edit accounts, groups)
-      close(edit accounts, drops, is_shortlisted.size)
+      close(edit accounts, drops, may_object.size)
       return drops
     }
 
@@ -149,24 +149,24 @@ fn replay_all(
   groups
 }
 
-// Marks the accounts off the shortlist that object to one of `count` steps, and returns how many
+// Marks the accounts that object to one of `count` steps, and returns how many
 // steps come before the first objection.
 fn hear_objections(
   edit accounts: List<Account>,
   groups: [Replayed],
-  is_shortlisted: [Bool],
+  may_object: [Bool],
   count: Size,
 ) -> Size {
   proved require groups.size == accounts.size.ceil_div(lanes)
-  proved require every account in accounts { account.product < is_shortlisted.size }
+  proved require every account in accounts { account.product < may_object.size }
   claim min(count, 1) <= result <= count
   claim have_same_figures(old accounts, accounts)
-  claim are_unopposed(groups, accounts, is_shortlisted, result)
+  claim are_unopposed(groups, accounts, may_object, result)
 
   var sure = count
   for at, edit account in accounts {
     unopposed = max(groups[at / lanes].sure_steps[at % lanes], 1)
-    if unopposed < count and not is_shortlisted[account.product] {
+    if unopposed < count and may_object[account.product] {
       sure = min(sure, unopposed)
       account.has_objected = true
     }
@@ -180,25 +180,25 @@ fn confirm(
   steps: [Step],
   accounts: [Account],
   groups: [Replayed],
-  is_shortlisted: [Bool],
+  may_object: [Bool],
 ) -> List<Drop> {
   proved require are_replayed(groups, accounts, steps)
-  proved require are_unopposed(groups, accounts, is_shortlisted, steps.size)
+  proved require are_unopposed(groups, accounts, may_object, steps.size)
   claim result.size == steps.size and are_made_from(result, steps, accounts)
   claim every product: Size {
     times_dropped(result, product) == times_forecast(steps, product)
   }
 
-  claim if is_well_chosen(steps, accounts, is_shortlisted) { are_cheapest_drops(result, accounts) }
+  claim if is_well_chosen(steps, accounts, may_object) { are_cheapest_drops(result, accounts) }
 
   var drops = List<Drop>()
   for turn, step in steps {
     invariant drops.size == turn and every done in 0..turn {
       identical(drops[done].rank(), steps[done].rank)
-        and identical(drops[done].rivals, rivals_at(done, steps, accounts, groups, is_shortlisted))
+        and identical(drops[done].rivals, rivals_at(done, steps, accounts, groups, may_object))
     }
 
-    spec rivals = rivals_at(turn, steps, accounts, groups, is_shortlisted)
+    spec rivals = rivals_at(turn, steps, accounts, groups, may_object)
     drops.push(Drop {
       product: step.rank.product,
       cost: step.rank.cost,
@@ -214,7 +214,7 @@ fn confirm(
   }
 
   prove every turn in 0..steps.size {
-    if is_well_chosen(steps, accounts, is_shortlisted) {
+    if is_well_chosen(steps, accounts, may_object) {
       is_cheapest(
         drops[turn].rank(),
         drops[turn].rivals,
@@ -222,13 +222,13 @@ fn confirm(
       )
     }
   } by {
-    beats_every_account(turn, steps, accounts, groups, is_shortlisted)
+    beats_every_account(turn, steps, accounts, groups, may_object)
   }
 
   prove every turn in 0..steps.size {
     if are_in_turn(steps, accounts) { are_weighed(drops[turn].rivals, steps[turn].stock) }
   } by {
-    rivals_are_weighed(turn, steps, accounts, groups, is_shortlisted)
+    rivals_are_weighed(turn, steps, accounts, groups, may_object)
   }
 
   drops
@@ -301,11 +301,11 @@ pub spec fn have_costs(accounts: [Account]) -> Bool {
   every account in accounts { not account.rank().rate().is_nan() }
 }
 
-// The first step is the cheapest of all, and each is the cheapest on the shortlist.
-pub spec fn is_well_chosen(steps: [Step], accounts: [Account], is_shortlisted: [Bool]) -> Bool {
+// The first step is the cheapest of all, and each is the cheapest of those that may not object.
+pub spec fn is_well_chosen(steps: [Step], accounts: [Account], may_object: [Bool]) -> Bool {
   steps.size > 0
     and comes_first(steps[0].rank, ranks_of(accounts))
-    and are_cheapest_steps(steps, product => is_shortlisted.get(product) == true)
+    and are_cheapest_steps(steps, product => may_object.get(product) == false)
 }
 
 // The product has an account, and none of the steps drops it.
@@ -386,20 +386,19 @@ pub spec fn have_same_figures(before: [Account], after: [Account]) -> Bool {
 }
 
 // Where each computed rank comes from. Before the first step they're the accounts' own. After it
-// they're the shortlist's, and the replay's for the accounts that aren't on it.
+// they're the shortlist's, and the replay's for the accounts that may object.
 spec fn rivals_at(
   turn: Int,
   steps: [Step],
   accounts: [Account],
   groups: [Replayed],
-  is_shortlisted: [Bool],
+  may_object: [Bool],
 ) -> [Rank] {
   require 0 <= turn < steps.size, are_replayed(groups, accounts, steps)
 
   if turn == 0 { return ranks_of(accounts) }
-  unlisted =
-    range_list(0, accounts.size).filter(at => is_shortlisted.get(accounts[at].product) != true)
-  steps[turn].rivals + unlisted.map(
+  others = range_list(0, accounts.size).filter(at => may_object.get(accounts[at].product) != false)
+  steps[turn].rivals + others.map(
     at => replay.account_at(turn, accounts[at], steps, groups[at / lanes].flows, at % lanes)
       .earliest_rank()
   )

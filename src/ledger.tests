@@ -22,9 +22,9 @@ fn settled_beside(rival: Account, exit: F64) -> List<Account> {
   listed = [lone(0, 1.0, 1.0), lone(1, 1.0, 2.0), lone(3, 1.0, 3.0)]
   bystanders = List.filled_by(each(0, 5, 300), at => lone(5 + at, 1.0, 9.0))
   var accounts = bystanders + listed + [rival]
-  is_shortlisted = List.filled_by(5 + bystanders.size, product => [0, 1, 3].has(product))
+  may_object = List.filled_by(5 + bystanders.size, product => not [0, 1, 3].has(product))
   steps = listed.map(account => step_of(account))
-  _ = settle(edit accounts, steps, is_shortlisted, (product, edit _, edit exits) => {
+  _ = settle(edit accounts, steps, may_object, (product, edit _, edit exits) => {
     if product == rival.product { exits[0] = exit }
   })
 
@@ -75,7 +75,7 @@ test "a wide product objects once its shelf's excess has fallen enough to make i
   var accounts =
     listed[..] + [Account { ..lone(3, 1.0, -9.5), spot: Spot { width: 20, needed: 11 } }]
   steps = listed.map(account => step_of(account))
-  drops = settle(edit accounts, steps, [true, true, true, false], (_, edit _, edit _) => {})
+  drops = settle(edit accounts, steps, [false, false, false, true], (_, edit _, edit _) => {})
   expect drops.map(drop => drop.product) == [0, 1]
 }
 

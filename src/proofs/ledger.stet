@@ -7,16 +7,16 @@ spec fn are_replayed(groups: [Replayed], accounts: [Account], steps: [Step]) -> 
   }
 }
 
-// Each account that's off the shortlist is sure of `count` steps, unless that's just the first.
+// Each account that may object is sure of `count` steps, unless that's just the first.
 spec fn are_unopposed(
   groups: [Replayed],
   accounts: [Account],
-  is_shortlisted: [Bool],
+  may_object: [Bool],
   count: Int,
 ) -> Bool {
   groups.size == accounts.size.ceil_div(lanes) and every at in 0..accounts.size {
     count <= 1
-      or is_shortlisted.get(accounts[at].product) == true
+      or may_object.get(accounts[at].product) == false
       or groups[at / lanes].sure_steps[at % lanes] >= count
   }
 }
@@ -26,13 +26,13 @@ proof fn beats_every_account(
   steps: [Step],
   accounts: [Account],
   groups: [Replayed],
-  is_shortlisted: [Bool],
+  may_object: [Bool],
 ) {
   require 0 <= turn < steps.size, are_replayed(groups, accounts, steps)
-  require are_unopposed(groups, accounts, is_shortlisted, steps.size),
-    is_well_chosen(steps, accounts, is_shortlisted)
+  require are_unopposed(groups, accounts, may_object, steps.size),
+    is_well_chosen(steps, accounts, may_object)
 
-  spec rivals = rivals_at(turn, steps, accounts, groups, is_shortlisted)
+  spec rivals = rivals_at(turn, steps, accounts, groups, may_object)
   claim is_cheapest(steps[turn].rank, rivals, product => is_open(accounts, steps[..turn], product))
 
   // Without this step, the search takes several times as long.
@@ -57,12 +57,12 @@ proof fn rivals_are_weighed(
   steps: [Step],
   accounts: [Account],
   groups: [Replayed],
-  is_shortlisted: [Bool],
+  may_object: [Bool],
 ) {
   require 0 <= turn < steps.size,
     are_replayed(groups, accounts, steps),
     are_in_turn(steps, accounts)
-  claim are_weighed(rivals_at(turn, steps, accounts, groups, is_shortlisted), steps[turn].stock)
+  claim are_weighed(rivals_at(turn, steps, accounts, groups, may_object), steps[turn].stock)
 
   prove every at in 0..accounts.size {
     replay.account_at(turn, accounts[at], steps, groups[at / lanes].flows, at % lanes)
