@@ -4,22 +4,17 @@ than the machine, and not fill it a row at a time. The argument is the built pro
 Linux, and writes a file of about a fifteenth of the machine's memory."""
 import math
 import os
-import subprocess
 import sys
 import tempfile
-import time
+
+sys.path.append(os.path.join(os.path.dirname(__file__), "..", "test"))
+from watch import run_within
 
 PAIRS_PER_LINK = 30  # The program takes a full matrix from 1 pair in 32.
 
 with open("/proc/meminfo") as file:
     sizes = {name: int(size) * 1024 for name, size, *_ in map(str.split, file)}
 count = math.isqrt((sizes["MemTotal:"] + sizes["SwapTotal:"]) // 7)
-
-
-def resident_bytes(process):
-    with open(f"/proc/{process.pid}/statm") as file:
-        return int(file.read().split()[1]) * os.sysconf("SC_PAGE_SIZE")
-
 
 with tempfile.TemporaryDirectory() as folder:
     with open(f"{folder}/products.csv", "w") as file:
@@ -32,12 +27,6 @@ with tempfile.TemporaryDirectory() as folder:
         file.writelines(rows.replace("@", str(i)) for i in range(links, count))
 
     command = [os.path.abspath(sys.argv[1]), "products.csv", "substitutes.csv", "-c", "0"]
-    process = subprocess.Popen(command, cwd=folder, stderr=subprocess.PIPE, text=True)
-    while process.poll() is None:
-        if resident_bytes(process) > sizes["MemAvailable:"] // 2:
-            process.kill()
-            sys.exit("the program went on allocating")
-        time.sleep(0.02)
+    code, _, errors = run_within(sizes["MemAvailable:"] // 2, command, folder)
 
-errors = process.stderr.read()
-assert process.returncode == 102 and "ran out of memory" in errors, (process.returncode, errors)
+assert code == 102 and "ran out of memory" in errors, (code, errors)

@@ -2,9 +2,9 @@
 """A plan whose matrices need a terabyte has to stop at once with exit code 102, and not fill the
 machine a row at a time. The same catalog has to work when little of it is dropped."""
 import os
-import subprocess
 import sys
-import time
+
+from watch import run_within
 
 COUNT = 500_000
 
@@ -20,11 +20,6 @@ def grants_only_what_it_has():
         return False
 
 
-def resident_bytes(process):
-    with open(f"/proc/{process.pid}/statm") as file:
-        return int(file.read().split()[1]) * os.sysconf("SC_PAGE_SIZE")
-
-
 def run(substitutes, capacity=None, space=None, withdrawn=()):
     """Plans for a capacity or a shelf's space. Returns the exit code, output and errors."""
     with open("substitutes.csv", "w") as file:
@@ -34,15 +29,7 @@ def run(substitutes, capacity=None, space=None, withdrawn=()):
     limit = ["-c", str(capacity)] if space is None else ["--shelves", "shelves.csv"]
     command = [os.environ["PROGRAM"], "products.csv", "substitutes.csv", *limit]
     command += [f"--withdraw={name}" for name in withdrawn]
-    with open("out.txt", "w") as out, open("errors.txt", "w") as errors:
-        process = subprocess.Popen(command, stdout=out, stderr=errors)
-    while process.poll() is None:
-        if resident_bytes(process) > MAX_RESIDENT_BYTES:
-            process.kill()
-            sys.exit("the program went on allocating")
-        time.sleep(0.02)
-    with open("out.txt") as out, open("errors.txt") as errors:
-        return process.returncode, out.read(), errors.read()
+    return run_within(MAX_RESIDENT_BYTES, command)
 
 
 if not grants_only_what_it_has():
