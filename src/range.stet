@@ -109,6 +109,7 @@ pub fn choose(products: [Product], limit: Limit, edit chain: Chain) -> Range {
   spec shelves = chain.stock.shelves
   var given = List<Drop>()
   while not chain.forced.is_empty() {
+    // Each forced drop has either been made or is still to come, and their order is kept.
     invariant given.map(drop => drop.product) + products_of(chain.forced) == forced
     decreases chain.forced.size
 

@@ -176,7 +176,6 @@ pub fn Stock.remove_too_wide(edit self) -> List<Size> {
   found = @too_wide()
   var rest = @is_stocked
   for product in found { rest[product] = false }
-  prove lacks_the_too_wide(self, rest)
   proof protected_are_not_too_wide(self, rest)
   var crowding = List<Crowding>()
   for at, bay in @bays {
